@@ -1,0 +1,15 @@
+# Notes
+
+## Open questions
+- SPEC.md doesn't define the invented language, so README.md gives the tokens that were chosen for it. If the real one has other keywords or comment marks, its files still return exactly, but pack less well.
+- SPEC.md doesn't say how to measure "beats spelling out the tokens". Here a copy, with its table, has to take strictly fewer bits of the token stream than its tokens would, in the code that's in force at that point. Spacing and comments don't count on either side.
+- "A whole term's work" is taken to be about 10,000 answers and 20 MB.
+
+## Rules that must always hold
+1. Every file comes back exactly, under its own name, even one that isn't a valid program.
+2. Within a copy, each old name maps to one new name, and no two map to the same one.
+3. A copy is used only when it beats spelling out the tokens.
+4. A program that differs from an earlier one only in its names costs little more than those names.
+5. A damaged archive is refused, and never unpacked as wrong files.
+6. Nothing that's already on the disk is overwritten, and unpacking writes only inside its new folder.
+7. A whole term's work packs in seconds.
