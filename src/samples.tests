@@ -1,0 +1,58 @@
+// Inputs that the tests of several modules share.
+import ./streams { Splitter, Streams }
+
+pub const total = """
+  # Adds up the even numbers.
+  fn sum_even(numbers) \{
+    let total = 0;
+    for n in numbers \{
+      if n % 2 == 0 \{ total += n; }  /* skip the odd ones */
+    }
+    print("total:", total, 100);
+    return total;
+  }
+  """
+
+// The same program as `total`, with other names.
+pub const renamed_total = """
+  # Adds up the even numbers.
+  fn evens(xs) \{
+    let acc = 0;
+    for x in xs \{
+      if x % 2 == 0 \{ acc += x; }  /* skip the odd ones */
+    }
+    print("total:", acc, 100);
+    return acc;
+  }
+  """
+
+// Generated files are made of these, since random bytes seldom repeat or look like a program.
+pub table Fragment | text: Str {
+  a                | "a "
+  b                | "b "
+  c                | "c"
+  assignment       | "let a = b + c * a;\n"
+  swapped          | "let b = a + c * b;\n"
+  merged           | "let a = a + c * a;\n"
+  call             | "  f(x, y[x], 37)\r\n"
+  other_call       | "\tg(a, b[a], 37)\n"
+  line_comment     | "# note\n"
+  comment_start    | "/*"
+  comment_end      | "*/"
+  quote            | "\""
+  stray            | "@"
+  program          | total
+  renamed          | renamed_total
+}
+
+pub fn source_of(fragments: [Fragment]) -> List<u8> {
+  fragments.flat_map(fragment => copy fragment.text.bytes)
+}
+
+pub fn split(sources: [List<u8>]) -> Streams {
+  var splitter = Splitter.new()
+  for source in sources { splitter.add_file(source) }
+  splitter.finish()
+}
+
+pub fn split_texts(sources: [Text]) -> Streams { split(sources.map(text => copy text.bytes)) }

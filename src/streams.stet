@@ -1,0 +1,120 @@
+// Splits files into separate streams of tokens, spacing and comments, and joins those again.
+import ./lexer
+import ./tokens { Token }
+
+// Stands for a comment in the text of a gap, which is otherwise all spacing.
+pub const comment_mark: u8 = '#'
+
+// The distinct texts of each kind, in order of first use. The streams refer to them by position.
+pub data Words {
+  names: List<List<u8>> = [],
+  literals: List<List<u8>> = [],
+  gaps: List<List<u8>> = [],
+  comments: List<List<u8>> = [],
+}
+
+pub data Streams {
+  words: Words = Words {},
+  tokens: List<Token> = [],  // of all the files, each with `end_of_file` after it
+  gaps: List<u32> = [],      // what comes before each token
+  comments: List<u32> = [],  // one for each comment mark in those gaps
+}
+
+pub fn Words.text_of(self, token: Token) -> [u8] {
+  if tokens.is_name(token) {
+    @names[token - tokens.first_name]
+  } else if token >= tokens.first_literal {
+    @literals[token - tokens.first_literal]
+  } else {
+    tokens.built_in[token].bytes
+  }
+}
+
+pub type Splitter {
+  streams: Streams = Streams {},
+  token_ids: Map<List<u8>, Token>,
+  gap_ids: Map<List<u8>, u32> = Map(),
+  comment_ids: Map<List<u8>, u32> = Map(),
+}
+
+pub fn Splitter.new() -> Splitter {
+  var token_ids = Map<List<u8>, Token>()
+  for id, text in tokens.built_in { token_ids[copy text.bytes] = u32(id) }
+  Splitter { token_ids }
+}
+
+pub fn Splitter.add_file(edit self, source: [u8]) {
+  var gap = List<u8>(), at: Size = 0
+
+  // A file with a zero byte isn't text, and would only grow if it were cut into tokens.
+  if source.has(0) {
+    @add_token(gap, @token_for(source, :literal))
+    at = source.size
+  }
+
+  while at < source.size {
+    piece = lexer.piece_at(source, at)
+    text = source[at..piece.end]
+    at = piece.end
+    match piece.kind {
+      :spacing => gap.extend(text)
+      :comment => {
+        gap.push(comment_mark)
+        @streams.comments.push(id_of(text, edit @comment_ids, edit @streams.words.comments))
+      }
+      :word | :literal | :mark => {
+        @add_token(gap, @token_for(text, piece.kind))
+        gap.clear()
+      }
+    }
+  }
+
+  @add_token(gap, tokens.end_of_file)
+}
+
+pub fn Splitter.finish(take self) -> Streams { take @streams }
+
+fn Splitter.add_token(edit self, gap: [u8], token: Token) {
+  @streams.gaps.push(id_of(gap, edit @gap_ids, edit @streams.words.gaps))
+  @streams.tokens.push(token)
+}
+
+fn Splitter.token_for(edit self, text: [u8], kind: lexer.Kind) -> Token {
+  if @token_ids.get(text) is some(known) { return known }
+
+  edit words = if kind == :word { @streams.words.names } else { @streams.words.literals }
+  token = u32(words.size + if kind == :word { tokens.first_name } else { tokens.first_literal })
+  words.push(text)
+  @token_ids[text] = token
+  token
+}
+
+// Adds the text to `words` if it's new.
+fn id_of(text: [u8], edit ids: Map<List<u8>, u32>, edit words: List<List<u8>>) -> u32 {
+  if ids.get(text) is some(known) { return known }
+
+  id = u32(words.size)
+  words.push(text)
+  ids[text] = id
+  id
+}
+
+// Returns the contents of each file.
+pub fn Streams.join(self) -> List<List<u8>> {
+  var files = List<List<u8>>(), file = List<u8>(), next_comment = 0
+  for at, token in @tokens {
+    for byte in @words.gaps[@gaps[at]] {
+      if byte == comment_mark {
+        file.extend(@words.comments[@comments[next_comment]])
+        next_comment += 1
+      } else {
+        file.push(byte)
+      }
+    }
+
+    file.extend(@words.text_of(token))
+    if token == tokens.end_of_file { files.push(replace(edit file, [])) }
+  }
+
+  files
+}
