@@ -1,0 +1,76 @@
+// Hash chains, which link each position to the last one where a passage of the same shape began.
+import parallel
+import ./shapes { Shape }
+
+const max_width = 256
+
+type Width = Int where 1 <= it <= max_width
+
+// Nearly every answer has the same short passages, so a search among those would seldom get back
+// to the one file that's a close copy. Each of these widths therefore has a chain of its own.
+const widths: List<Width> = [96, 32, 12, 5]
+
+// How many positions are tried from one chain.
+const search_depth = 24
+
+const multiplier: u64 = 0x9e37_79b9_7f4a_7c15
+
+// For each width and position, the distance back to the next position of its chain.
+pub type Chains { links: List<List<u32>> }
+
+pub fn Chains.of(all: [Shape]) -> Chains {
+  Chains { links: parallel.map(widths, width => link(all, width)) }
+}
+
+// Calls `try_match` with earlier positions that may match `at`. It returns the match's length.
+pub inline fn Chains.search(self, at: Size, try_match: fn(Size) -> Size) {
+  var longest = 0
+  for index, links in @links {
+    var from = Int(at)
+    for _ in 0..search_depth {
+      distance = links[from]
+      if distance == 0 or distance > from { break }
+      from -= distance
+      longest = max(longest, try_match(from))
+    }
+
+    // A narrower chain would only add matches that are shorter than this width.
+    if longest >= widths[index] { return }
+  }
+}
+
+fn link(all: [Shape], width: Width) -> List<u32> {
+  slot_bits = u64(all.size).bit_width().clamp(4, 24)
+
+  // A slot holds a position plus one, modulo 2^32. So an empty slot gives a distance that reaches
+  // before the start, and one that has wrapped is no worse than a collision.
+  var latest = List.filled(1 << slot_bits, u32(0))
+  var links = List.filled(all.size, u32(0))
+  each_hash(all, width, (start, hash) => {
+    here = u32.wrap(start + 1)
+    links[start] = here -% replace(edit latest[Int(hash >> (64 - slot_bits))], here)
+  })
+
+  links
+}
+
+// Calls `visit` with the start and the hash of each passage of `width` tokens.
+//
+// The hash is a rolling polynomial, with one twist: a name's distance only counts while its
+// previous use is in the passage too. So its term is taken out when that use leaves, and not when
+// the name itself does.
+inline fn each_hash(all: [Shape], width: Width, visit: fn(Size, u64)) {
+  var powers = [multiplier; max_width + 1]
+  for age in 1..=width { powers[age] = powers[age - 1] *% multiplier }
+
+  var hash = u64(0), leaving = [u64(0); max_width]
+  for at, shape in all {
+    start = at + 1 - width
+    term = shapes.within(shape, width - 1)
+    reach = if term < shapes.first_fixed { Int(term) } else { 0 }
+    hash = (hash +% u64(term)) *% multiplier -% replace(edit leaving[(start - 1) & 255], 0)
+    edit later = leaving[(at - reach) & 255]
+    later = later +% u64(term) *% powers[width - reach]
+    if start >= 0 { visit(start, hash) }
+  }
+}
