@@ -1,0 +1,7 @@
+// The ways in which an archive can be wrong. Only the decoders fail with these.
+
+pub table Damage | message: LogLine {
+  cut_short      | "a stream ends too soon"
+  extra_bytes    | "a stream has bytes left over"
+  bad_number     | "it holds a number that's out of range"
+}
