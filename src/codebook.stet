@@ -1,0 +1,98 @@
+// The codes of the token stream, which adapt to what has been written. The writer and the reader
+// both count symbols and rebuild the codes at the same points, so no code is ever stored. Between
+// those points the codes stand still, and each field has a fixed price.
+import cursor/bits
+import ./damage { Damage }
+import ./huffman { Code }
+
+// A symbol in the code of a context, followed by `extra_bits` plain bits.
+pub data Field { context: Size, symbol: Size, extra: Size = 0, extra_bits: Size = 0 }
+
+// A run of contexts whose symbols mean the same. Each of them borrows from the others' counts.
+pub data Family { context_count: Size, symbol_count: Size }
+
+// For each context, in the order of the families.
+pub type Codebook { families: List<Family>, counts: List<List<Int>>, codes: List<Code> }
+
+// A number's symbol gives its size and this many bits below its highest, and the rest are plain.
+const symbol_bits = 3
+
+// How many uses of its own a context needs to outweigh the habits of its family.
+const family_weight = 8
+
+pub fn Codebook.new(families: [Family]) -> Codebook {
+  counts = families.flat_map(family => {
+    List.filled(family.context_count, List.filled(family.symbol_count, 0))
+  })
+
+  codes = families.flat_map(family => {
+    List.filled(family.context_count, Code.new(List.filled(family.symbol_count, 0)))
+  })
+
+  Codebook { families, counts, codes }
+}
+
+pub fn Codebook.rebuild(edit self) {
+  var first = 0
+  for family in @families {
+    end = first + family.context_count
+    shared = List.filled_by(family.symbol_count, symbol => {
+      1 + 4 * @counts[first..end].sum(counts => counts[symbol])
+    })
+
+    total = shared.sum()
+    for context in first..end {
+      @codes[context] = Code.new(List.filled_by(family.symbol_count, symbol => {
+        1024 * @counts[context][symbol] + 1024 * family_weight * shared[symbol] / total
+      }))
+    }
+
+    first = end
+  }
+}
+
+// Returns the number of bits that `write` would add.
+pub fn Codebook.price(self, field: Field) -> Int {
+  @codes[field.context].lengths[field.symbol] + field.extra_bits
+}
+
+pub fn Codebook.write(edit self, field: Field, edit writer: bits.Writer) {
+  @counts[field.context][field.symbol] += 1
+  @codes[field.context].write(field.symbol, edit writer)
+  if field.extra_bits > 32 { writer.put(field.extra >> 32, field.extra_bits - 32) }
+  writer.put(field.extra, min(field.extra_bits, 32))
+}
+
+pub fn Codebook.read_symbol(edit self, context: Size, edit reader: bits.Reader) -> Size {
+  symbol = @codes[context].read(edit reader)
+  @counts[context][symbol] += 1
+  symbol
+}
+
+// Returns a family of one context, for numbers up to `largest`.
+pub fn number_family(largest: Size) -> Family {
+  Family { context_count: 1, symbol_count: max(number_field(0, largest).symbol + 1, 2) }
+}
+
+pub fn number_field(context: Size, number: Size) -> Field {
+  extra_bits = max(u64(number).bit_width() - 1 - symbol_bits, 0)
+  top = number >> extra_bits
+  Field {
+    context,
+    symbol: (extra_bits << symbol_bits) + top,
+    extra: number - (top << extra_bits),
+    extra_bits,
+  }
+}
+
+// Reads what `number_field` made, and fails unless it's less than `end`.
+pub fn Codebook.read_number(edit self, context: Size, end: Int, edit reader: bits.Reader) -> Size {
+  claim if succeeds { result < end }
+
+  symbol = @read_symbol(context, edit reader)
+  extra_bits = max((symbol >> symbol_bits) - 1, 0)
+  extra = reader.unsigned(extra_bits) catch _ { fail Damage.cut_short }
+  number = ((symbol - (extra_bits << symbol_bits)) << extra_bits) + extra
+  if number >= end { fail Damage.bad_number }
+  number
+}
