@@ -1,0 +1,41 @@
+import ./samples { Fragment, source_of, split, split_texts }
+import ./streams { Streams }
+
+fn totals_of(parts: Streams) -> Totals {
+  Totals {
+    tokens: parts.tokens.size,
+    names: parts.words.names.size,
+    literals: parts.words.literals.size,
+  }
+}
+
+fn encoded(parts: Streams) -> List<u8> { encode(parts.tokens, totals_of(parts)) }
+
+fn expect_round_trip(parts: Streams) {
+  expect decode(encoded(parts), totals_of(parts)) == parts.tokens
+}
+
+test "tokens read back" (files: List<List<Fragment>>) {
+  expect_round_trip(split(files.map(file => source_of(file))))
+}
+
+test "a file of several passages reads back, with more names than count as recent" {
+  words = List.filled_by(3000, i => "v{i * i % 101} {i % 70}")
+  expect_round_trip(split_texts([words.join(" + "), samples.total]))
+}
+
+test "a stream that's too short or too long is refused" {
+  parts = split_texts([samples.total])
+  bytes = encoded(parts)
+  for size in 0..bytes.size {
+    expect decode(bytes[..size], totals_of(parts)) fails :cut_short
+  }
+
+  expect decode(bytes + [0], totals_of(parts)) fails :extra_bytes
+}
+
+test "any bytes are refused, or give tokens whose words exist" (input: List<u8>, count: u8) {
+  all = decode(input, Totals { tokens: count, names: 2, literals: 1 }) catch _ { return }
+  expect all.size == count
+  expect all.all(token => token <= tokens.first_literal or 0 <= Int(token) - tokens.first_name < 2)
+}
