@@ -4,4 +4,5 @@ pub table Damage | message: LogLine {
   cut_short      | "a stream ends too soon"
   extra_bytes    | "a stream has bytes left over"
   bad_number     | "it holds a number that's out of range"
+  merged_names   | "a copy gives two names the same new name"
 }

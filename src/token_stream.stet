@@ -69,7 +69,7 @@ pub fn decode(input: [u8], totals: Totals) -> List<Token> fails Damage {
     while script.size() < goal {
       limit = passage_limit(script.size(), totals)
       loop {
-        script.read_step(edit book, edit reader)
+        _ = script.read_step(limit, edit book, edit reader)
         if script.size() == limit or script.history.tokens.last() == tokens.end_of_file { break }
       }
     }

@@ -1,4 +1,7 @@
-// The grammar of the token stream: which fields stand for a token, and how they're read back.
+// The grammar of the token stream: which fields stand for a token or a copy, and how they're read
+// back. A copy is its distance, its length and a renaming table. The table has an entry for each
+// distinct name in the source, in order of first use, which either keeps the name or spells its
+// replacement.
 //
 // How a token is spelled depends only on the tokens before it, and not on how those were written.
 // So the price of spelling out any passage is known without writing it.
@@ -16,20 +19,34 @@ const new_name = recent_limit
 const known_name = new_name + 1
 const new_literal = known_name + 1
 const known_literal = new_literal + 1
-const first_built_in = known_literal + 1
+const renamed_copy = known_literal + 1
+const first_built_in = renamed_copy + 1
+
+// A table entry is one of the symbols for names, or this.
+const kept_name = known_name + 1
 
 // The contexts, in the order of `new_codebook`.
 const name_context = 0
 const literal_context = 1
-const first_step_context = 2
+const distance_context = 2
+const length_context = 3
+const first_entry_context = 4
+const entry_context_count = 2 * kept_name
+const first_step_context = first_entry_context + entry_context_count
 
 // How many of each there are in the whole stream.
 pub data Totals { tokens: Size, names: Size, literals: Size }
+
+// The `length` tokens at `to` are those at `from`, renamed. The two may overlap.
+pub data RenamedCopy { from: Size, to: Size, length: Size }
 
 pub fn new_codebook(totals: Totals) -> Codebook {
   Codebook.new([
     number_family(totals.names),
     number_family(totals.literals),
+    number_family(totals.tokens),
+    number_family(min(totals.tokens, shapes.max_length)),
+    Family { context_count: entry_context_count, symbol_count: kept_name + 1 },
     Family { context_count: 2 * class_count, symbol_count: first_built_in + first_literal },
   ])
 }
@@ -95,6 +112,11 @@ fn Transcript.step_context(self, at: Size) -> Size {
   }
 }
 
+// A replacement tends to be spelled as the old name was, and a kept name tends to follow another.
+fn Transcript.entry_context(self, source: Size, was_last_kept: Bool) -> Size {
+  first_entry_context + 2 * Int(@symbols[source]) + Int(was_last_kept)
+}
+
 // Calls `emit` with the fields that spell out the token at `at`.
 pub inline fn Transcript.spell(self, at: Size, emit: fn(Field)) {
   @spell_in(@step_context(at), at, emit)
@@ -110,10 +132,80 @@ inline fn Transcript.spell_in(self, context: Size, at: Size, emit: fn(Field)) {
   }
 }
 
-// Reads the next token.
-pub fn Transcript.read_step(edit self, edit book: Codebook, edit reader: bits.Reader) {
-  symbol = book.read_symbol(@step_context(@size()), edit reader)
-  @push(@read_token(symbol, edit book, edit reader))
+// Calls `emit` with the fields of a copy and its table.
+pub inline fn Transcript.spell_copy(self, repeat: RenamedCopy, emit: fn(Field)) {
+  RenamedCopy { from, to, length } = repeat
+  emit(Field { context: @step_context(to), symbol: renamed_copy })
+  emit(number_field(distance_context, to - from - 1))
+  emit(number_field(length_context, length - 1))
+
+  var is_kept = false
+  for offset, shape in @history.shapes[to..to + length] {
+    if shapes.within(shape, offset) != 0 { continue }
+    context = @entry_context(from + offset, is_kept)
+    is_kept = @history.tokens[from + offset] == @history.tokens[to + offset]
+    if is_kept {
+      emit(Field { context, symbol: kept_name })
+    } else {
+      @spell_in(context, to + offset, emit)
+    }
+  }
+}
+
+// Reads a token, or a copy that ends by `limit`, and returns the copy if it was one.
+pub fn Transcript.read_step(
+  edit self,
+  limit: Size,
+  edit book: Codebook,
+  edit reader: bits.Reader,
+) -> RenamedCopy? {
+  // No archive, however it was made, gets a copy past the reader that isn't one to one.
+  claim if succeeds and result is some(repeat) {
+    repeat.to == (old self).size()
+      and repeat.to + repeat.length == @size()
+      and shapes.is_renaming(@history.tokens, repeat.from, repeat.to, repeat.length)
+  }
+
+  to = @size()
+  symbol = book.read_symbol(@step_context(to), edit reader)
+  if symbol != renamed_copy {
+    @push(@read_token(symbol, edit book, edit reader))
+    return none
+  }
+
+  from = to - 1 - book.read_number(distance_context, to, edit reader)
+  length = 1 + book.read_number(length_context, limit - to, edit reader)
+  repeat = RenamedCopy { from, to, length }
+  @read_table_and_copy(repeat, edit book, edit reader)
+  if @history.match_length(from, to, length) < length { fail Damage.merged_names }
+  repeat
+}
+
+fn Transcript.read_table_and_copy(
+  edit self,
+  repeat: RenamedCopy,
+  edit book: Codebook,
+  edit reader: bits.Reader,
+) {
+  claim if succeeds { @size() == (old self).size() + repeat.length }
+
+  var is_kept = false
+  for offset in 0..repeat.length {
+    invariant @size() == (old self).size() + offset
+
+    source = repeat.from + offset
+    original = @history.tokens[source]
+    shape = shapes.within(@history.shapes[source], offset)
+    if shape >= shapes.first_fixed {
+      @push(original)
+    } else if shape > 0 {
+      @push(@history.tokens[@size() - shape])
+    } else {
+      symbol = book.read_symbol(@entry_context(source, is_kept), edit reader)
+      is_kept = symbol == kept_name
+      @push(if is_kept { original } else { @read_token(symbol, edit book, edit reader) })
+    }
+  }
 }
 
 fn Transcript.read_token(
