@@ -9,10 +9,11 @@ fn totals_of(parts: Streams) -> Totals {
   }
 }
 
-fn encoded(parts: Streams) -> List<u8> { encode(parts.tokens, totals_of(parts)) }
+fn encoded(parts: Streams) -> Encoded { encode(parts.tokens, totals_of(parts)) }
 
 fn expect_round_trip(parts: Streams) {
-  expect decode(encoded(parts), totals_of(parts)) == parts.tokens
+  Encoded { bytes, copies } = encoded(parts)
+  expect decode(bytes, totals_of(parts)) == Decoded { tokens: parts.tokens, copies }
 }
 
 test "tokens read back" (files: List<List<Fragment>>) {
@@ -24,9 +25,15 @@ test "a file of several passages reads back, with more names than count as recen
   expect_round_trip(split_texts([words.join(" + "), samples.total]))
 }
 
+test "a renamed program is one copy" {
+  length = split_texts([samples.total]).tokens.size
+  expect encoded(split_texts([samples.total, samples.renamed_total])).copies.last()
+    == RenamedCopy { from: 0, to: length, length }
+}
+
 test "a stream that's too short or too long is refused" {
-  parts = split_texts([samples.total])
-  bytes = encoded(parts)
+  parts = split_texts([samples.total, samples.renamed_total])
+  bytes = encoded(parts).bytes
   for size in 0..bytes.size {
     expect decode(bytes[..size], totals_of(parts)) fails :cut_short
   }
@@ -35,7 +42,14 @@ test "a stream that's too short or too long is refused" {
 }
 
 test "any bytes are refused, or give tokens whose words exist" (input: List<u8>, count: u8) {
-  all = decode(input, Totals { tokens: count, names: 2, literals: 1 }) catch _ { return }
+  Decoded { tokens: all, .. } = decode(input, Totals {
+    tokens: count,
+    names: 2,
+    literals: 1,
+  }) catch _ {
+    return
+  }
+
   expect all.size == count
   expect all.all(token => token <= tokens.first_literal or 0 <= Int(token) - tokens.first_name < 2)
 }
