@@ -9,11 +9,7 @@ data Setup { script: Transcript, chains: Chains, book: Codebook }
 // If `is_trained`, the codes have already learned to spell these very tokens.
 fn set_up(source: [u8], is_trained: Bool) -> Setup {
   parts = split([source])
-  totals = Totals {
-    tokens: parts.tokens.size,
-    names: parts.words.names.size,
-    literals: parts.words.literals.size,
-  }
+  totals = Totals.of(parts)
 
   var script = Transcript.new(totals), book = transcript.new_codebook(totals)
   for token in parts.tokens { script.push(token) }

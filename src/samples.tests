@@ -1,5 +1,7 @@
 // Inputs that the tests of several modules share.
 import ./streams { Splitter, Streams }
+import ./token_stream
+import ./transcript { RenamedCopy, Totals }
 
 pub const total = """
   # Adds up the even numbers.
@@ -56,3 +58,7 @@ pub fn split(sources: [List<u8>]) -> Streams {
 }
 
 pub fn split_texts(sources: [Text]) -> Streams { split(sources.map(text => copy text.bytes)) }
+
+pub fn copies_in(parts: Streams) -> List<RenamedCopy> {
+  token_stream.encode(parts.tokens, Totals.of(parts)).copies
+}

@@ -1,19 +1,11 @@
 import ./samples { Fragment, source_of, split, split_texts }
 import ./streams { Streams }
 
-fn totals_of(parts: Streams) -> Totals {
-  Totals {
-    tokens: parts.tokens.size,
-    names: parts.words.names.size,
-    literals: parts.words.literals.size,
-  }
-}
-
-fn encoded(parts: Streams) -> Encoded { encode(parts.tokens, totals_of(parts)) }
+fn encoded(parts: Streams) -> Encoded { encode(parts.tokens, Totals.of(parts)) }
 
 fn expect_round_trip(parts: Streams) {
   Encoded { bytes, copies } = encoded(parts)
-  expect decode(bytes, totals_of(parts)) == Decoded { tokens: parts.tokens, copies }
+  expect decode(bytes, Totals.of(parts)) == Decoded { tokens: parts.tokens, copies }
 }
 
 test "tokens read back" (files: List<List<Fragment>>) {
@@ -35,10 +27,10 @@ test "a stream that's too short or too long is refused" {
   parts = split_texts([samples.total, samples.renamed_total])
   bytes = encoded(parts).bytes
   for size in 0..bytes.size {
-    expect decode(bytes[..size], totals_of(parts)) fails :cut_short
+    expect decode(bytes[..size], Totals.of(parts)) fails :cut_short
   }
 
-  expect decode(bytes + [0], totals_of(parts)) fails :extra_bytes
+  expect decode(bytes + [0], Totals.of(parts)) fails :extra_bytes
 }
 
 test "any bytes are refused, or give tokens whose words exist" (input: List<u8>, count: u8) {

@@ -24,6 +24,10 @@ pub const literal_class = first_literal
 pub const name_class = first_literal + 1
 pub const class_count = first_literal + 2
 
+pub fn built_in_class(text: Str) -> Class {
+  built_in.find_where(word => word == text) else panic("{text} isn't built in")
+}
+
 pub fn class_of(token: Token) -> Class {
   if is_name(token) { name_class } else { min(Int(token), literal_class) }
 }

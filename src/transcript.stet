@@ -9,6 +9,7 @@ import cursor/bits
 import ./codebook { Codebook, Family, Field, number_family, number_field }
 import ./damage { Damage }
 import ./shapes { History }
+import ./streams { Streams }
 import ./tokens { Token, class_count, class_of, first_literal, first_name, is_name }
 
 // A symbol below `recent_limit` is one of the file's latest names, by how many other names have
@@ -37,8 +38,30 @@ const first_step_context = first_entry_context + entry_context_count
 // How many of each there are in the whole stream.
 pub data Totals { tokens: Size, names: Size, literals: Size }
 
+pub fn Totals.of(parts: Streams) -> Totals {
+  Totals {
+    tokens: parts.tokens.size,
+    names: parts.words.names.size,
+    literals: parts.words.literals.size,
+  }
+}
+
 // The `length` tokens at `to` are those at `from`, renamed. The two may overlap.
 pub data RenamedCopy { from: Size, to: Size, length: Size }
+
+// Calls `visit` with each position below `end`, and the one that it was copied from, if any.
+pub inline fn each_source<E>(copies: [RenamedCopy], end: Size, visit: fn(Size, Size?) fails E) {
+  var upcoming = 0
+  for at in 0..end {
+    var source: Size? = none
+    if copies.get(upcoming) is some(repeat) and at >= repeat.to {
+      source = repeat.from + (at - repeat.to)
+      if at + 1 == repeat.to + repeat.length { upcoming += 1 }
+    }
+
+    visit(at, source)
+  }
+}
 
 pub fn new_codebook(totals: Totals) -> Codebook {
   Codebook.new([

@@ -2,11 +2,7 @@ import ./samples { split_texts }
 
 fn transcript_of(source: Str) -> Transcript {
   parts = split_texts([source])
-  var script = Transcript.new(Totals {
-    tokens: parts.tokens.size,
-    names: parts.words.names.size,
-    literals: parts.words.literals.size,
-  })
+  var script = Transcript.new(Totals.of(parts))
 
   for token in parts.tokens { script.push(token) }
   script
