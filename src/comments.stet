@@ -1,0 +1,84 @@
+// The comment stream, which says what comment each mark in a gap stands for: the one at the same
+// place in a copy's source, the next new one, or an earlier one by its number.
+import ./damage { Damage }
+import ./mixer { hash }
+import ./range_coder { Coder, Reader, Writer }
+import ./streams { Words, comment_mark }
+import ./transcript { RenamedCopy }
+
+pub fn encode(comments: [u32], gaps: [u32], copies: [RenamedCopy], words: Words) -> List<u8> {
+  var writer = Writer.new()
+  _ = code_comments(edit writer, comments, gaps, copies, words) catch _ {
+    panic("each comment has a word")
+  }
+
+  writer.finish()
+}
+
+pub fn decode(input: [u8], gaps: [u32], copies: [RenamedCopy], words: Words) -> List<u32> {
+  var reader = Reader.new(input)
+  comments = code_comments(edit reader, [], gaps, copies, words)
+  reader.finish()
+  comments
+}
+
+// Returns the comments that were coded. A reader has none that are `wanted`.
+fn code_comments<C: Coder>(
+  edit coder: C,
+  wanted: [u32],
+  gaps: [u32],
+  copies: [RenamedCopy],
+  words: Words,
+) -> List<u32> fails Damage {
+  mark_counts = words.gaps.map(gap => gap.count(byte => byte == comment_mark))
+  var model = Model { mixer: mixer.new<3>(gaps.size / 8, 2), word_count: words.comments.size }
+  var comments = List<u32>(), places = List<Size>()
+  transcript.each_source(copies, gaps.size, (at, source) => {
+    for ordinal in 0..mark_counts[gaps[at]] {
+      if coder.is_overrun() { fail Damage.cut_short }
+
+      var copied: u32? = none
+      if source is some(from) and ordinal < mark_counts[gaps[from]] {
+        copied = comments[places.partition_point(place => place < from) + ordinal]
+      }
+
+      comments.push(model.code(edit coder, wanted.get(comments.size) else 0, copied))
+      places.push(at)
+    }
+  })
+
+  comments
+}
+
+type Way = copied | new | known
+
+type Model {
+  mixer: mixer.Mixer<3>,
+  word_count: Size,
+  words_used: Size = 0,
+  last_comment: u32 = 0,
+  last_way: Way = :copied,
+}
+
+fn Model.code<C: Coder>(edit self, edit coder: C, wanted: u32, copied: u32?) -> u32 {
+  has_source = Int(copied is not none)
+  @mixer.begin(
+    [
+      hash(u64(has_source) << 8, Int(@last_way)),
+      hash(u64(has_source) << 32, @last_comment),
+      hash(u64(has_source) << 32, copied else 0),
+    ],
+    has_source,
+  )
+
+  if copied is some(comment) and @mixer.code_bit(edit coder, wanted == comment) {
+    (@last_way, @last_comment) = (:copied, comment)
+  } else if @words_used < @word_count and @mixer.code_bit(edit coder, wanted == @words_used) {
+    (@last_way, @last_comment) = (:new, u32(@words_used))
+    @words_used += 1
+  } else {
+    (@last_way, @last_comment) = (:known, u32(@mixer.code_number(edit coder, wanted, @words_used)))
+  }
+
+  @last_comment
+}
