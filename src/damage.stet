@@ -1,6 +1,9 @@
 // The ways in which an archive can be wrong. Only the decoders fail with these.
 
 pub table Damage | message: LogLine {
+  not_archive    | "it doesn't begin as one should"
+  bad_checksum   | "its checksum is wrong"
+  wrong_files    | "its files aren't those that were packed"
   cut_short      | "a stream ends too soon"
   extra_bytes    | "a stream has bytes left over"
   bad_number     | "it holds a number that's out of range"
