@@ -1,0 +1,57 @@
+// Reads a folder into files, and writes files out as a new folder. A file's name is its path below
+// the folder. An empty folder is kept as an empty file whose name ends with a slash.
+import error
+import file_trees
+import io
+import system
+import ./archive { File }
+
+// Returns the files in order of their names. It fails rather than leave anything out.
+pub fn read(folder: Path) -> List<File> {
+  entries = io.walk(folder, enter: _ => true)
+  parents = Set.of(entries
+    .map(entry => entry.name.cut_last('/'))
+    .filter_map(((parent, rest)) => { rest.map(_ => parent) }))
+
+  var files = List<File>()
+  for entry in entries {
+    name = system.raw_name_bytes(entry.name)
+    if name.split('/').any(part => file_trees.is_unfinished(part)) {
+      fail error.other("{entry.name} is named like an unfinished save, so it couldn't be unpacked")
+    }
+
+    if entry.stat.kind == :file {
+      files.push(File { name, contents: io.read(entry.path) })
+    } else if entry.stat.kind != :folder {
+      fail error.other("{entry.name} is neither a file nor a folder")
+    } else if not parents.has(entry.name) {
+      files.push(File { name: name + ['/'], contents: [] })
+    }
+  }
+
+  files
+}
+
+// The folder appears whole or not at all. A name that would lead out of it is refused.
+pub fn write(folder: Path, files: [File]) {
+  // The files are already in memory, and whatever could be packed has to fit.
+  options = system.TreeOptions {
+    max_total_bytes: Size.largest(),
+    max_entries: Size.largest(),
+    max_name_bytes: Size.largest(),
+    max_depth: Size.largest(),
+    allow_control_chars: true,
+    mode: 0o666,
+  }
+
+  file_trees.save_tree_with(folder, options, (edit tree) => {
+    for file in files {
+      name = system.decode_file_name(file.name)
+      if name.strip_suffix("/") is some(path) and file.contents.is_empty() {
+        tree.add_folder(path)
+      } else {
+        tree.add_file(name, add => add(file.contents))
+      }
+    }
+  })
+}
