@@ -2,13 +2,17 @@
 import cli
 import error
 import io
+import system
 import ./archive { Unpacked }
 import ./folders
+import ./reports
 
 // Packs source files, and stores those that differ only in their names almost once.
 type Command =
   | pack(folder: cli.File, archive: cli.File)    // pack all that's in a folder into a new archive
   | unpack(archive: cli.File, folder: cli.File)  // unpack an archive into a new folder
+  | list(archive: cli.File)                      // list an archive's files
+  | explain(archive: cli.File, name: Text?)      // show each stream's size, or one file's copies
 
 Command is cli.Cli
 
@@ -31,12 +35,23 @@ fn open_archive(path: Path) -> Unpacked {
   }
 }
 
+fn explain(unpacked: Unpacked, name: Text?) -> Text {
+  wanted = name else return reports.summary(unpacked)
+  raw_name = system.raw_name_bytes(wanted)
+  index = unpacked.files.find_where(file => file.name == raw_name)
+    else fail error.other("the archive has no file named {wanted}")
+  reports.copies_of(unpacked, index)
+}
+
 fn run(command: Command) {
   match command {
     :pack(folder, archive_file) => pack(folder.path(), archive_file.path())
     :unpack(archive_file, folder) => {
       folders.write(folder.path(), open_archive(archive_file.path()).files)
     }
+    :list(archive_file) => io.write_stdout(reports.listing(open_archive(archive_file.path())))
+    :explain(archive_file, name) =>
+      io.write_stdout(explain(open_archive(archive_file.path()), name))
   }
 }
 

@@ -39,6 +39,25 @@ test "a folder is packed and unpacked" with scenarios {
   })
 }
 
+test "an archive is listed and explained" with scenarios {
+  with_term(() => {
+    expect run_command("list old.nsk") == CommandResult { stdout: "         5  a/b\n" }
+    expect run_command("explain old.nsk").stdout.starts_with("4 tokens, 0 of them in 0 copies\n")
+    expect run_command("explain old.nsk c") == failure("the archive has no file named c")
+
+    _ = run_command("pack term term.nsk")
+    expect run_command("explain term.nsk bo/sum.toy").stdout == """
+      43 tokens, 43 of them in 1 copy
+      lines 2-9: 43 tokens from ann/sum.toy, lines 2-9
+        sum_even -> evens
+        numbers -> xs
+        total -> acc
+        n -> x
+
+      """
+  })
+}
+
 test "nothing is overwritten" with scenarios {
   with_term(() => {
     before = read_file_bytes("old.nsk")

@@ -1,0 +1,93 @@
+// Describes what's in an archive, for people to read.
+import printf
+import ./archive { Section, Unpacked }
+import ./streams { Streams, comment_mark }
+import ./tokens { Token }
+import ./transcript { RenamedCopy }
+
+// Names come from students, so they mustn't be able to control a terminal.
+fn shown(name: [u8]) -> Text { printf.replace_control_chars(name.utf8_lossy()) }
+
+// Each file's size and name.
+pub fn listing(unpacked: Unpacked) -> Text {
+  var text = ""
+  for file in unpacked.files {
+    text.add("{file.contents.size.with_commas().pad_start(10)}  {shown(file.name)}\n")
+  }
+
+  text
+}
+
+// How much was copied, and the size of each stream.
+pub fn summary(unpacked: Unpacked) -> Text {
+  var text = "{copied_share(unpacked.streams.tokens.size, unpacked.copies)}\n"
+  for index, section in Section.all {
+    text.add("{unpacked.section_sizes[index].with_commas().pad_start(10)}  {section.title}\n")
+  }
+
+  text
+}
+
+fn copied_share(token_count: Int, copies: [RenamedCopy]) -> Text {
+  copied = copies.sum(repeat => repeat.length)
+  "{token_count.with_noun("token", "tokens")}, {copied.with_commas()} of them in "
+    + copies.size.with_noun("copy", "copies")
+}
+
+// Where each copy in the file at `index` came from, and the names that it changed.
+pub fn copies_of(unpacked: Unpacked, index: Size) -> Text {
+  places = places_of(unpacked.streams)
+  copies = unpacked.copies.filter(repeat => places[repeat.to].file == index)
+  var text = "{copied_share(places.count(place => place.file == index), copies)}\n"
+  for repeat in copies {
+    source = shown(unpacked.files[places[repeat.from].file].name)
+    text.add("{lines(places, repeat.to, repeat.length)}: {repeat.length} tokens from {source}, ")
+    text.add("{lines(places, repeat.from, repeat.length)}\n")
+    for before, after in changed_names(unpacked.streams.tokens, repeat) {
+      words = unpacked.streams.words
+      text.add("  {shown(words.text_of(before))} -> {shown(words.text_of(after))}\n")
+    }
+  }
+
+  text
+}
+
+fn changed_names(all: [Token], repeat: RenamedCopy) -> Map<Token, Token> {
+  var changes = Map<Token, Token>()
+  for offset, before in all[repeat.from..repeat.from + repeat.length] {
+    after = all[repeat.to + offset]
+    if before != after { changes[before] = after }
+  }
+
+  changes
+}
+
+data Place { file: Int, line: Int }
+
+// The end of a file counts as being on the line of its last token.
+fn places_of(parts: Streams) -> List<Place> {
+  var places = List<Place>(), here = Place { file: 0, line: 1 }, next_comment = 0
+  for at, token in parts.tokens {
+    if token == tokens.end_of_file { places.push(here) }
+    for byte in parts.words.gaps[parts.gaps[at]] {
+      if byte == '\n' { here.line += 1 }
+      if byte == comment_mark {
+        here.line += parts.words.comments[parts.comments[next_comment]].count(c => c == '\n')
+        next_comment += 1
+      }
+    }
+
+    if token == tokens.end_of_file {
+      here = Place { file: here.file + 1, line: 1 }
+    } else {
+      places.push(here)
+    }
+  }
+
+  places
+}
+
+fn lines(places: [Place], start: Size, length: Size) -> Text {
+  (first, last) = (places[start].line, places[start + length - 1].line)
+  if first == last { "line {first}" } else { "lines {first}-{last}" }
+}

@@ -1,0 +1,14 @@
+import ./archive { File }
+import ./samples { split_texts }
+
+test "lines are counted through comments, and start again in each file" {
+  places = places_of(split_texts(["a /*\n*/ b\n#\nc\n\n", "\nd"]))
+  expect places.map(place => (place.file, place.line))
+    == [(0, 1), (0, 2), (0, 4), (0, 4), (1, 2), (1, 2)]
+}
+
+test "a name can't control the terminal, or add a line" {
+  file = File { name: copy "a\u{1b}[2J\nb".bytes, contents: [] }
+  text = listing(archive.unpack(archive.pack([file])))
+  expect not text.has('\u{1b}') and text.lines().size == 1
+}
