@@ -8,10 +8,10 @@ type Width = Int where 1 <= it <= max_width
 
 // Nearly every answer has the same short passages, so a search among those would seldom get back
 // to the one file that's a close copy. Each of these widths therefore has a chain of its own.
-const widths: List<Width> = [96, 32, 12, 5]
+const widths: List<Width> = [256, 64, 20, 6]
 
 // How many positions are tried from one chain.
-const search_depth = 24
+const search_depth = 16
 
 const multiplier: u64 = 0x9e37_79b9_7f4a_7c15
 

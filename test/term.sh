@@ -22,4 +22,4 @@ for answer in once/first/*; do sed 's/_/_2/g' "$answer" > "twice/renamed/${answe
 "$PROGRAM" pack twice twice.nsk
 once=$(wc -c < once.nsk)
 twice=$(wc -c < twice.nsk)
-test $((twice * 2)) -lt $((once * 3)) || { echo "$once bytes once, and $twice twice"; exit 1; }
+test $((twice * 4)) -lt $((once * 5)) || { echo "$once bytes once, and $twice twice"; exit 1; }
