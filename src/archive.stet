@@ -59,25 +59,36 @@ fn encode(files: [File]) -> List<u8> {
   for file in files { splitter.add_file(file.contents) }
   parts = splitter.finish()
 
-  token_stream.Encoded { bytes: token_bytes, copies } =
-    token_stream.encode(parts.tokens, Totals.of(parts))
-  sections = parallel.map(Section.all, section => match section {
-    :file_names => word_lists.encode(files.map(file => file.name))
-    :names => word_lists.encode(parts.words.names)
-    :literals => word_lists.encode(parts.words.literals)
-    :gap_words => word_lists.encode(parts.words.gaps)
-    :comment_words => word_lists.encode(parts.words.comments)
-    :tokens => token_bytes
-    :spacing => spacing.encode(parts.gaps, parts.tokens, copies, parts.words.gaps)
-    :comments => comments.encode(parts.comments, parts.gaps, copies, parts.words)
-  })
+  (lists, coded) =
+    parallel.both_complete(() => encode_word_lists(files, parts.words), () => encode_streams(parts))
 
   var output = copy magic.bytes
   leb128.put(edit output, u64(parts.tokens.size))
-  for section in sections { cursor.put_length_prefixed(edit output, section) }
+  for section in lists + coded { cursor.put_length_prefixed(edit output, section) }
   output.put_le32(checksum_of(files))
   output.put_le32(crc.crc32(0, output))
   output
+}
+
+// Returns the sections from :file_names to :comment_words.
+fn encode_word_lists(files: [File], words: Words) -> List<List<u8>> {
+  [
+    word_lists.encode(files.map(file => file.name)),
+    word_lists.encode(words.names),
+    word_lists.encode(words.literals),
+    word_lists.encode(words.gaps),
+    word_lists.encode(words.comments),
+  ]
+}
+
+// Returns the sections from :tokens on.
+fn encode_streams(parts: Streams) -> List<List<u8>> {
+  encoded = token_stream.encode(parts.tokens, Totals.of(parts))
+  [
+    encoded.bytes,
+    spacing.encode(parts.gaps, parts.tokens, encoded.copies, parts.words.gaps),
+    comments.encode(parts.comments, parts.gaps, encoded.copies, parts.words),
+  ]
 }
 
 fn checksum_of(files: [File]) -> u32 {
@@ -119,22 +130,22 @@ pub fn unpack(input: [u8]) -> Unpacked fails Damage {
   claim if succeeds { is_sealed(input) }
 
   frame = read_frame(input)
-  file_names = word_lists.decode(frame.section(:file_names))
-  words = Words {
-    names: word_lists.decode(frame.section(:names)),
-    literals: word_lists.decode(frame.section(:literals)),
-    gaps: word_lists.decode(frame.section(:gap_words)),
-    comments: word_lists.decode(frame.section(:comment_words)),
-  }
+  lists =
+    parallel.map(frame.sections[..Int(Section.comment_words)], bytes => word_lists.decode(bytes))
+  [file_names, names, literals, gap_words] = lists else panic("four lists come before the comments")
+  totals = Totals { tokens: frame.token_count, names: names.size, literals: literals.size }
 
-  totals = Totals {
-    tokens: frame.token_count,
-    names: words.names.size,
-    literals: words.literals.size,
-  }
+  // The text of the comments is the slowest list to read, and these streams don't need it.
+  (comment_words, (tokens, copies, gaps)) = parallel.both_complete(
+    () => word_lists.decode(frame.section(:comment_words)),
+    () => {
+      token_stream.Decoded { tokens, copies } = token_stream.decode(frame.section(:tokens), totals)
+      gaps = spacing.decode(frame.section(:spacing), tokens, copies, gap_words)
+      (tokens, copies, gaps)
+    },
+  )
 
-  token_stream.Decoded { tokens, copies } = token_stream.decode(frame.section(:tokens), totals)
-  gaps = spacing.decode(frame.section(:spacing), tokens, copies, words.gaps)
+  words = Words { names, literals, gaps: gap_words, comments: comment_words }
   used_comments = comments.decode(frame.section(:comments), gaps, copies, words)
   parts = Streams { words, tokens, gaps, comments: used_comments }
 
