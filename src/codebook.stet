@@ -57,6 +57,9 @@ pub fn Codebook.price(self, field: Field) -> Int {
 }
 
 pub fn Codebook.write(edit self, field: Field, edit writer: bits.Writer) {
+  // Writing changes no price, so a plan that was made earlier in the round still holds.
+  claim @codes == old @codes
+
   @counts[field.context][field.symbol] += 1
   @codes[field.context].write(field.symbol, edit writer)
   if field.extra_bits > 32 { writer.put(field.extra >> 32, field.extra_bits - 32) }

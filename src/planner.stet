@@ -2,6 +2,7 @@
 // unless waiting for the next token would save more.
 import ./chains { Chains }
 import ./codebook { Codebook }
+import ./shapes
 import ./transcript { RenamedCopy, Transcript }
 
 // The bits that the token at `at` takes when it's spelled out.
@@ -18,6 +19,28 @@ pub fn copy_price(script: Transcript, book: Codebook, repeat: RenamedCopy) -> In
   price
 }
 
+// The bits that the tokens from `start` to `end` take when they're all spelled out.
+spec fn spelled_price(script: Transcript, book: Codebook, start: Size, end: Size) -> Int {
+  if end <= start { return 0 }
+  spelled_price(script, book, start, end - 1) + token_price(script, book, end - 1)
+}
+
+// The two rules for a copy: it's a one-to-one renaming, and it beats spelling out its tokens.
+spec fn is_allowed(script: Transcript, book: Codebook, repeat: RenamedCopy) -> Bool {
+  RenamedCopy { from, to, length } = repeat
+  shapes.is_renaming(script.history.tokens, from, to, length)
+    and copy_price(script, book, repeat) < spelled_price(script, book, to, to + length)
+}
+
+// Whether the steps between `prices` are the prices of the tokens from `start` on.
+spec fn are_running_prices(script: Transcript, book: Codebook, start: Size, prices: [Int]) -> Bool {
+  prices.size > 0
+    and start + prices.size - 1 <= script.size()
+    and every offset in 0..prices.size - 1 {
+      prices[offset + 1] - prices[offset] == token_price(script, book, start + offset)
+    }
+}
+
 // Returns the copies to use from `start` to `end`, in order.
 pub fn plan(
   script: Transcript,
@@ -26,13 +49,18 @@ pub fn plan(
   start: Size,
   end: Size,
 ) -> List<RenamedCopy> {
-  var running_prices: List<Int> = [0]
-  for at in start..end {
-    running_prices.push(running_prices[at - start] + token_price(script, book, at))
-  }
+  require start <= end <= script.size()
 
+  claim every repeat in result { is_allowed(script, book, repeat) }
+
+  running_prices = running_prices_of(script, book, start, end)
   var copies = List<RenamedCopy>(), waiting: Choice? = none, at = start
   while at < end {
+    invariant every repeat in copies { is_allowed(script, book, repeat) }
+    invariant if waiting is some(chosen) {
+      chosen.saving > 0 and is_allowed(script, book, chosen.repeat)
+    }
+
     saving_to_beat = waiting?.saving else 0
     better = best_at(script, chains, book, at, running_prices[at - start..], saving_to_beat)
     if better is none and waiting is some(chosen) {
@@ -49,6 +77,21 @@ pub fn plan(
   copies
 }
 
+fn running_prices_of(script: Transcript, book: Codebook, start: Size, end: Size) -> List<Int> {
+  require start <= end <= script.size()
+
+  claim result.size == end - start + 1 and are_running_prices(script, book, start, result)
+
+  var prices: List<Int> = [0]
+  for at in start..end {
+    invariant prices.size == at - start + 1 and are_running_prices(script, book, start, prices)
+
+    prices.push(prices[at - start] + token_price(script, book, at))
+  }
+
+  prices
+}
+
 data Choice { repeat: RenamedCopy, saving: Int }
 
 // Returns the best copy to `to`, if it saves more than `saving_to_beat`. `running_prices` has the
@@ -61,10 +104,22 @@ fn best_at(
   running_prices: [Int],
   saving_to_beat: Int,
 ) -> Choice? {
+  proved require saving_to_beat >= 0 and are_running_prices(script, book, to, running_prices)
+
+  claim if result is some(choice) {
+    choice.saving > 0 and is_allowed(script, book, choice.repeat)
+  }
+
   var best: Choice? = none, best_saving = saving_to_beat
   chains.search(to, from => {
+    invariant best_saving >= 0
+    invariant if best is some(choice) {
+      choice.saving > 0 and is_allowed(script, book, choice.repeat)
+    }
+
     length = script.history.match_length(from, to, running_prices.size - 1)
     spelled = running_prices[length] - running_prices[0]
+    proof prices_add_up(script, book, to, running_prices, length)
 
     // A table takes a while to price, and most candidates couldn't win even if they were free.
     if length > 0 and spelled > best_saving {
@@ -77,4 +132,18 @@ fn best_at(
   })
 
   best
+}
+
+proof fn prices_add_up(
+  script: Transcript,
+  book: Codebook,
+  start: Size,
+  prices: [Int],
+  length: Size,
+) {
+  require length < prices.size, are_running_prices(script, book, start, prices)
+
+  claim prices[length] - prices[0] == spelled_price(script, book, start, start + length)
+
+  if length > 0 { prices_add_up(script, book, start, prices, length - 1) }
 }
