@@ -56,6 +56,7 @@ pub fn plan(
   running_prices = running_prices_of(script, book, start, end)
   var copies = List<RenamedCopy>(), waiting: Choice? = none, at = start
   while at < end {
+    // A copy is only ever taken from `waiting`, which only ever comes from `best_at`.
     invariant every repeat in copies { is_allowed(script, book, repeat) }
     invariant if waiting is some(chosen) {
       chosen.saving > 0 and is_allowed(script, book, chosen.repeat)
@@ -113,6 +114,8 @@ fn best_at(
   var best: Choice? = none, best_saving = saving_to_beat
   chains.search(to, from => {
     invariant best_saving >= 0
+
+    // A candidate has to save more than `best_saving`, and so more than nothing.
     invariant if best is some(choice) {
       choice.saving > 0 and is_allowed(script, book, choice.repeat)
     }

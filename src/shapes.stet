@@ -45,12 +45,7 @@ pub fn History.of(all: [Token]) -> History {
   claim result.tokens == all
 
   var history = History.new()
-  for at, token in all {
-    invariant history.tokens == all[..at]
-
-    history.push(token)
-  }
-
+  for token in all { history.push(token) }
   history
 }
 
@@ -99,8 +94,10 @@ pub fn History.match_length(self, from: Size, to: Size, limit: Size) -> Size {
   old_shapes = @shapes[from..from + limit]
   new_shapes = @shapes[to..to + limit]
   for offset in 0..limit {
+    // What has matched so far is a renamed copy.
     invariant is_renaming(@tokens, from, to, offset)
 
+    // So only this one token has to be compared, and no table of names is needed.
     proof shapes_decide(@tokens, from, to, offset, old_shapes[offset], new_shapes[offset])
     if within(old_shapes[offset], offset) != within(new_shapes[offset], offset) { return offset }
   }

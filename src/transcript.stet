@@ -214,8 +214,6 @@ fn Transcript.read_table_and_copy(
 
   var is_kept = false
   for offset in 0..repeat.length {
-    invariant @size() == (old self).size() + offset
-
     source = repeat.from + offset
     original = @history.tokens[source]
     shape = shapes.within(@history.shapes[source], offset)
