@@ -63,13 +63,15 @@ inline fn each_hash(all: [Shape], width: Width, visit: fn(Size, u64)) {
   var powers = [multiplier; max_width + 1]
   for age in 1..=width { powers[age] = powers[age - 1] *% multiplier }
 
+  // For each of the last `max_width` positions, the terms that go when it leaves the passage.
+  ring_mask = max_width - 1
   var hash = u64(0), leaving = [u64(0); max_width]
   for at, shape in all {
     start = at + 1 - width
     term = shapes.within(shape, width - 1)
     reach = if term < shapes.first_fixed { Int(term) } else { 0 }
-    hash = (hash +% u64(term)) *% multiplier -% replace(edit leaving[(start - 1) & 255], 0)
-    edit later = leaving[(at - reach) & 255]
+    hash = (hash +% u64(term)) *% multiplier -% replace(edit leaving[(start - 1) & ring_mask], 0)
+    edit later = leaving[(at - reach) & ring_mask]
     later = later +% u64(term) *% powers[width - reach]
     if start >= 0 { visit(start, hash) }
   }

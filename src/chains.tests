@@ -1,5 +1,4 @@
-import ./samples { Fragment, source_of, split, split_texts }
-import ./shapes { History }
+import ./samples { Fragment, history_of, source_of, split, split_texts }
 
 fn plain_hash(passage: [Shape]) -> u64 {
   var hash = u64(0)
@@ -14,7 +13,7 @@ test "the rolling hash is that of each passage by itself" (
   fragments: List<Fragment>,
   width: Width,
 ) {
-  all = History.of(split([source_of(fragments)]).tokens).shapes
+  all = history_of(split([source_of(fragments)]).tokens).shapes
   var hashes = List<u64>()
   each_hash(all, width, (_, hash) => hashes.push(hash))
   expect hashes
@@ -25,7 +24,7 @@ test "a renamed program is found behind many that only begin like it" {
   var files: List<Text> = [samples.total]
   files.grow_by(2 * search_depth, "fn f(xs) \{ let t = 0; return t; }")
   files.push(samples.renamed_total)
-  history = History.of(split_texts(files).tokens)
+  history = history_of(split_texts(files).tokens)
   length = split_texts([samples.total]).tokens.size
   at = history.tokens.size - length
 

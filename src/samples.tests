@@ -1,6 +1,8 @@
 // Inputs that the tests of several modules share.
+import ./shapes { History }
 import ./streams { Splitter, Streams }
 import ./token_stream
+import ./tokens { Token }
 import ./transcript { RenamedCopy, Totals }
 
 pub const total = """
@@ -58,6 +60,12 @@ pub fn split(sources: [List<u8>]) -> Streams {
 }
 
 pub fn split_texts(sources: [Text]) -> Streams { split(sources.map(text => copy text.bytes)) }
+
+pub fn history_of(all: [Token]) -> History {
+  var history = History.new()
+  for token in all { history.push(token) }
+  history
+}
 
 pub fn copies_in(parts: Streams) -> List<RenamedCopy> {
   token_stream.encode(parts.tokens, Totals.of(parts)).copies

@@ -41,14 +41,6 @@ spec fn is_shape_at(all: [Token], at: Int, shape: Int) -> Bool {
 
 pub fn History.new() -> History { History {} }
 
-pub fn History.of(all: [Token]) -> History {
-  claim result.tokens == all
-
-  var history = History.new()
-  for token in all { history.push(token) }
-  history
-}
-
 pub fn History.push(edit self, token: Token) {
   claim @tokens == old @tokens + [token]
 

@@ -1,14 +1,14 @@
-import ./samples { split_texts }
+import ./samples { history_of, split_texts }
 
 // Returns how many tokens at the start of `second` are a renamed copy of `first`.
 fn shared_length(first: Str, second: Str) -> Size {
   all = split_texts([first, second]).tokens
   to = split_texts([first]).tokens.size
-  History.of(all).match_length(0, to, all.size - to)
+  history_of(all).match_length(0, to, all.size - to)
 }
 
 test "a name's shape is the distance to its previous use" {
-  history = History.of(split_texts(["x y x x y"]).tokens)
+  history = history_of(split_texts(["x y x x y"]).tokens)
   expect history.shapes == [0, 0, 2, 1, 3, first_fixed]
 }
 
@@ -27,6 +27,6 @@ test "a match ends where names would merge or divide, or anything else differs" 
 test "names are told apart across the longest copy" (is_same_name: Bool) {
   filler = List.filled(max_length - 2, tokens.end_of_file)
   (a, b) = (u32(first_name), u32(first_name + 1))
-  history = History.of([a].list() + filler + [a, b] + filler + [if is_same_name { b } else { a }])
+  history = history_of([a].list() + filler + [a, b] + filler + [if is_same_name { b } else { a }])
   expect history.match_length(0, max_length, max_length) == max_length - Int(not is_same_name)
 }
