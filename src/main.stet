@@ -1,11 +1,21 @@
 // The namesake command. It exits with 1 if the work failed, and with 2 for a wrong command line.
 import cli
 import error
+import file_trees
 import io
 import system
 import ./archive { Unpacked }
 import ./folders
 import ./reports
+
+// It only writes to the disk by saving a new file or building a new folder.
+claim never uses files except [
+  files.read,
+  io.save_new,
+  file_trees.save_tree_with,
+  file_trees.TreeWriter.add_file,
+  file_trees.TreeWriter.add_folder,
+]
 
 // Packs source files, and stores those that differ only in their names almost once.
 type Command =
@@ -43,15 +53,16 @@ fn explain(unpacked: Unpacked, name: Text?) -> Text {
   reports.copies_of(unpacked, index)
 }
 
+fn print(text: Str) { io.with_stdout(add => add(text)) }
+
 fn run(command: Command) {
   match command {
     :pack(folder, archive_file) => pack(folder.path(), archive_file.path())
     :unpack(archive_file, folder) => {
       folders.write(folder.path(), open_archive(archive_file.path()).files)
     }
-    :list(archive_file) => io.write_stdout(reports.listing(open_archive(archive_file.path())))
-    :explain(archive_file, name) =>
-      io.write_stdout(explain(open_archive(archive_file.path()), name))
+    :list(archive_file) => print(reports.listing(open_archive(archive_file.path())))
+    :explain(archive_file, name) => print(explain(open_archive(archive_file.path()), name))
   }
 }
 

@@ -1,7 +1,7 @@
 // These tests run the real main on a simulated machine.
 import server/scenarios {
   CommandResult, check_all_or_nothing, check_concurrent, read_file, read_file_bytes, run_command,
-  write_file,
+  start_command, write_file,
 }
 import ./archive { File }
 import ./samples
@@ -85,6 +85,14 @@ test "an archive can't write outside its folder" with scenarios {
     ]))
     expect run_command("unpack bad.nsk back").exit_code == 1
     expect read_file("escaped") is none and read_file("back/a") is none
+  })
+}
+
+test "a reader that goes away ends the tool quietly" with scenarios {
+  with_term(() => {
+    process = start_command("list old.nsk")
+    process.close_output()
+    expect process.wait_for_exit(1m) == 141
   })
 }
 
