@@ -13,3 +13,12 @@
 5. A damaged archive is refused, and never unpacked as wrong files.
 6. Nothing that's already on the disk is overwritten, and unpacking writes only inside its new folder.
 7. A whole term's work packs in seconds.
+
+## Other rules
+- An archive keeps the names and contents of files, and empty folders. It doesn't keep permissions, owners or times.
+- `pack` refuses a folder that holds a link, a pipe or a device, and doesn't leave it out. It also refuses the leftovers of an interrupted save, such as `.partial-tree-of-x`, since those names can't be unpacked.
+- The archive that `pack` writes and the folder that `unpack` writes mustn't exist yet.
+- The same files always give the same archive.
+- A file that has a zero byte isn't treated as source text, and is stored as one literal.
+- A copy fills part of just one file, and has at most 65,535 tokens. A longer file takes several.
+- `list` shows an empty folder with a slash after its name, and replaces control characters in names.
