@@ -56,7 +56,7 @@ Only its tokens matter, and a file doesn't have to follow even these.
 
 - Within each copy that the planner chooses, each old name maps to one new name, no two map to the same one, and every other token is unchanged.
 - Each of those copies, with its table, has a lower price than spelling out its tokens. That a price is the number of bits that get written, and that the writer follows the plan, are only tested.
-- A match that's been found is followed as far as the renaming holds, up to the end of its file or passage. Finding it is only tested.
+- Comparing two passages' shapes never stops short while the renaming still holds. Finding passages to compare is only tested.
 - The lexer never panics and always moves forward, on any bytes.
 - Nothing is unpacked from an archive whose checksum is wrong.
 - The program only writes to the disk by the library's calls that save a new file and build a folder. That those overwrite nothing is tested.
