@@ -9,12 +9,12 @@ import crc
 import cursor
 import leb128
 import parallel
-import ./comments
+import ./v1/comments
 import ./damage { Damage }
-import ./spacing
+import ./v1/spacing
 import ./streams { Splitter, Streams, Words }
-import ./token_stream
-import ./transcript { RenamedCopy, Totals }
+import ./v1/token_stream
+import ./v1/transcript { RenamedCopy, Totals }
 import ./word_lists
 
 const magic = "NSK\u{1}"

@@ -3,7 +3,7 @@ import printf
 import ./archive { Section, Unpacked }
 import ./streams { Streams, comment_mark }
 import ./tokens { Token }
-import ./transcript { RenamedCopy }
+import ./v1/transcript { RenamedCopy }
 
 // Names come from students, so they mustn't be able to control a terminal.
 fn shown(name: [u8]) -> Text { printf.replace_control_chars(name.utf8_lossy()) }

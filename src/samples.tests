@@ -1,9 +1,9 @@
 // Inputs that the tests of several modules share.
 import ./shapes { History }
 import ./streams { Splitter, Streams }
-import ./token_stream
+import ./v1/token_stream
 import ./tokens { Token }
-import ./transcript { RenamedCopy, Totals }
+import ./v1/transcript { RenamedCopy, Totals }
 
 pub const total = """
   # Adds up the even numbers.

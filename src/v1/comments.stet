@@ -1,9 +1,9 @@
 // The comment stream, which says what comment each mark in a gap stands for: the one at the same
 // place in a copy's source, the next new one, or an earlier one by its number.
-import ./damage { Damage }
-import ./mixer { hash }
-import ./range_coder { Coder, Reader, Writer }
-import ./streams { Words, comment_mark }
+import ../damage { Damage }
+import ../mixer { hash }
+import ../range_coder { Coder, Reader, Writer }
+import ../streams { Words, comment_mark }
 import ./transcript { RenamedCopy }
 
 pub fn encode(comments: [u32], gaps: [u32], copies: [RenamedCopy], words: Words) -> List<u8> {

@@ -1,7 +1,7 @@
 import cursor/bits
 import ./codebook { Field }
-import ./samples { Fragment, source_of, split }
-import ./tokens { Token, is_name }
+import ../samples { Fragment, source_of, split }
+import ../tokens { Token, is_name }
 import ./transcript { Totals }
 
 data Setup { script: Transcript, chains: Chains, book: Codebook }

@@ -7,10 +7,10 @@
 // So the price of spelling out any passage is known without writing it.
 import cursor/bits
 import ./codebook { Codebook, Family, Field, number_family, number_field }
-import ./damage { Damage }
-import ./shapes { History }
-import ./streams { Streams }
-import ./tokens { Token, class_count, class_of, first_literal, first_name, is_name }
+import ../damage { Damage }
+import ../shapes { History }
+import ../streams { Streams }
+import ../tokens { Token, class_count, class_of, first_literal, first_name, is_name }
 
 // A symbol below `recent_limit` is one of the file's latest names, by how many other names have
 // been used since. A "new" symbol is the next word in its list, and a "known" one has its number

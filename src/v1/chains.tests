@@ -1,4 +1,4 @@
-import ./samples { Fragment, history_of, source_of, split, split_texts }
+import ../samples { Fragment, history_of, source_of, split, split_texts }
 
 fn plain_hash(passage: [Shape]) -> u64 {
   var hash = u64(0)

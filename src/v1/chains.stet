@@ -1,6 +1,6 @@
 // Hash chains, which link each position to the last one where a passage of the same shape began.
 import parallel
-import ./shapes { Shape }
+import ../shapes { Shape }
 
 const max_width = 256
 

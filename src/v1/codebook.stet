@@ -2,7 +2,7 @@
 // both count symbols and rebuild the codes at the same points, so no code is ever stored. Between
 // those points the codes stand still, and each field has a fixed price.
 import cursor/bits
-import ./damage { Damage }
+import ../damage { Damage }
 import ./huffman { Code }
 
 // A symbol in the code of a context, followed by `extra_bits` plain bits.

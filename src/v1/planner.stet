@@ -2,7 +2,7 @@
 // unless waiting for the next token would save more.
 import ./chains { Chains }
 import ./codebook { Codebook }
-import ./shapes
+import ../shapes
 import ./transcript { RenamedCopy, Transcript }
 
 // The bits that the token at `at` takes when it's spelled out.

@@ -8,10 +8,10 @@ import parallel
 import cursor/bits
 import ./chains { Chains }
 import ./codebook { Field }
-import ./damage { Damage }
+import ../damage { Damage }
 import ./planner
-import ./shapes
-import ./tokens { Token }
+import ../shapes
+import ../tokens { Token }
 import ./transcript { RenamedCopy, Totals, Transcript }
 
 // A passage that starts at `start` ends with its file, or else at this position. There's always

@@ -1,10 +1,10 @@
 // The spacing stream, which says what gap comes before each token. It's coded after the tokens, so
 // a gap can be predicted from the tokens on both sides, from the habits of the file's author, and
 // from the gap at the same place in a copy's source.
-import ./damage { Damage }
-import ./mixer { hash }
-import ./range_coder { Coder, Reader, Writer }
-import ./tokens { Class, Token, class_count, class_of }
+import ../damage { Damage }
+import ../mixer { hash }
+import ../range_coder { Coder, Reader, Writer }
+import ../tokens { Class, Token, class_count, class_of }
 import ./transcript { RenamedCopy }
 
 // Once this many gaps in a row have been their source's, one quick bit says whether the next is.

@@ -1,4 +1,4 @@
-import ./samples { split_texts }
+import ../samples { split_texts }
 
 fn transcript_of(source: Str) -> Transcript {
   parts = split_texts([source])

@@ -1,7 +1,7 @@
 // Canonical Huffman codes. Each symbol takes a whole number of bits, so the price of anything
 // that's written in them is known exactly beforehand.
 import cursor/bits
-import ./damage { Damage }
+import ../damage { Damage }
 
 const max_bits = 32
 

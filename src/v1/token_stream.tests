@@ -1,5 +1,5 @@
-import ./samples { Fragment, source_of, split, split_texts }
-import ./streams { Streams }
+import ../samples { Fragment, source_of, split, split_texts }
+import ../streams { Streams }
 
 fn encoded(parts: Streams) -> Encoded { encode(parts.tokens, Totals.of(parts)) }
 

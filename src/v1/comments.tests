@@ -1,5 +1,5 @@
-import ./samples { Fragment, copies_in, source_of, split, split_texts }
-import ./streams { Streams }
+import ../samples { Fragment, copies_in, source_of, split, split_texts }
+import ../streams { Streams }
 
 // Checks the round trip, and returns the stream's size.
 fn coded_size(parts: Streams) -> Size {
