@@ -1,0 +1,146 @@
+// Writes and reads a stream of fields, each in the prefix code of its context. The writer and the
+// reader both count symbols and rebuild the codes at the same points, so no code is ever stored.
+// Those points are the calls of `adapt`. Between them, each field has a fixed price.
+import hint
+import cursor/bits
+import ./damage { Damage }
+import ./prefix_code { Code, Symbol, escape, length_of, value_of }
+
+// A symbol in the code of a context, followed by `extra_bits` plain bits.
+pub data Field { context: Size, symbol: Symbol, extra: Size = 0, extra_bits: Size = 0 }
+
+// Numbers below `1 << direct_bits` are their own symbols. A larger number's symbol gives its size
+// and the two bits below its highest, and the rest are plain.
+pub table Scale | direct_bits: Int {
+  amount        | 3
+  word          | 7  // Words are numbered as they're met, so common and rare ones are neighbors.
+}
+
+pub inline fn number_field(context: Size, number: Size, scale: Scale = :amount) -> Field {
+  is_direct = number < 1 << scale.direct_bits
+  extra_bits = if is_direct { 0 } else { u64(number).bit_width() - 3 }
+  top = number >> extra_bits
+  symbol = if is_direct { number } else { first_symbol(scale) + 4 * extra_bits + top }
+  Field { context, symbol: u8(symbol), extra: number - (top << extra_bits), extra_bits }
+}
+
+// This puts the symbols of the larger numbers just after the direct ones.
+inline fn first_symbol(scale: Scale) -> Int {
+  (1 << scale.direct_bits) - 4 * (scale.direct_bits - 1)
+}
+
+// Most contexts are never used, so they share the first code, which stays blank, until they are.
+type Codebook { slots: List<u16>, codes: List<Code>, due: List<u16> = [] }
+
+fn Codebook.new(context_count: Size) -> Codebook {
+  Codebook { slots: List.filled(context_count, u16(0)), codes: [Code.new()] }
+}
+
+inline fn Codebook.slot_to_use(edit self, context: Size) -> u16 {
+  slot = @slots[context]
+  if slot == 0 { @add_code(context) } else { slot }
+}
+
+fn Codebook.add_code(edit self, context: Size) -> u16 {
+  hint.no_inline()
+  @slots[context] = u16(@codes.size)
+  @codes.push(Code.new())
+  @slots[context]
+}
+
+inline fn Codebook.adapt(edit self) {
+  while @due.pop() is some(slot) { @codes[slot].rebuild() }
+}
+
+pub type Writer { book: Codebook, output: bits.Writer }
+
+pub fn Writer.new(context_count: Size) -> Writer {
+  Writer { book: Codebook.new(context_count), output: bits.Writer.new() }
+}
+
+// Returns the number of bits that `write` would add.
+pub inline fn Writer.price(self, field: Field) -> Int {
+  code = @book.codes[@book.slots[field.context]]
+  pattern = code.patterns[field.symbol]
+  length = if pattern == 0 { length_of(code.patterns[escape]) + 8 } else { length_of(pattern) }
+  length + field.extra_bits
+}
+
+pub inline fn Writer.write(edit self, field: Field) {
+  slot = @book.slot_to_use(field.context)
+  edit code = @book.codes[slot]
+  pattern = code.patterns[field.symbol]
+  var value = value_of(pattern), length = length_of(pattern)
+  if pattern == 0 {
+    value = (value_of(code.patterns[escape]) << 8) + Int(field.symbol)
+    length = length_of(code.patterns[escape]) + 8
+  }
+
+  if code.count(field.symbol) { @book.due.push(slot) }
+  if length + field.extra_bits <= 32 {
+    @output.put((value << field.extra_bits) + field.extra, length + field.extra_bits)
+  } else {
+    @put_long(value, length, field)
+  }
+}
+
+fn Writer.put_long(edit self, value: Int, length: Int, field: Field) {
+  hint.no_inline()
+  @output.put(value, length)
+  if field.extra_bits > 32 { @output.put(field.extra >> 32, field.extra_bits - 32) }
+  @output.put(field.extra, min(field.extra_bits, 32))
+}
+
+pub inline fn Writer.adapt(edit self) { @book.adapt() }
+
+pub fn Writer.finish(take self) -> List<u8> { (take @output).finish() }
+
+// Past the end of its input it reads zeros, until `adapt` or `finish` reports that.
+pub type Reader { book: Codebook, input: [u8], position: Size = 0 }
+
+pub fn Reader.new(context_count: Size, input: [u8]) -> Reader {
+  Reader { book: Codebook.new(context_count), input }
+}
+
+pub inline fn Reader.symbol(edit self, context: Size) -> Symbol {
+  slot = @book.slot_to_use(context)
+  edit code = @book.codes[slot]
+  ahead = bits.peek_at(@input, @position)
+  entry = code.entry_at(ahead)
+  var symbol = value_of(entry), length = length_of(entry)
+  if symbol >= escape {
+    symbol = Int((ahead <<% length) >> 56)
+    length += 8
+  }
+
+  @position += length
+  if code.count(u8(symbol)) { @book.due.push(slot) }
+  u8(symbol)
+}
+
+// Reads what `number_field` made, and fails unless it's less than `end`.
+pub inline fn Reader.number(edit self, context: Size, end: Int, scale: Scale = :amount) -> Size {
+  claim if succeeds { result < end }
+
+  symbol = Int(@symbol(context))
+  is_direct = symbol < 1 << scale.direct_bits
+  extra_bits = if is_direct { 0 } else { ((symbol - first_symbol(scale)) >> 2) - 1 }
+  top = if is_direct { symbol } else { 4 + (symbol & 3) }
+  if extra_bits > 54 { fail Damage.bad_number }
+
+  number = (top << extra_bits) + Int((bits.peek_at(@input, @position) >> 1) >> (63 - extra_bits))
+  @position += extra_bits
+  if number >= min(end, Size.largest() + 1) { fail Damage.bad_number }
+  number
+}
+
+pub inline fn Reader.adapt(edit self) {
+  if @position > 8 * @input.size { fail Damage.cut_short }
+  @book.adapt()
+}
+
+// Fails unless just the whole input has been read.
+pub fn Reader.finish(self) {
+  if @position > 8 * @input.size { fail Damage.cut_short }
+  if @position <= 8 * @input.size - 8 { fail Damage.extra_bytes }
+}
