@@ -1,0 +1,134 @@
+// Compresses a list of words, such as the distinct names or the distinct comments. The first byte
+// of a list that isn't empty says which of two methods it's in.
+//
+// The quick method cuts each word into pieces, as "sum_even" into "sum" and "_even". It spells a
+// piece the first time, and gives its number after that. The other is that of word_lists, which is
+// smaller on varied text and some twenty times slower.
+import ./damage { Damage }
+import ./dictionary { Dictionary, Id, Words }
+import ./fields { Field, Reader, Writer, number_field }
+import ./sequence { Sequence }
+import ./word_lists
+
+pub type Effort = quick | thorough
+
+const by_pieces: u8 = 0
+const by_mixing: u8 = 1
+
+// The contexts. Each of a word's first pieces has its own, and so has a byte after each `Letter`.
+const size_context = 0
+const first_piece_context = 1
+const piece_context_count = 8
+const first_byte_context = first_piece_context + piece_context_count
+const context_count = first_byte_context + Letter.all.size
+
+type Letter = start | vowel | consonant | digit | other
+
+const letters: List<Letter> = List.filled_by(256, code => {
+  match u8(code).lower_ascii() {
+    'a' | 'e' | 'i' | 'o' | 'u' => :vowel
+    'a'..='z' => :consonant
+    '0'..='9' => :digit
+    else => :other
+  }
+})
+
+inline fn piece_context(position: Size) -> Size {
+  first_piece_context + min(position, piece_context_count - 1)
+}
+
+pub fn encode(words: [[u8]], effort: Effort) -> List<u8> {
+  if words.is_empty() { return [] }
+
+  // A word with a zero byte is a whole file that isn't text, and would only grow if it were cut up.
+  if effort == :thorough or words.any(word => word.has(0)) {
+    return [by_mixing].list() + word_lists.encode(words.map(word => copy word))
+  }
+
+  var writer = Writer.new(context_count), pieces = Dictionary.new(), sequence = Sequence.new()
+  writer.write(number_field(size_context, words.size))
+  for word in words {
+    var at: Size = 0, position: Size = 0
+    loop {
+      piece = word[at..piece_end(word, at)]
+      id = pieces.intern(piece)
+      is_new = id == sequence.used_count()
+      sequence.write(id, piece_context(position), edit writer)
+      if is_new { spell(piece, edit writer) }
+      if id == 0 { break }
+      (at, position) = (at + piece.size, position + 1)
+    }
+  }
+
+  [by_pieces].list() + writer.finish()
+}
+
+// A piece is any byte, and the run of digits or of small letters that follows it. The piece at the
+// end of a word is empty.
+inline fn piece_end(word: [u8], start: Size) -> Size {
+  if start == word.size { return start }
+
+  var at = start + 1
+  if at < word.size and word[at].is_digit() {
+    while at < word.size and word[at].is_digit() { at += 1 }
+  } else {
+    while at < word.size and word[at] >= 'a' { at += 1 }
+  }
+
+  at
+}
+
+fn spell(piece: [u8], edit writer: Writer) {
+  writer.write(number_field(size_context, piece.size - 1))
+  var last = Letter.start
+  for byte in piece {
+    writer.write(Field { context: first_byte_context + Int(last), symbol: byte })
+    writer.adapt()
+    last = letters[byte]
+  }
+}
+
+// The words that it returns are numbered from 1.
+pub fn decode(input: [u8]) -> Words fails Damage {
+  var words = Words.new()
+  match input.first() {
+    none => {}
+    some(phrases.by_pieces) => read_pieces(input[1..], edit words)
+    some(phrases.by_mixing) => for word in word_lists.decode(input[1..]) { _ = words.push(word) }
+    else => fail Damage.bad_number
+  }
+
+  words
+}
+
+fn read_pieces(input: [u8], edit words: Words) {
+  var reader = Reader.new(context_count, input), pieces = Words.new(), sequence = Sequence.new()
+  var word = List<u8>()
+  for _ in 0..reader.number(size_context, dictionary.flag - 1) {
+    word.clear()
+    var position: Size = 0
+    loop {
+      id = sequence.read(piece_context(position), edit reader)
+      if id == 0 { break }
+      if id == pieces.count() { _ = pieces.push(read_spelling(edit reader)) }
+      word.extend(pieces.text_of(id))
+      position += 1
+    }
+
+    _ = words.push(word)
+  }
+
+  reader.finish()
+}
+
+fn read_spelling(edit reader: Reader) -> List<u8> {
+  var piece = List<u8>(), last = Letter.start
+  for _ in 0..=reader.number(size_context, Size.largest()) {
+    byte = reader.symbol(first_byte_context + Int(last))
+    reader.adapt()
+    piece.push(byte)
+    last = letters[byte]
+  }
+
+  piece
+}
