@@ -1,6 +1,7 @@
 // Replaces each name with the distance to its previous use, which renaming doesn't change. Two
 // passages are then the same up to renaming exactly when their shapes agree, once a distance that
 // reaches back beyond the start of its passage is read as "first use". (Brenda Baker, 1993.)
+import masks
 import ./tokens { Token, first_name, is_name }
 
 // The most tokens in one copy. A use that's further back than this can't be in the same copy.
@@ -57,8 +58,35 @@ pub fn History.push(edit self, token: Token) {
   @tokens.push(token)
 }
 
+// Does what `push` would for each token, without a branch on whether it's a name. Their numbers,
+// not counting `first_name`, are all below `word_count`.
+pub fn History.extend(edit self, more: [Token], word_count: Size) {
+  claim @tokens == old @tokens + more
+
+  start = @tokens.size
+  @last_uses.grow_to(word_count, -1)
+  @tokens.extend(more)
+  @shapes.extend(more)
+
+  edit added = @shapes[start..]
+  edit last_uses = @last_uses[..]
+  for offset in 0..added.size {
+    token = added[offset]
+    edit last_use = last_uses[token & (first_name - 1)]
+    distance = start + offset - last_use
+    name_shape = if (last_use >= 0) & (distance <= max_length) { distance } else { 0 }
+    added[offset] = u32(if is_name(token) { name_shape } else { first_fixed + token })
+    last_use = if is_name(token) { start + offset } else { last_use }
+  }
+}
+
 // Returns a shape as it looks from inside a passage that began `offset` tokens earlier.
 pub fn within(shape: Shape, offset: Int) -> Shape {
+  if (offset < shape) & (shape < first_fixed) { 0 } else { shape }
+}
+
+// The same, for vector code.
+pub inline fn lane_within(shape: Shape, offset: u32) -> Shape {
   if (offset < shape) & (shape < first_fixed) { 0 } else { shape }
 }
 
@@ -91,6 +119,35 @@ pub fn History.match_length(self, from: Size, to: Size, limit: Size) -> Size {
 
     // So only this one token has to be compared, and no table of names is needed.
     proof shapes_decide(@tokens, from, to, offset, old_shapes[offset], new_shapes[offset])
+    if within(old_shapes[offset], offset) != within(new_shapes[offset], offset) { return offset }
+  }
+
+  limit
+}
+
+const lane_count = 16
+
+// Does what `match_length` does, many tokens at a time.
+pub simd fn History.quick_match_length(self, from: Size, to: Size, limit: Size) -> Size {
+  require from <= to, limit <= max_length, to + limit <= @shapes.size
+
+  tested claim same as History.match_length
+
+  old_shapes = @shapes[from..from + limit]
+  new_shapes = @shapes[to..to + limit]
+  var done: Size = 0
+  while done + lane_count <= limit {
+    (before, after) = (old_shapes[done..done + lane_count], new_shapes[done..done + lane_count])
+    differing = masks.bitmask_x16(k => {
+      offset = u32(done) +% u32(k)
+      lane_within(before[k], offset) != lane_within(after[k], offset)
+    })
+
+    if differing != 0 { return done + differing.trailing_zeros() }
+    done += lane_count
+  }
+
+  for offset in done..limit {
     if within(old_shapes[offset], offset) != within(new_shapes[offset], offset) { return offset }
   }
 

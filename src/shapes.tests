@@ -1,4 +1,4 @@
-import ./samples { history_of, split_texts }
+import ./samples { Fragment, history_of, source_of, split, split_texts }
 
 // Returns how many tokens at the start of `second` are a renamed copy of `first`.
 fn shared_length(first: Str, second: Str) -> Size {
@@ -29,4 +29,28 @@ test "names are told apart across the longest copy" (is_same_name: Bool) {
   (a, b) = (u32(first_name), u32(first_name + 1))
   history = history_of([a].list() + filler + [a, b] + filler + [if is_same_name { b } else { a }])
   expect history.match_length(0, max_length, max_length) == max_length - Int(not is_same_name)
+}
+
+test "many tokens at a time give what one at a time does" (files: List<List<Fragment>>, to: u16) {
+  parts = split(files.map(file => source_of(file)))
+  all = parts.tokens
+  plain = history_of(all)
+
+  var history = History.new()
+  for some_tokens in all.chunks(100) { history.extend(some_tokens, 1000 + all.size) }
+  expect history.tokens == all and history.shapes == plain.shapes
+
+  start = Int(to) % (all.size + 1)
+  limit = min(all.size - start, max_length)
+  for from in 0..=start {
+    expect history.quick_match_length(from, start, limit) == plain.match_length(from, start, limit)
+  }
+}
+
+test "a name is remembered for just as long when many tokens are added at a time" {
+  name = u32(first_name)
+  all = [name].list() + List.filled(max_length - each(0, 1), tokens.end_of_file) + [name]
+  var history = History.new()
+  history.extend(all, 1)
+  expect history.shapes.last() == history_of(all).shapes.last()
 }
