@@ -1,0 +1,104 @@
+import ./damage { Damage }
+import ./dictionary { Words }
+import ./scanner { Scanner }
+import ./token_reader { TokenReader }
+
+// A speller that's about to write `source`, and the names and literals that a reader will need.
+pub data Setup { speller: Speller, names: Words, literals: Words }
+
+pub fn set_up(source: [u8]) -> Setup {
+  var scanner = Scanner.new(), speller = Speller.new()
+  scanner.scan(source)
+  words = scanner.words.words
+  speller.begin_passage(scanner.file_tokens(), words.count())
+
+  var names = Words.new(), literals = Words.new()
+  for head in words.heads[first_literal..] {
+    edit list = if is_name(head.id) { names } else { literals }
+    _ = list.push(words.text_of(head.id))
+  }
+
+  Setup { speller, names, literals }
+}
+
+// Spells out the tokens before the copy, and returns its draft.
+fn Setup.draft_at(edit self, from: Size, to: Size, length: Size) -> Draft {
+  while @speller.done < to { @speller.write_token() }
+  var draft = Draft.new()
+  @speller.spell_copy(RenamedCopy { from, to, length }, edit draft)
+  draft
+}
+
+// Spells out the rest, and returns the tokens that are read back.
+fn Setup.read_back(take self, token_count: Size) -> List<Token> {
+  while @speller.done < @speller.size() { @speller.write_token() }
+  bytes = (take @speller).finish()
+  var reader = TokenReader.new(bytes, token_count, @names, @literals)
+  reader.read_file()
+  reader.finish()
+  copy reader.tokens()
+}
+
+fn expect_read_back(source: Str, copies: [(Size, Size, Size)]) {
+  var setup = set_up(source)
+  for (from, to, length) in copies {
+    draft = setup.draft_at(from, to, length)
+    setup.speller.write_copy(draft)
+  }
+
+  all = copy setup.speller.history.tokens
+  expect setup.read_back(all.size) == all
+}
+
+test "a table has one entry for each distinct name" {
+  var setup = set_up("a = b + a * c; x = b + x * a;")
+  first = setup.draft_at(0, 8, 6)
+
+  // After the source and the length, x is new and b stays.
+  expect first.fields.map(field => Int(field.symbol))
+    == [grammar.near_copy, 0, 5, grammar.new_name, grammar.kept_name]
+
+  // Three names have been brought in since a.
+  setup.speller.write_copy(first)
+  expect setup.draft_at(6, 14, 2).fields.map(field => Int(field.symbol))
+    == [grammar.near_copy, 0, 1, 3]
+}
+
+test "tokens read back, with more names than count as local" {
+  expect_read_back(List.filled_by(600, i => "v{i * i % 101} {i % 70}").join(" + "), [])
+}
+
+test "a copy reads back, with names that trade places" {
+  expect_read_back("a = b + a * 37; b = a + b * 37;", [(0, 8, 8)])
+}
+
+test "a copy may overlap its source, and rename as the last one did" {
+  expect_read_back("a = a; b = b; c = c; d = d; a = a;", [(0, 4, 4), (0, 8, 8), (2, 18, 2)])
+  expect_read_back("a = b; a = b; c = d; c = d;", [(0, 8, 4), (4, 12, 4)])
+}
+
+test "a table that gives two names the same new name is refused" {
+  var setup = set_up("a + b; c + c;")
+
+  // The copy of "a + b" has an entry for a. The one that's added gives b the latest name, too.
+  var draft = setup.draft_at(0, 4, 3)
+  context = grammar.entry_context(grammar.entry_kind(grammar.new_name), false)
+  draft.fields.push(Field { context, symbol: 0 })
+  setup.speller.write_copy(draft)
+  expect setup.read_back(9) fails Damage.merged_names
+}
+
+test "a copy that passes the limit is refused" {
+  var setup = set_up("a + b; c + d;")
+  draft = setup.draft_at(0, 4, 4)
+  setup.speller.write_copy(draft)
+  expect setup.read_back(7) fails Damage.bad_number
+}
+
+test "any symbols are refused, or give tokens whose words exist" (symbols: List<u8>, count: u8) {
+  Setup { names, literals, .. } = set_up("a b 37")
+  bytes = [grammar.new_name, grammar.new_name].map(symbol => u8(symbol)) + symbols.map(s => s % 48)
+  var reader = TokenReader.new(bytes, count, names, literals)
+  reader.read_file() catch _ { return }
+  expect reader.tokens().all(token => reader.words.heads[index_of(token)].id == token)
+}

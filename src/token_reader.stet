@@ -1,0 +1,231 @@
+// Reads the token stream, a file at a time.
+import hint
+import ./damage { Damage }
+import ./dictionary { Words, index_of }
+import ./fields { Reader }
+import ./grammar { RenamedCopy }
+import ./shapes
+import ./tokens { Token, end_of_file, first_literal, is_name }
+
+// When a name was last met in each way. Passages and copies are told apart by their starts plus
+// one.
+data Marks {
+  used_in: Size = 0,     // the passage
+  renamed_in: Size = 0,  // the passage in which a copy turned it into `renamed_to`
+  taken_in: Size = 0,    // the copy that turned some name into it
+  renamed_to: Token = 0,
+}
+
+// The words that haven't been met yet are those from `next` on.
+type Supply { words: Words, next: Size = 1 }
+
+pub type TokenReader {
+  reader: Reader,
+  token_count: Size,
+  names: Supply,
+  literals: Supply,
+  pub readonly words: Words,
+  pub readonly copies: List<RenamedCopy> = [],
+  last_copy: RenamedCopy = RenamedCopy { from: 0, to: 0, length: 0 },
+
+  all: List<Token> = [],  // with room for the passage, beyond `done`
+  done: Size = 0,
+  passage: Size = 0,
+  locals: List<Token> = [],  // the passage's names, in order of first use
+
+  // These are for each word. `mapped` has what it becomes in the copy that's being read, or else
+  // `end_of_file`. `sources` has the names that the copy has mapped.
+  marks: List<Marks>,
+  mapped: List<Token>,
+  sources: List<Size> = [],
+}
+
+pub fn TokenReader.new(
+  input: [u8],
+  token_count: Size,
+  take names: Words,
+  take literals: Words,
+) -> TokenReader {
+  var words = Words.new()
+  for text in tokens.built_in[1..] { _ = words.push(text) }
+  TokenReader {
+    reader: Reader.new(grammar.context_count, input),
+    token_count,
+    names: Supply { words: names },
+    literals: Supply { words: literals },
+    words,
+    marks: List.filled(first_literal, Marks {}),
+    mapped: List.filled_by(first_literal, token => u32(token)),
+  }
+}
+
+// The tokens of the files so far.
+pub fn TokenReader.tokens(self) -> [Token] { @all[..@done] }
+
+pub fn TokenReader.read_file(edit self) {
+  loop {
+    limit = min(@done + shapes.max_length, @token_count)
+    if @done == limit { fail Damage.cut_short }
+
+    @all.grow_to(limit, 0)
+    @passage = @done + 1
+    @locals.clear()
+    while @done < limit {
+      @read_step(limit)
+      @reader.adapt()
+      if @all[@done - 1] == end_of_file { return }
+    }
+  }
+}
+
+// Fails unless just the whole stream has been read.
+pub fn TokenReader.finish(self) {
+  @reader.finish()
+  if @done != @token_count { fail Damage.extra_bytes }
+}
+
+inline fn TokenReader.read_step(edit self, limit: Size) {
+  to = @done
+  context = grammar.step_context(@all, to, to == @last_copy.to + @last_copy.length)
+  symbol = Int(@reader.symbol(context))
+  if symbol is grammar.near_copy | grammar.far_copy { return @read_copy(symbol, limit) }
+
+  @all[to] = if symbol >= grammar.first_built_in {
+    if symbol >= grammar.first_built_in + first_literal { fail Damage.bad_number }
+    u32(symbol - grammar.first_built_in)
+  } else if symbol == grammar.new_literal {
+    @new_word(false)
+  } else if symbol == grammar.known_literal {
+    @known_word(grammar.literal_context, false)
+  } else {
+    @read_name(symbol, to)
+  }
+
+  @done += 1
+}
+
+inline fn TokenReader.read_name(edit self, symbol: Int, at: Size) -> Token {
+  if symbol < grammar.local_limit {
+    return @locals.get(@locals.size - 1 - symbol) else fail Damage.bad_number
+  }
+
+  name = match symbol {
+    grammar.known_name => @known_word(grammar.name_context, true)
+    grammar.new_name => @new_word(true)
+    grammar.far_name => @all[at - 1 - @reader.number(grammar.far_name_context, at)]
+    else => fail Damage.bad_number
+  }
+
+  if not is_name(name) { fail Damage.bad_number }
+  @bring_in(name)
+  name
+}
+
+inline fn TokenReader.bring_in(edit self, name: Token) {
+  if replace(edit @marks[index_of(name)].used_in, @passage) != @passage { @locals.push(name) }
+}
+
+inline fn TokenReader.known_word(edit self, context: Size, wants_name: Bool) -> Token {
+  index = first_literal + @reader.number(context, @words.count() - first_literal, :word)
+  token = @words.heads[index].id
+  if is_name(token) != wants_name { fail Damage.bad_number }
+  token
+}
+
+fn TokenReader.new_word(edit self, wants_name: Bool) -> Token {
+  hint.no_inline()
+  edit supply = if wants_name { @names } else { @literals }
+  if supply.next >= supply.words.count() { fail Damage.bad_number }
+
+  token = @words.push(supply.words.text_of(u32(supply.next)), wants_name)
+  supply.next += 1
+  @marks.push(Marks {})
+  @mapped.push(if wants_name { end_of_file } else { token })
+  token
+}
+
+fn TokenReader.read_copy(edit self, symbol: Int, limit: Size) {
+  // No archive, however it was made, gets a copy past the reader that isn't one to one.
+  tested claim if succeeds {
+    @last_copy.to == old @done
+      and @last_copy.to + @last_copy.length == @done
+      and shapes.is_renaming(@all, @last_copy.from, @last_copy.to, @last_copy.length)
+  }
+
+  to = @done
+  from = if symbol == grammar.near_copy {
+    nearness = @reader.number(grammar.near_context, grammar.near_limit)
+    @last_copy.from + @last_copy.length + grammar.offset_of(nearness)
+  } else {
+    to - 1 - @reader.number(grammar.distance_context, to)
+  }
+
+  if not (0 <= from < to) { fail Damage.bad_number }
+  length = 1 + @reader.number(grammar.length_context, limit - to)
+
+  var offset = 0, last = grammar.no_entry
+  loop {
+    offset += copy_mapped(edit @all[from + offset..to + length], to - from, @mapped)
+    if offset == length { break }
+
+    source = @all[from + offset]
+    if source == end_of_file {
+      if offset + 1 < length { fail Damage.bad_number }
+      @all[to + offset] = end_of_file
+      break
+    }
+
+    last = @read_entry(source, to + offset, last)
+  }
+
+  for index in @sources { @mapped[index] = end_of_file }
+  @sources.clear()
+  @last_copy = RenamedCopy { from, to, length }
+  @copies.push(@last_copy)
+  @done += length
+}
+
+// Fills `span` from `distance` on with what the tokens that far back become, until it comes to one
+// that isn't mapped. Returns how many it filled.
+inline fn copy_mapped(edit span: [Token], distance: Size, mapped: [Token]) -> Size {
+  require distance <= span.size
+
+  for offset in 0..span.size - distance {
+    token = mapped[index_of(span[offset])]
+    if token == end_of_file { return offset }
+    span[offset + distance] = token
+  }
+
+  span.size - distance
+}
+
+// Reads and maps what the name `source` becomes, for the token at `at`.
+inline fn TokenReader.read_entry(
+  edit self,
+  source: Token,
+  at: Size,
+  last: grammar.EntryKind,
+) -> grammar.EntryKind {
+  index = index_of(source)
+  was_renamed = @marks[index].renamed_in == @passage
+  symbol = Int(@reader.symbol(grammar.entry_context(last, was_renamed)))
+  name = if symbol == grammar.as_before and was_renamed {
+    @marks[index].renamed_to
+  } else if symbol == grammar.kept_name {
+    @bring_in(source)
+    source
+  } else {
+    @read_name(symbol, at)
+  }
+
+  this_copy = @done + 1
+  if replace(edit @marks[index_of(name)].taken_in, this_copy) == this_copy {
+    fail Damage.merged_names
+  }
+
+  @marks[index].renamed_in = @passage
+  @marks[index].renamed_to = name
+  @mapped[index] = name
+  @sources.push(index)
+  grammar.entry_kind(symbol)
+}
