@@ -31,6 +31,8 @@ pub inline fn Words.text_of(self, id: Id) -> [u8] {
   @text[@bounds[index_of(id)]..@bounds[index_of(id) + 1]]
 }
 
+pub fn Words.texts(self) -> List<[u8]> { @heads.map(head => @text_of(head.id)) }
+
 pub fn Words.push(edit self, word: [u8], is_flagged: Bool = false) -> Id {
   if @count() >= flag { panic("there are more distinct words than ids") }
 

@@ -3,7 +3,6 @@
 //
 // A copy is where its source is, its length and a renaming table. The table has an entry for each
 // distinct name in the source, in order of first use, which says what that name becomes.
-import ./fields { Field }
 import ./tokens { Token, class_count, class_of, is_name }
 
 // The `length` tokens at `to` are those at `from`, renamed. The two may overlap.
@@ -33,7 +32,9 @@ pub const first_built_in = far_copy + 1
 pub const near_limit = 512
 
 // Numbers the offsets 0, -1, 1, -2 and so on.
-pub inline fn nearness(offset: Int) -> Size { if offset < 0 { -2 * offset - 1 } else { 2 * offset } }
+pub inline fn nearness(offset: Int) -> Size {
+  if offset < 0 { -2 * offset - 1 } else { 2 * offset }
+}
 
 pub inline fn offset_of(nearness: Size) -> Int {
   if nearness % 2 == 1 { -(nearness + 1) / 2 } else { nearness / 2 }
@@ -70,11 +71,12 @@ pub inline fn entry_context(last: EntryKind, was_renamed: Bool) -> Size {
 pub inline fn step_context(all: [Token], at: Size, is_after_copy: Bool) -> Size {
   last = if at >= 1 { all[at - 1] } else { tokens.end_of_file }
   before_last = if at >= 2 { all[at - 2] } else { tokens.end_of_file }
-  first_step_context + if is_after_copy {
-    2 * class_count + class_of(last)
-  } else if is_name(last) {
-    class_count + class_of(before_last)
-  } else {
-    class_of(last)
-  }
+  first_step_context
+    + if is_after_copy {
+      2 * class_count + class_of(last)
+    } else if is_name(last) {
+      class_count + class_of(before_last)
+    } else {
+      class_of(last)
+    }
 }

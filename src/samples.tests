@@ -2,7 +2,7 @@
 import ./shapes { History }
 import ./streams { Splitter, Streams }
 import ./v1/token_stream
-import ./tokens { Token }
+import ./tokens { Token, is_name }
 import ./v1/transcript { RenamedCopy, Totals }
 
 pub const total = """
@@ -69,4 +69,17 @@ pub fn history_of(all: [Token]) -> History {
 
 pub fn copies_in(parts: Streams) -> List<RenamedCopy> {
   token_stream.encode(parts.tokens, Totals.of(parts)).copies
+}
+
+// The spec's rule, with a pair of tables and no shapes.
+pub fn is_one_to_one(before: [Token], after: [Token]) -> Bool {
+  var forward = Map<Token, Token>(), backward = Map<Token, Token>()
+  for at, token in before {
+    other = after[at]
+    if token != other and not (is_name(token) and is_name(other)) { return false }
+    if forward.get_or_insert(token, other) != other { return false }
+    if backward.get_or_insert(other, token) != token { return false }
+  }
+
+  true
 }

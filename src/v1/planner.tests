@@ -1,7 +1,6 @@
 import cursor/bits
 import ./codebook { Field }
-import ../samples { Fragment, source_of, split }
-import ../tokens { Token, is_name }
+import ../samples { Fragment, is_one_to_one, source_of, split }
 import ./transcript { Totals }
 
 data Setup { script: Transcript, chains: Chains, book: Codebook }
@@ -31,19 +30,6 @@ fn bits_written(take book: Codebook, fields: [Field]) -> Int {
   writer.put(1, 1)
   bytes = writer.finish()
   8 * bytes.size - 1 - u64(bytes[bytes.size - 1]).trailing_zeros()
-}
-
-// The spec's rule, with a pair of tables and no shapes.
-fn is_one_to_one(before: [Token], after: [Token]) -> Bool {
-  var forward = Map<Token, Token>(), backward = Map<Token, Token>()
-  for at, token in before {
-    other = after[at]
-    if token != other and not (is_name(token) and is_name(other)) { return false }
-    if forward.get_or_insert(token, other) != other { return false }
-    if backward.get_or_insert(other, token) != token { return false }
-  }
-
-  true
 }
 
 test "each copy is one to one, and writes fewer bits than its tokens would" (

@@ -1,0 +1,137 @@
+// A block holds some files' contents, and is coded without the help of any other block. It is:
+//
+//   a varint   the number of tokens
+//   sections   each `Section` from :names on, with its length before it as a varint
+//   4 bytes    the CRC-32 of the files' contents, lowest byte first
+import crc
+import cursor
+import leb128
+import ./damage { Damage }
+import ./fields { Writer }
+import ./joiner { Joiner }
+import ./phrases { Effort }
+import ./planner { Planner }
+import ./scanner { Scanner }
+import ./sequence { Sequence }
+import ./spacing { SpacingReader, SpacingWriter }
+import ./token_reader { TokenReader }
+import ./tokens { first_literal, is_name }
+
+pub fn pack(sources: [List<u8>], effort: Effort) -> List<u8> {
+  // People delete what they've packed, so no block is returned until it has been read back.
+  claim gives_back(result, sources)
+
+  bytes = encode(sources, effort)
+  if not gives_back(bytes, sources) { panic("a block doesn't give back its files") }
+  bytes
+}
+
+pub fn gives_back(bytes: [u8], sources: [List<u8>]) -> Bool {
+  {
+    var reader = BlockReader.new(bytes)
+    for source in sources {
+      reader.read_file()
+      if reader.file() != source { return false }
+    }
+
+    reader.finish()
+    true
+  } catch _ {
+    false
+  }
+}
+
+fn encode(sources: [List<u8>], effort: Effort) -> List<u8> {
+  var scanner = Scanner.new(), planner = Planner.new(effort), spacing = SpacingWriter.new()
+  var comments = Writer.new(1), comment_order = Sequence.new(), checksum = u32(0)
+  for source in sources {
+    checksum = crc.crc32(checksum, source)
+    scanner.scan(source)
+    planner.add_file(scanner.file_tokens(), scanner.words.words.count())
+    gap_words = scanner.gap_words.words
+    spacing.add_file(scanner.file_gaps(), planner.tokens(), planner.file_copies, gap_words)
+    for comment in scanner.comments { comment_order.write(comment, 0, edit comments) }
+  }
+
+  var output = List<u8>()
+  leb128.put(edit output, u64(planner.tokens().size))
+  for list in word_lists(scanner) {
+    cursor.put_length_prefixed(edit output, phrases.encode(list, effort))
+  }
+
+  for stream in [planner.finish(), spacing.finish(), comments.finish()] {
+    cursor.put_length_prefixed(edit output, stream)
+  }
+
+  output.put_le32(checksum)
+  output
+}
+
+// Returns the names, the literals, the gaps and the comments.
+fn word_lists(scanner: Scanner) -> List<List<[u8]>> {
+  var names = List<[u8]>(), literals = List<[u8]>()
+  for head in scanner.words.words.heads[first_literal..] {
+    edit list = if is_name(head.id) { names } else { literals }
+    list.push(scanner.words.words.text_of(head.id))
+  }
+
+  [names, literals, scanner.gap_words.words.texts()[1..], scanner.comment_words.words.texts()[1..]]
+}
+
+// Reads a block's files in order.
+pub type BlockReader {
+  pub readonly section_sizes: List<Size>,
+  pub readonly tokens: TokenReader,
+  pub readonly spacing: SpacingReader,
+  pub readonly joiner: Joiner,
+  checksum: u32 = 0,
+  wanted_checksum: u32,
+}
+
+const section_count = 7
+
+pub fn BlockReader.new(input: [u8]) -> BlockReader fails Damage {
+  var fields = cursor.new(input), sections = List<[u8]>()
+  (token_count, wanted_checksum) = {
+    count = fields.varint_size()
+    for _ in 0..section_count { sections.push(fields.length_prefixed()) }
+    (count, fields.le32())
+  } catch _ {
+    fail Damage.cut_short
+  }
+
+  if not fields.is_at_end() { fail Damage.extra_bytes }
+
+  [names, literals, gap_words, comment_words, token_stream, spacing, comments] =
+    sections else panic("every section has been read")
+  BlockReader {
+    section_sizes: sections.map(section => section.size),
+    tokens: TokenReader.new(
+      token_stream,
+      token_count,
+      phrases.decode(names),
+      phrases.decode(literals),
+    ),
+    spacing: SpacingReader.new(spacing),
+    joiner: Joiner.new(phrases.decode(gap_words), phrases.decode(comment_words), comments),
+    wanted_checksum,
+  }
+}
+
+pub fn BlockReader.read_file(edit self) fails Damage {
+  (start, first_copy) = (@tokens.tokens().size, @tokens.copies.size)
+  @tokens.read_file()
+  @spacing.read_file(@tokens.tokens(), @tokens.copies[first_copy..], @joiner.gap_words)
+  @joiner.join(@tokens.tokens()[start..], @spacing.gaps[start..], @tokens.words)
+  @checksum = crc.crc32(@checksum, @file())
+}
+
+// The latest file's contents. They may be wrong, unless `finish` goes on to succeed.
+pub fn BlockReader.file(self) -> [u8] { @joiner.file() }
+
+pub fn BlockReader.finish(self) fails Damage {
+  @tokens.finish()
+  @spacing.finish()
+  @joiner.finish()
+  if @checksum != @wanted_checksum { fail Damage.wrong_files }
+}

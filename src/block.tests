@@ -1,0 +1,63 @@
+import ./samples { Fragment, source_of }
+
+fn texts(sources: [Text]) -> List<List<u8>> { sources.map(text => copy text.bytes) }
+
+fn read_all(bytes: [u8], count: Size) -> List<List<u8>> {
+  var reader = BlockReader.new(bytes)
+  files = List.filled_by(count, _ => {
+    reader.read_file()
+    copy reader.file()
+  })
+
+  reader.finish()
+  files
+}
+
+// Checks the round trip, and returns the size of the spacing stream.
+fn spacing_size(sources: [List<u8>], effort: Effort = :quick) -> Size {
+  bytes = encode(sources, effort)
+  expect read_all(bytes, sources.size) == sources
+  BlockReader.new(bytes).section_sizes[5]
+}
+
+test "any files come back exactly" (sources: List<List<u8>>, effort: Effort) {
+  _ = spacing_size(sources, effort)
+}
+
+test "programs come back exactly, valid or not" (sources: List<List<Fragment>>, effort: Effort) {
+  _ = spacing_size(sources.map(source => source_of(source)), effort)
+}
+
+test "so does a file of several passages, with long words and deep braces" {
+  line = "a_name_that_is_longer_than_a_head = b + 1; \{ }} \{\{\n                    "
+  _ = spacing_size(texts([samples.total, line.repeat(6500), samples.renamed_total]))
+}
+
+test "a copy that's laid out like its source adds next to nothing" {
+  odd = samples.total.replace("= 0", "=  0").replace("(n", "( n")
+  expect spacing_size(texts([odd, odd.replace("numbers", "nums")]))
+    <= spacing_size(texts([odd])) + 2
+}
+
+test "a copy may have spacing and comments of its own" {
+  comments = each("", "/* a */", "/* b */ /* skip the odd ones */ /* a */")
+  edited = samples.renamed_total.replace("/* skip the odd ones */", comments)
+  _ = spacing_size(texts([samples.total, edited.replace("  ", each("  ", "\t")), samples.total]))
+}
+
+test "a steady layout costs little more for being longer" {
+  short = spacing_size(texts([List.filled_by(3, i => "f({i}, x + 1);\n").join("")]))
+  expect spacing_size(texts([List.filled_by(300, i => "f({i}, x + 1);\n").join("")])) <= short + 2
+}
+
+test "reading back notices other files, more files or fewer" {
+  bytes = encode(texts(["a", "b"]), :quick)
+  expect not gives_back(bytes, each(texts(["a", "c"]), texts(["a"]), texts(["a", "b", ""])))
+}
+
+test "a forged block is refused or has the same contents" (changes: List<(u16, u8)>) {
+  sources = texts([samples.total, "", samples.renamed_total, samples.total])
+  var bytes = encode(sources, :quick)
+  for (place, byte) in changes.first_items(3) { bytes[Int(place) % bytes.size] = byte }
+  expect (read_all(bytes, sources.size) catch _ { return }) == sources
+}

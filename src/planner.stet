@@ -1,0 +1,133 @@
+// Chooses between copying and spelling out, and writes the token stream. At each token it takes the
+// longest match that it finds, if that beats spelling out its tokens.
+import ./chains { Chains }
+import ./grammar { RenamedCopy }
+import ./phrases { Effort }
+import ./shapes { History }
+import ./speller { Draft, Speller }
+import ./tokens { Token }
+
+// Among answers to one exercise, nearly any short passage matches somewhere, and seldom pays. So
+// the narrow chains are only for a thorough search.
+const wide = 16
+const narrow = 6
+
+// How many positions are tried from one chain.
+const search_depth = 8
+
+// A match that goes on from the last copy's source is taken without a search if it's this long.
+const long_enough = 16
+
+// Such a match has a cheaper position and table, which is worth about this many tokens.
+const near_bonus = 8
+
+const shortest_copy = 4
+
+pub type Planner {
+  speller: Speller,
+  effort: Effort,
+  whole_chains: Chains,  // by the shapes of whole passages
+  wide_chains: Chains,
+  narrow_chains: Chains,
+  draft: Draft,
+  pub readonly file_copies: List<RenamedCopy> = [],  // those of the latest file
+}
+
+pub fn Planner.new(effort: Effort) -> Planner {
+  Planner {
+    speller: Speller.new(),
+    effort,
+    whole_chains: Chains.new(),
+    wide_chains: Chains.new(),
+    narrow_chains: Chains.new(),
+    draft: Draft.new(),
+  }
+}
+
+// The tokens of the files so far.
+pub fn Planner.tokens(self) -> [Token] { @speller.history.tokens }
+
+// Words have to be numbered in order of their first use, and there are `word_count` so far.
+pub fn Planner.add_file(edit self, file: [Token], word_count: Size) {
+  @file_copies.clear()
+  for passage in file.chunks(shapes.max_length) {
+    @speller.begin_passage(passage, word_count)
+    @write_passage()
+  }
+}
+
+pub fn Planner.finish(take self) -> List<u8> { (take @speller).finish() }
+
+data Match { from: Size = 0, length: Size = 0, score: Int = 0 }
+
+inline fn Match.improve(edit self, speller: Speller, from: Size) {
+  to = speller.done
+  length = speller.history.quick_match_length(from, to, speller.size() - to)
+  score = length + if speller.is_near(from) { near_bonus } else { 0 }
+  if length >= shortest_copy and score > @score { self = Match { from, length, score } }
+}
+
+simd fn Planner.write_passage(edit self) {
+  start = @speller.done
+  whole_hash = chains.hash_of_whole(@speller.history.shapes[start..])
+  while @speller.done < @speller.size() {
+    at = @speller.done
+    var best = Match {}
+    if at == start {
+      @whole_chains.search(whole_hash, search_depth, from => best.improve(@speller, from))
+    }
+
+    last = @speller.last_copy
+    if at == last.to + last.length and last.length > 0 {
+      best.improve(@speller, @speller.source_end())
+    }
+
+    var wide_hash: u32? = none, narrow_hash: u32? = none
+    rest = @speller.history.shapes[at..]
+    if best.length < long_enough and rest.size >= wide {
+      hash = chains.hash_of<wide>(rest)
+      @wide_chains.search(hash, search_depth, from => best.improve(@speller, from))
+      wide_hash = hash
+    }
+
+    if @effort == :thorough and best.length < wide and rest.size >= narrow {
+      hash = chains.hash_of<narrow>(rest)
+      @narrow_chains.search(hash, search_depth, from => best.improve(@speller, from))
+      narrow_hash = hash
+    }
+
+    if best.length == 0 or not @try_copy(best.from, best.length) {
+      if wide_hash is some(hash) { @wide_chains.add(hash, at) }
+      if narrow_hash is some(hash) { @narrow_chains.add(hash, at) }
+      @speller.write_token()
+    }
+  }
+
+  @whole_chains.add(whole_hash, start)
+}
+
+// Writes the copy and returns true, if it beats spelling out its tokens.
+fn Planner.try_copy(edit self, from: Size, length: Size) -> Bool {
+  repeat = RenamedCopy { from, to: @speller.done, length }
+  @speller.spell_copy(repeat, edit @draft)
+  if not beats_spelling(@speller, @draft) { return false }
+
+  @speller.write_copy(@draft)
+  @file_copies.push(repeat)
+  true
+}
+
+simd fn beats_spelling(speller: Speller, draft: Draft) -> Bool {
+  RenamedCopy { to, length, .. } = draft.repeat
+  price = draft.fields.sum(field => speller.writer.price(field))
+
+  // Each token takes at least a bit, so most of a long copy needn't be priced.
+  var at_least = Int(length)
+  for at in to..to + length {
+    if at_least > price { return true }
+    speller.spell(at, field => { at_least += speller.writer.price(field) })
+    at_least -= 1
+  }
+
+  at_least > price
+}

@@ -1,0 +1,70 @@
+import ./fields { Field, Writer }
+import ./samples { Fragment, is_one_to_one, source_of }
+import ./scanner { Scanner }
+
+// Returns the planner after the files, and all its copies.
+fn planned(sources: [List<u8>], effort: Effort) -> (Planner, List<RenamedCopy>) {
+  var scanner = Scanner.new(), planner = Planner.new(effort), copies = List<RenamedCopy>()
+  for source in sources {
+    scanner.scan(source)
+    planner.add_file(scanner.file_tokens(), scanner.words.words.count())
+    copies.extend(planner.file_copies)
+  }
+
+  (planner, copies)
+}
+
+fn copies_in(sources: [Text], effort: Effort) -> List<RenamedCopy> {
+  planned(sources.map(text => copy text.bytes), effort).1
+}
+
+// Writes the fields, and counts the bits that came out.
+fn bits_written(take writer: Writer, fields: [Field]) -> Int {
+  for field in fields { writer.write(field) }
+  writer.write(Field { context: 0, symbol: 0, extra: 1, extra_bits: 1 })
+  bytes = writer.finish()
+  8 * bytes.size - u64(bytes[bytes.size - 1]).trailing_zeros()
+}
+
+test "each copy is one to one, and writes fewer bits than its tokens would" (
+  fragments: List<Fragment>,
+  effort: Effort,
+) {
+  source = source_of(fragments)
+  (planner, copies) = planned([source], effort)
+  all = planner.tokens()
+
+  // This takes the same steps again, to see the codes as they were at each copy.
+  var speller = Speller.new(), draft = Draft.new()
+  speller.begin_passage(all, all.size + tokens.first_literal)
+  for repeat in copies {
+    RenamedCopy { from, to, length } = repeat
+    expect is_one_to_one(all[from..from + length], all[to..to + length])
+
+    while speller.done < to { speller.write_token() }
+    var spelled = List<Field>()
+    for at in to..to + length { speller.spell(at, field => spelled.push(field)) }
+    speller.spell_copy(repeat, edit draft)
+    expect bits_written(speller.writer, draft.fields) < bits_written(speller.writer, spelled)
+    speller.write_copy(draft)
+  }
+
+  while speller.done < all.size { speller.write_token() }
+  expect speller.finish() == planner.finish()
+}
+
+test "a renamed program is one copy, behind many that only begin like it" (effort: Effort) {
+  var files: List<Text> = [samples.total]
+  for i in 0..3 * search_depth { files.push(samples.total.replace("100", "{i}")) }
+  files.push(samples.renamed_total)
+  last = copies_in(files, effort).last() else panic("it has copies")
+  expect last.from == 0 and last.length == 43
+}
+
+test "a match is passed over when its table would cost more than it saves" {
+  // Every passage of new names matches every other, but its table has to spell them all.
+  names = List.filled_by(60, i => "v{i}").join(" ")
+  expect copies_in([names + " ; " + names.replace("v", "w")], :quick).all(repeat => repeat.to < 20)
+  expect copies_in(["a=b+a; c=d+c; e=f+e; g=h+g;"], :thorough)
+    == [RenamedCopy { from: 0, to: 6, length: 18 }]
+}
