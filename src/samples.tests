@@ -1,4 +1,5 @@
 // Inputs that the tests of several modules share.
+import random
 import ./shapes { History }
 import ./streams { Splitter, Streams }
 import ./v1/token_stream
@@ -82,4 +83,30 @@ pub fn is_one_to_one(before: [Token], after: [Token]) -> Bool {
   }
 
   true
+}
+
+const statements: List<Text> = [
+  "A = B + C;",
+  "let A = B[C] * 2;",
+  "print(\"sum:\", A);",
+  "if A < B \{ C += 1; }",
+  "while A != len(B) \{ A = A % C; }",
+  "A = (B - C) * A[B[C]];",
+]
+
+const operands: List<Text> = ["C", "C - A", "f(C)", "C[B]", "-C", "C % 2", "(A + C)", "B * C"]
+
+// A made-up answer. The students of an exercise have their own names and layout, and every other
+// one changes a statement.
+pub fn answer(exercise: Int, student: Int, statement_count: Int = 30) -> List<u8> {
+  var rng = random.new(exercise), lines = List<Text>()
+  for line in 0..statement_count {
+    changed = Int(student % 2 == 1 and line == student % statement_count)
+    var text = copy statements[(rng.below(statements.size) + changed) % statements.size]
+    text = text.replace("C", operands[rng.below(operands.size)])
+    for hole in ["A", "B", "C"] { text = text.replace(hole, "v{rng.below(5)}_{student % 7}") }
+    lines.push(text)
+  }
+
+  copy lines.join(if student % 3 == 0 { "\n\t" } else { "  # done\n  " }).bytes
 }

@@ -1,0 +1,162 @@
+// Finds which files are alike, so that they can go in the same block. It looks only at their
+// punctuation, which is far quicker than splitting them, and which renaming doesn't change.
+import masks
+
+const feature_count = 16
+const no_feature = u32.max_value()
+
+// Files with the same `print` are "twins". Each feature is the least hash, among a sixteenth of all
+// hashes, of a run of 16 marks. So the more alike two files are, the more features they share.
+pub data Sketch { size: Size, print: u64, features: [u32; feature_count] }
+
+// Marks that are common in comments are left out.
+inline fn is_mark(byte: u8) -> Bool {
+  (byte -% '(' < 4)
+    | (byte -% ';' < 4)
+    | (byte == '-')
+    | (byte == '%')
+    | (((byte | 0x20) -% '{') & 0xfd == 0)
+}
+
+const multiplier: u64 = 0x9e37_79b9_7f4a_7c15
+
+pub simd fn Sketch.of(source: [u8]) -> Sketch {
+  var features = [no_feature; feature_count], print = u64(0), run = u64(0), mark_count = 0
+  var window = [u8(0); 64]
+  for start in 0..source.size by 64 {
+    if start + 64 <= source.size {
+      window.copy_from(source[start..start + 64])
+    } else {
+      window.fill(0)
+      window[..source.size - start].copy_from(source[start..])
+    }
+
+    var marks = masks.bitmask_x64(k => is_mark(window[k]))
+    mark_count += marks.count_ones()
+    while marks != 0 {
+      run = (run <<% 4) +% u64(window[masks.first_set_bit(marks)])
+      hash = run *% multiplier
+      print = print +% (hash ^ (hash >> 32))
+      edit feature = features[Int(hash >> 60)]
+      feature = min(feature, u32.wrap(hash >> 28))
+      marks = masks.clear_first_set_bit(marks)
+    }
+  }
+
+  // A few marks don't tell files apart.
+  if mark_count < 2 * feature_count { print = print +% u64(source.words().count()) *% multiplier }
+  Sketch { size: source.size, print, features }
+}
+
+// A file is like the earlier ones if they have this many of its features.
+const features_to_share = 4
+
+// A set of twins, by their positions in order, and the earlier set that it's most like.
+pub data Twins { members: List<Size>, relative: Size? }
+
+// The first set of twins to have a feature.
+data Owner { feature: u32 = no_feature, twins: u32 = 0 }
+
+// Returns the sets in order of their first members.
+pub fn twins_among(sketches: [Sketch]) -> List<Twins> {
+  var all = List<Twins>(), by_print = Map<u64, Size>()
+
+  // A feature whose slot is taken is forgotten.
+  var owners = List.filled(feature_count << u64(sketches.size).bit_width(), Owner {})
+  for position, sketch in sketches {
+    number = by_print.get_or_insert(sketch.print, all.size)
+    if number < all.size {
+      all[number].members.push(position)
+      continue
+    }
+
+    var known = [u32(0); feature_count], count = 0
+    for feature in sketch.features {
+      if feature == no_feature { continue }
+      edit owner = owners[Int((u64(feature) *% multiplier).mul_high(u64(owners.size)))]
+      known[count] = owner.twins
+      count += Int(owner.feature == feature)
+      if owner.feature == no_feature { owner = Owner { feature, twins: u32(number) } }
+    }
+
+    relative: Size? = if count >= features_to_share { commonest(known[..count]) } else { none }
+    all.push(Twins { members: [position], relative })
+  }
+
+  all
+}
+
+fn commonest(numbers: [u32]) -> u32 {
+  numbers.max_by(number => numbers.count(other => other == number)) else panic("there are some")
+}
+
+// The files for one block, in the order to code them in. They're `alike` if nearly all of them are
+// much like an earlier one, as the answers to an exercise are.
+pub data Group { members: List<Size>, is_alike: Bool }
+
+// Few files, however alike, are too little to judge by.
+const fewest_alike = 64
+
+// Twins this many are probably the approach that their relatives depart from.
+const popular = 4
+
+// Makes one group of the sets with these numbers.
+pub fn group_of(numbers: [Size], all: [Twins], sketches: [Sketch]) -> Group {
+  var first = List<(Int, Size)>(), rest = List<Size>(), total = 0, novel = 0
+  for number in numbers {
+    members = all[number].members
+    is_popular = members.size >= popular
+    if is_popular { first.push((-members.size, members[0])) }
+    rest.extend(members[Int(is_popular)..])
+    total += members.sum(member => sketches[member].size)
+    if all[number].relative is none { novel += sketches[members[0]].size }
+  }
+
+  first.sort()
+  rest.sort()
+  members = first.map(((_, member)) => member) + rest
+  Group { is_alike: members.size >= fewest_alike and 8 * novel <= total, members }
+}
+
+// Divides files into groups of about `block_size` bytes. Twins are never parted, and relatives
+// seldom are.
+pub fn groups_of(sketches: [Sketch], block_size: Size) -> List<Group> {
+  all = twins_among(sketches)
+  var groups = List<Group>(), numbers = List<Size>(), size = 0
+  for number in family_order(all) {
+    Twins { members, relative } = all[number]
+
+    // A file that's parted from its relative is spelled out again, which has to be a small cost.
+    goal = if relative is none { block_size } else { 16 * sketches[members[0]].size }
+    if size >= max(block_size, goal) and not numbers.is_empty() {
+      groups.push(group_of(numbers.take(), all, sketches))
+      size = 0
+    }
+
+    numbers.push(number)
+    size += members.sum(member => sketches[member].size)
+  }
+
+  if not numbers.is_empty() { groups.push(group_of(numbers, all, sketches)) }
+  groups
+}
+
+// Orders the sets so that each is followed by those that are like it, and those like them.
+fn family_order(all: [Twins]) -> List<Size> {
+  var family_sizes = List.filled(all.size, 1)
+  for number, twins in reverse all {
+    if twins.relative is some(relative) { family_sizes[relative] += family_sizes[number] }
+  }
+
+  // `next_places` has where each set's next follower goes.
+  var order = List.filled(all.size, Size(0)), next_places = List<Int>(), next_top = 0
+  for number, twins in all {
+    edit next = if twins.relative is some(relative) { next_places[relative] } else { next_top }
+    place = next
+    next += family_sizes[number]
+    order[place] = number
+    next_places.push(place + 1)
+  }
+
+  order
+}

@@ -1,0 +1,42 @@
+import ./samples { answer }
+
+fn sketches_of(sources: [List<u8>]) -> List<Sketch> { sources.map(source => Sketch.of(source)) }
+
+test "the marks" {
+  expect List.filled_by(256, code => u8(code)).filter(byte => is_mark(byte))
+    == "%()*+-;<=>[]\{}".bytes
+}
+
+test "renamed programs are twins, whatever their length" (statement_count: u8) {
+  [first, renamed] = sketches_of([answer(1, 2, statement_count), answer(1, 4, statement_count)])
+    else panic("there are two")
+  expect first.print == renamed.print and first.features == renamed.features
+}
+
+test "the answers to an exercise are brought together, with the commonest one first" {
+  // Three exercises, in order of their students.
+  sketches = sketches_of(List.filled_by(3 * 70, i => answer(i % 3, 1 + i / 3)))
+  groups = groups_of(sketches, 1 << 30)
+  expect groups.size == 1 and groups[0].members[..3] == [3, 4, 5] and groups[0].is_alike
+
+  order = family_order(twins_among(sketches))
+  all = twins_among(sketches)
+  expect order.chunks_by(number => all[number].members[0] % 3).size == 3
+}
+
+test "unrelated files aren't alike" {
+  expect not groups_of(sketches_of(List.filled_by(70, i => answer(i, 0))), 1 << 30)[0].is_alike
+}
+
+test "each file is in one group, with all its twins" (files: List<(u8, u8)>, block_size: u16) {
+  sketches = sketches_of(files.map(((exercise, student)) => answer(exercise % 5, student % 8, 12)))
+  groups = groups_of(sketches, block_size % 2000)
+  expect groups.flat_map(group => copy group.members).sorted() == List.filled_by(files.size, i => i)
+
+  var homes = Map<u64, Size>()
+  for index, group in groups {
+    for member in group.members {
+      expect homes.get_or_insert(sketches[member].print, index) == index
+    }
+  }
+}
