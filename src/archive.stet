@@ -1,162 +1,198 @@
-// Packs files into an archive, and unpacks them. An archive is:
+// Lays out an archive, and opens one of either format. An archive is:
 //
-//   4 bytes    "NSK" and the format's version, 1
-//   a varint   the number of tokens
-//   sections   each of `Section` in order, with its length before it as a varint
-//   4 bytes    the CRC-32 of the files' contents, lowest byte first
-//   4 bytes    the CRC-32 of all the archive's bytes before these
+//   4 bytes    "NSK" and the format's version, 2
+//   a list     the files' names, in order (phrases)
+//   parts      each is the files that it has (see `put_members`), and then their block
+//   4 bytes    the CRC-32 of all the archive's bytes before these, lowest byte first
+//
+// The list and each block have their length before them, as a varint.
 import crc
-import cursor
+import cursor { Cursor }
 import leb128
-import parallel
-import ./v1/comments
+import ./block { BlockReader }
 import ./damage { Damage }
-import ./v1/spacing
-import ./streams { Splitter, Streams, Words }
-import ./v1/token_stream
-import ./v1/transcript { RenamedCopy, Totals }
-import ./word_lists
+import ./dictionary { Words }
+import ./grammar { nearness, offset_of }
+import ./phrases { Effort }
+import ./unpacked { File, Unpacked, is_sealed }
+import ./v1/archive as v1
 
-const magic = "NSK\u{1}"
+const magic = "NSK\u{2}"
 
-pub data File { name: List<u8>, contents: List<u8> }
+// A block, and the position among the names of each of its files.
+pub data Part { members: List<Size>, block: List<u8> }
 
-pub table Section | title: Str {
-  file_names      | "file names"
-  names           | "names"
-  literals        | "literals"
-  gap_words       | "distinct gaps"
-  comment_words   | "comment text"
-  tokens          | "tokens and copies"
-  spacing         | "spacing"
-  comments        | "comment order"
-}
+pub fn assemble(names: [List<u8>], parts: [Part], effort: Effort) -> List<u8> {
+  // As with each block, nothing is returned until it has been read back.
+  claim holds(result, names, parts)
 
-// All that an archive holds.
-pub data Unpacked {
-  files: List<File>,
-  streams: Streams,
-  copies: List<RenamedCopy>,
-  section_sizes: List<Size>,
-}
-
-pub fn pack(files: [File]) -> List<u8> {
-  // People delete what they've packed, so no archive is returned until it has been read back.
-  claim gives_back(result, files)
-
-  bytes = encode(files)
-  if not gives_back(bytes, files) { panic("the archive doesn't give back the files") }
+  bytes = laid_out(names, parts, effort)
+  if not holds(bytes, names, parts) { panic("the archive doesn't give back its parts") }
   bytes
 }
 
-fn gives_back(bytes: [u8], files: [File]) -> Bool {
-  unpacked = unpack(bytes) catch _ { return false }
-  unpacked.files == files
-}
-
-fn encode(files: [File]) -> List<u8> {
-  var splitter = Splitter.new()
-  for file in files { splitter.add_file(file.contents) }
-  parts = splitter.finish()
-
-  (lists, coded) =
-    parallel.both_complete(() => encode_word_lists(files, parts.words), () => encode_streams(parts))
-
+fn laid_out(names: [List<u8>], parts: [Part], effort: Effort) -> List<u8> {
   var output = copy magic.bytes
-  leb128.put(edit output, u64(parts.tokens.size))
-  for section in lists + coded { cursor.put_length_prefixed(edit output, section) }
-  output.put_le32(checksum_of(files))
+  cursor.put_length_prefixed(edit output, phrases.encode(names.map(name => name[..]), effort))
+  output.reserve_exact(parts.sum(part => part.block.size + part.members.size))
+  for part in parts {
+    put_members(edit output, part.members)
+    cursor.put_length_prefixed(edit output, part.block)
+  }
+
   output.put_le32(crc.crc32(0, output))
   output
 }
 
-// Returns the sections from :file_names to :comment_words.
-fn encode_word_lists(files: [File], words: Words) -> List<List<u8>> {
-  [
-    word_lists.encode(files.map(file => file.name)),
-    word_lists.encode(words.names),
-    word_lists.encode(words.literals),
-    word_lists.encode(words.gaps),
-    word_lists.encode(words.comments),
-  ]
-}
+fn holds(bytes: [u8], names: [List<u8>], parts: [Part]) -> Bool {
+  opened = open(bytes) catch _ { return false }
+  :blocks(found) = opened.body else return false
+  if opened.file_count() != names.size or found.size != parts.size { return false }
 
-// Returns the sections from :tokens on.
-fn encode_streams(parts: Streams) -> List<List<u8>> {
-  encoded = token_stream.encode(parts.tokens, Totals.of(parts))
-  [
-    encoded.bytes,
-    spacing.encode(parts.gaps, parts.tokens, encoded.copies, parts.words.gaps),
-    comments.encode(parts.comments, parts.gaps, encoded.copies, parts.words),
-  ]
-}
-
-fn checksum_of(files: [File]) -> u32 {
-  var checksum = u32(0)
-  for file in files { checksum = crc.crc32(checksum, file.contents) }
-  checksum
-}
-
-// Whether the last four bytes are the checksum of the others.
-fn is_sealed(input: [u8]) -> Bool {
-  input.size >= 4 and input.le32(input.size - 4) == crc.crc32(0, input[..input.size - 4])
-}
-
-data Frame { token_count: Size, sections: List<[u8]>, checksum: u32 }
-
-fn read_frame(input: [u8]) -> Frame {
-  body = input.strip_prefix(magic) else fail Damage.not_archive
-  if not is_sealed(input) { fail Damage.bad_checksum }
-
-  var fields = cursor.new(body), sections = List<[u8]>()
-  frame = {
-    token_count = fields.varint_size()
-    for _ in Section.all { sections.push(fields.length_prefixed()) }
-    checksum = fields.le32()
-    _ = fields.le32()
-    Frame { token_count, sections, checksum }
-  } catch _ {
-    fail Damage.cut_short
+  for index, name in names {
+    if opened.name_of(index) != name { return false }
   }
 
-  if not fields.is_at_end() { fail Damage.extra_bytes }
-  frame
+  for index, part in parts {
+    if found[index].members != part.members or found[index].block != part.block { return false }
+  }
+
+  true
 }
 
-fn Frame.section(self, section: Section) -> [u8] { @sections[Int(section)] }
+// Members are runs of positions. There's a varint for how many runs, and then two for each: where
+// it starts from the end of the last, and its length less one.
+fn put_members(edit output: List<u8>, members: [Size]) {
+  var runs = List<(Int, Int)>(), end = 0
+  for member in members {
+    if member == end and edit runs.last() is some(run) {
+      run.1 += 1
+    } else {
+      runs.push((nearness(member - end), 0))
+    }
 
-pub fn unpack(input: [u8]) -> Unpacked fails Damage {
+    end = member + 1
+  }
+
+  leb128.put(edit output, u64(runs.size))
+  for (start, more) in runs {
+    leb128.put(edit output, u64(start))
+    leb128.put(edit output, u64(more))
+  }
+}
+
+// `is_placed` says which files are in some part already.
+fn read_members(edit fields: Cursor, edit is_placed: [Bool]) -> List<Size> {
+  var members = List<Size>(), end = 0
+  for _ in 0..fields.varint_size() {
+    start = end + offset_of(fields.varint_size())
+    end = start + 1 + fields.varint_size()
+    for member in start..end {
+      if is_placed.get(member) != false { fail Damage.wrong_files }
+      is_placed[member] = true
+      members.push(member)
+    }
+  }
+
+  members
+}
+
+data StoredPart { members: List<Size>, block: [u8] }
+
+// An archive of the first format has just one part, which is unpacked as it's opened.
+type Body = blocks(List<StoredPart>) | whole(Unpacked)
+
+pub type Archive {
+  names: Words,
+  pub readonly names_size: Size,  // their bytes in the archive, unless they're in its one part
+  body: Body,
+}
+
+pub fn open(input: [u8]) -> Archive fails Damage {
   // Nothing is unpacked from an archive whose checksum is wrong.
   claim if succeeds { is_sealed(input) }
 
-  frame = read_frame(input)
-  lists =
-    parallel.map(frame.sections[..Int(Section.comment_words)], bytes => word_lists.decode(bytes))
-  [file_names, names, literals, gap_words] = lists else panic("four lists come before the comments")
-  totals = Totals { tokens: frame.token_count, names: names.size, literals: literals.size }
-
-  // The text of the comments is the slowest list to read, and these streams don't need it.
-  (comment_words, (tokens, copies, gaps)) = parallel.both_complete(
-    () => word_lists.decode(frame.section(:comment_words)),
-    () => {
-      token_stream.Decoded { tokens, copies } = token_stream.decode(frame.section(:tokens), totals)
-      gaps = spacing.decode(frame.section(:spacing), tokens, copies, gap_words)
-      (tokens, copies, gaps)
-    },
-  )
-
-  words = Words { names, literals, gaps: gap_words, comments: comment_words }
-  used_comments = comments.decode(frame.section(:comments), gaps, copies, words)
-  parts = Streams { words, tokens, gaps, comments: used_comments }
-
-  contents = parts.join()
-  if contents.size != file_names.size { fail Damage.wrong_files }
-  var files = List<File>()
-  for index, bytes in take contents {
-    files.push(File { name: file_names[index], contents: bytes })
+  if input.starts_with(v1.magic) {
+    whole = v1.unpack(input)
+    var names = Words.new()
+    for file in whole.files { _ = names.push(file.name) }
+    return Archive { names, names_size: 0, body: :whole(whole) }
   }
 
-  if checksum_of(files) != frame.checksum { fail Damage.wrong_files }
+  if not input.starts_with(magic) { fail Damage.not_archive }
+  if not is_sealed(input) { fail Damage.bad_checksum }
 
-  Unpacked { files, streams: parts, copies, section_sizes: frame.sections.map(bytes => bytes.size) }
+  body = input.slice(magic.size, input.size - 4) else fail Damage.cut_short
+  read_body(body) catch cursor.Error(_) { fail Damage.cut_short }
+}
+
+fn read_body(body: [u8]) -> Archive {
+  var fields = cursor.new(body), parts = List<StoredPart>()
+  list = fields.length_prefixed()
+  names = phrases.decode(list)
+  var is_placed = List.filled(names.count() - 1, false)
+  while not fields.is_at_end() {
+    members = read_members(edit fields, edit is_placed)
+    parts.push(StoredPart { members, block: fields.length_prefixed() })
+  }
+
+  if is_placed.has(false) { fail Damage.wrong_files }
+  Archive { names, names_size: list.size, body: :blocks(parts) }
+}
+
+pub fn Archive.file_count(self) -> Size { @names.count() - 1 }
+
+pub fn Archive.name_of(self, index: Size) -> [u8] { @names.text_of(u32(index + 1)) }
+
+pub fn Archive.part_count(self) -> Size {
+  match @body {
+    :blocks(parts) => parts.size
+    :whole(_) => 1
+  }
+}
+
+// Returns the part that has the first file of this name, and which of that part's files it is.
+pub fn Archive.find(self, name: [u8]) -> (Size, Size)? {
+  index = try @names.texts()[1..].find(name)
+  :blocks(parts) = @body else return (0, index)
+  for number, part in parts {
+    if part.members.find(index) is some(place) { return (number, place) }
+  }
+
+  panic("each file is in a part")
+}
+
+// Calls `visit` with the position and the contents of each of a part's files. Those are only known
+// to be right once this has succeeded.
+pub fn Archive.each_file<E>(self, part: Size, visit: fn(Size, [u8]) fails E) fails E | Damage {
+  match @body {
+    :blocks(parts) => _ = parts[part].read(visit)
+    :whole(whole) => for index, file in whole.files { visit(index, file.contents) }
+  }
+}
+
+fn StoredPart.read<E>(self, visit: fn(Size, [u8]) fails E) -> BlockReader fails E | Damage {
+  var reader = BlockReader.new(@block)
+  for index in @members {
+    reader.read_file()
+    visit(index, reader.file())
+  }
+
+  reader.finish()
+  reader
+}
+
+pub fn Archive.unpack(self, part: Size) -> Unpacked fails Damage {
+  match @body {
+    :whole(whole) => whole
+    :blocks(parts) => {
+      var files = List<File>()
+      reader = parts[part].read((index, contents) => {
+        files.push(File { name: @name_of(index), contents })
+      })
+
+      section_sizes = [Size(0)].list() + reader.section_sizes
+      Unpacked { files, streams: reader.streams(), copies: reader.tokens.copies, section_sizes }
+    }
+  }
 }

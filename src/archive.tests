@@ -1,4 +1,29 @@
+import codec
+import ./packer { Sizes, pack_files, small }
 import ./samples { Fragment, source_of }
+
+// Returns an archive's files, in order.
+fn files_in(bytes: [u8]) -> List<File> {
+  opened = open(bytes)
+  var files =
+    List.filled_by(opened.file_count(), i => File { name: opened.name_of(i), contents: [] })
+  for part in 0..opened.part_count() {
+    opened.each_file(part, (index, contents) => { files[index].contents = contents })
+  }
+
+  files
+}
+
+// Both formats, and the second in many parts too.
+type Way = one_part | many_parts | first_format
+
+fn Way.pack(self, files: [File]) -> List<u8> {
+  match self {
+    :one_part => pack_files(files)
+    :many_parts => pack_files(files, Sizes { ..small, block_bytes: 1 })
+    :first_format => v1.encode(files)
+  }
+}
 
 fn named(sources: [List<u8>]) -> List<File> {
   List.filled_by(sources.size, i => File { name: copy "{i}.toy".bytes, contents: sources[i] })
@@ -10,45 +35,72 @@ fn sample_files() -> List<File> {
   named_texts([samples.total, "", samples.renamed_total, "\0\u{1}"])
 }
 
-test "any files come back exactly" (files: List<File>) {
-  expect unpack(encode(files)).files == files
+test "any files come back exactly" (files: List<File>, way: Way) {
+  expect files_in(way.pack(files)) == files
 }
 
-test "programs come back exactly, valid or not" (sources: List<List<Fragment>>) {
+test "programs come back exactly, valid or not" (sources: List<List<Fragment>>, way: Way) {
   files = named(sources.map(source => source_of(source)))
-  expect unpack(encode(files)).files == files
+  expect files_in(way.pack(files)) == files
 }
 
 test "no files, and empty ones" {
   files = named(List.filled(each(0, 1, 3), List<u8>()))
-  expect unpack(pack(files)).files == files
+  expect files_in(each(Way.all).pack(files)) == files
 }
 
 test "a renamed program costs its new names and a few bytes" {
-  alone = pack(named_texts([samples.total])).size
-  both = pack(named_texts([samples.total, samples.renamed_total])).size
+  alone = pack_files(named_texts([samples.total])).size
+  both = pack_files(named_texts([samples.total, samples.renamed_total])).size
   expect both - alone <= "1.toy evens xs acc x ".size + 8
 }
 
 test "a change to any byte is refused, and so is an archive that's cut short or extended" {
-  bytes = pack(sample_files())
+  bytes = each(Way.all).pack(sample_files())
   for at in 0..bytes.size {
     var changed = copy bytes
     changed[at] ^= 1 << (at % 8)
-    expect unpack(changed) fails :not_archive | :bad_checksum
-    expect unpack(bytes[..at]) fails :not_archive | :bad_checksum
+    expect open(changed) fails :not_archive | :bad_checksum
+    expect open(bytes[..at]) fails :not_archive | :bad_checksum
   }
 
-  expect unpack(bytes + [0]) fails :bad_checksum
+  expect open(bytes + [0]) fails :bad_checksum
 }
 
 // This gets past the archive's own checksum, as a forger would, and so reaches the decoders.
-test "a forged archive is refused or has the same contents" (changes: List<(u16, u8)>) {
-  var bytes = encode(sample_files())
+test "a forged archive is refused or has the same contents" (changes: List<(u16, u8)>, way: Way) {
+  var bytes = way.pack(sample_files())
   bytes.truncate(bytes.size - 4)
   for (place, byte) in changes.first_items(3) { bytes[Int(place) % bytes.size] = byte }
   bytes.put_le32(crc.crc32(0, bytes))
 
-  unpacked = unpack(bytes) catch _ { return }
-  expect unpacked.files.map(file => file.contents) == sample_files().map(file => file.contents)
+  files = files_in(bytes) catch _ { return }
+  expect files.map(file => file.contents) == sample_files().map(file => file.contents)
+}
+
+const ann: [u8] = embed "../example/ann.toy"
+const bo: [u8] = embed "../example/bo.toy"
+
+test "an archive that the first release wrote still opens" {
+  hex = "4e534b01440f0f0d9ecce2d702a5f15acfd2d2683d2528238cc5197bd23361d5a4fd8398086d8eab"
+    + "78d18aeffb56a2af8dd0a97179e130d12a67fd0010120edd2a80c9c5d26e6ac2dcc6d317db191c17"
+    + "dd0fce5c1716447013a118796f864cba0d2cac0652932021dda03d020fbf41e015d7476943f292f0"
+    + "4a003ca42494411de49446dd966ceb5ad00ca9b9d299b272a3f29bf8a8160140d7b6fe6d4b6ed90e"
+  bytes = codec.from_hex(hex) else panic("it's hex")
+  expect files_in(bytes) == [
+    File { name: copy "ann.toy".bytes, contents: ann },
+    File { name: copy "bo.toy".bytes, contents: bo },
+  ]
+}
+
+test "each file has to be in just one part" {
+  one = block.pack([['x']], :quick)
+  members: List<Size> = each([0], [2])
+  bytes = laid_out(
+    [['a'], ['b']],
+    [Part { members: [0], block: one }, Part { members, block: one }],
+    :quick,
+  )
+  expect open(bytes) fails Damage.wrong_files
+  expect open(laid_out([['a']], [], :quick)) fails Damage.wrong_files
 }

@@ -7,6 +7,7 @@ import crc
 import cursor
 import leb128
 import ./damage { Damage }
+import ./dictionary
 import ./fields { Writer }
 import ./joiner { Joiner }
 import ./phrases { Effort }
@@ -14,6 +15,7 @@ import ./planner { Planner }
 import ./scanner { Scanner }
 import ./sequence { Sequence }
 import ./spacing { SpacingReader, SpacingWriter }
+import ./streams { Streams }
 import ./token_reader { TokenReader }
 import ./tokens { first_literal, is_name }
 
@@ -43,7 +45,7 @@ pub fn gives_back(bytes: [u8], sources: [List<u8>]) -> Bool {
 
 fn encode(sources: [List<u8>], effort: Effort) -> List<u8> {
   var scanner = Scanner.new(), planner = Planner.new(effort), spacing = SpacingWriter.new()
-  var comments = Writer.new(1), comment_order = Sequence.new(), checksum = u32(0)
+  var comments = Writer.new([8]), comment_order = Sequence.new(), checksum = u32(0)
   for source in sources {
     checksum = crc.crc32(checksum, source)
     scanner.scan(source)
@@ -135,3 +137,21 @@ pub fn BlockReader.finish(self) fails Damage {
   @joiner.finish()
   if @checksum != @wanted_checksum { fail Damage.wrong_files }
 }
+
+// What has been read, as the plain streams that reports are made from.
+pub fn BlockReader.streams(self) -> Streams {
+  words = copies_of(@tokens.words)
+  Streams {
+    words: streams.Words {
+      literals: copy words[first_literal..],
+      names: words,
+      gaps: copies_of(@joiner.gap_words),
+      comments: copies_of(@joiner.comment_words),
+    },
+    tokens: copy @tokens.tokens(),
+    gaps: @spacing.gaps,
+    comments: @joiner.comments,
+  }
+}
+
+fn copies_of(words: dictionary.Words) -> List<List<u8>> { words.texts().map(text => copy text) }

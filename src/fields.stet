@@ -29,11 +29,14 @@ inline fn first_symbol(scale: Scale) -> Int {
   (1 << scale.direct_bits) - 4 * (scale.direct_bits - 1)
 }
 
-// Most contexts are never used, so they share the first code, which stays blank, until they are.
-type Codebook { slots: List<u16>, codes: List<Code>, due: List<u16> = [] }
+// For each context, the bits that its symbols take before its code has learned them.
+pub type Width = Int where 1 <= it <= 8
 
-fn Codebook.new(context_count: Size) -> Codebook {
-  Codebook { slots: List.filled(context_count, u16(0)), codes: [Code.new()] }
+// Most contexts are never used, so they share the first code, which stays blank, until they are.
+type Codebook { widths: List<Width>, slots: List<u16>, codes: List<Code>, due: List<u16> = [] }
+
+fn Codebook.new(widths: [Width]) -> Codebook {
+  Codebook { widths, slots: List.filled(widths.size, u16(0)), codes: [Code.new()] }
 }
 
 inline fn Codebook.slot_to_use(edit self, context: Size) -> u16 {
@@ -54,16 +57,19 @@ inline fn Codebook.adapt(edit self) {
 
 pub type Writer { book: Codebook, output: bits.Writer }
 
-pub fn Writer.new(context_count: Size) -> Writer {
-  Writer { book: Codebook.new(context_count), output: bits.Writer.new() }
+pub fn Writer.new(widths: [Width]) -> Writer {
+  Writer { book: Codebook.new(widths), output: bits.Writer.new() }
 }
 
 // Returns the number of bits that `write` would add.
 pub inline fn Writer.price(self, field: Field) -> Int {
   code = @book.codes[@book.slots[field.context]]
   pattern = code.patterns[field.symbol]
-  length = if pattern == 0 { length_of(code.patterns[escape]) + 8 } else { length_of(pattern) }
-  length + field.extra_bits
+  if length_of(pattern) == 0 {
+    length_of(code.patterns[escape]) + @book.widths[field.context] + field.extra_bits
+  } else {
+    length_of(pattern) + field.extra_bits
+  }
 }
 
 pub inline fn Writer.write(edit self, field: Field) {
@@ -71,9 +77,11 @@ pub inline fn Writer.write(edit self, field: Field) {
   edit code = @book.codes[slot]
   pattern = code.patterns[field.symbol]
   var value = value_of(pattern), length = length_of(pattern)
-  if pattern == 0 {
-    value = (value_of(code.patterns[escape]) << 8) + Int(field.symbol)
-    length = length_of(code.patterns[escape]) + 8
+  if length == 0 {
+    width = @book.widths[field.context]
+    if field.symbol >> (width - 1) > 1 { panic("a symbol is too wide for its context") }
+    value = (value_of(code.patterns[escape]) << width) + Int(field.symbol)
+    length = length_of(code.patterns[escape]) + width
   }
 
   if code.count(field.symbol) { @book.due.push(slot) }
@@ -98,8 +106,8 @@ pub fn Writer.finish(take self) -> List<u8> { (take @output).finish() }
 // Past the end of its input it reads zeros, until `adapt` or `finish` reports that.
 pub type Reader { book: Codebook, input: [u8], position: Size = 0 }
 
-pub fn Reader.new(context_count: Size, input: [u8]) -> Reader {
-  Reader { book: Codebook.new(context_count), input }
+pub fn Reader.new(widths: [Width], input: [u8]) -> Reader {
+  Reader { book: Codebook.new(widths), input }
 }
 
 pub inline fn Reader.symbol(edit self, context: Size) -> Symbol {
@@ -109,8 +117,9 @@ pub inline fn Reader.symbol(edit self, context: Size) -> Symbol {
   entry = code.entry_at(ahead)
   var symbol = value_of(entry), length = length_of(entry)
   if symbol >= escape {
-    symbol = Int((ahead <<% length) >> 56)
-    length += 8
+    width = @book.widths[context]
+    symbol = Int((ahead <<% length) >> (64 - width))
+    length += width
   }
 
   @position += length

@@ -1,5 +1,5 @@
 test "numbers read back, and each takes exactly its price" (numbers: List<(Size, u32)>) {
-  var writer = Writer.new(2), prices = List<Int>()
+  var writer = Writer.new([8, 8]), prices = List<Int>()
   for index, (amount, word) in numbers {
     fields = [number_field(0, amount), number_field(1, word, :word)]
     prices.push(fields.sum(field => writer.price(field)))
@@ -8,7 +8,7 @@ test "numbers read back, and each takes exactly its price" (numbers: List<(Size,
   }
 
   bytes = writer.finish()
-  var reader = Reader.new(2, bytes)
+  var reader = Reader.new([8, 8], bytes)
   for index, (amount, word) in numbers {
     start = reader.position
     expect reader.number(0, amount + 1) == amount and reader.number(1, 1 << 32, :word) == word
@@ -20,26 +20,26 @@ test "numbers read back, and each takes exactly its price" (numbers: List<(Size,
 }
 
 test "a symbol gets cheaper with use in its own context, but only when the codes adapt" {
-  var writer = Writer.new(2)
+  var writer = Writer.new([8, 4])
   for _ in 0..100 { writer.write(Field { context: 0, symbol: 9 }) }
   expect writer.price(Field { context: 0, symbol: 9 }) == 8
 
   writer.adapt()
   expect writer.price(Field { context: 0, symbol: 9 }) == 1
   expect writer.price(Field { context: 0, symbol: 5 }) == 9
-  expect writer.price(Field { context: 1, symbol: 9 }) == 8
+  expect writer.price(Field { context: 1, symbol: 9 }) == 4
 }
 
 test "a number that's too large is refused" {
-  var writer = Writer.new(1)
+  var writer = Writer.new([8])
   writer.write(each(number_field(0, 100), Field { context: 0, symbol: 255 }))
   bytes = writer.finish()
-  var reader = Reader.new(1, bytes)
+  var reader = Reader.new([8], bytes)
   expect reader.number(0, 100) fails Damage.bad_number
 }
 
 test "input of the wrong length is refused" {
-  var reader = Reader.new(1, "a")
+  var reader = Reader.new([8], "a")
   expect reader.finish() fails Damage.extra_bytes
   expect reader.symbol(0) == 'a'
   reader.finish()

@@ -4,16 +4,16 @@ import error
 import file_trees
 import io
 import system
-import ./archive { File }
+import ./archive { Archive }
 
-// Returns the files in order of their names. It fails rather than leave anything out.
-pub fn read(folder: Path) -> List<File> {
+// Returns the files' names, in order. It fails rather than leave anything out.
+pub fn list(folder: Path) -> List<List<u8>> {
   entries = io.walk(folder, enter: _ => true)
   parents = Set.of(entries
     .map(entry => entry.name.cut_last('/'))
     .filter_map(((parent, rest)) => { rest.map(_ => parent) }))
 
-  var files = List<File>()
+  var names = List<List<u8>>()
   for entry in entries {
     name = system.raw_name_bytes(entry.name)
     if name.split('/').any(part => file_trees.is_unfinished(part)) {
@@ -21,20 +21,26 @@ pub fn read(folder: Path) -> List<File> {
     }
 
     if entry.stat.kind == :file {
-      files.push(File { name, contents: io.read(entry.path) })
+      names.push(name)
     } else if entry.stat.kind != :folder {
       fail error.other("{entry.name} is neither a file nor a folder")
     } else if not parents.has(entry.name) {
-      files.push(File { name: name + ['/'], contents: [] })
+      names.push(name + ['/'])
     }
   }
 
-  files
+  names
+}
+
+// Returns the contents of a file that `list` gave.
+pub fn read(folder: Path, name: [u8]) -> List<u8> {
+  if name.ends_with("/") { return [] }
+  io.read(folder.inside(system.decode_file_name(name)) else panic("a listed name is inside"))
 }
 
 // The folder appears whole or not at all. A name that would lead out of it is refused.
-pub fn write(folder: Path, files: [File]) {
-  // The files are already in memory, and whatever could be packed has to fit.
+pub fn write(folder: Path, opened: Archive) {
+  // Whatever could be packed has to fit.
   options = system.TreeOptions {
     max_total_bytes: Size.largest(),
     max_entries: Size.largest(),
@@ -45,13 +51,15 @@ pub fn write(folder: Path, files: [File]) {
   }
 
   file_trees.save_tree_with(folder, options, (edit tree) => {
-    for file in files {
-      name = system.decode_file_name(file.name)
-      if name.strip_suffix("/") is some(path) and file.contents.is_empty() {
-        tree.add_folder(path)
-      } else {
-        tree.add_file(name, add => add(file.contents))
-      }
+    for part in 0..opened.part_count() {
+      opened.each_file(part, (index, contents) => {
+        name = system.decode_file_name(opened.name_of(index))
+        if name.strip_suffix("/") is some(path) and contents.is_empty() {
+          tree.add_folder(path)
+        } else {
+          tree.add_file(name, add => add(contents))
+        }
+      })
     }
   })
 }

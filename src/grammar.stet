@@ -3,6 +3,7 @@
 //
 // A copy is where its source is, its length and a renaming table. The table has an entry for each
 // distinct name in the source, in order of first use, which says what that name becomes.
+import ./fields { Width }
 import ./tokens { Token, class_count, class_of, is_name }
 
 // The `length` tokens at `to` are those at `from`, renamed. The two may overlap.
@@ -49,7 +50,10 @@ pub const distance_context = 4
 pub const length_context = 5
 const first_entry_context = 6
 const first_step_context = first_entry_context + 2 * entry_kind_count
-pub const context_count = first_step_context + 3 * class_count
+
+pub const widths: List<Width> = List.filled(first_entry_context, Width(8))
+  + List.filled(2 * entry_kind_count, Width(6))
+  + List.filled(3 * class_count, Width(7))
 
 // What an entry says about the next one in its table.
 pub type EntryKind = Int where 0 <= it < entry_kind_count

@@ -27,7 +27,7 @@ pub fn Joiner.new(take gap_words: Words, take comment_words: Words, comments: [u
     gap_words,
     comment_words,
     gap_heads,
-    reader: Reader.new(1, comments),
+    reader: Reader.new([8], comments),
     order: Sequence.new(),
   }
 }

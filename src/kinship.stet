@@ -38,7 +38,7 @@ pub simd fn Sketch.of(source: [u8]) -> Sketch {
       hash = run *% multiplier
       print = print +% (hash ^ (hash >> 32))
       edit feature = features[Int(hash >> 60)]
-      feature = min(feature, u32.wrap(hash >> 28))
+      feature = min(feature, u32(hash >> 32))
       marks = masks.clear_first_set_bit(marks)
     }
   }

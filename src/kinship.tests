@@ -40,3 +40,19 @@ test "each file is in one group, with all its twins" (files: List<(u8, u8)>, blo
     }
   }
 }
+
+// Runs that differed only in their first marks once gave one feature twice, and the file was then
+// taken for its own relative.
+test "no two of a file's features are the same" {
+  tail = each(";", "=", "*").repeat(15)
+  sketch = Sketch.of(each("(", "-", "<") + tail + each(")", "+", "%") + tail)
+  features = sketch.features.filter(feature => feature != no_feature)
+  expect Set.of(features).size == features.size
+}
+
+test "a relative always comes earlier" (files: List<List<u8>>) {
+  sources = files.map(picks => picks.flat_map(pick => concat([[pick], "();".repeat(pick % 7)])))
+  for number, twins in twins_among(sketches_of(sources)) {
+    expect (twins.relative else -1) < number
+  }
+}

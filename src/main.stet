@@ -4,8 +4,10 @@ import error
 import file_trees
 import io
 import system
-import ./archive { Unpacked }
+import ./archive { Archive }
+import ./damage { Damage }
 import ./folders
+import ./packer
 import ./reports
 
 // It only writes to the disk by saving a new file or building a new folder.
@@ -30,27 +32,27 @@ fn pack(folder: Path, archive_path: Path) {
   // `save_new` would refuse this too, but only after all the work.
   if io.exists(archive_path) { fail io.error(archive_path, :exists) }
 
-  files = folders.read(folder)
-  bytes = archive.pack(files)
-  io.save_new(archive_path, bytes)
-
-  before = files.sum(file => file.contents.size)
-  Console.print("packed {before.with_commas()} bytes into {bytes.size.with_commas()}")
+  names = folders.list(folder)
+  packed = packer.pack(names, index => folders.read(folder, names[index]))
+  io.save_new(archive_path, packed.bytes)
+  Console.print(
+    "packed {packed.source_size.with_commas()} bytes into {packed.bytes.size.with_commas()}"
+  )
 }
 
-fn open_archive(path: Path) -> Unpacked {
+// An archive's parts are only decoded as they're used, so damage may come to light at any point.
+fn with_archive<E>(path: Path, use: fn(Archive) fails E | Damage) {
   bytes = io.read(path)
-  archive.unpack(bytes) catch damage {
+  use(archive.open(bytes)) catch Damage(damage) {
     fail error.other("{path} isn't a sound archive: {damage.message}")
   }
 }
 
-fn explain(unpacked: Unpacked, name: Text?) -> Text {
-  wanted = name else return reports.summary(unpacked)
-  raw_name = system.raw_name_bytes(wanted)
-  index = unpacked.files.find_where(file => file.name == raw_name)
+fn explain(opened: Archive, name: Text?) -> Text {
+  wanted = name else return reports.summary(opened)
+  (part, index) = opened.find(system.raw_name_bytes(wanted))
     else fail error.other("the archive has no file named {wanted}")
-  reports.copies_of(unpacked, index)
+  reports.copies_of(opened.unpack(part), index)
 }
 
 fn print(text: Str) { io.with_stdout(add => add(text)) }
@@ -58,11 +60,10 @@ fn print(text: Str) { io.with_stdout(add => add(text)) }
 fn run(command: Command) {
   match command {
     :pack(folder, archive_file) => pack(folder.path(), archive_file.path())
-    :unpack(archive_file, folder) => {
-      folders.write(folder.path(), open_archive(archive_file.path()).files)
-    }
-    :list(archive_file) => print(reports.listing(open_archive(archive_file.path())))
-    :explain(archive_file, name) => print(explain(open_archive(archive_file.path()), name))
+    :unpack(file, folder) =>
+      with_archive(file.path(), opened => folders.write(folder.path(), opened))
+    :list(file) => with_archive(file.path(), opened => print(reports.listing(opened)))
+    :explain(file, name) => with_archive(file.path(), opened => print(explain(opened, name)))
   }
 }
 

@@ -3,8 +3,10 @@ import server/scenarios {
   CommandResult, check_all_or_nothing, check_concurrent, read_file, read_file_bytes, run_command,
   start_command, write_file,
 }
-import ./archive { File }
+import ./packer { pack_files }
 import ./samples
+import ./unpacked { File }
+import ./v1/archive as v1
 
 const notes = "\"never closed /* \0"
 
@@ -16,7 +18,7 @@ fn with_term(scene: fn()) {
       ("term/ann/sum.toy", samples.total),
       ("term/bo/sum.toy", samples.renamed_total),
       ("term/notes", notes),
-      ("old.nsk", archive.pack([File { name: copy "a/b".bytes, contents: copy "x = 1".bytes }])),
+      ("old.nsk", v1.encode([File { name: copy "a/b".bytes, contents: copy "x = 1".bytes }])),
     ],
     scene,
   )
@@ -79,7 +81,7 @@ test "what's missing or isn't an archive is reported" with scenarios {
 test "an archive can't write outside its folder" with scenarios {
   name = each("../escaped", "/escaped", "a/../../escaped", "", "../escaped/")
   with_term(() => {
-    write_file("bad.nsk", archive.pack([
+    write_file("bad.nsk", pack_files([
       File { name: copy name.bytes, contents: [] },
       File { name: ['a'], contents: [] },
     ]))

@@ -6,7 +6,7 @@
 // smaller on varied text and some twenty times slower.
 import ./damage { Damage }
 import ./dictionary { Dictionary, Id, Words }
-import ./fields { Field, Reader, Writer, number_field }
+import ./fields { Field, Reader, Width, Writer, number_field }
 import ./sequence { Sequence }
 import ./word_lists
 
@@ -20,7 +20,7 @@ const size_context = 0
 const first_piece_context = 1
 const piece_context_count = 8
 const first_byte_context = first_piece_context + piece_context_count
-const context_count = first_byte_context + Letter.all.size
+const widths = List.filled(first_byte_context + Letter.all.size, Width(8))
 
 type Letter = start | vowel | consonant | digit | other
 
@@ -45,7 +45,7 @@ pub fn encode(words: [[u8]], effort: Effort) -> List<u8> {
     return [by_mixing].list() + word_lists.encode(words.map(word => copy word))
   }
 
-  var writer = Writer.new(context_count), pieces = Dictionary.new(), sequence = Sequence.new()
+  var writer = Writer.new(widths), pieces = Dictionary.new(), sequence = Sequence.new()
   writer.write(number_field(size_context, words.size))
   for word in words {
     var at: Size = 0, position: Size = 0
@@ -102,7 +102,7 @@ pub fn decode(input: [u8]) -> Words fails Damage {
 }
 
 fn read_pieces(input: [u8], edit words: Words) {
-  var reader = Reader.new(context_count, input), pieces = Words.new(), sequence = Sequence.new()
+  var reader = Reader.new(widths, input), pieces = Words.new(), sequence = Sequence.new()
   var word = List<u8>()
   for _ in 0..reader.number(size_context, dictionary.flag - 1) {
     word.clear()

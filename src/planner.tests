@@ -63,8 +63,13 @@ test "a renamed program is one copy, behind many that only begin like it" (effor
 
 test "a match is passed over when its table would cost more than it saves" {
   // Every passage of new names matches every other, but its table has to spell them all.
-  names = List.filled_by(60, i => "v{i}").join(" ")
-  expect copies_in([names + " ; " + names.replace("v", "w")], :quick).all(repeat => repeat.to < 20)
+  var scanner = Scanner.new(), speller = Speller.new(), draft = Draft.new()
+  scanner.scan(List.filled_by(60, i => "v{i}").join(" "))
+  speller.begin_passage(scanner.file_tokens(), scanner.words.words.count())
+  while speller.done < 30 { speller.write_token() }
+  speller.spell_copy(RenamedCopy { from: 0, to: 30, length: 30 }, edit draft)
+  expect not beats_spelling(speller, draft)
+
   expect copies_in(["a=b+a; c=d+c; e=f+e; g=h+g;"], :thorough)
     == [RenamedCopy { from: 0, to: 6, length: 18 }]
 }

@@ -2,7 +2,7 @@
 // of bits, so the price of anything that's written in it is known exactly beforehand.
 //
 // Only the symbols that have been seen get patterns, which makes the code quick to rebuild. Any
-// other is written as the pattern of `escape`, and then its eight plain bits.
+// other is written as the pattern of `escape`, and then its plain bits.
 
 pub type Symbol = u8
 

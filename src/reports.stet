@@ -1,28 +1,47 @@
 // Describes what's in an archive, for people to read.
+import parallel
 import printf
-import ./archive { Section, Unpacked }
+import ./archive { Archive }
 import ./streams { Streams, comment_mark }
 import ./tokens { Token }
-import ./v1/transcript { RenamedCopy }
+import ./unpacked { Section, Unpacked }
+import ./grammar { RenamedCopy }
 
 // Names come from students, so they mustn't be able to control a terminal.
 fn shown(name: [u8]) -> Text { printf.replace_control_chars(name.utf8_lossy()) }
 
 // Each file's size and name.
-pub fn listing(unpacked: Unpacked) -> Text {
+pub fn listing(opened: Archive) -> Text {
+  var sizes = List.filled(opened.file_count(), 0)
+  found = parallel.filled_by(opened.part_count(), part => {
+    var part_sizes = List<(Size, Size)>()
+    opened.each_file(part, (index, contents) => part_sizes.push((index, contents.size)))
+    part_sizes
+  })
+
+  for (index, size) in found.flatten() { sizes[index] = size }
+
   var text = ""
-  for file in unpacked.files {
-    text.add("{file.contents.size.with_commas().pad_start(10)}  {shown(file.name)}\n")
+  for index, size in sizes {
+    text.add("{size.with_commas().pad_start(10)}  {shown(opened.name_of(index))}\n")
   }
 
   text
 }
 
 // How much was copied, and the size of each stream.
-pub fn summary(unpacked: Unpacked) -> Text {
-  var text = "{copied_share(unpacked.streams.tokens.size, unpacked.copies)}\n"
+pub fn summary(opened: Archive) -> Text {
+  parts = parallel.filled_by(opened.part_count(), part => {
+    Unpacked { streams: part_streams, copies, section_sizes, .. } = opened.unpack(part)
+    (part_streams.tokens.size, copies, section_sizes)
+  })
+
+  all_copies = parts.flat_map(((_, copies, _)) => copy copies)
+  var text = "{copied_share(parts.sum(((count, _, _)) => count), all_copies)}\n"
   for index, section in Section.all {
-    text.add("{unpacked.section_sizes[index].with_commas().pad_start(10)}  {section.title}\n")
+    size = parts.sum(((_, _, sizes)) => sizes[index])
+      + if section == :file_names { opened.names_size } else { 0 }
+    text.add("{size.with_commas().pad_start(10)}  {section.title}\n")
   }
 
   text

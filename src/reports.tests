@@ -1,4 +1,5 @@
-import ./archive { File }
+import ./packer { pack_files }
+import ./unpacked { File }
 import ./samples { split_texts }
 
 test "lines are counted through comments, and start again in each file" {
@@ -9,6 +10,7 @@ test "lines are counted through comments, and start again in each file" {
 
 test "a name can't control the terminal, or add a line" {
   file = File { name: copy "a\u{1b}[2J\nb".bytes, contents: [] }
-  text = listing(archive.unpack(archive.pack([file])))
+  bytes = pack_files([file])
+  text = listing(archive.open(bytes))
   expect not text.has('\u{1b}') and text.lines().size == 1
 }

@@ -4,7 +4,8 @@ import ./shapes { History }
 import ./streams { Splitter, Streams }
 import ./v1/token_stream
 import ./tokens { Token, is_name }
-import ./v1/transcript { RenamedCopy, Totals }
+import ./grammar { RenamedCopy }
+import ./v1/transcript { Totals }
 
 pub const total = """
   # Adds up the even numbers.

@@ -7,7 +7,7 @@
 // the gaps that have to be written, in order.
 import ./damage { Damage }
 import ./dictionary { Words }
-import ./fields { Field, Reader, Writer, number_field }
+import ./fields { Field, Reader, Width, Writer, number_field }
 import ./grammar { RenamedCopy }
 import ./situations { Situation, Tracker, situation_count }
 import ./streams { comment_mark }
@@ -20,7 +20,13 @@ const place_context = 2
 const first_situation_context = 3
 const first_surprise_context = first_situation_context + situation_count
 const surprise_context_count = 32
-const context_count = first_surprise_context + surprise_context_count
+
+const widths: List<Width> = List.filled_by(
+  first_surprise_context + surprise_context_count,
+  context => {
+    if context == follows_context { 1 } else { 8 }
+  },
+)
 
 // What's expected in a situation that hasn't come up yet.
 const unknown = u32.max_value()
@@ -74,7 +80,7 @@ pub type SpacingWriter {
   other_draft: Draft = Draft {},
 }
 
-pub fn SpacingWriter.new() -> SpacingWriter { SpacingWriter { writer: Writer.new(context_count) } }
+pub fn SpacingWriter.new() -> SpacingWriter { SpacingWriter { writer: Writer.new(widths) } }
 
 // `all` has the tokens so far. Those of this file come after `gaps`, and include `copies`.
 pub fn SpacingWriter.add_file(
@@ -193,7 +199,7 @@ pub type SpacingReader {
 }
 
 pub fn SpacingReader.new(input: [u8]) -> SpacingReader {
-  SpacingReader { reader: Reader.new(context_count, input) }
+  SpacingReader { reader: Reader.new(widths, input) }
 }
 
 // Reads the gaps of the file that's the end of `all`, and includes `copies`.

@@ -38,7 +38,7 @@ pub type Draft {
 pub fn Draft.new() -> Draft { Draft {} }
 
 pub fn Speller.new() -> Speller {
-  Speller { history: History.new(), writer: Writer.new(grammar.context_count) }
+  Speller { history: History.new(), writer: Writer.new(grammar.widths) }
 }
 
 pub fn Speller.size(self) -> Size { @history.tokens.size }

@@ -1,3 +1,4 @@
+import cursor/bits
 import ./damage { Damage }
 import ./dictionary { Words }
 import ./scanner { Scanner }
@@ -97,7 +98,10 @@ test "a copy that passes the limit is refused" {
 
 test "any symbols are refused, or give tokens whose words exist" (symbols: List<u8>, count: u8) {
   Setup { names, literals, .. } = set_up("a b 37")
-  bytes = [grammar.new_name, grammar.new_name].map(symbol => u8(symbol)) + symbols.map(s => s % 48)
+  var writer = bits.Writer.new()
+  for _ in 0..2 { writer.put(grammar.new_name, 7) }
+  for symbol in symbols { writer.put(symbol % 48, 7) }
+  bytes = writer.finish()
   var reader = TokenReader.new(bytes, count, names, literals)
   reader.read_file() catch _ { return }
   expect reader.tokens().all(token => reader.words.heads[index_of(token)].id == token)

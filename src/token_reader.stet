@@ -49,7 +49,7 @@ pub fn TokenReader.new(
   var words = Words.new()
   for text in tokens.built_in[1..] { _ = words.push(text) }
   TokenReader {
-    reader: Reader.new(grammar.context_count, input),
+    reader: Reader.new(grammar.widths, input),
     token_count,
     names: Supply { words: names },
     literals: Supply { words: literals },

@@ -4,7 +4,8 @@ import ../damage { Damage }
 import ../mixer { hash }
 import ../range_coder { Coder, Reader, Writer }
 import ../streams { Words, comment_mark }
-import ./transcript { RenamedCopy }
+import ../grammar { RenamedCopy }
+import ./transcript
 
 pub fn encode(comments: [u32], gaps: [u32], copies: [RenamedCopy], words: Words) -> List<u8> {
   var writer = Writer.new()

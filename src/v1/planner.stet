@@ -3,7 +3,8 @@
 import ./chains { Chains }
 import ./codebook { Codebook }
 import ../shapes
-import ./transcript { RenamedCopy, Transcript }
+import ../grammar { RenamedCopy }
+import ./transcript { Transcript }
 
 // The bits that the token at `at` takes when it's spelled out.
 pub fn token_price(script: Transcript, book: Codebook, at: Size) -> Int {

@@ -5,7 +5,8 @@ import ../damage { Damage }
 import ../mixer { hash }
 import ../range_coder { Coder, Reader, Writer }
 import ../tokens { Class, Token, class_count, class_of }
-import ./transcript { RenamedCopy }
+import ../grammar { RenamedCopy }
+import ./transcript
 
 // Once this many gaps in a row have been their source's, one quick bit says whether the next is.
 const trusted_streak = 24

@@ -12,7 +12,8 @@ import ../damage { Damage }
 import ./planner
 import ../shapes
 import ../tokens { Token }
-import ./transcript { RenamedCopy, Totals, Transcript }
+import ../grammar { RenamedCopy }
+import ./transcript { Totals, Transcript }
 
 // A passage that starts at `start` ends with its file, or else at this position. There's always
 // room for a copy of everything before it, up to the longest that a copy can be.

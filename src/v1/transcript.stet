@@ -8,6 +8,7 @@
 import cursor/bits
 import ./codebook { Codebook, Family, Field, number_family, number_field }
 import ../damage { Damage }
+import ../grammar { RenamedCopy }
 import ../shapes { History }
 import ../streams { Streams }
 import ../tokens { Token, class_count, class_of, first_literal, first_name, is_name }
@@ -45,9 +46,6 @@ pub fn Totals.of(parts: Streams) -> Totals {
     literals: parts.words.literals.size,
   }
 }
-
-// The `length` tokens at `to` are those at `from`, renamed. The two may overlap.
-pub data RenamedCopy { from: Size, to: Size, length: Size }
 
 // Calls `visit` with each position below `end`, and the one that it was copied from, if any.
 pub inline fn each_source<E>(copies: [RenamedCopy], end: Size, visit: fn(Size, Size?) fails E) {
