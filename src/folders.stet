@@ -5,6 +5,7 @@ import file_trees
 import io
 import system
 import ./archive { Archive }
+import ./bulk_write
 
 // Returns the files' names, in order. It fails rather than leave anything out.
 pub fn list(folder: Path) -> List<List<u8>> {
@@ -51,6 +52,8 @@ pub fn write(folder: Path, opened: Archive) {
   }
 
   file_trees.save_tree_with(folder, options, (edit tree) => {
+    if opened.part_count() > 1 and bulk_write.try_to_fill(folder, opened, edit tree) { return }
+
     for part in 0..opened.part_count() {
       opened.each_file(part, (index, contents) => {
         name = system.decode_file_name(opened.name_of(index))

@@ -5,6 +5,7 @@ import file_trees
 import io
 import system
 import ./archive { Archive }
+import ./bulk_write
 import ./damage { Damage }
 import ./folders
 import ./packer
@@ -17,6 +18,7 @@ claim never uses files except [
   file_trees.save_tree_with,
   file_trees.TreeWriter.add_file,
   file_trees.TreeWriter.add_folder,
+  bulk_write.try_to_fill,
 ]
 
 // Packs source files, and stores those that differ only in their names almost once.

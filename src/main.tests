@@ -1,14 +1,25 @@
 // These tests run the real main on a simulated machine.
+import crc
 import server/scenarios {
   CommandResult, check_all_or_nothing, check_concurrent, read_file, read_file_bytes, run_command,
   start_command, write_file,
 }
-import ./packer { pack_files }
+import ./packer { Sizes, pack_files }
 import ./samples
 import ./unpacked { File }
 import ./v1/archive as v1
 
 const notes = "\"never closed /* \0"
+
+// An archive in which each file is a part of its own.
+fn in_parts(names: [Text]) -> List<u8> {
+  files = List.filled_by(names.size, i => {
+    contents = if names[i].ends_with("/") { "" } else { "x; ".repeat(i + 1) }
+    File { name: copy names[i].bytes, contents: copy contents.bytes }
+  })
+
+  pack_files(files, Sizes { block_bytes: 0 })
+}
 
 fn with_term(scene: fn()) {
   scenarios.run(
@@ -19,6 +30,7 @@ fn with_term(scene: fn()) {
       ("term/bo/sum.toy", samples.renamed_total),
       ("term/notes", notes),
       ("old.nsk", v1.encode([File { name: copy "a/b".bytes, contents: copy "x = 1".bytes }])),
+      ("parts.nsk", in_parts(["a/b/c", "a/d", "e", "f/"])),
     ],
     scene,
   )
@@ -90,6 +102,51 @@ test "an archive can't write outside its folder" with scenarios {
   })
 }
 
+test "an archive of several parts is unpacked" with scenarios {
+  with_term(() => {
+    expect run_command("unpack parts.nsk back") == CommandResult {}
+    expect ["a/b/c", "a/d", "e"].map(name => read_file("back/{name}") else "")
+      == ["x; ", "x; x; ", "x; x; x; "]
+
+    _ = run_command("pack back again.nsk")
+    expect run_command("list again.nsk") == run_command("list parts.nsk")
+    expect run_command("unpack parts.nsk term") == failure("\"term\": it already exists")
+  })
+}
+
+test "nor can an archive of several parts write outside, or twice to one name" with scenarios {
+  name = each(
+    "../escaped",
+    "/escaped",
+    "a/../../escaped",
+    "",
+    "..",
+    "../escaped/",
+    "b//c",
+    "a",
+    "a/b",
+    ".partial-tree-of-x",
+  )
+  with_term(() => {
+    write_file("bad.nsk", in_parts([name, "a", "z"]))
+    expect run_command("unpack bad.nsk back").exit_code == 1
+    expect read_file("escaped") is none and read_file("back/a") is none
+  })
+}
+
+test "damage in the last part leaves nothing unpacked" with scenarios {
+  var bytes = in_parts(["a", "b", "c"])
+  bytes.truncate(bytes.size - 4)
+  bytes[bytes.size - 1] ^= 1  // This is in the checksum of the last part's files.
+  bytes.put_le32(crc.crc32(0, bytes))
+  with_term(() => {
+    write_file("bad.nsk", bytes)
+    expect run_command("unpack bad.nsk back")
+      == failure("\"bad.nsk\" isn't a sound archive: its files aren't those that were packed")
+    expect read_file("back/a") is none
+  })
+}
+
 test "a reader that goes away ends the tool quietly" with scenarios {
   with_term(() => {
     process = start_command("list old.nsk")
@@ -98,9 +155,10 @@ test "a reader that goes away ends the tool quietly" with scenarios {
   })
 }
 
-table Writing | arguments: Str {
-  pack        | "pack term new.nsk"
-  unpack      | "unpack old.nsk back"
+table Writing  | arguments: Str {
+  pack         | "pack term new.nsk"
+  unpack       | "unpack old.nsk back"
+  unpack_parts | "unpack parts.nsk back"
 }
 
 test "two commands at once act as if one ran after the other" (writing: Writing) with scenarios {

@@ -1,0 +1,112 @@
+// Writes an archive's files on all cores, into the folder that `file_trees.save_tree_with` is
+// building. A TreeWriter takes one file at a time, and leaves the disk idle until the last. The
+// save still makes the folders, keeps other saves away, and puts the whole in place or removes it.
+import cores
+import file_trees { TreeWriter }
+import io
+import system { Disk, FileName, OpenFile }
+import tasks
+import unix { FileControl, FileInfo }
+import ./archive { Archive }
+
+// Call this before anything is added to `tree`, which is to become `folder`. It returns false, with
+// nothing added, if that has to be left to the TreeWriter.
+pub fn try_to_fill(folder: Path, opened: Archive, edit tree: TreeWriter) -> Bool {
+  parents = parents_of(opened) else return false
+  top = open_unfinished_tree(folder) else return false
+
+  // Some disks can only be synced a file at a time.
+  sync(top, folder) catch io.Error { reason: :invalid, .. } { return false }
+
+  for parent in parents { tree.add_folder(system.decode_file_name(parent)) }
+
+  // The last lane keeps the disk busy while the others write.
+  writer_count = min(cores.count(), min(opened.part_count(), 255))
+  with Progress = Parts { count: opened.part_count() } {
+    cores.each(writer_count + 1, lane => {
+      if lane == writer_count { return sync_until_written(top, folder) }
+      while not tasks.is_canceled() and Progress.take_part() is some(part) {
+        opened.each_file(
+          part,
+          (index, contents) => add_file(top, opened.name_of(index), contents, folder),
+        )
+        Progress.finish_part()
+      }
+    })
+  }
+
+  sync(top, folder)
+  true
+}
+
+// Returns the folders that the files are in, or none if a file's own name is one to be refused.
+fn parents_of(opened: Archive) -> List<[u8]>? {
+  var parents = List<[u8]>()
+  for index in 0..opened.file_count() {
+    name = opened.name_of(index)
+    slash = name.find_last('/')
+    own_name = name[(slash else -1) + 1..]
+    is_folder = slash is not none and own_name.is_empty()
+    if slash == 0 or file_trees.is_unfinished(own_name) { return none }
+    if not is_folder and FileName.of(own_name) is none { return none }
+    if slash is some(end) and parents.last() != name[..end] { parents.push(name[..end]) }
+  }
+
+  parents
+}
+
+// The save keeps its tree somewhere below .partial-tree-of-NAME. So if that has just one folder in
+// it, and that one is empty, it's the tree.
+fn open_unfinished_tree(folder: Path) -> OpenFile? {
+  name = concat([".partial-tree-of-", (try folder.name()).bytes])
+  :ok(parent) = FileInfo.open_parent(folder, :manage) else return none
+  :ok(stage) = Disk.open(parent.entry(name), :manage, :default) else return none
+  :ok(entries) = FileInfo.read_folder(stage) else return none
+  [only] = entries.filter(entry => entry.kind != :file) else return none
+  :ok(top) = Disk.open(stage.entry(only.name), :manage, :default) else return none
+  if FileInfo.read_folder(top) is :ok([]) { top } else { none }
+}
+
+type Parts { count: Size, taken: Size = 0, finished: Size = 0 }
+
+locked port Progress = Parts { take_part, finish_part, is_finished }
+
+fn Parts.take_part(edit self) -> Size? {
+  if @taken == @count { return none }
+  @taken += 1
+  @taken - 1
+}
+
+fn Parts.finish_part(edit self) { @finished += 1 }
+
+fn Parts.is_finished(self) -> Bool { @finished == @count }
+
+fn sync_until_written(top: OpenFile, folder: Path) {
+  while tasks.sleep(10ms) is :woke and not Progress.is_finished() { sync(top, folder) }
+}
+
+// A later sync may succeed although bytes were lost, so none may fail.
+fn sync(top: OpenFile, folder: Path) {
+  match FileControl.sync_filesystem(top) {
+    :done => {}
+    :failed(reason) => fail io.error(folder, reason)
+    :timed_out | :canceled | :malformed => fail io.error(folder, :canceled)
+  }
+}
+
+// Below an open folder, no name can lead out of it, and no link is followed.
+fn add_file(top: OpenFile, name: [u8], contents: [u8], folder: Path) {
+  if name.ends_with("/") and contents.is_empty() { return }
+
+  {
+    file = match Disk.open(top.below(name), :create_new, :mode(0o666)) {
+      :ok(created) => created
+      :failed(reason) => fail reason
+    }
+
+    file.write_at(0, contents)
+    if Disk.close(file) is :failed(reason) { fail reason }
+  } catch reason {
+    fail io.error(folder.inside(system.decode_file_name(name)) else folder, reason)
+  }
+}
