@@ -5,7 +5,10 @@
 //   parts      each is the files that it has (see `put_members`), and then their block
 //   4 bytes    the CRC-32 of all the archive's bytes before these, lowest byte first
 //
-// The list and each block have their length before them, as a varint.
+// The list and each block have their length before them, as a varint. Files that aren't much alike
+// pack better in the first format, so in place of a block a part may have an archive in that, whose
+// files have empty names. If they're all in one such part, the whole archive is in the first
+// format.
 import crc
 import cursor { Cursor }
 import leb128
@@ -13,7 +16,7 @@ import ./block { BlockReader }
 import ./damage { Damage }
 import ./dictionary { Words }
 import ./grammar { nearness, offset_of }
-import ./phrases { Effort }
+import ./phrases
 import ./unpacked { File, Unpacked, is_sealed }
 import ./v1/archive as v1
 
@@ -22,18 +25,18 @@ const magic = "NSK\u{2}"
 // A block, and the position among the names of each of its files.
 pub data Part { members: List<Size>, block: List<u8> }
 
-pub fn assemble(names: [List<u8>], parts: [Part], effort: Effort) -> List<u8> {
+pub fn assemble(names: [List<u8>], parts: [Part]) -> List<u8> {
   // As with each block, nothing is returned until it has been read back.
   claim holds(result, names, parts)
 
-  bytes = laid_out(names, parts, effort)
+  bytes = laid_out(names, parts)
   if not holds(bytes, names, parts) { panic("the archive doesn't give back its parts") }
   bytes
 }
 
-fn laid_out(names: [List<u8>], parts: [Part], effort: Effort) -> List<u8> {
+fn laid_out(names: [List<u8>], parts: [Part]) -> List<u8> {
   var output = copy magic.bytes
-  cursor.put_length_prefixed(edit output, phrases.encode(names.map(name => name[..]), effort))
+  cursor.put_length_prefixed(edit output, phrases.encode(names.map(name => name[..])))
   output.reserve_exact(parts.sum(part => part.block.size + part.members.size))
   for part in parts {
     put_members(edit output, part.members)
@@ -166,10 +169,15 @@ pub fn Archive.find(self, name: [u8]) -> (Size, Size)? {
 // to be right once this has succeeded.
 pub fn Archive.each_file<E>(self, part: Size, visit: fn(Size, [u8]) fails E) fails E | Damage {
   match @body {
-    :blocks(parts) => _ = parts[part].read(visit)
     :whole(whole) => for index, file in whole.files { visit(index, file.contents) }
+    :blocks(parts) if parts[part].is_first_format() => {
+      for index, file in @unpack(part).files { visit(parts[part].members[index], file.contents) }
+    }
+    :blocks(parts) => _ = parts[part].read(visit)
   }
 }
+
+fn StoredPart.is_first_format(self) -> Bool { @block.starts_with(v1.magic) }
 
 fn StoredPart.read<E>(self, visit: fn(Size, [u8]) fails E) -> BlockReader fails E | Damage {
   var reader = BlockReader.new(@block)
@@ -185,6 +193,12 @@ fn StoredPart.read<E>(self, visit: fn(Size, [u8]) fails E) -> BlockReader fails 
 pub fn Archive.unpack(self, part: Size) -> Unpacked fails Damage {
   match @body {
     :whole(whole) => whole
+    :blocks(parts) if parts[part].is_first_format() => {
+      var unpacked = v1.unpack(parts[part].block)
+      if unpacked.files.size != parts[part].members.size { fail Damage.wrong_files }
+      for index, edit file in unpacked.files { file.name = @name_of(parts[part].members[index]) }
+      unpacked
+    }
     :blocks(parts) => {
       var files = List<File>()
       reader = parts[part].read((index, contents) => {

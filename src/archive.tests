@@ -1,5 +1,5 @@
 import codec
-import ./packer { Sizes, pack_files, small }
+import ./packer { Sizes, pack_files }
 import ./samples { Fragment, source_of }
 
 // Returns an archive's files, in order.
@@ -14,15 +14,16 @@ fn files_in(bytes: [u8]) -> List<File> {
   files
 }
 
-// Both formats, and the second in many parts too.
-type Way = one_part | many_parts | first_format
+// Few files are packed in the first format, unless they're taken to be alike.
+type Way = first_format | first_format_parts | one_block | many_blocks
 
 fn Way.pack(self, files: [File]) -> List<u8> {
-  match self {
-    :one_part => pack_files(files)
-    :many_parts => pack_files(files, Sizes { ..small, block_bytes: 1 })
-    :first_format => v1.encode(files)
-  }
+  pack_files(files, match self {
+    :first_format => Sizes {}
+    :first_format_parts => Sizes { block_bytes: 0, unlike_bytes: 0 }
+    :one_block => Sizes { fewest_alike: 0, novel_eighths: 8 }
+    :many_blocks => Sizes { fewest_alike: 0, novel_eighths: 8, block_bytes: 0 }
+  })
 }
 
 fn named(sources: [List<u8>]) -> List<File> {
@@ -81,26 +82,25 @@ test "a forged archive is refused or has the same contents" (changes: List<(u16,
 const ann: [u8] = embed "../example/ann.toy"
 const bo: [u8] = embed "../example/bo.toy"
 
-test "an archive that the first release wrote still opens" {
+test "an archive that the first release wrote still opens, and a few files still give it" {
   hex = "4e534b01440f0f0d9ecce2d702a5f15acfd2d2683d2528238cc5197bd23361d5a4fd8398086d8eab"
     + "78d18aeffb56a2af8dd0a97179e130d12a67fd0010120edd2a80c9c5d26e6ac2dcc6d317db191c17"
     + "dd0fce5c1716447013a118796f864cba0d2cac0652932021dda03d020fbf41e015d7476943f292f0"
     + "4a003ca42494411de49446dd966ceb5ad00ca9b9d299b272a3f29bf8a8160140d7b6fe6d4b6ed90e"
   bytes = codec.from_hex(hex) else panic("it's hex")
-  expect files_in(bytes) == [
+  files = [
     File { name: copy "ann.toy".bytes, contents: ann },
     File { name: copy "bo.toy".bytes, contents: bo },
   ]
+
+  expect files_in(bytes) == files and pack_files(files) == bytes
 }
 
 test "each file has to be in just one part" {
-  one = block.pack([['x']], :quick)
+  one = block.pack([['x']])
   members: List<Size> = each([0], [2])
-  bytes = laid_out(
-    [['a'], ['b']],
-    [Part { members: [0], block: one }, Part { members, block: one }],
-    :quick,
-  )
+  bytes =
+    laid_out([['a'], ['b']], [Part { members: [0], block: one }, Part { members, block: one }])
   expect open(bytes) fails Damage.wrong_files
-  expect open(laid_out([['a']], [], :quick)) fails Damage.wrong_files
+  expect open(laid_out([['a']], [])) fails Damage.wrong_files
 }

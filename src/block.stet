@@ -1,5 +1,7 @@
-// A block holds some files' contents, and is coded without the help of any other block. It is:
+// A block holds the contents of some files that are much alike, and is coded without the help of
+// any other block. It is:
 //
+//   1 byte     0, which no archive begins with
 //   a varint   the number of tokens
 //   sections   each `Section` from :names on, with its length before it as a varint
 //   4 bytes    the CRC-32 of the files' contents, lowest byte first
@@ -10,7 +12,7 @@ import ./damage { Damage }
 import ./dictionary
 import ./fields { Writer }
 import ./joiner { Joiner }
-import ./phrases { Effort }
+import ./phrases
 import ./planner { Planner }
 import ./scanner { Scanner }
 import ./sequence { Sequence }
@@ -19,11 +21,11 @@ import ./streams { Streams }
 import ./token_reader { TokenReader }
 import ./tokens { first_literal, is_name }
 
-pub fn pack(sources: [List<u8>], effort: Effort) -> List<u8> {
+pub fn pack(sources: [List<u8>]) -> List<u8> {
   // People delete what they've packed, so no block is returned until it has been read back.
   claim gives_back(result, sources)
 
-  bytes = encode(sources, effort)
+  bytes = encode(sources)
   if not gives_back(bytes, sources) { panic("a block doesn't give back its files") }
   bytes
 }
@@ -43,8 +45,8 @@ pub fn gives_back(bytes: [u8], sources: [List<u8>]) -> Bool {
   }
 }
 
-fn encode(sources: [List<u8>], effort: Effort) -> List<u8> {
-  var scanner = Scanner.new(), planner = Planner.new(effort), spacing = SpacingWriter.new()
+fn encode(sources: [List<u8>]) -> List<u8> {
+  var scanner = Scanner.new(), planner = Planner.new(), spacing = SpacingWriter.new()
   var comments = Writer.new([8]), comment_order = Sequence.new(), checksum = u32(0)
   for source in sources {
     checksum = crc.crc32(checksum, source)
@@ -55,10 +57,10 @@ fn encode(sources: [List<u8>], effort: Effort) -> List<u8> {
     for comment in scanner.comments { comment_order.write(comment, 0, edit comments) }
   }
 
-  var output = List<u8>()
+  var output: List<u8> = [0]
   leb128.put(edit output, u64(planner.tokens().size))
   for list in word_lists(scanner) {
-    cursor.put_length_prefixed(edit output, phrases.encode(list, effort))
+    cursor.put_length_prefixed(edit output, phrases.encode(list))
   }
 
   for stream in [planner.finish(), spacing.finish(), comments.finish()] {
@@ -93,7 +95,8 @@ pub type BlockReader {
 const section_count = 7
 
 pub fn BlockReader.new(input: [u8]) -> BlockReader fails Damage {
-  var fields = cursor.new(input), sections = List<[u8]>()
+  body = input.strip_prefix([0]) else fail Damage.bad_number
+  var fields = cursor.new(body), sections = List<[u8]>()
   (token_count, wanted_checksum) = {
     count = fields.varint_size()
     for _ in 0..section_count { sections.push(fields.length_prefixed()) }

@@ -14,18 +14,16 @@ fn read_all(bytes: [u8], count: Size) -> List<List<u8>> {
 }
 
 // Checks the round trip, and returns the size of the spacing stream.
-fn spacing_size(sources: [List<u8>], effort: Effort = :quick) -> Size {
-  bytes = encode(sources, effort)
+fn spacing_size(sources: [List<u8>]) -> Size {
+  bytes = encode(sources)
   expect read_all(bytes, sources.size) == sources
   BlockReader.new(bytes).section_sizes[5]
 }
 
-test "any files come back exactly" (sources: List<List<u8>>, effort: Effort) {
-  _ = spacing_size(sources, effort)
-}
+test "any files come back exactly" (sources: List<List<u8>>) { _ = spacing_size(sources) }
 
-test "programs come back exactly, valid or not" (sources: List<List<Fragment>>, effort: Effort) {
-  _ = spacing_size(sources.map(source => source_of(source)), effort)
+test "programs come back exactly, valid or not" (sources: List<List<Fragment>>) {
+  _ = spacing_size(sources.map(source => source_of(source)))
 }
 
 test "so does a file of several passages, with long words and deep braces" {
@@ -51,13 +49,13 @@ test "a steady layout costs little more for being longer" {
 }
 
 test "reading back notices other files, more files or fewer" {
-  bytes = encode(texts(["a", "b"]), :quick)
+  bytes = encode(texts(["a", "b"]))
   expect not gives_back(bytes, each(texts(["a", "c"]), texts(["a"]), texts(["a", "b", ""])))
 }
 
 test "a forged block is refused or has the same contents" (changes: List<(u16, u8)>) {
   sources = texts([samples.total, "", samples.renamed_total, samples.total])
-  var bytes = encode(sources, :quick)
+  var bytes = encode(sources)
   for (place, byte) in changes.first_items(3) { bytes[Int(place) % bytes.size] = byte }
   expect (read_all(bytes, sources.size) catch _ { return }) == sources
 }

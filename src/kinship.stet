@@ -90,18 +90,15 @@ fn commonest(numbers: [u32]) -> u32 {
   numbers.max_by(number => numbers.count(other => other == number)) else panic("there are some")
 }
 
-// The files for one block, in the order to code them in. They're `alike` if nearly all of them are
-// much like an earlier one, as the answers to an exercise are.
-pub data Group { members: List<Size>, is_alike: Bool }
-
-// Few files, however alike, are too little to judge by.
-const fewest_alike = 64
+// The files for one block, in the order to code them in, and their bytes. Those are `novel` in a
+// file that isn't much like an earlier one.
+pub data Group { members: List<Size>, size: Int, novel: Int }
 
 // Twins this many are probably the approach that their relatives depart from.
 const popular = 4
 
 // Makes one group of the sets with these numbers.
-pub fn group_of(numbers: [Size], all: [Twins], sketches: [Sketch]) -> Group {
+fn group_of(numbers: [Size], all: [Twins], sketches: [Sketch]) -> Group {
   var first = List<(Int, Size)>(), rest = List<Size>(), total = 0, novel = 0
   for number in numbers {
     members = all[number].members
@@ -114,8 +111,7 @@ pub fn group_of(numbers: [Size], all: [Twins], sketches: [Sketch]) -> Group {
 
   first.sort()
   rest.sort()
-  members = first.map(((_, member)) => member) + rest
-  Group { is_alike: members.size >= fewest_alike and 8 * novel <= total, members }
+  Group { members: first.map(((_, member)) => member) + rest, size: total, novel }
 }
 
 // Divides files into groups of about `block_size` bytes. Twins are never parted, and relatives

@@ -17,7 +17,8 @@ test "the answers to an exercise are brought together, with the commonest one fi
   // Three exercises, in order of their students.
   sketches = sketches_of(List.filled_by(3 * 70, i => answer(i % 3, 1 + i / 3)))
   groups = groups_of(sketches, 1 << 30)
-  expect groups.size == 1 and groups[0].members[..3] == [3, 4, 5] and groups[0].is_alike
+  expect groups.size == 1 and groups[0].members[..3] == [3, 4, 5]
+  expect 8 * groups[0].novel < groups[0].size
 
   order = family_order(twins_among(sketches))
   all = twins_among(sketches)
@@ -25,7 +26,8 @@ test "the answers to an exercise are brought together, with the commonest one fi
 }
 
 test "unrelated files aren't alike" {
-  expect not groups_of(sketches_of(List.filled_by(70, i => answer(i, 0))), 1 << 30)[0].is_alike
+  groups = groups_of(sketches_of(List.filled_by(70, i => answer(i, 0))), 1 << 30)
+  expect 2 * groups[0].novel > groups[0].size
 }
 
 test "each file is in one group, with all its twins" (files: List<(u8, u8)>, block_size: u16) {

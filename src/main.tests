@@ -7,7 +7,6 @@ import server/scenarios {
 import ./packer { Sizes, pack_files }
 import ./samples
 import ./unpacked { File }
-import ./v1/archive as v1
 
 const notes = "\"never closed /* \0"
 
@@ -18,7 +17,7 @@ fn in_parts(names: [Text]) -> List<u8> {
     File { name: copy names[i].bytes, contents: copy contents.bytes }
   })
 
-  pack_files(files, Sizes { block_bytes: 0 })
+  pack_files(files, Sizes { fewest_alike: 0, novel_eighths: 8, block_bytes: 0 })
 }
 
 fn with_term(scene: fn()) {
@@ -29,7 +28,7 @@ fn with_term(scene: fn()) {
       ("term/ann/sum.toy", samples.total),
       ("term/bo/sum.toy", samples.renamed_total),
       ("term/notes", notes),
-      ("old.nsk", v1.encode([File { name: copy "a/b".bytes, contents: copy "x = 1".bytes }])),
+      ("old.nsk", pack_files([File { name: copy "a/b".bytes, contents: copy "x = 1".bytes }])),
       ("parts.nsk", in_parts(["a/b/c", "a/d", "e", "f/"])),
     ],
     scene,

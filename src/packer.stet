@@ -3,17 +3,31 @@
 // The files are read in batches, in order. A batch that's a set of answers to the same exercises is
 // packed on the spot. The others are only sketched, and are read again once the sketches have shown
 // which files belong together. So is a batch that turns out to have a twin in another.
+//
+// A block's quick coding relies on its files being alike, so any others get the first format's.
 import cores
 import ./archive { Part }
 import ./block
 import ./kinship { Group, Sketch }
-import ./phrases { Effort }
+import ./unpacked { File }
+import ./v1/archive as v1
 
 pub data Sizes {
   fewest_files: Size = 256,  // in a batch, unless it's the last
   most_files: Size = 2048,
   batch_bytes: Size = 8 << 20,  // the most that's packed on the spot
-  block_bytes: Size = 3 << 20,  // for the files that are read again
+
+  // These are for the files that are read again.
+  block_bytes: Size = 2 << 20,
+  unlike_bytes: Size = 16 << 20,
+
+  // Files count as alike if there are enough to judge by, and no more than this share is novel.
+  fewest_alike: Size = 64,
+  novel_eighths: Size = 3,
+}
+
+fn Sizes.is_alike(self, group: Group) -> Bool {
+  group.members.size >= @fewest_alike and 8 * group.novel <= @novel_eighths * group.size
 }
 
 // Twins this small aren't worth bringing together, as naming a copy's source would save nothing.
@@ -29,24 +43,22 @@ pub inline fn pack<E: Copy>(
 ) -> Packed {
   var surveys = cores.map(batches_of(names, sizes), batch => survey(batch, sizes, read))
   groups = regroup(edit surveys, sizes)
-  is_large = surveys.any(survey => survey.packed is not none) or groups.any(group => group.is_alike)
 
   var packed = List<PackedPart>()
   for survey in take surveys {
     if take survey.packed is some(part) { packed.push(part) }
   }
 
-  packed.append(cores.map(groups, group => pack_group(group, group.members.map(read))))
+  if packed.is_empty() and groups.size <= 1 and not groups.any(group => sizes.is_alike(group)) {
+    files = List.filled_by(names.size, index => File { name: names[index], contents: read(index) })
+    return Packed { bytes: v1.pack(files), source_size: files.sum(file => file.contents.size) }
+  }
+
+  packed.append(cores.map(groups, group => pack_group(group, group.members.map(read), sizes)))
   source_size = packed.sum(part => part.source_size)
   var parts = List<Part>()
   for one in take packed { parts.push(take one.part) }
-  Packed { bytes: archive.assemble(names, parts, effort_for(is_large)), source_size }
-}
-
-// Nearly all of a set of answers is copies. Anything else gains from a harder search, and its size
-// depends much more on its lists of words.
-fn effort_for(is_alike: Bool) -> Effort {
-  if is_alike { :quick } else { :thorough }
+  Packed { bytes: archive.assemble(names, parts), source_size }
 }
 
 // A batch is `is_whole` if both its ends are where one folder gives way to another.
@@ -73,11 +85,15 @@ fn shared_depth(name: [u8], next: [u8]) -> Int { name.common_prefix(next).count(
 data PackedPart { part: Part, source_size: Int }
 
 // `sources` has the contents of the group's members, in order.
-fn pack_group(group: Group, sources: [List<u8>]) -> PackedPart {
-  PackedPart {
-    part: Part { members: group.members, block: block.pack(sources, effort_for(group.is_alike)) },
-    source_size: sources.sum(source => source.size),
+fn pack_group(group: Group, take sources: List<List<u8>>, sizes: Sizes) -> PackedPart {
+  source_size = sources.sum(source => source.size)
+  bytes = if sizes.is_alike(group) {
+    block.pack(sources)
+  } else {
+    v1.pack(List.filled_by(sources.size, i => File { name: [], contents: sources[i].take() }))
   }
+
+  PackedPart { part: Part { members: group.members, block: bytes }, source_size }
 }
 
 data Survey { start: Size, sketches: List<Sketch>, packed: PackedPart? = none }
@@ -93,7 +109,7 @@ inline fn survey<E>(batch: Batch, sizes: Sizes, read: fn(Size) -> List<u8> fails
   }
 
   packed = if sources.size == sketches.size {
-    pack_if_alike(batch.start, sketches, sources)
+    pack_if_alike(batch.start, sketches, sources, sizes)
   } else {
     none
   }
@@ -101,12 +117,23 @@ inline fn survey<E>(batch: Batch, sizes: Sizes, read: fn(Size) -> List<u8> fails
   Survey { start: batch.start, sketches, packed }
 }
 
-fn pack_if_alike(start: Size, sketches: [Sketch], take sources: List<List<u8>>) -> PackedPart? {
+fn pack_if_alike(
+  start: Size,
+  sketches: [Sketch],
+  take sources: List<List<u8>>,
+  sizes: Sizes,
+) -> PackedPart? {
   [group] = kinship.groups_of(sketches, Size.largest()) else panic("they all fit in one")
-  if not group.is_alike { return none }
+
+  // What's novel here may have relatives in other batches, so there mustn't be much of it.
+  if not sizes.is_alike(group) or 8 * group.novel > group.size { return none }
 
   ordered = group.members.map(member => sources[member].take())
-  pack_group(Group { ..group, members: group.members.map(member => start + member) }, ordered)
+  pack_group(
+    Group { ..group, members: group.members.map(member => start + member) },
+    ordered,
+    sizes,
+  )
 }
 
 // Drops the block of each batch that has a twin in another, and groups the files that have none.
@@ -130,7 +157,25 @@ fn regroup(edit surveys: [Survey], sizes: Sizes) -> List<Group> {
     sketches.append(survey.sketches.take())
   }
 
-  kinship.groups_of(sketches, sizes.block_bytes).map(group => {
-    Group { ..group, members: group.members.map(member => indexes[member]) }
-  })
+  var groups = List<Group>(), unlike = Group { members: [], size: 0, novel: 0 }
+  for group in kinship.groups_of(sketches, sizes.block_bytes) {
+    members = group.members.map(member => indexes[member])
+    if sizes.is_alike(group) {
+      groups.push(Group { ..group, members })
+      continue
+    }
+
+    // The first format finds short matches too, which are all the more for a larger part.
+    unlike.members.extend(members)
+    unlike.size += group.size
+    if unlike.size >= sizes.unlike_bytes { groups.push(take_all(edit unlike)) }
+  }
+
+  if not unlike.members.is_empty() { groups.push(take_all(edit unlike)) }
+  groups
+}
+
+fn take_all(edit unlike: Group) -> Group {
+  size = replace(edit unlike.size, 0)
+  Group { members: unlike.members.take().sorted(), size, novel: size }
 }

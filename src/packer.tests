@@ -1,7 +1,7 @@
 import ./samples { answer }
 import ./unpacked { File }
 
-pub const small = Sizes { fewest_files: 2, most_files: 100, batch_bytes: 100_000, block_bytes: 300 }
+const small = Sizes { fewest_files: 2, most_files: 100, batch_bytes: 100_000, block_bytes: 300 }
 
 pub fn pack_files(files: [File], sizes: Sizes = Sizes {}) -> List<u8> {
   pack(files.map(file => copy file.name), sizes, index => copy files[index].contents).bytes
@@ -48,4 +48,13 @@ test "a renamed program joins its twin, however far off that is" {
 
 test "a batch that's too large to hold is read again" {
   expect members_of(exercise("a", 1), Sizes { ..small, batch_bytes: 5000 }).flatten().size == 64
+}
+
+test "files that aren't alike share a part, in the first format" {
+  others = List.filled_by(70, i => file("b/{i.zero_pad(2)}", answer(10 + i, 0, 12)))
+  expect pack_files(others) == v1.pack(others)
+
+  files = exercise("a", 1) + others
+  expect members_of(files, small).map(members => members.size) == [64, 70]
+  expect pack_files(files, small).contains(v1.magic)
 }

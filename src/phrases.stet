@@ -3,14 +3,12 @@
 //
 // The quick method cuts each word into pieces, as "sum_even" into "sum" and "_even". It spells a
 // piece the first time, and gives its number after that. The other is that of word_lists, which is
-// smaller on varied text and some twenty times slower.
+// some twenty times slower, and is for a list that isn't all text.
 import ./damage { Damage }
 import ./dictionary { Dictionary, Id, Words }
 import ./fields { Field, Reader, Width, Writer, number_field }
 import ./sequence { Sequence }
 import ./word_lists
-
-pub type Effort = quick | thorough
 
 const by_pieces: u8 = 0
 const by_mixing: u8 = 1
@@ -37,11 +35,11 @@ inline fn piece_context(position: Size) -> Size {
   first_piece_context + min(position, piece_context_count - 1)
 }
 
-pub fn encode(words: [[u8]], effort: Effort) -> List<u8> {
+pub fn encode(words: [[u8]]) -> List<u8> {
   if words.is_empty() { return [] }
 
   // A word with a zero byte is a whole file that isn't text, and would only grow if it were cut up.
-  if effort == :thorough or words.any(word => word.has(0)) {
+  if words.any(word => word.has(0)) {
     return [by_mixing].list() + word_lists.encode(words.map(word => copy word))
   }
 

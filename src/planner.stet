@@ -2,13 +2,12 @@
 // longest match that it finds, if that beats spelling out its tokens.
 import ./chains { Chains }
 import ./grammar { RenamedCopy }
-import ./phrases { Effort }
 import ./shapes { History }
 import ./speller { Draft, Speller }
 import ./tokens { Token }
 
 // Among answers to one exercise, nearly any short passage matches somewhere, and seldom pays. So
-// the narrow chains are only for a thorough search.
+// the narrow chains are only used while a quarter or more of the tokens are being spelled out.
 const wide = 16
 const narrow = 6
 
@@ -25,7 +24,7 @@ const shortest_copy = 4
 
 pub type Planner {
   speller: Speller,
-  effort: Effort,
+  copied: Size = 0,      // how many tokens have been
   whole_chains: Chains,  // by the shapes of whole passages
   wide_chains: Chains,
   narrow_chains: Chains,
@@ -33,10 +32,9 @@ pub type Planner {
   pub readonly file_copies: List<RenamedCopy> = [],  // those of the latest file
 }
 
-pub fn Planner.new(effort: Effort) -> Planner {
+pub fn Planner.new() -> Planner {
   Planner {
     speller: Speller.new(),
-    effort,
     whole_chains: Chains.new(),
     wide_chains: Chains.new(),
     narrow_chains: Chains.new(),
@@ -69,6 +67,7 @@ inline fn Match.improve(edit self, speller: Speller, from: Size) {
 
 simd fn Planner.write_passage(edit self) {
   start = @speller.done
+  is_thorough = 4 * @copied <= 3 * start
   whole_hash = chains.hash_of_whole(@speller.history.shapes[start..])
   while @speller.done < @speller.size() {
     at = @speller.done
@@ -90,7 +89,7 @@ simd fn Planner.write_passage(edit self) {
       wide_hash = hash
     }
 
-    if @effort == :thorough and best.length < wide and rest.size >= narrow {
+    if is_thorough and best.length < wide and rest.size >= narrow {
       hash = chains.hash_of<narrow>(rest)
       @narrow_chains.search(hash, search_depth, from => best.improve(@speller, from))
       narrow_hash = hash
@@ -114,6 +113,7 @@ fn Planner.try_copy(edit self, from: Size, length: Size) -> Bool {
 
   @speller.write_copy(@draft)
   @file_copies.push(repeat)
+  @copied += length
   true
 }
 

@@ -3,8 +3,8 @@ import ./samples { Fragment, is_one_to_one, source_of }
 import ./scanner { Scanner }
 
 // Returns the planner after the files, and all its copies.
-fn planned(sources: [List<u8>], effort: Effort) -> (Planner, List<RenamedCopy>) {
-  var scanner = Scanner.new(), planner = Planner.new(effort), copies = List<RenamedCopy>()
+fn planned(sources: [List<u8>]) -> (Planner, List<RenamedCopy>) {
+  var scanner = Scanner.new(), planner = Planner.new(), copies = List<RenamedCopy>()
   for source in sources {
     scanner.scan(source)
     planner.add_file(scanner.file_tokens(), scanner.words.words.count())
@@ -14,8 +14,8 @@ fn planned(sources: [List<u8>], effort: Effort) -> (Planner, List<RenamedCopy>) 
   (planner, copies)
 }
 
-fn copies_in(sources: [Text], effort: Effort) -> List<RenamedCopy> {
-  planned(sources.map(text => copy text.bytes), effort).1
+fn copies_in(sources: [Text]) -> List<RenamedCopy> {
+  planned(sources.map(text => copy text.bytes)).1
 }
 
 // Writes the fields, and counts the bits that came out.
@@ -28,10 +28,9 @@ fn bits_written(take writer: Writer, fields: [Field]) -> Int {
 
 test "each copy is one to one, and writes fewer bits than its tokens would" (
   fragments: List<Fragment>,
-  effort: Effort,
 ) {
   source = source_of(fragments)
-  (planner, copies) = planned([source], effort)
+  (planner, copies) = planned([source])
   all = planner.tokens()
 
   // This takes the same steps again, to see the codes as they were at each copy.
@@ -53,11 +52,11 @@ test "each copy is one to one, and writes fewer bits than its tokens would" (
   expect speller.finish() == planner.finish()
 }
 
-test "a renamed program is one copy, behind many that only begin like it" (effort: Effort) {
+test "a renamed program is one copy, behind many that only begin like it" {
   var files: List<Text> = [samples.total]
   for i in 0..3 * search_depth { files.push(samples.total.replace("100", "{i}")) }
   files.push(samples.renamed_total)
-  last = copies_in(files, effort).last() else panic("it has copies")
+  last = copies_in(files).last() else panic("it has copies")
   expect last.from == 0 and last.length == 43
 }
 
@@ -70,6 +69,5 @@ test "a match is passed over when its table would cost more than it saves" {
   speller.spell_copy(RenamedCopy { from: 0, to: 30, length: 30 }, edit draft)
   expect not beats_spelling(speller, draft)
 
-  expect copies_in(["a=b+a; c=d+c; e=f+e; g=h+g;"], :thorough)
-    == [RenamedCopy { from: 0, to: 6, length: 18 }]
+  expect copies_in(["a=b+a; c=d+c; e=f+e; g=h+g;"]) == [RenamedCopy { from: 0, to: 6, length: 18 }]
 }

@@ -1,4 +1,5 @@
-// Unpacks an archive of the first format, which is:
+// Packs and unpacks an archive of the first format, which is slow, and suits files of any kind. It
+// is:
 //
 //   4 bytes    "NSK" and the format's version, 1
 //   a varint   the number of tokens
@@ -7,17 +8,69 @@
 //   4 bytes    the CRC-32 of all the archive's bytes before these
 import crc
 import cursor
+import leb128
 import parallel
 import ./comments
 import ../damage { Damage }
 import ./spacing
-import ../streams { Streams, Words }
+import ../streams { Splitter, Streams, Words }
 import ./token_stream
 import ./transcript { Totals }
 import ../unpacked { File, Section, Unpacked, is_sealed }
 import ../word_lists
 
 pub const magic = "NSK\u{1}"
+
+pub fn pack(files: [File]) -> List<u8> {
+  // People delete what they've packed, so no archive is returned until it has been read back.
+  claim gives_back(result, files)
+
+  bytes = encode(files)
+  if not gives_back(bytes, files) { panic("the archive doesn't give back the files") }
+  bytes
+}
+
+fn gives_back(bytes: [u8], files: [File]) -> Bool {
+  unpacked = unpack(bytes) catch _ { return false }
+  unpacked.files == files
+}
+
+fn encode(files: [File]) -> List<u8> {
+  var splitter = Splitter.new()
+  for file in files { splitter.add_file(file.contents) }
+  parts = splitter.finish()
+
+  (lists, coded) =
+    parallel.both_complete(() => encode_word_lists(files, parts.words), () => encode_streams(parts))
+
+  var output = copy magic.bytes
+  leb128.put(edit output, u64(parts.tokens.size))
+  for section in lists + coded { cursor.put_length_prefixed(edit output, section) }
+  output.put_le32(checksum_of(files))
+  output.put_le32(crc.crc32(0, output))
+  output
+}
+
+// Returns the sections from :file_names to :comment_words.
+fn encode_word_lists(files: [File], words: Words) -> List<List<u8>> {
+  [
+    word_lists.encode(files.map(file => file.name)),
+    word_lists.encode(words.names),
+    word_lists.encode(words.literals),
+    word_lists.encode(words.gaps),
+    word_lists.encode(words.comments),
+  ]
+}
+
+// Returns the sections from :tokens on.
+fn encode_streams(parts: Streams) -> List<List<u8>> {
+  encoded = token_stream.encode(parts.tokens, Totals.of(parts))
+  [
+    encoded.bytes,
+    spacing.encode(parts.gaps, parts.tokens, encoded.copies, parts.words.gaps),
+    comments.encode(parts.comments, parts.gaps, encoded.copies, parts.words),
+  ]
+}
 
 fn checksum_of(files: [File]) -> u32 {
   var checksum = u32(0)
