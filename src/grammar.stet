@@ -23,12 +23,14 @@ pub const kept_name = known_name + 1
 pub const as_before = kept_name + 1
 
 // A step is a name, or one of these. A "near" copy's source is given from the end of the last
-// copy's, as `nearness` does, and a "far" copy's by its distance.
+// copy's, as `nearness` does, a "far" copy's by its distance, and an "early" copy's by its
+// position.
 pub const new_literal = known_name + 1
 pub const known_literal = new_literal + 1
 pub const near_copy = known_literal + 1
 pub const far_copy = near_copy + 1
-pub const first_built_in = far_copy + 1
+pub const early_copy = far_copy + 1
+pub const first_built_in = early_copy + 1
 
 pub const near_limit = 512
 
@@ -47,8 +49,9 @@ pub const literal_context = 1
 pub const far_name_context = 2
 pub const near_context = 3
 pub const distance_context = 4
-pub const length_context = 5
-const first_entry_context = 6
+pub const position_context = 5
+pub const length_context = 6
+const first_entry_context = 7
 const first_step_context = first_entry_context + 2 * entry_kind_count
 
 pub const widths: List<Width> = List.filled(first_entry_context, Width(8))

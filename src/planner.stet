@@ -1,21 +1,23 @@
 // Chooses between copying and spelling out, and writes the token stream. At each token it takes the
 // longest match that it finds, if that beats spelling out its tokens.
+import masks
 import ./chains { Chains }
 import ./grammar { RenamedCopy }
 import ./shapes { History }
+import ./situations
 import ./speller { Draft, Speller }
 import ./tokens { Token }
 
 // Among answers to one exercise, nearly any short passage matches somewhere, and seldom pays. So
 // the narrow chains are only used while a quarter or more of the tokens are being spelled out.
-const wide = 16
+const wide = 12
 const narrow = 6
 
 // How many positions are tried from one chain.
 const search_depth = 8
 
 // A match that goes on from the last copy's source is taken without a search if it's this long.
-const long_enough = 16
+const long_enough = 24
 
 // Such a match has a cheaper position and table, which is worth about this many tokens.
 const near_bonus = 8
@@ -76,33 +78,63 @@ simd fn Planner.write_passage(edit self) {
       @whole_chains.search(whole_hash, search_depth, from => best.improve(@speller, from))
     }
 
+    // The last copy may have ended only because two names met, or one token was changed.
     last = @speller.last_copy
-    if at == last.to + last.length and last.length > 0 {
-      best.improve(@speller, @speller.source_end())
+    if at <= last.to + last.length + 1 and last.length > 0 {
+      best.improve(@speller, at - (last.to - last.from))
     }
 
-    var wide_hash: u32? = none, narrow_hash: u32? = none
-    rest = @speller.history.shapes[at..]
-    if best.length < long_enough and rest.size >= wide {
-      hash = chains.hash_of<wide>(rest)
-      @wide_chains.search(hash, search_depth, from => best.improve(@speller, from))
-      wide_hash = hash
-    }
-
-    if is_thorough and best.length < wide and rest.size >= narrow {
-      hash = chains.hash_of<narrow>(rest)
+    if best.length < long_enough and is_anchor(@tokens(), at) { @search(edit best) }
+    if is_thorough and best.length < wide and at + narrow <= @speller.size() {
+      hash = chains.hash_of<narrow>(@speller.history.shapes[at..])
       @narrow_chains.search(hash, search_depth, from => best.improve(@speller, from))
-      narrow_hash = hash
     }
 
-    if best.length == 0 or not @try_copy(best.from, best.length) {
-      if wide_hash is some(hash) { @wide_chains.add(hash, at) }
-      if narrow_hash is some(hash) { @narrow_chains.add(hash, at) }
-      @speller.write_token()
+    if best.length == 0 or not @try_copy(best.from, best.length) { @speller.write_token() }
+
+    // What's inside a long copy can be found in its source.
+    if @speller.done - at < 2 * wide {
+      for position in at..@speller.done { @link(position, is_thorough) }
     }
   }
 
   @whole_chains.add(whole_hash, start)
+}
+
+// Answers differ by whole statements, so a match is mostly looked for only where one begins.
+inline fn is_anchor(all: [Token], at: Size) -> Bool {
+  at == 0 or situations.begins_statement(all[at - 1], all[at])
+}
+
+inline fn Planner.search(self, edit best: Match) {
+  all = @speller.history.shapes
+  at = @speller.done
+
+  // After a statement that was added, changed or dropped, the last source probably goes on.
+  first = max(@speller.source_end() - 16, 0)
+  if first + 64 <= at and at + shortest_copy <= all.size {
+    var found =
+      shapes.likely_starts(all[first..first + 64 + shortest_copy], all[at..at + shortest_copy])
+    while found != 0 and best.length < long_enough {
+      best.improve(@speller, first + masks.first_set_bit(found))
+      found = masks.clear_first_set_bit(found)
+    }
+  }
+
+  if best.length < long_enough and at + wide <= all.size {
+    hash = chains.hash_of<wide>(all[at..])
+    @wide_chains.search(hash, search_depth, from => best.improve(@speller, from))
+  }
+}
+
+inline fn Planner.link(edit self, at: Size, is_thorough: Bool) {
+  if is_anchor(@tokens(), at) and at + wide <= @speller.size() {
+    @wide_chains.add(chains.hash_of<wide>(@speller.history.shapes[at..]), at)
+  }
+
+  if is_thorough and at + narrow <= @speller.size() {
+    @narrow_chains.add(chains.hash_of<narrow>(@speller.history.shapes[at..]), at)
+  }
 }
 
 // Writes the copy and returns true, if it beats spelling out its tokens.

@@ -71,3 +71,11 @@ test "a match is passed over when its table would cost more than it saves" {
 
   expect copies_in(["a=b+a; c=d+c; e=f+e; g=h+g;"]) == [RenamedCopy { from: 0, to: 6, length: 18 }]
 }
+
+test "a changed statement is all that's spelled out" {
+  sources = [samples.answer(1, 0), samples.answer(1, 11)]
+  (planner, copies) = planned(sources)
+  start = samples.split(sources[..1]).tokens.size
+  copied = copies.filter(repeat => repeat.to >= start).sum(repeat => repeat.length)
+  expect planner.tokens().size - start - copied < 20
+}

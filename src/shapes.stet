@@ -1,6 +1,7 @@
 // Replaces each name with the distance to its previous use, which renaming doesn't change. Two
 // passages are then the same up to renaming exactly when their shapes agree, once a distance that
 // reaches back beyond the start of its passage is read as "first use". (Brenda Baker, 1993.)
+import arrays
 import masks
 import ./tokens { Token, first_name, is_name }
 
@@ -152,6 +153,25 @@ pub simd fn History.quick_match_length(self, from: Size, to: Size, limit: Size) 
   }
 
   limit
+}
+
+// Returns a bit for each of the first 64 places in `area` where a renamed copy of `wanted` begins.
+pub inline fn likely_starts(area: [Shape], wanted: [Shape]) -> u64 {
+  require wanted.size == 4, area.size == 64 + 4
+
+  row = arrays.map([0, 1, 2, 3], k => lane_within(wanted[k], u32(k)))
+  var found = u64(0)
+  for part in 0..4 {
+    found |= u64(masks.bitmask_x16(lane => {
+      k = 16 * part + lane
+      (lane_within(area[k], 0) == row[0])
+        & (lane_within(area[k + 1], 1) == row[1])
+        & (lane_within(area[k + 2], 2) == row[2])
+        & (lane_within(area[k + 3], 3) == row[3])
+    })) << (16 * part)
+  }
+
+  found
 }
 
 // A renamed copy extends by one token exactly when that token's shapes agree.

@@ -54,3 +54,14 @@ test "a name is remembered for just as long when many tokens are added at a time
   history.extend(all, 1)
   expect history.shapes.last() == history_of(all).shapes.last()
 }
+
+test "the likely starts are those where the first tokens match" (fragments: List<Fragment>) {
+  history = history_of(split([source_of([Fragment.program, :renamed].list() + fragments)]).tokens)
+  all = history.shapes
+  for to in 64..all.size - 3 {
+    found = likely_starts(all[..68], all[to..to + 4])
+    for from in 0..64 {
+      expect ((found >> from) & 1 == 1) == (history.match_length(from, to, 4) == 4)
+    }
+  }
+}

@@ -95,19 +95,25 @@ table kind_between(last: Role, next: Role) -> Kind {
 }
 
 // What a pair of classes means. The depth is masked with `depth_mask`, and added to `first`.
-data Rule { first: u8, depth_mask: u8, depth_change: u8, unused: u8 = 0 }
+data Rule { first: u8, depth_mask: u8, depth_change: u8, begins_statement: Bool }
 
 const row_size = 64
 
 const rules: List<Rule> = List.filled_by(row_size * row_size, pair => {
   next = role_of(pair % row_size)
-  first = kind_between(role_of(pair / row_size), next).first
+  kind = kind_between(role_of(pair / row_size), next)
+  first = kind.first
   Rule {
     first: u8(first),
     depth_mask: if first >= depth_count { depth_count - 1 } else { 0 },
     depth_change: u8.wrap(Int(next == :open_brace) - Int(next == :end_brace)),
+    begins_statement: kind is :file_start | :before_statement | :before_end_brace,
   }
 })
+
+pub inline fn begins_statement(last: Token, next: Token) -> Bool {
+  rules[class_of(last) * row_size + class_of(next)].begins_statement
+}
 
 // Follows one file. The depth wraps, since a broken program's braces needn't match.
 pub type Tracker { last: Class = 0, depth: u8 = 0 }

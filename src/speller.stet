@@ -153,6 +153,9 @@ pub simd fn Speller.spell_copy(self, repeat: RenamedCopy, edit draft: Draft) {
   if @is_near(from) {
     draft.fields.push(Field { context, symbol: grammar.near_copy })
     draft.fields.push(number_field(grammar.near_context, grammar.nearness(from - @source_end())))
+  } else if from < to / 16 {
+    draft.fields.push(Field { context, symbol: grammar.early_copy })
+    draft.fields.push(number_field(grammar.position_context, from))
   } else {
     draft.fields.push(Field { context, symbol: grammar.far_copy })
     draft.fields.push(number_field(grammar.distance_context, to - from - 1))

@@ -88,7 +88,9 @@ inline fn TokenReader.read_step(edit self, limit: Size) {
   to = @done
   context = grammar.step_context(@all, to, to == @last_copy.to + @last_copy.length)
   symbol = Int(@reader.symbol(context))
-  if symbol is grammar.near_copy | grammar.far_copy { return @read_copy(symbol, limit) }
+  if symbol is grammar.near_copy | grammar.far_copy | grammar.early_copy {
+    return @read_copy(symbol, limit)
+  }
 
   @all[to] = if symbol >= grammar.first_built_in {
     if symbol >= grammar.first_built_in + first_literal { fail Damage.bad_number }
@@ -156,6 +158,8 @@ fn TokenReader.read_copy(edit self, symbol: Int, limit: Size) {
   from = if symbol == grammar.near_copy {
     nearness = @reader.number(grammar.near_context, grammar.near_limit)
     @last_copy.from + @last_copy.length + grammar.offset_of(nearness)
+  } else if symbol == grammar.early_copy {
+    @reader.number(grammar.position_context, to)
   } else {
     to - 1 - @reader.number(grammar.distance_context, to)
   }
