@@ -59,3 +59,18 @@ test "a forged block is refused or has the same contents" (changes: List<(u16, u
   for (place, byte) in changes.first_items(3) { bytes[Int(place) % bytes.size] = byte }
   expect (read_all(bytes, sources.size) catch _ { return }) == sources
 }
+
+test "more styles than there are slots for" {
+  lines =
+    List.filled_by(150, i => "a{" ".repeat(i % 70)}= b;{if i % 3 == 0 { " f(x, y)" } else { "" }}")
+  _ = spacing_size(texts(lines))
+}
+
+test "a style that has been seen costs next to nothing" {
+  styles = [samples.total, samples.total.replace("  ", "\t").replace(" = ", "=")]
+  files = List.filled_by(
+    100,
+    i => styles[i % 2].replace("0;", "{i};").replace("/* skip the odd ones */", ""),
+  )
+  expect spacing_size(texts(files)) - spacing_size(texts(files[..50])) < 50 * 3
+}

@@ -1,10 +1,12 @@
 // The spacing stream, which says what gap comes before each token. Each gap is in some situation,
-// such as beside a comparison, or before a statement that's two braces deep. The first gap in each
-// situation of a file is written, and the rest are expected to be the same. A file that "follows"
-// its sources expects their gaps instead, inside its copies.
+// such as beside a comparison, or before a statement that's two braces deep, and is expected to be
+// like the last one there. A *style* has the first gap of each situation. A file takes the style of
+// an earlier one or starts its own, and writes out the gaps that the style lacks. Or it *follows*
+// its sources, and then inside its copies it expects their gaps instead.
 //
-// A file's fields are whether it follows, how many gaps are surprises, where those are, and then
-// the gaps that have to be written, in order.
+// A file's fields are its way, how many gaps are surprises, where those are, and then the gaps that
+// have to be written, in order.
+import masks
 import ./damage { Damage }
 import ./dictionary { Words }
 import ./fields { Field, Reader, Width, Writer, number_field }
@@ -14,7 +16,7 @@ import ./streams { comment_mark }
 import ./tokens { Token }
 
 // The contexts. A gap has that of its situation, or if it's a surprise, of what was expected.
-const follows_context = 0
+const way_context = 0
 const count_context = 1
 const place_context = 2
 const first_situation_context = 3
@@ -24,7 +26,7 @@ const surprise_context_count = 32
 const widths: List<Width> = List.filled_by(
   first_surprise_context + surprise_context_count,
   context => {
-    if context == follows_context { 1 } else { 8 }
+    if context == way_context { 6 } else { 8 }
   },
 )
 
@@ -36,10 +38,42 @@ inline fn gap_context(situation: Situation, expected: u32) -> Size {
   first_surprise_context + min(Int(expected), surprise_context_count - 1)
 }
 
-// What has been seen of one file's layout.
-type Habits { expected: [u32; situation_count] = [unknown; situation_count], tracker: Tracker }
+type Style = [u32; situation_count]
 
-fn Habits.new() -> Habits { Habits { tracker: Tracker.new() } }
+const blank: Style = [unknown; situation_count]
+
+// The ways. Any other is the style in that slot. The slots are filled in turn.
+const style_count = 62
+const own_style = style_count
+const following = own_style + 1
+
+type Styles { slots: List<Style> = [], started: Size = 0 }
+
+// Keeps what a file has shown of its style.
+fn Styles.learn(edit self, way: Size, style: Style) {
+  if way == following { return }
+
+  slot = if way == own_style { @started % style_count } else { way }
+  @started += Int(way == own_style)
+  @slots.grow_to(slot + 1, blank)
+  for situation, gap in style {
+    edit known = @slots[slot][situation]
+    known = if gap != unknown or way == own_style { gap } else { known }
+  }
+}
+
+// Returns the slot of a style that this one doesn't contradict, or else `own_style`.
+simd fn Styles.way_for(self, style: Style) -> Size {
+  @slots.find_where(slot => {
+    masks.bitmask_x64(k => (slot[k] != style[k]) & (slot[k] != unknown) & (style[k] != unknown))
+      == 0
+  }) else own_style
+}
+
+// What has been seen of one file's layout.
+type Habits { style: Style, expected: Style, tracker: Tracker }
+
+fn Habits.new(style: Style) -> Habits { Habits { style, expected: style, tracker: Tracker.new() } }
 
 // Moves past tokens for as long as `accept` returns true for each one's offset and the gap that's
 // expected before it. Returns how many that was.
@@ -67,15 +101,20 @@ inline fn Habits.learn(edit self, situation: Situation, gap: u32, words: Words) 
     line_count += Int(byte == '\n')
   }
 
-  if line_count <= 1 or @expected[situation] == unknown { @expected[situation] = gap }
+  if @expected[situation] == unknown { @style[situation] = gap } else if line_count > 1 { return }
+  @expected[situation] = gap
 }
 
+// A gap that has to be written.
+data Event { at: Size, situation: Situation, expected: u32 }
+
 // One way to write a file's gaps.
-type Draft { surprises: List<Size> = [], fields: List<Field> = [] }
+type Draft { events: List<Event> = [], style: Style = blank }
 
 pub type SpacingWriter {
   writer: Writer,
   gaps: List<u32> = [],  // of the files so far
+  styles: Styles = Styles {},
   draft: Draft = Draft {},
   other_draft: Draft = Draft {},
 }
@@ -94,24 +133,32 @@ pub fn SpacingWriter.add_file(
   @gaps.extend(gaps)
   @draft.fill(@gaps, all, start, [], words)
 
-  var follows = false
-  if is_worth_following(@gaps, copies, @draft.surprises.size, gaps.size) {
+  var way = @styles.way_for(@draft.style)
+  if way != own_style { @draft.assume(@styles.slots[way], @gaps) }
+
+  if is_worth_following(@gaps, copies, @draft.events.size) {
     @other_draft.fill(@gaps, all, start, copies, words)
-    follows = @other_draft.rough_price() < @draft.rough_price()
-    if follows { swap(edit @draft, edit @other_draft) }
+    if @other_draft.rough_price() < @draft.rough_price() {
+      swap(edit @draft, edit @other_draft)
+      way = following
+    }
   }
 
-  @writer.write(Field { context: follows_context, symbol: u8(Int(follows)) })
-  @writer.write(number_field(count_context, @draft.surprises.size))
+  @styles.learn(way, @draft.style)
+  @writer.write(Field { context: way_context, symbol: u8(way) })
+  @writer.write(number_field(count_context, @draft.surprise_count()))
   var next = start
-  for at in @draft.surprises {
-    @writer.write(number_field(place_context, at - next))
+  for event in @draft.events {
+    if event.expected == unknown { continue }
+    @writer.write(number_field(place_context, event.at - next))
     @writer.adapt()
-    next = at + 1
+    next = event.at + 1
   }
 
-  for field in @draft.fields {
-    @writer.write(field)
+  for event in @draft.events {
+    @writer.write(
+      number_field(gap_context(event.situation, event.expected), @gaps[event.at], :word)
+    )
     @writer.adapt()
   }
 
@@ -120,26 +167,31 @@ pub fn SpacingWriter.add_file(
 
 pub fn SpacingWriter.finish(take self) -> List<u8> { (take @writer).finish() }
 
-// It is if that makes fewer surprises, or leaves nothing at all to write.
-simd fn is_worth_following(
-  gaps: [u32],
-  copies: [RenamedCopy],
-  surprise_count: Size,
-  file_size: Size,
-) -> Bool {
-  var differing = 0, copied = 0
+// It may be, if that makes fewer surprises than there are gaps to write now.
+simd fn is_worth_following(gaps: [u32], copies: [RenamedCopy], event_count: Size) -> Bool {
+  var differing = 0
   for repeat in copies {
+    if differing >= event_count { break }
     before = gaps[repeat.from..repeat.from + repeat.length]
     after = gaps[repeat.to..repeat.to + repeat.length]
     for offset in 0..repeat.length { differing += Int(before[offset] != after[offset]) }
-    if differing > surprise_count { return false }
-    copied += repeat.length
   }
 
-  differing < surprise_count or (differing == 0 and copied == file_size)
+  differing < event_count
 }
 
-fn Draft.rough_price(self) -> Int { 5 * @surprises.size + @fields.size }
+fn Draft.surprise_count(self) -> Size { @events.count(event => event.expected != unknown) }
+
+fn Draft.rough_price(self) -> Int { 5 * @surprise_count() + @events.size }
+
+// Makes this the draft that starts from `style`, which its own doesn't contradict.
+fn Draft.assume(edit self, style: Style, gaps: [u32]) {
+  for edit event in @events {
+    if event.expected == unknown { event.expected = style[event.situation] }
+  }
+
+  @events.retain(event => gaps[event.at] != event.expected)
+}
 
 fn Draft.fill(
   edit self,
@@ -149,20 +201,20 @@ fn Draft.fill(
   followed: [RenamedCopy],
   words: Words,
 ) {
-  @surprises.clear()
-  @fields.clear()
-  var habits = Habits.new(), done = start
+  @events.clear()
+  var habits = Habits.new(blank), done = start
   for repeat in followed {
     @add_by_habit(gaps[..repeat.to], all, done, edit habits, words)
     done = repeat.to + repeat.length
     _ = habits.pass_while(all[repeat.to..done], (_, _) => true)
     for at in repeat.to..done {
       expected = gaps[at - (repeat.to - repeat.from)]
-      if gaps[at] != expected { @add(at, 0, expected, gaps[at]) }
+      if gaps[at] != expected { @events.push(Event { at, situation: 0, expected }) }
     }
   }
 
   @add_by_habit(gaps, all, done, edit habits, words)
+  @style = habits.style
 }
 
 // Adds the gaps from `start` on.
@@ -181,21 +233,17 @@ fn Draft.add_by_habit(
     if at == gaps.size { return }
 
     situation = habits.tracker.pass(all[at])
-    @add(at, situation, habits.expected[situation], gaps[at])
+    @events.push(Event { at, situation, expected: habits.expected[situation] })
     habits.learn(situation, gaps[at], words)
     at += 1
   }
 }
 
-inline fn Draft.add(edit self, at: Size, situation: Situation, expected: u32, gap: u32) {
-  if expected != unknown { @surprises.push(at) }
-  @fields.push(number_field(gap_context(situation, expected), gap, :word))
-}
-
 pub type SpacingReader {
   reader: Reader,
   pub readonly gaps: List<u32> = [],  // of the files so far
-  surprises: List<Size> = [],         // those that are still to come in the file, the last first
+  styles: Styles = Styles {},
+  surprises: List<Size> = [],  // those that are still to come in the file, the last first
 }
 
 pub fn SpacingReader.new(input: [u8]) -> SpacingReader {
@@ -205,12 +253,13 @@ pub fn SpacingReader.new(input: [u8]) -> SpacingReader {
 // Reads the gaps of the file that's the end of `all`, and includes `copies`.
 pub fn SpacingReader.read_file(edit self, all: [Token], copies: [RenamedCopy], words: Words) {
   start = @gaps.size
-  follows = @reader.number(follows_context, 2) == 1
+  way = Int(@reader.symbol(way_context))
+  style = if way >= own_style { blank } else { @styles.slots.get(way) else fail Damage.bad_number }
   @read_surprises(start, all.size)
   @gaps.grow_to(all.size, 0)
 
-  var habits = Habits.new(), done = start
-  for repeat in if follows { copies } else { [] } {
+  var habits = Habits.new(style), done = start
+  for repeat in if way == following { copies } else { [] } {
     @read_by_habit(all[..repeat.to], done, edit habits, words)
     done = repeat.to + repeat.length
     _ = habits.pass_while(all[repeat.to..done], (_, _) => true)
@@ -221,6 +270,7 @@ pub fn SpacingReader.read_file(edit self, all: [Token], copies: [RenamedCopy], w
   }
 
   @read_by_habit(all, done, edit habits, words)
+  @styles.learn(way, habits.style)
   @reader.adapt()
 }
 
