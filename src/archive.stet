@@ -173,22 +173,19 @@ pub fn Archive.each_file<E>(self, part: Size, visit: fn(Size, [u8]) fails E) fai
     :blocks(parts) if parts[part].is_first_format() => {
       for index, file in @unpack(part).files { visit(parts[part].members[index], file.contents) }
     }
-    :blocks(parts) => _ = parts[part].read(visit)
+    :blocks(parts) => {
+      var reader = BlockReader.new(parts[part].block)
+      for index in parts[part].members {
+        reader.read_file()
+        visit(index, reader.file())
+      }
+
+      reader.finish()
+    }
   }
 }
 
 fn StoredPart.is_first_format(self) -> Bool { @block.starts_with(v1.magic) }
-
-fn StoredPart.read<E>(self, visit: fn(Size, [u8]) fails E) -> BlockReader fails E | Damage {
-  var reader = BlockReader.new(@block)
-  for index in @members {
-    reader.read_file()
-    visit(index, reader.file())
-  }
-
-  reader.finish()
-  reader
-}
 
 pub fn Archive.unpack(self, part: Size) -> Unpacked fails Damage {
   match @body {
@@ -199,14 +196,6 @@ pub fn Archive.unpack(self, part: Size) -> Unpacked fails Damage {
       for index, edit file in unpacked.files { file.name = @name_of(parts[part].members[index]) }
       unpacked
     }
-    :blocks(parts) => {
-      var files = List<File>()
-      reader = parts[part].read((index, contents) => {
-        files.push(File { name: @name_of(index), contents })
-      })
-
-      section_sizes = [Size(0)].list() + reader.section_sizes
-      Unpacked { files, streams: reader.streams(), copies: reader.tokens.copies, section_sizes }
-    }
+    :blocks(parts) => block.unpack(parts[part].block, parts[part].members.map(i => @name_of(i)))
   }
 }

@@ -97,7 +97,7 @@ test "an archive that the first release wrote still opens, and a few files still
 }
 
 test "each file has to be in just one part" {
-  one = block.pack([['x']])
+  one = block.pack([['x']], [false])
   members: List<Size> = each([0], [2])
   bytes =
     laid_out([['a'], ['b']], [Part { members: [0], block: one }, Part { members, block: one }])

@@ -2,30 +2,32 @@
 // any other block. It is:
 //
 //   1 byte     0, which no archive begins with
-//   a varint   the number of tokens
 //   sections   each `Section` from :names on, with its length before it as a varint
 //   4 bytes    the CRC-32 of the files' contents, lowest byte first
 import crc
 import cursor
-import leb128
 import ./damage { Damage }
 import ./dictionary
 import ./fields { Writer }
+import ./grammar { RenamedCopy }
 import ./joiner { Joiner }
 import ./phrases
 import ./planner { Planner }
 import ./scanner { Scanner }
 import ./sequence { Sequence }
+import ./shapes
 import ./spacing { SpacingReader, SpacingWriter }
 import ./streams { Streams }
 import ./token_reader { TokenReader }
-import ./tokens { first_literal, is_name }
+import ./tokens { Token, first_literal, is_name }
+import ./unpacked { File, Unpacked }
 
-pub fn pack(sources: [List<u8>]) -> List<u8> {
+// `has_later_twin` says, for each source, whether a later one may be the same but for its names.
+pub fn pack(sources: [List<u8>], has_later_twin: [Bool]) -> List<u8> {
   // People delete what they've packed, so no block is returned until it has been read back.
   claim gives_back(result, sources)
 
-  bytes = encode(sources)
+  bytes = encode(sources, has_later_twin)
   if not gives_back(bytes, sources) { panic("a block doesn't give back its files") }
   bytes
 }
@@ -45,20 +47,20 @@ pub fn gives_back(bytes: [u8], sources: [List<u8>]) -> Bool {
   }
 }
 
-fn encode(sources: [List<u8>]) -> List<u8> {
+fn encode(sources: [List<u8>], has_later_twin: [Bool]) -> List<u8> {
   var scanner = Scanner.new(), planner = Planner.new(), spacing = SpacingWriter.new()
   var comments = Writer.new([8]), comment_order = Sequence.new(), checksum = u32(0)
-  for source in sources {
+  for index, source in sources {
     checksum = crc.crc32(checksum, source)
     scanner.scan(source)
     planner.add_file(scanner.file_tokens(), scanner.words.words.count())
     gap_words = scanner.gap_words.words
     spacing.add_file(scanner.file_gaps(), planner.tokens(), planner.file_copies, gap_words)
+    planner.end_file(has_later_twin[index])
     for comment in scanner.comments { comment_order.write(comment, 0, edit comments) }
   }
 
   var output: List<u8> = [0]
-  leb128.put(edit output, u64(planner.tokens().size))
   for list in word_lists(scanner) {
     cursor.put_length_prefixed(edit output, phrases.encode(list))
   }
@@ -97,10 +99,9 @@ const section_count = 7
 pub fn BlockReader.new(input: [u8]) -> BlockReader fails Damage {
   body = input.strip_prefix([0]) else fail Damage.bad_number
   var fields = cursor.new(body), sections = List<[u8]>()
-  (token_count, wanted_checksum) = {
-    count = fields.varint_size()
+  wanted_checksum = {
     for _ in 0..section_count { sections.push(fields.length_prefixed()) }
-    (count, fields.le32())
+    fields.le32()
   } catch _ {
     fail Damage.cut_short
   }
@@ -111,12 +112,7 @@ pub fn BlockReader.new(input: [u8]) -> BlockReader fails Damage {
     sections else panic("every section has been read")
   BlockReader {
     section_sizes: sections.map(section => section.size),
-    tokens: TokenReader.new(
-      token_stream,
-      token_count,
-      phrases.decode(names),
-      phrases.decode(literals),
-    ),
+    tokens: TokenReader.new(token_stream, phrases.decode(names), phrases.decode(literals)),
     spacing: SpacingReader.new(spacing),
     joiner: Joiner.new(phrases.decode(gap_words), phrases.decode(comment_words), comments),
     wanted_checksum,
@@ -124,10 +120,10 @@ pub fn BlockReader.new(input: [u8]) -> BlockReader fails Damage {
 }
 
 pub fn BlockReader.read_file(edit self) fails Damage {
-  (start, first_copy) = (@tokens.tokens().size, @tokens.copies.size)
   @tokens.read_file()
-  @spacing.read_file(@tokens.tokens(), @tokens.copies[first_copy..], @joiner.gap_words)
-  @joiner.join(@tokens.tokens()[start..], @spacing.gaps[start..], @tokens.words)
+  @spacing.read_file(@tokens.tokens(), @tokens.start, @tokens.copies, @joiner.gap_words)
+  file = @tokens.file()
+  @joiner.join(file, @spacing.gaps[@tokens.start..][..file.size], @tokens.words)
   @checksum = crc.crc32(@checksum, @file())
 }
 
@@ -141,20 +137,41 @@ pub fn BlockReader.finish(self) fails Damage {
   if @checksum != @wanted_checksum { fail Damage.wrong_files }
 }
 
-// What has been read, as the plain streams that reports are made from.
-pub fn BlockReader.streams(self) -> Streams {
-  words = copies_of(@tokens.words)
-  Streams {
-    words: streams.Words {
-      literals: copy words[first_literal..],
-      names: words,
-      gaps: copies_of(@joiner.gap_words),
-      comments: copies_of(@joiner.comment_words),
-    },
-    tokens: copy @tokens.tokens(),
-    gaps: @spacing.gaps,
-    comments: @joiner.comments,
+// Reads a block whole, as the plain streams that reports are made from.
+pub fn unpack(input: [u8], names: [[u8]]) -> Unpacked fails Damage {
+  // No block, however it was made, gets a copy past the reader that isn't one to one.
+  tested claim if succeeds {
+    every repeat in result.copies {
+      shapes.is_renaming(result.streams.tokens, repeat.from, repeat.to, repeat.length)
+    }
   }
+
+  var reader = BlockReader.new(input), files = List<File>(), copies = List<RenamedCopy>()
+  var all = Streams {}, origins = List<Size>()  // where each of the reader's tokens is in `all`
+  for name in names {
+    reader.read_file()
+    files.push(File { name, contents: reader.file() })
+    origins.truncate(reader.tokens.start)
+    for offset in 0..reader.tokens.file().size { origins.push(all.tokens.size + offset) }
+    for repeat in reader.tokens.copies {
+      copies.push(RenamedCopy { ..repeat, from: origins[repeat.from], to: origins[repeat.to] })
+    }
+
+    all.tokens.extend(reader.tokens.file())
+    all.gaps.extend(reader.spacing.gaps[reader.tokens.start..origins.size])
+  }
+
+  reader.finish()
+  words = copies_of(reader.tokens.words)
+  all.comments = reader.joiner.comments
+  all.words = streams.Words {
+    literals: copy words[first_literal..],
+    names: words,
+    gaps: copies_of(reader.joiner.gap_words),
+    comments: copies_of(reader.joiner.comment_words),
+  }
+
+  Unpacked { files, streams: all, copies, section_sizes: [Size(0)].list() + reader.section_sizes }
 }
 
 fn copies_of(words: dictionary.Words) -> List<List<u8>> { words.texts().map(text => copy text) }

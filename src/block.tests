@@ -1,6 +1,8 @@
-import ./samples { Fragment, source_of }
+import ./samples { Fragment, is_one_to_one, source_of }
 
 fn texts(sources: [Text]) -> List<List<u8>> { sources.map(text => copy text.bytes) }
+
+fn encoded(sources: [List<u8>]) -> List<u8> { encode(sources, sources.map(_ => false)) }
 
 fn read_all(bytes: [u8], count: Size) -> List<List<u8>> {
   var reader = BlockReader.new(bytes)
@@ -15,8 +17,17 @@ fn read_all(bytes: [u8], count: Size) -> List<List<u8>> {
 
 // Checks the round trip, and returns the size of the spacing stream.
 fn spacing_size(sources: [List<u8>]) -> Size {
-  bytes = encode(sources)
+  bytes = encoded(sources)
   expect read_all(bytes, sources.size) == sources
+
+  unpacked = unpack(bytes, sources.map(_ => "".bytes))
+  all = unpacked.streams.tokens
+  expect unpacked.streams.join() == sources
+  for repeat in unpacked.copies {
+    RenamedCopy { from, to, length } = repeat
+    expect is_one_to_one(all[from..from + length], all[to..to + length])
+  }
+
   BlockReader.new(bytes).section_sizes[5]
 }
 
@@ -49,15 +60,16 @@ test "a steady layout costs little more for being longer" {
 }
 
 test "reading back notices other files, more files or fewer" {
-  bytes = encode(texts(["a", "b"]))
+  bytes = encoded(texts(["a", "b"]))
   expect not gives_back(bytes, each(texts(["a", "c"]), texts(["a"]), texts(["a", "b", ""])))
 }
 
 test "a forged block is refused or has the same contents" (changes: List<(u16, u8)>) {
   sources = texts([samples.total, "", samples.renamed_total, samples.total])
-  var bytes = encode(sources)
+  var bytes = encoded(sources)
   for (place, byte) in changes.first_items(3) { bytes[Int(place) % bytes.size] = byte }
   expect (read_all(bytes, sources.size) catch _ { return }) == sources
+  expect unpack(bytes, sources.map(_ => "".bytes)).streams.join() == sources
 }
 
 test "more styles than there are slots for" {
@@ -73,4 +85,14 @@ test "a style that has been seen costs next to nothing" {
     i => styles[i % 2].replace("0;", "{i};").replace("/* skip the odd ones */", ""),
   )
   expect spacing_size(texts(files)) - spacing_size(texts(files[..50])) < 50 * 3
+}
+
+test "a renamed program costs little more than its names, however many came between" {
+  between = List.filled_by(60, student => samples.answer(1, student))
+  odd = samples.answer(1, 61).replace("print", "return")
+  sources = between + [odd] + between
+  twinned = List.filled_by(sources.size + 1, index => index == between.size)
+  renamed = odd.replace("v0_", "w0_")
+  expect encode(sources + [renamed], twinned).size - encode(sources, twinned).size
+    <= "w0_5 ".size + 16
 }

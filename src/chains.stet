@@ -1,7 +1,8 @@
 // Hash chains, which link the positions where passages of the same shape began. Only the positions
 // that are added are linked, which needn't include those inside copies.
 import ./mixer
-import ./shapes { Shape, lane_within }
+import ./shapes { Shape }
+import ./window { lane_within }
 
 const lane_count = 16
 
@@ -51,6 +52,14 @@ pub inline fn Chains.add(edit self, hash: u32, position: Size) {
   earlier = replace(edit @latest[@slot_of(hash)], u32.wrap(@links.size))
   @links.push(Link { position, hash, earlier })
   if 2 * @links.size > @latest.size and @shift >= 2 { @grow() }
+}
+
+// Forgets the positions from `start` on, which have to be the latest to have been added.
+pub fn Chains.truncate(edit self, start: Size) {
+  while @links.size > 1 and @links[@links.size - 1].position >= start {
+    link = @links.remove(@links.size - 1)
+    @latest[@slot_of(link.hash)] = link.earlier
+  }
 }
 
 fn Chains.grow(edit self) {

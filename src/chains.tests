@@ -6,6 +6,8 @@ test "a search finds the positions that were added with its hash, the latest fir
   var chains = Chains.new()
   all = hashes.repeat(4)
   for position, hash in all { chains.add(hash, position) }
+  for position, hash in all { chains.add(hash, all.size + position) }
+  chains.truncate(all.size)
 
   for hash in hashes {
     var found = List<Size>()

@@ -1,6 +1,9 @@
 // The grammar of the token stream. A file is one passage, or several if it's longer than a copy can
 // be, and a passage is a series of steps. A step is a token that's spelled out, or a copy.
 //
+// After each file there's a field for whether it's kept. If it isn't, nothing later is copied from
+// it, and the next file takes over its positions.
+//
 // A copy is where its source is, its length and a renaming table. The table has an entry for each
 // distinct name in the source, in order of first use, which says what that name becomes.
 import ./fields { Width }
@@ -43,6 +46,11 @@ pub inline fn offset_of(nearness: Size) -> Int {
   if nearness % 2 == 1 { -(nearness + 1) / 2 } else { nearness / 2 }
 }
 
+// A file begins as if just after a copy of nothing, so its first copy can be near the last file's.
+pub inline fn carried_over(last: RenamedCopy, start: Size) -> RenamedCopy {
+  RenamedCopy { from: last.from + last.length, to: start, length: 0 }
+}
+
 // The contexts.
 pub const name_context = 0
 pub const literal_context = 1
@@ -51,7 +59,8 @@ pub const near_context = 3
 pub const distance_context = 4
 pub const position_context = 5
 pub const length_context = 6
-const first_entry_context = 7
+pub const keep_context = 7
+const first_entry_context = 8
 const first_step_context = first_entry_context + 2 * entry_kind_count
 
 pub const widths: List<Width> = List.filled(first_entry_context, Width(8))

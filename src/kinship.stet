@@ -92,7 +92,12 @@ fn commonest(numbers: [u32]) -> u32 {
 
 // The files for one block, in the order to code them in, and their bytes. Those are `novel` in a
 // file that isn't much like an earlier one.
-pub data Group { members: List<Size>, size: Int, novel: Int }
+pub data Group {
+  members: List<Size> = [],
+  has_later_twin: List<Bool> = [],
+  size: Int = 0,
+  novel: Int = 0,
+}
 
 // Twins this many are probably the approach that their relatives depart from.
 const popular = 4
@@ -100,18 +105,21 @@ const popular = 4
 // Makes one group of the sets with these numbers.
 fn group_of(numbers: [Size], all: [Twins], sketches: [Sketch]) -> Group {
   var first = List<(Int, Size)>(), rest = List<Size>(), total = 0, novel = 0
+  var followed = Set<Size>()
   for number in numbers {
     members = all[number].members
     is_popular = members.size >= popular
     if is_popular { first.push((-members.size, members[0])) }
     rest.extend(members[Int(is_popular)..])
+    followed.extend(members[..members.size - 1])
     total += members.sum(member => sketches[member].size)
     if all[number].relative is none { novel += sketches[members[0]].size }
   }
 
   first.sort()
   rest.sort()
-  Group { members: first.map(((_, member)) => member) + rest, size: total, novel }
+  members = first.map(((_, member)) => member) + rest
+  Group { has_later_twin: members.map(member => followed.has(member)), members, size: total, novel }
 }
 
 // Divides files into groups of about `block_size` bytes. Twins are never parted, and relatives

@@ -88,7 +88,7 @@ data PackedPart { part: Part, source_size: Int }
 fn pack_group(group: Group, take sources: List<List<u8>>, sizes: Sizes) -> PackedPart {
   source_size = sources.sum(source => source.size)
   bytes = if sizes.is_alike(group) {
-    block.pack(sources)
+    block.pack(sources, group.has_later_twin)
   } else {
     v1.pack(List.filled_by(sources.size, i => File { name: [], contents: sources[i].take() }))
   }
@@ -157,7 +157,7 @@ fn regroup(edit surveys: [Survey], sizes: Sizes) -> List<Group> {
     sketches.append(survey.sketches.take())
   }
 
-  var groups = List<Group>(), unlike = Group { members: [], size: 0, novel: 0 }
+  var groups = List<Group>(), unlike = Group {}
   for group in kinship.groups_of(sketches, sizes.block_bytes) {
     members = group.members.map(member => indexes[member])
     if sizes.is_alike(group) {

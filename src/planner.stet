@@ -3,10 +3,11 @@
 import masks
 import ./chains { Chains }
 import ./grammar { RenamedCopy }
-import ./shapes { History }
+import ./shapes
 import ./situations
 import ./speller { Draft, Speller }
 import ./tokens { Token }
+import ./window
 
 // Among answers to one exercise, nearly any short passage matches somewhere, and seldom pays. So
 // the narrow chains are only used while a quarter or more of the tokens are being spelled out.
@@ -24,13 +25,18 @@ const near_bonus = 8
 
 const shortest_copy = 4
 
+// The share of files that's kept is reckoned as if this many tokens had come before the first.
+const head_start = 1 << 16
+
 pub type Planner {
   speller: Speller,
-  copied: Size = 0,      // how many tokens have been
   whole_chains: Chains,  // by the shapes of whole passages
   wide_chains: Chains,
   narrow_chains: Chains,
   draft: Draft,
+  token_count: Size = 0,    // in the files before this one
+  spelled_count: Size = 0,  // of those
+  file_start: Size = 0,
   pub readonly file_copies: List<RenamedCopy> = [],  // those of the latest file
 }
 
@@ -44,15 +50,35 @@ pub fn Planner.new() -> Planner {
   }
 }
 
-// The tokens of the files so far.
-pub fn Planner.tokens(self) -> [Token] { @speller.history.tokens }
+// The tokens of the files that have been kept, and of any that hasn't been ended.
+pub fn Planner.tokens(self) -> [Token] { @speller.window.tokens }
 
 // Words have to be numbered in order of their first use, and there are `word_count` so far.
 pub fn Planner.add_file(edit self, file: [Token], word_count: Size) {
   @file_copies.clear()
+  @file_start = @speller.size()
   for passage in file.chunks(shapes.max_length) {
     @speller.begin_passage(passage, word_count)
     @write_passage()
+  }
+}
+
+// A file is kept if it has much that's new, or if a later twin might not find it in other files. So
+// is a share of the rest, as the first answers may be unlike most.
+pub fn Planner.end_file(edit self, has_later_twin: Bool) {
+  size = @speller.size() - @file_start
+  spelled = size - @file_copies.sum(repeat => repeat.length)
+  is_kept = (has_later_twin and (spelled > 0 or @file_copies.size > 1))
+    or 3 * spelled > size
+    or (spelled > 0 and 8 * @file_start < @token_count + head_start)
+
+  @token_count += size
+  @spelled_count += spelled
+  @speller.end_file(@file_start, is_kept)
+  if not is_kept {
+    @whole_chains.truncate(@file_start)
+    @wide_chains.truncate(@file_start)
+    @narrow_chains.truncate(@file_start)
   }
 }
 
@@ -62,15 +88,15 @@ data Match { from: Size = 0, length: Size = 0, score: Int = 0 }
 
 inline fn Match.improve(edit self, speller: Speller, from: Size) {
   to = speller.done
-  length = speller.history.quick_match_length(from, to, speller.size() - to)
+  length = speller.window.match_length(from, to, speller.size() - to)
   score = length + if speller.is_near(from) { near_bonus } else { 0 }
   if length >= shortest_copy and score > @score { self = Match { from, length, score } }
 }
 
 simd fn Planner.write_passage(edit self) {
   start = @speller.done
-  is_thorough = 4 * @copied <= 3 * start
-  whole_hash = chains.hash_of_whole(@speller.history.shapes[start..])
+  is_thorough = 4 * @spelled_count >= @token_count
+  whole_hash = chains.hash_of_whole(@speller.window.shapes[start..])
   while @speller.done < @speller.size() {
     at = @speller.done
     var best = Match {}
@@ -80,13 +106,13 @@ simd fn Planner.write_passage(edit self) {
 
     // The last copy may have ended only because two names met, or one token was changed.
     last = @speller.last_copy
-    if at <= last.to + last.length + 1 and last.length > 0 {
+    if at <= last.to + last.length + 1 and last.from < last.to {
       best.improve(@speller, at - (last.to - last.from))
     }
 
     if best.length < long_enough and is_anchor(@tokens(), at) { @search(edit best) }
     if is_thorough and best.length < wide and at + narrow <= @speller.size() {
-      hash = chains.hash_of<narrow>(@speller.history.shapes[at..])
+      hash = chains.hash_of<narrow>(@speller.window.shapes[at..])
       @narrow_chains.search(hash, search_depth, from => best.improve(@speller, from))
     }
 
@@ -107,14 +133,14 @@ inline fn is_anchor(all: [Token], at: Size) -> Bool {
 }
 
 inline fn Planner.search(self, edit best: Match) {
-  all = @speller.history.shapes
+  all = @speller.window.shapes
   at = @speller.done
 
   // After a statement that was added, changed or dropped, the last source probably goes on.
   first = max(@speller.source_end() - 16, 0)
   if first + 64 <= at and at + shortest_copy <= all.size {
     var found =
-      shapes.likely_starts(all[first..first + 64 + shortest_copy], all[at..at + shortest_copy])
+      window.likely_starts(all[first..first + 64 + shortest_copy], all[at..at + shortest_copy])
     while found != 0 and best.length < long_enough {
       best.improve(@speller, first + masks.first_set_bit(found))
       found = masks.clear_first_set_bit(found)
@@ -129,11 +155,11 @@ inline fn Planner.search(self, edit best: Match) {
 
 inline fn Planner.link(edit self, at: Size, is_thorough: Bool) {
   if is_anchor(@tokens(), at) and at + wide <= @speller.size() {
-    @wide_chains.add(chains.hash_of<wide>(@speller.history.shapes[at..]), at)
+    @wide_chains.add(chains.hash_of<wide>(@speller.window.shapes[at..]), at)
   }
 
   if is_thorough and at + narrow <= @speller.size() {
-    @narrow_chains.add(chains.hash_of<narrow>(@speller.history.shapes[at..]), at)
+    @narrow_chains.add(chains.hash_of<narrow>(@speller.window.shapes[at..]), at)
   }
 }
 
@@ -145,7 +171,6 @@ fn Planner.try_copy(edit self, from: Size, length: Size) -> Bool {
 
   @speller.write_copy(@draft)
   @file_copies.push(repeat)
-  @copied += length
   true
 }
 

@@ -9,6 +9,7 @@ fn planned(sources: [List<u8>]) -> (Planner, List<RenamedCopy>) {
     scanner.scan(source)
     planner.add_file(scanner.file_tokens(), scanner.words.words.count())
     copies.extend(planner.file_copies)
+    planner.end_file(true)
   }
 
   (planner, copies)
@@ -49,6 +50,7 @@ test "each copy is one to one, and writes fewer bits than its tokens would" (
   }
 
   while speller.done < all.size { speller.write_token() }
+  speller.end_file(0, true)
   expect speller.finish() == planner.finish()
 }
 

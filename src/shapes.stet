@@ -1,8 +1,6 @@
 // Replaces each name with the distance to its previous use, which renaming doesn't change. Two
 // passages are then the same up to renaming exactly when their shapes agree, once a distance that
 // reaches back beyond the start of its passage is read as "first use". (Brenda Baker, 1993.)
-import arrays
-import masks
 import ./tokens { Token, first_name, is_name }
 
 // The most tokens in one copy. A use that's further back than this can't be in the same copy.
@@ -59,35 +57,8 @@ pub fn History.push(edit self, token: Token) {
   @tokens.push(token)
 }
 
-// Does what `push` would for each token, without a branch on whether it's a name. Their numbers,
-// not counting `first_name`, are all below `word_count`.
-pub fn History.extend(edit self, more: [Token], word_count: Size) {
-  claim @tokens == old @tokens + more
-
-  start = @tokens.size
-  @last_uses.grow_to(word_count, -1)
-  @tokens.extend(more)
-  @shapes.extend(more)
-
-  edit added = @shapes[start..]
-  edit last_uses = @last_uses[..]
-  for offset in 0..added.size {
-    token = added[offset]
-    edit last_use = last_uses[token & (first_name - 1)]
-    distance = start + offset - last_use
-    name_shape = if (last_use >= 0) & (distance <= max_length) { distance } else { 0 }
-    added[offset] = u32(if is_name(token) { name_shape } else { first_fixed + token })
-    last_use = if is_name(token) { start + offset } else { last_use }
-  }
-}
-
 // Returns a shape as it looks from inside a passage that began `offset` tokens earlier.
 pub fn within(shape: Shape, offset: Int) -> Shape {
-  if (offset < shape) & (shape < first_fixed) { 0 } else { shape }
-}
-
-// The same, for vector code.
-pub inline fn lane_within(shape: Shape, offset: u32) -> Shape {
   if (offset < shape) & (shape < first_fixed) { 0 } else { shape }
 }
 
@@ -124,54 +95,6 @@ pub fn History.match_length(self, from: Size, to: Size, limit: Size) -> Size {
   }
 
   limit
-}
-
-const lane_count = 16
-
-// Does what `match_length` does, many tokens at a time.
-pub simd fn History.quick_match_length(self, from: Size, to: Size, limit: Size) -> Size {
-  require from <= to, limit <= max_length, to + limit <= @shapes.size
-
-  tested claim same as History.match_length
-
-  old_shapes = @shapes[from..from + limit]
-  new_shapes = @shapes[to..to + limit]
-  var done: Size = 0
-  while done + lane_count <= limit {
-    (before, after) = (old_shapes[done..done + lane_count], new_shapes[done..done + lane_count])
-    differing = masks.bitmask_x16(k => {
-      offset = u32(done) +% u32(k)
-      lane_within(before[k], offset) != lane_within(after[k], offset)
-    })
-
-    if differing != 0 { return done + differing.trailing_zeros() }
-    done += lane_count
-  }
-
-  for offset in done..limit {
-    if within(old_shapes[offset], offset) != within(new_shapes[offset], offset) { return offset }
-  }
-
-  limit
-}
-
-// Returns a bit for each of the first 64 places in `area` where a renamed copy of `wanted` begins.
-pub inline fn likely_starts(area: [Shape], wanted: [Shape]) -> u64 {
-  require wanted.size == 4, area.size == 64 + 4
-
-  row = arrays.map([0, 1, 2, 3], k => lane_within(wanted[k], u32(k)))
-  var found = u64(0)
-  for part in 0..4 {
-    found |= u64(masks.bitmask_x16(lane => {
-      k = 16 * part + lane
-      (lane_within(area[k], 0) == row[0])
-        & (lane_within(area[k + 1], 1) == row[1])
-        & (lane_within(area[k + 2], 2) == row[2])
-        & (lane_within(area[k + 3], 3) == row[3])
-    })) << (16 * part)
-  }
-
-  found
 }
 
 // A renamed copy extends by one token exactly when that token's shapes agree.

@@ -113,7 +113,7 @@ type Draft { events: List<Event> = [], style: Style = blank }
 
 pub type SpacingWriter {
   writer: Writer,
-  gaps: List<u32> = [],  // of the files so far
+  gaps: List<u32> = [],  // one for each of the tokens
   styles: Styles = Styles {},
   draft: Draft = Draft {},
   other_draft: Draft = Draft {},
@@ -121,7 +121,7 @@ pub type SpacingWriter {
 
 pub fn SpacingWriter.new() -> SpacingWriter { SpacingWriter { writer: Writer.new(widths) } }
 
-// `all` has the tokens so far. Those of this file come after `gaps`, and include `copies`.
+// `all` has the kept tokens, and then this file's, which come after `gaps` and include `copies`.
 pub fn SpacingWriter.add_file(
   edit self,
   gaps: [u32],
@@ -129,7 +129,8 @@ pub fn SpacingWriter.add_file(
   copies: [RenamedCopy],
   words: Words,
 ) {
-  start = @gaps.size
+  start = all.size - gaps.size
+  @gaps.truncate(start)
   @gaps.extend(gaps)
   @draft.fill(@gaps, all, start, [], words)
 
@@ -241,7 +242,7 @@ fn Draft.add_by_habit(
 
 pub type SpacingReader {
   reader: Reader,
-  pub readonly gaps: List<u32> = [],  // of the files so far
+  pub readonly gaps: List<u32> = [],  // one for each of the tokens, and maybe more
   styles: Styles = Styles {},
   surprises: List<Size> = [],  // those that are still to come in the file, the last first
 }
@@ -250,9 +251,14 @@ pub fn SpacingReader.new(input: [u8]) -> SpacingReader {
   SpacingReader { reader: Reader.new(widths, input) }
 }
 
-// Reads the gaps of the file that's the end of `all`, and includes `copies`.
-pub fn SpacingReader.read_file(edit self, all: [Token], copies: [RenamedCopy], words: Words) {
-  start = @gaps.size
+// Reads the gaps of the file that's in `all` from `start` on, and includes `copies`.
+pub fn SpacingReader.read_file(
+  edit self,
+  all: [Token],
+  start: Size,
+  copies: [RenamedCopy],
+  words: Words,
+) {
   way = Int(@reader.symbol(way_context))
   style = if way >= own_style { blank } else { @styles.slots.get(way) else fail Damage.bad_number }
   @read_surprises(start, all.size)

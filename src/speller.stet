@@ -5,24 +5,26 @@ import masks
 import ./dictionary { index_of }
 import ./fields { Field, Writer, number_field }
 import ./grammar { RenamedCopy }
-import ./shapes { History, Shape, lane_within, within }
+import ./shapes { Shape, within }
 import ./tokens { Token, first_literal, is_name }
+import ./window { Window, lane_within }
 
-// What a name became in the latest copy that had it, and the end of that copy's passage.
-data Renaming { name: Token = 0, passage_end: Size = 0 }
+// What a name became in the latest copy that had it, and the number of that copy's passage.
+data Renaming { name: Token = 0, passage: Size = 0 }
 
 // For 64 tokens of a passage: which of them bring in a name, and how many earlier tokens did.
 data Arrivals { mask: u64, count_before: Int }
 
 pub type Speller {
-  pub readonly history: History,
+  pub readonly window: Window,
   pub readonly writer: Writer,
-  pub readonly done: Size = 0,  // how many tokens have been written
+  pub readonly done: Size = 0,  // how many of the window's tokens have been written
   pub readonly last_copy: RenamedCopy = RenamedCopy { from: 0, to: 0, length: 0 },
   words_used: Size = first_literal,
   renamings: List<Renaming> = [],  // for each word
 
-  // These are about the passage, which is the end of the history.
+  // These are about the passage, which is the end of the window.
+  passage_number: Size = 0,
   passage_start: Size = 0,
   arrivals: List<Arrivals> = [],
   places: List<u16> = [],  // for each of its names, how many it brought in before that one
@@ -38,10 +40,10 @@ pub type Draft {
 pub fn Draft.new() -> Draft { Draft {} }
 
 pub fn Speller.new() -> Speller {
-  Speller { history: History.new(), writer: Writer.new(grammar.widths) }
+  Speller { window: Window.new(), writer: Writer.new(grammar.widths) }
 }
 
-pub fn Speller.size(self) -> Size { @history.tokens.size }
+pub fn Speller.size(self) -> Size { @window.tokens.size }
 
 // The bits of those of the 64 tokens from `offset` on that are the first use of a name in
 // `passage`.
@@ -67,15 +69,16 @@ inline fn first_uses(passage: [Shape], offset: Size) -> u64 {
 pub simd fn Speller.begin_passage(edit self, passage: [Token], word_count: Size) {
   require @done == @size(), passage.size <= shapes.max_length
 
+  @passage_number += 1
   @passage_start = @done
-  @history.extend(passage, word_count)
+  @window.extend(passage, word_count)
   @renamings.grow_to(word_count, Renaming {})
   @places.grow_to(word_count, 0)
   @arrivals.clear()
 
   var count = 0
   for offset in 0..passage.size by 64 {
-    var mask = first_uses(@history.shapes[@passage_start..], offset)
+    var mask = first_uses(@window.shapes[@passage_start..], offset)
     @arrivals.push(Arrivals { mask, count_before: count })
     while mask != 0 {
       @places[index_of(passage[offset + masks.first_set_bit(mask)])] = u16(count)
@@ -86,13 +89,13 @@ pub simd fn Speller.begin_passage(edit self, passage: [Token], word_count: Size)
 }
 
 inline fn Speller.step_context(self, at: Size) -> Size {
-  grammar.step_context(@history.tokens, at, at == @last_copy.to + @last_copy.length)
+  grammar.step_context(@window.tokens, at, at == @last_copy.to + @last_copy.length)
 }
 
 // Calls `emit` with the fields that spell out the token at `at`.
 pub inline fn Speller.spell(self, at: Size, emit: fn(Field)) {
   context = @step_context(at)
-  token = @history.tokens[at]
+  token = @window.tokens[at]
   if token < first_literal {
     emit(Field { context, symbol: u8(grammar.first_built_in + token) })
   } else if is_name(token) {
@@ -107,7 +110,7 @@ pub inline fn Speller.spell(self, at: Size, emit: fn(Field)) {
 
 // Returns the name's symbol.
 inline fn Speller.spell_name(self, context: Size, at: Size, emit: fn(Field)) -> u8 {
-  index = index_of(@history.tokens[at])
+  index = index_of(@window.tokens[at])
   offset = at - @passage_start
   Arrivals { mask, count_before } = @arrivals[offset >> 6]
   bit = u64(1) << (offset & 63)
@@ -127,7 +130,7 @@ inline fn Speller.spell_name(self, context: Size, at: Size, emit: fn(Field)) -> 
   if symbol == grammar.known_name {
     emit(number_field(grammar.name_context, index - first_literal, :word))
   } else if symbol == grammar.far_name {
-    emit(number_field(grammar.far_name_context, @history.shapes[at] - 1))
+    emit(number_field(grammar.far_name_context, @window.shapes[at] - 1))
   }
 
   symbol
@@ -165,7 +168,7 @@ pub simd fn Speller.spell_copy(self, repeat: RenamedCopy, edit draft: Draft) {
 
   var last = grammar.no_entry
   for first in 0..length by 64 {
-    var mask = first_uses(@history.shapes[to..to + length], first)
+    var mask = first_uses(@window.shapes[to..to + length], first)
     while mask != 0 {
       offset = first + masks.first_set_bit(mask)
       draft.entries.push(u16(offset))
@@ -182,9 +185,9 @@ inline fn Speller.spell_entry(
   last: grammar.EntryKind,
   emit: fn(Field),
 ) -> grammar.EntryKind {
-  (before, after) = (@history.tokens[from], @history.tokens[to])
+  (before, after) = (@window.tokens[from], @window.tokens[to])
   renaming = @renamings[index_of(before)]
-  was_renamed = renaming.passage_end == @size()
+  was_renamed = renaming.passage == @passage_number
   context = grammar.entry_context(last, was_renamed)
   is_as_before = was_renamed & (renaming.name == after)
   if not (is_as_before | (before == after)) {
@@ -207,7 +210,7 @@ pub inline fn Speller.write_token(edit self) {
   })
 
   for field in fields[..count] { @writer.write(field) }
-  @words_used = max(@words_used, index_of(@history.tokens[@done]) + 1)
+  @words_used = max(@words_used, index_of(@window.tokens[@done]) + 1)
   @done += 1
   @writer.adapt()
 }
@@ -218,14 +221,27 @@ pub fn Speller.write_copy(edit self, draft: Draft) {
   RenamedCopy { from, to, length } = draft.repeat
   for field in draft.fields { @writer.write(field) }
   for offset in draft.entries {
-    name = @history.tokens[to + offset]
-    @renamings[index_of(@history.tokens[from + offset])] = Renaming { name, passage_end: @size() }
+    name = @window.tokens[to + offset]
+    @renamings[index_of(@window.tokens[from + offset])] = Renaming {
+      name,
+      passage: @passage_number,
+    }
+
     @words_used = max(@words_used, index_of(name) + 1)
   }
 
   @last_copy = draft.repeat
   @done += length
   @writer.adapt()
+}
+
+// Ends the file that began at `start`.
+pub fn Speller.end_file(edit self, start: Size, is_kept: Bool) {
+  @writer.write(Field { context: grammar.keep_context, symbol: u8(Int(is_kept)) })
+  @writer.adapt()
+  if not is_kept { @window.truncate(start) }
+  @done = @size()
+  @last_copy = grammar.carried_over(@last_copy, @done)
 }
 
 pub fn Speller.finish(take self) -> List<u8> { (take @writer).finish() }

@@ -31,10 +31,11 @@ fn Setup.draft_at(edit self, from: Size, to: Size, length: Size) -> Draft {
 }
 
 // Spells out the rest, and returns the tokens that are read back.
-fn Setup.read_back(take self, token_count: Size) -> List<Token> {
+fn Setup.read_back(take self) -> List<Token> {
   while @speller.done < @speller.size() { @speller.write_token() }
+  @speller.end_file(0, true)
   bytes = (take @speller).finish()
-  var reader = TokenReader.new(bytes, token_count, @names, @literals)
+  var reader = TokenReader.new(bytes, @names, @literals)
   reader.read_file()
   reader.finish()
   copy reader.tokens()
@@ -47,8 +48,8 @@ fn expect_read_back(source: Str, copies: [(Size, Size, Size)]) {
     setup.speller.write_copy(draft)
   }
 
-  all = copy setup.speller.history.tokens
-  expect setup.read_back(all.size) == all
+  all = copy setup.speller.window.tokens
+  expect setup.read_back() == all
 }
 
 test "a table has one entry for each distinct name" {
@@ -86,23 +87,33 @@ test "a table that gives two names the same new name is refused" {
   context = grammar.entry_context(grammar.entry_kind(grammar.new_name), false)
   draft.fields.push(Field { context, symbol: 0 })
   setup.speller.write_copy(draft)
-  expect setup.read_back(9) fails Damage.merged_names
+  expect setup.read_back() fails Damage.merged_names
 }
 
-test "a copy that passes the limit is refused" {
-  var setup = set_up("a + b; c + d;")
-  draft = setup.draft_at(0, 4, 4)
-  setup.speller.write_copy(draft)
-  expect setup.read_back(7) fails Damage.bad_number
+test "a copy that goes on past the end of a file is refused" {
+  var speller = Speller.new(), draft = Draft.new()
+  speller.begin_passage([1, 0], first_literal)
+  for _ in 0..2 { speller.write_token() }
+  speller.end_file(0, true)
+
+  speller.begin_passage([1, 0, 1, 0], first_literal)
+  speller.spell_copy(RenamedCopy { from: 0, to: 2, length: 4 }, edit draft)
+  speller.write_copy(draft)
+  speller.end_file(2, true)
+
+  bytes = speller.finish()
+  var reader = TokenReader.new(bytes, Words.new(), Words.new())
+  reader.read_file()
+  expect reader.read_file() fails Damage.bad_number
 }
 
-test "any symbols are refused, or give tokens whose words exist" (symbols: List<u8>, count: u8) {
+test "any symbols are refused, or give tokens whose words exist" (symbols: List<u8>) {
   Setup { names, literals, .. } = set_up("a b 37")
   var writer = bits.Writer.new()
   for _ in 0..2 { writer.put(grammar.new_name, 7) }
   for symbol in symbols { writer.put(symbol % 48, 7) }
   bytes = writer.finish()
-  var reader = TokenReader.new(bytes, count, names, literals)
-  reader.read_file() catch _ { return }
+  var reader = TokenReader.new(bytes, names, literals)
+  reader.read_file() catch _ {}  // The steps before a bad one have to be sound too.
   expect reader.tokens().all(token => reader.words.heads[index_of(token)].id == token)
 }

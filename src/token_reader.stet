@@ -7,8 +7,7 @@ import ./grammar { RenamedCopy }
 import ./shapes
 import ./tokens { Token, end_of_file, first_literal, is_name }
 
-// When a name was last met in each way. Passages and copies are told apart by their starts plus
-// one.
+// When a name was last met in each way. Passages and copies are numbered from 1.
 data Marks {
   used_in: Size = 0,     // the passage
   renamed_in: Size = 0,  // the passage in which a copy turned it into `renamed_to`
@@ -21,14 +20,19 @@ type Supply { words: Words, next: Size = 1 }
 
 pub type TokenReader {
   reader: Reader,
-  token_count: Size,
   names: Supply,
   literals: Supply,
   pub readonly words: Words,
+
+  // These are about the latest file.
+  pub readonly start: Size = 0,
   pub readonly copies: List<RenamedCopy> = [],
+  is_kept: Bool = true,
+
+  copy_number: Size = 0,
   last_copy: RenamedCopy = RenamedCopy { from: 0, to: 0, length: 0 },
 
-  all: List<Token> = [],  // with room for the passage, beyond `done`
+  all: List<Token> = [],  // with room to spare, beyond `done`
   done: Size = 0,
   passage: Size = 0,
   locals: List<Token> = [],  // the passage's names, in order of first use
@@ -40,17 +44,11 @@ pub type TokenReader {
   sources: List<Size> = [],
 }
 
-pub fn TokenReader.new(
-  input: [u8],
-  token_count: Size,
-  take names: Words,
-  take literals: Words,
-) -> TokenReader {
+pub fn TokenReader.new(input: [u8], take names: Words, take literals: Words) -> TokenReader {
   var words = Words.new()
   for text in tokens.built_in[1..] { _ = words.push(text) }
   TokenReader {
     reader: Reader.new(grammar.widths, input),
-    token_count,
     names: Supply { words: names },
     literals: Supply { words: literals },
     words,
@@ -59,29 +57,40 @@ pub fn TokenReader.new(
   }
 }
 
-// The tokens of the files so far.
+// The tokens of the files that have been kept, and of the latest.
 pub fn TokenReader.tokens(self) -> [Token] { @all[..@done] }
 
-pub fn TokenReader.read_file(edit self) {
-  loop {
-    limit = min(@done + shapes.max_length, @token_count)
-    if @done == limit { fail Damage.cut_short }
+// The tokens of the latest file.
+pub fn TokenReader.file(self) -> [Token] { @all[@start..@done] }
 
-    @all.grow_to(limit, 0)
-    @passage = @done + 1
-    @locals.clear()
-    while @done < limit {
-      @read_step(limit)
-      @reader.adapt()
-      if @all[@done - 1] == end_of_file { return }
-    }
-  }
+pub fn TokenReader.read_file(edit self) {
+  if not @is_kept { @done = @start }
+  @start = @done
+  @last_copy = grammar.carried_over(@last_copy, @start)
+  @copies.clear()
+  while not @read_passage() {}
+  @is_kept = @reader.number(grammar.keep_context, 2) == 1
+  @reader.adapt()
 }
 
-// Fails unless just the whole stream has been read.
-pub fn TokenReader.finish(self) {
-  @reader.finish()
-  if @done != @token_count { fail Damage.extra_bytes }
+// Returns whether it's the last of its file.
+fn TokenReader.read_passage(edit self) -> Bool {
+  limit = @done + shapes.max_length
+  @passage += 1
+  @locals.clear()
+  while @done < limit {
+    @read_step(limit)
+    @reader.adapt()
+    if @all[@done - 1] == end_of_file { return true }
+  }
+
+  false
+}
+
+pub fn TokenReader.finish(self) { @reader.finish() }
+
+inline fn TokenReader.make_room(edit self, size: Size) {
+  if size > @all.size { @all.grow_to(size + 1024, 0) }
 }
 
 inline fn TokenReader.read_step(edit self, limit: Size) {
@@ -92,6 +101,7 @@ inline fn TokenReader.read_step(edit self, limit: Size) {
     return @read_copy(symbol, limit)
   }
 
+  @make_room(to + 1)
   @all[to] = if symbol >= grammar.first_built_in {
     if symbol >= grammar.first_built_in + first_literal { fail Damage.bad_number }
     u32(symbol - grammar.first_built_in)
@@ -147,13 +157,6 @@ fn TokenReader.new_word(edit self, wants_name: Bool) -> Token {
 }
 
 fn TokenReader.read_copy(edit self, symbol: Int, limit: Size) {
-  // No archive, however it was made, gets a copy past the reader that isn't one to one.
-  tested claim if succeeds {
-    @last_copy.to == old @done
-      and @last_copy.to + @last_copy.length == @done
-      and shapes.is_renaming(@all, @last_copy.from, @last_copy.to, @last_copy.length)
-  }
-
   to = @done
   from = if symbol == grammar.near_copy {
     nearness = @reader.number(grammar.near_context, grammar.near_limit)
@@ -166,6 +169,9 @@ fn TokenReader.read_copy(edit self, symbol: Int, limit: Size) {
 
   if not (0 <= from < to) { fail Damage.bad_number }
   length = 1 + @reader.number(grammar.length_context, limit - to)
+
+  @make_room(to + length)
+  @copy_number += 1
 
   var offset = 0, last = grammar.no_entry
   loop {
@@ -222,8 +228,7 @@ inline fn TokenReader.read_entry(
     @read_name(symbol, at)
   }
 
-  this_copy = @done + 1
-  if replace(edit @marks[index_of(name)].taken_in, this_copy) == this_copy {
+  if replace(edit @marks[index_of(name)].taken_in, @copy_number) == @copy_number {
     fail Damage.merged_names
   }
 
