@@ -32,7 +32,11 @@ pub type Scanner {
 pub fn Scanner.new() -> Scanner {
   var words = Dictionary.new()
   for text in tokens.built_in { _ = words.intern(text) }
-  Scanner { words, gap_words: Dictionary.new(), comment_words: Dictionary.new() }
+
+  // The gaps that are empty or one space then have their sizes as their ids.
+  var gap_words = Dictionary.new()
+  _ = gap_words.intern(" ")
+  Scanner { words, gap_words, comment_words: Dictionary.new() }
 }
 
 // The latest file's tokens, which end with `end_of_file`.
@@ -93,6 +97,8 @@ data Bounds {
   firsts: u64,       // the first byte of each token
   lasts: u64,        // the last byte of each token that's sure to be whole and plain
   letters: u64,      // the bytes that can begin a name
+  gap_firsts: u64,   // the first byte of each gap that's more than one space
+  gap_lasts: u64,    // and the last, if it's before one of those tokens
   is_stopped: Bool,  // whether something after those tokens needs the lexer
 }
 
@@ -102,6 +108,7 @@ inline fn bounds_in(window: [u8]) -> Bounds {
   digits = masks.bitmask_x64(k => is_digit(window[k]))
   letters = masks.bitmask_x64(k => is_letter(window[k]))
   spaces = masks.bitmask_x64(k => is_space(window[k]))
+  blanks = masks.bitmask_x64(k => window[k] == ' ')
   pairs = masks.bitmask_x64(k => is_two_byte_mark(window[k], window[k + 1]))
   openings = masks.bitmask_x64(k => is_opening(window[k], window[k + 1]))
   decimal_points = masks.bitmask_x64(k => (window[k] == '.') & is_digit(window[k + 1]))
@@ -112,10 +119,14 @@ inline fn bounds_in(window: [u8]) -> Bounds {
   // Pairs overlap in a run such as "===". The window's last byte may not be its token's last.
   stops = openings | (decimal_points >> 1) | (pairs & (pairs >> 1))
   before_stop = (u64(1) << (stops | (1 << 63)).trailing_zeros()) - 1
+  lasts = ((words & ~(words >> 1)) | (marks & ~pairs)) & before_stop
+  wide_gaps = spaces & ~(blanks & ~(spaces >> 1) & ~(spaces <<% 1))
   Bounds {
     firsts: (words & ~(words <<% 1)) | (marks & ~(pairs <<% 1)),
-    lasts: ((words & ~(words >> 1)) | (marks & ~pairs)) & before_stop,
+    lasts,
     letters,
+    gap_firsts: wide_gaps & ~(wide_gaps <<% 1),
+    gap_lasts: wide_gaps & ~(wide_gaps >> 1) & ((u64(1) << lasts.bit_width()) - 1),
     is_stopped: stops != 0,
   }
 }
@@ -157,20 +168,60 @@ inline fn add_tokens(
 ) -> Size {
   require window.size == padding, found.size == window_size, gaps.size == window_size
 
-  var firsts = bounds.firsts, lasts = bounds.lasts, done = 0
-  count = lasts.count_ones()
-  for index in 0..count {
-    start = masks.first_set_bit(firsts)
-    end = masks.first_set_bit(lasts) + 1
-    gaps[index] =
-      gap_words.find_quickly(window, done, start - done) else gap_words.intern(window[done..start])
-    found[index] = words.find_quickly(window, start, end - start)
-      else words.intern(window[start..end], (bounds.letters >> start) & 1 == 1)
+  var missed = add_known_tokens(window, bounds.firsts, bounds.lasts, words, edit found, edit gaps)
+  while missed != 0 {
+    last = masks.first_set_bit(missed)
+    first = (bounds.firsts & (missed ^ (missed - 1))).bit_width() - 1
+    is_name = (bounds.letters >> first) & 1 == 1
+    found[count_below(bounds.lasts, last)] = words.intern(window[first..last + 1], is_name)
+    missed = masks.clear_first_set_bit(missed)
+  }
+
+  var firsts = bounds.gap_firsts, lasts = bounds.gap_lasts
+  while lasts != 0 {
+    (first, last) = (masks.first_set_bit(firsts), masks.first_set_bit(lasts))
+    gaps[count_below(bounds.lasts, last)] = gap_words.find_quickly(window, first, last + 1 - first)
+      else gap_words.intern(window[first..last + 1])
+    (firsts, lasts) = (masks.clear_first_set_bit(firsts), masks.clear_first_set_bit(lasts))
+  }
+
+  bounds.lasts.count_ones()
+}
+
+inline fn count_below(mask: u64, place: masks.Lane64) -> Int {
+  (mask & ((u64(1) << place) - 1)).count_ones()
+}
+
+// Gives each gap its size, and returns the last bytes of the tokens that weren't found quickly.
+// This loop is most of the work, and is kept apart from any call so that it has the registers to
+// itself.
+fn add_known_tokens(
+  window: [u8],
+  all_firsts: u64,
+  all_lasts: u64,
+  words: Dictionary,
+  edit found: [Token],
+  edit gaps: [u32],
+) -> u64 {
+  require window.size == padding, found.size == window_size, gaps.size == window_size
+
+  hint.no_inline()
+  var firsts = all_firsts, lasts = all_lasts, done = 0, missed = u64(0)
+  for index in 0..window_size {
+    if lasts == 0 { break }
+    (start, end) = (masks.first_set_bit(firsts), masks.first_set_bit(lasts) + 1)
+    gaps[index] = u32(start - done)
+    if words.find_quickly(window, start, end - start) is some(token) {
+      found[index] = token
+    } else {
+      missed |= u64(1) << (end - 1)
+    }
+
     (firsts, lasts) = (masks.clear_first_set_bit(firsts), masks.clear_first_set_bit(lasts))
     done = end
   }
 
-  count
+  missed
 }
 
 // Adds one token with its gap, and returns where it ends, or none if it was the end of the file.
