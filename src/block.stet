@@ -22,12 +22,12 @@ import ./token_reader { TokenReader }
 import ./tokens { Token, first_literal, is_name }
 import ./unpacked { File, Unpacked }
 
-// `has_later_twin` says, for each source, whether a later one may be the same but for its names.
-pub fn pack(sources: [List<u8>], has_later_twin: [Bool]) -> List<u8> {
+// `is_twin` says, for each source, whether another may be the same but for its names.
+pub fn pack(sources: [List<u8>], is_twin: [Bool]) -> List<u8> {
   // People delete what they've packed, so no block is returned until it has been read back.
   claim gives_back(result, sources)
 
-  bytes = encode(sources, has_later_twin)
+  bytes = encode(sources, is_twin)
   if not gives_back(bytes, sources) { panic("a block doesn't give back its files") }
   bytes
 }
@@ -47,16 +47,16 @@ pub fn gives_back(bytes: [u8], sources: [List<u8>]) -> Bool {
   }
 }
 
-fn encode(sources: [List<u8>], has_later_twin: [Bool]) -> List<u8> {
+fn encode(sources: [List<u8>], is_twin: [Bool]) -> List<u8> {
   var scanner = Scanner.new(), planner = Planner.new(), spacing = SpacingWriter.new()
   var comments = Writer.new([8]), comment_order = Sequence.new(), checksum = u32(0)
   for index, source in sources {
     checksum = crc.crc32(checksum, source)
     scanner.scan(source)
-    planner.add_file(scanner.file_tokens(), scanner.words.words.count())
+    planner.add_file(scanner.file_tokens(), scanner.words.words.count(), is_twin[index])
     gap_words = scanner.gap_words.words
     spacing.add_file(scanner.file_gaps(), planner.tokens(), planner.file_copies, gap_words)
-    planner.end_file(has_later_twin[index])
+    planner.end_file(is_twin[index])
     for comment in scanner.comments { comment_order.write(comment, 0, edit comments) }
   }
 

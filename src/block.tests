@@ -91,7 +91,8 @@ test "a renamed program costs little more than its names, however many came betw
   between = List.filled_by(60, student => samples.answer(1, student))
   odd = samples.answer(1, 61).replace("print", "return")
   sources = between + [odd] + between
-  twinned = List.filled_by(sources.size + 1, index => index == between.size)
+  twinned =
+    List.filled_by(sources.size + 1, index => index == between.size or index == sources.size)
   renamed = odd.replace("v0_", "w0_")
   expect encode(sources + [renamed], twinned).size - encode(sources, twinned).size
     <= "w0_5 ".size + 16

@@ -92,12 +92,7 @@ fn commonest(numbers: [u32]) -> u32 {
 
 // The files for one block, in the order to code them in, and their bytes. Those are `novel` in a
 // file that isn't much like an earlier one.
-pub data Group {
-  members: List<Size> = [],
-  has_later_twin: List<Bool> = [],
-  size: Int = 0,
-  novel: Int = 0,
-}
+pub data Group { members: List<Size> = [], is_twin: List<Bool> = [], size: Int = 0, novel: Int = 0 }
 
 // Twins this many are probably the approach that their relatives depart from.
 const popular = 4
@@ -105,13 +100,13 @@ const popular = 4
 // Makes one group of the sets with these numbers.
 fn group_of(numbers: [Size], all: [Twins], sketches: [Sketch]) -> Group {
   var first = List<(Int, Size)>(), rest = List<Size>(), total = 0, novel = 0
-  var followed = Set<Size>()
+  var twinned = Set<Size>()
   for number in numbers {
     members = all[number].members
     is_popular = members.size >= popular
     if is_popular { first.push((-members.size, members[0])) }
     rest.extend(members[Int(is_popular)..])
-    followed.extend(members[..members.size - 1])
+    if members.size > 1 { twinned.extend(members) }
     total += members.sum(member => sketches[member].size)
     if all[number].relative is none { novel += sketches[members[0]].size }
   }
@@ -119,7 +114,7 @@ fn group_of(numbers: [Size], all: [Twins], sketches: [Sketch]) -> Group {
   first.sort()
   rest.sort()
   members = first.map(((_, member)) => member) + rest
-  Group { has_later_twin: members.map(member => followed.has(member)), members, size: total, novel }
+  Group { is_twin: members.map(member => twinned.has(member)), members, size: total, novel }
 }
 
 // Divides files into groups of about `block_size` bytes. Twins are never parted, and relatives
@@ -145,7 +140,7 @@ pub fn groups_of(sketches: [Sketch], block_size: Size) -> List<Group> {
   groups
 }
 
-// Orders the sets so that each is followed by those that are like it, and those like them.
+// Orders the sets so that each is twinned by those that are like it, and those like them.
 fn family_order(all: [Twins]) -> List<Size> {
   var family_sizes = List.filled(all.size, 1)
   for number, twins in reverse all {

@@ -88,7 +88,7 @@ data PackedPart { part: Part, source_size: Int }
 fn pack_group(group: Group, take sources: List<List<u8>>, sizes: Sizes) -> PackedPart {
   source_size = sources.sum(source => source.size)
   bytes = if sizes.is_alike(group) {
-    block.pack(sources, group.has_later_twin)
+    block.pack(sources, group.is_twin)
   } else {
     v1.pack(List.filled_by(sources.size, i => File { name: [], contents: sources[i].take() }))
   }

@@ -1,7 +1,9 @@
 // Chooses between copying and spelling out, and writes the token stream. At each token it takes the
 // longest match that it finds, if that beats spelling out its tokens.
+import hint
 import masks
 import ./chains { Chains }
+import ./fields { Writer }
 import ./grammar { RenamedCopy }
 import ./shapes
 import ./situations
@@ -30,6 +32,7 @@ const head_start = 1 << 16
 
 pub type Planner {
   speller: Speller,
+  writer: Writer,
   whole_chains: Chains,  // by the shapes of whole passages
   wide_chains: Chains,
   narrow_chains: Chains,
@@ -43,6 +46,7 @@ pub type Planner {
 pub fn Planner.new() -> Planner {
   Planner {
     speller: Speller.new(),
+    writer: Writer.new(grammar.widths),
     whole_chains: Chains.new(),
     wide_chains: Chains.new(),
     narrow_chains: Chains.new(),
@@ -53,28 +57,29 @@ pub fn Planner.new() -> Planner {
 // The tokens of the files that have been kept, and of any that hasn't been ended.
 pub fn Planner.tokens(self) -> [Token] { @speller.window.tokens }
 
-// Words have to be numbered in order of their first use, and there are `word_count` so far.
-pub fn Planner.add_file(edit self, file: [Token], word_count: Size) {
+// Words have to be numbered in order of their first use, and there are `word_count` so far. A
+// file `is_twin` if another may be the same but for its names.
+pub fn Planner.add_file(edit self, file: [Token], word_count: Size, is_twin: Bool) {
   @file_copies.clear()
   @file_start = @speller.size()
   for passage in file.chunks(shapes.max_length) {
     @speller.begin_passage(passage, word_count)
-    @write_passage()
+    @write_passage(is_twin)
   }
 }
 
 // A file is kept if it has much that's new, or if a later twin might not find it in other files. So
 // is a share of the rest, as the first answers may be unlike most.
-pub fn Planner.end_file(edit self, has_later_twin: Bool) {
+pub fn Planner.end_file(edit self, is_twin: Bool) {
   size = @speller.size() - @file_start
   spelled = size - @file_copies.sum(repeat => repeat.length)
-  is_kept = (has_later_twin and (spelled > 0 or @file_copies.size > 1))
+  is_kept = (is_twin and (spelled > 0 or @file_copies.size > 1))
     or 3 * spelled > size
     or (spelled > 0 and 8 * @file_start < @token_count + head_start)
 
   @token_count += size
   @spelled_count += spelled
-  @speller.end_file(@file_start, is_kept)
+  @speller.end_file(@file_start, is_kept, edit @writer)
   if not is_kept {
     @whole_chains.truncate(@file_start)
     @wide_chains.truncate(@file_start)
@@ -82,7 +87,7 @@ pub fn Planner.end_file(edit self, has_later_twin: Bool) {
   }
 }
 
-pub fn Planner.finish(take self) -> List<u8> { (take @speller).finish() }
+pub fn Planner.finish(take self) -> List<u8> { (take @writer).finish() }
 
 data Match { from: Size = 0, length: Size = 0, score: Int = 0 }
 
@@ -93,16 +98,19 @@ inline fn Match.improve(edit self, speller: Speller, from: Size) {
   if length >= shortest_copy and score > @score { self = Match { from, length, score } }
 }
 
-simd fn Planner.write_passage(edit self) {
+simd fn Planner.write_passage(edit self, is_twin: Bool) {
   start = @speller.done
   is_thorough = 4 * @spelled_count >= @token_count
-  whole_hash = chains.hash_of_whole(@speller.window.shapes[start..])
+
+  var best = Match {}
+  if is_twin {
+    hash = chains.hash_of_whole(@speller.window.shapes[start..])
+    @whole_chains.search(hash, search_depth, from => best.improve(@speller, from))
+    @whole_chains.add(hash, start)
+  }
+
   while @speller.done < @speller.size() {
     at = @speller.done
-    var best = Match {}
-    if at == start {
-      @whole_chains.search(whole_hash, search_depth, from => best.improve(@speller, from))
-    }
 
     // The last copy may have ended only because two names met, or one token was changed.
     last = @speller.last_copy
@@ -111,20 +119,30 @@ simd fn Planner.write_passage(edit self) {
     }
 
     if best.length < long_enough and is_anchor(@tokens(), at) { @search(edit best) }
-    if is_thorough and best.length < wide and at + narrow <= @speller.size() {
-      hash = chains.hash_of<narrow>(@speller.window.shapes[at..])
-      @narrow_chains.search(hash, search_depth, from => best.improve(@speller, from))
+    if is_thorough and best.length < wide { @search_narrowly(edit best) }
+
+    if best.length > 0 and @try_copy(best.from, best.length) {
+      // What's inside a long copy can be found in its source.
+      if is_thorough and best.length < long_enough { @link(at, best.length) }
+    } else if is_thorough or at == last.to + last.length {
+      @speller.write_token(edit @writer)
+      if is_thorough { @link(at, 1) } else { @link_widely(at) }
+    } else {
+      write_statement(edit @speller, edit @writer)
+      @link_widely(at)
     }
 
-    if best.length == 0 or not @try_copy(best.from, best.length) { @speller.write_token() }
-
-    // What's inside a long copy can be found in its source.
-    if @speller.done - at < 2 * wide {
-      for position in at..@speller.done { @link(position, is_thorough) }
-    }
+    best = Match {}
   }
+}
 
-  @whole_chains.add(whole_hash, start)
+// Spells out a token, and any more that come before the next anchor.
+fn write_statement(edit speller: Speller, edit writer: Writer) {
+  hint.no_inline()
+  loop {
+    speller.write_token(edit writer)
+    if speller.done == speller.size() or is_anchor(speller.window.tokens, speller.done) { return }
+  }
 }
 
 // Answers differ by whole statements, so a match is mostly looked for only where one begins.
@@ -153,13 +171,29 @@ inline fn Planner.search(self, edit best: Match) {
   }
 }
 
-inline fn Planner.link(edit self, at: Size, is_thorough: Bool) {
+fn Planner.search_narrowly(self, edit best: Match) {
+  rest = @speller.window.shapes[@speller.done..]
+  if rest.size < narrow { return }
+  @narrow_chains.search(
+    chains.hash_of<narrow>(rest),
+    search_depth,
+    from => best.improve(@speller, from),
+  )
+}
+
+inline fn Planner.link_widely(edit self, at: Size) {
   if is_anchor(@tokens(), at) and at + wide <= @speller.size() {
     @wide_chains.add(chains.hash_of<wide>(@speller.window.shapes[at..]), at)
   }
+}
 
-  if is_thorough and at + narrow <= @speller.size() {
-    @narrow_chains.add(chains.hash_of<narrow>(@speller.window.shapes[at..]), at)
+// Adds `count` positions to the chains of both widths.
+simd fn Planner.link(edit self, start: Size, count: Size) {
+  for at in start..start + count {
+    @link_widely(at)
+    if at + narrow <= @speller.size() {
+      @narrow_chains.add(chains.hash_of<narrow>(@speller.window.shapes[at..]), at)
+    }
   }
 }
 
@@ -167,22 +201,22 @@ inline fn Planner.link(edit self, at: Size, is_thorough: Bool) {
 fn Planner.try_copy(edit self, from: Size, length: Size) -> Bool {
   repeat = RenamedCopy { from, to: @speller.done, length }
   @speller.spell_copy(repeat, edit @draft)
-  if not beats_spelling(@speller, @draft) { return false }
+  if not beats_spelling(@draft, @speller, @writer) { return false }
 
-  @speller.write_copy(@draft)
+  @speller.write_copy(@draft, edit @writer)
   @file_copies.push(repeat)
   true
 }
 
-simd fn beats_spelling(speller: Speller, draft: Draft) -> Bool {
+simd fn beats_spelling(draft: Draft, speller: Speller, writer: Writer) -> Bool {
   RenamedCopy { to, length, .. } = draft.repeat
-  price = draft.fields.sum(field => speller.writer.price(field))
+  price = draft.fields.sum(field => writer.price(field))
 
   // Each token takes at least a bit, so most of a long copy needn't be priced.
   var at_least = Int(length)
   for at in to..to + length {
     if at_least > price { return true }
-    speller.spell(at, field => { at_least += speller.writer.price(field) })
+    speller.spell(at, field => { at_least += writer.price(field) })
     at_least -= 1
   }
 

@@ -1,4 +1,4 @@
-import ./fields { Field, Writer }
+import ./fields { Field }
 import ./samples { Fragment, is_one_to_one, source_of }
 import ./scanner { Scanner }
 
@@ -7,7 +7,7 @@ fn planned(sources: [List<u8>]) -> (Planner, List<RenamedCopy>) {
   var scanner = Scanner.new(), planner = Planner.new(), copies = List<RenamedCopy>()
   for source in sources {
     scanner.scan(source)
-    planner.add_file(scanner.file_tokens(), scanner.words.words.count())
+    planner.add_file(scanner.file_tokens(), scanner.words.words.count(), true)
     copies.extend(planner.file_copies)
     planner.end_file(true)
   }
@@ -36,22 +36,23 @@ test "each copy is one to one, and writes fewer bits than its tokens would" (
 
   // This takes the same steps again, to see the codes as they were at each copy.
   var speller = Speller.new(), draft = Draft.new()
+  var writer = Writer.new(grammar.widths)
   speller.begin_passage(all, all.size + tokens.first_literal)
   for repeat in copies {
     RenamedCopy { from, to, length } = repeat
     expect is_one_to_one(all[from..from + length], all[to..to + length])
 
-    while speller.done < to { speller.write_token() }
+    while speller.done < to { speller.write_token(edit writer) }
     var spelled = List<Field>()
     for at in to..to + length { speller.spell(at, field => spelled.push(field)) }
     speller.spell_copy(repeat, edit draft)
-    expect bits_written(speller.writer, draft.fields) < bits_written(speller.writer, spelled)
-    speller.write_copy(draft)
+    expect bits_written(writer, draft.fields) < bits_written(writer, spelled)
+    speller.write_copy(draft, edit writer)
   }
 
-  while speller.done < all.size { speller.write_token() }
-  speller.end_file(0, true)
-  expect speller.finish() == planner.finish()
+  while speller.done < all.size { speller.write_token(edit writer) }
+  speller.end_file(0, true, edit writer)
+  expect writer.finish() == planner.finish()
 }
 
 test "a renamed program is one copy, behind many that only begin like it" {
@@ -65,11 +66,12 @@ test "a renamed program is one copy, behind many that only begin like it" {
 test "a match is passed over when its table would cost more than it saves" {
   // Every passage of new names matches every other, but its table has to spell them all.
   var scanner = Scanner.new(), speller = Speller.new(), draft = Draft.new()
+  var writer = Writer.new(grammar.widths)
   scanner.scan(List.filled_by(60, i => "v{i}").join(" "))
   speller.begin_passage(scanner.file_tokens(), scanner.words.words.count())
-  while speller.done < 30 { speller.write_token() }
+  while speller.done < 30 { speller.write_token(edit writer) }
   speller.spell_copy(RenamedCopy { from: 0, to: 30, length: 30 }, edit draft)
-  expect not beats_spelling(speller, draft)
+  expect not beats_spelling(draft, speller, writer)
 
   expect copies_in(["a=b+a; c=d+c; e=f+e; g=h+g;"]) == [RenamedCopy { from: 0, to: 6, length: 18 }]
 }

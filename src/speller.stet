@@ -17,7 +17,6 @@ data Arrivals { mask: u64, count_before: Int }
 
 pub type Speller {
   pub readonly window: Window,
-  pub readonly writer: Writer,
   pub readonly done: Size = 0,  // how many of the window's tokens have been written
   pub readonly last_copy: RenamedCopy = RenamedCopy { from: 0, to: 0, length: 0 },
   words_used: Size = first_literal,
@@ -39,9 +38,7 @@ pub type Draft {
 
 pub fn Draft.new() -> Draft { Draft {} }
 
-pub fn Speller.new() -> Speller {
-  Speller { window: Window.new(), writer: Writer.new(grammar.widths) }
-}
+pub fn Speller.new() -> Speller { Speller { window: Window.new() } }
 
 pub fn Speller.size(self) -> Size { @window.tokens.size }
 
@@ -200,26 +197,20 @@ inline fn Speller.spell_entry(
 }
 
 // Writes the next token, spelled out.
-pub inline fn Speller.write_token(edit self) {
+pub inline fn Speller.write_token(edit self, edit writer: Writer) {
   require @done < @size()
 
-  var fields = [Field { context: 0, symbol: 0 }; 2], count = 0
-  @spell(@done, field => {
-    fields[count] = field
-    count += 1
-  })
-
-  for field in fields[..count] { @writer.write(field) }
+  @spell(@done, field => writer.write(field))
   @words_used = max(@words_used, index_of(@window.tokens[@done]) + 1)
   @done += 1
-  @writer.adapt()
+  writer.adapt()
 }
 
-pub fn Speller.write_copy(edit self, draft: Draft) {
+pub fn Speller.write_copy(edit self, draft: Draft, edit writer: Writer) {
   require draft.repeat.to == @done
 
   RenamedCopy { from, to, length } = draft.repeat
-  for field in draft.fields { @writer.write(field) }
+  for field in draft.fields { writer.write(field) }
   for offset in draft.entries {
     name = @window.tokens[to + offset]
     @renamings[index_of(@window.tokens[from + offset])] = Renaming {
@@ -232,16 +223,14 @@ pub fn Speller.write_copy(edit self, draft: Draft) {
 
   @last_copy = draft.repeat
   @done += length
-  @writer.adapt()
+  writer.adapt()
 }
 
 // Ends the file that began at `start`.
-pub fn Speller.end_file(edit self, start: Size, is_kept: Bool) {
-  @writer.write(Field { context: grammar.keep_context, symbol: u8(Int(is_kept)) })
-  @writer.adapt()
+pub fn Speller.end_file(edit self, start: Size, is_kept: Bool, edit writer: Writer) {
+  writer.write(Field { context: grammar.keep_context, symbol: u8(Int(is_kept)) })
+  writer.adapt()
   if not is_kept { @window.truncate(start) }
   @done = @size()
   @last_copy = grammar.carried_over(@last_copy, @done)
 }
-
-pub fn Speller.finish(take self) -> List<u8> { (take @writer).finish() }

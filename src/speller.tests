@@ -5,9 +5,9 @@ import ./scanner { Scanner }
 import ./token_reader { TokenReader }
 
 // A speller that's about to write `source`, and the names and literals that a reader will need.
-pub data Setup { speller: Speller, names: Words, literals: Words }
+data Setup { speller: Speller, writer: Writer, names: Words, literals: Words }
 
-pub fn set_up(source: [u8]) -> Setup {
+fn set_up(source: [u8]) -> Setup {
   var scanner = Scanner.new(), speller = Speller.new()
   scanner.scan(source)
   words = scanner.words.words
@@ -19,12 +19,12 @@ pub fn set_up(source: [u8]) -> Setup {
     _ = list.push(words.text_of(head.id))
   }
 
-  Setup { speller, names, literals }
+  Setup { speller, writer: Writer.new(grammar.widths), names, literals }
 }
 
 // Spells out the tokens before the copy, and returns its draft.
 fn Setup.draft_at(edit self, from: Size, to: Size, length: Size) -> Draft {
-  while @speller.done < to { @speller.write_token() }
+  while @speller.done < to { @speller.write_token(edit @writer) }
   var draft = Draft.new()
   @speller.spell_copy(RenamedCopy { from, to, length }, edit draft)
   draft
@@ -32,9 +32,9 @@ fn Setup.draft_at(edit self, from: Size, to: Size, length: Size) -> Draft {
 
 // Spells out the rest, and returns the tokens that are read back.
 fn Setup.read_back(take self) -> List<Token> {
-  while @speller.done < @speller.size() { @speller.write_token() }
-  @speller.end_file(0, true)
-  bytes = (take @speller).finish()
+  while @speller.done < @speller.size() { @speller.write_token(edit @writer) }
+  @speller.end_file(0, true, edit @writer)
+  bytes = (take @writer).finish()
   var reader = TokenReader.new(bytes, @names, @literals)
   reader.read_file()
   reader.finish()
@@ -45,7 +45,7 @@ fn expect_read_back(source: Str, copies: [(Size, Size, Size)]) {
   var setup = set_up(source)
   for (from, to, length) in copies {
     draft = setup.draft_at(from, to, length)
-    setup.speller.write_copy(draft)
+    setup.speller.write_copy(draft, edit setup.writer)
   }
 
   all = copy setup.speller.window.tokens
@@ -61,7 +61,7 @@ test "a table has one entry for each distinct name" {
     == [grammar.near_copy, 0, 5, grammar.new_name, grammar.kept_name]
 
   // Three names have been brought in since a.
-  setup.speller.write_copy(first)
+  setup.speller.write_copy(first, edit setup.writer)
   expect setup.draft_at(6, 14, 2).fields.map(field => Int(field.symbol))
     == [grammar.near_copy, 0, 1, 3]
 }
@@ -86,22 +86,23 @@ test "a table that gives two names the same new name is refused" {
   var draft = setup.draft_at(0, 4, 3)
   context = grammar.entry_context(grammar.entry_kind(grammar.new_name), false)
   draft.fields.push(Field { context, symbol: 0 })
-  setup.speller.write_copy(draft)
+  setup.speller.write_copy(draft, edit setup.writer)
   expect setup.read_back() fails Damage.merged_names
 }
 
 test "a copy that goes on past the end of a file is refused" {
   var speller = Speller.new(), draft = Draft.new()
+  var writer = Writer.new(grammar.widths)
   speller.begin_passage([1, 0], first_literal)
-  for _ in 0..2 { speller.write_token() }
-  speller.end_file(0, true)
+  for _ in 0..2 { speller.write_token(edit writer) }
+  speller.end_file(0, true, edit writer)
 
   speller.begin_passage([1, 0, 1, 0], first_literal)
   speller.spell_copy(RenamedCopy { from: 0, to: 2, length: 4 }, edit draft)
-  speller.write_copy(draft)
-  speller.end_file(2, true)
+  speller.write_copy(draft, edit writer)
+  speller.end_file(2, true, edit writer)
 
-  bytes = speller.finish()
+  bytes = writer.finish()
   var reader = TokenReader.new(bytes, Words.new(), Words.new())
   reader.read_file()
   expect reader.read_file() fails Damage.bad_number

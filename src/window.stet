@@ -3,9 +3,8 @@
 //
 // A distance that reaches before the start of its file may count forgotten tokens. That does no
 // harm, as no match goes on past the end of a file.
-import arrays
 import masks
-import ./dictionary { index_of }
+import ./dictionary { flag, index_of }
 import ./shapes { Shape, first_fixed, max_length, within }
 import ./tokens { Token, is_name }
 
@@ -19,7 +18,7 @@ pub type Window {
 pub fn Window.new() -> Window { Window {} }
 
 // The tokens' indexes are all below `word_count`.
-pub fn Window.extend(edit self, more: [Token], word_count: Size) {
+pub simd fn Window.extend(edit self, more: [Token], word_count: Size) {
   start = @tokens.size
   @last_uses.grow_to(word_count, -first_fixed)
   @tokens.extend(more)
@@ -30,10 +29,14 @@ pub fn Window.extend(edit self, more: [Token], word_count: Size) {
   var now = Int(@added)
   for edit shape in @shapes[start..] {
     token = shape
-    distance = now - replace(edit last_uses[index_of(token)], now)
-    name_shape = if distance < first_fixed { u32(distance) } else { 0 }
-    shape = if is_name(token) { name_shape } else { u32(first_fixed + index_of(token)) }
+    shape = u32(min(now - replace(edit last_uses[index_of(token)], now), first_fixed))
     now += 1
+  }
+
+  edit added = @shapes[start..]
+  for offset, token in more {
+    name_shape = if added[offset] < first_fixed { added[offset] } else { 0 }
+    added[offset] = if is_name(token) { name_shape } else { first_fixed + (token & (flag - 1)) }
   }
 
   @added += more.size
@@ -50,7 +53,8 @@ pub inline fn lane_within(shape: Shape, offset: u32) -> Shape {
   if (offset < shape) & (shape < first_fixed) { 0 } else { shape }
 }
 
-const lane_count = 16
+pub const lane_count = 16
+const lanes: [u32; lane_count] = [0, 1, 2, 3, 4, 5, 6, 7, 8, 9, 10, 11, 12, 13, 14, 15]
 
 // Returns how many tokens at `to`, up to `limit`, are a renamed copy of those at `from`. Only the
 // last of those at `to` may be the end of a file.
@@ -59,16 +63,16 @@ pub simd fn Window.match_length(self, from: Size, to: Size, limit: Size) -> Size
 
   old_shapes = @shapes[from..from + limit]
   new_shapes = @shapes[to..to + limit]
-  var done: Size = 0
+  var done: Size = 0, offsets = lanes
   while done + lane_count <= limit {
     (before, after) = (old_shapes[done..done + lane_count], new_shapes[done..done + lane_count])
     differing = masks.bitmask_x16(k => {
-      offset = u32(done) + u32(k)
-      lane_within(before[k], offset) != lane_within(after[k], offset)
+      lane_within(before[k], offsets[k]) != lane_within(after[k], offsets[k])
     })
 
     if differing != 0 { return done + differing.trailing_zeros() }
     done += lane_count
+    for k in 0..lane_count { offsets[k] = offsets[k] +% lane_count }
   }
 
   for offset in done..limit {
@@ -79,19 +83,14 @@ pub simd fn Window.match_length(self, from: Size, to: Size, limit: Size) -> Size
 }
 
 // Returns a bit for each of the first 64 places in `area` where a renamed copy of `wanted` begins.
-pub inline fn likely_starts(area: [Shape], wanted: [Shape]) -> u64 {
+pub simd fn likely_starts(area: [Shape], wanted: [Shape]) -> u64 {
   require wanted.size == 4, area.size == 64 + 4
 
-  row = arrays.map([0, 1, 2, 3], k => lane_within(wanted[k], u32(k)))
-  var found = u64(0)
-  for part in 0..4 {
-    found |= u64(masks.bitmask_x16(lane => {
-      k = 16 * part + lane
-      (lane_within(area[k], 0) == row[0])
-        & (lane_within(area[k + 1], 1) == row[1])
-        & (lane_within(area[k + 2], 2) == row[2])
-        & (lane_within(area[k + 3], 3) == row[3])
-    })) << (16 * part)
+  var found = u64.max_value()
+  for offset in 0..4 {
+    shape = lane_within(wanted[offset], u32(offset))
+    row = area[offset..offset + 64]
+    found &= masks.bitmask_x64(k => lane_within(row[k], u32(offset)) == shape)
   }
 
   found
