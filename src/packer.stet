@@ -102,13 +102,20 @@ inline fn survey<E>(batch: Batch, sizes: Sizes, read: fn(Size) -> List<u8> fails
   var sketches = List<Sketch>(), sources = List<List<u8>>(), size = 0
   sketches.reserve_exact(batch.end - batch.start)
   for index in batch.start..batch.end {
+    // The system's calls slow down whatever runs between them, so files are sketched in bulk.
+    if size > sizes.batch_bytes {
+      for source in sources.take() { sketches.push(Sketch.of(source)) }
+      size = 0
+    }
+
     source = read(index)
-    sketches.push(Sketch.of(source))
     size += source.size
-    if batch.is_whole and size <= sizes.batch_bytes { sources.push(source) }
+    sources.push(source)
   }
 
-  packed = if sources.size == sketches.size {
+  is_held = sketches.is_empty() and size <= sizes.batch_bytes
+  for source in sources { sketches.push(Sketch.of(source)) }
+  packed = if batch.is_whole and is_held {
     pack_if_alike(batch.start, sketches, sources, sizes)
   } else {
     none
