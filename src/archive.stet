@@ -37,7 +37,7 @@ pub fn assemble(names: [List<u8>], parts: [Part]) -> List<u8> {
 fn laid_out(names: [List<u8>], parts: [Part]) -> List<u8> {
   var output = copy magic.bytes
   cursor.put_length_prefixed(edit output, phrases.encode(names.map(name => name[..])))
-  output.reserve_exact(parts.sum(part => part.block.size + part.members.size))
+  output.reserve_exact(4 + parts.sum(part => 20 + part.block.size + 6 * part.members.size))
   for part in parts {
     put_members(edit output, part.members)
     cursor.put_length_prefixed(edit output, part.block)

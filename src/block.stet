@@ -70,6 +70,7 @@ fn encode(sources: [List<u8>], is_twin: [Bool]) -> List<u8> {
   }
 
   output.put_le32(checksum)
+  output.shrink_to_fit()
   output
 }
 

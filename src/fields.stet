@@ -84,7 +84,7 @@ pub inline fn Writer.write(edit self, field: Field) {
     length = length_of(code.patterns[escape]) + width
   }
 
-  if code.count(field.symbol) { @book.due.push(slot) }
+  if code.count(field.symbol, length_of(pattern) == 0) { @book.due.push(slot) }
   if length + field.extra_bits <= 32 {
     @output.put((value << field.extra_bits) + field.extra, length + field.extra_bits)
   } else {
@@ -123,7 +123,7 @@ pub inline fn Reader.symbol(edit self, context: Size) -> Symbol {
   }
 
   @position += length
-  if code.count(u8(symbol)) { @book.due.push(slot) }
+  if code.count(u8(symbol), value_of(entry) >= escape) { @book.due.push(slot) }
   u8(symbol)
 }
 

@@ -47,3 +47,13 @@ test "input of the wrong length is refused" {
   expect reader.adapt() fails Damage.cut_short
   expect reader.finish() fails Damage.cut_short
 }
+
+test "a symbol that suddenly becomes common soon gets a pattern" {
+  var writer = Writer.new([8])
+  for symbol in List.filled(4100, u8(0)) + List.filled(150, u8(1)) {
+    writer.write(Field { context: 0, symbol })
+    writer.adapt()
+  }
+
+  expect writer.price(Field { context: 0, symbol: 1 }) < 8
+}

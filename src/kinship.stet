@@ -7,7 +7,7 @@ const no_feature = u32.max_value()
 
 // Files with the same `print` are "twins". Each feature is the least hash, among a sixteenth of all
 // hashes, of a run of 16 marks. So the more alike two files are, the more features they share.
-pub data Sketch { size: Size, print: u64, features: [u32; feature_count] }
+pub data Sketch { size: Size, print: u64, space_count: Size, features: [u32; feature_count] }
 
 // Marks that are common in comments are left out.
 inline fn is_mark(byte: u8) -> Bool {
@@ -22,6 +22,7 @@ const multiplier: u64 = 0x9e37_79b9_7f4a_7c15
 
 pub simd fn Sketch.of(source: [u8]) -> Sketch {
   var features = [no_feature; feature_count], print = u64(0), run = u64(0), mark_count = 0
+  var space_count = 0
   var window = [u8(0); 64]
   for start in 0..source.size by 64 {
     if start + 64 <= source.size {
@@ -33,6 +34,7 @@ pub simd fn Sketch.of(source: [u8]) -> Sketch {
 
     var marks = masks.bitmask_x64(k => is_mark(window[k]))
     mark_count += marks.count_ones()
+    space_count += masks.bitmask_x64(k => window[k] -% 1 < ' ').count_ones()
     while marks != 0 {
       run = (run <<% 4) +% u64(window[masks.first_set_bit(marks)])
       hash = run *% multiplier
@@ -45,7 +47,7 @@ pub simd fn Sketch.of(source: [u8]) -> Sketch {
 
   // A few marks don't tell files apart.
   if mark_count < 2 * feature_count { print = print +% u64(source.words().count()) *% multiplier }
-  Sketch { size: source.size, print, features }
+  Sketch { size: source.size, print, space_count, features }
 }
 
 // A file is like the earlier ones if they have this many of its features.
@@ -106,7 +108,7 @@ fn group_of(numbers: [Size], all: [Twins], sketches: [Sketch]) -> Group {
     is_popular = members.size >= popular
     if is_popular { first.push((-members.size, members[0])) }
     rest.extend(members[Int(is_popular)..])
-    if members.size > 1 { twinned.extend(members) }
+    twinned.extend(likely_renamings(members, sketches))
     total += members.sum(member => sketches[member].size)
     if all[number].relative is none { novel += sketches[members[0]].size }
   }
@@ -115,6 +117,18 @@ fn group_of(numbers: [Size], all: [Twins], sketches: [Sketch]) -> Group {
   rest.sort()
   members = first.map(((_, member)) => member) + rest
   Group { is_twin: members.map(member => twinned.has(member)), members, size: total, novel }
+}
+
+// Returns those of a set of twins that may differ from another only in their names. In a popular
+// set, most are just the same approach by other students, which shows in their spacing.
+fn likely_renamings(twins: [Size], sketches: [Sketch]) -> List<Size> {
+  if twins.size < popular {
+    return if twins.size > 1 { copy twins } else { [] }
+  }
+
+  var counts = Map<Size, Int>()
+  for twin in twins { counts.increment(sketches[twin].space_count) }
+  twins.filter(twin => counts.get(sketches[twin].space_count) != 1)
 }
 
 // Divides files into groups of about `block_size` bytes. Twins are never parted, and relatives

@@ -58,3 +58,10 @@ test "a relative always comes earlier" (files: List<List<u8>>) {
     expect (twins.relative else -1) < number
   }
 }
+
+test "of many twins, those that are spaced like another may be renamings" {
+  sources = List.filled_by(6, i => concat([answer(1, 2), " ".repeat(min(i, 4))]))
+  expect groups_of(sketches_of(sources), 1 << 30)[0].is_twin
+    == [false, false, false, false, true, true]
+  expect groups_of(sketches_of(sources[..2]), 1 << 30)[0].is_twin == [true, true]
+}

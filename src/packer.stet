@@ -18,7 +18,7 @@ pub data Sizes {
   batch_bytes: Size = 8 << 20,  // the most that's packed on the spot
 
   // These are for the files that are read again.
-  block_bytes: Size = 2 << 20,
+  block_bytes: Size = 3 << 20,
   unlike_bytes: Size = 16 << 20,
 
   // Files count as alike if there are enough to judge by, and no more than this share is novel.

@@ -16,7 +16,7 @@ const by_mixing: u8 = 1
 // The contexts. Each of a word's first pieces has its own, and so has a byte after each `Letter`.
 const size_context = 0
 const first_piece_context = 1
-const piece_context_count = 8
+const piece_context_count = 5
 const first_byte_context = first_piece_context + piece_context_count
 const widths = List.filled(first_byte_context + Letter.all.size, Width(8))
 

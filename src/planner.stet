@@ -28,7 +28,7 @@ const near_bonus = 8
 const shortest_copy = 4
 
 // The share of files that's kept is reckoned as if this many tokens had come before the first.
-const head_start = 1 << 16
+const head_start = 1 << 17
 
 pub type Planner {
   speller: Speller,
@@ -68,14 +68,14 @@ pub fn Planner.add_file(edit self, file: [Token], word_count: Size, is_twin: Boo
   }
 }
 
-// A file is kept if it has much that's new, or if a later twin might not find it in other files. So
+// A file is kept if it has much that's new, or if its twin might not find it in one other file. So
 // is a share of the rest, as the first answers may be unlike most.
 pub fn Planner.end_file(edit self, is_twin: Bool) {
   size = @speller.size() - @file_start
   spelled = size - @file_copies.sum(repeat => repeat.length)
-  is_kept = (is_twin and (spelled > 0 or @file_copies.size > 1))
-    or 3 * spelled > size
-    or (spelled > 0 and 8 * @file_start < @token_count + head_start)
+  is_kept = 3 * spelled > size
+    or (is_twin and (spelled > 0 or @file_copies.size > 1))
+    or (spelled > 0 and 16 * @file_start < @token_count + head_start)
 
   @token_count += size
   @spelled_count += spelled

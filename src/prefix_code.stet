@@ -12,8 +12,8 @@ pub const max_bits = 10
 // A pattern of n bits takes up `all_room >> n` of the room that there is.
 const all_room = 1 << max_bits
 
-// The code is rebuilt each time that its uses have tripled, and at least this often.
-const max_interval = 8192
+// The code is rebuilt each time that its uses have doubled, and at least this often.
+const max_interval = 4096
 
 // Beyond this many uses the counts are halved, so that the code follows a change of habits.
 const max_total = 1 << 16
@@ -44,10 +44,15 @@ pub fn Code.new() -> Code { Code {} }
 pub inline fn Code.entry_at(self, bits: u64) -> Entry { @table[Int(bits >> (64 - @table_bits))] }
 
 // Returns true if this use makes the code due to be rebuilt.
-pub inline fn Code.count(edit self, symbol: Symbol) -> Bool {
-  if @counts[symbol] == 0 {
-    @seen[@seen_count] = symbol
-    @seen_count += 1
+pub inline fn Code.count(edit self, symbol: Symbol, was_escaped: Bool) -> Bool {
+  if was_escaped {
+    if @counts[symbol] == 0 {
+      @seen[@seen_count] = symbol
+      @seen_count += 1
+    }
+
+    // A run of escapes shows that habits have changed, and brings the rebuild forward.
+    @uses_left -= @uses_left / 16
   }
 
   @counts[symbol] += 1
@@ -56,9 +61,9 @@ pub inline fn Code.count(edit self, symbol: Symbol) -> Bool {
 }
 
 pub fn Code.rebuild(edit self) {
-  var symbols = [escape; 257], weights = [0; 257], uses = 0
+  var symbols = [u16(escape); 257], weights = [u32(0); 257], uses = 0
   for symbol in @seen[..@seen_count] { uses += @counts[symbol] }
-  @uses_left = min(2 * uses, max_interval)
+  @uses_left = min(uses, max_interval)
 
   // An escape is taken to be as likely as the symbols that have been seen just once.
   var size = 1
@@ -71,39 +76,39 @@ pub fn Code.rebuild(edit self) {
     // than this many, as the escape adds at most 257.
     if count * all_room < uses + 258 {
       @patterns[symbol] = 0
-      weights[0] += count
+      weights[0] += u32(count)
     } else {
-      (symbols[size], weights[size]) = (symbol, count)
-      weights[0] += Int(count == 1)
+      (symbols[size], weights[size]) = (symbol, u32(count))
+      weights[0] += u32(Int(count == 1))
       size += 1
     }
   }
 
-  var rooms = [0; 257]
+  var rooms = [u16(0); 257]
   share_room(weights[..size], edit rooms[..size])
   @assign(symbols[..size], rooms[..size])
 }
 
 // Gives each weight a power of two, about in proportion, so that they add up to `all_room`. That's
 // within a few percent of a Huffman code, and needs no sort.
-fn share_room(weights: [Int], edit rooms: [Int]) {
+fn share_room(weights: [u32], edit rooms: [u16]) {
   require weights.size == rooms.size, weights.size >= 2
 
   // Each share is rounded down, and then those that lost the most are doubled while there's room.
-  scale = (all_room << 32) / (weights.sum() + 1)
+  scale = (all_room << 32) / (weights.sum(weight => Int(weight)) + 1)
   var spare = all_room
   for index, weight in weights {
-    rooms[index] = 1 << max(u64((weight * scale) >> 32).bit_width() - 1, 0)
+    rooms[index] = u16(1 << max(u64((weight * scale) >> 32).bit_width() - 1, 0))
     spare -= rooms[index]
   }
 
   var eighths = 14
   while spare > 0 {
     for index, weight in weights {
-      room = rooms[index]
+      room = Int(rooms[index])
       is_doubled = (room <= spare) & ((weight * scale) >> 29 >= eighths * room)
       added = room * Int(is_doubled)
-      rooms[index] += added
+      rooms[index] = u16(room + added)
       spare -= added
     }
 
@@ -112,7 +117,7 @@ fn share_room(weights: [Int], edit rooms: [Int]) {
 }
 
 // Hands out the patterns, the shortest first.
-fn Code.assign(edit self, symbols: [Int], rooms: [Int]) {
+fn Code.assign(edit self, symbols: [u16], rooms: [u16]) {
   var room_by_length = [0; max_bits + 1], longest = 1
   for room in rooms {
     length = max_bits - u64(room).trailing_zeros()
@@ -131,6 +136,7 @@ fn Code.assign(edit self, symbols: [Int], rooms: [Int]) {
     pattern = starts[length] >> (max_bits - length)
     starts[length] += room
     @patterns[symbols[index]] = u16((pattern << 4) + length)
-    @table.chunk(pattern, 1 << (longest - length)).fill(u16((symbols[index] << 4) + length))
+    entry = u16((Int(symbols[index]) << 4) + length)
+    for edit place in @table.chunk(pattern, 1 << (longest - length)) { place = entry }
   }
 }

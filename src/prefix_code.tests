@@ -3,7 +3,7 @@ fn trained(repeats: [(Symbol, u16)]) -> Code {
   var code = Code.new()
   for (symbol, times) in repeats {
     for _ in 0..=Int(times) {
-      if code.count(symbol) { code.rebuild() }
+      if code.count(symbol, code.patterns[symbol] == 0) { code.rebuild() }
     }
   }
 
@@ -34,7 +34,7 @@ test "a new code has only the escape, which takes no bits" {
 
 test "a code, worked by hand" {
   var code = Code.new()
-  for symbol in "aaaaaaaabbbbccc".bytes { _ = code.count(symbol) }
+  for symbol in "aaaaaaaabbbbccc".bytes { _ = code.count(symbol, code.patterns[symbol] == 0) }
   code.rebuild()
   expect [Int('a'), Int('b'), Int('c'), escape].map(symbol => length_of(code.patterns[symbol]))
     == [1, 2, 3, 3]

@@ -153,7 +153,7 @@ pub simd fn Speller.spell_copy(self, repeat: RenamedCopy, edit draft: Draft) {
   if @is_near(from) {
     draft.fields.push(Field { context, symbol: grammar.near_copy })
     draft.fields.push(number_field(grammar.near_context, grammar.nearness(from - @source_end())))
-  } else if from < to / 16 {
+  } else if from < to / 4 {
     draft.fields.push(Field { context, symbol: grammar.early_copy })
     draft.fields.push(number_field(grammar.position_context, from))
   } else {
