@@ -51,10 +51,11 @@ pub simd fn Sketch.of(source: [u8]) -> Sketch {
 }
 
 // A file is like the earlier ones if they have this many of its features.
-const features_to_share = 4
+const features_to_share = 3
 
-// A set of twins, by their positions in order, and the earlier set that it's most like.
-pub data Twins { members: List<Size>, relative: Size? }
+// A set of twins, by their positions in order, and the earlier set that it's most like. A novel
+// set may have a relative too, as even a faint likeness is the best guess at where it belongs.
+pub data Twins { members: List<Size>, relative: Size?, is_novel: Bool }
 
 // The first set of twins to have a feature.
 data Owner { feature: u32 = no_feature, twins: u32 = 0 }
@@ -81,8 +82,8 @@ pub fn twins_among(sketches: [Sketch]) -> List<Twins> {
       if owner.feature == no_feature { owner = Owner { feature, twins: u32(number) } }
     }
 
-    relative: Size? = if count >= features_to_share { commonest(known[..count]) } else { none }
-    all.push(Twins { members: [position], relative })
+    relative: Size? = if count > 0 { commonest(known[..count]) } else { none }
+    all.push(Twins { members: [position], relative, is_novel: count < features_to_share })
   }
 
   all
@@ -110,7 +111,7 @@ fn group_of(numbers: [Size], all: [Twins], sketches: [Sketch]) -> Group {
     rest.extend(members[Int(is_popular)..])
     twinned.extend(likely_renamings(members, sketches))
     total += members.sum(member => sketches[member].size)
-    if all[number].relative is none { novel += sketches[members[0]].size }
+    if all[number].is_novel { novel += sketches[members[0]].size }
   }
 
   first.sort()
@@ -137,10 +138,10 @@ pub fn groups_of(sketches: [Sketch], block_size: Size) -> List<Group> {
   all = twins_among(sketches)
   var groups = List<Group>(), numbers = List<Size>(), size = 0
   for number in family_order(all) {
-    Twins { members, relative } = all[number]
+    Twins { members, is_novel, .. } = all[number]
 
     // A file that's parted from its relative is spelled out again, which has to be a small cost.
-    goal = if relative is none { block_size } else { 16 * sketches[members[0]].size }
+    goal = if is_novel { block_size } else { 16 * sketches[members[0]].size }
     if size >= max(block_size, goal) and not numbers.is_empty() {
       groups.push(group_of(numbers.take(), all, sketches))
       size = 0

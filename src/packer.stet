@@ -23,7 +23,7 @@ pub data Sizes {
 
   // Files count as alike if there are enough to judge by, and no more than this share is novel.
   fewest_alike: Size = 64,
-  novel_eighths: Size = 3,
+  novel_eighths: Size = 2,
 }
 
 fn Sizes.is_alike(self, group: Group) -> Bool {
