@@ -12,6 +12,15 @@ import ./archive { Archive }
 // Call this before anything is added to `tree`, which is to become `folder`. It returns false, with
 // nothing added, if that has to be left to the TreeWriter.
 pub fn try_to_fill(folder: Path, opened: Archive, edit tree: TreeWriter) -> Bool {
+  // It removes and renames nothing, and writes only to files that `add_file` has created.
+  claim never uses files except [
+    files.read,
+    open_unfinished_tree,
+    add_file,
+    FileControl.sync_filesystem,
+    TreeWriter.add_folder,
+  ]
+
   parents = parents_of(opened) else return false
   top = open_unfinished_tree(folder) else return false
 
@@ -58,6 +67,9 @@ fn parents_of(opened: Archive) -> List<[u8]>? {
 // The save keeps its tree somewhere below .partial-tree-of-NAME. So if that has just one folder in
 // it, and that one is empty, it's the tree.
 fn open_unfinished_tree(folder: Path) -> OpenFile? {
+  claim before Disk.open(_, mode, _) { mode is :manage }
+  claim never uses files except [files.read, FileInfo.open_parent, Disk.open]
+
   name = concat([".partial-tree-of-", (try folder.name()).bytes])
   :ok(parent) = FileInfo.open_parent(folder, :manage) else return none
   :ok(stage) = Disk.open(parent.entry(name), :manage, :default) else return none
@@ -96,6 +108,9 @@ fn sync(top: OpenFile, folder: Path) {
 
 // Below an open folder, no name can lead out of it, and no link is followed.
 fn add_file(top: OpenFile, name: [u8], contents: [u8], folder: Path) {
+  claim before Disk.open(_, mode, _) { mode is :create_new }
+  claim never uses files except [Disk.open, OpenFile.write_at, Disk.close]
+
   if name.ends_with("/") and contents.is_empty() { return }
 
   {

@@ -63,6 +63,8 @@ pub fn Writer.new(widths: [Width]) -> Writer {
 
 // Returns the number of bits that `write` would add.
 pub inline fn Writer.price(self, field: Field) -> Int {
+  claim result >= 1
+
   code = @book.codes[@book.slots[field.context]]
   pattern = code.patterns[field.symbol]
   if length_of(pattern) == 0 {

@@ -11,7 +11,8 @@ import ./folders
 import ./packer
 import ./reports
 
-// It only writes to the disk by saving a new file or building a new folder.
+// It only writes to the disk by saving a new file or building a new folder. `try_to_fill` has
+// claims of its own.
 claim never uses files except [
   files.read,
   io.save_new,

@@ -60,6 +60,9 @@ pub fn Planner.tokens(self) -> [Token] { @speller.window.tokens }
 // Words have to be numbered in order of their first use, and there are `word_count` so far. A
 // file `is_twin` if another may be the same but for its names.
 pub fn Planner.add_file(edit self, file: [Token], word_count: Size, is_twin: Bool) {
+  // A copy is used only when it beats spelling out the tokens.
+  claim before Speller.write_copy(by, copied, into) { beats_spelling(copied, by, into) }
+
   @file_copies.clear()
   @file_start = @speller.size()
   for passage in file.chunks(shapes.max_length) {
@@ -208,17 +211,63 @@ fn Planner.try_copy(edit self, from: Size, length: Size) -> Bool {
   true
 }
 
-simd fn beats_spelling(draft: Draft, speller: Speller, writer: Writer) -> Bool {
-  RenamedCopy { to, length, .. } = draft.repeat
-  price = draft.fields.sum(field => writer.price(field))
+// The bits that a copy takes, with its table.
+fn copy_price(draft: Draft, writer: Writer) -> Int {
+  draft.fields.sum(field => writer.price(field))
+}
+
+// The bits that the token at `at` takes when it's spelled out.
+inline fn token_price(speller: Speller, writer: Writer, at: Size) -> Int {
+  claim result >= 1
+
+  var price = 0
+  speller.spell(at, field => { price += writer.price(field) })
+  price
+}
+
+// The bits that the tokens from `start` to `end` take when they're all spelled out. A token
+// that couldn't be spelled without a panic counts as the least that any takes.
+spec fn spelled_price(speller: Speller, writer: Writer, start: Size, end: Size) -> Int {
+  if end <= start { return 0 }
+  last = if token_price(speller, writer, end - 1) returns _ {
+    token_price(speller, writer, end - 1)
+  } else {
+    1
+  }
+
+  spelled_price(speller, writer, start, end - 1) + last
+}
+
+fn beats_spelling(draft: Draft, speller: Speller, writer: Writer) -> Bool {
+  claim result
+    == (copy_price(draft, writer)
+      < spelled_price(speller, writer, draft.repeat.to, draft.repeat.to + draft.repeat.length))
+
+  start = draft.repeat.to
+  end: Size = start + draft.repeat.length
+  price = copy_price(draft, writer)
 
   // Each token takes at least a bit, so most of a long copy needn't be priced.
-  var at_least = Int(length)
-  for at in to..to + length {
-    if at_least > price { return true }
-    speller.spell(at, field => { at_least += writer.price(field) })
-    at_least -= 1
+  var at_least = end - start
+  for at in start..end {
+    invariant at_least == spelled_price(speller, writer, start, at) + end - at
+
+    if at_least > price {
+      proof each_takes_a_bit(speller, writer, start, at, end)
+      return true
+    }
+
+    at_least += token_price(speller, writer, at) - 1
   }
 
   at_least > price
+}
+
+proof fn each_takes_a_bit(speller: Speller, writer: Writer, start: Size, at: Size, end: Size) {
+  require start <= at <= end
+
+  claim spelled_price(speller, writer, start, end)
+    >= spelled_price(speller, writer, start, at) + end - at
+
+  if at < end { each_takes_a_bit(speller, writer, start, at, end - 1) }
 }
