@@ -82,18 +82,30 @@ test "a forged archive is refused or has the same contents" (changes: List<(u16,
 const ann: [u8] = embed "../example/ann.toy"
 const bo: [u8] = embed "../example/bo.toy"
 
+fn example_files() -> List<File> {
+  [
+    File { name: copy "ann.toy".bytes, contents: ann },
+    File { name: copy "bo.toy".bytes, contents: bo },
+  ]
+}
+
 test "an archive that the first release wrote still opens, and a few files still give it" {
   hex = "4e534b01440f0f0d9ecce2d702a5f15acfd2d2683d2528238cc5197bd23361d5a4fd8398086d8eab"
     + "78d18aeffb56a2af8dd0a97179e130d12a67fd0010120edd2a80c9c5d26e6ac2dcc6d317db191c17"
     + "dd0fce5c1716447013a118796f864cba0d2cac0652932021dda03d020fbf41e015d7476943f292f0"
     + "4a003ca42494411de49446dd966ceb5ad00ca9b9d299b272a3f29bf8a8160140d7b6fe6d4b6ed90e"
   bytes = codec.from_hex(hex) else panic("it's hex")
-  files = [
-    File { name: copy "ann.toy".bytes, contents: ann },
-    File { name: copy "bo.toy".bytes, contents: bo },
-  ]
+  expect files_in(bytes) == example_files() and pack_files(example_files()) == bytes
+}
 
-  expect files_in(bytes) == files and pack_files(files) == bytes
+test "an archive that was written in the second format still opens" {
+  hex = "4e534b021400020002616e6e00032e746f79030001626f0503010001bc0100300008000139bab680"
+    + "022fb2bb32b7018003373ab6b16391cc0c033a1bce86136018000301f1975cd40278d70c26331bdc"
+    + "001800050000200300002300000a0302020203010102010103f02a00010000230000200003416464"
+    + "730001103ab80079d1a194000932bb76e0003cdc753698b9cb0020b806265285f217f0952194ee2b"
+    + "042c41425a02cbd9eee10196022c386c80c586a0052800818618610016f80008040000040c040004"
+    + "1004040404040c1417f000020002d7b6fe6da4b51d23"
+  expect files_in(codec.from_hex(hex) else panic("it's hex")) == example_files()
 }
 
 test "each file has to be in just one part" {
