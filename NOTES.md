@@ -3,7 +3,8 @@
 ## Open questions
 - SPEC.md doesn't define the invented language, so README.md gives the tokens that were chosen for it. If the real one has other keywords or comment marks, its files still return exactly, but pack less well.
 - SPEC.md doesn't say how to measure "beats spelling out the tokens". Here a copy, with its table, has to take strictly fewer bits of the token stream than its tokens would, in the code that's in force at that point. Spacing and comments don't count on either side.
-- "A whole term's work" is taken to be about 10,000 answers and 20 MB.
+- "A whole term's work" is taken to be about 30,000 answers and 80 MB.
+- Nothing says how much size may be given up for speed. On such a term, blocks are slightly smaller than the first format. They were up to a sixth larger with fewer or more varied answers, and half as large again for thousands of identical files. Thousands of empty files take a few bytes each.
 
 ## Rules that must always hold
 1. Every file comes back exactly, under its own name, even one that isn't a valid program.
@@ -13,12 +14,16 @@
 5. A damaged archive is refused, and never unpacked as wrong files.
 6. Nothing that's already on the disk is overwritten, and unpacking writes only inside its new folder.
 7. A whole term's work packs in seconds.
+8. An archive that any earlier release wrote still opens.
 
 ## Other rules
 - An archive keeps the names and contents of files, and empty folders. It doesn't keep permissions, owners or times.
 - `pack` refuses a folder that holds a link, a pipe or a device, and doesn't leave it out. It also refuses the leftovers of an interrupted save, such as `.partial-tree-of-x`, since those names can't be unpacked.
 - The archive that `pack` writes and the folder that `unpack` writes mustn't exist yet.
 - The same files always give the same archive.
+- Files go in blocks if there are at least 64, and no more than a quarter of their bytes are in files that are unlike any before them. Other files get the first format, which is many times slower.
+- The first release can't open an archive that has a block, or that has more than one part of about 16 MB in the first format.
+- A copy's source is in its own block or part. Files of 128 bytes or more that differ only in their names are put in the same one.
 - A file that has a zero byte isn't treated as source text, and is stored as one literal.
 - A copy fills part of just one file, and has at most 65,535 tokens. A longer file takes several.
 - `list` shows an empty folder with a slash after its name, and replaces control characters in names.

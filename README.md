@@ -24,23 +24,30 @@ Without a file's name, `explain` shows the size of each stream. The exit code is
 
 | Input | Bytes | namesake | `xz -9e` |
 |-|-:|-:|-:|
-| A made-up term of 10,000 answers (test/make_term.py) | 26,792,828 | 1,179,287 | 5,500,656 |
-| The top level of Python's library | 4,698,388 | 870,165 | 901,692 |
-| Linux's C headers | 4,090,343 | 879,199 | 844,704 |
+| A made-up term of 30,000 answers (test/make_term.py) | 78,330,651 | 3,391,637 | 15,827,408 |
+| The top level of Python's library | 4,742,373 | 869,213 | 901,316 |
+| Linux's C headers | 4,680,283 | 996,946 | 953,912 |
 
 The term is generated to be full of renamed answers, so real work will gain less. The other two have few. xz was given the contents alone, without the files' names.
 
-On four cores, the term packs in about 4 seconds, which includes reading it back, and unpacks in about 2. Everything is held in memory, which came to 350 MB.
+On four cores, the term packs in about 0.55 seconds and 35 MB, which includes reading it back. It unpacks in about 0.6 seconds and 23 MB, which includes syncing the disk. With a folder for each student and not for each exercise, packing takes about as long, and 53 MB.
+
+That speed is for files that are much alike. The other two inputs take 1 to 2 seconds and 70 MB each.
 
 ## How it works
 
-1. Each file is split into streams of tokens, spacing and comments (lexer, streams).
-2. Each name is replaced by the distance to its previous use, which renaming doesn't change (shapes).
-3. Hash chains find earlier passages with the same shape (chains).
-4. A passage is stored as a copy and a renaming table where that takes fewer bits than spelling it out (planner, transcript, token_stream). The token stream uses Huffman codes, so both prices are exact (codebook).
-5. Spacing and comments are predicted from the copy's source and the author's habits (spacing, comments), and each distinct word is stored once (word_lists).
+Files that are much alike are packed in *blocks* of a few megabytes, one on each core, so that only a few are in memory at a time.
 
-The archive's layout is at the top of src/archive.stet.
+1. Files are grouped by their punctuation, which renaming doesn't change (packer, kinship).
+2. Each file is split into streams of tokens, spacing and comments (scanner, dictionary).
+3. Each name is replaced by the distance to its previous use, which renaming doesn't change either (window).
+4. Hash chains find earlier passages with the same shape (chains).
+5. A passage is stored as a copy and a renaming table where that takes fewer bits than spelling it out (planner, speller). The token stream uses prefix codes, so both prices are exact (fields).
+6. Spacing is predicted from the author's habits and the copy's source (spacing), and each distinct word is stored once in a block (phrases).
+
+Other files go through steps 2 to 6 with slower coders that need less to learn from. Those are the *first format*, in src/v1.
+
+The layouts are at the top of src/archive.stet, src/block.stet and src/v1/archive.stet.
 
 ## The language
 
@@ -54,20 +61,25 @@ Only its tokens matter, and a file doesn't have to follow even these.
 
 ## What's proved
 
-- Within each copy that the planner chooses, each old name maps to one new name, no two map to the same one, and every other token is unchanged.
-- Each of those copies, with its table, has a lower price than spelling out its tokens. That a price is the number of bits that get written, and that the writer follows the plan, are only tested.
+- Each copy that a planner chooses, with its table, has a lower price than spelling out its tokens. That a price is the number of bits that get written, and that the first format's writer follows its plan, are only tested.
+- Nothing is unpacked from an archive whose checksum is wrong.
+- The program only writes to the disk by the library's calls that save a new file and build a folder, and by creating files that didn't exist. That the library's calls overwrite nothing, and that those files go in the folder that's being built, are only tested.
+
+These are proved for the first format alone:
+
+- Within each copy that's chosen or unpacked, each old name maps to one new name, no two map to the same one, and every other token is unchanged.
 - Comparing two passages' shapes never stops short while the renaming still holds. Finding passages to compare is only tested.
 - The lexer never panics and always moves forward, on any bytes.
-- Nothing is unpacked from an archive whose checksum is wrong.
-- The program only writes to the disk by the library's calls that save a new file and build a folder. That those overwrite nothing is tested.
 
 ## What's checked on every run
 
-- Every file returns exactly: `pack` unpacks the archive in memory and compares it with the files before it saves anything. It's proved that this check can't be skipped. That it always passes is tested, on random bytes and broken programs.
-- Unpacking refuses any copy that isn't one to one, and compares the files with a checksum of the originals.
+- Every file returns exactly: before it saves anything, `pack` unpacks each block in memory and compares it with the files, and then reads the names and blocks back from the archive. It's proved that nothing that makes a block or an archive can skip its check. That the checks always pass is tested, on random bytes and broken programs, and so is that each block is given the right files.
+- Unpacking refuses any copy that isn't one to one, and compares the files with a checksum of the originals. As `pack` reads everything back, it can't save such a copy either. For blocks, that no such copy gets past this check is only tested.
 
 ## What's only tested
 
+- That blocks split files and compare shapes just as the first format's plain code does.
+- That archives from the first release still open.
 - The sizes, that a renamed program costs little more than its new names, and that a term packs in seconds.
 - Reading and writing folders, including that a crash or a full disk leaves the output whole or absent, and that an archive can't write outside its folder.
 - That a forged archive can't make the decoders panic. A small one can still stand for more data than fits in memory.
