@@ -1,6 +1,5 @@
 // Numbers distinct words in order of their first use. Nearly all words are short, and one of those
 // is found, or written out, as two machine words and without a branch on its size.
-import hint
 
 pub const short_size = 16
 
@@ -101,7 +100,6 @@ pub inline fn Dictionary.find_quickly(self, source: [u8], start: Size, size: Siz
 
 // Returns the word's id, and adds the word if it's new.
 pub fn Dictionary.intern(edit self, word: [u8], is_flagged: Bool = false) -> Id {
-  hint.no_inline()
   if word.is_empty() { return 0 }
 
   wanted = head_of(word)

@@ -1,7 +1,6 @@
 // Writes and reads a stream of fields, each in the prefix code of its context. The writer and the
 // reader both count symbols and rebuild the codes at the same points, so no code is ever stored.
 // Those points are the calls of `adapt`. Between them, each field has a fixed price.
-import hint
 import cursor/bits
 import ./damage { Damage }
 import ./prefix_code { Code, Symbol, escape, length_of, value_of }
@@ -45,7 +44,6 @@ inline fn Codebook.slot_to_use(edit self, context: Size) -> u16 {
 }
 
 fn Codebook.add_code(edit self, context: Size) -> u16 {
-  hint.no_inline()
   @slots[context] = u16(@codes.size)
   @codes.push(Code.new())
   @slots[context]
@@ -95,7 +93,6 @@ pub inline fn Writer.write(edit self, field: Field) {
 }
 
 fn Writer.put_long(edit self, value: Int, length: Int, field: Field) {
-  hint.no_inline()
   @output.put(value, length)
   if field.extra_bits > 32 { @output.put(field.extra >> 32, field.extra_bits - 32) }
   @output.put(field.extra, min(field.extra_bits, 32))

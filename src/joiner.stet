@@ -1,5 +1,4 @@
 // Joins tokens, gaps and comments into text again. It reads the comment stream as it goes.
-import hint
 import ./damage { Damage }
 import ./dictionary { Head, Words, index_of, short_size }
 import ./fields { Reader }
@@ -62,7 +61,6 @@ fn join_short(
 ) -> (Size, Size) {
   require file.size == gaps.size
 
-  hint.no_inline()
   var size: Size = 0
   for index, token in file {
     gap = gap_heads[gaps[index]]

@@ -1,6 +1,5 @@
 // Chooses between copying and spelling out, and writes the token stream. At each token it takes the
 // longest match that it finds, if that beats spelling out its tokens.
-import hint
 import masks
 import ./chains { Chains }
 import ./fields { Writer }
@@ -141,7 +140,6 @@ simd fn Planner.write_passage(edit self, is_twin: Bool) {
 
 // Spells out a token, and any more that come before the next anchor.
 fn write_statement(edit speller: Speller, edit writer: Writer) {
-  hint.no_inline()
   loop {
     speller.write_token(edit writer)
     if speller.done == speller.size() or is_anchor(speller.window.tokens, speller.done) { return }

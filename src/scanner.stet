@@ -2,7 +2,6 @@
 // more than a glance, such as a string or a comment, is left to the lexer.
 //
 // Here names and literals share one numbering, after the built-in tokens, and a name is flagged.
-import hint
 import masks
 import ./dictionary { Dictionary, short_size }
 import ./lexer
@@ -205,7 +204,6 @@ fn add_known_tokens(
 ) -> u64 {
   require window.size == padding, found.size == window_size, gaps.size == window_size
 
-  hint.no_inline()
   var firsts = all_firsts, lasts = all_lasts, done = 0, missed = u64(0)
   for index in 0..window_size {
     if lasts == 0 { break }
@@ -226,7 +224,6 @@ fn add_known_tokens(
 
 // Adds one token with its gap, and returns where it ends, or none if it was the end of the file.
 fn Scanner.add_by_lexer(edit self, source: [u8], start: Size) -> Size? {
-  hint.no_inline()
   @gap.clear()
   var at = start
   while at < source.size {

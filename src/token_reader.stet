@@ -1,5 +1,4 @@
 // Reads the token stream, a file at a time.
-import hint
 import ./damage { Damage }
 import ./dictionary { Words, index_of }
 import ./fields { Reader }
@@ -145,7 +144,6 @@ inline fn TokenReader.known_word(edit self, context: Size, wants_name: Bool) -> 
 }
 
 fn TokenReader.new_word(edit self, wants_name: Bool) -> Token {
-  hint.no_inline()
   edit supply = if wants_name { @names } else { @literals }
   if supply.next >= supply.words.count() { fail Damage.bad_number }
 
