@@ -59,6 +59,8 @@ pub fn Planner.tokens(self) -> [Token] { @speller.window.tokens }
 // Words have to be numbered in order of their first use, and there are `word_count` so far. A
 // file `is_twin` if another may be the same but for its names.
 pub fn Planner.add_file(edit self, file: [Token], word_count: Size, is_twin: Bool) {
+  require not file[..file.size - 1].has(tokens.end_of_file)
+
   // A copy is used only when it beats spelling out the tokens.
   claim before Speller.write_copy(by, copied, into) { beats_spelling(copied, by, into) }
 
@@ -93,7 +95,13 @@ pub fn Planner.finish(take self) -> List<u8> { (take @writer).finish() }
 
 data Match { from: Size = 0, length: Size = 0, score: Int = 0 }
 
+spec fn Match.is_renaming(self, speller: Speller) -> Bool {
+  @length == 0 or shapes.is_renaming(speller.window.tokens, @from, speller.done, @length)
+}
+
 inline fn Match.improve(edit self, speller: Speller, from: Size) {
+  claim self == old self or @is_renaming(speller)
+
   to = speller.done
   length = speller.window.match_length(from, to, speller.size() - to)
   score = length + if speller.is_near(from) { near_bonus } else { 0 }
@@ -112,6 +120,8 @@ simd fn Planner.write_passage(edit self, is_twin: Bool) {
   }
 
   while @speller.done < @speller.size() {
+    invariant best.is_renaming(@speller)
+
     at = @speller.done
 
     // The last copy may have ended only because two names met, or one token was changed.
@@ -152,6 +162,8 @@ inline fn is_anchor(all: [Token], at: Size) -> Bool {
 }
 
 inline fn Planner.search(self, edit best: Match) {
+  claim best == old best or best.is_renaming(@speller)
+
   all = @speller.window.shapes
   at = @speller.done
 
@@ -173,6 +185,8 @@ inline fn Planner.search(self, edit best: Match) {
 }
 
 fn Planner.search_narrowly(self, edit best: Match) {
+  claim best == old best or best.is_renaming(@speller)
+
   rest = @speller.window.shapes[@speller.done..]
   if rest.size < narrow { return }
   @narrow_chains.search(
@@ -200,6 +214,8 @@ simd fn Planner.link(edit self, start: Size, count: Size) {
 
 // Writes the copy and returns true, if it beats spelling out its tokens.
 fn Planner.try_copy(edit self, from: Size, length: Size) -> Bool {
+  proved require shapes.is_renaming(@tokens(), from, @speller.done, length)
+
   repeat = RenamedCopy { from, to: @speller.done, length }
   @speller.spell_copy(repeat, edit @draft)
   if not beats_spelling(@draft, @speller, @writer) { return false }

@@ -7,7 +7,7 @@ import ./fields { Field, Writer, number_field }
 import ./grammar { RenamedCopy }
 import ./shapes { Shape, within }
 import ./tokens { Token, first_literal, is_name }
-import ./window { Window, lane_within }
+import ./window { Window, is_in_one_file, lane_within }
 
 // What a name became in the latest copy that had it, and the number of that copy's passage.
 data Renaming { name: Token = 0, passage: Size = 0 }
@@ -28,6 +28,7 @@ pub type Speller {
   arrivals: List<Arrivals> = [],
   places: List<u16> = [],  // for each of its names, how many it brought in before that one
 }
+  claim is_in_one_file(@window.tokens, @done, @window.tokens.size)
 
 // A copy that's ready to be priced and written. Its lists are used again for the next.
 pub type Draft {
@@ -65,6 +66,7 @@ inline fn first_uses(passage: [Shape], offset: Size) -> u64 {
 // Words have to be numbered in order of their first use, and there are `word_count` so far.
 pub simd fn Speller.begin_passage(edit self, passage: [Token], word_count: Size) {
   require @done == @size(), passage.size <= shapes.max_length
+  proved require is_in_one_file(passage, 0, passage.size)
 
   @passage_number += 1
   @passage_start = @done
@@ -208,6 +210,9 @@ pub inline fn Speller.write_token(edit self, edit writer: Writer) {
 
 pub fn Speller.write_copy(edit self, draft: Draft, edit writer: Writer) {
   require draft.repeat.to == @done
+
+  // No copy is written that isn't one to one.
+  proved require shapes.is_renaming(@window.tokens, draft.repeat.from, @done, draft.repeat.length)
 
   RenamedCopy { from, to, length } = draft.repeat
   for field in draft.fields { writer.write(field) }
