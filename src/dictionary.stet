@@ -8,7 +8,11 @@ pub type Id = u32
 
 pub const flag: Id = 1 << 31
 
-pub inline fn index_of(id: Id) -> Size { id & (flag - 1) }
+pub inline fn index_of(id: Id) -> Size {
+  claim result == if id >= flag { id - flag } else { id }
+
+  id & (flag - 1)
+}
 
 // A short word's bytes, with zeros after them. A longer word has only the size `long`.
 pub data Head { low: u64 = 0, high: u64 = 0, size: u32 = 0, id: Id = 0 }
@@ -20,6 +24,13 @@ pub type Words {
   pub readonly heads: List<Head> = [Head {}],
   bounds: List<Size> = [0, 0],
   text: List<u8> = [],
+}
+  claim 1 <= @heads.size <= flag and @heads[0].id == 0
+  claim every index, head in @heads { index_of(head.id) == index }
+
+// Whether this is a word's id, with the right flag.
+pub spec fn Words.has(self, id: Id) -> Bool {
+  index_of(id) < @heads.size and @heads[index_of(id)].id == id
 }
 
 pub fn Words.new() -> Words { Words {} }
@@ -33,6 +44,10 @@ pub inline fn Words.text_of(self, id: Id) -> [u8] {
 pub fn Words.texts(self) -> List<[u8]> { @heads.map(head => @text_of(head.id)) }
 
 pub fn Words.push(edit self, word: [u8], is_flagged: Bool = false) -> Id {
+  claim result == (old self).count() + if is_flagged { flag } else { 0 }
+  claim @count() == (old self).count() + 1 and @has(result)
+  claim every index, head in old @heads { @heads[index] == head }
+
   if @count() >= flag { panic("there are more distinct words than ids") }
 
   id = u32(@count()) | if is_flagged { flag } else { 0 }
