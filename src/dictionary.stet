@@ -27,6 +27,8 @@ pub type Words {
 }
   claim 1 <= @heads.size <= flag and @heads[0].id == 0
   claim every index, head in @heads { index_of(head.id) == index }
+  claim @bounds.size == @heads.size + 1
+    and every index in 0..@heads.size { @bounds[index] <= @bounds[index + 1] <= @text.size }
 
 // Whether this is a word's id, with the right flag.
 pub spec fn Words.has(self, id: Id) -> Bool {
@@ -48,7 +50,7 @@ pub fn Words.push(edit self, word: [u8], is_flagged: Bool = false) -> Id {
   claim @count() == (old self).count() + 1 and @has(result)
   claim every index, head in old @heads { @heads[index] == head }
 
-  if @count() >= flag { panic("there are more distinct words than ids") }
+  if @count() >= flag { run_out_of_ids() }
 
   id = u32(@count()) | if is_flagged { flag } else { 0 }
   @heads.push(Head { ..head_of(word), id })
@@ -56,6 +58,8 @@ pub fn Words.push(edit self, word: [u8], is_flagged: Bool = false) -> Id {
   @bounds.push(@text.size)
   id
 }
+
+pub fn run_out_of_ids() -> never { panic("there are more distinct words than ids") }
 
 inline fn head_of(word: [u8]) -> Head {
   if word.size > short_size { return Head { size: long } }
@@ -78,6 +82,9 @@ pub type Dictionary {
   shift: Int = 64 - 8,
   crowded_out: Map<List<u8>, Id> = Map(),
 } where 0 < shift < 64
+  claim 16 <= @shift and @slots.size == 1 << (64 - @shift)
+  claim every index in @slots { index < @words.count() }
+  claim @crowded_out.size <= @words.count()
 
 pub fn Dictionary.new() -> Dictionary { Dictionary {} }
 
@@ -101,6 +108,7 @@ const head_masks: List<(u64, u64)> = List.filled_by(65, size => {
 // first slot that's tried. Otherwise it returns none.
 pub inline fn Dictionary.find_quickly(self, source: [u8], start: Size, size: Size) -> Id? {
   require size <= 64, start + short_size <= source.size
+  claim never panics
 
   (low_mask, high_mask) = head_masks[size]
   low = source.load_le64(start) & low_mask
@@ -115,6 +123,8 @@ pub inline fn Dictionary.find_quickly(self, source: [u8], start: Size, size: Siz
 
 // Returns the word's id, and adds the word if it's new.
 pub fn Dictionary.intern(edit self, word: [u8], is_flagged: Bool = false) -> Id {
+  claim never panics except [run_out_of_ids]
+
   if word.is_empty() { return 0 }
 
   wanted = head_of(word)
@@ -140,6 +150,9 @@ fn Dictionary.add(edit self, word: [u8], home: Size, is_flagged: Bool) -> Id {
 }
 
 fn Dictionary.place(edit self, id: Id, home: Size) {
+  proved require @words.has(id) and @crowded_out.size < @words.count()
+  claim identical(@words, old @words) and @crowded_out.size <= old @crowded_out.size + 1
+
   for probe in 0..max_probes {
     edit slot = @slots[(home + probe) & (@slots.size - 1)]
     if slot == 0 {
@@ -152,10 +165,15 @@ fn Dictionary.place(edit self, id: Id, home: Size) {
 }
 
 fn Dictionary.grow(edit self) {
+  proved require @slots.size < 6 * flag
+  claim identical(@words, old @words)
+
   @shift -= 2
   @slots = List.filled(4 * @slots.size, u32(0))
   @crowded_out = Map()
   for index in 1..@words.count() {
+    invariant identical(@words, old @words) and @crowded_out.size < index
+
     head = @words.heads[index]
     @place(head.id, Int(hash_of(@words.text_of(head.id), head) >> @shift))
   }

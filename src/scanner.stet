@@ -27,6 +27,7 @@ pub type Scanner {
   padded: List<u8> = [],
   gap: List<u8> = [],
 }
+  claim @count <= @tokens.size and @gaps.size == @tokens.size
 
 pub fn Scanner.new() -> Scanner {
   var words = Dictionary.new()
@@ -45,6 +46,9 @@ pub fn Scanner.file_tokens(self) -> [Token] { @tokens[..@count] }
 pub fn Scanner.file_gaps(self) -> [u32] { @gaps[..@count] }
 
 pub simd fn Scanner.scan(edit self, source: [u8]) {
+  claim never panics except [dictionary.run_out_of_ids]
+  claim terminates
+
   @count = 0
   @comments.clear()
 
@@ -61,6 +65,10 @@ pub simd fn Scanner.scan(edit self, source: [u8]) {
 
   var at: Size = 0
   loop {
+    invariant at <= source.size and @padded.size == source.size + padding
+    invariant @padded[source.size] == 0
+    decreases source.size - at
+
     @make_room(window_size)
     window = @padded[at..at + padding]
     bounds = bounds_in(window)
@@ -79,6 +87,8 @@ pub simd fn Scanner.scan(edit self, source: [u8]) {
 }
 
 inline fn Scanner.make_room(edit self, more: Size) {
+  proved require more <= window_size
+
   if @count + more > @tokens.size {
     @tokens.grow_by(16 * window_size, 0)
     @gaps.grow_by(16 * window_size, 0)
@@ -101,8 +111,46 @@ data Bounds {
   is_stopped: Bool,  // whether something after those tokens needs the lexer
 }
 
+// Whether each last has a first of its own, at or below it and above the last before. There may be
+// firsts left over. `joins` is then the bits of those stretches, apart from their lasts.
+spec fn are_paired(firsts: u64, lasts: u64) -> Bool {
+  used = firsts & up_to_highest(lasts)
+  joins = lasts -% used
+  joins & lasts == 0 and (joins <<% 1) & used == 0 and (joins <<% 1) | used == joins | lasts
+}
+
+// Sets every bit below the highest.
+spec fn up_to_highest(mask: u64) -> u64 {
+  by_2 = mask | (mask >> 1)
+  by_4 = by_2 | (by_2 >> 2)
+  by_8 = by_4 | (by_4 >> 4)
+  by_16 = by_8 | (by_8 >> 8)
+  by_32 = by_16 | (by_16 >> 16)
+  by_32 | (by_32 >> 32)
+}
+
+// The lowest first and the lowest last are a pair, and the others are paired above them.
+proof fn lowest_pair(firsts: u64, lasts: u64) {
+  claim if are_paired(firsts, lasts) and lasts != 0 {
+    firsts.trailing_zeros() <= lasts.trailing_zeros()
+  } by bits
+
+  claim if are_paired(firsts, lasts) and lasts != 0 {
+    are_paired(firsts & (firsts -% 1), lasts & (lasts -% 1))
+  } by bits
+
+  claim if are_paired(firsts, lasts) and lasts & (lasts -% 1) != 0 {
+    (firsts & (firsts -% 1)).trailing_zeros() > lasts.trailing_zeros()
+  } by bits
+}
+
 inline fn bounds_in(window: [u8]) -> Bounds {
   require window.size == padding
+
+  claim are_paired(result.firsts, result.lasts) and are_paired(result.gap_firsts, result.gap_lasts)
+
+  // No token reaches into the padding.
+  claim every k in 0..result.lasts.bit_width() { window[k] != 0 }
 
   digits = masks.bitmask_x64(k => is_digit(window[k]))
   letters = masks.bitmask_x64(k => is_letter(window[k]))
@@ -113,10 +161,38 @@ inline fn bounds_in(window: [u8]) -> Bounds {
   decimal_points = masks.bitmask_x64(k => (window[k] == '.') & is_digit(window[k + 1]))
 
   words = digits | letters
-  marks = ~(words | spaces)
+  prove every k in 0..64 {
+    not has_bit(pairs, k) or not (has_bit(words, k) or has_bit(spaces, k))
+  }
 
-  // Pairs overlap in a run such as "===". The window's last byte may not be its token's last.
+  prove every k in 1..64 {
+    not has_bit(pairs, k - 1) or not (has_bit(words, k) or has_bit(spaces, k))
+  }
+
+  prove (pairs | (pairs <<% 1)) & (words | spaces) == 0 by bits
+
+  // Pairs overlap in a run such as "===".
   stops = openings | (decimal_points >> 1) | (pairs & (pairs >> 1))
+  bounds_of(words, letters, spaces, blanks, pairs, stops)
+}
+
+inline fn bounds_of(
+  words: u64,
+  letters: u64,
+  spaces: u64,
+  blanks: u64,
+  pairs: u64,
+  stops: u64,
+) -> Bounds {
+  proved require (pairs | (pairs <<% 1)) & (words | spaces) == 0
+    and pairs & (pairs >> 1) & ~stops == 0
+
+  claim are_paired(result.firsts, result.lasts) by bits
+  claim are_paired(result.gap_firsts, result.gap_lasts) by bits
+  claim result.lasts.bit_width() <= stops.trailing_zeros() by bits
+
+  // The window's last byte may not be its token's last.
+  marks = ~(words | spaces)
   before_stop = (u64(1) << (stops | (1 << 63)).trailing_zeros()) - 1
   lasts = ((words & ~(words >> 1)) | (marks & ~pairs)) & before_stop
   wide_gaps = spaces & ~(blanks & ~(spaces >> 1) & ~(spaces <<% 1))
@@ -166,11 +242,19 @@ inline fn add_tokens(
   edit gaps: [u32],
 ) -> Size {
   require window.size == padding, found.size == window_size, gaps.size == window_size
+  proved require are_paired(bounds.firsts, bounds.lasts)
+  proved require are_paired(bounds.gap_firsts, bounds.gap_lasts)
+
+  claim result <= window_size
+  claim never panics except [dictionary.run_out_of_ids]
+  claim terminates
 
   var missed = add_known_tokens(window, bounds.firsts, bounds.lasts, words, edit found, edit gaps)
   while missed != 0 {
+    invariant missed & ~bounds.lasts == 0
+
     last = masks.first_set_bit(missed)
-    first = (bounds.firsts & (missed ^ (missed - 1))).bit_width() - 1
+    first = first_for(bounds.firsts, proof_only(bounds.lasts), missed)
     is_name = (bounds.letters >> first) & 1 == 1
     found[count_below(bounds.lasts, last)] = words.intern(window[first..last + 1], is_name)
     missed = masks.clear_first_set_bit(missed)
@@ -178,6 +262,9 @@ inline fn add_tokens(
 
   var firsts = bounds.gap_firsts, lasts = bounds.gap_lasts
   while lasts != 0 {
+    invariant are_paired(firsts, lasts)
+
+    proof lowest_pair(firsts, lasts)
     (first, last) = (masks.first_set_bit(firsts), masks.first_set_bit(lasts))
     gaps[count_below(bounds.lasts, last)] = gap_words.find_quickly(window, first, last + 1 - first)
       else gap_words.intern(window[first..last + 1])
@@ -185,6 +272,14 @@ inline fn add_tokens(
   }
 
   bounds.lasts.count_ones()
+}
+
+// Returns the first that goes with the lowest of `wanted`, which are some of the lasts.
+inline fn first_for(firsts: u64, lasts: ProofOnly<u64>, wanted: u64) -> Int {
+  proved require are_paired(firsts, lasts) and wanted != 0 and wanted & ~lasts == 0
+  claim 0 <= result <= wanted.trailing_zeros() by bits
+
+  (firsts & (wanted ^ (wanted - 1))).bit_width() - 1
 }
 
 inline fn count_below(mask: u64, place: masks.Lane64) -> Int {
@@ -203,10 +298,18 @@ fn add_known_tokens(
   edit gaps: [u32],
 ) -> u64 {
   require window.size == padding, found.size == window_size, gaps.size == window_size
+  proved require are_paired(all_firsts, all_lasts)
+
+  claim result & ~all_lasts == 0
+  claim never panics
 
   var firsts = all_firsts, lasts = all_lasts, done = 0, missed = u64(0)
   for index in 0..window_size {
+    invariant are_paired(firsts, lasts) and (lasts | missed) & ~all_lasts == 0
+    invariant 0 <= done and (lasts == 0 or done <= masks.first_set_bit(firsts))
+
     if lasts == 0 { break }
+    proof lowest_pair(firsts, lasts)
     (start, end) = (masks.first_set_bit(firsts), masks.first_set_bit(lasts) + 1)
     gaps[index] = u32(start - done)
     if words.find_quickly(window, start, end - start) is some(token) {
@@ -224,6 +327,9 @@ fn add_known_tokens(
 
 // Adds one token with its gap, and returns where it ends, or none if it was the end of the file.
 fn Scanner.add_by_lexer(edit self, source: [u8], start: Size) -> Size? {
+  claim if result is some(end) { start < end <= source.size }
+  claim @padded == old @padded
+
   @gap.clear()
   var at = start
   while at < source.size {
