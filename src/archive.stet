@@ -29,6 +29,11 @@ pub fn assemble(names: [List<u8>], parts: [Part]) -> List<u8> {
   // As with each block, nothing is returned until it has been read back.
   claim holds(result, names, parts)
 
+  // No file is left out.
+  claim every index in 0..names.size {
+    any part in parts { part.members.has(index) }
+  }
+
   bytes = laid_out(names, parts)
   if not holds(bytes, names, parts) { panic("the archive doesn't give back its parts") }
   bytes
@@ -47,7 +52,13 @@ fn laid_out(names: [List<u8>], parts: [Part]) -> List<u8> {
   output
 }
 
-fn holds(bytes: [u8], names: [List<u8>], parts: [Part]) -> Bool {
+pub fn holds(bytes: [u8], names: [List<u8>], parts: [Part]) -> Bool {
+  claim if result {
+    every index in 0..names.size {
+      any part in parts { part.members.has(index) }
+    }
+  }
+
   opened = open(bytes) catch _ { return false }
   :blocks(found) = opened.body else return false
   if opened.file_count() != names.size or found.size != parts.size { return false }
@@ -86,11 +97,17 @@ fn put_members(edit output: List<u8>, members: [Size]) {
 
 // `is_placed` says which files are in some part already.
 fn read_members(edit fields: Cursor, edit is_placed: [Bool]) -> List<Size> {
+  claim if succeeds { are_placed(is_placed, old is_placed, result) }
+
   var members = List<Size>(), end = 0
   for _ in 0..fields.varint_size() {
+    invariant are_placed(is_placed, old is_placed, members)
+
     start = end + offset_of(fields.varint_size())
     end = start + 1 + fields.varint_size()
     for member in start..end {
+      invariant are_placed(is_placed, old is_placed, members)
+
       if is_placed.get(member) != false { fail Damage.wrong_files }
       is_placed[member] = true
       members.push(member)
@@ -98,6 +115,12 @@ fn read_members(edit fields: Cursor, edit is_placed: [Bool]) -> List<Size> {
   }
 
   members
+}
+
+spec fn are_placed(now: [Bool], before: [Bool], members: [Size]) -> Bool {
+  now.size == before.size
+    and (every member in members { member < now.size })
+    and every index in 0..now.size { now[index] == (before[index] or members.has(index)) }
 }
 
 data StoredPart { members: List<Size>, block: [u8] }
@@ -110,6 +133,12 @@ pub type Archive {
   pub readonly names_size: Size,  // their bytes in the archive, unless they're in its one part
   body: Body,
 }
+  // Each file is in a part.
+  claim if @body is :blocks(parts) {
+    every index in 0..@names.count() - 1 {
+      any part in parts { part.members.has(index) }
+    }
+  }
 
 pub fn open(input: [u8]) -> Archive fails Damage {
   // Nothing is unpacked from an archive whose checksum is wrong.
@@ -135,6 +164,10 @@ fn read_body(body: [u8]) -> Archive {
   names = phrases.decode(list)
   var is_placed = List.filled(names.count() - 1, false)
   while not fields.is_at_end() {
+    invariant is_placed.size == names.count() - 1 and every index, is_in in is_placed {
+      not is_in or any part in parts { part.members.has(index) }
+    }
+
     members = read_members(edit fields, edit is_placed)
     parts.push(StoredPart { members, block: fields.length_prefixed() })
   }

@@ -9,6 +9,7 @@ import cores
 import ./archive { Part }
 import ./block
 import ./kinship { Group, Sketch }
+import ./source { Source, contents_of }
 import ./unpacked { File }
 import ./v1/archive as v1
 
@@ -33,7 +34,30 @@ fn Sizes.is_alike(self, group: Group) -> Bool {
 // Twins this small aren't worth bringing together, as naming a copy's source would save nothing.
 const smallest_twin = 128
 
-pub data Packed { bytes: List<u8>, source_size: Int }
+// `origin` is what the archive was made from.
+pub data Packed { bytes: List<u8>, source_size: Int, origin: ProofOnly<Origin> }
+
+type Origin = whole(List<Source>, List<File>) | parts(List<PackedPart>, List<Part>)
+
+// Whether the archive has each name, with the contents that were fetched for that name's position.
+spec fn Packed.has_its_files(self, names: [List<u8>]) -> Bool {
+  match @origin {
+    :whole(sources, files) => v1.gives_back(@bytes, files)
+      and files.size == names.size
+      and sources.size == names.size
+      and every index, file in files {
+        sources[index].index == index
+          and file.name == names[index]
+          and file.contents == sources[index].contents
+      }
+    :parts(packed, parts) => archive.holds(@bytes, names, parts)
+      and parts == packed.map(one => one.part)
+      and (every one in packed { one.has_its_files() })
+      and every index in 0..names.size {
+        any part in parts { part.members.has(index) }
+      }
+  }
+}
 
 // `read` returns the contents of the file at a position in `names`.
 pub inline fn pack<E: Copy>(
@@ -41,6 +65,9 @@ pub inline fn pack<E: Copy>(
   sizes: Sizes = Sizes {},
   read: concurrent fn(Size) -> List<u8> fails E,
 ) -> Packed {
+  // Every file comes back exactly, under its own name.
+  claim if succeeds { result.has_its_files(names) }
+
   var surveys = cores.map(batches_of(names, sizes), batch => survey(batch, sizes, read))
   groups = regroup(edit surveys, sizes)
 
@@ -50,15 +77,47 @@ pub inline fn pack<E: Copy>(
   }
 
   if packed.is_empty() and groups.size <= 1 and not groups.any(group => sizes.is_alike(group)) {
-    files = List.filled_by(names.size, index => File { name: names[index], contents: read(index) })
-    return Packed { bytes: v1.pack(files), source_size: files.sum(file => file.contents.size) }
+    return pack_whole(names, List.filled_by(names.size, index => Source.fetch(index, read)))
   }
 
-  packed.append(cores.map(groups, group => pack_group(group, group.members.map(read), sizes)))
+  packed.append(cores.map(groups, group => {
+    pack_group(group, group.members.map(index => Source.fetch(index, read)), sizes)
+  }))
+
+  pack_parts(names, packed)
+}
+
+fn pack_whole(names: [List<u8>], take sources: List<Source>) -> Packed {
+  proved require sources.size == names.size and every index, one in sources { one.index == index }
+  claim result.has_its_files(names)
+
+  spec fetched = sources
+  files = named(contents_of(sources), index => copy names[index])
+  Packed {
+    bytes: v1.pack(files),
+    source_size: files.sum(file => file.contents.size),
+    origin: proof_only(:whole(fetched, files)),
+  }
+}
+
+inline fn named(take contents: List<List<u8>>, name_of: fn(Size) -> List<u8>) -> List<File> {
+  var files = List<File>()
+  for index, bytes in take contents { files.push(File { name: name_of(index), contents: bytes }) }
+  files
+}
+
+fn pack_parts(names: [List<u8>], take packed: List<PackedPart>) -> Packed {
+  claim result.has_its_files(names)
+
+  spec made = packed
   source_size = packed.sum(part => part.source_size)
   var parts = List<Part>()
   for one in take packed { parts.push(take one.part) }
-  Packed { bytes: archive.assemble(names, parts), source_size }
+  Packed {
+    bytes: archive.assemble(names, parts),
+    source_size,
+    origin: proof_only(:parts(made, parts)),
+  }
 }
 
 // A batch is `is_whole` if both its ends are where one folder gives way to another.
@@ -82,65 +141,71 @@ fn batches_of(names: [List<u8>], sizes: Sizes) -> List<Batch> {
 
 fn shared_depth(name: [u8], next: [u8]) -> Int { name.common_prefix(next).count(c => c == '/') }
 
-data PackedPart { part: Part, source_size: Int }
+type PackedPart { part: Part, source_size: Int, sources: ProofOnly<List<Source>> }
+  claim @has_its_files()
 
-// `sources` has the contents of the group's members, in order.
-fn pack_group(group: Group, take sources: List<List<u8>>, sizes: Sizes) -> PackedPart {
-  source_size = sources.sum(source => source.size)
+// Whether the part's members are the positions of its sources, and it gives back their contents.
+spec fn PackedPart.has_its_files(self) -> Bool {
+  @part.members == @sources.map(one => one.index)
+    and gives_back(@part.block, @sources.map(one => one.contents))
+}
+
+spec fn gives_back(bytes: [u8], contents: [[u8]]) -> Bool {
+  (any given: List<List<u8>> { given == contents and block.gives_back(bytes, given) })
+    or any files: List<File> {
+      files.map(file => file.contents) == contents and v1.gives_back(bytes, files)
+    }
+}
+
+// `sources` are the group's members, in order.
+fn pack_group(group: Group, take sources: List<Source>, sizes: Sizes) -> PackedPart {
+  spec fetched = sources
+  members = sources.map(one => one.index)
+  contents = contents_of(sources)
+  source_size = contents.sum(one => one.size)
   bytes = if sizes.is_alike(group) {
-    block.pack(sources, group.is_twin)
+    block.pack(contents, group.is_twin)
   } else {
-    v1.pack(List.filled_by(sources.size, i => File { name: [], contents: sources[i].take() }))
+    v1.pack(named(contents, _ => []))
   }
 
-  PackedPart { part: Part { members: group.members, block: bytes }, source_size }
+  PackedPart { part: Part { members, block: bytes }, source_size, sources: proof_only(fetched) }
 }
 
 data Survey { start: Size, sketches: List<Sketch>, packed: PackedPart? = none }
 
 inline fn survey<E>(batch: Batch, sizes: Sizes, read: fn(Size) -> List<u8> fails E) -> Survey {
-  var sketches = List<Sketch>(), sources = List<List<u8>>(), size = 0
+  var sketches = List<Sketch>(), sources = List<Source>(), size = 0
   sketches.reserve_exact(batch.end - batch.start)
   for index in batch.start..batch.end {
     // The system's calls slow down whatever runs between them, so files are sketched in bulk.
     if size > sizes.batch_bytes {
-      for source in sources.take() { sketches.push(Sketch.of(source)) }
+      for one in sources.take() { sketches.push(Sketch.of(one.contents)) }
       size = 0
     }
 
-    source = read(index)
-    size += source.size
-    sources.push(source)
+    fetched = Source.fetch(index, read)
+    size += fetched.contents.size
+    sources.push(fetched)
   }
 
   is_held = sketches.is_empty() and size <= sizes.batch_bytes
-  for source in sources { sketches.push(Sketch.of(source)) }
-  packed = if batch.is_whole and is_held {
-    pack_if_alike(batch.start, sketches, sources, sizes)
-  } else {
-    none
-  }
+  for one in sources { sketches.push(Sketch.of(one.contents)) }
+  packed = if batch.is_whole and is_held { pack_if_alike(sketches, sources, sizes) } else { none }
 
   Survey { start: batch.start, sketches, packed }
 }
 
-fn pack_if_alike(
-  start: Size,
-  sketches: [Sketch],
-  take sources: List<List<u8>>,
-  sizes: Sizes,
-) -> PackedPart? {
+fn pack_if_alike(sketches: [Sketch], take sources: List<Source>, sizes: Sizes) -> PackedPart? {
   [group] = kinship.groups_of(sketches, Size.largest()) else panic("they all fit in one")
 
   // What's novel here may have relatives in other batches, so there mustn't be much of it.
   if not sizes.is_alike(group) or 8 * group.novel > group.size { return none }
 
-  ordered = group.members.map(member => sources[member].take())
-  pack_group(
-    Group { ..group, members: group.members.map(member => start + member) },
-    ordered,
-    sizes,
-  )
+  var left = List<Source?>()
+  for one in take sources { left.push(one) }
+  ordered = group.members.map(member => left[member].take() else panic("each is in the group once"))
+  pack_group(group, ordered, sizes)
 }
 
 // Drops the block of each batch that has a twin in another, and groups the files that have none.

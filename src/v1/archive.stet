@@ -30,7 +30,7 @@ pub fn pack(files: [File]) -> List<u8> {
   bytes
 }
 
-fn gives_back(bytes: [u8], files: [File]) -> Bool {
+pub fn gives_back(bytes: [u8], files: [File]) -> Bool {
   unpacked = unpack(bytes) catch _ { return false }
   unpacked.files == files
 }
