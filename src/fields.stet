@@ -2,6 +2,7 @@
 // reader both count symbols and rebuild the codes at the same points, so no code is ever stored.
 // Those points are the calls of `adapt`. Between them, each field has a fixed price.
 import cursor/bits
+import ./bit_output { Output }
 import ./damage { Damage }
 import ./prefix_code { Code, Symbol, escape, length_of, value_of }
 
@@ -33,12 +34,28 @@ pub type Width = Int where 1 <= it <= 8
 
 // Most contexts are never used, so they share the first code, which stays blank, until they are.
 type Codebook { widths: List<Width>, slots: List<u16>, codes: List<Code>, due: List<u16> = [] }
+  claim @slots.size == @widths.size and every slot in @slots { slot < @codes.size }
+  claim @codes.size > 0 and is_blank(@codes[0])
+  claim every slot in @due { 0 < slot < @codes.size }
+
+spec fn is_blank(code: Code) -> Bool {
+  every pattern in code.patterns { pattern == 0 }
+}
+
+// Whether the two have the same patterns in every context, and so the same prices.
+spec fn Codebook.is_like(self, other: Codebook) -> Bool {
+  @widths == other.widths and every context, slot in @slots {
+    @codes[slot].patterns == other.codes[other.slots[context]].patterns
+  }
+}
 
 fn Codebook.new(widths: [Width]) -> Codebook {
   Codebook { widths, slots: List.filled(widths.size, u16(0)), codes: [Code.new()] }
 }
 
 inline fn Codebook.slot_to_use(edit self, context: Size) -> u16 {
+  claim 0 < result and @slots[context] == result and @is_like(old self)
+
   slot = @slots[context]
   if slot == 0 { @add_code(context) } else { slot }
 }
@@ -53,15 +70,28 @@ inline fn Codebook.adapt(edit self) {
   while @due.pop() is some(slot) { @codes[slot].rebuild() }
 }
 
-pub type Writer { book: Codebook, output: bits.Writer }
+pub type Writer { book: Codebook, output: Output }
 
 pub fn Writer.new(widths: [Width]) -> Writer {
-  Writer { book: Codebook.new(widths), output: bits.Writer.new() }
+  Writer { book: Codebook.new(widths), output: Output.new() }
+}
+
+pub spec fn Writer.bit_count(self) -> Int { @output.bit_count() }
+
+pub spec fn Writer.has_prices_of(self, other: Writer) -> Bool { @book.is_like(other.book) }
+
+// This is `price`, for any field at all.
+pub spec fn Writer.exact_price(self, field: Field) -> Int {
+  slot = @book.slots.get(field.context) else return 0
+  patterns = @book.codes[slot].patterns
+  own = length_of(patterns[field.symbol])
+  field.extra_bits
+    + if own > 0 { own } else { length_of(patterns[escape]) + @book.widths[field.context] }
 }
 
 // Returns the number of bits that `write` would add.
 pub inline fn Writer.price(self, field: Field) -> Int {
-  claim result >= 1
+  claim result >= 1 and result == @exact_price(field)
 
   code = @book.codes[@book.slots[field.context]]
   pattern = code.patterns[field.symbol]
@@ -73,6 +103,10 @@ pub inline fn Writer.price(self, field: Field) -> Int {
 }
 
 pub inline fn Writer.write(edit self, field: Field) {
+  // A field takes just its price, and changes no price.
+  claim @bit_count() == (old self).bit_count() + (old self).exact_price(field)
+  claim @has_prices_of(old self)
+
   slot = @book.slot_to_use(field.context)
   edit code = @book.codes[slot]
   pattern = code.patterns[field.symbol]
@@ -98,7 +132,11 @@ fn Writer.put_long(edit self, value: Int, length: Int, field: Field) {
   @output.put(field.extra, min(field.extra_bits, 32))
 }
 
-pub inline fn Writer.adapt(edit self) { @book.adapt() }
+pub inline fn Writer.adapt(edit self) {
+  claim @bit_count() == (old self).bit_count()
+
+  @book.adapt()
+}
 
 pub fn Writer.finish(take self) -> List<u8> { (take @output).finish() }
 

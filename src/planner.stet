@@ -6,7 +6,7 @@ import ./fields { Writer }
 import ./grammar { RenamedCopy }
 import ./shapes
 import ./situations
-import ./speller { Draft, Speller }
+import ./speller { Draft, Speller, token_price }
 import ./tokens { Token }
 import ./window
 
@@ -216,6 +216,12 @@ simd fn Planner.link(edit self, start: Size, count: Size) {
 fn Planner.try_copy(edit self, from: Size, length: Size) -> Bool {
   proved require shapes.is_renaming(@tokens(), from, @speller.done, length)
 
+  // What it really writes is fewer bits than those tokens would take.
+  claim if result {
+    @writer.bit_count() - (old @writer).bit_count()
+      < spelled_price(old @speller, old @writer, old @speller.done, @speller.done)
+  }
+
   repeat = RenamedCopy { from, to: @speller.done, length }
   @speller.spell_copy(repeat, edit @draft)
   if not beats_spelling(@draft, @speller, @writer) { return false }
@@ -227,16 +233,9 @@ fn Planner.try_copy(edit self, from: Size, length: Size) -> Bool {
 
 // The bits that a copy takes, with its table.
 fn copy_price(draft: Draft, writer: Writer) -> Int {
+  claim result == draft.fields.sum(field => writer.exact_price(field))
+
   draft.fields.sum(field => writer.price(field))
-}
-
-// The bits that the token at `at` takes when it's spelled out.
-inline fn token_price(speller: Speller, writer: Writer, at: Size) -> Int {
-  claim result >= 1
-
-  var price = 0
-  speller.spell(at, field => { price += writer.price(field) })
-  price
 }
 
 // The bits that the tokens from `start` to `end` take when they're all spelled out. A token

@@ -198,9 +198,20 @@ inline fn Speller.spell_entry(
   grammar.entry_kind(symbol)
 }
 
+// The bits that the token at `at` takes when it's spelled out.
+pub inline fn token_price(speller: Speller, writer: Writer, at: Size) -> Int {
+  claim result >= 1
+
+  var price = 0
+  speller.spell(at, field => { price += writer.price(field) })
+  price
+}
+
 // Writes the next token, spelled out.
 pub inline fn Speller.write_token(edit self, edit writer: Writer) {
   require @done < @size()
+  claim writer.bit_count()
+    == (old writer).bit_count() + token_price(old self, old writer, old @done)
 
   @spell(@done, field => writer.write(field))
   @words_used = max(@words_used, index_of(@window.tokens[@done]) + 1)
@@ -214,8 +225,18 @@ pub fn Speller.write_copy(edit self, draft: Draft, edit writer: Writer) {
   // No copy is written that isn't one to one.
   proved require shapes.is_renaming(@window.tokens, draft.repeat.from, @done, draft.repeat.length)
 
+  claim writer.bit_count()
+    == (old writer).bit_count() + draft.fields.sum(field => (old writer).exact_price(field))
+
   RenamedCopy { from, to, length } = draft.repeat
-  for field in draft.fields { writer.write(field) }
+  for at, field in draft.fields {
+    invariant writer.has_prices_of(old writer)
+    invariant writer.bit_count()
+      == (old writer).bit_count() + draft.fields[..at].sum(each => (old writer).exact_price(each))
+
+    writer.write(field)
+  }
+
   for offset in draft.entries {
     name = @window.tokens[to + offset]
     @renamings[index_of(@window.tokens[from + offset])] = Renaming {
