@@ -2,6 +2,7 @@
 // both count symbols and rebuild the codes at the same points, so no code is ever stored. Between
 // those points the codes stand still, and each field has a fixed price.
 import cursor/bits
+import ../bit_output { Output }
 import ../damage { Damage }
 import ./huffman { Code }
 
@@ -12,7 +13,11 @@ pub data Field { context: Size, symbol: Size, extra: Size = 0, extra_bits: Size 
 pub data Family { context_count: Size, symbol_count: Size }
 
 // For each context, in the order of the families.
-pub type Codebook { families: List<Family>, counts: List<List<Int>>, codes: List<Code> }
+pub type Codebook {
+  families: List<Family>,
+  counts: List<List<Int>>,
+  pub readonly codes: List<Code>,
+}
 
 // A number's symbol gives its size and this many bits below its highest, and the rest are plain.
 const symbol_bits = 3
@@ -56,9 +61,10 @@ pub fn Codebook.price(self, field: Field) -> Int {
   @codes[field.context].lengths[field.symbol] + field.extra_bits
 }
 
-pub fn Codebook.write(edit self, field: Field, edit writer: bits.Writer) {
+pub fn Codebook.write(edit self, field: Field, edit writer: Output) {
   // Writing changes no price, so a plan that was made earlier in the round still holds.
   claim @codes == old @codes
+  claim writer.bit_count() == (old writer).bit_count() + (old self).price(field)
 
   @counts[field.context][field.symbol] += 1
   @codes[field.context].write(field.symbol, edit writer)

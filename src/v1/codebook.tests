@@ -1,6 +1,6 @@
 test "numbers read back, and each takes exactly its price" (numbers: List<Size>) {
   families = [number_family(numbers.max() else 0)]
-  var book = Codebook.new(families), writer = bits.Writer.new(), prices = List<Int>()
+  var book = Codebook.new(families), writer = Output.new(), prices = List<Int>()
   for index, number in numbers {
     prices.push(book.price(number_field(0, number)))
     book.write(number_field(0, number), edit writer)
@@ -20,7 +20,7 @@ test "numbers read back, and each takes exactly its price" (numbers: List<Size>)
 
 test "a symbol gets cheaper with use, in its family's other contexts too, but only at a rebuild" {
   var book = Codebook.new([Family { context_count: 2, symbol_count: 64 }])
-  var writer = bits.Writer.new()
+  var writer = Output.new()
   for _ in 0..100 { book.write(Field { context: 0, symbol: 9 }, edit writer) }
   expect book.price(Field { context: 0, symbol: 9 }) == 6
 
@@ -29,7 +29,7 @@ test "a symbol gets cheaper with use, in its family's other contexts too, but on
 }
 
 test "a number that's too large is refused" {
-  var book = Codebook.new([number_family(100)]), writer = bits.Writer.new()
+  var book = Codebook.new([number_family(100)]), writer = Output.new()
   book.write(number_field(0, 100), edit writer)
   bytes = writer.finish()
   var reader = bits.reader(bytes)

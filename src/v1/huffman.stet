@@ -1,6 +1,7 @@
 // Canonical Huffman codes. Each symbol takes a whole number of bits, so the price of anything
 // that's written in them is known exactly beforehand.
 import cursor/bits
+import ../bit_output { Output }
 import ../damage { Damage }
 
 const max_bits = 32
@@ -69,7 +70,7 @@ fn depths(weights: [Int]) -> List<u8> {
   lengths
 }
 
-pub fn Code.write(self, symbol: Size, edit writer: bits.Writer) {
+pub fn Code.write(self, symbol: Size, edit writer: Output) {
   writer.put(@patterns[symbol], @lengths[symbol])
 }
 

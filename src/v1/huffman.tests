@@ -1,7 +1,7 @@
 type Weights = List<u32> where it.size >= 2
 
 fn expect_round_trip(code: Code) {
-  var writer = bits.Writer.new()
+  var writer = Output.new()
   for symbol in 0..code.lengths.size { code.write(symbol, edit writer) }
   bytes = writer.finish()
 

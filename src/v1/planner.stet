@@ -15,9 +15,7 @@ pub fn token_price(script: Transcript, book: Codebook, at: Size) -> Int {
 
 // The bits that a copy takes, with its table.
 pub fn copy_price(script: Transcript, book: Codebook, repeat: RenamedCopy) -> Int {
-  var price = 0
-  script.spell_copy(repeat, field => { price += book.price(field) })
-  price
+  script.copy_fields(repeat).sum(field => book.price(field))
 }
 
 // The bits that the tokens from `start` to `end` take when they're all spelled out.
@@ -27,7 +25,7 @@ spec fn spelled_price(script: Transcript, book: Codebook, start: Size, end: Size
 }
 
 // The two rules for a copy: it's a one-to-one renaming, and it beats spelling out its tokens.
-spec fn is_allowed(script: Transcript, book: Codebook, repeat: RenamedCopy) -> Bool {
+pub spec fn is_allowed(script: Transcript, book: Codebook, repeat: RenamedCopy) -> Bool {
   RenamedCopy { from, to, length } = repeat
   shapes.is_renaming(script.history.tokens, from, to, length)
     and copy_price(script, book, repeat) < spelled_price(script, book, to, to + length)

@@ -1,4 +1,4 @@
-import cursor/bits
+import ../bit_output { Output }
 import ./codebook { Field }
 import ../samples { Fragment, is_one_to_one, source_of, split }
 import ./transcript { Totals }
@@ -13,7 +13,7 @@ fn set_up(source: [u8], is_trained: Bool) -> Setup {
   var script = Transcript.new(totals), book = transcript.new_codebook(totals)
   for token in parts.tokens { script.push(token) }
   if is_trained {
-    var writer = bits.Writer.new()
+    var writer = Output.new()
     for at in 0..script.size() { script.spell(at, field => book.write(field, edit writer)) }
     book.rebuild()
   }
@@ -25,7 +25,7 @@ fn Setup.plan_all(self) -> List<RenamedCopy> { plan(@script, @chains, @book, 0, 
 
 // Writes the fields, and counts the bits that came out.
 fn bits_written(take book: Codebook, fields: [Field]) -> Int {
-  var writer = bits.Writer.new()
+  var writer = Output.new()
   for field in fields { book.write(field, edit writer) }
   writer.put(1, 1)
   bytes = writer.finish()

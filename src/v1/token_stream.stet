@@ -7,7 +7,8 @@
 import parallel
 import cursor/bits
 import ./chains { Chains }
-import ./codebook { Field }
+import ./codebook { Codebook }
+import ../bit_output { Output }
 import ../damage { Damage }
 import ./planner
 import ../shapes
@@ -55,7 +56,7 @@ pub fn encode(all: [Token], totals: Totals) -> Encoded {
   for token in all { script.push(token) }
   chains = Chains.of(script.history.shapes)
 
-  var book = transcript.new_codebook(totals), writer = bits.Writer.new(), done: Size = 0
+  var book = transcript.new_codebook(totals), writer = Output.new(), done: Size = 0
   var copies = List<RenamedCopy>()
   while done < all.size {
     if done > 0 { book.rebuild() }
@@ -64,8 +65,11 @@ pub fn encode(all: [Token], totals: Totals) -> Encoded {
       planner.plan(script, chains, book, passage.start, passage.end)
     })
 
+    spec planned = book
     for index, passage in passages {
-      each_field(script, passage, plans[index], field => book.write(field, edit writer))
+      invariant book.codes == planned.codes
+
+      write_passage(script, passage, plans[index], proof_only(planned), edit book, edit writer)
       copies.extend(plans[index])
       done = passage.end
     }
@@ -74,16 +78,62 @@ pub fn encode(all: [Token], totals: Totals) -> Encoded {
   Encoded { bytes: writer.finish(), copies }
 }
 
-// Calls `emit` with the fields of a passage: its copies, and each token between them spelled out.
-inline fn each_field(script: Transcript, passage: Passage, copies: [RenamedCopy], emit: fn(Field)) {
+// Writes a passage's copies, and spells out each token between them.
+fn write_passage(
+  script: Transcript,
+  passage: Passage,
+  copies: [RenamedCopy],
+  planned: ProofOnly<Codebook>,
+  edit book: Codebook,
+  edit writer: Output,
+) {
+  proved require book.codes == planned.codes
+  proved require every repeat in copies { planner.is_allowed(script, planned, repeat) }
+  claim book.codes == planned.codes
+
   var done = passage.start
   for repeat in copies {
-    for at in done..repeat.to { script.spell(at, emit) }
-    script.spell_copy(repeat, emit)
+    invariant book.codes == planned.codes
+
+    for at in done..repeat.to { write_token(script, at, edit book, edit writer) }
+    write_copy(script, repeat, planned, edit book, edit writer)
     done = repeat.to + repeat.length
   }
 
-  for at in done..passage.end { script.spell(at, emit) }
+  for at in done..passage.end { write_token(script, at, edit book, edit writer) }
+}
+
+inline fn write_token(script: Transcript, at: Size, edit book: Codebook, edit writer: Output) {
+  claim book.codes == old book.codes
+  claim writer.bit_count() == (old writer).bit_count() + planner.token_price(script, old book, at)
+
+  script.spell(at, field => book.write(field, edit writer))
+}
+
+// `planned` is the book that the copy was chosen by.
+fn write_copy(
+  script: Transcript,
+  repeat: RenamedCopy,
+  planned: ProofOnly<Codebook>,
+  edit book: Codebook,
+  edit writer: Output,
+) {
+  // No copy is written unless it's one to one, and beats spelling in the codes that are in force.
+  proved require planner.is_allowed(script, planned, repeat) and book.codes == planned.codes
+
+  claim book.codes == old book.codes
+  claim if planner.copy_price(script, planned, repeat) returns price {
+    writer.bit_count() == (old writer).bit_count() + price
+  }
+
+  fields = script.copy_fields(repeat)
+  for at, field in fields {
+    invariant book.codes == planned.codes
+    invariant writer.bit_count()
+      == (old writer).bit_count() + fields[..at].sum(each => planned.price(each))
+
+    book.write(field, edit writer)
+  }
 }
 
 pub fn decode(input: [u8], totals: Totals) -> Decoded fails Damage {

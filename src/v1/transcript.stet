@@ -173,6 +173,14 @@ pub inline fn Transcript.spell_copy(self, repeat: RenamedCopy, emit: fn(Field)) 
   }
 }
 
+// A copy is priced and written from this one list.
+pub fn Transcript.copy_fields(self, repeat: RenamedCopy) -> List<Field> {
+  var fields = List<Field>()
+  fields.reserve(16)
+  @spell_copy(repeat, field => fields.push(field))
+  fields
+}
+
 // Reads a token, or a copy that ends by `limit`, and returns the copy if it was one.
 pub fn Transcript.read_step(
   edit self,

@@ -1,3 +1,4 @@
+import ../bit_output { Output }
 import ../samples { split_texts }
 
 fn transcript_of(source: Str) -> Transcript {
@@ -10,7 +11,7 @@ fn transcript_of(source: Str) -> Transcript {
 
 // Writes the tokens before the copy and then the copy, and returns the tokens that are read back.
 fn read_back(script: Transcript, repeat: RenamedCopy, limit: Size) -> List<Token> {
-  var book = new_codebook(script.totals), writer = bits.Writer.new()
+  var book = new_codebook(script.totals), writer = Output.new()
   for at in 0..repeat.to { script.spell(at, field => book.write(field, edit writer)) }
   script.spell_copy(repeat, field => book.write(field, edit writer))
   bytes = writer.finish()
@@ -43,7 +44,7 @@ test "a copy may overlap its source" {
 
 test "a table that gives two names the same new name is refused" {
   script = transcript_of("a + b; c + c;")
-  var book = new_codebook(script.totals), writer = bits.Writer.new()
+  var book = new_codebook(script.totals), writer = Output.new()
   for at in 0..4 { script.spell(at, field => book.write(field, edit writer)) }
 
   // The copy of "a + b" has an entry for a. The one that's added gives b the latest name, too.
