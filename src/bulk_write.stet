@@ -21,6 +21,13 @@ pub fn try_to_fill(folder: Path, opened: Archive, edit tree: TreeWriter) -> Bool
     TreeWriter.add_folder,
   ]
 
+  // Those all go in the tree that's being built for `folder`.
+  claim before add_file(into, _, _, _) {
+    any open_unfinished_tree(target) returned found {
+      target == folder and found is some(unfinished) and unfinished.id() == into.id()
+    }
+  }
+
   parents = parents_of(opened) else return false
   top = open_unfinished_tree(folder) else return false
 
@@ -70,6 +77,26 @@ fn open_unfinished_tree(folder: Path) -> OpenFile? {
   claim before Disk.open(_, mode, _) { mode is :manage }
   claim never uses files except [files.read, FileInfo.open_parent, Disk.open]
 
+  // The result is an empty folder, just inside the one of that name that's beside `folder`.
+  claim if result is some(found) {
+    any FileInfo.open_parent(path, _) returned :ok(beside) {
+      path == folder
+        and any Disk.open(outer, _, _) returned :ok(staging) {
+          folder.name() is some(own)
+            and is_entry(outer, beside.id(), ".partial-tree-of-".bytes + own.bytes)
+            and any Disk.open(inner, _, _) returned :ok(opened) {
+              opened.id() == found.id() and inner is :below(id, _) and id == staging.id()
+            }
+        }
+    }
+  }
+
+  claim if result is some(found) {
+    any FileInfo.read_folder(listed) returned :ok(inside) {
+      listed.id() == found.id() and inside.is_empty()
+    }
+  }
+
   name = concat([".partial-tree-of-", (try folder.name()).bytes])
   :ok(parent) = FileInfo.open_parent(folder, :manage) else return none
   :ok(stage) = Disk.open(parent.entry(name), :manage, :default) else return none
@@ -77,6 +104,11 @@ fn open_unfinished_tree(folder: Path) -> OpenFile? {
   [only] = entries.filter(entry => entry.kind != :file) else return none
   :ok(top) = Disk.open(stage.entry(only.name), :manage, :default) else return none
   if FileInfo.read_folder(top) is :ok([]) { top } else { none }
+}
+
+// A name that has a slash is swapped for one that can't be opened.
+spec fn is_entry(at: system.At, folder: system.FileId, name: [u8]) -> Bool {
+  at is :below(id, names) and id == folder and (names == name or names == "\0")
 }
 
 type Parts { count: Size, taken: Size = 0, finished: Size = 0 }
@@ -108,7 +140,20 @@ fn sync(top: OpenFile, folder: Path) {
 
 // Below an open folder, no name can lead out of it, and no link is followed.
 fn add_file(top: OpenFile, name: [u8], contents: [u8], folder: Path) {
-  claim before Disk.open(_, mode, _) { mode is :create_new }
+  claim before Disk.open(at, mode, _) {
+    mode is :create_new and at is :below(id, names) and id == top.id() and names == name
+  }
+
+  claim before OpenFile.write_at(written, at, bytes) {
+    at == 0
+      and bytes == contents
+      and any Disk.open(_, _, _) returned :ok(created) { created.id() == written.id() }
+  }
+
+  claim if succeeds and not (name.ends_with("/") and contents.is_empty()) {
+    OpenFile.write_at returned _
+  }
+
   claim never uses files except [Disk.open, OpenFile.write_at, Disk.close]
 
   if name.ends_with("/") and contents.is_empty() { return }

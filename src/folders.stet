@@ -80,6 +80,9 @@ pub fn read(folder: Path, name: [u8]) -> List<u8> {
 
 // The folder appears whole or not at all. A name that would lead out of it is refused.
 pub fn write(folder: Path, opened: Archive) {
+  claim before file_trees.save_tree_with(saved, _, _) { saved == folder }
+  claim before bulk_write.try_to_fill(filled, _, _) { filled == folder }
+
   // Whatever could be packed has to fit.
   options = system.TreeOptions {
     max_total_bytes: Size.largest(),

@@ -4,6 +4,7 @@ import error
 import file_trees
 import io
 import system
+import unix { FileControl }
 import ./archive { Archive }
 import ./bulk_write
 import ./damage { Damage }
@@ -11,16 +12,25 @@ import ./folders
 import ./packer
 import ./reports
 
-// It only writes to the disk by saving a new file or building a new folder. `try_to_fill` has
-// claims of its own.
+// It only writes to the disk by saving a new file or building a new folder. The two functions of
+// bulk_write have claims of their own.
 claim never uses files except [
   files.read,
   io.save_new,
   file_trees.save_tree_with,
   file_trees.TreeWriter.add_file,
   file_trees.TreeWriter.add_folder,
-  bulk_write.try_to_fill,
+  bulk_write.open_unfinished_tree,
+  bulk_write.add_file,
+  FileControl.sync_filesystem,
 ]
+
+// A folder that's there already is never replaced.
+claim before file_trees.save_tree_with(_, options, _) { not options.replace_target }
+
+// Files are only written in bulk by way of these two, whose claims say where they go.
+claim never uses bulk_write.add_file except [bulk_write.try_to_fill]
+claim never uses bulk_write.try_to_fill except [folders.write]
 
 // Packs source files, and stores those that differ only in their names almost once.
 type Command =

@@ -40,3 +40,17 @@ expect_refusal 'neither a file nor a folder' pack linked refused.nsk
 : > unfinished/.partial-tree-of-x
 expect_refusal 'unfinished save' pack unfinished refused.nsk
 test ! -e refused.nsk
+
+# An archive of several parts is written into the unfinished tree, which is found by its name. What
+# has been planted under that name mustn't lead the files elsewhere.
+parts=$(dirname "$0")/archives/second_format.nsk
+mkdir -p elsewhere/empty .partial-tree-of-stale/decoy .partial-tree-of-inner
+ln -s elsewhere .partial-tree-of-outer
+ln -s ../elsewhere/empty .partial-tree-of-inner/link
+"$PROGRAM" unpack "$parts" clean
+for name in stale inner; do
+  "$PROGRAM" unpack "$parts" $name
+  diff -r clean $name
+done
+expect_refusal 'blocking a save' unpack "$parts" outer
+test -z "$(find elsewhere .partial-tree-of-* -type f)"
