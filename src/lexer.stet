@@ -26,6 +26,9 @@ pub fn piece_at(source: [u8], start: Size) -> Piece {
 
   // No piece is empty or reaches past the end, so a series of them covers the source.
   claim start < result.end <= source.size
+  claim if result.kind == :spacing {
+    every at in start..result.end { source[at].is_space() }
+  }
 
   first = source[start]
   next = start + 1

@@ -1,7 +1,7 @@
 // Inputs that the tests of several modules share.
 import random
 import ./shapes { History }
-import ./streams { Splitter, Streams }
+import ./streams { Streams }
 import ./v1/token_stream
 import ./tokens { Token, is_name }
 import ./grammar { RenamedCopy }
@@ -55,11 +55,7 @@ pub fn source_of(fragments: [Fragment]) -> List<u8> {
   fragments.flat_map(fragment => copy fragment.text.bytes)
 }
 
-pub fn split(sources: [List<u8>]) -> Streams {
-  var splitter = Splitter.new()
-  for source in sources { splitter.add_file(source) }
-  splitter.finish()
-}
+pub fn split(sources: [List<u8>]) -> Streams { streams.split(sources.map(source => source[..])) }
 
 pub fn split_texts(sources: [Text]) -> Streams { split(sources.map(text => copy text.bytes)) }
 

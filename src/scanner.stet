@@ -1,4 +1,4 @@
-// Splits files into streams just as `streams.Splitter` does, but 64 bytes at a time. Whatever takes
+// Splits files into streams just as `streams.split` does, but 64 bytes at a time. Whatever takes
 // more than a glance, such as a string or a comment, is left to the lexer.
 //
 // Here names and literals share one numbering, after the built-in tokens, and a name is flagged.

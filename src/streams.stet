@@ -1,4 +1,6 @@
 // Splits files into separate streams of tokens, spacing and comments, and joins those again.
+part proofs/streams
+
 import ./lexer
 import ./tokens { Token }
 
@@ -30,20 +32,47 @@ pub fn Words.text_of(self, token: Token) -> [u8] {
   }
 }
 
-pub type Splitter {
+pub fn split(sources: [[u8]]) -> Streams {
+  claim result.is_joined_as(sources)
+
+  var splitter = Splitter.new()
+  for index, source in sources {
+    invariant splitter.streams.is_joined_as(sources[..index])
+
+    splitter.add_file(source, proof_only(sources[..index]))
+  }
+
+  take splitter.streams
+}
+
+pub proof fn joining_undoes_splitting(sources: [[u8]]) {
+  claim if split(sources) returns parts {
+    if parts.join() returns files { files == sources }
+  }
+}
+
+type Splitter {
   streams: Streams = Streams {},
   token_ids: Map<List<u8>, Token>,
   gap_ids: Map<List<u8>, u32> = Map(),
   comment_ids: Map<List<u8>, u32> = Map(),
 }
+  claim @streams.has_its_words()
+  claim every text, token in @token_ids { @streams.words.spelling(token) == text }
+  claim are_ids(@gap_ids, @streams.words.gaps) and are_ids(@comment_ids, @streams.words.comments)
 
-pub fn Splitter.new() -> Splitter {
+fn Splitter.new() -> Splitter {
+  claim result.streams.is_joined_as([])
+
   var token_ids = Map<List<u8>, Token>()
   for id, text in tokens.built_in { token_ids[copy text.bytes] = u32(id) }
   Splitter { token_ids }
 }
 
-pub fn Splitter.add_file(edit self, source: [u8]) {
+fn Splitter.add_file(edit self, source: [u8], earlier: ProofOnly<List<List<u8>>>) {
+  proved require @streams.is_joined_as(earlier)
+  claim @streams.is_joined_as(earlier + [source])
+
   var gap = List<u8>(), at: Size = 0
 
   // A file with a zero byte isn't text, and would only grow if it were cut into tokens.
@@ -53,14 +82,19 @@ pub fn Splitter.add_file(edit self, source: [u8]) {
   }
 
   while at < source.size {
+    invariant at <= source.size and @streams.has_reached(gap, earlier, source[..at])
+
     piece = lexer.piece_at(source, at)
     text = source[at..piece.end]
     at = piece.end
     match piece.kind {
-      :spacing => gap.extend(text)
+      :spacing => {
+        proof spacing_is_kept(@streams.steps(), gap, @streams.comment_texts(), text)
+        gap.extend(text)
+      }
       :comment => {
+        @add_comment(text)
         gap.push(comment_mark)
-        @streams.comments.push(id_of(text, edit @comment_ids, edit @streams.words.comments))
       }
       :word | :literal | :mark => {
         @add_token(gap, @token_for(text, piece.kind))
@@ -72,18 +106,33 @@ pub fn Splitter.add_file(edit self, source: [u8]) {
   @add_token(gap, tokens.end_of_file)
 }
 
-pub fn Splitter.finish(take self) -> Streams { take @streams }
+fn Splitter.add_comment(edit self, text: [u8]) {
+  claim @streams.steps() == (old @streams).steps()
+  claim @streams.comment_texts() == (old @streams).comment_texts() + [text]
+
+  @streams.comments.push(id_of(text, edit @comment_ids, edit @streams.words.comments))
+}
 
 fn Splitter.add_token(edit self, gap: [u8], token: Token) {
+  proved require @streams.words.spelling(token) is not none
+
+  claim @streams.steps() == (old @streams).steps() + [(old @streams).words.step(gap, token)]
+  claim @streams.comment_texts() == (old @streams).comment_texts()
+
   @streams.gaps.push(id_of(gap, edit @gap_ids, edit @streams.words.gaps))
   @streams.tokens.push(token)
 }
 
 fn Splitter.token_for(edit self, text: [u8], kind: lexer.Kind) -> Token {
+  claim @streams.words.spelling(result) == text
+  claim @streams.steps() == (old @streams).steps()
+  claim @streams.comment_texts() == (old @streams).comment_texts()
+
   if @token_ids.get(text) is some(known) { return known }
 
   edit words = if kind == :word { @streams.words.names } else { @streams.words.literals }
   token = u32(words.size + if kind == :word { tokens.first_name } else { tokens.first_literal })
+  if tokens.is_name(token) != (kind == :word) { panic("there are more literals than tokens") }
   words.push(text)
   @token_ids[text] = token
   token
@@ -91,6 +140,9 @@ fn Splitter.token_for(edit self, text: [u8], kind: lexer.Kind) -> Token {
 
 // Adds the text to `words` if it's new.
 fn id_of(text: [u8], edit ids: Map<List<u8>, u32>, edit words: List<List<u8>>) -> u32 {
+  proved require are_ids(ids, words)
+  claim are_ids(ids, words) and (old words).is_prefix_of(words) and words.get(result) == text
+
   if ids.get(text) is some(known) { return known }
 
   id = u32(words.size)
@@ -101,9 +153,19 @@ fn id_of(text: [u8], edit ids: Map<List<u8>, u32>, edit words: List<List<u8>>) -
 
 // Returns the contents of each file.
 pub fn Streams.join(self) -> List<List<u8>> {
+  claim if joined(@steps(), [], @comment_texts()) is some(whole) { result == whole.files }
+
   var files = List<List<u8>>(), file = List<u8>(), next_comment = 0
   for at, token in @tokens {
-    for byte in @words.gaps[@gaps[at]] {
+    invariant 0 <= next_comment <= @comments.size
+    invariant joined(@steps()[..at], [], @comment_texts()[..next_comment]) == Joined { files, file }
+
+    gap = @words.gaps[@gaps[at]]
+    for offset, byte in gap {
+      invariant 0 <= next_comment <= @comments.size
+      invariant joined(@steps()[..at], gap[..offset], @comment_texts()[..next_comment])
+        == Joined { files, file }
+
       if byte == comment_mark {
         file.extend(@words.comments[@comments[next_comment]])
         next_comment += 1
@@ -116,5 +178,7 @@ pub fn Streams.join(self) -> List<List<u8>> {
     if token == tokens.end_of_file { files.push(replace(edit file, [])) }
   }
 
+  proof comments_are_counted(@steps(), [], @comment_texts())
+  proof comments_are_counted(@steps(), [], @comment_texts()[..next_comment])
   files
 }

@@ -1,4 +1,4 @@
-import ./samples { Fragment, source_of, split, split_texts }
+import ./samples { Fragment, source_of, split_texts }
 
 fn texts(words: [List<u8>]) -> List<Text> { words.map(word => word.utf8_lossy()) }
 
@@ -12,15 +12,15 @@ test "tokens, spacing and comments go to separate streams" {
 }
 
 test "a file with a zero byte is one literal" {
-  parts = split([['a', ' ', 0, 'b']])
+  parts = samples.split([['a', ' ', 0, 'b']])
   expect parts.words.literals == [['a', ' ', 0, 'b']] and parts.tokens.size == 2
 }
 
 test "joining undoes splitting, for any bytes" (files: List<List<u8>>) {
-  expect split(files).join() == files
+  expect samples.split(files).join() == files
 }
 
 test "joining undoes splitting, for broken programs" (files: List<List<Fragment>>) {
   sources = files.map(file => source_of(file))
-  expect split(sources).join() == sources
+  expect samples.split(sources).join() == sources
 }

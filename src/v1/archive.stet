@@ -13,7 +13,7 @@ import parallel
 import ./comments
 import ../damage { Damage }
 import ./spacing
-import ../streams { Splitter, Streams, Words }
+import ../streams { Streams, Words }
 import ./token_stream
 import ./transcript { Totals }
 import ../unpacked { File, Section, Unpacked, is_sealed }
@@ -36,9 +36,7 @@ pub fn gives_back(bytes: [u8], files: [File]) -> Bool {
 }
 
 fn encode(files: [File]) -> List<u8> {
-  var splitter = Splitter.new()
-  for file in files { splitter.add_file(file.contents) }
-  parts = splitter.finish()
+  parts = streams.split(files.map(file => file.contents[..]))
 
   (lists, coded) =
     parallel.both_complete(() => encode_word_lists(files, parts.words), () => encode_streams(parts))
