@@ -13,6 +13,7 @@ import crc
 import cursor { Cursor }
 import leb128
 import ./block { BlockReader }
+import ./budget { Budget }
 import ./damage { Damage }
 import ./dictionary { Words }
 import ./grammar { nearness, offset_of }
@@ -132,6 +133,7 @@ pub type Archive {
   names: Words,
   pub readonly names_size: Size,  // their bytes in the archive, unless they're in its one part
   body: Body,
+  room: Budget,  // for each part
 }
   // Each file is in a part.
   claim if @body is :blocks(parts) {
@@ -140,28 +142,31 @@ pub type Archive {
     }
   }
 
-pub fn open(input: [u8]) -> Archive fails Damage {
+// `room` is shared among the parts that `core_count` cores may be decoding at once.
+pub fn open(input: [u8], room: Budget = budget.unlimited, core_count: Size = 1) -> Archive
+    fails Damage {
   // Nothing is unpacked from an archive whose checksum is wrong.
   claim if succeeds { is_sealed(input) }
 
   if input.starts_with(v1.magic) {
-    whole = v1.unpack(input)
+    whole = v1.unpack(input, room)
     var names = Words.new()
     for file in whole.files { _ = names.push(file.name) }
-    return Archive { names, names_size: 0, body: :whole(whole) }
+    return Archive { names, names_size: 0, body: :whole(whole), room }
   }
 
   if not input.starts_with(magic) { fail Damage.not_archive }
   if not is_sealed(input) { fail Damage.bad_checksum }
 
   body = input.slice(magic.size, input.size - 4) else fail Damage.cut_short
-  read_body(body) catch cursor.Error(_) { fail Damage.cut_short }
+  read_body(body, room, core_count) catch cursor.Error(_) { fail Damage.cut_short }
 }
 
-fn read_body(body: [u8]) -> Archive {
+fn read_body(body: [u8], room: Budget, core_count: Size) -> Archive {
   var fields = cursor.new(body), parts = List<StoredPart>()
   list = fields.length_prefixed()
-  names = phrases.decode(list)
+  var left = room
+  names = phrases.decode_within(list, edit left)
   var is_placed = List.filled(names.count() - 1, false)
   while not fields.is_at_end() {
     invariant is_placed.size == names.count() - 1 and every index, is_in in is_placed {
@@ -173,7 +178,8 @@ fn read_body(body: [u8]) -> Archive {
   }
 
   if is_placed.has(false) { fail Damage.wrong_files }
-  Archive { names, names_size: list.size, body: :blocks(parts) }
+  share = left.share(min(core_count, parts.size))
+  Archive { names, names_size: list.size, body: :blocks(parts), room: share }
 }
 
 pub fn Archive.file_count(self) -> Size { @names.count() - 1 }
@@ -207,7 +213,7 @@ pub fn Archive.each_file<E>(self, part: Size, visit: fn(Size, [u8]) fails E) fai
       for index, file in @unpack(part).files { visit(parts[part].members[index], file.contents) }
     }
     :blocks(parts) => {
-      var reader = BlockReader.new(parts[part].block)
+      var reader = BlockReader.new(parts[part].block, @room)
       for index in parts[part].members {
         reader.read_file()
         visit(index, reader.file())
@@ -224,11 +230,12 @@ pub fn Archive.unpack(self, part: Size) -> Unpacked fails Damage {
   match @body {
     :whole(whole) => whole
     :blocks(parts) if parts[part].is_first_format() => {
-      var unpacked = v1.unpack(parts[part].block)
+      var unpacked = v1.unpack(parts[part].block, @room)
       if unpacked.files.size != parts[part].members.size { fail Damage.wrong_files }
       for index, edit file in unpacked.files { file.name = @name_of(parts[part].members[index]) }
       unpacked
     }
-    :blocks(parts) => block.unpack(parts[part].block, parts[part].members.map(i => @name_of(i)))
+    :blocks(parts) =>
+      block.unpack(parts[part].block, parts[part].members.map(i => @name_of(i)), @room)
   }
 }

@@ -116,3 +116,55 @@ test "each file has to be in just one part" {
   expect open(bytes) fails Damage.wrong_files
   expect open(laid_out([['a']], [])) fails Damage.wrong_files
 }
+
+// Each of these packs into next to nothing, and swells in a different stream.
+table Bomb   | text: Text {
+  tokens     | "a;".repeat(70_000)
+  long_words | "{"w".repeat(1000)} ".repeat(500)
+  long_gaps  | "a{" ".repeat(1000)}".repeat(500)
+  comments   | "a /*{"c".repeat(1000)}*/".repeat(500)
+  marks      | "a{"#\n".repeat(100)}".repeat(250)
+  pieces     | "Abcdefghij".repeat(12_000)
+  binary     | "\0".repeat(60_000)
+}
+
+fn read_within(bytes: [u8], room: Size, core_count: Size = 1) {
+  opened = open(bytes, Budget.of(room), core_count)
+  for part in 0..opened.part_count() {
+    opened.each_file(part, (_, _) => {})
+  }
+}
+
+test "an archive that stands for more than its budget is refused" {
+  set_time_limit(120s)
+  (bomb, way) = (each(Bomb.all), each(Way.first_format, Way.one_block))
+  bytes = way.pack(named_texts([bomb.text]))
+  read_within(bytes, 4_000_000)
+
+  // In a block each mark takes a bit or more, so those can't outgrow the archive.
+  if (bomb, way) == (:marks, :one_block) { return }
+  expect read_within(bytes, 300_000) fails Damage.too_large
+}
+
+test "so is one with too many names" {
+  files = List.filled(3000, File { name: [], contents: [] })
+  expect read_within(
+    each(Way.first_format, Way.one_block).pack(files),
+    300_000,
+  ) fails Damage.too_large
+}
+
+test "the parts that can be read at once share the budget" {
+  bytes = each(Way.many_blocks, Way.first_format_parts)
+    .pack(named_texts(["a;".repeat(5000), "b,".repeat(5001)]))
+  (some_room, core_count) = (if bytes.contains(v1.magic) { 200_000 } else { 120_000 }, 64)
+  read_within(bytes, some_room)
+  read_within(bytes, 2 * some_room, core_count)
+  expect read_within(bytes, some_room, core_count) fails Damage.too_large
+}
+
+test "explaining holds all of a block's files, so they count together" {
+  bytes = Way.one_block.pack(named_texts(List.filled(100, samples.total.repeat(5))))
+  read_within(bytes, 300_000)
+  expect open(bytes, Budget.of(300_000)).unpack(0) fails Damage.too_large
+}

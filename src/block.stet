@@ -6,6 +6,7 @@
 //   4 bytes    the CRC-32 of the files' contents, lowest byte first
 import crc
 import cursor
+import ./budget { Budget }
 import ./damage { Damage }
 import ./dictionary
 import ./fields { Writer }
@@ -93,11 +94,12 @@ pub type BlockReader {
   pub readonly joiner: Joiner,
   checksum: u32 = 0,
   wanted_checksum: u32,
+  room: Budget,  // for the tokens and the text
 }
 
 const section_count = 7
 
-pub fn BlockReader.new(input: [u8]) -> BlockReader fails Damage {
+pub fn BlockReader.new(input: [u8], room: Budget = budget.unlimited) -> BlockReader fails Damage {
   body = input.strip_prefix([0]) else fail Damage.bad_number
   var fields = cursor.new(body), sections = List<[u8]>()
   wanted_checksum = {
@@ -111,20 +113,37 @@ pub fn BlockReader.new(input: [u8]) -> BlockReader fails Damage {
 
   [names, literals, gap_words, comment_words, token_stream, spacing, comments] =
     sections else panic("every section has been read")
+  var left = room
+  token_reader = TokenReader.new(
+    token_stream,
+    phrases.decode_within(names, edit left),
+    phrases.decode_within(literals, edit left),
+  )
+  joiner = Joiner.new(
+    phrases.decode_within(gap_words, edit left),
+    phrases.decode_within(comment_words, edit left),
+    comments,
+  )
   BlockReader {
     section_sizes: sections.map(section => section.size),
-    tokens: TokenReader.new(token_stream, phrases.decode(names), phrases.decode(literals)),
+    tokens: token_reader,
     spacing: SpacingReader.new(spacing),
-    joiner: Joiner.new(phrases.decode(gap_words), phrases.decode(comment_words), comments),
+    joiner,
     wanted_checksum,
+    room: left,
   }
 }
 
 pub fn BlockReader.read_file(edit self) fails Damage {
-  @tokens.read_file()
+  @tokens.read_file(@joiner.after_text(@room))
   @spacing.read_file(@tokens.tokens(), @tokens.start, @tokens.copies, @joiner.gap_words)
   file = @tokens.file()
-  @joiner.join(file, @spacing.gaps[@tokens.start..][..file.size], @tokens.words)
+  @joiner.join(
+    file,
+    @spacing.gaps[@tokens.start..][..file.size],
+    @tokens.words,
+    @tokens.after_tokens(@room),
+  )
   @checksum = crc.crc32(@checksum, @file())
 }
 
@@ -139,7 +158,8 @@ pub fn BlockReader.finish(self) fails Damage {
 }
 
 // Reads a block whole, as the plain streams that reports are made from.
-pub fn unpack(input: [u8], names: [[u8]]) -> Unpacked fails Damage {
+pub fn unpack(input: [u8], names: [[u8]], room: Budget = budget.unlimited) -> Unpacked
+    fails Damage {
   // No block, however it was made, gets a copy past the reader that isn't one to one.
   tested claim if succeeds {
     every repeat in result.copies {
@@ -147,10 +167,13 @@ pub fn unpack(input: [u8], names: [[u8]]) -> Unpacked fails Damage {
     }
   }
 
-  var reader = BlockReader.new(input), files = List<File>(), copies = List<RenamedCopy>()
+  // Half is for the reader, and half for the files that it has finished with.
+  var left = room.share(2)
+  var reader = BlockReader.new(input, left), files = List<File>(), copies = List<RenamedCopy>()
   var all = Streams {}, origins = List<Size>()  // where each of the reader's tokens is in `all`
   for name in names {
     reader.read_file()
+    left = left.after(reader.file().size).after(reader.tokens.file().size, 32)
     files.push(File { name, contents: reader.file() })
     origins.truncate(reader.tokens.start)
     for offset in 0..reader.tokens.file().size { origins.push(all.tokens.size + offset) }

@@ -8,4 +8,5 @@ pub table Damage | message: LogLine {
   extra_bytes    | "a stream has bytes left over"
   bad_number     | "it holds a number that's out of range"
   merged_names   | "a copy gives two names the same new name"
+  too_large      | "it stands for more than fits in memory"
 }

@@ -39,6 +39,8 @@ pub fn Words.new() -> Words { Words {} }
 
 pub fn Words.count(self) -> Size { @heads.size }
 
+pub fn Words.text_size(self) -> Size { @text.size }
+
 pub inline fn Words.text_of(self, id: Id) -> [u8] {
   @text[@bounds[index_of(id)]..@bounds[index_of(id) + 1]]
 }

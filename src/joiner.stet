@@ -1,4 +1,5 @@
 // Joins tokens, gaps and comments into text again. It reads the comment stream as it goes.
+import ./budget { Budget }
 import ./damage { Damage }
 import ./dictionary { Head, Words, index_of, short_size }
 import ./fields { Reader }
@@ -33,7 +34,10 @@ pub fn Joiner.new(take gap_words: Words, take comment_words: Words, comments: [u
 
 pub fn Joiner.file(self) -> [u8] { @text[..@size] }
 
-pub fn Joiner.join(edit self, file: [Token], gaps: [u32], words: Words) {
+// Returns what's left of `room` after the longest file so far.
+pub fn Joiner.after_text(self, room: Budget) -> Budget { room.after(@text.size) }
+
+pub fn Joiner.join(edit self, file: [Token], gaps: [u32], words: Words, room: Budget) {
   require file.size == gaps.size
 
   @size = 0
@@ -44,8 +48,8 @@ pub fn Joiner.join(edit self, file: [Token], gaps: [u32], words: Words) {
     (done, @size) = (done + count, @size + size)
     if done == file.size { return }
 
-    @add_gap(gaps[done])
-    append(words.text_of(file[done]), edit @text, edit @size)
+    @add_gap(gaps[done], room)
+    append(words.text_of(file[done]), room, edit @text, edit @size)
     done += 1
   }
 }
@@ -85,22 +89,26 @@ inline fn put_head(head: Head, edit room: [u8]) {
   room.store_le64(8, head.high)
 }
 
-fn Joiner.add_gap(edit self, gap: u32) {
+fn Joiner.add_gap(edit self, gap: u32, room: Budget) {
   for index, spaces in @gap_words.text_of(gap).split(comment_mark) {
     if index > 0 {
       comment = @order.read(0, edit @reader)
       if comment >= @comment_words.count() { fail Damage.bad_number }
       @comments.push(comment)
-      append(@comment_words.text_of(comment), edit @text, edit @size)
+      append(@comment_words.text_of(comment), room, edit @text, edit @size)
     }
 
-    append(spaces, edit @text, edit @size)
+    append(spaces, room, edit @text, edit @size)
   }
 }
 
-inline fn append(bytes: [u8], edit text: List<u8>, edit size: Size) {
+inline fn append(bytes: [u8], room: Budget, edit text: List<u8>, edit size: Size) {
   end = size + bytes.size
-  if end + 2 * short_size > text.size { text.grow_to(end + 4096, 0) }
+  if end + 2 * short_size > text.size {
+    _ = room.after(end + 4096)
+    text.grow_to(end + 4096, 0)
+  }
+
   text[size..end].copy_from(bytes)
   size = end
 }

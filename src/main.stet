@@ -1,11 +1,14 @@
 // The namesake command. It exits with 1 if the work failed, and with 2 for a wrong command line.
 import cli
+import cores
 import error
 import file_trees
 import io
+import runtime
 import system
 import unix { FileControl }
 import ./archive { Archive }
+import ./budget { Budget }
 import ./bulk_write
 import ./damage { Damage }
 import ./folders
@@ -33,13 +36,18 @@ claim never uses bulk_write.add_file except [bulk_write.try_to_fill]
 claim never uses bulk_write.try_to_fill except [folders.write]
 
 // Packs source files, and stores those that differ only in their names almost once.
+data Options {
+  no_limit: Bool,  // read an archive even if it seems too large for the memory
+  command: Command,
+}
+
 type Command =
   | pack(folder: cli.File, archive: cli.File)    // pack all that's in a folder into a new archive
   | unpack(archive: cli.File, folder: cli.File)  // unpack an archive into a new folder
   | list(archive: cli.File)                      // list an archive's files
   | explain(archive: cli.File, name: Text?)      // show each stream's size, or one file's copies
 
-Command is cli.Cli
+Options is cli.Cli { command as "COMMAND" }
 
 fn pack(folder: Path, archive_path: Path) {
   // `save_new` would refuse this too, but only after all the work.
@@ -53,10 +61,23 @@ fn pack(folder: Path, archive_path: Path) {
   )
 }
 
+// The limit is the machine's or the container's, unless STET_MEMORY lowers it. The decoders only
+// count roughly, so they get half.
+fn memory_budget() -> Budget {
+  limit = runtime.read(:memory_limit) else return budget.unlimited
+  Budget.of(limit / 2)
+}
+
 // An archive's parts are only decoded as they're used, so damage may come to light at any point.
-fn with_archive<E>(path: Path, use: fn(Archive) fails E | Damage) {
+fn with_archive<E>(path: Path, room: Budget, use: fn(Archive) fails E | Damage) {
   bytes = io.read(path)
-  use(archive.open(bytes)) catch Damage(damage) {
+  use(archive.open(bytes, room, cores.count())) catch Damage(damage) {
+    if damage == :too_large {
+      fail error.other(
+        "{path} stands for more than may fit in memory. To try anyway, use --no-limit"
+      )
+    }
+
     fail error.other("{path} isn't a sound archive: {damage.message}")
   }
 }
@@ -70,18 +91,19 @@ fn explain(opened: Archive, name: Text?) -> Text {
 
 fn print(text: Str) { io.with_stdout(add => add(text)) }
 
-fn run(command: Command) {
-  match command {
+fn run(options: Options) {
+  room = if options.no_limit { budget.unlimited } else { memory_budget() }
+  match options.command {
     :pack(folder, archive_file) => pack(folder.path(), archive_file.path())
     :unpack(file, folder) =>
-      with_archive(file.path(), opened => folders.write(folder.path(), opened))
-    :list(file) => with_archive(file.path(), opened => print(reports.listing(opened)))
-    :explain(file, name) => with_archive(file.path(), opened => print(explain(opened, name)))
+      with_archive(file.path(), room, opened => folders.write(folder.path(), opened))
+    :list(file) => with_archive(file.path(), room, opened => print(reports.listing(opened)))
+    :explain(file, name) => with_archive(file.path(), room, opened => print(explain(opened, name)))
   }
 }
 
 fn main() -> u8 {
-  command = cli.read<Command>("namesake") catch e { return cli.report(e) }
-  run(command) catch e { return io.report(1, "namesake: {e}") }
+  options = cli.read<Options>("namesake") catch e { return cli.report(e) }
+  run(options) catch e { return io.report(1, "namesake: {e}") }
   0
 }

@@ -4,6 +4,7 @@
 // The quick method cuts each word into pieces, as "sum_even" into "sum" and "_even". It spells a
 // piece the first time, and gives its number after that. The other is that of word_lists, which is
 // some twenty times slower, and is for a list that isn't all text.
+import ./budget { Budget }
 import ./damage { Damage }
 import ./dictionary { Dictionary, Id, Words }
 import ./fields { Field, Reader, Width, Writer, number_field }
@@ -87,29 +88,44 @@ fn spell(piece: [u8], edit writer: Writer) {
 }
 
 // The words that it returns are numbered from 1.
-pub fn decode(input: [u8]) -> Words fails Damage {
+pub fn decode(input: [u8], room: Budget = budget.unlimited) -> Words fails Damage {
   var words = Words.new()
   match input.first() {
     none => {}
-    some(phrases.by_pieces) => read_pieces(input[1..], edit words)
-    some(phrases.by_mixing) => for word in word_lists.decode(input[1..]) { _ = words.push(word) }
+    some(phrases.by_pieces) => read_pieces(input[1..], room, edit words)
+    some(phrases.by_mixing) => {
+      for word in word_lists.decode(input[1..], word_lists.after_text(input[1..], room)) {
+        _ = words.push(word)
+      }
+    }
     else => fail Damage.bad_number
   }
 
   words
 }
 
-fn read_pieces(input: [u8], edit words: Words) {
+// Decodes a list, and takes what it needed out of `room`.
+pub fn decode_within(input: [u8], edit room: Budget) -> Words fails Damage {
+  words = decode(input, room)
+  room =
+    room.after(words.count() - 1, budget.per_word).after(words.text_size(), budget.per_word_byte)
+  words
+}
+
+fn read_pieces(input: [u8], room: Budget, edit words: Words) {
   var reader = Reader.new(widths, input), pieces = Words.new(), sequence = Sequence.new()
-  var word = List<u8>()
+  var word = List<u8>(), left = room
   for _ in 0..reader.number(size_context, dictionary.flag - 1) {
+    left = left.after(1, budget.per_word)
     word.clear()
     var position: Size = 0
     loop {
       id = sequence.read(piece_context(position), edit reader)
       if id == 0 { break }
       if id == pieces.count() { _ = pieces.push(read_spelling(edit reader)) }
-      word.extend(pieces.text_of(id))
+      piece = pieces.text_of(id)
+      left = left.after(piece.size, budget.per_word_byte)
+      word.extend(piece)
       position += 1
     }
 

@@ -1,6 +1,7 @@
 // Splits files into separate streams of tokens, spacing and comments, and joins those again.
 part proofs/streams
 
+import ./budget { Budget }
 import ./lexer
 import ./tokens { Token }
 
@@ -149,6 +150,20 @@ fn id_of(text: [u8], edit ids: Map<List<u8>, u32>, edit words: List<List<u8>>) -
   words.push(text)
   ids[text] = id
   id
+}
+
+// Returns what's left of `room` after the files that `join` would make.
+pub fn Streams.after_joining(self, room: Budget) -> Budget {
+  var left = room
+  for token in @tokens {
+    left = left.after(
+      if token == tokens.end_of_file { budget.per_word } else { @words.text_of(token).size }
+    )
+  }
+
+  for gap in @gaps { left = left.after(@words.gaps[gap].size) }
+  for comment in @comments { left = left.after(@words.comments[comment].size) }
+  left
 }
 
 // Returns the contents of each file.

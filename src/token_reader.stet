@@ -1,4 +1,5 @@
 // Reads the token stream, a file at a time.
+import ./budget { Budget }
 import ./damage { Damage }
 import ./dictionary { Words, index_of }
 import ./fields { Reader }
@@ -104,12 +105,15 @@ pub fn TokenReader.tokens(self) -> [Token] { @all[..@done] }
 // The tokens of the latest file.
 pub fn TokenReader.file(self) -> [Token] { @all[@start..@done] }
 
-pub fn TokenReader.read_file(edit self) {
+// Returns what's left of `room` after the most tokens that there have been, with a gap for each.
+pub fn TokenReader.after_tokens(self, room: Budget) -> Budget { room.after(@all.size, 8) }
+
+pub fn TokenReader.read_file(edit self, room: Budget = budget.unlimited) {
   if not @is_kept { @done = @start }
   @start = @done
   @last_copy = grammar.carried_over(@last_copy, @start)
   @copies.clear()
-  while not @read_passage() {}
+  while not @read_passage() { _ = @after_tokens(room) }
   @is_kept = @reader.number(grammar.keep_context, 2) == 1
   @reader.adapt()
 }

@@ -6,6 +6,7 @@
 import cursor
 import leb128
 import parallel
+import ./budget { Budget }
 import ./damage { Damage }
 import ./mixer { hash }
 import ./range_coder { Coder, Reader, Writer }
@@ -27,13 +28,27 @@ pub fn encode(words: [List<u8>]) -> List<u8> {
   output
 }
 
-pub fn decode(input: [u8]) -> List<List<u8>> fails Damage {
+fn blocks_in(input: [u8]) -> List<(Size, [u8])> {
   var fields = cursor.new(input), blocks = List<(Size, [u8])>()
   while not fields.is_at_end() {
     blocks.push((fields.varint_size(), fields.length_prefixed())) catch _ { fail Damage.cut_short }
   }
 
-  separated(parallel.map(blocks, ((size, code)) => decode_block(code, size)).flatten())
+  blocks
+}
+
+// Returns what's left of `room` after a list's text, without decoding it.
+pub fn after_text(input: [u8], room: Budget) -> Budget fails Damage {
+  var left = room
+  for (size, _) in blocks_in(input) { left = left.after(size, budget.per_word_byte) }
+  left
+}
+
+// `room` is for the words themselves, once `after_text` has allowed for their text.
+pub fn decode(input: [u8], room: Budget = budget.unlimited) -> List<List<u8>> fails Damage {
+  plain = parallel.map(blocks_in(input), ((size, code)) => decode_block(code, size)).flatten()
+  _ = room.after(plain.count(byte => byte == 0), budget.per_word)
+  separated(plain)
 }
 
 fn joined(words: [List<u8>]) -> List<u8> {

@@ -54,3 +54,19 @@ for name in stale inner; do
 done
 expect_refusal 'blocking a save' unpack "$parts" outer
 test -z "$(find elsewhere .partial-tree-of-* -type f)"
+
+# An archive of a few hundred bytes stands for 40 MB.
+mkdir swollen
+yes "$(printf '%01000d' 7)" | head -n 40000 > swollen/file
+"$PROGRAM" pack swollen swollen.nsk
+(
+  export STET_MEMORY=32M
+  expect_refusal 'more than may fit in memory' list swollen.nsk
+  expect_refusal 'more than may fit in memory' unpack swollen.nsk burst
+  "$PROGRAM" unpack --no-limit swollen.nsk forced
+)
+diff -r swollen forced
+test ! -e burst
+test ! -e .partial-tree-of-burst
+STET_MEMORY=256M "$PROGRAM" unpack swollen.nsk burst
+diff -r swollen burst

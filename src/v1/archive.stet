@@ -10,6 +10,7 @@ import crc
 import cursor
 import leb128
 import parallel
+import ../budget { Budget }
 import ./comments
 import ../damage { Damage }
 import ./spacing
@@ -99,19 +100,28 @@ fn read_frame(input: [u8]) -> Frame {
 
 fn Frame.section(self, section: Section) -> [u8] { @sections[Int(section)] }
 
-pub fn unpack(input: [u8]) -> Unpacked fails Damage {
+pub fn unpack(input: [u8], room: Budget = budget.unlimited) -> Unpacked fails Damage {
   // Nothing is unpacked from an archive whose checksum is wrong.
   claim if succeeds { is_sealed(input) }
 
   frame = read_frame(input)
-  lists =
-    parallel.map(frame.sections[..Int(Section.comment_words)], bytes => word_lists.decode(bytes))
+
+  // A token takes about this many bytes, with its shape, its symbol and its gap.
+  var left = room.after(frame.token_count, 16)
+  list_count = Int(Section.tokens)
+  for list in frame.sections[..list_count] { left = word_lists.after_text(list, left) }
+  for_each_list = left.share(list_count)
+
+  lists = parallel.map(
+    frame.sections[..Int(Section.comment_words)],
+    bytes => word_lists.decode(bytes, for_each_list),
+  )
   [file_names, names, literals, gap_words] = lists else panic("four lists come before the comments")
   totals = Totals { tokens: frame.token_count, names: names.size, literals: literals.size }
 
   // The text of the comments is the slowest list to read, and these streams don't need it.
   (comment_words, (tokens, copies, gaps)) = parallel.both_complete(
-    () => word_lists.decode(frame.section(:comment_words)),
+    () => word_lists.decode(frame.section(:comment_words), for_each_list),
     () => {
       token_stream.Decoded { tokens, copies } = token_stream.decode(frame.section(:tokens), totals)
       gaps = spacing.decode(frame.section(:spacing), tokens, copies, gap_words)
@@ -120,9 +130,15 @@ pub fn unpack(input: [u8]) -> Unpacked fails Damage {
   )
 
   words = Words { names, literals, gaps: gap_words, comments: comment_words }
+  for count in [file_names.size, names.size, literals.size, gap_words.size, comment_words.size] {
+    left = left.after(count, budget.per_word)
+  }
+
+  left = comments.after_marks(gaps, words, left.after(copies.size, 24))
   used_comments = comments.decode(frame.section(:comments), gaps, copies, words)
   parts = Streams { words, tokens, gaps, comments: used_comments }
 
+  _ = parts.after_joining(left)
   contents = parts.join()
   if contents.size != file_names.size { fail Damage.wrong_files }
   var files = List<File>()

@@ -1,5 +1,6 @@
 // The comment stream, which says what comment each mark in a gap stands for: the one at the same
 // place in a copy's source, the next new one, or an earlier one by its number.
+import ../budget { Budget }
 import ../damage { Damage }
 import ../mixer { hash }
 import ../range_coder { Coder, Reader, Writer }
@@ -23,6 +24,18 @@ pub fn decode(input: [u8], gaps: [u32], copies: [RenamedCopy], words: Words) -> 
   comments
 }
 
+// Returns what's left of `room` after a comment, and its place, for each mark in these gaps.
+pub fn after_marks(gaps: [u32], words: Words, room: Budget) -> Budget {
+  mark_counts = mark_counts_of(words)
+  var left = room
+  for gap in gaps { left = left.after(mark_counts[gap], 12) }
+  left
+}
+
+fn mark_counts_of(words: Words) -> List<Size> {
+  words.gaps.map(gap => gap.count(byte => byte == comment_mark))
+}
+
 // Returns the comments that were coded. A reader has none that are `wanted`.
 fn code_comments<C: Coder>(
   edit coder: C,
@@ -31,7 +44,7 @@ fn code_comments<C: Coder>(
   copies: [RenamedCopy],
   words: Words,
 ) -> List<u32> fails Damage {
-  mark_counts = words.gaps.map(gap => gap.count(byte => byte == comment_mark))
+  mark_counts = mark_counts_of(words)
   var model = Model { mixer: mixer.new<3>(gaps.size / 8, 2), word_count: words.comments.size }
   var comments = List<u32>(), places = List<Size>()
   transcript.each_source(copies, gaps.size, (at, source) => {

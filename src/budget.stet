@@ -1,0 +1,26 @@
+// A small archive can stand for more than fits in memory, whether or not it's forged. So each
+// decoder is told how many bytes it may take, and counts whatever can grow far beyond its input.
+import ./damage { Damage }
+
+pub type Budget { left: Size }
+
+pub const unlimited = Budget { left: Size.largest() }
+
+pub fn Budget.of(bytes: Size) -> Budget { Budget { left: bytes } }
+
+// Returns what's left after `count` things of `size` bytes each, or fails if they don't fit.
+pub inline fn Budget.after(self, count: Size, size: u8 = 1) -> Budget fails Damage {
+  claim succeeds == (count * size <= @left)
+  claim if succeeds { result.left == @left - count * size }
+
+  spent = i128(count) * i128(size)
+  if spent > @left { fail Damage.too_large }
+  Budget { left: @left - Int(spent) }
+}
+
+// The share of each of `count` decoders that may run at once.
+pub fn Budget.share(self, count: Size) -> Budget { Budget { left: @left / max(count, 1) } }
+
+// About how many bytes each of these takes, in all the lists that have it.
+pub const per_word: u8 = 128
+pub const per_word_byte: u8 = 3
