@@ -58,9 +58,17 @@ pub type Mixer<n> {
   next_weights: Int = 0,
   last_weights: Int = 0,
 }
+  claim 6 <= @slot_bits <= 17 and @counters.size == slot_size << @slot_bits
+  claim every slot in @slots { 0 <= slot <= @counters.size - slot_size }
+  claim 1 <= @node < 2 * slot_size and 0 <= @next_weights <= @last_weights < @weights.size
+
+pub spec fn Mixer.situation_count(self) -> Int { @weights.size / weighted_bits }
 
 // The table is sized for about `value_count` values. Each of `situations` has its own weights.
 pub fn new<n>(value_count: Size, situations: Size) -> Mixer<n> {
+  require situations > 0
+  claim result.situation_count() == situations
+
   slot_bits = (u64(value_count).bit_width() + 2).clamp(6, 17)
   Mixer {
     counters: List.filled(slot_size << slot_bits, u32(0)),
@@ -73,6 +81,9 @@ pub fn new<n>(value_count: Size, situations: Size) -> Mixer<n> {
 
 // Starts a value. The contexts are hashes.
 pub fn Mixer.begin(edit self, contexts: [u64; n], situation: Size) {
+  require situation < @weights.size / weighted_bits
+  claim @situation_count() == (old self).situation_count()
+
   @contexts = contexts
   @next_weights = situation * weighted_bits
   @last_weights = @next_weights + weighted_bits - 1
@@ -80,6 +91,9 @@ pub fn Mixer.begin(edit self, contexts: [u64; n], situation: Size) {
 }
 
 fn Mixer.find_slots(edit self, prefix: Int) {
+  proved require 0 <= prefix < 2 * slot_size
+  claim @node == 1
+
   for i in 0..n {
     @contexts[i] = hash(@contexts[i], prefix * n + i)
     @slots[i] = Int(@contexts[i] >> (64 - @slot_bits)) * slot_size
@@ -100,6 +114,8 @@ fn Mixer.find_slots(edit self, prefix: Int) {
 
 // Codes the value's next bit.
 pub fn Mixer.code_bit<n, C: Coder>(edit self, edit coder: C, wanted: Bool) -> Bool {
+  claim @situation_count() == (old self).situation_count()
+
   if @node >= slot_size { @find_slots(@node) }
 
   edit weights = @weights[@next_weights]
@@ -126,6 +142,8 @@ pub fn Mixer.code_bit<n, C: Coder>(edit self, edit coder: C, wanted: Bool) -> Bo
 }
 
 fn updated(counter: u32, target: Int) -> u32 {
+  proved require 0 <= target <= 65_535
+
   chance = Int(counter >> 16)
   uses = Int(counter & max_uses)
   moved = chance + (((target - chance) * rates[uses]) >> 16)
@@ -134,8 +152,13 @@ fn updated(counter: u32, target: Int) -> u32 {
 
 // Codes the lowest `width` bits of a number, the highest first.
 pub fn Mixer.code_bits<n, C: Coder>(edit self, edit coder: C, wanted: Size, width: Size) -> Size {
+  claim result < 1 << width and @situation_count() == (old self).situation_count()
+
   var number = 0
   for place in reverse 0..width {
+    invariant 0 <= number < 1 << (width - place)
+      and @situation_count() == (old self).situation_count()
+
     number = 2 * number + Int(@code_bit(edit coder, (wanted >> place) & 1 == 1))
   }
 

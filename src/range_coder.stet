@@ -15,14 +15,24 @@ pub trait Coder {
 
 // The codes that are still possible, without the leading bytes that they all share.
 type Interval { low: u32 = 0, high: u32 = 0xffff_ffff }
+  claim @low < @high
 
 // Codes up to this one stand for a 1.
-fn Interval.middle(self, chance: Chance) -> u32 { @low + u32((Int(@high - @low) * chance) >> 16) }
+fn Interval.middle(self, chance: Chance) -> u32 {
+  claim @low <= result < @high
+
+  @low + u32((Int(@high - @low) * chance) >> 16)
+}
 
 // Keeps the part for `bit`, and calls `shift` with each leading byte that this settles.
 inline fn Interval.narrow(edit self, bit: Bool, middle: u32, shift: fn(u8)) {
+  proved require @low <= middle < @high
+
   if bit { @high = middle } else { @low = middle + 1 }
   while @low >> 24 == @high >> 24 {
+    invariant @low <= @high
+    decreases (1 << 32) - (@high - @low)
+
     shift(u8(@low >> 24))
     @low = @low <<% 8
     @high = (@high <<% 8) | 0xff
@@ -65,7 +75,7 @@ pub Reader is Coder {
     bit = @window <= middle
     @interval.narrow(bit, middle, _ => {
       @window = (@window <<% 8) | u32(@input.get(@position) else 0)
-      @position += 1
+      if @position <= @input.size + implied_zeros { @position += 1 }  // Once overrun, it stays put.
     })
 
     bit

@@ -46,6 +46,8 @@ pub fn after_text(input: [u8], room: Budget) -> Budget fails Damage {
 
 // `room` is for the words themselves, once `after_text` has allowed for their text.
 pub fn decode(input: [u8], room: Budget = budget.unlimited) -> List<List<u8>> fails Damage {
+  claim never panics
+
   plain = parallel.map(blocks_in(input), ((size, code)) => decode_block(code, size)).flatten()
   _ = room.after(plain.count(byte => byte == 0), budget.per_word)
   separated(plain)
@@ -110,6 +112,8 @@ fn code_block<C: Coder>(edit coder: C, edit block: [u8]) {
   // File names are sorted, so each mostly repeats the one before, column by column.
   var is_like_previous = false
   for at in 0..block.size {
+    invariant model.situation_count() == 2 and 0 <= previous_start <= word_start <= at
+
     if coder.is_overrun() { return }
 
     above = if word_start > 0 { block[previous_start + at - word_start] } else { 0 }
