@@ -14,10 +14,12 @@ import cursor { Cursor }
 import leb128
 import ./block { BlockReader }
 import ./budget { Budget }
+import ./counter
 import ./damage { Damage }
 import ./dictionary { Words }
 import ./grammar { nearness, offset_of }
 import ./phrases
+import ./prefix_code { Code }
 import ./unpacked { File, Unpacked, is_sealed }
 import ./v1/archive as v1
 
@@ -102,12 +104,13 @@ fn read_members(edit fields: Cursor, edit is_placed: [Bool]) -> List<Size> {
 
   var members = List<Size>(), end = 0
   for _ in 0..fields.varint_size() {
-    invariant are_placed(is_placed, old is_placed, members)
+    invariant are_placed(is_placed, old is_placed, members) and 0 <= end <= is_placed.size
 
     start = end + offset_of(fields.varint_size())
     end = start + 1 + fields.varint_size()
     for member in start..end {
       invariant are_placed(is_placed, old is_placed, members)
+      invariant member == start or 0 < member <= is_placed.size
 
       if is_placed.get(member) != false { fail Damage.wrong_files }
       is_placed[member] = true
@@ -163,6 +166,15 @@ pub fn open(input: [u8], room: Budget = budget.unlimited, core_count: Size = 1) 
 }
 
 fn read_body(body: [u8], room: Budget, core_count: Size) -> Archive {
+  claim never panics except [
+    counter.add,
+    dictionary.run_out_of_ids,
+    Code.count,
+    Code.rebuild,
+    prefix_code.share_room,
+    Code.assign,
+  ]
+
   var fields = cursor.new(body), parts = List<StoredPart>()
   list = fields.length_prefixed()
   var left = room

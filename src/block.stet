@@ -7,6 +7,7 @@
 import crc
 import cursor
 import ./budget { Budget }
+import ./counter
 import ./damage { Damage }
 import ./dictionary
 import ./fields { Writer }
@@ -14,6 +15,7 @@ import ./grammar { RenamedCopy }
 import ./joiner { Joiner }
 import ./phrases
 import ./planner { Planner }
+import ./prefix_code { Code }
 import ./scanner { Scanner }
 import ./sequence { Sequence }
 import ./shapes
@@ -96,10 +98,20 @@ pub type BlockReader {
   wanted_checksum: u32,
   room: Budget,  // for the tokens and the text
 }
+  claim @spacing.word_count == @joiner.gap_words.count()
 
 const section_count = 7
 
 pub fn BlockReader.new(input: [u8], room: Budget = budget.unlimited) -> BlockReader fails Damage {
+  claim never panics except [
+    counter.add,
+    dictionary.run_out_of_ids,
+    Code.count,
+    Code.rebuild,
+    prefix_code.share_room,
+    Code.assign,
+  ]
+
   body = input.strip_prefix([0]) else fail Damage.bad_number
   var fields = cursor.new(body), sections = List<[u8]>()
   wanted_checksum = {
@@ -127,7 +139,7 @@ pub fn BlockReader.new(input: [u8], room: Budget = budget.unlimited) -> BlockRea
   BlockReader {
     section_sizes: sections.map(section => section.size),
     tokens: token_reader,
-    spacing: SpacingReader.new(spacing),
+    spacing: SpacingReader.new(spacing, joiner.gap_words),
     joiner,
     wanted_checksum,
     room: left,
@@ -135,6 +147,15 @@ pub fn BlockReader.new(input: [u8], room: Budget = budget.unlimited) -> BlockRea
 }
 
 pub fn BlockReader.read_file(edit self) fails Damage {
+  claim never panics except [
+    counter.add,
+    dictionary.run_out_of_ids,
+    Code.count,
+    Code.rebuild,
+    prefix_code.share_room,
+    Code.assign,
+  ]
+
   @tokens.read_file(@joiner.after_text(@room))
   @spacing.read_file(@tokens.tokens(), @tokens.start, @tokens.copies, @joiner.gap_words)
   file = @tokens.file()
@@ -151,6 +172,8 @@ pub fn BlockReader.read_file(edit self) fails Damage {
 pub fn BlockReader.file(self) -> [u8] { @joiner.file() }
 
 pub fn BlockReader.finish(self) fails Damage {
+  claim never panics
+
   @tokens.finish()
   @spacing.finish()
   @joiner.finish()

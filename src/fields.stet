@@ -3,6 +3,7 @@
 // Those points are the calls of `adapt`. Between them, each field has a fixed price.
 import cursor/bits
 import ./bit_output { Output }
+import ./counter
 import ./damage { Damage }
 import ./prefix_code { Code, Symbol, escape, length_of, value_of }
 
@@ -32,10 +33,13 @@ inline fn first_symbol(scale: Scale) -> Int {
 // For each context, the bits that its symbols take before its code has learned them.
 pub type Width = Int where 1 <= it <= 8
 
+const max_contexts = 65_535
+
 // Most contexts are never used, so they share the first code, which stays blank, until they are.
 type Codebook { widths: List<Width>, slots: List<u16>, codes: List<Code>, due: List<u16> = [] }
   claim @slots.size == @widths.size and every slot in @slots { slot < @codes.size }
   claim @codes.size > 0 and is_blank(@codes[0])
+  claim @codes.size <= 1 + @slots.count(slot => slot != 0) and @slots.size <= max_contexts
   claim every slot in @due { 0 < slot < @codes.size }
 
 spec fn is_blank(code: Code) -> Bool {
@@ -50,6 +54,8 @@ spec fn Codebook.is_like(self, other: Codebook) -> Bool {
 }
 
 fn Codebook.new(widths: [Width]) -> Codebook {
+  require widths.size <= max_contexts
+
   Codebook { widths, slots: List.filled(widths.size, u16(0)), codes: [Code.new()] }
 }
 
@@ -61,6 +67,8 @@ inline fn Codebook.slot_to_use(edit self, context: Size) -> u16 {
 }
 
 fn Codebook.add_code(edit self, context: Size) -> u16 {
+  proved require @slots.get(context) == 0
+
   @slots[context] = u16(@codes.size)
   @codes.push(Code.new())
   @slots[context]
@@ -144,10 +152,18 @@ pub fn Writer.finish(take self) -> List<u8> { (take @output).finish() }
 pub type Reader { book: Codebook, input: [u8], position: Size = 0 }
 
 pub fn Reader.new(widths: [Width], input: [u8]) -> Reader {
+  require widths.size <= max_contexts
+  claim result.context_count() == widths.size
+
   Reader { book: Codebook.new(widths), input }
 }
 
+pub spec fn Reader.context_count(self) -> Int { @book.widths.size }
+
 pub inline fn Reader.symbol(edit self, context: Size) -> Symbol {
+  proved require context < @context_count()
+  claim @context_count() == (old self).context_count()
+
   slot = @book.slot_to_use(context)
   edit code = @book.codes[slot]
   ahead = bits.peek_at(@input, @position)
@@ -159,13 +175,15 @@ pub inline fn Reader.symbol(edit self, context: Size) -> Symbol {
     length += width
   }
 
-  @position += length
+  counter.add(edit @position, length)
   if code.count(u8(symbol), value_of(entry) >= escape) { @book.due.push(slot) }
   u8(symbol)
 }
 
 // Reads what `number_field` made, and fails unless it's less than `end`.
 pub inline fn Reader.number(edit self, context: Size, end: Int, scale: Scale = :amount) -> Size {
+  proved require context < @context_count()
+  claim @context_count() == (old self).context_count()
   claim if succeeds { result < end }
 
   symbol = Int(@symbol(context))
@@ -175,12 +193,14 @@ pub inline fn Reader.number(edit self, context: Size, end: Int, scale: Scale = :
   if extra_bits > 54 { fail Damage.bad_number }
 
   number = (top << extra_bits) + Int((bits.peek_at(@input, @position) >> 1) >> (63 - extra_bits))
-  @position += extra_bits
+  counter.add(edit @position, extra_bits)
   if number >= min(end, Size.largest() + 1) { fail Damage.bad_number }
   number
 }
 
 pub inline fn Reader.adapt(edit self) {
+  claim @context_count() == (old self).context_count()
+
   if @position > 8 * @input.size { fail Damage.cut_short }
   @book.adapt()
 }

@@ -12,6 +12,16 @@ import ./tokens { Token, class_count, class_of, is_name }
 // The `length` tokens at `to` are those at `from`, renamed. The two may overlap.
 pub data RenamedCopy { from: Size, to: Size, length: Size }
 
+// Whether these copies fill parts of the stretch from `start` to `end`, one after another.
+pub spec fn are_in_order(copies: [RenamedCopy], start: Int, end: Int) -> Bool {
+  every index, repeat in copies {
+    repeat.from < repeat.to
+      and start <= repeat.to
+      and repeat.to + repeat.length <= end
+      and (index == 0 or copies[index - 1].to + copies[index - 1].length <= repeat.to)
+  }
+}
+
 // A symbol below `local_limit` is one of the passage's names, by how many others it has brought in
 // since. A "far" name has the distance to its previous use after it, and a "known" word its number.
 // A "new" word is the next in its list.

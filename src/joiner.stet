@@ -17,6 +17,9 @@ pub type Joiner {
   text: List<u8> = [],  // with room to spare, beyond `size`
   size: Size = 0,
 }
+  claim @size <= @text.size
+    and @gap_heads.size == @gap_words.count()
+    and @reader.context_count() == 1
 
 pub fn Joiner.new(take gap_words: Words, take comment_words: Words, comments: [u8]) -> Joiner {
   gap_heads = gap_words.heads.map(head => {
@@ -39,10 +42,14 @@ pub fn Joiner.after_text(self, room: Budget) -> Budget { room.after(@text.size) 
 
 pub fn Joiner.join(edit self, file: [Token], gaps: [u32], words: Words, room: Budget) {
   require file.size == gaps.size
+  proved require are_words(file, gaps, words.count(), @gap_words.count())
+  claim identical(@gap_words, old @gap_words)
 
   @size = 0
   var done: Size = 0
   loop {
+    invariant done <= file.size and identical(@gap_words, old @gap_words)
+
     (count, size) =
       join_short(file[done..], gaps[done..], words.heads, @gap_heads, edit @text[@size..])
     (done, @size) = (done + count, @size + size)
@@ -52,6 +59,10 @@ pub fn Joiner.join(edit self, file: [Token], gaps: [u32], words: Words, room: Bu
     append(words.text_of(file[done]), room, edit @text, edit @size)
     done += 1
   }
+}
+
+spec fn are_words(file: [Token], gaps: [u32], word_count: Int, gap_count: Int) -> Bool {
+  (every token in file { index_of(token) < word_count }) and every gap in gaps { gap < gap_count }
 }
 
 // Goes on until a word or a gap is long, or `text` is nearly full. Returns how many tokens and how
@@ -64,6 +75,7 @@ fn join_short(
   edit text: [u8],
 ) -> (Size, Size) {
   require file.size == gaps.size
+  claim result.0 <= file.size and result.1 <= text.size
 
   var size: Size = 0
   for index, token in file {
@@ -90,6 +102,9 @@ inline fn put_head(head: Head, edit room: [u8]) {
 }
 
 fn Joiner.add_gap(edit self, gap: u32, room: Budget) {
+  proved require gap < @gap_words.count()
+  claim identical(@gap_words, old @gap_words)
+
   for index, spaces in @gap_words.text_of(gap).split(comment_mark) {
     if index > 0 {
       comment = @order.read(0, edit @reader)
@@ -103,6 +118,9 @@ fn Joiner.add_gap(edit self, gap: u32, room: Budget) {
 }
 
 inline fn append(bytes: [u8], room: Budget, edit text: List<u8>, edit size: Size) {
+  proved require size <= text.size
+  claim size <= text.size
+
   end = size + bytes.size
   if end + 2 * short_size > text.size {
     _ = room.after(end + 4096)

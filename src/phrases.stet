@@ -5,6 +5,7 @@
 // piece the first time, and gives its number after that. The other is that of word_lists, which is
 // some twenty times slower, and is for a list that isn't all text.
 import ./budget { Budget }
+import ./counter
 import ./damage { Damage }
 import ./dictionary { Dictionary, Id, Words }
 import ./fields { Field, Reader, Width, Writer, number_field }
@@ -116,17 +117,21 @@ fn read_pieces(input: [u8], room: Budget, edit words: Words) {
   var reader = Reader.new(widths, input), pieces = Words.new(), sequence = Sequence.new()
   var word = List<u8>(), left = room
   for _ in 0..reader.number(size_context, dictionary.flag - 1) {
+    invariant reader.context_count() == widths.size and pieces.count() == sequence.used_count()
+
     left = left.after(1, budget.per_word)
     word.clear()
     var position: Size = 0
     loop {
+      invariant reader.context_count() == widths.size and pieces.count() == sequence.used_count()
+
       id = sequence.read(piece_context(position), edit reader)
       if id == 0 { break }
       if id == pieces.count() { _ = pieces.push(read_spelling(edit reader)) }
       piece = pieces.text_of(id)
       left = left.after(piece.size, budget.per_word_byte)
       word.extend(piece)
-      position += 1
+      counter.add(edit position, 1)
     }
 
     _ = words.push(word)
@@ -136,6 +141,9 @@ fn read_pieces(input: [u8], room: Budget, edit words: Words) {
 }
 
 fn read_spelling(edit reader: Reader) -> List<u8> {
+  proved require reader.context_count() == widths.size
+  claim reader.context_count() == widths.size
+
   var piece = List<u8>(), last = Letter.start
   for _ in 0..=reader.number(size_context, Size.largest()) {
     byte = reader.symbol(first_byte_context + Int(last))

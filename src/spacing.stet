@@ -7,6 +7,7 @@
 // A file's fields are its way, how many gaps are surprises, where those are, and then the gaps that
 // have to be written, in order.
 import masks
+import ./counter
 import ./damage { Damage }
 import ./dictionary { Words }
 import ./fields { Field, Reader, Width, Writer, number_field }
@@ -47,14 +48,26 @@ const style_count = 62
 const own_style = style_count
 const following = own_style + 1
 
+spec fn has_words(style: Style, word_count: Int) -> Bool {
+  every gap in style { gap == unknown or gap < word_count }
+}
+
 type Styles { slots: List<Style> = [], started: Size = 0 }
+
+spec fn Styles.have_words(self, word_count: Int) -> Bool {
+  every style in @slots { has_words(style, word_count) }
+}
 
 // Keeps what a file has shown of its style.
 fn Styles.learn(edit self, way: Size, style: Style) {
+  claim every count: Size {
+    if has_words(style, count) and (old self).have_words(count) { @have_words(count) }
+  }
+
   if way == following { return }
 
   slot = if way == own_style { @started % style_count } else { way }
-  @started += Int(way == own_style)
+  counter.add(edit @started, Int(way == own_style))
   @slots.grow_to(slot + 1, blank)
   for situation, gap in style {
     edit known = @slots[slot][situation]
@@ -74,6 +87,10 @@ simd fn Styles.way_for(self, style: Style) -> Size {
 type Habits { style: Style, expected: Style, tracker: Tracker }
 
 fn Habits.new(style: Style) -> Habits { Habits { style, expected: style, tracker: Tracker.new() } }
+
+spec fn Habits.have_words(self, word_count: Int) -> Bool {
+  has_words(@style, word_count) and has_words(@expected, word_count)
+}
 
 // Moves past tokens for as long as `accept` returns true for each one's offset and the gap that's
 // expected before it. Returns how many that was.
@@ -245,10 +262,22 @@ pub type SpacingReader {
   pub readonly gaps: List<u32> = [],  // one for each of the tokens, and maybe more
   styles: Styles = Styles {},
   surprises: List<Size> = [],  // those that are still to come in the file, the last first
+  pub readonly word_count: Size,
+}
+  claim @reader.context_count() == widths.size and 0 < @word_count <= dictionary.flag
+  claim @styles.have_words(@word_count) and every gap in @gaps { gap < @word_count }
+
+// Whether the surprises, the last first, are all from `start` on.
+spec fn are_ahead(surprises: [Size], start: Int) -> Bool {
+  every index, at in surprises {
+    start <= at and every later in surprises[..index] { at < later }
+  }
 }
 
-pub fn SpacingReader.new(input: [u8]) -> SpacingReader {
-  SpacingReader { reader: Reader.new(widths, input) }
+pub fn SpacingReader.new(input: [u8], words: Words) -> SpacingReader {
+  from input
+
+  SpacingReader { reader: Reader.new(widths, input), word_count: words.count() }
 }
 
 // Reads the gaps of the file that's in `all` from `start` on, and includes `copies`.
@@ -259,17 +288,28 @@ pub fn SpacingReader.read_file(
   copies: [RenamedCopy],
   words: Words,
 ) {
+  proved require words.count() == @word_count
+  proved require start <= all.size and grammar.are_in_order(copies, start, all.size)
+  claim @word_count == old @word_count and (fails or all.size <= @gaps.size)
+
   way = Int(@reader.symbol(way_context))
   style = if way >= own_style { blank } else { @styles.slots.get(way) else fail Damage.bad_number }
   @read_surprises(start, all.size)
   @gaps.grow_to(all.size, 0)
 
   var habits = Habits.new(style), done = start
-  for repeat in if way == following { copies } else { [] } {
+  followed = if way == following { copies } else { [] }
+  for index, repeat in followed {
+    invariant done
+      == if index == 0 { start } else { followed[index - 1].to + followed[index - 1].length }
+    invariant @is_ready(words, all.size, done) and habits.have_words(@word_count)
+
     @read_by_habit(all[..repeat.to], done, edit habits, words)
     done = repeat.to + repeat.length
     _ = habits.pass_while(all[repeat.to..done], (_, _) => true)
     for at in repeat.to..done {
+      invariant @is_ready(words, all.size, at)
+
       @gaps[at] = @gaps[at - (repeat.to - repeat.from)]
       if @surprises.last() == at { @read_gap(at, gap_context(0, @gaps[at]), words) }
     }
@@ -280,9 +320,23 @@ pub fn SpacingReader.read_file(
   @reader.adapt()
 }
 
+// Whether it can read the gaps from `at` to `end`.
+spec fn SpacingReader.is_ready(self, words: Words, end: Int, at: Int) -> Bool {
+  words.count() == @word_count and at <= end <= @gaps.size and are_ahead(@surprises, at)
+}
+
 fn SpacingReader.read_surprises(edit self, start: Size, end: Size) {
+  proved require start <= end
+  claim if succeeds { are_ahead(@surprises, start) }
+
+  @surprises.clear()
   var next = start
   for _ in 0..@reader.number(count_context, end - start + 1) {
+    invariant start <= next <= end
+    invariant every index, place in @surprises {
+      start <= place < next and every earlier in @surprises[..index] { earlier < place }
+    }
+
     at = next + @reader.number(place_context, end - next)
     @reader.adapt()
     @surprises.push(at)
@@ -300,13 +354,23 @@ fn SpacingReader.read_by_habit(
   edit habits: Habits,
   words: Words,
 ) {
+  proved require @is_ready(words, all.size, start) and habits.have_words(@word_count)
+  claim @gaps.size == old @gaps.size
+  claim if succeeds {
+    are_ahead(@surprises, all.size) and habits.have_words(@word_count)
+  }
+
   var at = start
   loop {
+    invariant @is_ready(words, all.size, at) and habits.have_words(@word_count)
+    invariant @gaps.size == old @gaps.size
+
     end = min(@surprises.last() else all.size, all.size)
     edit rest = @gaps[at..end]
     at += habits.pass_while(all[at..end], (offset, expected) => {
+      if expected == unknown { return false }
       rest[offset] = expected
-      expected != unknown
+      true
     })
 
     if at == all.size { return }
@@ -319,6 +383,9 @@ fn SpacingReader.read_by_habit(
 }
 
 inline fn SpacingReader.read_gap(edit self, at: Size, context: Size, words: Words) {
+  proved require @is_ready(words, at + 1, at) and context < widths.size
+  claim @gaps.size == old @gaps.size and (fails or are_ahead(@surprises, at + 1))
+
   @gaps[at] = u32(@reader.number(context, words.count(), :word))
   @reader.adapt()
   if @surprises.last() == at { @surprises.pop() }

@@ -1,5 +1,6 @@
 // Reads the token stream, a file at a time.
 import ./budget { Budget }
+import ./counter
 import ./damage { Damage }
 import ./dictionary { Words, index_of }
 import ./fields { Reader }
@@ -47,6 +48,10 @@ pub type TokenReader {
   claim every repeat in @copies {
     repeat.to + repeat.length <= @done and is_renaming(@all, repeat.from, repeat.to, repeat.length)
   }
+
+  claim grammar.are_in_order(@copies, @start, @done)
+  claim @reader.context_count() == grammar.widths.size
+  claim @last_copy.from + @last_copy.length <= @all.size
 
   // Every token is a word's.
   claim @start <= @done <= @all.size and every token in @all { @words.has(token) }
@@ -121,7 +126,7 @@ pub fn TokenReader.read_file(edit self, room: Budget = budget.unlimited) {
 // Returns whether it's the last of its file.
 fn TokenReader.read_passage(edit self) -> Bool {
   limit = @done + shapes.max_length
-  @passage += 1
+  counter.add(edit @passage, 1)
   @locals.clear()
   while @done < limit {
     @read_step(limit)
@@ -202,6 +207,7 @@ inline fn TokenReader.bring_in(edit self, name: Token) {
 }
 
 inline fn TokenReader.known_word(edit self, context: Size, wants_name: Bool) -> Token {
+  proved require context < grammar.widths.size
   claim if succeeds { @words.has(result) }
   claim @only_adds_words(old self)
 
@@ -321,7 +327,7 @@ inline fn TokenReader.clear_table(edit self) {
   }
 
   @sources.clear()
-  @copy_number += 1
+  counter.add(edit @copy_number, 1)
 }
 
 // Fills `all` from `start` to `end` with what the tokens `distance` back become, until it comes to
