@@ -19,7 +19,7 @@ import ./damage { Damage }
 import ./dictionary { Words }
 import ./grammar { nearness, offset_of }
 import ./phrases
-import ./prefix_code { Code }
+import ./prefix_code
 import ./unpacked { File, Unpacked, is_sealed }
 import ./v1/archive as v1
 
@@ -166,14 +166,7 @@ pub fn open(input: [u8], room: Budget = budget.unlimited, core_count: Size = 1) 
 }
 
 fn read_body(body: [u8], room: Budget, core_count: Size) -> Archive {
-  claim never panics except [
-    counter.add,
-    dictionary.run_out_of_ids,
-    Code.count,
-    Code.rebuild,
-    prefix_code.share_room,
-    Code.assign,
-  ]
+  claim never panics except [counter.add, dictionary.run_out_of_ids, prefix_code.miss_a_rebuild]
 
   var fields = cursor.new(body), parts = List<StoredPart>()
   list = fields.length_prefixed()

@@ -15,7 +15,7 @@ import ./grammar { RenamedCopy }
 import ./joiner { Joiner }
 import ./phrases
 import ./planner { Planner }
-import ./prefix_code { Code }
+import ./prefix_code
 import ./scanner { Scanner }
 import ./sequence { Sequence }
 import ./shapes
@@ -103,14 +103,7 @@ pub type BlockReader {
 const section_count = 7
 
 pub fn BlockReader.new(input: [u8], room: Budget = budget.unlimited) -> BlockReader fails Damage {
-  claim never panics except [
-    counter.add,
-    dictionary.run_out_of_ids,
-    Code.count,
-    Code.rebuild,
-    prefix_code.share_room,
-    Code.assign,
-  ]
+  claim never panics except [counter.add, dictionary.run_out_of_ids, prefix_code.miss_a_rebuild]
 
   body = input.strip_prefix([0]) else fail Damage.bad_number
   var fields = cursor.new(body), sections = List<[u8]>()
@@ -147,14 +140,7 @@ pub fn BlockReader.new(input: [u8], room: Budget = budget.unlimited) -> BlockRea
 }
 
 pub fn BlockReader.read_file(edit self) fails Damage {
-  claim never panics except [
-    counter.add,
-    dictionary.run_out_of_ids,
-    Code.count,
-    Code.rebuild,
-    prefix_code.share_room,
-    Code.assign,
-  ]
+  claim never panics except [counter.add, dictionary.run_out_of_ids, prefix_code.miss_a_rebuild]
 
   @tokens.read_file(@joiner.after_text(@room))
   @spacing.read_file(@tokens.tokens(), @tokens.start, @tokens.copies, @joiner.gap_words)

@@ -40,7 +40,7 @@ type Codebook { widths: List<Width>, slots: List<u16>, codes: List<Code>, due: L
   claim @slots.size == @widths.size and every slot in @slots { slot < @codes.size }
   claim @codes.size > 0 and is_blank(@codes[0])
   claim @codes.size <= 1 + @slots.count(slot => slot != 0) and @slots.size <= max_contexts
-  claim every slot in @due { 0 < slot < @codes.size }
+  claim every slot in @due { 0 < slot < @codes.size and @codes[slot].has_been_used() }
 
 spec fn is_blank(code: Code) -> Bool {
   every pattern in code.patterns { pattern == 0 }
