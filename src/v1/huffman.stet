@@ -12,10 +12,12 @@ pub type Code {
   by_length: List<u32>,  // the symbols, in the order of their patterns
   length_counts: [u32; max_bits + 1],
 }
+  claim every symbol in @by_length { symbol < @lengths.size }
 
 // Builds a code in which every symbol has a pattern, even one whose weight is zero.
 pub fn Code.new(weights: [Int]) -> Code {
   require weights.size >= 2
+  claim result.lengths.size == weights.size
 
   // A leaf at depth d needs a total of Fibonacci(d) times the least weight, so this floor keeps
   // every pattern well within max_bits.
@@ -41,6 +43,8 @@ pub fn Code.new(weights: [Int]) -> Code {
 // Returns the depth of each leaf in a Huffman tree. The leaves are sorted, and the joined nodes are
 // made in order of weight, so the lightest node is always at the front of one of those two queues.
 fn depths(weights: [Int]) -> List<u8> {
+  claim result.size == weights.size
+
   leaf_count = weights.size
   var symbols = List.filled_by(leaf_count, symbol => symbol)
   symbols.sort_by(symbol => weights[symbol])
@@ -75,6 +79,8 @@ pub fn Code.write(self, symbol: Size, edit writer: Output) {
 }
 
 pub fn Code.read(self, edit reader: bits.Reader) -> Size {
+  claim if succeeds { result < @lengths.size }
+
   ahead = Int(reader.peek() >> (64 - max_bits))
   var first_pattern = 0, shorter = 0
   for length in 1..=max_bits {

@@ -9,7 +9,9 @@ import cursor/bits
 import ./chains { Chains }
 import ./codebook { Codebook }
 import ../bit_output { Output }
+import ../counter
 import ../damage { Damage }
+import ./huffman
 import ./planner
 import ../shapes
 import ../tokens { Token }
@@ -136,15 +138,51 @@ fn write_copy(
   }
 }
 
+spec fn is_reading(
+  script: Transcript,
+  book: Codebook,
+  copies: [RenamedCopy],
+  totals: Totals,
+) -> Bool {
+  script.is_sound()
+    and script.totals == totals
+    and script.size() <= totals.tokens
+    and transcript.are_sizes(book.sizes())
+    and grammar.are_in_order(copies, 0, script.size())
+}
+
 pub fn decode(input: [u8], totals: Totals) -> Decoded fails Damage {
+  claim never panics except [
+    counter.add,
+    Codebook.rebuild,
+    huffman.Code.new,
+    huffman.depths,
+    huffman.Code.read,
+    prelude.Slice.sum,
+  ]
+  claim if succeeds {
+    result.tokens.size == totals.tokens
+      and (every token in result.tokens { totals.has(token) })
+      and grammar.are_in_order(result.copies, 0, totals.tokens)
+  }
+
+  if not totals.fit() { fail Damage.bad_number }
+
   var script = Transcript.new(totals), book = transcript.new_codebook(totals)
   var reader = bits.reader(input), copies = List<RenamedCopy>()
   while script.size() < totals.tokens {
+    invariant is_reading(script, book, copies, totals)
+
     if script.size() > 0 { book.rebuild() }
     goal = round_goal(script.size(), totals)
     while script.size() < goal {
+      invariant is_reading(script, book, copies, totals)
+
       limit = passage_limit(script.size(), totals)
       loop {
+        invariant is_reading(script, book, copies, totals)
+        invariant script.size() < limit <= script.size() + shapes.max_length
+
         if script.read_step(limit, edit book, edit reader) is some(repeat) { copies.push(repeat) }
         if script.size() == limit or script.history.tokens.last() == tokens.end_of_file { break }
       }

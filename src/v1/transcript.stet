@@ -47,6 +47,16 @@ pub fn Totals.of(parts: Streams) -> Totals {
   }
 }
 
+// Whether there are few enough words for each to have a token.
+pub fn Totals.fit(self) -> Bool {
+  @names <= first_name and first_literal + @literals <= first_name
+}
+
+// Whether the token is built in, or is one of the words.
+pub spec fn Totals.has(self, token: Token) -> Bool {
+  if is_name(token) { token - first_name < @names } else { token - first_literal < @literals }
+}
+
 // Calls `visit` with each position below `end`, and the one that it was copied from, if any.
 pub inline fn each_source<E>(copies: [RenamedCopy], end: Size, visit: fn(Size, Size?) fails E) {
   var upcoming = 0
@@ -61,7 +71,22 @@ pub inline fn each_source<E>(copies: [RenamedCopy], end: Size, visit: fn(Size, S
   }
 }
 
+// Whether each context has as many symbols as `new_codebook` gives it.
+pub spec fn are_sizes(sizes: [Int]) -> Bool {
+  sizes.size == first_step_context + 2 * class_count and every context, size in sizes {
+    if context < first_entry_context {
+      size <= codebook.most_number_symbols
+    } else if context < first_step_context {
+      size == kept_name + 1
+    } else {
+      size == first_built_in + first_literal
+    }
+  }
+}
+
 pub fn new_codebook(totals: Totals) -> Codebook {
+  claim are_sizes(result.sizes())
+
   Codebook.new([
     number_family(totals.names),
     number_family(totals.literals),
@@ -81,6 +106,27 @@ pub type Transcript {
   names_used: Size = 0,
   literals_used: Size = 0,
 }
+  claim @recent.size <= recent_limit
+
+// What holds between the steps of a stream that's being read.
+pub spec fn Transcript.is_sound(self) -> Bool {
+  @totals.fit()
+    and @names_used <= @totals.names
+    and @literals_used <= @totals.literals
+    and @symbols.size == @size()
+    and (every name in @recent { is_name(name) and @has_used(name) })
+    and every at, token in @history.tokens {
+      @has_used(token) and (not is_name(token) or @symbols[at] <= known_name)
+    }
+}
+
+spec fn Transcript.has_used(self, token: Token) -> Bool {
+  if is_name(token) {
+    token - first_name < @names_used
+  } else {
+    token - first_literal < @literals_used
+  }
+}
 
 pub fn Transcript.new(totals: Totals) -> Transcript {
   Transcript { totals, history: History.new() }
@@ -88,8 +134,20 @@ pub fn Transcript.new(totals: Totals) -> Transcript {
 
 pub fn Transcript.size(self) -> Size { @history.tokens.size }
 
+spec fn Transcript.can_take(self, token: Token) -> Bool {
+  @totals.has(token)
+    and if is_name(token) {
+      token - first_name <= @names_used
+    } else {
+      token - first_literal <= @literals_used
+    }
+}
+
 // Names and literals have to be numbered in order of their first use.
 pub fn Transcript.push(edit self, token: Token) {
+  claim @history.tokens == old @history.tokens + [token] and @totals == old @totals
+  claim if (old self).is_sound() and (old self).can_take(token) { @is_sound() }
+
   symbol = if is_name(token) {
     @use_name(token)
   } else if token >= first_literal {
@@ -124,6 +182,8 @@ fn Transcript.use_literal(edit self, literal: Token) -> Int {
 
 // A name says little about what comes next, so after one, the token before it is the context.
 fn Transcript.step_context(self, at: Size) -> Size {
+  require at <= @size()
+
   all = @history.tokens
   if at == 0 { return first_step_context + class_of(tokens.end_of_file) }
   if at >= 2 and is_name(all[at - 1]) {
@@ -188,6 +248,14 @@ pub fn Transcript.read_step(
   edit book: Codebook,
   edit reader: bits.Reader,
 ) -> RenamedCopy? {
+  proved require @is_sound()
+    and are_sizes(book.sizes())
+    and @size() < limit <= @size() + shapes.max_length
+
+  claim @totals == old @totals and book.sizes() == (old book).sizes()
+  claim if succeeds { @is_sound() and (old self).size() < @size() <= limit }
+  claim if succeeds and result is some(repeat) { repeat.from < repeat.to and repeat.length > 0 }
+
   // No archive, however it was made, gets a copy past the reader that isn't one to one.
   claim if succeeds and result is some(repeat) {
     repeat.to == (old self).size()
@@ -216,10 +284,16 @@ fn Transcript.read_table_and_copy(
   edit book: Codebook,
   edit reader: bits.Reader,
 ) {
-  claim if succeeds { @size() == (old self).size() + repeat.length }
+  proved require @is_sound() and are_sizes(book.sizes()) and repeat.from < @size()
+
+  claim @totals == old @totals and book.sizes() == (old book).sizes()
+  claim if succeeds { @is_sound() and @size() == (old self).size() + repeat.length }
 
   var is_kept = false
   for offset in 0..repeat.length {
+    invariant @is_sound() and @size() == (old self).size() + offset
+    invariant @totals == old @totals and book.sizes() == (old book).sizes()
+
     source = repeat.from + offset
     original = @history.tokens[source]
     shape = shapes.within(@history.shapes[source], offset)
@@ -241,6 +315,11 @@ fn Transcript.read_token(
   edit book: Codebook,
   edit reader: bits.Reader,
 ) -> Token {
+  proved require @is_sound() and are_sizes(book.sizes())
+  proved require symbol != renamed_copy and symbol < first_built_in + first_literal
+
+  claim book.sizes() == (old book).sizes() and (fails or @can_take(result))
+
   if symbol < recent_limit { return @recent.get(symbol) else fail Damage.bad_number }
 
   token = match symbol {
