@@ -168,6 +168,7 @@ pub fn Mixer.code_bits<n, C: Coder>(edit self, edit coder: C, wanted: Size, widt
 // Codes a number below `end`, so that small ones take few bits (an Elias gamma code).
 pub fn Mixer.code_number<n, C: Coder>(edit self, edit coder: C, wanted: Size, end: Size) -> Size {
   claim if succeeds { result < end }
+  claim @situation_count() == (old self).situation_count()
 
   var width = 0
   while 2 << width <= end and @code_bit(edit coder, wanted + 1 >= 2 << width) { width += 1 }

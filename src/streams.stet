@@ -23,7 +23,9 @@ pub data Streams {
   comments: List<u32> = [],  // one for each comment mark in those gaps
 }
 
-pub fn Words.text_of(self, token: Token) -> [u8] {
+pub inline fn Words.text_of(self, token: Token) -> [u8] {
+  claim @spelling(token) == result
+
   if tokens.is_name(token) {
     @names[token - tokens.first_name]
   } else if token >= tokens.first_literal {
@@ -33,8 +35,15 @@ pub fn Words.text_of(self, token: Token) -> [u8] {
   }
 }
 
+pub spec fn Words.marks_in(self, gap: Int) -> Int {
+  (@gaps.get(gap) else []).count(byte => byte == comment_mark)
+}
+
+pub spec fn Words.mark_count(self, gaps: [u32]) -> Int { gaps.sum(gap => @marks_in(gap)) }
+
 pub fn split(sources: [[u8]]) -> Streams {
   claim result.is_joined_as(sources)
+  claim result.has_its_words() and result.comments.size == result.words.mark_count(result.gaps)
 
   var splitter = Splitter.new()
   for index, source in sources {
@@ -43,13 +52,13 @@ pub fn split(sources: [[u8]]) -> Streams {
     splitter.add_file(source, proof_only(sources[..index]))
   }
 
+  proof comments_are_counted(splitter.streams.steps(), [], splitter.streams.comment_texts())
+  proof marks_are_counted(splitter.streams, splitter.streams.gaps.size)
   take splitter.streams
 }
 
 pub proof fn joining_undoes_splitting(sources: [[u8]]) {
-  claim if split(sources) returns parts {
-    if parts.join() returns files { files == sources }
-  }
+  claim if split(sources) returns parts { parts.join() == sources }
 }
 
 type Splitter {
@@ -154,6 +163,9 @@ fn id_of(text: [u8], edit ids: Map<List<u8>, u32>, edit words: List<List<u8>>) -
 
 // Returns what's left of `room` after the files that `join` would make.
 pub fn Streams.after_joining(self, room: Budget) -> Budget {
+  proved require @has_its_words()
+  claim never panics
+
   var left = room
   for token in @tokens {
     left = left.after(
@@ -168,16 +180,23 @@ pub fn Streams.after_joining(self, room: Budget) -> Budget {
 
 // Returns the contents of each file.
 pub fn Streams.join(self) -> List<List<u8>> {
+  proved require @has_its_words() and @comments.size == @words.mark_count(@gaps)
+
+  claim never panics
   claim if joined(@steps(), [], @comment_texts()) is some(whole) { result == whole.files }
 
   var files = List<List<u8>>(), file = List<u8>(), next_comment = 0
   for at, token in @tokens {
-    invariant 0 <= next_comment <= @comments.size
+    invariant next_comment == @words.mark_count(@gaps[..at]) and next_comment <= @comments.size
     invariant joined(@steps()[..at], [], @comment_texts()[..next_comment]) == Joined { files, file }
 
     gap = @words.gaps[@gaps[at]]
+    prove @words.mark_count(@gaps[..at + 1]) <= @comments.size
     for offset, byte in gap {
-      invariant 0 <= next_comment <= @comments.size
+      invariant 0 <= next_comment
+        and next_comment + gap[offset..].count(each => each == comment_mark)
+          == @words.mark_count(@gaps[..at + 1])
+      invariant next_comment <= @comments.size
       invariant joined(@steps()[..at], gap[..offset], @comment_texts()[..next_comment])
         == Joined { files, file }
 
@@ -189,6 +208,7 @@ pub fn Streams.join(self) -> List<List<u8>> {
       }
     }
 
+    prove @words.spelling(token) is not none
     file.extend(@words.text_of(token))
     if token == tokens.end_of_file { files.push(replace(edit file, [])) }
   }

@@ -8,6 +8,7 @@ import leb128
 import parallel
 import ./budget { Budget }
 import ./damage { Damage }
+import ./dictionary
 import ./mixer { hash }
 import ./range_coder { Coder, Reader, Writer }
 
@@ -47,10 +48,13 @@ pub fn after_text(input: [u8], room: Budget) -> Budget fails Damage {
 // `room` is for the words themselves, once `after_text` has allowed for their text.
 pub fn decode(input: [u8], room: Budget = budget.unlimited) -> List<List<u8>> fails Damage {
   claim never panics
+  claim if succeeds { result.size < dictionary.flag }
 
   plain = parallel.map(blocks_in(input), ((size, code)) => decode_block(code, size)).flatten()
   _ = room.after(plain.count(byte => byte == 0), budget.per_word)
-  separated(plain)
+  words = separated(plain)
+  if words.size >= dictionary.flag { fail Damage.too_large }
+  words
 }
 
 fn joined(words: [List<u8>]) -> List<u8> {

@@ -97,3 +97,12 @@ proof fn comments_are_counted(steps: [Step], gap: [u8], comments: [[u8]]) {
     comments_are_counted(steps[..steps.size - 1], step.gap, comments)
   }
 }
+
+proof fn marks_are_counted(parts: Streams, end: Int) {
+  require parts.has_its_words(), 0 <= end <= parts.gaps.size
+
+  claim parts.words.mark_count(parts.gaps[..end])
+    == parts.steps()[..end].sum(step => step.gap.count_of(comment_mark))
+
+  if end > 0 { marks_are_counted(parts, end - 1) }
+}

@@ -18,6 +18,14 @@ pub fn encode(comments: [u32], gaps: [u32], copies: [RenamedCopy], words: Words)
 }
 
 pub fn decode(input: [u8], gaps: [u32], copies: [RenamedCopy], words: Words) -> List<u32> {
+  proved require grammar.are_in_order(copies, 0, gaps.size) and words.comments.size < 1 << 32
+  proved require every gap in gaps { gap < words.gaps.size }
+
+  claim never panics
+  claim if succeeds {
+    result.size == words.mark_count(gaps) and every id in result { id < words.comments.size }
+  }
+
   var reader = Reader.new(input)
   comments = code_comments(edit reader, [], gaps, copies, words)
   reader.finish()
@@ -26,6 +34,9 @@ pub fn decode(input: [u8], gaps: [u32], copies: [RenamedCopy], words: Words) -> 
 
 // Returns what's left of `room` after a comment, and its place, for each mark in these gaps.
 pub fn after_marks(gaps: [u32], words: Words, room: Budget) -> Budget {
+  proved require every gap in gaps { gap < words.gaps.size }
+  claim never panics
+
   mark_counts = mark_counts_of(words)
   var left = room
   for gap in gaps { left = left.after(mark_counts[gap], 12) }
@@ -33,6 +44,8 @@ pub fn after_marks(gaps: [u32], words: Words, room: Budget) -> Budget {
 }
 
 fn mark_counts_of(words: Words) -> List<Size> {
+  claim result.size == words.gaps.size and every id, count in result { count == words.marks_in(id) }
+
   words.gaps.map(gap => gap.count(byte => byte == comment_mark))
 }
 
@@ -44,11 +57,29 @@ fn code_comments<C: Coder>(
   copies: [RenamedCopy],
   words: Words,
 ) -> List<u32> fails Damage {
+  claim if succeeds {
+    result.size == words.mark_count(gaps) and every id in result { id < words.comments.size }
+  }
+
   mark_counts = mark_counts_of(words)
   var model = Model { mixer: mixer.new<3>(gaps.size / 8, 2), word_count: words.comments.size }
   var comments = List<u32>(), places = List<Size>()
+  spec var done = 0
   transcript.each_source(copies, gaps.size, (at, source) => {
+    invariant 0 <= done <= gaps.size and comments.size == words.mark_count(gaps[..done])
+    invariant model.word_count == words.comments.size
+      and every id in comments { id < words.comments.size }
+    invariant places.size == comments.size and every place in places { place < done }
+    invariant are_places(places, gaps, words)
+
+    spec done += 1
     for ordinal in 0..mark_counts[gaps[at]] {
+      invariant comments.size == words.mark_count(gaps[..at]) + ordinal
+      invariant model.word_count == words.comments.size
+        and every id in comments { id < words.comments.size }
+      invariant places.size == comments.size and every place in places { place <= at }
+      invariant are_places(places, gaps, words)
+
       if coder.is_overrun() { fail Damage.cut_short }
 
       var copied: u32? = none
@@ -64,6 +95,13 @@ fn code_comments<C: Coder>(
   comments
 }
 
+// Whether each comment's place is far enough on to have had that many marks by its end.
+spec fn are_places(places: [Size], gaps: [u32], words: Words) -> Bool {
+  every index, place in places {
+    place < gaps.size and index < words.mark_count(gaps[..place + 1])
+  }
+}
+
 type Way = copied | new | known
 
 type Model {
@@ -73,8 +111,11 @@ type Model {
   last_comment: u32 = 0,
   last_way: Way = :copied,
 }
+  claim @words_used <= @word_count and @mixer.situation_count() == 2
 
 fn Model.code<C: Coder>(edit self, edit coder: C, wanted: u32, copied: u32?) -> u32 {
+  claim @word_count == old @word_count and (fails or result == copied or result < @word_count)
+
   has_source = Int(copied is not none)
   @mixer.begin(
     [

@@ -21,6 +21,15 @@ pub fn encode(gaps: [u32], all: [Token], copies: [RenamedCopy], words: [List<u8>
 }
 
 pub fn decode(input: [u8], all: [Token], copies: [RenamedCopy], words: [List<u8>]) -> List<u32> {
+  proved require grammar.are_in_order(copies, 0, all.size) and words.size < 1 << 32
+
+  claim never panics
+  claim if succeeds {
+    result.size == all.size and every gap in result { gap < words.size }
+  }
+
+  if words.is_empty() and not all.is_empty() { fail Damage.bad_number }
+
   var reader = Reader.new(input), gaps = List.filled(all.size, u32(0))
   code_gaps(edit reader, edit gaps, all, copies, words)
   reader.finish()
@@ -75,10 +84,24 @@ fn code_gaps<C: Coder>(
   copies: [RenamedCopy],
   words: [List<u8>],
 ) fails Damage {
+  claim if every gap in old gaps { gap < words.size } {
+    every gap in gaps { gap < words.size }
+  }
+
   is_break = words.map(word => word.has('\n'))
   var quick = mixer.new<2>(all.size / 64, 1), full = mixer.new<6>(all.size, 4)
   var habits = Habits { file: 0 }
+  spec var done = 0
   transcript.each_source(copies, all.size, (at, source) => {
+    invariant quick.situation_count() == 1 and full.situation_count() == 4
+    invariant if every gap in old gaps { gap < words.size } {
+      every gap in gaps { gap < words.size }
+    }
+
+    invariant 0 <= habits.streak <= trusted_streak + done and -done <= habits.depth <= done
+    invariant habits.gap_before.size == class_count
+
+    spec done += 1
     next = class_of(all[at])
     source_gap = source.map(from => gaps[from])
 
