@@ -1,5 +1,6 @@
 import codec
 import ./packer { Sizes, pack_files }
+import ./reports
 import ./samples { Fragment, source_of }
 
 // Returns an archive's files, in order.
@@ -69,14 +70,36 @@ test "a change to any byte is refused, and so is an archive that's cut short or 
 }
 
 // This gets past the archive's own checksum, as a forger would, and so reaches the decoders.
-test "a forged archive is refused or has the same contents" (changes: List<(u16, u8)>, way: Way) {
-  var bytes = way.pack(sample_files())
+fn forged(take bytes: List<u8>, changes: [(u16, u8)]) -> List<u8> {
   bytes.truncate(bytes.size - 4)
   for (place, byte) in changes.first_items(3) { bytes[Int(place) % bytes.size] = byte }
   bytes.put_le32(crc.crc32(0, bytes))
+  bytes
+}
 
-  files = files_in(bytes) catch _ { return }
+test "a forged archive is refused or has the same contents" (changes: List<(u16, u8)>, way: Way) {
+  files = files_in(forged(way.pack(sample_files()), changes)) catch _ { return }
   expect files.map(file => file.contents) == sample_files().map(file => file.contents)
+}
+
+fn report_on(bytes: [u8]) {
+  opened = open(bytes)
+  listing = reports.listing(opened)
+  expect listing.lines().size == opened.file_count()
+  _ = reports.summary(opened)
+  for index in 0..opened.file_count() {
+    (part, place) = opened.find(opened.name_of(index)) else panic("it has that name")
+    _ = reports.copies_of(opened.unpack(part), place)
+  }
+}
+
+test "whichever byte is forged, an archive is refused or can be reported on" {
+  set_time_limit(120s)
+  bytes = each(Way.all).pack(sample_files())
+  report_on(bytes)
+  for at in 0..bytes.size - 4 {
+    report_on(forged(bytes, [(u16(at), bytes[at] ^ (1 << (at % 8)))])) catch Damage(_) {}
+  }
 }
 
 const ann: [u8] = embed "../example/ann.toy"

@@ -34,6 +34,15 @@ head -c 1000 odd.nsk > short.nsk
 expect_refusal 'its checksum is wrong' unpack short.nsk short
 test ! -e short
 
+# An empty folder, or a link that leads nowhere, is already there too.
+mkdir vacant
+ln -s nowhere dangling
+expect_refusal 'already exists' unpack odd.nsk vacant
+expect_refusal 'already exists' unpack odd.nsk dangling
+expect_refusal 'already exists' pack vacant dangling
+test ! -e nowhere
+rmdir vacant
+
 mkdir linked unfinished
 ln -s ../odd/nothing linked/link
 expect_refusal 'neither a file nor a folder' pack linked refused.nsk

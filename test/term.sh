@@ -9,6 +9,10 @@ timeout 30 "$PROGRAM" pack term term.nsk
 "$PROGRAM" unpack term.nsk back
 diff -r term back
 
+# The same files give the same archive, however many cores there are.
+STET_CORES=1 "$PROGRAM" pack term one_core.nsk
+cmp term.nsk one_core.nsk
+
 packed=$(wc -c < term.nsk)
 gzipped=$(for exercise in term/*; do cat "$exercise"/*; done | gzip | wc -c)
 test $((packed * 5)) -lt "$gzipped" || { echo "$packed bytes, and gzip makes $gzipped"; exit 1; }
