@@ -109,7 +109,6 @@ fn read_members(edit fields: Cursor, edit is_placed: [Bool]) -> List<Size> {
     start = end + offset_of(fields.varint_size())
     end = start + 1 + fields.varint_size()
     for member in start..end {
-      invariant are_placed(is_placed, old is_placed, members)
       invariant member == start or 0 < member <= is_placed.size
 
       if is_placed.get(member) != false { fail Damage.wrong_files }

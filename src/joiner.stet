@@ -48,8 +48,6 @@ pub fn Joiner.join(edit self, file: [Token], gaps: [u32], words: Words, room: Bu
   @size = 0
   var done: Size = 0
   loop {
-    invariant done <= file.size and identical(@gap_words, old @gap_words)
-
     (count, size) =
       join_short(file[done..], gaps[done..], words.heads, @gap_heads, edit @text[@size..])
     (done, @size) = (done + count, @size + size)

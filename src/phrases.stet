@@ -123,8 +123,6 @@ fn read_pieces(input: [u8], room: Budget, edit words: Words) {
     word.clear()
     var position: Size = 0
     loop {
-      invariant reader.context_count() == widths.size and pieces.count() == sequence.used_count()
-
       id = sequence.read(piece_context(position), edit reader)
       if id == 0 { break }
       if id == pieces.count() { _ = pieces.push(read_spelling(edit reader)) }

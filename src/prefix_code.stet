@@ -106,10 +106,6 @@ pub fn Code.rebuild(edit self) {
   weights[0] = 1
   for index, symbol in @seen[..@seen_count] {
     invariant 1 <= size <= index + 1 and every one in symbols { one <= escape }
-    invariant every one, now in @counts {
-      now <= (old @counts)[one] and (now > 0) == ((old @counts)[one] > 0)
-    }
-
     invariant every later in index..@seen_count { @counts[@seen[later]] == seen_counts[later] }
     invariant seen_counts[..index].sum() <= uses
     invariant weights[..size].sum() <= 1 + index + seen_counts[..index].sum()

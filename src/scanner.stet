@@ -65,6 +65,7 @@ pub simd fn Scanner.scan(edit self, source: [u8]) {
 
   var at: Size = 0
   loop {
+    // The padding's first zero stops every token, so each window lies inside `padded`.
     invariant at <= source.size and @padded.size == source.size + padding
     invariant @padded[source.size] == 0
     decreases source.size - at
@@ -169,8 +170,6 @@ inline fn bounds_in(window: [u8]) -> Bounds {
     not has_bit(pairs, k - 1) or not (has_bit(words, k) or has_bit(spaces, k))
   }
 
-  prove (pairs | (pairs <<% 1)) & (words | spaces) == 0 by bits
-
   // Pairs overlap in a run such as "===".
   stops = openings | (decimal_points >> 1) | (pairs & (pairs >> 1))
   bounds_of(words, letters, spaces, blanks, pairs, stops)
@@ -251,8 +250,6 @@ inline fn add_tokens(
 
   var missed = add_known_tokens(window, bounds.firsts, bounds.lasts, words, edit found, edit gaps)
   while missed != 0 {
-    invariant missed & ~bounds.lasts == 0
-
     last = masks.first_set_bit(missed)
     first = first_for(bounds.firsts, proof_only(bounds.lasts), missed)
     is_name = (bounds.letters >> first) & 1 == 1

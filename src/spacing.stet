@@ -363,7 +363,6 @@ fn SpacingReader.read_by_habit(
   var at = start
   loop {
     invariant @is_ready(words, all.size, at) and habits.have_words(@word_count)
-    invariant @gaps.size == old @gaps.size
 
     end = min(@surprises.last() else all.size, all.size)
     edit rest = @gaps[at..end]

@@ -46,11 +46,7 @@ pub fn split(sources: [[u8]]) -> Streams {
   claim result.has_its_words() and result.comments.size == result.words.mark_count(result.gaps)
 
   var splitter = Splitter.new()
-  for index, source in sources {
-    invariant splitter.streams.is_joined_as(sources[..index])
-
-    splitter.add_file(source, proof_only(sources[..index]))
-  }
+  for index, source in sources { splitter.add_file(source, proof_only(sources[..index])) }
 
   proof comments_are_counted(splitter.streams.steps(), [], splitter.streams.comment_texts())
   proof marks_are_counted(splitter.streams, splitter.streams.gaps.size)

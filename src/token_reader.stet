@@ -166,7 +166,6 @@ inline fn TokenReader.read_step(edit self, limit: Size) {
     @read_name(symbol, to)
   }
 
-  prove @words.has(token)
   @all[to] = token
   @done += 1
 }

@@ -104,8 +104,8 @@ inline fn note_uses(
   claim every at in start..all.size { is_distance(all, run, at, distances[at - start]) }
 
   for offset, token in all[start..] {
+    // A token's slot has its previous use, unless that was before the run.
     invariant are_last_uses(last_uses, all, run, start + offset, forgotten)
-    invariant every at in start..start + offset { is_distance(all, run, at, distances[at - start]) }
 
     now = forgotten + start + offset
     distances[offset] = u32(min(now - replace(edit last_uses[slot_of(token)], now), first_fixed))
@@ -168,6 +168,8 @@ pub inline fn Window.match_length(self, from: Size, to: Size, limit: Size) -> Si
 
   length = agreeing_length(@shapes, from, to, limit)
   proof agreeing_shapes_are_a_renaming(self, from, to, length)
+
+  // Where the shapes first differ, so does the renaming.
   prove length == limit or not is_renaming(@tokens, from, to, length + 1) by {
     if length < limit { shapes_decide(self, from, to, length) }
   }
@@ -199,10 +201,6 @@ simd fn agreeing_length(all: [Shape], from: Size, to: Size, limit: Size) -> Size
       lane_within(before[k], offsets[k]) != lane_within(after[k], offsets[k])
     })
 
-    prove every k in 0..lane_count {
-      has_bit(differing, k) == not agree_at(all, from, to, done + k)
-    }
-
     if differing != 0 { return done + masks.first_set_bit(differing) }
     done += lane_count
     for k in 0..lane_count { offsets[k] = offsets[k] +% lane_count }
@@ -228,8 +226,6 @@ proof fn shapes_decide(window: Window, from: Size, to: Size, offset: Size) {
 
   all = window.tokens
   (old_shape, new_shape) = (window.shapes[from + offset], window.shapes[to + offset])
-  prove is_shape_in_run(all, from, from + offset, old_shape)
-  prove is_shape_in_run(all, to, to + offset, new_shape)
   if is_name(all[from + offset]) and 0 < old_shape <= offset {
     prove all[from + offset - old_shape] == all[from + offset]
   }

@@ -37,8 +37,7 @@ pub fn Codebook.new(families: [Family]) -> Codebook {
   claim result.sizes() == sizes_of(families)
 
   var counts = List<List<Size>>(), codes = List<Code>()
-  for index, family in families {
-    invariant counts.map(each => each.size) == sizes_of(families[..index])
+  for family in families {
     invariant codes.size == counts.size
       and every context, code in codes { code.lengths.size == counts[context].size }
 

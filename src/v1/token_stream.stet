@@ -69,8 +69,6 @@ pub fn encode(all: [Token], totals: Totals) -> Encoded {
 
     spec planned = book
     for index, passage in passages {
-      invariant book.codes == planned.codes
-
       write_passage(script, passage, plans[index], proof_only(planned), edit book, edit writer)
       copies.extend(plans[index])
       done = passage.end
@@ -95,8 +93,6 @@ fn write_passage(
 
   var done = passage.start
   for repeat in copies {
-    invariant book.codes == planned.codes
-
     for at in done..repeat.to { write_token(script, at, edit book, edit writer) }
     write_copy(script, repeat, planned, edit book, edit writer)
     done = repeat.to + repeat.length
@@ -130,7 +126,6 @@ fn write_copy(
 
   fields = script.copy_fields(repeat)
   for at, field in fields {
-    invariant book.codes == planned.codes
     invariant writer.bit_count()
       == (old writer).bit_count() + fields[..at].sum(each => planned.price(each))
 
@@ -176,13 +171,8 @@ pub fn decode(input: [u8], totals: Totals) -> Decoded fails Damage {
     if script.size() > 0 { book.rebuild() }
     goal = round_goal(script.size(), totals)
     while script.size() < goal {
-      invariant is_reading(script, book, copies, totals)
-
       limit = passage_limit(script.size(), totals)
       loop {
-        invariant is_reading(script, book, copies, totals)
-        invariant script.size() < limit <= script.size() + shapes.max_length
-
         if script.read_step(limit, edit book, edit reader) is some(repeat) { copies.push(repeat) }
         if script.size() == limit or script.history.tokens.last() == tokens.end_of_file { break }
       }

@@ -292,7 +292,6 @@ fn Transcript.read_table_and_copy(
   var is_kept = false
   for offset in 0..repeat.length {
     invariant @is_sound() and @size() == (old self).size() + offset
-    invariant @totals == old @totals and book.sizes() == (old book).sizes()
 
     source = repeat.from + offset
     original = @history.tokens[source]
