@@ -5,6 +5,7 @@
 - SPEC.md doesn't say how to measure "beats spelling out the tokens". Here a copy, with its table, has to take strictly fewer bits of the token stream than its tokens would, in the code that's in force at that point. Spacing and comments don't count on either side.
 - "A whole term's work" is taken to be about 30,000 answers and 80 MB.
 - Nothing says how much size may be given up for speed. On such a term, blocks are slightly smaller than the first format. They were up to a sixth larger with fewer or more varied answers, and half as large again for thousands of identical files. Thousands of empty files take a few bytes each.
+- Nothing says what to do with an archive that stands for more than fits in memory, and a forged one can't be told from an honest one. Both are refused, unless `--no-limit` is given. So a sound archive, even an old one, may need that option on a machine that's small for it, and `pack` doesn't warn of that.
 
 ## Rules that must always hold
 1. Every file comes back exactly, under its own name, even one that isn't a valid program.
@@ -20,6 +21,7 @@
 - An archive keeps the names and contents of files, and empty folders. It doesn't keep permissions, owners or times.
 - `pack` refuses a folder that holds a link, a pipe or a device, and doesn't leave it out. It also refuses the leftovers of an interrupted save, such as `.partial-tree-of-x`, since those names can't be unpacked.
 - The archive that `pack` writes and the folder that `unpack` writes mustn't exist yet.
+- An archive may take about half of the memory, shared equally among the parts that can be read at once, which is one for each core. `explain` may refuse a block that `unpack` accepts, as it holds all of a block's files.
 - The same files always give the same archive.
 - Files go in blocks if there are at least 64, and no more than a quarter of their bytes are in files that are unlike any before them. Other files get the first format, which is many times slower.
 - The first release can't open an archive that has a block, or that has more than one part of about 16 MB in the first format.

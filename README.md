@@ -20,6 +20,8 @@ A compressor for source text whose matches survive consistent renaming. Two prog
 
 Without a file's name, `explain` shows the size of each stream. The exit code is 1 if the work failed, and 2 for a wrong command line.
 
+A small archive can stand for more than fits in memory, so one that would take over about half of it is refused. That's the machine's memory or the container's, or less if `STET_MEMORY=2G` says so. `--no-limit` reads such an archive anyway.
+
 ## How well it does
 
 | Input | Bytes | namesake | `xz -9e` |
@@ -61,25 +63,45 @@ Only its tokens matter, and a file doesn't have to follow even these.
 
 ## What's proved
 
-- Each copy that a planner chooses, with its table, has a lower price than spelling out its tokens. That a price is the number of bits that get written, and that the first format's writer follows its plan, are only tested.
+These hold for both formats, unless they name one. Only the ones about panics rule out a panic or a refusal. That ordinary files pack and unpack at all is tested.
+
+**Copies**
+
+- Within each copy that's written or read, each old name maps to one new name, no two map to the same one, and every other token is unchanged. No archive, however it was made, gets another kind of copy past a reader.
+- Each copy that's written, with its table, takes fewer bits than spelling out its tokens would in the codes that are in force. The price of a copy or a token is the number of bits that writing it adds.
+- Comparing two passages' shapes gives the exact length for which the renaming holds. Finding passages to compare is only tested.
+
+**Files**
+
+- `pack` makes no archive unless it has every listed name, and has been read back as the contents that were fetched for that name. The reading back is done on every run (see below). Listing the folder, fetching the right file, and `unpack`'s writing each file under the name that the archive gives it are only tested.
+- In the first format, joining undoes splitting, for any bytes.
 - Nothing is unpacked from an archive whose checksum is wrong.
-- The program only writes to the disk by the library's calls that save a new file and build a folder, and by creating files that didn't exist. That the library's calls overwrite nothing, and that those files go in the folder that's being built, are only tested.
 
-These are proved for the first format alone:
+**The disk**
 
-- Within each copy that's chosen or unpacked, each old name maps to one new name, no two map to the same one, and every other token is unchanged.
-- Comparing two passages' shapes never stops short while the renaming still holds. Finding passages to compare is only tested.
-- The lexer never panics and always moves forward, on any bytes.
+- The program only writes by the library's calls that save a new file and build a folder, and by creating files that didn't exist. It never asks for a folder to be replaced.
+- Those files are created below an open folder, which was found empty inside `.partial-tree-of-NAME`, beside the folder that's being unpacked. That this is the one that the library puts in place, that no name can lead out of it, and that the library's calls overwrite nothing, are only tested.
+
+**Panics**
+
+- On any bytes, the lexer and the scanner always move forward and never panic, unless a block has 2^31 distinct words.
+- No bytes make the second format's readers panic: the list of names and parts, and a block's words, tokens, spacing and comments. That leaves out a count that passes 2^56, a list of 2^31 words, and a check that each code is rebuilt before a symbol has four million uses.
+- No bytes make the first format's decoders of words, tokens, spacing and comments panic, nor its joining. That leaves out a count that passes 2^56, and building and reading its Huffman codes.
+- The code that calls those decoders in turn, and the reports, aren't covered. Nor is running out of memory or time.
 
 ## What's checked on every run
 
-- Every file returns exactly: before it saves anything, `pack` unpacks each block in memory and compares it with the files, and then reads the names and blocks back from the archive. It's proved that nothing that makes a block or an archive can skip its check. That the checks always pass is tested, on random bytes and broken programs, and so is that each block is given the right files.
-- Unpacking refuses any copy that isn't one to one, and compares the files with a checksum of the originals. As `pack` reads everything back, it can't save such a copy either. For blocks, that no such copy gets past this check is only tested.
+- Every file returns exactly: before it saves anything, `pack` unpacks each block in memory and compares it with the files, and then reads the names and blocks back from the archive. It's proved that nothing that makes a block or an archive can skip its check. That the checks always pass is tested, on random bytes and broken programs.
+- The proof of a block's matches relies on two checks: that a file's tokens have no end mark before the last, and that only whole files are forgotten.
+- Unpacking compares the files with a checksum of the originals.
+- The decoders count what they make against the limit on memory. The count is rough, and leaves out the reports' own lists, and what grows in step with the archive's size. Nothing limits the time that an archive takes, or the disk that it fills.
 
 ## What's only tested
 
-- That blocks split files and compare shapes just as the first format's plain code does.
-- That archives from the first release still open.
+- That blocks split files just as the first format's plain code does, and join them again.
+- That archives from earlier releases still open. test/archives has one from each, large enough for its codes to adapt as they do over a term.
 - The sizes, that a renamed program costs little more than its new names, and that a term packs in seconds.
-- Reading and writing folders, including that a crash or a full disk leaves the output whole or absent, and that an archive can't write outside its folder.
-- That a forged archive can't make the decoders panic. A small one can still stand for more data than fits in memory.
+- That the same files give the same archive, on one core or on several.
+- Reading and writing folders, including that a crash or a full disk leaves the output whole or absent.
+- That `explain` shows a block's copies in the right places (a `tested claim`).
+- That a forged archive can't cause a panic in the code that the proofs leave out, and that the limit on memory catches an archive that swells.
