@@ -165,5 +165,6 @@ test "two commands at once act as if one ran after the other" (writing: Writing)
 }
 
 test "whatever fails, the output is whole or absent" with scenarios {
+  set_time_limit(120s)
   with_term(() => check_all_or_nothing(each(Writing.all).arguments))
 }
