@@ -1,7 +1,8 @@
 import codec
+import tasks
 import ./packer { Sizes, pack_files }
 import ./reports
-import ./samples { Fragment, source_of }
+import ./samples { Entry, Fragment, Naming, listing, source_of }
 
 // Returns an archive's files, in order.
 fn files_in(bytes: [u8]) -> List<File> {
@@ -57,6 +58,29 @@ test "a renamed program costs its new names and a few bytes" {
   expect both - alone <= "1.toy evens xs acc x ".size + 8
 }
 
+// What's packed first decides which tokens and which table entries are cheap.
+type Opening = nothing | answers | short_listings | mixed_listing
+
+fn Opening.sources(self, entry: Entry) -> List<List<u8>> {
+  match self {
+    :nothing => []
+    :answers => List.filled_by(4, student => samples.answer(1, student))
+    :short_listings => List.filled_by(50, seed => listing(entry, :all_new, 3, seed))
+    :mixed_listing => [listing(entry, :reused, 300, 0)]
+  }
+}
+
+// In a test, CPU time is counted in calls and loop passes, so it's the same on every machine.
+test "the work of packing is in step with the input, however alike its passages are" {
+  set_time_limit(120s)
+  entry = each(Entry.all)
+  last = listing(entry, each(Naming.all), 3000, 99) + each([], samples.answer(1, 0))
+  files = named(each(Opening.all).sources(entry) + [last])
+  way = each(Way.first_format, Way.one_block)
+  limits = tasks.Limits { cpu: :total(12us * files.sum(file => file.contents.size)) }
+  expect tasks.isolated(limits: limits, () => way.pack(files)) succeeds
+}
+
 test "a change to any byte is refused, and so is an archive that's cut short or extended" {
   bytes = each(Way.all).pack(sample_files())
   for at in 0..bytes.size {
@@ -84,8 +108,8 @@ test "a forged archive is refused or has the same contents" (changes: List<(u16,
 
 fn report_on(bytes: [u8]) {
   opened = open(bytes)
-  listing = reports.listing(opened)
-  expect listing.lines().size == opened.file_count()
+  listed = reports.listing(opened)
+  expect listed.lines().size == opened.file_count()
   _ = reports.summary(opened)
   for index in 0..opened.file_count() {
     (part, place) = opened.find(opened.name_of(index)) else panic("it has that name")

@@ -107,3 +107,28 @@ pub fn answer(exercise: Int, student: Int, statement_count: Int = 30) -> List<u8
 
   copy lines.join(if student % 3 == 0 { "\n\t" } else { "  # done\n  " }).bytes
 }
+
+// A listing has one entry over and over, so each of its passages has the shape of many others.
+pub table Entry | text: Str {
+  word          | "A\n"
+  row           | "A,B\n"
+  declaration   | "let A = 0;\n"
+}
+
+// Where the names in a listing's entries come from.
+pub type Naming = all_new | reused | few
+
+pub fn listing(entry: Entry, naming: Naming, count: Size, seed: Int) -> List<u8> {
+  var rng = random.new(seed), text = ""
+  for line in 0..count {
+    name = match naming {
+      :all_new => "n{seed}_{line}"
+      :reused => "n{rng.below(count)}"
+      :few => "n{rng.below(40)}"
+    }
+
+    text.add(entry.text.replace("A", name).replace("B", "{name}_b"))
+  }
+
+  text.into_bytes()
+}
