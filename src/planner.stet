@@ -2,6 +2,7 @@
 // longest match that it finds, if that beats spelling out its tokens.
 import masks
 import ./chains { Chains }
+import ./effort { Effort }
 import ./fields { Writer }
 import ./grammar { RenamedCopy }
 import ./shapes
@@ -112,7 +113,7 @@ simd fn Planner.write_passage(edit self, is_twin: Bool) {
   start = @speller.done
   is_thorough = 4 * @spelled_count >= @token_count
 
-  var best = Match {}
+  var best = Match {}, effort = Effort.new(start, @speller.size())
   if is_twin {
     hash = chains.hash_of_whole(@speller.window.shapes[start..])
     @whole_chains.search(hash, search_depth, from => best.improve(@speller, from))
@@ -130,9 +131,12 @@ simd fn Planner.write_passage(edit self, is_twin: Bool) {
       best.improve(@speller, at - (last.to - last.from))
     }
 
-    if best.length < long_enough and is_anchor(@tokens(), at) { @search(edit best) }
-    if is_thorough and best.length < wide { @search_narrowly(edit best) }
+    if effort.allows_search(at) {
+      if best.length < long_enough and is_anchor(@tokens(), at) { @search(edit best) }
+      if is_thorough and best.length < wide { @search_narrowly(edit best) }
+    }
 
+    effort.spend(best.length)
     if best.length > 0 and @try_copy(best.from, best.length) {
       // What's inside a long copy can be found in its source.
       if is_thorough and best.length < long_enough { @link(at, best.length) }

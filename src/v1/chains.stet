@@ -22,9 +22,10 @@ pub fn Chains.of(all: [Shape]) -> Chains {
   Chains { links: parallel.map(widths, width => link(all, width)) }
 }
 
-// Calls `try_match` with earlier positions that may match `at`. It returns the match's length.
-pub inline fn Chains.search(self, at: Size, try_match: fn(Size) -> Size) {
-  var longest = 0
+// Calls `try_match` with earlier positions that may match `at`. It returns the match's length, and
+// this returns the longest.
+pub inline fn Chains.search(self, at: Size, try_match: fn(Size) -> Size) -> Size {
+  var longest: Size = 0
   for index, links in @links {
     var from = Int(at)
     for _ in 0..search_depth {
@@ -35,8 +36,10 @@ pub inline fn Chains.search(self, at: Size, try_match: fn(Size) -> Size) {
     }
 
     // A narrower chain would only add matches that are shorter than this width.
-    if longest >= widths[index] { return }
+    if longest >= widths[index] { break }
   }
+
+  longest
 }
 
 fn link(all: [Shape], width: Width) -> List<u32> {

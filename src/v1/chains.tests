@@ -29,7 +29,7 @@ test "a renamed program is found behind many that only begin like it" {
   at = history.tokens.size - length
 
   var found = List<Int>()
-  Chains.of(history.shapes).search(at, from => {
+  _ = Chains.of(history.shapes).search(at, from => {
     found.push(from)
     history.match_length(from, at, length)
   })

@@ -2,6 +2,7 @@
 // unless waiting for the next token would save more.
 import ./chains { Chains }
 import ./codebook { Codebook }
+import ../effort { Effort }
 import ../shapes
 import ../grammar { RenamedCopy }
 import ./transcript { Transcript }
@@ -54,6 +55,7 @@ pub fn plan(
 
   running_prices = running_prices_of(script, book, start, end)
   var copies = List<RenamedCopy>(), waiting: Choice? = none, at = start
+  var effort = Effort.new(start, end)
   while at < end {
     // A copy is only ever taken from `waiting`, which only ever comes from `best_at`.
     invariant every repeat in copies { is_allowed(script, book, repeat) }
@@ -62,7 +64,8 @@ pub fn plan(
     }
 
     saving_to_beat = waiting?.saving else 0
-    better = best_at(script, chains, book, at, running_prices[at - start..], saving_to_beat)
+    better =
+      best_at(script, chains, book, at, running_prices[at - start..], saving_to_beat, edit effort)
     if better is none and waiting is some(chosen) {
       copies.push(chosen.repeat)
       at = chosen.repeat.to + chosen.repeat.length
@@ -103,6 +106,7 @@ fn best_at(
   to: Size,
   running_prices: [Int],
   saving_to_beat: Int,
+  edit effort: Effort,
 ) -> Choice? {
   proved require saving_to_beat >= 0 and are_running_prices(script, book, to, running_prices)
 
@@ -110,8 +114,10 @@ fn best_at(
     choice.saving > 0 and is_allowed(script, book, choice.repeat)
   }
 
+  if not effort.allows_search(to) { return none }
+
   var best: Choice? = none, best_saving = saving_to_beat
-  chains.search(to, from => {
+  longest = chains.search(to, from => {
     invariant best_saving >= 0
 
     // A candidate has to save more than `best_saving`, and so more than nothing.
@@ -133,6 +139,7 @@ fn best_at(
     length
   })
 
+  effort.spend(longest)
   best
 }
 
