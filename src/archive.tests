@@ -1,8 +1,10 @@
 import codec
 import tasks
+import ./lexer
 import ./packer { Sizes, pack_files }
 import ./reports
 import ./samples { Entry, Fragment, Naming, listing, source_of }
+import ./shapes
 
 // Returns an archive's files, in order.
 fn files_in(bytes: [u8]) -> List<File> {
@@ -208,6 +210,34 @@ test "the parts that can be read at once share the budget" {
   read_within(bytes, some_room)
   read_within(bytes, 2 * some_room, core_count)
   expect read_within(bytes, some_room, core_count) fails Damage.too_large
+}
+
+// A passage is as long as a copy can be, and a file's last one may be too short for any.
+test "a block of twins takes the room of a few, however long they are and however many" {
+  set_time_limit(120s)
+  token_count = each(0, 1, 2) * shapes.max_length + each(0, 1, 2, 3, 5, 10, 100, 5000)
+  if token_count < 100 { return }
+
+  original = program_of(token_count)
+  is_renamed = each(false, true)
+  twins = List.filled_by(12, i => original.replace("v0_", if is_renamed { "w{i}_" } else { "v0_" }))
+
+  // Each token is held with its gap, and there's the text of one file.
+  room = 3 * 8 * token_count + original.size + 30_000
+  expect read_within(Way.one_block.pack(named(twins)), room) succeeds
+}
+
+// Its tokens, with the end of the file, are just this many.
+fn program_of(token_count: Size) -> List<u8> {
+  source = samples.answer(1, 0, token_count / 5)
+  var end = 0, count = 1
+  while count < token_count {
+    piece = lexer.piece_at(source, end)
+    count += Int(piece.kind != :spacing)
+    end = piece.end
+  }
+
+  copy source[..end]
 }
 
 test "explaining holds all of a block's files, so they count together" {
