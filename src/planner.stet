@@ -27,6 +27,9 @@ const near_bonus = 8
 
 const shortest_copy = 4
 
+// A long file's last passage may be cheaper to spell than to copy, if it's shorter than this.
+const short_tail = 256
+
 // The share of files that's kept is reckoned as if this many tokens had come before the first.
 const head_start = 1 << 17
 
@@ -40,6 +43,7 @@ pub type Planner {
   token_count: Size = 0,    // in the files before this one
   spelled_count: Size = 0,  // of those
   file_start: Size = 0,
+  is_repeat: Bool = false,  // whether each passage of the latest file was just one copy
   pub readonly file_copies: List<RenamedCopy> = [],  // those of the latest file
 }
 
@@ -67,20 +71,24 @@ pub fn Planner.add_file(edit self, file: [Token], word_count: Size, is_twin: Boo
 
   @file_copies.clear()
   @file_start = @speller.size()
-  for passage in file.chunks(shapes.max_length) {
+  @is_repeat = true
+  for number, passage in file.chunks(shapes.max_length) {
+    start = @speller.size()
     @speller.begin_passage(passage, word_count)
     @write_passage(is_twin)
+    is_one_copy = @speller.last_copy.to == start and @speller.last_copy.length == passage.size
+    if not is_one_copy and (number == 0 or passage.size >= short_tail) { @is_repeat = false }
   }
 }
 
-// A file is kept if it has much that's new, or if its twin might not find it in one other file. So
-// is a share of the rest, as the first answers may be unlike most.
+// A repeat is forgotten, since whatever is like it can be copied from its source. Another file is
+// kept if it has much that's new, or may have a twin. So is a share of the rest, as the first
+// answers may be unlike most.
 pub fn Planner.end_file(edit self, is_twin: Bool) {
   size = @speller.size() - @file_start
   spelled = size - @file_copies.sum(repeat => repeat.length)
-  is_kept = 3 * spelled > size
-    or (is_twin and (spelled > 0 or @file_copies.size > 1))
-    or (spelled > 0 and 16 * @file_start < @token_count + head_start)
+  is_in_share = spelled > 0 and 16 * @file_start < @token_count + head_start
+  is_kept = not @is_repeat and (3 * spelled > size or is_twin or is_in_share)
 
   @token_count += size
   @spelled_count += spelled
