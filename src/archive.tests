@@ -60,6 +60,12 @@ test "a renamed program costs its new names and a few bytes" {
   expect both - alone <= "1.toy evens xs acc x ".size + 8
 }
 
+test "thirty copies of a program that only declares names are stored almost once" {
+  program = listing(:declaration, :all_new, 500, 1)
+  expect pack_files(named(List.filled(30, program))).size - pack_files(named([program])).size
+    < 29 * 120
+}
+
 // What's packed first decides which tokens and which table entries are cheap.
 type Opening = nothing | answers | short_listings | mixed_listing
 
