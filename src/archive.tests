@@ -66,6 +66,39 @@ test "thirty copies of a program that only declares names are stored almost once
     < 29 * 120
 }
 
+fn renamed(source: [u8], names: [Str]) -> List<u8> {
+  var output = List<u8>(), at: Size = 0
+  while at < source.size {
+    end = lexer.piece_at(source, at).end
+    if names.any(name => name.bytes == source[at..end]) { output.extend("other_") }
+    output.extend(source[at..end])
+    at = end
+  }
+
+  output
+}
+
+// Once the codes have met a few twins, a name that's kept takes a bit or two of a table.
+fn expect_cheap_twin(way: Way, original: [u8], name_count: Size) {
+  twins = List.filled(3, copy original)
+  last = each(copy original, renamed(original, ["n1_7", "n7"]))
+  expect way.pack(named(twins + [last])).size - way.pack(named(twins)).size <= name_count / 4 + 64
+}
+
+test "a twin costs little more than its changed names, however alike its passages are" {
+  set_time_limit(120s)
+  (entry, count) = (each(Entry.all), each(300, 3000))
+  original = listing(entry, each(Naming.all), count, 1) + each([], samples.answer(1, 0))
+  way = each(Way.first_format, Way.one_block)
+  expect_cheap_twin(way, original, if entry == :row { 2 * count } else { count })
+}
+
+test "so does one in which several whole passages have the same shape" {
+  set_time_limit(120s)
+  count = 2 * shapes.max_length + 10
+  expect_cheap_twin(:one_block, listing(:word, :all_new, count, 1), count)
+}
+
 // What's packed first decides which tokens and which table entries are cheap.
 type Opening = nothing | answers | short_listings | mixed_listing
 
