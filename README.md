@@ -28,7 +28,7 @@ A small archive can stand for more than fits in memory, so one that would take o
 |-|-:|-:|-:|
 | A made-up term of 30,000 answers (test/make_term.py) | 78,330,651 | 3,391,637 | 15,827,408 |
 | The top level of Python's library | 4,742,373 | 869,213 | 901,316 |
-| Linux's C headers | 4,680,283 | 996,946 | 953,912 |
+| Linux's C headers | 4,680,283 | 996,940 | 953,912 |
 
 The term is generated to be full of renamed answers, so real work will gain less. The other two have few. xz was given the contents alone, without the files' names.
 

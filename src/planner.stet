@@ -36,7 +36,7 @@ const head_start = 1 << 17
 pub type Planner {
   speller: Speller,
   writer: Writer,
-  whole_chains: Chains,  // by the shapes of whole passages
+  whole_chains: Chains,  // by the shapes of whole passages, and their places in their files
   wide_chains: Chains,
   narrow_chains: Chains,
   draft: Draft,
@@ -123,7 +123,8 @@ simd fn Planner.write_passage(edit self, is_twin: Bool) {
 
   var best = Match {}, effort = Effort.new(start, @speller.size())
   if is_twin {
-    hash = chains.hash_of_whole(@speller.window.shapes[start..])
+    // A long file's passages may all have one shape, but only one has the same names.
+    hash = chains.hash_of_whole(@speller.window.shapes[start..]) +% u32.wrap(start - @file_start)
     @whole_chains.search(hash, search_depth, from => best.improve(@speller, from))
     @whole_chains.add(hash, start)
   }

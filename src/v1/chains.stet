@@ -1,6 +1,8 @@
 // Hash chains, which link each position to the last one where a passage of the same shape began.
 import parallel
+import ../mixer
 import ../shapes { Shape }
+import ../tokens
 
 const max_width = 256
 
@@ -15,11 +17,16 @@ const search_depth = 16
 
 const multiplier: u64 = 0x9e37_79b9_7f4a_7c15
 
-// For each width and position, the distance back to the next position of its chain.
-pub type Chains { links: List<List<u32>> }
+// A file whose whole shape is that of the one `distance` tokens before it.
+data Twin { start: Size, end: Size, distance: Size }
+
+pub type Chains {
+  links: List<List<u32>>,  // for each width and position, the distance to the next in its chain
+  twins: List<Twin>,
+}
 
 pub fn Chains.of(all: [Shape]) -> Chains {
-  Chains { links: parallel.map(widths, width => link(all, width)) }
+  Chains { links: parallel.map(widths, width => link(all, width)), twins: twins_in(all) }
 }
 
 // Calls `try_match` with earlier positions that may match `at`. It returns the match's length, and
@@ -39,7 +46,26 @@ pub inline fn Chains.search(self, at: Size, try_match: fn(Size) -> Size) -> Size
     if longest >= widths[index] { break }
   }
 
-  longest
+  // Where a file has one statement over and over, the chains only reach the last few of those.
+  twin = @twins.get(@twins.partition_point(one => one.end <= at)) else return longest
+  if twin.start <= at { max(longest, try_match(at - twin.distance)) } else { longest }
+}
+
+fn twins_in(all: [Shape]) -> List<Twin> {
+  var twins = List<Twin>(), latest_starts = Map<u64, Size>(), start: Size = 0, hash = u64(0)
+  for at, shape in all {
+    hash = mixer.hash(hash, shapes.within(shape, at - start))
+    if shape != shapes.first_fixed + tokens.end_of_file { continue }
+
+    if latest_starts.get(hash) is some(earlier) {
+      twins.push(Twin { start, end: at + 1, distance: start - earlier })
+    }
+
+    latest_starts[hash] = start
+    (start, hash) = (at + 1, 0)
+  }
+
+  twins
 }
 
 fn link(all: [Shape], width: Width) -> List<u32> {
