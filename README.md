@@ -38,12 +38,12 @@ That speed is for files that are much alike. The other two inputs take 1 to 2 se
 
 ## How it works
 
-Files that are much alike are packed in *blocks* of a few megabytes, one on each core, so that only a few are in memory at a time.
+Files that are much alike are packed in *blocks* of a few megabytes, one on each core, so that only a few are in memory at a time. Files with the same punctuation are never parted, so many large ones make a larger block.
 
 1. Files are grouped by their punctuation, which renaming doesn't change (packer, kinship).
 2. Each file is split into streams of tokens, spacing and comments (scanner, dictionary).
 3. Each name is replaced by the distance to its previous use, which renaming doesn't change either (window).
-4. Hash chains find earlier passages with the same shape (chains).
+4. Hash chains find earlier passages with the same shape (chains, effort).
 5. A passage is stored as a copy and a renaming table where that takes fewer bits than spelling it out (planner, speller). The token stream uses prefix codes, so both prices are exact (fields).
 6. Spacing is predicted from the author's habits and the copy's source (spacing), and each distinct word is stored once in a block (phrases).
 
@@ -101,6 +101,7 @@ These hold for both formats, unless they name one. Only the ones about panics ru
 - That blocks split files just as the first format's plain code does, and join them again.
 - That archives from earlier releases still open. test/archives has one from each, large enough for its codes to adapt as they do over a term.
 - The sizes, that a renamed program costs little more than its new names, and that a term packs in seconds.
+- That the work of packing is in step with the input, even for a list of words, and that many copies of a long file unpack in the memory of a few.
 - That the same files give the same archive, on one core or on several.
 - Reading and writing folders, including that a crash or a full disk leaves the output whole or absent.
 - That `explain` shows a block's copies in the right places (a `tested claim`).
