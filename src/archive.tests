@@ -251,6 +251,34 @@ test "the parts that can be read at once share the budget" {
   expect read_within(bytes, some_room, core_count) fails Damage.too_large
 }
 
+// Returns the least room in which one core can list the archive, to within a sixteenth.
+fn room_for(bytes: [u8]) -> Size {
+  var room: Size = 1000
+  loop {
+    if (reports.listing(open(bytes, Budget.of(room))) catch _ { "" }) != "" { return room }
+    room += room / 16
+  }
+}
+
+// Each word takes some 50 to 100 bytes as it's read, and half of the memory is room.
+test "any one list of words may take most of the room" {
+  (word, way) = (each("n1", "7", "#"), each(Way.first_format, Way.one_block))
+  bytes = way.pack(named_texts([List.filled_by(2000, i => "{word}{i}\n").join("")]))
+  expect read_within(bytes, 2000 * 140) succeeds
+  expect read_within(bytes, 2000 * 50) fails Damage.too_large
+}
+
+test "an archive that opens on one core opens on any number" (
+  lengths: List<u8>,
+  way: Way,
+  core_count: u8,
+) {
+  sources = ([u8(0)].list() + lengths.first_items(4)).map(length => "a = b;".repeat(length))
+  bytes = way.pack(named_texts(sources))
+  expect reports.listing(open(bytes, Budget.of(room_for(bytes)), core_count))
+    == reports.listing(open(bytes))
+}
+
 // A passage is as long as a copy can be, and a file's last one may be too short for any.
 test "a block of twins takes the room of a few, however long they are and however many" {
   set_time_limit(120s)
