@@ -12,6 +12,7 @@
 import crc
 import cursor { Cursor }
 import leb128
+import parallel
 import ./block { BlockReader }
 import ./budget { Budget }
 import ./counter
@@ -135,7 +136,8 @@ pub type Archive {
   names: Words,
   pub readonly names_size: Size,  // their bytes in the archive, unless they're in its one part
   body: Body,
-  room: Budget,  // for each part
+  pub readonly room: Budget,   // for a part that's read alone
+  pub readonly share: Budget,  // for each of the parts that are read at once
 }
   // Each file is in a part.
   claim if @body is :blocks(parts) {
@@ -144,7 +146,8 @@ pub type Archive {
     }
   }
 
-// `room` is shared among the parts that `core_count` cores may be decoding at once.
+// `room` is shared among the parts that `core_count` cores may be decoding at once. A part that
+// outgrows its share has to be read again alone, so that the cores never decide what's refused.
 pub fn open(input: [u8], room: Budget = budget.unlimited, core_count: Size = 1) -> Archive
     fails Damage {
   // Nothing is unpacked from an archive whose checksum is wrong.
@@ -154,7 +157,7 @@ pub fn open(input: [u8], room: Budget = budget.unlimited, core_count: Size = 1) 
     whole = v1.unpack(input, room)
     var names = Words.new()
     for file in whole.files { _ = names.push(file.name) }
-    return Archive { names, names_size: 0, body: :whole(whole), room }
+    return Archive { names, names_size: 0, body: :whole(whole), room, share: room }
   }
 
   if not input.starts_with(magic) { fail Damage.not_archive }
@@ -183,7 +186,7 @@ fn read_body(body: [u8], room: Budget, core_count: Size) -> Archive {
 
   if is_placed.has(false) { fail Damage.wrong_files }
   share = left.share(min(core_count, parts.size))
-  Archive { names, names_size: list.size, body: :blocks(parts), room: share }
+  Archive { names, names_size: list.size, body: :blocks(parts), room: left, share }
 }
 
 pub fn Archive.file_count(self) -> Size { @names.count() - 1 }
@@ -208,16 +211,33 @@ pub fn Archive.find(self, name: [u8]) -> (Size, Size)? {
   panic("each file is in a part")
 }
 
+// Returns what `read` makes of each part, given its number and its room. It uses all cores.
+pub inline fn Archive.map_parts<R: Owned>(
+  self,
+  read: pure fn(Size, Budget) -> R fails Damage,
+) -> List<R> fails Damage {
+  found = parallel.filled_by(@part_count(), part => {
+    some(read(part, @share)) catch :too_large { none }
+  })
+
+  var all = List<R>()
+  for part, one in take found { all.push(one else read(part, @room)) }
+  all
+}
+
 // Calls `visit` with the position and the contents of each of a part's files. Those are only known
 // to be right once this has succeeded.
-pub fn Archive.each_file<E>(self, part: Size, visit: fn(Size, [u8]) fails E) fails E | Damage {
+pub fn Archive.each_file<E>(self, part: Size, room: Budget, visit: fn(Size, [u8]) fails E)
+    fails E | Damage {
   match @body {
     :whole(whole) => for index, file in whole.files { visit(index, file.contents) }
     :blocks(parts) if parts[part].is_first_format() => {
-      for index, file in @unpack(part).files { visit(parts[part].members[index], file.contents) }
+      for index, file in @unpack(part, room).files {
+        visit(parts[part].members[index], file.contents)
+      }
     }
     :blocks(parts) => {
-      var reader = BlockReader.new(parts[part].block, @room)
+      var reader = BlockReader.new(parts[part].block, room)
       for index in parts[part].members {
         reader.read_file()
         visit(index, reader.file())
@@ -230,16 +250,16 @@ pub fn Archive.each_file<E>(self, part: Size, visit: fn(Size, [u8]) fails E) fai
 
 fn StoredPart.is_first_format(self) -> Bool { @block.starts_with(v1.magic) }
 
-pub fn Archive.unpack(self, part: Size) -> Unpacked fails Damage {
+pub fn Archive.unpack(self, part: Size, room: Budget) -> Unpacked fails Damage {
   match @body {
     :whole(whole) => whole
     :blocks(parts) if parts[part].is_first_format() => {
-      var unpacked = v1.unpack(parts[part].block, @room)
+      var unpacked = v1.unpack(parts[part].block, room)
       if unpacked.files.size != parts[part].members.size { fail Damage.wrong_files }
       for index, edit file in unpacked.files { file.name = @name_of(parts[part].members[index]) }
       unpacked
     }
     :blocks(parts) =>
-      block.unpack(parts[part].block, parts[part].members.map(i => @name_of(i)), @room)
+      block.unpack(parts[part].block, parts[part].members.map(i => @name_of(i)), room)
   }
 }

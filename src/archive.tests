@@ -12,7 +12,7 @@ fn files_in(bytes: [u8]) -> List<File> {
   var files =
     List.filled_by(opened.file_count(), i => File { name: opened.name_of(i), contents: [] })
   for part in 0..opened.part_count() {
-    opened.each_file(part, (index, contents) => { files[index].contents = contents })
+    opened.each_file(part, opened.room, (index, contents) => { files[index].contents = contents })
   }
 
   files
@@ -154,7 +154,7 @@ fn report_on(bytes: [u8]) {
   _ = reports.summary(opened)
   for index in 0..opened.file_count() {
     (part, place) = opened.find(opened.name_of(index)) else panic("it has that name")
-    _ = reports.copies_of(opened.unpack(part), place)
+    _ = reports.copies_of(opened.unpack(part, opened.room), place)
   }
 }
 
@@ -216,10 +216,11 @@ table Bomb   | text: Text {
   binary     | "\0".repeat(60_000)
 }
 
+// Reads each part in its share.
 fn read_within(bytes: [u8], room: Size, core_count: Size = 1) {
   opened = open(bytes, Budget.of(room), core_count)
   for part in 0..opened.part_count() {
-    opened.each_file(part, (_, _) => {})
+    opened.each_file(part, opened.share, (_, _) => {})
   }
 }
 
@@ -310,5 +311,5 @@ fn program_of(token_count: Size) -> List<u8> {
 test "explaining holds all of a block's files, so they count together" {
   bytes = Way.one_block.pack(named_texts(List.filled(100, samples.total.repeat(5))))
   read_within(bytes, 300_000)
-  expect open(bytes, Budget.of(300_000)).unpack(0) fails Damage.too_large
+  expect reports.summary(open(bytes, Budget.of(300_000))) fails Damage.too_large
 }

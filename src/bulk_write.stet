@@ -8,6 +8,7 @@ import system { Disk, FileName, OpenFile }
 import tasks
 import unix { FileControl, FileInfo }
 import ./archive { Archive }
+import ./damage { Damage }
 
 // Call this before anything is added to `tree`, which is to become `folder`. It returns false, with
 // nothing added, if that has to be left to the TreeWriter.
@@ -42,13 +43,26 @@ pub fn try_to_fill(folder: Path, opened: Archive, edit tree: TreeWriter) -> Bool
     cores.each(writer_count + 1, lane => {
       if lane == writer_count { return sync_until_written(top, folder) }
       while not tasks.is_canceled() and Progress.take_part() is some(part) {
-        opened.each_file(
-          part,
-          (index, contents) => add_file(top, opened.name_of(index), contents, folder),
-        )
+        var written: Size = 0
+        opened.each_file(part, opened.share, (index, contents) => {
+          add_file(top, opened.name_of(index), contents, folder)
+          written += 1
+        }) catch Damage(:too_large) {
+          Progress.put_off(part, written)
+        }
+
         Progress.finish_part()
       }
     })
+
+    // A part that outgrew its share is read again alone, for the rest of its files.
+    for (part, written) in Progress.parts_put_off() {
+      var seen = 0
+      opened.each_file(part, opened.room, (index, contents) => {
+        if seen >= written { add_file(top, opened.name_of(index), contents, folder) }
+        seen += 1
+      })
+    }
   }
 
   sync(top, folder)
@@ -111,15 +125,24 @@ spec fn is_entry(at: system.At, folder: system.FileId, name: [u8]) -> Bool {
   at is :below(id, names) and id == folder and (names == name or names == "\0")
 }
 
-type Parts { count: Size, taken: Size = 0, finished: Size = 0 }
+type Parts {
+  count: Size,
+  taken: Size = 0,
+  finished: Size = 0,
+  too_large: List<(Size, Size)> = [],  // with how many of each one's files have been written
+}
 
-locked port Progress = Parts { take_part, finish_part, is_finished }
+locked port Progress = Parts { take_part, put_off, finish_part, is_finished, parts_put_off }
 
 fn Parts.take_part(edit self) -> Size? {
   if @taken == @count { return none }
   @taken += 1
   @taken - 1
 }
+
+fn Parts.put_off(edit self, part: Size, written: Size) { @too_large.push((part, written)) }
+
+fn Parts.parts_put_off(self) -> List<(Size, Size)> { @too_large.sorted() }
 
 fn Parts.finish_part(edit self) { @finished += 1 }
 

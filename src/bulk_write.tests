@@ -1,4 +1,5 @@
 import server/scenarios { read_file, run_command }
+import ./budget { Budget }
 import ./packer { Sizes, pack_files }
 import ./unpacked { File }
 
@@ -22,5 +23,38 @@ test "the folder that's found is the one that the save puts in place" with scena
   scenarios.run(run_unpack, autostart: false, () => {
     expect run_command("").stdout == "true\n"
     expect read_file("back/a") == "a" and read_file("back/b/c") == "b/c"
+  })
+}
+
+// The files of each folder are a part, and the later ones outgrow a share of the room.
+fn growing_files() -> List<File> {
+  List.filled_by(9, i => {
+    contents = "{["a;", "b*", "c-"][i / 3].repeat(40 + 5000 * (i % 3))}{i}"
+    File { name: copy "{i / 3}/{i}".bytes, contents: copy contents.bytes }
+  })
+}
+
+fn unpack_growing_parts() -> u8 {
+  sizes = Sizes { fewest_files: 1, fewest_alike: 0, novel_eighths: 8 }
+  bytes = pack_files(growing_files(), sizes)
+  {
+    opened = archive.open(bytes, Budget.of(350_000), 64)
+    Console.print("{opened.part_count()}")
+    file_trees.save_tree_with("back", system.TreeOptions { max_total_bytes: 100 }, (edit tree) => {
+      Console.print("{try_to_fill("back", opened, edit tree)}")
+    })
+  } catch _ {
+    return 1
+  }
+
+  0
+}
+
+test "parts that outgrow their shares halfway have each file written once" with scenarios {
+  scenarios.run(unpack_growing_parts, autostart: false, () => {
+    expect run_command("").stdout == "3\ntrue\n"
+    for file in growing_files() {
+      expect read_file("back/{file.name.utf8_lossy()}") == file.contents.utf8_lossy()
+    }
   })
 }

@@ -97,7 +97,7 @@ pub fn write(folder: Path, opened: Archive) {
     if opened.part_count() > 1 and bulk_write.try_to_fill(folder, opened, edit tree) { return }
 
     for part in 0..opened.part_count() {
-      opened.each_file(part, (index, contents) => {
+      opened.each_file(part, opened.room, (index, contents) => {
         name = system.decode_file_name(opened.name_of(index))
         if name.strip_suffix("/") is some(path) and contents.is_empty() {
           tree.add_folder(path)

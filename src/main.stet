@@ -86,7 +86,7 @@ fn explain(opened: Archive, name: Text?) -> Text {
   wanted = name else return reports.summary(opened)
   (part, index) = opened.find(system.raw_name_bytes(wanted))
     else fail error.other("the archive has no file named {wanted}")
-  reports.copies_of(opened.unpack(part), index)
+  reports.copies_of(opened.unpack(part, opened.room), index)
 }
 
 fn print(text: Str) { io.with_stdout(add => add(text)) }

@@ -19,7 +19,7 @@ fn members_of(files: [File], sizes: Sizes) -> List<List<Size>> {
   opened = archive.open(bytes)
   List.filled_by(opened.part_count(), part => {
     var members = List<Size>()
-    opened.each_file(part, (index, contents) => {
+    opened.each_file(part, opened.room, (index, contents) => {
       expect File { name: opened.name_of(index), contents } == files[index]
       members.push(index)
     })

@@ -1,5 +1,4 @@
 // Describes what's in an archive, for people to read.
-import parallel
 import printf
 import ./archive { Archive }
 import ./streams { Streams, comment_mark }
@@ -13,9 +12,9 @@ fn shown(name: [u8]) -> Text { printf.replace_control_chars(name.utf8_lossy()) }
 // Each file's size and name.
 pub fn listing(opened: Archive) -> Text {
   var sizes = List.filled(opened.file_count(), 0)
-  found = parallel.filled_by(opened.part_count(), part => {
+  found = opened.map_parts((part, room) => {
     var part_sizes = List<(Size, Size)>()
-    opened.each_file(part, (index, contents) => part_sizes.push((index, contents.size)))
+    opened.each_file(part, room, (index, contents) => part_sizes.push((index, contents.size)))
     part_sizes
   })
 
@@ -31,8 +30,8 @@ pub fn listing(opened: Archive) -> Text {
 
 // How much was copied, and the size of each stream.
 pub fn summary(opened: Archive) -> Text {
-  parts = parallel.filled_by(opened.part_count(), part => {
-    Unpacked { streams: part_streams, copies, section_sizes, .. } = opened.unpack(part)
+  parts = opened.map_parts((part, room) => {
+    Unpacked { streams: part_streams, copies, section_sizes, .. } = opened.unpack(part, room)
     (part_streams.tokens.size, copies, section_sizes)
   })
 
