@@ -153,18 +153,19 @@ pub fn open(input: [u8], room: Budget = budget.unlimited, core_count: Size = 1) 
   // Nothing is unpacked from an archive whose checksum is wrong.
   claim if succeeds { is_sealed(input) }
 
+  left = room.after(input.size)
   if input.starts_with(v1.magic) {
-    whole = v1.unpack(input, room)
+    whole = v1.unpack(input, left)
     var names = Words.new()
     for file in whole.files { _ = names.push(file.name) }
-    return Archive { names, names_size: 0, body: :whole(whole), room, share: room }
+    return Archive { names, names_size: 0, body: :whole(whole), room: left, share: left }
   }
 
   if not input.starts_with(magic) { fail Damage.not_archive }
   if not is_sealed(input) { fail Damage.bad_checksum }
 
   body = input.slice(magic.size, input.size - 4) else fail Damage.cut_short
-  read_body(body, room, core_count) catch cursor.Error(_) { fail Damage.cut_short }
+  read_body(body, left, core_count) catch cursor.Error(_) { fail Damage.cut_short }
 }
 
 fn read_body(body: [u8], room: Budget, core_count: Size) -> Archive {
@@ -174,6 +175,7 @@ fn read_body(body: [u8], room: Budget, core_count: Size) -> Archive {
   list = fields.length_prefixed()
   var left = room
   names = phrases.decode_within(list, edit left)
+  left = left.after(names.count() - 1, budget.per_file)
   var is_placed = List.filled(names.count() - 1, false)
   while not fields.is_at_end() {
     invariant is_placed.size == names.count() - 1 and every index, is_in in is_placed {

@@ -230,9 +230,9 @@ test "an archive that stands for more than its budget is refused" {
   bytes = way.pack(named_texts([bomb.text]))
   read_within(bytes, 4_000_000)
 
-  // In a block each mark takes a bit or more, so those can't outgrow the archive.
-  if (bomb, way) == (:marks, :one_block) { return }
-  expect read_within(bytes, 300_000) fails Damage.too_large
+  // A block holds less for each mark than the first format does.
+  room = if (bomb, way) == (:marks, :one_block) { 120_000 } else { 300_000 }
+  expect read_within(bytes, room) fails Damage.too_large
 }
 
 test "so is one with too many names" {

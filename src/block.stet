@@ -143,14 +143,10 @@ pub fn BlockReader.read_file(edit self) fails Damage {
   claim never panics except [counter.add, dictionary.run_out_of_ids, prefix_code.miss_a_rebuild]
 
   @tokens.read_file(@joiner.after_text(@room))
-  @spacing.read_file(@tokens.tokens(), @tokens.start, @tokens.copies, @joiner.gap_words)
+  left = @tokens.after_tokens(@room)
+  @spacing.read_file(@tokens.tokens(), @tokens.start, @tokens.copies, @joiner.gap_words, left)
   file = @tokens.file()
-  @joiner.join(
-    file,
-    @spacing.gaps[@tokens.start..][..file.size],
-    @tokens.words,
-    @tokens.after_tokens(@room),
-  )
+  @joiner.join(file, @spacing.gaps[@tokens.start..][..file.size], @tokens.words, left)
   @checksum = crc.crc32(@checksum, @file())
 }
 

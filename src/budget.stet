@@ -1,5 +1,8 @@
 // A small archive can stand for more than fits in memory, whether or not it's forged. So each
 // decoder is told how many bytes it may take, and counts whatever can grow far beyond its input.
+//
+// The count has to be within about a factor of two of the truth, either way, which
+// slow/memory_limit.py checks.
 import ./damage { Damage }
 
 pub type Budget { left: Size }
@@ -22,5 +25,8 @@ pub inline fn Budget.after(self, count: Size, size: u8 = 1) -> Budget fails Dama
 pub fn Budget.share(self, count: Size) -> Budget { Budget { left: @left / max(count, 1) } }
 
 // About how many bytes each of these takes, in all the lists that have it.
-pub const per_word: u8 = 128
-pub const per_word_byte: u8 = 3
+pub const per_word: u8 = 80
+pub const per_word_byte: u8 = 2
+pub const per_mixed_byte: u8 = 3  // of a word in the slower kind of list
+pub const per_file: u8 = 48       // apart from its name and its contents
+pub const per_copy: u8 = 24

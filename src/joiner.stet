@@ -37,8 +37,10 @@ pub fn Joiner.new(take gap_words: Words, take comment_words: Words, comments: [u
 
 pub fn Joiner.file(self) -> [u8] { @text[..@size] }
 
-// Returns what's left of `room` after the longest file so far.
-pub fn Joiner.after_text(self, room: Budget) -> Budget { room.after(@text.size) }
+// Returns what's left of `room` after the longest file so far, and the comments' numbers.
+pub fn Joiner.after_text(self, room: Budget) -> Budget { @after_comments(room).after(@text.size) }
+
+fn Joiner.after_comments(self, room: Budget) -> Budget { room.after(@comments.size, 4) }
 
 pub fn Joiner.join(edit self, file: [Token], gaps: [u32], words: Words, room: Budget) {
   require file.size == gaps.size
@@ -108,7 +110,7 @@ fn Joiner.add_gap(edit self, gap: u32, room: Budget) {
       comment = @order.read(0, edit @reader)
       if comment >= @comment_words.count() { fail Damage.bad_number }
       @comments.push(comment)
-      append(@comment_words.text_of(comment), room, edit @text, edit @size)
+      append(@comment_words.text_of(comment), @after_comments(room), edit @text, edit @size)
     }
 
     append(spaces, room, edit @text, edit @size)

@@ -7,6 +7,7 @@
 // A file's fields are its way, how many gaps are surprises, where those are, and then the gaps that
 // have to be written, in order.
 import masks
+import ./budget { Budget }
 import ./counter
 import ./damage { Damage }
 import ./dictionary { Words }
@@ -287,6 +288,7 @@ pub fn SpacingReader.read_file(
   start: Size,
   copies: [RenamedCopy],
   words: Words,
+  room: Budget,
 ) {
   proved require words.count() == @word_count
   proved require start <= all.size and grammar.are_in_order(copies, start, all.size)
@@ -294,7 +296,7 @@ pub fn SpacingReader.read_file(
 
   way = Int(@reader.symbol(way_context))
   style = if way >= own_style { blank } else { @styles.slots.get(way) else fail Damage.bad_number }
-  @read_surprises(start, all.size)
+  @read_surprises(start, all.size, room)
   @gaps.grow_to(all.size, 0)
 
   var habits = Habits.new(style), done = start
@@ -325,13 +327,15 @@ spec fn SpacingReader.is_ready(self, words: Words, end: Int, at: Int) -> Bool {
   words.count() == @word_count and at <= end <= @gaps.size and are_ahead(@surprises, at)
 }
 
-fn SpacingReader.read_surprises(edit self, start: Size, end: Size) {
+fn SpacingReader.read_surprises(edit self, start: Size, end: Size, room: Budget) {
   proved require start <= end
   claim if succeeds { are_ahead(@surprises, start) }
 
   @surprises.clear()
   var next = start
-  for _ in 0..@reader.number(count_context, end - start + 1) {
+  count = @reader.number(count_context, end - start + 1)
+  _ = room.after(count, 8)
+  for _ in 0..count {
     invariant start <= next <= end
     invariant every index, place in @surprises {
       start <= place < next and every earlier in @surprises[..index] { earlier < place }

@@ -110,8 +110,11 @@ pub fn TokenReader.tokens(self) -> [Token] { @all[..@done] }
 // The tokens of the latest file.
 pub fn TokenReader.file(self) -> [Token] { @all[@start..@done] }
 
-// Returns what's left of `room` after the most tokens that there have been, with a gap for each.
-pub fn TokenReader.after_tokens(self, room: Budget) -> Budget { room.after(@all.size, 8) }
+// Returns what's left of `room` after the most tokens that there have been, with a gap for each,
+// and the latest file's copies.
+pub fn TokenReader.after_tokens(self, room: Budget) -> Budget {
+  room.after(@all.size, 8).after(@copies.size, budget.per_copy)
+}
 
 pub fn TokenReader.read_file(edit self, room: Budget = budget.unlimited) {
   if not @is_kept { @done = @start }

@@ -41,7 +41,7 @@ fn blocks_in(input: [u8]) -> List<(Size, [u8])> {
 // Returns what's left of `room` after a list's text, without decoding it.
 pub fn after_text(input: [u8], room: Budget) -> Budget fails Damage {
   var left = room
-  for (size, _) in blocks_in(input) { left = left.after(size, budget.per_word_byte) }
+  for (size, _) in blocks_in(input) { left = left.after(size, budget.per_mixed_byte) }
   left
 }
 
@@ -50,8 +50,23 @@ pub fn decode(input: [u8], room: Budget = budget.unlimited) -> List<List<u8>> fa
   claim never panics
   claim if succeeds { result.size < dictionary.flag }
 
-  plain = parallel.map(blocks_in(input), ((size, code)) => decode_block(code, size)).flatten()
-  _ = room.after(plain.count(byte => byte == 0), budget.per_word)
+  var left = room
+  words_in(decode_text(input), edit left)
+}
+
+// This is the slow half of `decode`, which several lists can do at once.
+pub fn decode_text(input: [u8]) -> List<u8> fails Damage {
+  claim never panics
+
+  parallel.map(blocks_in(input), ((size, code)) => decode_block(code, size)).flatten()
+}
+
+// This is the other half, which takes what the words need out of `room`.
+pub fn words_in(take plain: List<u8>, edit room: Budget) -> List<List<u8>> fails Damage {
+  claim never panics
+  claim if succeeds { result.size < dictionary.flag }
+
+  room = room.after(plain.count(byte => byte == 0), budget.per_word)
   words = separated(plain)
   if words.size >= dictionary.flag { fail Damage.too_large }
   words

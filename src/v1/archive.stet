@@ -108,20 +108,18 @@ pub fn unpack(input: [u8], room: Budget = budget.unlimited) -> Unpacked fails Da
 
   // A token takes about this many bytes, with its shape, its symbol and its gap.
   var left = room.after(frame.token_count, 16)
-  list_count = Int(Section.tokens)
-  for list in frame.sections[..list_count] { left = word_lists.after_text(list, left) }
-  for_each_list = left.share(list_count)
+  for list in frame.sections[..Int(Section.tokens)] { left = word_lists.after_text(list, left) }
 
-  lists = parallel.map(
-    frame.sections[..Int(Section.comment_words)],
-    bytes => word_lists.decode(bytes, for_each_list),
-  )
+  var lists = List<List<List<u8>>>()
+  texts = parallel.map(frame.sections[..Int(Section.comment_words)], word_lists.decode_text)
+  for text in take texts { lists.push(word_lists.words_in(text, edit left)) }
   [file_names, names, literals, gap_words] = lists else panic("four lists come before the comments")
+  left = left.after(file_names.size, budget.per_file)
   totals = Totals { tokens: frame.token_count, names: names.size, literals: literals.size }
 
   // The text of the comments is the slowest list to read, and these streams don't need it.
-  (comment_words, (tokens, copies, gaps)) = parallel.both_complete(
-    () => word_lists.decode(frame.section(:comment_words), for_each_list),
+  (comment_text, (tokens, copies, gaps)) = parallel.both_complete(
+    () => word_lists.decode_text(frame.section(:comment_words)),
     () => {
       token_stream.Decoded { tokens, copies } = token_stream.decode(frame.section(:tokens), totals)
       gaps = spacing.decode(frame.section(:spacing), tokens, copies, gap_words)
@@ -129,12 +127,9 @@ pub fn unpack(input: [u8], room: Budget = budget.unlimited) -> Unpacked fails Da
     },
   )
 
+  comment_words = word_lists.words_in(comment_text, edit left)
   words = Words { names, literals, gaps: gap_words, comments: comment_words }
-  for count in [file_names.size, names.size, literals.size, gap_words.size, comment_words.size] {
-    left = left.after(count, budget.per_word)
-  }
-
-  left = comments.after_marks(gaps, words, left.after(copies.size, 24))
+  left = comments.after_marks(gaps, words, left.after(copies.size, budget.per_copy))
   used_comments = comments.decode(frame.section(:comments), gaps, copies, words)
   parts = Streams { words, tokens, gaps, comments: used_comments }
 
