@@ -1,0 +1,44 @@
+#!/bin/sh
+# Packs 2,000 answers with ten attempts each, where each attempt changes one line of the last.
+set -eu
+
+python3 "$(dirname "$0")/make_term.py" term 4 500
+python3 - <<'END'
+import glob, os, pathlib, random
+rng = random.Random(1)
+
+def write(path, contents):
+    os.makedirs(os.path.dirname(path), exist_ok=True)
+    pathlib.Path(path).write_bytes(contents)
+
+histories = []
+for path in sorted(glob.glob("term/*/*")):
+    attempts = [pathlib.Path(path).read_bytes()]
+    while len(attempts) < 10:
+        lines = attempts[-1].split(b"\n")
+        lines[rng.randrange(len(lines))] = b"print(%d);" % rng.randrange(100)
+        attempts.append(b"\n".join(lines))
+    histories.append(attempts)
+
+    folder = path.removeprefix("term/").removesuffix(".toy")
+    write(f"first/{folder}/try0.toy", attempts[0])
+    for number, attempt in enumerate(attempts):
+        write(f"by_student/{folder}/try{number}.toy", attempt)
+
+# Without its zeros, a running number doesn't sort in order of arrival.
+arrivals = histories * 10
+rng.shuffle(arrivals)
+for number, attempts in enumerate(arrivals):
+    write(f"by_arrival/{number:05}.toy", attempts[0])
+    write(f"unpadded/{number}.toy", attempts.pop(0))
+END
+
+"$PROGRAM" pack first first.nsk
+for naming in by_student by_arrival unpadded; do
+  # This takes under a second. The limit leaves room for a slow and busy machine.
+  timeout 30 "$PROGRAM" pack $naming $naming.nsk
+  "$PROGRAM" unpack $naming.nsk back_$naming
+  diff -r $naming back_$naming
+  later=$(($(wc -c < $naming.nsk) - $(wc -c < first.nsk)))
+  test $later -le $((35 * 18000)) || { echo "$naming: $((later / 18000)) bytes an attempt"; exit 1; }
+done
