@@ -1,9 +1,10 @@
 import codec
+import random
 import tasks
 import ./lexer
 import ./packer { Sizes, pack_files }
 import ./reports
-import ./samples { Entry, Fragment, Naming, listing, source_of }
+import ./samples { Change, Entry, Fragment, Naming, listing, source_of }
 import ./shapes
 
 // Returns an archive's files, in order.
@@ -97,6 +98,61 @@ test "so does one in which several whole passages have the same shape" {
   set_time_limit(120s)
   count = 2 * shapes.max_length + 10
   expect_cheap_twin(:one_block, listing(:word, :all_new, count, 1), count)
+}
+
+type Work = answer | declarations | words | results | long_line
+
+fn Work.first_attempt(self, student: Int) -> List<u8> {
+  match self {
+    :answer => samples.answer(1, student, 60).replace("v", "s{student}")
+    :declarations => listing(:declaration, :all_new, 100, student)
+    :words => listing(:word, :all_new, 100, student)
+    :results => samples.results(100, student)
+    :long_line => samples.results(100, student).replace("\n", ",") + samples.answer(student, 0, 8)
+  }
+}
+
+// The new line is unlike the others, or has just their shape.
+fn Work.new_line(self, is_alike: Bool, number: Int) -> Text {
+  match self {
+    :declarations if is_alike => "let added{number} = 0;"
+    :words if is_alike => "added{number}"
+    :results if is_alike => "{number},{number}"
+    else => "print({number});"
+  }
+}
+
+// The first format, one block, and blocks that are as small as they may be.
+const layouts: List<Sizes> = [
+  Sizes { fewest_alike: 1000 },
+  Sizes { fewest_alike: 0, novel_eighths: 8 },
+  Sizes { fewest_alike: 0, novel_eighths: 8, batch_bytes: 0, block_bytes: 0 },
+]
+
+// Adds attempts that each change any line of any earlier one.
+fn add_attempts(edit sources: List<List<u8>>, work: Work, is_alike: Bool, count: Size) {
+  var rng = random.new(count)
+  for _ in 0..count {
+    (earlier, change) = (rng.below(sources.size), Change.all[rng.below(Change.all.size)])
+    line = work.new_line(is_alike, sources.size)
+    sources.push(samples.changed(sources[earlier], change, rng.below(1000), line))
+  }
+}
+
+test "an attempt that changes one line of an earlier one costs little more than that line" {
+  set_time_limit(120s)
+  (work, is_alike) = (each(Work.all), each(false, true))
+  sizes = each(layouts)
+
+  // The first attempts at it let the codes learn.
+  var sources = List.filled_by(12, student => work.first_attempt(student))
+  add_attempts(edit sources, work, is_alike, 100)
+  before = pack_files(named(sources), sizes).size
+  add_attempts(edit sources, work, is_alike, 30)
+
+  // A name that's kept takes a bit or two of a table.
+  name_count = if work is :declarations | :words { 100 } else { 10 }
+  expect pack_files(named(sources), sizes).size - before <= 30 * (30 + name_count / 4)
 }
 
 // What's packed first decides which tokens and which table entries are cheap.

@@ -46,6 +46,19 @@ test "a renamed program joins its twin, however far off that is" {
   expect parts.any(members => members.has(7) and members.has(128))
 }
 
+test "an attempt joins the one that it changes, however far off that is" (
+  student: u8,
+  change: samples.Change,
+  line: u8,
+) {
+  earlier = Int(student % 64)
+  var files = exercise("a", 1) + exercise("b", 2)
+  files[earlier].contents = answer(1, earlier, 12).replace("v", "own")
+  late = file("c/late", samples.changed(files[earlier].contents, change, line, "print(7);"))
+  parts = members_of(files + [late], small)
+  expect parts.any(members => members.has(earlier) and members.has(128))
+}
+
 test "a batch that's too large to hold is read again" {
   expect members_of(exercise("a", 1), Sizes { ..small, batch_bytes: 5000 }).flatten().size == 64
 }

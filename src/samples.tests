@@ -132,3 +132,21 @@ pub fn listing(entry: Entry, naming: Naming, count: Size, seed: Int) -> List<u8>
 
   text.into_bytes()
 }
+
+// A table of results, which has two random numbers on each line.
+pub fn results(count: Size, seed: Int) -> List<u8> {
+  var rng = random.new(seed), text = ""
+  for _ in 0..count { text.add("{rng.below(1000)},{rng.below(1000)}\n") }
+  text.into_bytes()
+}
+
+pub type Change = replace | insert | remove
+
+// Changes one line, whose number wraps around.
+pub fn changed(source: [u8], change: Change, number: Size, line: Str) -> List<u8> {
+  var lines = source.split('\n').list()
+  at = number % lines.size
+  if change != :insert { _ = lines.remove(at) }
+  if change != :remove { lines.insert(at, line.bytes) }
+  lines.join("\n")
+}
