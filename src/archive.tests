@@ -122,11 +122,11 @@ fn Work.new_line(self, is_alike: Bool, number: Int) -> Text {
   }
 }
 
-// The first format, one block, and blocks that are as small as they may be.
+// The first format, one block, and blocks that are a third or so of the whole.
 const layouts: List<Sizes> = [
   Sizes { fewest_alike: 1000 },
   Sizes { fewest_alike: 0, novel_eighths: 8 },
-  Sizes { fewest_alike: 0, novel_eighths: 8, batch_bytes: 0, block_bytes: 0 },
+  Sizes { fewest_alike: 0, novel_eighths: 8, batch_bytes: 0, block_bytes: 50_000 },
 ]
 
 // Adds attempts that each change any line of any earlier one.
@@ -253,7 +253,7 @@ test "an archive that was written in the second format still opens" {
 }
 
 test "each file has to be in just one part" {
-  one = block.pack([['x']], [false])
+  one = block.pack([['x']], [block.Kin {}])
   members: List<Size> = each([0], [2])
   bytes =
     laid_out([['a'], ['b']], [Part { members: [0], block: one }, Part { members, block: one }])

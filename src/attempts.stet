@@ -6,6 +6,7 @@ const bucket_count = 16
 // A file's lines are dealt into buckets by their text, so a change to one line touches two at most.
 // Each bucket has a hash of its lines in order, and its share of the file's bytes.
 pub data Lines {
+  count: Size = 0,
   hashes: [u32; bucket_count] = [0; bucket_count],
   shares: [u8; bucket_count] = [0; bucket_count],
 }
@@ -37,7 +38,7 @@ inline fn hash_of(line: [u8]) -> u64 {
 pub fn Lines.of(source: [u8]) -> Lines {
   if source.size < smallest_file or source.has(0) { return Lines {} }
 
-  var hashes = [u64(0); bucket_count], sizes = [0; bucket_count]
+  var hashes = [u64(0); bucket_count], sizes = [0; bucket_count], lines = Lines {}
   for line in source.split('\n') {
     hash = hash_of(line)
 
@@ -46,9 +47,9 @@ pub fn Lines.of(source: [u8]) -> Lines {
     bucket = if is_long { 0 } else { 1 + Int(hash.mul_high(bucket_count - 1)) }
     hashes[bucket] = mixed(hashes[bucket], hash)
     sizes[bucket] += line.size + 1
+    lines.count += 1
   }
 
-  var lines = Lines {}
   for bucket, size in sizes {
     lines.hashes[bucket] = u32(hashes[bucket] >> 32)
     lines.shares[bucket] = u8((whole_share * size).ceil_div(source.size + 1))
@@ -66,7 +67,8 @@ fn changes_between(one: Lines, other: Lines) -> Int? {
     common += if is_same { Int(min(one.shares[bucket], other.shares[bucket])) } else { 0 }
   }
 
-  if common >= share_in_common { (differing + 1) / 2 } else { none }
+  if common < share_in_common { return none }
+  max((differing + 1) / 2, (one.count - other.count).abs())
 }
 
 // Another file that's an attempt at the same thing. Of links that are as close, the earliest file's

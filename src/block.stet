@@ -25,12 +25,16 @@ import ./token_reader { TokenReader }
 import ./tokens { Token, first_literal, is_name }
 import ./unpacked { File, Unpacked }
 
-// `is_twin` says, for each source, whether another may be the same but for its names.
-pub fn pack(sources: [List<u8>], is_twin: [Bool]) -> List<u8> {
+// A source `is_twin` if another may be the same but for its names. If it's an attempt, its `base`
+// is the position of the earlier one that it changes.
+pub data Kin { is_twin: Bool = false, base: Size? = none }
+
+// There's a `Kin` for each source.
+pub fn pack(sources: [List<u8>], kin: [Kin]) -> List<u8> {
   // People delete what they've packed, so no block is returned until it has been read back.
   claim gives_back(result, sources)
 
-  bytes = encode(sources, is_twin)
+  bytes = encode(sources, kin)
   if not gives_back(bytes, sources) { panic("a block doesn't give back its files") }
   bytes
 }
@@ -50,16 +54,21 @@ pub fn gives_back(bytes: [u8], sources: [List<u8>]) -> Bool {
   }
 }
 
-fn encode(sources: [List<u8>], is_twin: [Bool]) -> List<u8> {
+fn encode(sources: [List<u8>], kin: [Kin]) -> List<u8> {
   var scanner = Scanner.new(), planner = Planner.new(), spacing = SpacingWriter.new()
   var comments = Writer.new([8]), comment_order = Sequence.new(), checksum = u32(0)
+  var starts = List<Size>()
+  bases = Set.of(kin.filter_map(one => one.base))
   for index, source in sources {
+    Kin { is_twin, base } = kin[index]
     checksum = crc.crc32(checksum, source)
     scanner.scan(source)
-    planner.add_file(scanner.file_tokens(), scanner.words.words.count(), is_twin[index])
+    base_start = base.map(earlier => starts[earlier])
+    planner.add_file(scanner.file_tokens(), scanner.words.words.count(), is_twin, base_start)
+    starts.push(planner.file_start)
     gap_words = scanner.gap_words.words
     spacing.add_file(scanner.file_gaps(), planner.tokens(), planner.file_copies, gap_words)
-    planner.end_file(is_twin[index])
+    planner.end_file(is_twin, bases.has(index))
     for comment in scanner.comments { comment_order.write(comment, 0, edit comments) }
   }
 

@@ -2,7 +2,7 @@ import ./samples { Fragment, is_one_to_one, source_of }
 
 fn texts(sources: [Text]) -> List<List<u8>> { sources.map(text => copy text.bytes) }
 
-fn encoded(sources: [List<u8>]) -> List<u8> { encode(sources, sources.map(_ => false)) }
+fn encoded(sources: [List<u8>]) -> List<u8> { encode(sources, sources.map(_ => Kin {})) }
 
 fn read_all(bytes: [u8], count: Size) -> List<List<u8>> {
   var reader = BlockReader.new(bytes)
@@ -91,8 +91,10 @@ test "a renamed program costs little more than its names, however many came betw
   between = List.filled_by(60, student => samples.answer(1, student))
   odd = samples.answer(1, 61).replace("print", "return")
   sources = between + [odd] + between
-  twinned =
-    List.filled_by(sources.size + 1, index => index == between.size or index == sources.size)
+  twinned = List.filled_by(sources.size + 1, index => Kin {
+    is_twin: index == between.size or index == sources.size,
+  })
+
   renamed = odd.replace("v0_", "w0_")
   expect encode(sources + [renamed], twinned).size - encode(sources, twinned).size
     <= "w0_5 ".size + 16

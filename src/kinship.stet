@@ -1,13 +1,22 @@
-// Finds which files are alike, so that they can go in the same block. It looks only at their
-// punctuation, which is far quicker than splitting them, and which renaming doesn't change.
+// Finds which files are alike, so that they can go in the same block. It looks at their
+// punctuation, which is far quicker than splitting them, and which renaming doesn't change. Their
+// lines show which are attempts at one piece of work.
 import masks
+import ./attempts { Lines }
+import ./block { Kin }
 
 const feature_count = 16
 const no_feature = u32.max_value()
 
 // Files with the same `print` are "twins". Each feature is the least hash, among a sixteenth of all
 // hashes, of a run of 16 marks. So the more alike two files are, the more features they share.
-pub data Sketch { size: Size, print: u64, space_count: Size, features: [u32; feature_count] }
+pub data Sketch {
+  size: Size,
+  print: u64,
+  space_count: Size,
+  features: [u32; feature_count],
+  lines: Lines,
+}
 
 // Marks that are common in comments are left out.
 inline fn is_mark(byte: u8) -> Bool {
@@ -47,7 +56,7 @@ pub simd fn Sketch.of(source: [u8]) -> Sketch {
 
   // A few marks don't tell files apart.
   if mark_count < 2 * feature_count { print = print +% u64(source.words().count()) *% multiplier }
-  Sketch { size: source.size, print, space_count, features }
+  Sketch { size: source.size, print, space_count, features, lines: Lines.of(source) }
 }
 
 // A file is like the earlier ones if they have this many of its features.
@@ -95,7 +104,7 @@ fn commonest(numbers: [u32]) -> u32 {
 
 // The files for one block, in the order to code them in, and their bytes. Those are `novel` in a
 // file that isn't much like an earlier one.
-pub data Group { members: List<Size> = [], is_twin: List<Bool> = [], size: Int = 0, novel: Int = 0 }
+pub data Group { members: List<Size> = [], kin: List<Kin> = [], size: Int = 0, novel: Int = 0 }
 
 // Twins this many are probably the approach that their relatives depart from.
 const popular = 4
@@ -117,7 +126,13 @@ fn group_of(numbers: [Size], all: [Twins], sketches: [Sketch]) -> Group {
   first.sort()
   rest.sort()
   members = first.map(((_, member)) => member) + rest
-  Group { is_twin: members.map(member => twinned.has(member)), members, size: total, novel }
+  order = attempts.arranged(members.map(member => sketches[member].lines))
+  Group {
+    members: order.map(placed => members[placed.file]),
+    kin: order.map(placed => Kin { is_twin: twinned.has(members[placed.file]), base: placed.base }),
+    size: total,
+    novel,
+  }
 }
 
 // Returns those of a set of twins that may differ from another only in their names. In a popular
@@ -132,22 +147,30 @@ fn likely_renamings(twins: [Size], sketches: [Sketch]) -> List<Size> {
   twins.filter(twin => counts.get(sketches[twin].space_count) != 1)
 }
 
-// Divides files into groups of about `block_size` bytes. Twins are never parted, and relatives
-// seldom are.
+// Divides files into groups of about `block_size` bytes. Twins are never parted, and attempts
+// and relatives seldom are.
 pub fn groups_of(sketches: [Sketch], block_size: Size) -> List<Group> {
   all = twins_among(sketches)
-  var groups = List<Group>(), numbers = List<Size>(), size = 0
-  for number in family_order(all) {
+  var groups = List<Group>(), numbers = List<Size>(), size = 0, count = 0
+  for (number, is_attempt) in with_attempts(family_order(all), all, sketches) {
     Twins { members, is_novel, .. } = all[number]
 
     // A file that's parted from its relative is spelled out again, which has to be a small cost.
-    goal = if is_novel { block_size } else { 16 * sketches[members[0]].size }
-    if size >= max(block_size, goal) and not numbers.is_empty() {
+    // For an attempt, it may only come to a few bytes for each file in the group.
+    file_size = sketches[members[0]].size
+    is_full = if is_attempt {
+      size >= 4 * block_size and 16 * count >= file_size
+    } else {
+      size >= max(block_size, if is_novel { 0 } else { 16 * file_size })
+    }
+
+    if is_full and not numbers.is_empty() {
       groups.push(group_of(numbers.take(), all, sketches))
-      size = 0
+      (size, count) = (0, 0)
     }
 
     numbers.push(number)
+    count += members.size
     size += members.sum(member => sketches[member].size)
   }
 
@@ -155,7 +178,31 @@ pub fn groups_of(sketches: [Sketch], block_size: Size) -> List<Group> {
   groups
 }
 
-// Orders the sets so that each is twinned by those that are like it, and those like them.
+// Brings forward the sets that have an attempt at the same thing as an earlier one, to follow it.
+// Returns each set's number, and whether it's one of those.
+fn with_attempts(order: [Size], all: [Twins], sketches: [Sketch]) -> List<(Size, Bool)> {
+  links = attempts.links_among(sketches.map(sketch => sketch.lines))
+  var numbers = List.filled(sketches.size, Size(0))
+  for number, twins in all {
+    for member in twins.members { numbers[member] = number }
+  }
+
+  var found = List<(Size, Bool)>(), is_found = List.filled(all.size, false), waiting = List<Size>()
+  for first in order {
+    waiting.push(first)
+    while waiting.pop() is some(number) {
+      if replace(edit is_found[number], true) { continue }
+      found.push((number, number != first))
+      for member in all[number].members {
+        for link in links[member] { waiting.push(numbers[link.file]) }
+      }
+    }
+  }
+
+  found
+}
+
+// Orders the sets so that each is followed by those that are like it, and those like them.
 fn family_order(all: [Twins]) -> List<Size> {
   var family_sizes = List.filled(all.size, 1)
   for number, twins in reverse all {

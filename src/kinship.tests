@@ -17,7 +17,10 @@ test "the answers to an exercise are brought together, with the commonest one fi
   // Three exercises, in order of their students.
   sketches = sketches_of(List.filled_by(3 * 70, i => answer(i % 3, 1 + i / 3)))
   groups = groups_of(sketches, 1 << 30)
-  expect groups.size == 1 and groups[0].members[..3] == [3, 4, 5]
+
+  // Each is followed by the attempts at it.
+  places = List.filled_by(sketches.size, i => i).filter(i => groups[0].kin[i].base is none)
+  expect groups.size == 1 and places[..3].map(place => groups[0].members[place]) == [3, 4, 5]
   expect 8 * groups[0].novel < groups[0].size
 
   order = family_order(twins_among(sketches))
@@ -61,7 +64,20 @@ test "a relative always comes earlier" (files: List<List<u8>>) {
 
 test "of many twins, those that are spaced like another may be renamings" {
   sources = List.filled_by(6, i => concat([answer(1, 2), " ".repeat(min(i, 4))]))
-  expect groups_of(sketches_of(sources), 1 << 30)[0].is_twin
+  expect groups_of(sketches_of(sources), 1 << 30)[0].kin.map(one => one.is_twin)
     == [false, false, false, false, true, true]
-  expect groups_of(sketches_of(sources[..2]), 1 << 30)[0].is_twin == [true, true]
+  expect groups_of(sketches_of(sources[..2]), 1 << 30)[0].kin.map(one => one.is_twin)
+    == [true, true]
+}
+
+// Each attempt has one more line of marks, so none are twins.
+test "attempts are only parted where a group is several times the usual size" {
+  var sources = List.filled_by(4, exercise => answer(exercise, 0, 12))
+  for i in 0..4 * 59 { sources.push(concat([sources[i], "\nf({i});"])) }
+  sketches = sketches_of(sources)
+
+  groups = groups_of(sketches, 20_000)
+  expect groups.map(group => Set.of(group.members.map(member => member % 4)).size) == [1, 1, 1, 1]
+  expect groups.all(group => group.kin[1..].all(kin => kin.base is not none))
+  expect groups_of(sketches, 2000).all(group => group.members.size < 60)
 }

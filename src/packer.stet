@@ -2,11 +2,13 @@
 //
 // The files are read in batches, in order. A batch that's a set of answers to the same exercises is
 // packed on the spot. The others are only sketched, and are read again once the sketches have shown
-// which files belong together. So is a batch that turns out to have a twin in another.
+// which files belong together. So is a batch that turns out to have a twin or an attempt in
+// another.
 //
 // A block's quick coding relies on its files being alike, so any others get the first format's.
 import cores
 import ./archive { Part }
+import ./attempts
 import ./block
 import ./kinship { Group, Sketch }
 import ./source { Source, contents_of }
@@ -164,7 +166,7 @@ fn pack_group(group: Group, take sources: List<Source>, sizes: Sizes) -> PackedP
   contents = contents_of(sources)
   source_size = contents.sum(one => one.size)
   bytes = if sizes.is_alike(group) {
-    block.pack(contents, group.is_twin)
+    block.pack(contents, group.kin)
   } else {
     v1.pack(named(contents, _ => []))
   }
@@ -208,22 +210,13 @@ fn pack_if_alike(sketches: [Sketch], take sources: List<Source>, sizes: Sizes) -
   pack_group(group, ordered, sizes)
 }
 
-// Drops the block of each batch that has a twin in another, and groups the files that have none.
+// Drops the block of each batch that has a twin or an attempt in another, and groups the files that
+// have none.
 fn regroup(edit surveys: [Survey], sizes: Sizes) -> List<Group> {
-  var homes = Map<u64, Size>(), has_twin_elsewhere = List.filled(surveys.size, false)
-  for number, survey in surveys {
-    for sketch in survey.sketches {
-      if sketch.size < smallest_twin { continue }
-      home = homes.get_or_insert(sketch.print, number)
-      if home != number {
-        (has_twin_elsewhere[home], has_twin_elsewhere[number]) = (true, true)
-      }
-    }
-  }
-
+  has_kin_elsewhere = kin_elsewhere(surveys)
   var indexes = List<Size>(), sketches = List<Sketch>()
   for number, edit survey in surveys {
-    if has_twin_elsewhere[number] { survey.packed = none }
+    if has_kin_elsewhere[number] { survey.packed = none }
     if survey.packed is not none { continue }
     indexes.append(List.filled_by(survey.sketches.size, offset => survey.start + offset))
     sketches.append(survey.sketches.take())
@@ -245,6 +238,32 @@ fn regroup(edit surveys: [Survey], sizes: Sizes) -> List<Group> {
 
   if not unlike.members.is_empty() { groups.push(take_all(edit unlike)) }
   groups
+}
+
+// Returns whether each batch has a twin or an attempt in another.
+fn kin_elsewhere(surveys: [Survey]) -> List<Bool> {
+  var pairs = Set<(Size, Size)>(), homes = Map<u64, Size>()
+  var lines = List<attempts.Lines>(), numbers = List<Size>()
+  for number, survey in surveys {
+    for sketch in survey.sketches {
+      lines.push(sketch.lines)
+      numbers.push(number)
+      if sketch.size >= smallest_twin {
+        pairs.add((homes.get_or_insert(sketch.print, number), number))
+      }
+    }
+  }
+
+  for file, links in attempts.earlier_links(lines) {
+    for link in links { pairs.add((numbers[link.file], numbers[file])) }
+  }
+
+  var found = List.filled(surveys.size, false)
+  for (one, other) in pairs {
+    if one != other { (found[one], found[other]) = (true, true) }
+  }
+
+  found
 }
 
 fn take_all(edit unlike: Group) -> Group {

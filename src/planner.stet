@@ -9,6 +9,7 @@ import ./shapes
 import ./situations
 import ./speller { Draft, Speller, token_price }
 import ./tokens { Token }
+import ./unchanged
 import ./window
 
 // Among answers to one exercise, nearly any short passage matches somewhere, and seldom pays. So
@@ -30,6 +31,9 @@ const shortest_copy = 4
 // A long file's last passage may be cheaper to spell than to copy, if it's shorter than this.
 const short_tail = 256
 
+// An attempt that changes no more tokens than this is copied from its base, and not from a twin.
+const small_change = 64
+
 // The share of files that's kept is reckoned as if this many tokens had come before the first.
 const head_start = 1 << 17
 
@@ -42,7 +46,8 @@ pub type Planner {
   draft: Draft,
   token_count: Size = 0,    // in the files before this one
   spelled_count: Size = 0,  // of those
-  file_start: Size = 0,
+  pub readonly file_start: Size = 0,
+  stretches: List<RenamedCopy> = [],  // of the latest file, that are as they were in its base
   is_repeat: Bool = false,  // whether each passage of the latest file was just one copy
   pub readonly file_copies: List<RenamedCopy> = [],  // those of the latest file
 }
@@ -62,8 +67,9 @@ pub fn Planner.new() -> Planner {
 pub fn Planner.tokens(self) -> [Token] { @speller.window.tokens }
 
 // Words have to be numbered in order of their first use, and there are `word_count` so far. A
-// file `is_twin` if another may be the same but for its names.
-pub fn Planner.add_file(edit self, file: [Token], word_count: Size, is_twin: Bool) {
+// file `is_twin` if another may be the same but for its names. If it's an attempt, `base` is the
+// `file_start` of the one that it changes.
+pub fn Planner.add_file(edit self, file: [Token], word_count: Size, is_twin: Bool, base: Size?) {
   require not file[..file.size - 1].has(tokens.end_of_file)
 
   // A copy is used only when it beats spelling out the tokens.
@@ -72,23 +78,35 @@ pub fn Planner.add_file(edit self, file: [Token], word_count: Size, is_twin: Boo
   @file_copies.clear()
   @file_start = @speller.size()
   @is_repeat = true
+  @stretches = if base is some(start) {
+    unchanged.stretches(@file_at(start), start, file, @file_start)
+  } else {
+    []
+  }
+
+  is_close = base is not none and file.size - @stretches.sum(one => one.length) <= small_change
   for number, passage in file.chunks(shapes.max_length) {
     start = @speller.size()
     @speller.begin_passage(passage, word_count)
-    @write_passage(is_twin)
+    @write_passage(is_twin, is_close)
     is_one_copy = @speller.last_copy.to == start and @speller.last_copy.length == passage.size
     if not is_one_copy and (number == 0 or passage.size >= short_tail) { @is_repeat = false }
   }
 }
 
-// A repeat is forgotten, since whatever is like it can be copied from its source. Another file is
-// kept if it has much that's new, or may have a twin. So is a share of the rest, as the first
-// answers may be unlike most.
-pub fn Planner.end_file(edit self, is_twin: Bool) {
+fn Planner.file_at(self, start: Size) -> [Token] {
+  rest = @tokens()[start..]
+  rest[..1 + (rest.find(tokens.end_of_file) else panic("a file that's kept has its end"))]
+}
+
+// The base of a later attempt is kept. Otherwise a repeat is forgotten, since whatever is like it
+// can be copied from its source. Another file is kept if it has much that's new, or may have a
+// twin. So is a share of the rest, as the first answers may be unlike most.
+pub fn Planner.end_file(edit self, is_twin: Bool, is_base: Bool) {
   size = @speller.size() - @file_start
   spelled = size - @file_copies.sum(repeat => repeat.length)
   is_in_share = spelled > 0 and 16 * @file_start < @token_count + head_start
-  is_kept = not @is_repeat and (3 * spelled > size or is_twin or is_in_share)
+  is_kept = is_base or (not @is_repeat and (3 * spelled > size or is_twin or is_in_share))
 
   @token_count += size
   @spelled_count += spelled
@@ -108,16 +126,18 @@ spec fn Match.is_renaming(self, speller: Speller) -> Bool {
   @length == 0 or shapes.is_renaming(speller.window.tokens, @from, speller.done, @length)
 }
 
-inline fn Match.improve(edit self, speller: Speller, from: Size) {
+// The match can't go on past `end`.
+inline fn Match.improve(edit self, speller: Speller, from: Size, end: Size) {
+  require end <= speller.size()
   claim self == old self or @is_renaming(speller)
 
   to = speller.done
-  length = speller.window.match_length(from, to, speller.size() - to)
+  length = speller.window.match_length(from, to, end - to)
   score = length + if speller.is_near(from) { near_bonus } else { 0 }
   if length >= shortest_copy and score > @score { self = Match { from, length, score } }
 }
 
-simd fn Planner.write_passage(edit self, is_twin: Bool) {
+simd fn Planner.write_passage(edit self, is_twin: Bool, is_close: Bool) {
   start = @speller.done
   is_thorough = 4 * @spelled_count >= @token_count
 
@@ -125,7 +145,14 @@ simd fn Planner.write_passage(edit self, is_twin: Bool) {
   if is_twin {
     // A long file's passages may all have one shape, but only one has the same names.
     hash = chains.hash_of_whole(@speller.window.shapes[start..]) +% u32.wrap(start - @file_start)
-    @whole_chains.search(hash, search_depth, from => best.improve(@speller, from))
+    if not is_close {
+      @whole_chains.search(
+        hash,
+        search_depth,
+        from => best.improve(@speller, from, @speller.size()),
+      )
+    }
+
     @whole_chains.add(hash, start)
   }
 
@@ -133,27 +160,31 @@ simd fn Planner.write_passage(edit self, is_twin: Bool) {
     invariant best.is_renaming(@speller)
 
     at = @speller.done
-
-    // The last copy may have ended only because two names met, or one token was changed.
     last = @speller.last_copy
-    if at <= last.to + last.length + 1 and last.from < last.to {
-      best.improve(@speller, at - (last.to - last.from))
-    }
+    lead = unchanged.lead_at(@stretches, at, @speller.size())
+    if lead.from is some(from) {
+      if effort.allows_search(at) { best.improve(@speller, from, lead.end) }
+    } else {
+      // The last copy may have ended only because two names met, or one token was changed.
+      if at <= last.to + last.length + 1 and last.from < last.to {
+        best.improve(@speller, at - (last.to - last.from), lead.end)
+      }
 
-    if effort.allows_search(at) {
-      if best.length < long_enough and is_anchor(@tokens(), at) { @search(edit best) }
-      if is_thorough and best.length < wide { @search_narrowly(edit best) }
+      if effort.allows_search(at) {
+        if best.length < long_enough and is_anchor(@tokens(), at) { @search(edit best, lead.end) }
+        if is_thorough and best.length < wide { @search_narrowly(edit best, lead.end) }
+      }
     }
 
     effort.spend(best.length)
     if best.length > 0 and @try_copy(best.from, best.length) {
       // What's inside a long copy can be found in its source.
       if is_thorough and best.length < long_enough { @link(at, best.length) }
-    } else if is_thorough or at == last.to + last.length {
+    } else if is_thorough or at == last.to + last.length or lead.from is not none {
       @speller.write_token(edit @writer)
       if is_thorough { @link(at, 1) } else { @link_widely(at) }
     } else {
-      write_statement(edit @speller, edit @writer)
+      write_statement(edit @speller, edit @writer, lead.end)
       @link_widely(at)
     }
 
@@ -161,11 +192,11 @@ simd fn Planner.write_passage(edit self, is_twin: Bool) {
   }
 }
 
-// Spells out a token, and any more that come before the next anchor.
-fn write_statement(edit speller: Speller, edit writer: Writer) {
+// Spells out a token, and any more that come before the next anchor or `end`.
+fn write_statement(edit speller: Speller, edit writer: Writer, end: Size) {
   loop {
     speller.write_token(edit writer)
-    if speller.done == speller.size() or is_anchor(speller.window.tokens, speller.done) { return }
+    if speller.done == end or is_anchor(speller.window.tokens, speller.done) { return }
   }
 }
 
@@ -174,7 +205,7 @@ inline fn is_anchor(all: [Token], at: Size) -> Bool {
   at == 0 or situations.begins_statement(all[at - 1], all[at])
 }
 
-inline fn Planner.search(self, edit best: Match) {
+inline fn Planner.search(self, edit best: Match, end: Size) {
   claim best == old best or best.is_renaming(@speller)
 
   all = @speller.window.shapes
@@ -186,18 +217,18 @@ inline fn Planner.search(self, edit best: Match) {
     var found =
       window.likely_starts(all[first..first + 64 + shortest_copy], all[at..at + shortest_copy])
     while found != 0 and best.length < long_enough {
-      best.improve(@speller, first + masks.first_set_bit(found))
+      best.improve(@speller, first + masks.first_set_bit(found), end)
       found = masks.clear_first_set_bit(found)
     }
   }
 
   if best.length < long_enough and at + wide <= all.size {
     hash = chains.hash_of<wide>(all[at..])
-    @wide_chains.search(hash, search_depth, from => best.improve(@speller, from))
+    @wide_chains.search(hash, search_depth, from => best.improve(@speller, from, end))
   }
 }
 
-fn Planner.search_narrowly(self, edit best: Match) {
+fn Planner.search_narrowly(self, edit best: Match, end: Size) {
   claim best == old best or best.is_renaming(@speller)
 
   rest = @speller.window.shapes[@speller.done..]
@@ -205,7 +236,7 @@ fn Planner.search_narrowly(self, edit best: Match) {
   @narrow_chains.search(
     chains.hash_of<narrow>(rest),
     search_depth,
-    from => best.improve(@speller, from),
+    from => best.improve(@speller, from, end),
   )
 }
 
