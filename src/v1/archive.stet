@@ -10,13 +10,17 @@ import crc
 import cursor
 import leb128
 import parallel
+import ../attempts { Lines }
 import ../budget { Budget }
 import ./comments
 import ../damage { Damage }
+import ../grammar { RenamedCopy }
 import ./spacing
 import ../streams { Streams, Words }
 import ./token_stream
+import ../tokens
 import ./transcript { Totals }
+import ../unchanged
 import ../unpacked { File, Section, Unpacked, is_sealed }
 import ../word_lists
 
@@ -39,8 +43,10 @@ pub fn gives_back(bytes: [u8], files: [File]) -> Bool {
 fn encode(files: [File]) -> List<u8> {
   parts = streams.split(files.map(file => file.contents[..]))
 
-  (lists, coded) =
-    parallel.both_complete(() => encode_word_lists(files, parts.words), () => encode_streams(parts))
+  (lists, coded) = parallel.both_complete(
+    () => encode_word_lists(files, parts.words),
+    () => encode_streams(files, parts),
+  )
 
   var output = copy magic.bytes
   leb128.put(edit output, u64(parts.tokens.size))
@@ -62,13 +68,32 @@ fn encode_word_lists(files: [File], words: Words) -> List<List<u8>> {
 }
 
 // Returns the sections from :tokens on.
-fn encode_streams(parts: Streams) -> List<List<u8>> {
-  encoded = token_stream.encode(parts.tokens, Totals.of(parts))
+fn encode_streams(files: [File], parts: Streams) -> List<List<u8>> {
+  encoded = token_stream.encode(parts.tokens, Totals.of(parts), stretches_in(files, parts))
   [
     encoded.bytes,
     spacing.encode(parts.gaps, parts.tokens, encoded.copies, parts.words.gaps),
     comments.encode(parts.comments, parts.gaps, encoded.copies, parts.words),
   ]
+}
+
+// Returns what each attempt has kept of the closest earlier one.
+fn stretches_in(files: [File], parts: Streams) -> List<RenamedCopy> {
+  all = parts.tokens
+  var bounds: List<Size> = [0], found = List<RenamedCopy>()
+  for at, token in all {
+    if token == tokens.end_of_file { bounds.push(at + 1) }
+  }
+
+  for file, links in attempts.earlier_links(files.map(file => Lines.of(file.contents))) {
+    base = links.first()?.file else continue
+    (from, to) = (bounds[base], bounds[file])
+    found.append(
+      unchanged.stretches(all[from..bounds[base + 1]], from, all[to..bounds[file + 1]], to)
+    )
+  }
+
+  found
 }
 
 fn checksum_of(files: [File]) -> u32 {

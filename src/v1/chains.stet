@@ -1,8 +1,10 @@
 // Hash chains, which link each position to the last one where a passage of the same shape began.
 import parallel
+import ../grammar { RenamedCopy }
 import ../mixer
 import ../shapes { Shape }
 import ../tokens
+import ../unchanged
 
 const max_width = 256
 
@@ -23,15 +25,25 @@ data Twin { start: Size, end: Size, distance: Size }
 pub type Chains {
   links: List<List<u32>>,  // for each width and position, the distance to the next in its chain
   twins: List<Twin>,
+  stretches: List<RenamedCopy>,  // of the attempts, that are unchanged
 }
 
-pub fn Chains.of(all: [Shape]) -> Chains {
-  Chains { links: parallel.map(widths, width => link(all, width)), twins: twins_in(all) }
+pub fn Chains.of(all: [Shape], stretches: [RenamedCopy] = []) -> Chains {
+  Chains { links: parallel.map(widths, width => link(all, width)), twins: twins_in(all), stretches }
+}
+
+// Returns how far a copy to `at` may go, in a passage up to `end`.
+pub fn Chains.reach(self, at: Size, end: Size) -> Size {
+  claim result <= end
+
+  unchanged.lead_at(@stretches, at, end).end
 }
 
 // Calls `try_match` with earlier positions that may match `at`. It returns the match's length, and
 // this returns the longest.
 pub inline fn Chains.search(self, at: Size, try_match: fn(Size) -> Size) -> Size {
+  if unchanged.lead_at(@stretches, at, at + 1).from is some(from) { return try_match(from) }
+
   var longest: Size = 0
   for index, links in @links {
     var from = Int(at)

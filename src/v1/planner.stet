@@ -64,8 +64,8 @@ pub fn plan(
     }
 
     saving_to_beat = waiting?.saving else 0
-    better =
-      best_at(script, chains, book, at, running_prices[at - start..], saving_to_beat, edit effort)
+    prices = running_prices[at - start..chains.reach(at, end) + 1 - start]
+    better = best_at(script, chains, book, at, prices, saving_to_beat, edit effort)
     if better is none and waiting is some(chosen) {
       copies.push(chosen.repeat)
       at = chosen.repeat.to + chosen.repeat.length

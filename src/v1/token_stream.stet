@@ -51,12 +51,13 @@ fn passages_of_round(all: [Token], round_start: Size, totals: Totals) -> List<Pa
 pub data Encoded { bytes: List<u8>, copies: List<RenamedCopy> }
 pub data Decoded { tokens: List<Token>, copies: List<RenamedCopy> }
 
-pub fn encode(all: [Token], totals: Totals) -> Encoded {
+// `stretches` are those of the attempts that are unchanged.
+pub fn encode(all: [Token], totals: Totals, stretches: [RenamedCopy] = []) -> Encoded {
   require all.size == totals.tokens
 
   var script = Transcript.new(totals)
   for token in all { script.push(token) }
-  chains = Chains.of(script.history.shapes)
+  chains = Chains.of(script.history.shapes, stretches)
 
   var book = transcript.new_codebook(totals), writer = Output.new(), done: Size = 0
   var copies = List<RenamedCopy>()
