@@ -1,3 +1,4 @@
+import random
 import ./samples { answer }
 import ./unpacked { File }
 
@@ -70,4 +71,58 @@ test "files that aren't alike share a part, in the first format" {
   files = exercise("a", 1) + others
   expect members_of(files, small).map(members => members.size) == [64, 70]
   expect pack_files(files, small).contains(v1.magic)
+}
+
+// Files of one of these kinds differ in their values, which their punctuation doesn't show.
+table Table | row: Str {
+  numbers   | "A,B\n"
+  digits    | "C,D,C,D\n"
+  bracketed | "(A, B)\n"
+  assigned  | "score[A] = B;\n"
+  named     | "nA nB\n"
+}
+
+fn Table.file(self, count: Size, seed: Int) -> List<u8> {
+  var rng = random.new(seed), text = ""
+  for _ in 0..count {
+    row = @row.replace("C", "{rng.below(10)}").replace("D", "{rng.below(10)}")
+    text.add(row.replace("A", "{rng.below(100)}").replace("B", "{rng.below(100)}"))
+  }
+
+  text.into_bytes()
+}
+
+// What packing holds is in step with the tokens of the parts that it's working on.
+fn most_tokens_in_a_part(files: [File], sizes: Sizes) -> Size {
+  bytes = pack_files(files, sizes)
+  opened = archive.open(bytes)
+  opened.map_parts((part, room) => opened.unpack(part, room).streams.tokens.size).max() else 0
+}
+
+// A program has about a token to every four bytes.
+test "no part has more tokens than one of programs would, however many tables there are" {
+  set_time_limit(120s)
+  (table, step, attempt_count) = (each(Table.all), each(0, 1), each(1, 2))
+  var files = List<File>()
+  for student in 0..100 {
+    var contents = table.file(60 + step * (student % 50), student)
+    for attempt in 0..attempt_count {
+      files.push(file("results/{student.zero_pad(2)}_{attempt}", contents))
+      contents = samples.changed(contents, :insert, student, "7,7")
+    }
+  }
+
+  sizes = Sizes { block_bytes: 6000, unlike_bytes: 32_000 }
+  expect most_tokens_in_a_part(files, sizes) <= 32_000 / 4
+}
+
+test "among files that only look like twins, renamings and attempts are still together" {
+  set_time_limit(120s)
+  table = each(Table.all)
+  var files = List.filled_by(100, i => file("a/{i.zero_pad(2)}", table.file(60, i)))
+  files.push(file("b/renamed", files[3].contents.replace("n", "other_").replace("score", "marks")))
+  files.push(file("b/second", samples.changed(files[50].contents, :replace, 9, "7,7")))
+  parts = members_of(files, Sizes { block_bytes: 6000, unlike_bytes: 32_000 })
+  expect parts.any(members => members.has(3) and members.has(100))
+  expect parts.any(members => members.has(50) and members.has(101))
 }
