@@ -4,15 +4,21 @@
 import masks
 import ./attempts { Lines }
 import ./block { Kin }
+import ./mixer
+import ./scanner { Scanner }
+import ./tokens { first_literal, is_name }
 
 const feature_count = 16
 const no_feature = u32.max_value()
 
-// Files with the same `print` are "twins". Each feature is the least hash, among a sixteenth of all
-// hashes, of a run of 16 marks. So the more alike two files are, the more features they share.
+// Files with the same `print` and `shape` are "twins". Each feature is the least hash, among a
+// sixteenth of all hashes, of a run of 16 marks. So the more alike two files are, the more features
+// they share.
 pub data Sketch {
   size: Size,
+  token_count: Size,  // roughly, as the words of strings and comments count too
   print: u64,
+  shape: u64 = 0,  // from `shape_of`, if the print leaves too many twins
   space_count: Size,
   features: [u32; feature_count],
   lines: Lines,
@@ -27,11 +33,15 @@ inline fn is_mark(byte: u8) -> Bool {
     | (((byte | 0x20) -% '{') & 0xfd == 0)
 }
 
+inline fn is_in_word(byte: u8) -> Bool {
+  ((byte | 0x20) -% 'a' < 26) | (byte -% '0' < 10) | (byte == '_') | (byte >= 0x80)
+}
+
 const multiplier: u64 = 0x9e37_79b9_7f4a_7c15
 
 pub simd fn Sketch.of(source: [u8]) -> Sketch {
   var features = [no_feature; feature_count], print = u64(0), run = u64(0), mark_count = 0
-  var space_count = 0
+  var space_count = 0, inner_count = 0
   var window = [u8(0); 64]
   for start in 0..source.size by 64 {
     if start + 64 <= source.size {
@@ -44,6 +54,8 @@ pub simd fn Sketch.of(source: [u8]) -> Sketch {
     var marks = masks.bitmask_x64(k => is_mark(window[k]))
     mark_count += marks.count_ones()
     space_count += masks.bitmask_x64(k => window[k] -% 1 < ' ').count_ones()
+    words = masks.bitmask_x64(k => is_in_word(window[k]))
+    inner_count += (words & (words >> 1)).count_ones()
     while marks != 0 {
       run = (run <<% 4) +% u64(window[masks.first_set_bit(marks)])
       hash = run *% multiplier
@@ -56,7 +68,26 @@ pub simd fn Sketch.of(source: [u8]) -> Sketch {
 
   // A few marks don't tell files apart.
   if mark_count < 2 * feature_count { print = print +% u64(source.words().count()) *% multiplier }
-  Sketch { size: source.size, print, space_count, features, lines: Lines.of(source) }
+  token_count = 1 + if source.has(0) { 1 } else { source.size - space_count - inner_count }
+  Sketch { size: source.size, token_count, print, space_count, features, lines: Lines.of(source) }
+}
+
+// A hash of a file's tokens that only renaming leaves the same. It's slower than a print, but tells
+// apart files with the same punctuation, such as tables of numbers.
+pub fn shape_of(source: [u8]) -> u64 {
+  var scanner = Scanner.new(), hash = u64(0)
+  scanner.scan(source)
+
+  // A new scanner numbers the words in order of their first use.
+  for token in scanner.file_tokens() { hash = mixer.hash(hash, token) }
+  words = scanner.words.words
+  for head in words.heads[first_literal..] {
+    if is_name(head.id) { continue }
+    for byte in words.text_of(head.id) { hash = mixer.hash(hash, byte) }
+    hash = mixer.hash(hash, -1)
+  }
+
+  hash
 }
 
 // A file is like the earlier ones if they have this many of its features.
@@ -71,14 +102,21 @@ data Owner { feature: u32 = no_feature, twins: u32 = 0 }
 
 // Returns the sets in order of their first members.
 pub fn twins_among(sketches: [Sketch]) -> List<Twins> {
-  var all = List<Twins>(), by_print = Map<u64, Size>()
+  var all = List<Twins>(), by_shape = Map<(u64, u64), Size>(), by_print = Map<u64, Size>()
 
   // A feature whose slot is taken is forgotten.
   var owners = List.filled(feature_count << u64(sketches.size).bit_width(), Owner {})
   for position, sketch in sketches {
-    number = by_print.get_or_insert(sketch.print, all.size)
+    number = by_shape.get_or_insert((sketch.print, sketch.shape), all.size)
     if number < all.size {
       all[number].members.push(position)
+      continue
+    }
+
+    // Files that only look like twins are relatives, even if they have no features.
+    lookalike = by_print.get_or_insert(sketch.print, number)
+    if lookalike < number {
+      all.push(Twins { members: [position], relative: lookalike, is_novel: false })
       continue
     }
 
@@ -104,13 +142,21 @@ fn commonest(numbers: [u32]) -> u32 {
 
 // The files for one block, in the order to code them in, and their bytes. Those are `novel` in a
 // file that isn't much like an earlier one.
-pub data Group { members: List<Size> = [], kin: List<Kin> = [], size: Int = 0, novel: Int = 0 }
+pub data Group {
+  members: List<Size> = [],
+  kin: List<Kin> = [],
+  size: Int = 0,
+  novel: Int = 0,
+  token_count: Int = 0,
+  // the most files, in this group or any, that have the print of a member
+  lookalike_count: Int = 0,
+}
 
 // Twins this many are probably the approach that their relatives depart from.
 const popular = 4
 
 // Makes one group of the sets with these numbers.
-fn group_of(numbers: [Size], all: [Twins], sketches: [Sketch]) -> Group {
+fn group_of(numbers: [Size], all: [Twins], sketches: [Sketch], prints: Map<u64, Int>) -> Group {
   var first = List<(Int, Size)>(), rest = List<Size>(), total = 0, novel = 0
   var twinned = Set<Size>()
   for number in numbers {
@@ -132,6 +178,8 @@ fn group_of(numbers: [Size], all: [Twins], sketches: [Sketch]) -> Group {
     kin: order.map(placed => Kin { is_twin: twinned.has(members[placed.file]), base: placed.base }),
     size: total,
     novel,
+    token_count: members.sum(member => sketches[member].token_count),
+    lookalike_count: members.filter_map(member => prints.get(sketches[member].print)).max() else 0,
   }
 }
 
@@ -147,10 +195,17 @@ fn likely_renamings(twins: [Size], sketches: [Sketch]) -> List<Size> {
   twins.filter(twin => counts.get(sketches[twin].space_count) != 1)
 }
 
+// How many files have each print.
+pub fn print_counts(sketches: [Sketch]) -> Map<u64, Int> {
+  var counts = Map<u64, Int>()
+  for sketch in sketches { counts.increment(sketch.print) }
+  counts
+}
+
 // Divides files into groups of about `block_size` bytes. Twins are never parted, and attempts
 // and relatives seldom are.
 pub fn groups_of(sketches: [Sketch], block_size: Size) -> List<Group> {
-  all = twins_among(sketches)
+  (all, prints) = (twins_among(sketches), print_counts(sketches))
   var groups = List<Group>(), numbers = List<Size>(), size = 0, count = 0
   for (number, is_attempt) in with_attempts(family_order(all), all, sketches) {
     Twins { members, is_novel, .. } = all[number]
@@ -165,7 +220,7 @@ pub fn groups_of(sketches: [Sketch], block_size: Size) -> List<Group> {
     }
 
     if is_full and not numbers.is_empty() {
-      groups.push(group_of(numbers.take(), all, sketches))
+      groups.push(group_of(numbers.take(), all, sketches, prints))
       (size, count) = (0, 0)
     }
 
@@ -174,7 +229,7 @@ pub fn groups_of(sketches: [Sketch], block_size: Size) -> List<Group> {
     size += members.sum(member => sketches[member].size)
   }
 
-  if not numbers.is_empty() { groups.push(group_of(numbers, all, sketches)) }
+  if not numbers.is_empty() { groups.push(group_of(numbers, all, sketches, prints)) }
   groups
 }
 

@@ -81,3 +81,16 @@ test "attempts are only parted where a group is several times the usual size" {
   expect groups.all(group => group.kin[1..].all(kin => kin.base is not none))
   expect groups_of(sketches, 2000).all(group => group.members.size < 60)
 }
+
+test "a shape is changed by any token, but not by renaming or by layout" {
+  shape = shape_of("a = b + a * 37; # one")
+  expect shape_of("x=y + x*37;\n") == shape
+  for other in ["a = b + b * 37;", "a = b + a * 38;", "a = b - a * 37;", "a = 5 + a * 37;"] {
+    expect shape_of(other) != shape
+  }
+}
+
+test "the count of tokens is close, without strings and comments" {
+  expect Sketch.of("sum_1 = f(x, 417);\n").token_count == 10
+  expect Sketch.of("a b c\0").token_count == 2
+}

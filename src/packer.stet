@@ -29,8 +29,16 @@ pub data Sizes {
   novel_eighths: Size = 2,
 }
 
+// Packing takes some 50 bytes for each token of a part, and a table has far more of those than a
+// program of its size. So a part has about as many as the largest one of programs, at most.
+fn Sizes.most_tokens(self) -> Size { @unlike_bytes / 4 }
+
+// This leaves room for the last files that a group takes in.
+fn Sizes.group_tokens(self) -> Size { @most_tokens() / 2 }
+
 fn Sizes.is_alike(self, group: Group) -> Bool {
-  group.members.size >= @fewest_alike and 8 * group.novel <= @novel_eighths * group.size
+  max(group.members.size, group.lookalike_count) >= @fewest_alike
+    and 8 * group.novel <= @novel_eighths * group.size
 }
 
 // Twins this small aren't worth bringing together, as naming a copy's source would save nothing.
@@ -71,7 +79,7 @@ pub inline fn pack<E: Copy>(
   claim if succeeds { result.has_its_files(names) }
 
   var surveys = cores.map(batches_of(names, sizes), batch => survey(batch, sizes, read))
-  groups = regroup(edit surveys, sizes)
+  groups = regroup(unpacked_files(edit surveys), sizes, read)
 
   var packed = List<PackedPart>()
   for survey in take surveys {
@@ -210,20 +218,56 @@ fn pack_if_alike(sketches: [Sketch], take sources: List<Source>, sizes: Sizes) -
   pack_group(group, ordered, sizes)
 }
 
-// Drops the block of each batch that has a twin or an attempt in another, and groups the files that
-// have none.
-fn regroup(edit surveys: [Survey], sizes: Sizes) -> List<Group> {
+// Some files' positions among the names, and their sketches.
+data Rest { indexes: List<Size> = [], sketches: List<Sketch> = [] }
+
+// Drops the block of each batch that has a twin or an attempt in another, and returns the files
+// that have none.
+fn unpacked_files(edit surveys: [Survey]) -> Rest {
   has_kin_elsewhere = kin_elsewhere(surveys)
-  var indexes = List<Size>(), sketches = List<Sketch>()
+  var rest = Rest {}
   for number, edit survey in surveys {
     if has_kin_elsewhere[number] { survey.packed = none }
     if survey.packed is not none { continue }
-    indexes.append(List.filled_by(survey.sketches.size, offset => survey.start + offset))
-    sketches.append(survey.sketches.take())
+    rest.indexes.append(List.filled_by(survey.sketches.size, offset => survey.start + offset))
+    rest.sketches.append(survey.sketches.take())
   }
 
+  rest
+}
+
+// Twins are never parted, so where they make a group too large, they're read to see if they really
+// are twins.
+inline fn regroup<E: Copy>(
+  take rest: Rest,
+  sizes: Sizes,
+  read: concurrent fn(Size) -> List<u8> fails E,
+) -> List<Group> {
+  var groups = kinship.groups_of(rest.sketches, sizes.block_bytes)
+  doubtful = crowded_twins(groups, rest.sketches, sizes)
+  if not doubtful.is_empty() {
+    indexes = doubtful.map(member => rest.indexes[member])
+    for at, shape in cores.map(indexes, index => kinship.shape_of(read(index))) {
+      rest.sketches[doubtful[at]].shape = shape
+    }
+
+    groups = kinship.groups_of(rest.sketches, sizes.block_bytes)
+  }
+
+  parts_of(groups, rest.indexes, sizes)
+}
+
+fn crowded_twins(groups: [Group], sketches: [Sketch], sizes: Sizes) -> List<Size> {
+  prints = kinship.print_counts(sketches)
+  groups
+    .filter(group => group.token_count > sizes.group_tokens())
+    .flat_map(group => group.members.filter(member => prints.get(sketches[member].print) != 1))
+}
+
+// Merges the groups that aren't alike, and gives each member as its position among the names.
+fn parts_of(found: [Group], indexes: [Size], sizes: Sizes) -> List<Group> {
   var groups = List<Group>(), unlike = Group {}
-  for group in kinship.groups_of(sketches, sizes.block_bytes) {
+  for group in found {
     members = group.members.map(member => indexes[member])
     if sizes.is_alike(group) {
       groups.push(Group { ..group, members })
