@@ -202,11 +202,16 @@ pub fn print_counts(sketches: [Sketch]) -> Map<u64, Int> {
   counts
 }
 
-// Divides files into groups of about `block_size` bytes. Twins are never parted, and attempts
-// and relatives seldom are.
-pub fn groups_of(sketches: [Sketch], block_size: Size) -> List<Group> {
+// Divides files into groups of about `block_size` bytes, or fewer if that's `most_tokens`. Twins
+// are never parted, and attempts and relatives seldom are.
+pub fn groups_of(
+  sketches: [Sketch],
+  block_size: Size,
+  most_tokens: Size = Size.largest(),
+) -> List<Group> {
   (all, prints) = (twins_among(sketches), print_counts(sketches))
   var groups = List<Group>(), numbers = List<Size>(), size = 0, count = 0
+  var token_count = 0
   for (number, is_attempt) in with_attempts(family_order(all), all, sketches) {
     Twins { members, is_novel, .. } = all[number]
 
@@ -217,15 +222,17 @@ pub fn groups_of(sketches: [Sketch], block_size: Size) -> List<Group> {
       size >= 4 * block_size and 16 * count >= file_size
     } else {
       size >= max(block_size, if is_novel { 0 } else { 16 * file_size })
+        or token_count >= most_tokens
     }
 
     if is_full and not numbers.is_empty() {
       groups.push(group_of(numbers.take(), all, sketches, prints))
-      (size, count) = (0, 0)
+      (size, count, token_count) = (0, 0, 0)
     }
 
     numbers.push(number)
     count += members.size
+    token_count += members.sum(member => sketches[member].token_count)
     size += members.sum(member => sketches[member].size)
   }
 

@@ -29,9 +29,9 @@ pub data Sizes {
   novel_eighths: Size = 2,
 }
 
-// Packing takes some 50 bytes for each token of a part, and a table has far more of those than a
-// program of its size. So a part has about as many as the largest one of programs, at most.
-fn Sizes.most_tokens(self) -> Size { @unlike_bytes / 4 }
+// Packing takes some 50 bytes for each token of a part. A program has one to every five bytes or
+// so, but a table has far more, and its parts have to be smaller.
+fn Sizes.most_tokens(self) -> Size { @unlike_bytes / 5 }
 
 // This leaves room for the last files that a group takes in.
 fn Sizes.group_tokens(self) -> Size { @most_tokens() / 2 }
@@ -211,6 +211,7 @@ fn pack_if_alike(sketches: [Sketch], take sources: List<Source>, sizes: Sizes) -
 
   // What's novel here may have relatives in other batches, so there mustn't be much of it.
   if not sizes.is_alike(group) or 8 * group.novel > group.size { return none }
+  if group.token_count > sizes.most_tokens() { return none }
 
   var left = List<Source?>()
   for one in take sources { left.push(one) }
@@ -243,7 +244,7 @@ inline fn regroup<E: Copy>(
   sizes: Sizes,
   read: concurrent fn(Size) -> List<u8> fails E,
 ) -> List<Group> {
-  var groups = kinship.groups_of(rest.sketches, sizes.block_bytes)
+  var groups = kinship.groups_of(rest.sketches, sizes.block_bytes, sizes.group_tokens())
   doubtful = crowded_twins(groups, rest.sketches, sizes)
   if not doubtful.is_empty() {
     indexes = doubtful.map(member => rest.indexes[member])
@@ -251,7 +252,7 @@ inline fn regroup<E: Copy>(
       rest.sketches[doubtful[at]].shape = shape
     }
 
-    groups = kinship.groups_of(rest.sketches, sizes.block_bytes)
+    groups = kinship.groups_of(rest.sketches, sizes.block_bytes, sizes.group_tokens())
   }
 
   parts_of(groups, rest.indexes, sizes)
@@ -275,8 +276,14 @@ fn parts_of(found: [Group], indexes: [Size], sizes: Sizes) -> List<Group> {
     }
 
     // The first format finds short matches too, which are all the more for a larger part.
+    if not unlike.members.is_empty()
+        and unlike.token_count + group.token_count > sizes.most_tokens() {
+      groups.push(take_all(edit unlike))
+    }
+
     unlike.members.extend(members)
     unlike.size += group.size
+    unlike.token_count += group.token_count
     if unlike.size >= sizes.unlike_bytes { groups.push(take_all(edit unlike)) }
   }
 
@@ -311,6 +318,6 @@ fn kin_elsewhere(surveys: [Survey]) -> List<Bool> {
 }
 
 fn take_all(edit unlike: Group) -> Group {
-  size = replace(edit unlike.size, 0)
-  Group { members: unlike.members.take().sorted(), size, novel: size }
+  Group { members, size, token_count, .. } = replace(edit unlike, Group {})
+  Group { members: members.sorted(), size, novel: size, token_count }
 }
