@@ -168,3 +168,66 @@ test "whatever fails, the output is whole or absent" with scenarios {
   set_time_limit(120s)
   with_term(() => check_all_or_nothing(each(Writing.all).arguments))
 }
+
+// Packs, lists and unpacks a folder of these files.
+fn expect_round_trip(files: [(Text, Text)], listed: fn(Text)) {
+  scenarios.run(main, autostart: false, () => {
+    for (name, contents) in files { write_file("work/{name}", contents) }
+    expect run_command("pack work work.nsk").exit_code == 0
+    listing = run_command("list work.nsk")
+    expect listing.exit_code == 0
+    listed(listing.stdout)
+    expect run_command("unpack work.nsk back") == CommandResult {}
+    for (name, contents) in files { expect read_file("back/{name}") == contents }
+    expect run_command("unpack work.nsk back") == failure("\"back\": it already exists")
+  })
+}
+
+fn attempts_by(n: Int) -> List<Text> {
+  first = """
+    fn sum_up(values{n}) \{
+      let total{n} = 0;
+      for item{n} in values{n} \{
+        if item{n} % {n + 2} == 0 \{ total{n} += item{n} * item{n}; } else \{ total{n} -= (item{n} + 1); }
+      }
+      print(total{n});
+      return total{n};
+    }
+
+    """
+  second = first.replace("  print(total{n});", "print({n});")
+  [first, second, second.replace("  let total{n} = 0;", "print({n + 1});")]
+}
+
+test "a class in which each student has three attempts" with scenarios {
+  var files = List<(Text, Text)>(), expected = ""
+  for n in 0..22 {
+    sizes = match n {
+      0..=7 => [187, 180, 172]
+      8 => [188, 181, 173]
+      9 => [188, 181, 174]
+      else => [200, 193, 185]
+    }
+
+    for number, attempt in attempts_by(n) {
+      name = "s{n.zero_pad(2)}/try{number}.toy"
+      expected.add("       {sizes[number]}  {name}\n")
+      files.push((name, attempt))
+    }
+  }
+
+  expect_round_trip(files, listed => { expect listed == expected })
+}
+
+test "tables of results, and a runaway answer's output" with scenarios {
+  var files: List<(Text, Text)> = [("output.txt", List.filled_by(300, i => "{i}\n").join(""))]
+  for number, n in [0, 1, 2, 0] {
+    rows =
+      List.filled_by(40, i => "{(37 * n + 101 * i) % 1000},{(11 * n * n + 7 * i * i) % 1000}\n")
+    files.push(("s{number}.csv", rows.join("")))
+  }
+
+  expected = "     1,090  output.txt\n       302  s0.csv\n       307  s1.csv\n"
+    + "       308  s2.csv\n       302  s3.csv\n"
+  expect_round_trip(files, listed => { expect listed == expected })
+}
