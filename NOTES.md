@@ -1,34 +1,31 @@
 # Notes
 
-## Open questions
-- SPEC.md doesn't define the invented language, so README.md gives the tokens that were chosen for it. If the real one has other keywords or comment marks, its files still return exactly, but pack less well.
-- SPEC.md doesn't say how to measure "beats spelling out the tokens". Here a copy, with its table, has to take strictly fewer bits of the token stream than its tokens would, in the code that's in force at that point. Spacing and comments don't count on either side.
-- "A whole term's work" is taken to be about 30,000 answers and 80 MB.
-- Nothing says how much size may be given up for speed. On such a term, blocks are slightly smaller than the first format. They were up to a sixth larger with fewer or more varied answers, and half as large again for thousands of identical files. Thousands of empty files take a few bytes each.
-- Nothing says what to do with an archive that stands for more than fits in memory, and a forged one can't be told from an honest one. Both are refused, unless `--no-limit` is given. So a sound archive, even an old one, may need that option on a machine that's small for it, and `pack` doesn't warn of that. Should it?
-- Should files that look like twins ever be parted? They never are, so that they're stored once, but then a block has no limit on its size, and `pack` holds all of it. Data files with the same number of words and no brackets or operators look like twins too. A term with 500 different tables of 210 KB takes 18 seconds and 2.6 GB to pack, and needs `--no-limit` on a machine with 2 GB. Parting them would bound the memory, and store a true twin once in each block.
-- Should unpacking have a limit on time or disk space? It has none, and an honest archive of 3 KB can stand for 1 GB. `list` shows the sizes first.
-- Should private files stay private? Permissions aren't kept, so an archive and what's unpacked from it are as readable as the umask allows.
-- How little is "little more" in rule 4? A twin takes at least a bit for each distinct name, even one that's kept, and in a block for each comment. Those take several bits until the codes have met a few twins. So the second copy of a program of 500 declarations takes a seventh as much as the first, and later ones a fortieth. Doing better needs a new format.
-
 ## Rules that must always hold
 1. Every file comes back exactly, under its own name, even one that isn't a valid program.
 2. Within a copy, each old name maps to one new name, and no two map to the same one.
-3. A copy is used only when it beats spelling out the tokens.
+3. A copy is used only when it beats spelling out the tokens. With its table, it has to take strictly fewer bits of the token stream, in the codes that are in force. Spacing and comments don't count.
 4. A program that differs from an earlier one only in its names costs little more than those names.
 5. A damaged archive is refused, and never unpacked as wrong files.
 6. Nothing that's already on the disk is overwritten, and unpacking writes only inside its new folder.
-7. A whole term's work packs in seconds.
-8. An archive that any earlier release wrote still opens.
+7. A whole term's work, which is about 30,000 answers, packs in seconds.
+8. An archive that any earlier release wrote still opens, with no option if it fits with room to spare.
+9. An attempt that changes one line of an earlier one costs little more than that line.
 
 ## Other rules
-- An archive keeps the names and contents of files, and empty folders. It doesn't keep permissions, owners or times.
+- An archive keeps the names and contents of files, and empty folders. It doesn't keep owners or times.
 - `pack` refuses a folder that holds a link, a pipe or a device, and doesn't leave it out. It also refuses the leftovers of an interrupted save, such as `.partial-tree-of-x`, since those names can't be unpacked.
 - The archive that `pack` writes and the folder that `unpack` writes mustn't exist yet.
-- An archive may take about half of the memory, shared equally among the parts that can be read at once, which is one for each core. `explain` may refuse a block that `unpack` accepts, as it holds all of a block's files.
+- A part that needs more than one core's share of the memory is read by itself, after the others, which is slower. `explain` may refuse a block that `unpack` accepts, as it holds all of a block's files.
+- A forged archive that stands for too much can't be told from an honest one, so both are refused. `pack` doesn't warn that an archive may need `--no-limit`.
+- A twin or an attempt takes at least a bit for each distinct name, even one that's kept, and in a block for each comment. Those take several bits until the codes have met a few twins.
+- With ten attempts at each of 2,000 answers, a later attempt takes at most 35 bytes on average, however they're named, and the whole packs in under two seconds.
+- Attempts are found by their lines. They're files of 128 bytes or more that differ in up to about ten lines, and have at least two fifths of their bytes in common. A comment is stored whole, so changing one line of a long `/* */` costs that whole comment.
+- Attempts at one piece of work are put in the same block or part, unless that has passed 12 MB and has a file for each 16 bytes of the next one. Then that one is spelled out again.
+- Twins and attempts are held in memory together, so hundreds of them at one very large file make a large block. Files that only look like twins are parted, and a term with 2,000 different tables of 210 KB packs in under 1 GB on four cores.
+- Some size is given up for speed. Blocks can be a sixth larger than the first format for few or varied answers, and half as large again for thousands of identical files.
 - The same files always give the same archive.
-- Files go in blocks if there are at least 64, and no more than a quarter of their bytes are in files that are unlike any before them. Other files get the first format, which is many times slower.
-- The first release can't open an archive that has a block, or that has more than one part of about 16 MB in the first format.
+- Files go in blocks if there are at least 64, or that many with the same punctuation, and no more than a quarter of their bytes are in files that are unlike any before them. Other files get the first format, which is many times slower.
+- The first release can't open an archive that has a block, or that has more than one part in the first format. Such a part has up to about 16 MB or 3 million tokens.
 - A copy's source is in its own block or part. Files of 128 bytes or more that differ only in their names are put in the same one.
 - A file that has a zero byte isn't treated as source text, and is stored as one literal.
 - A file that has one statement over and over, such as a list of words, takes time in step with its size. For that, the search for copies is rationed, and may miss one there.

@@ -20,7 +20,11 @@ A compressor for source text whose matches survive consistent renaming. Two prog
 
 Without a file's name, `explain` shows the size of each stream. The exit code is 1 if the work failed, and 2 for a wrong command line.
 
-A small archive can stand for more than fits in memory, so one that would take over about half of it is refused. That's the machine's memory or the container's, or less if `STET_MEMORY=2G` says so. `--no-limit` reads such an archive anyway.
+A small archive can stand for more than fits in memory, so one that seems to need over half of it is refused. One that really takes under a fifth always opens, on any number of cores. That's the machine's memory or the container's, or less if `STET_MEMORY=2G` says so. `--no-limit` reads a refused archive anyway.
+
+**Unpacking has no limit on time or disk space.** An archive of 3 KB can stand for 1 GB, and `list` shows the sizes first.
+
+**Permissions aren't kept.** An archive, and whatever is unpacked from it, is as readable as the umask allows, even if the files were private.
 
 ## How well it does
 
@@ -32,18 +36,20 @@ A small archive can stand for more than fits in memory, so one that would take o
 
 The term is generated to be full of renamed answers, so real work will gain less. The other two have few. xz was given the contents alone, without the files' names.
 
-On four cores, the term packs in about 0.55 seconds and 35 MB, which includes reading it back. It unpacks in about 0.6 seconds and 23 MB, which includes syncing the disk. With a folder for each student and not for each exercise, packing takes about as long, and 53 MB.
+On four cores, the term packs in about 0.6 seconds and 38 MB, which includes reading it back. It unpacks in about 0.6 seconds and 23 MB, which includes syncing the disk. With a folder for each student and not for each exercise, packing takes about as long, and 53 MB.
+
+A resubmission that changes one line of an answer takes about 20 to 30 bytes, whatever the files are named. The term with ten attempts at each answer is 769 MB, and packs into 8.6 MB in 9 seconds.
 
 That speed is for files that are much alike. The other two inputs take 1 to 2 seconds and 70 MB each.
 
 ## How it works
 
-Files that are much alike are packed in *blocks* of a few megabytes, one on each core, so that only a few are in memory at a time. Files with the same punctuation are never parted, so many large ones make a larger block.
+Files that are much alike are packed in *blocks* of a few megabytes, one on each core, so that only a few are in memory at a time. Files that differ only in their names stay together, and so do the attempts at one piece of work, so many large ones make a larger block.
 
-1. Files are grouped by their punctuation, which renaming doesn't change (packer, kinship).
+1. Files are grouped by their punctuation, which renaming doesn't change (packer, kinship), and attempts are found by their lines (attempts).
 2. Each file is split into streams of tokens, spacing and comments (scanner, dictionary).
 3. Each name is replaced by the distance to its previous use, which renaming doesn't change either (window).
-4. Hash chains find earlier passages with the same shape (chains, effort).
+4. Hash chains find earlier passages with the same shape (chains, effort). What an attempt has left unchanged is copied from the closest earlier one (unchanged).
 5. A passage is stored as a copy and a renaming table where that takes fewer bits than spelling it out (planner, speller). The token stream uses prefix codes, so both prices are exact (fields).
 6. Spacing is predicted from the author's habits and the copy's source (spacing), and each distinct word is stored once in a block (phrases).
 
@@ -94,15 +100,19 @@ These hold for both formats, unless they name one. Only the ones about panics ru
 - Every file returns exactly: before it saves anything, `pack` unpacks each block in memory and compares it with the files, and then reads the names and blocks back from the archive. It's proved that nothing that makes a block or an archive can skip its check. That the checks always pass is tested, on random bytes and broken programs.
 - The proof of a block's matches relies on two checks: that a file's tokens have no end mark before the last, and that only whole files are forgotten.
 - Unpacking compares the files with a checksum of the originals.
-- The decoders count what they make against the limit on memory. The count is rough, and leaves out the reports' own lists, and what grows in step with the archive's size. Nothing limits the time that an archive takes, or the disk that it fills.
+- The decoders count what they make against the limit on memory. The count is rough. It leaves out `explain`'s own lists, and the coders' tables, which take up to 8 MB on each core.
 
 ## What's only tested
 
 - That blocks split files just as the first format's plain code does, and join them again.
 - That archives from earlier releases still open. test/archives has one from each, large enough for its codes to adapt as they do over a term.
-- The sizes, that a renamed program costs little more than its new names, and that a term packs in seconds.
+- The sizes, that a renamed program costs little more than its new names, that an attempt costs little more than its changed line, and that a term packs in seconds.
 - That the work of packing is in step with the input, even for a list of words, and that many copies of a long file unpack in the memory of a few.
+- That tables of results are parted, and real twins aren't.
 - That the same files give the same archive, on one core or on several.
 - Reading and writing folders, including that a crash or a full disk leaves the output whole or absent.
 - That `explain` shows a block's copies in the right places (a `tested claim`).
 - That a forged archive can't cause a panic in the code that the proofs leave out, and that the limit on memory catches an archive that swells.
+- That an archive which fits is let through, on any number of cores.
+
+Two scripts measure real memory, and take too long for the gate. slow/memory_limit.py compares the limit with what reading takes, and slow/tables.py packs thousands of tables. Run them with `PROGRAM=tmp/namesake`.
