@@ -20,7 +20,7 @@ A compressor for source text whose matches survive consistent renaming. Two prog
 
 Without a file's name, `explain` shows the size of each stream. The exit code is 1 if the work failed, and 2 for a wrong command line.
 
-A small archive can stand for more than fits in memory, so one that seems to need over half of it is refused. One that really takes under a fifth always opens, on any number of cores. That's the machine's memory or the container's, or less if `STET_MEMORY=2G` says so. `--no-limit` reads a refused archive anyway.
+A small archive can stand for more than fits in memory, so one that seems to need over half of it is refused. One that really takes under a fifth opens, on any number of cores. That's the machine's memory or the container's, or less if `STET_MEMORY=2G` says so. `--no-limit` reads a refused archive anyway.
 
 **Unpacking has no limit on time or disk space.** An archive of 3 KB can stand for 1 GB, and `list` shows the sizes first.
 
