@@ -119,24 +119,44 @@ pub fn links_among(all: [Lines]) -> List<List<Link>> {
   links
 }
 
-// A file, and the place in the order of the one to copy it from.
-pub data Placed { file: Size, base: Size? = none }
-
-// Keeps files in order, except that all the attempts at one thing follow the first. Each comes
-// after the closest of them, as in Prim's algorithm for a spanning tree.
-pub fn arranged(all: [Lines]) -> List<Placed> {
+// Returns the attempt to copy each file from. Those make the spanning trees with the fewest
+// changes, by Prim's algorithm, and the root of each is its first file.
+fn bases_among(all: [Lines]) -> List<Size?> {
   links = links_among(all)
-  var order = List<Placed>(), is_placed = List.filled(all.size, false)
-  var waiting = Heap<(Int, Int, Size)>()  // the changes, the base's place or -1, and the file
+  var bases = List<Size?>.filled(all.size, none), is_reached = List.filled(all.size, false)
+  var waiting = Heap<(Int, Int, Size)>()  // the changes, the base or -1, and the file
   for first in 0..all.size {
     waiting.push((0, -1, first), (a, b) => a < b)
     while waiting.pop((a, b) => a < b) is some((_, base, file)) {
-      if replace(edit is_placed[file], true) { continue }
+      if replace(edit is_reached[file], true) { continue }
+      bases[file] = Size.of(base)
       for link in links[file] {
-        waiting.push((link.changes, order.size, link.file), (a, b) => a < b)
+        waiting.push((link.changes, file, link.file), (a, b) => a < b)
       }
+    }
+  }
 
-      order.push(Placed { file, base: Size.of(base) })
+  bases
+}
+
+// A file, and the place in the order of the one to copy it from.
+pub data Placed { file: Size, base: Size? = none }
+
+// Keeps files in order, which takes least to record, except that a base is brought forward if it's
+// needed sooner.
+pub fn arranged(all: [Lines]) -> List<Placed> {
+  bases = bases_among(all)
+  var order = List<Placed>(), places = List<Size?>.filled(all.size, none), waiting = List<Size>()
+  for last in 0..all.size {
+    var next: Size? = last
+    while next is some(file) and places[file] is none {
+      waiting.push(file)
+      next = bases[file]
+    }
+
+    while waiting.pop() is some(file) {
+      places[file] = order.size
+      order.push(Placed { file, base: if bases[file] is some(base) { places[base] } else { none } })
     }
   }
 

@@ -59,3 +59,12 @@ test "many changes to one handout all have the first as their base" {
   sources = List.filled_by(200, i => changed(handout, :replace, 0, "student_{i / 2}"))
   expect arranged(lines_of(sources))[1..].count(placed => placed.base == 0) == 100
 }
+
+test "files that are in order of arrival stay in it" {
+  var sources = List.filled_by(3, seed => results(100, seed))
+  for i in 0..6 {
+    sources.push(changed(sources[i], :replace, 10 * i, "print({i});"))
+  }
+
+  expect arranged(lines_of(sources)).map(placed => placed.file) == List.filled_by(9, i => i)
+}

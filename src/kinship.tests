@@ -17,10 +17,7 @@ test "the answers to an exercise are brought together, with the commonest one fi
   // Three exercises, in order of their students.
   sketches = sketches_of(List.filled_by(3 * 70, i => answer(i % 3, 1 + i / 3)))
   groups = groups_of(sketches, 1 << 30)
-
-  // Each is followed by the attempts at it.
-  places = List.filled_by(sketches.size, i => i).filter(i => groups[0].kin[i].base is none)
-  expect groups.size == 1 and places[..3].map(place => groups[0].members[place]) == [3, 4, 5]
+  expect groups.size == 1 and groups[0].members[..3] == [3, 4, 5]
   expect 8 * groups[0].novel < groups[0].size
 
   order = family_order(twins_among(sketches))
