@@ -6,10 +6,12 @@
 3. A copy is used only when it beats spelling out the tokens. With its table, it has to take strictly fewer bits of the token stream, in the codes that are in force. Spacing and comments don't count.
 4. A program that differs from an earlier one only in its names costs little more than those names.
 5. A damaged archive is refused, and never unpacked as wrong files.
-6. Nothing that's already on the disk is overwritten, and unpacking writes only inside its new folder.
+6. Nothing that's already on the disk is overwritten, except that `add` replaces its archive. Unpacking writes only inside its new folder.
 7. A whole term's work, which is about 30,000 answers, packs in seconds.
 8. An archive that any earlier release wrote still opens, with no option if it fits with room to spare.
 9. An attempt that changes one line of an earlier one costs little more than that line.
+10. No add, finished or not, loses or changes a file that the archive already had. The archive is as it was or has the whole add, and adds that run at once take turns.
+11. Rules 4 and 9 hold even if the original came in an earlier add.
 
 ## Other rules
 - An archive keeps the names and contents of files, and empty folders. It doesn't keep owners or times.
@@ -23,7 +25,7 @@
 - Attempts at one piece of work are put in the same block or part, unless that has passed 12 MB and has a file for each 16 bytes of the next one. Then that one is spelled out again.
 - Twins and attempts are held in memory together, so hundreds of them at one very large file make a large block. Files that only look like twins are parted, and a term with 2,000 different tables of 210 KB packs in under 1 GB on four cores.
 - Some size is given up for speed. Blocks can be a sixth larger than the first format for few or varied answers, and half as large again for thousands of identical files.
-- The same files always give the same archive.
+- The same files always give `pack` the same archive. The same adds in the same order give the same archive too, though it needn't be that one.
 - Files go in blocks if there are at least 64, or that many with the same punctuation, and no more than a quarter of their bytes are in files that are unlike any before them. Other files get the first format, which is many times slower.
 - The first release can't open an archive that has a block, or that has more than one part in the first format. Such a part has up to about 16 MB or 3 million tokens.
 - A copy's source is in its own block or part. Files of 128 bytes or more that differ only in their names are put in the same one.
@@ -32,3 +34,9 @@
 - A copy fills part of just one file, and has at most 65,535 tokens. A longer file takes several.
 - `explain` counts the end of each file as a token.
 - `list` shows an empty folder with a slash after its name, and replaces control characters in names.
+- After an add, `list` and `unpack` give what they would if everything had been packed at once. `add` names and refuses files as `pack` does, and refuses a folder that holds the archive.
+- `add` passes over a file that's there with the same bytes, and an empty folder that's there, empty or not. If nothing is new, the archive isn't rewritten. A new empty folder is added, but isn't counted.
+- A name that's there with other bytes, or is a file on one side and a folder on the other, is a clash, and then nothing is added. The error gives the first in byte order, with no slash after it.
+- `add` reads all of the archive, so it refuses damage anywhere in it, and does so before it reports a clash. It also refuses an archive with a name that `unpack` would refuse.
+- A term that's built by adds is at most a twentieth larger than `pack` makes it, whether they're daily, of one answer, or of another attempt at every answer.
+- On four cores, adding an answer to the term takes under a second. With ten attempts at each answer, adding 100 more at one exercise takes at most a third of the time of packing, and 300 MB.
