@@ -1,0 +1,79 @@
+// Works out the names that an archive has once a folder's are added to it. As everywhere, a name
+// that ends with a slash is an empty folder's.
+import file_trees
+import system { FileName }
+
+pub data Merged {
+  names: List<List<u8>>,  // in the order that packing them all at once would give
+  // Where each of the archive's names is among those. It's none for a folder that's no longer
+  // empty.
+  places: List<Size?>,
+  fresh: List<Size>,        // where the new names are
+  is_repeated: List<Bool>,  // whether each of the archive's names is a file's on both sides
+  clashes: List<List<u8>>,  // the names that are a file's on one side and a folder's on the other
+}
+
+pub fn is_folder(name: [u8]) -> Bool { name.ends_with("/") }
+
+fn path_of(name: [u8]) -> [u8] { name.strip_suffix("/") else name }
+
+// The paths of the empty folders, and of all the folders that something is in.
+fn folders_of(names: [[u8]]) -> Set<[u8]> {
+  var folders = Set<[u8]>()
+  for name in names {
+    var rest = name
+    while rest.find_last('/') is some(slash) and not folders.has(rest[..slash]) {
+      rest = rest[..slash]
+      folders.add(rest)
+    }
+  }
+
+  folders
+}
+
+// Whether these could be the names in a folder. Only a forged archive has others.
+pub fn can_be_unpacked(names: [[u8]]) -> Bool {
+  folders = folders_of(names)
+  Set.of(names).size == names.size
+    and names.all(name => not folders.has(name) and path_of(name).split('/').all(is_plain))
+}
+
+fn is_plain(own_name: [u8]) -> Bool {
+  FileName.of(own_name) is not none and not file_trees.is_unfinished(own_name)
+}
+
+// The archive `had` some names, and the folder has the `given` ones.
+pub fn merge(had: [[u8]], given: [[u8]]) -> Merged {
+  (had_names, had_folders) = (Set.of(had), folders_of(had))
+  added = given.filter(name => {
+    if is_folder(name) { not had_folders.has(path_of(name)) } else { not had_names.has(name) }
+  })
+
+  added_folders = folders_of(added)
+  clashes = added.filter(name => had_folders.has(name))
+    + added_folders.keys().filter(path => had_names.has(path))
+
+  // Each entry is a name, and its position in the archive if it has one.
+  var entries = added.map(name => (name, Size.of(-1)))
+  for index, name in had {
+    if not (is_folder(name) and added_folders.has(path_of(name))) { entries.push((name, index)) }
+  }
+
+  var names = List<List<u8>>(), places = List<Size?>.filled(had.size, none), fresh = List<Size>()
+  for next in listing_order(entries.map(((name, _)) => name)) {
+    (name, position) = entries[next]
+    if position is some(index) { places[index] = names.size } else { fresh.push(names.size) }
+    names.push(copy name)
+  }
+
+  given_files = Set.of(given.filter(name => not is_folder(name)))
+  is_repeated = had.map(name => given_files.has(name))
+  Merged { names, places, fresh, is_repeated, clashes: clashes.map(name => copy name) }
+}
+
+// A folder is listed in order of its paths as text. That isn't the order of the names' bytes, where
+// there's an empty folder or a name that isn't UTF-8.
+fn listing_order(names: [[u8]]) -> List<Size> {
+  paths = names.map(name => system.decode_file_name(path_of(name)))
+  List.filled_by(names.size, index => Size(index)).sorted_by(index => paths[index][..])
+}
