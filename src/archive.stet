@@ -195,6 +195,8 @@ pub fn Archive.file_count(self) -> Size { @names.count() - 1 }
 
 pub fn Archive.name_of(self, index: Size) -> [u8] { @names.text_of(u32(index + 1)) }
 
+pub fn Archive.names(self) -> List<[u8]> { List.filled_by(@file_count(), index => @name_of(index)) }
+
 pub fn Archive.part_count(self) -> Size {
   match @body {
     :blocks(parts) => parts.size

@@ -7,6 +7,7 @@ import io
 import runtime
 import system
 import unix { FileControl }
+import ./adder { Added, Clash }
 import ./archive { Archive }
 import ./budget { Budget }
 import ./bulk_write
@@ -14,12 +15,16 @@ import ./damage { Damage }
 import ./folders
 import ./packer
 import ./reports
+import ./turns
 
-// It only writes to the disk by saving a new file or building a new folder. The two functions of
-// bulk_write have claims of their own.
+// It only writes to the disk by saving a new file, building a new folder or updating an archive.
+// The two functions of bulk_write have claims of their own.
 claim never uses files except [
   files.read,
   io.save_new,
+  io.open_to_write,
+  io.File.lock,
+  io.update,
   file_trees.save_tree_with,
   file_trees.TreeWriter.add_file,
   file_trees.TreeWriter.add_folder,
@@ -27,6 +32,11 @@ claim never uses files except [
   bulk_write.add_file,
   FileControl.sync_filesystem,
 ]
+
+// Only `add` replaces a file, or locks one.
+claim never uses io.update except [turns.update]
+claim never uses io.open_to_write except [turns.update]
+claim never uses turns.update except [add]
 
 // A folder that's there already is never replaced.
 claim before file_trees.save_tree_with(_, options, _) { not options.replace_target }
@@ -43,6 +53,7 @@ data Options {
 
 type Command =
   | pack(folder: cli.File, archive: cli.File)    // pack all that's in a folder into a new archive
+  | add(archive: cli.File, folder: cli.File)     // add all that's in a folder to an archive
   | unpack(archive: cli.File, folder: cli.File)  // unpack an archive into a new folder
   | list(archive: cli.File)                      // list an archive's files
   | explain(archive: cli.File, name: Text?)      // show each stream's size, or one file's copies
@@ -68,9 +79,12 @@ fn memory_budget() -> Budget {
   Budget.of(limit / 2)
 }
 
-// An archive's parts are only decoded as they're used, so damage may come to light at any point.
 fn with_archive<E>(path: Path, room: Budget, use: fn(Archive) fails E | Damage) {
-  bytes = io.read(path)
+  with_opened(path, io.read(path), room, use)
+}
+
+// An archive's parts are only decoded as they're used, so damage may come to light at any point.
+fn with_opened<E>(path: Path, bytes: [u8], room: Budget, use: fn(Archive) fails E | Damage) {
   use(archive.open(bytes, room, cores.count())) catch Damage(damage) {
     if damage == :too_large {
       fail error.other(
@@ -80,6 +94,29 @@ fn with_archive<E>(path: Path, room: Budget, use: fn(Archive) fails E | Damage) 
 
     fail error.other("{path} isn't a sound archive: {damage.message}")
   }
+}
+
+fn add(archive_path: Path, folder: Path, room: Budget) {
+  // The archive is the one thing that's replaced.
+  claim before turns.update(updated, _) { updated == archive_path }
+
+  var added = Added {}
+  turns.update(archive_path, bytes => {
+    if io.is_within(archive_path, folder) { fail error.other("{folder} holds the archive itself") }
+
+    names = folders.list(folder)
+    with_opened(archive_path, bytes, room, opened => {
+      added = adder.add(opened, names, name => folders.read(folder, name))
+    })
+
+    added.bytes.take()
+  }) catch Clash(clash) {
+    name = system.unquoted_line(system.decode_file_name(clash.name))
+    fail error.other("{name} differs from what's in the archive")
+  }
+
+  files = added.file_count.with_noun("file", "files")
+  Console.print("added {files}, {added.repeated_count.with_commas()} already there")
 }
 
 fn explain(opened: Archive, name: Text?) -> Text {
@@ -95,6 +132,7 @@ fn run(options: Options) {
   room = if options.no_limit { budget.unlimited } else { memory_budget() }
   match options.command {
     :pack(folder, archive_file) => pack(folder.path(), archive_file.path())
+    :add(file, folder) => add(file.path(), folder.path(), room)
     :unpack(file, folder) =>
       with_archive(file.path(), room, opened => folders.write(folder.path(), opened))
     :list(file) => with_archive(file.path(), room, opened => print(reports.listing(opened)))

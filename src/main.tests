@@ -35,6 +35,8 @@ fn with_term(scene: fn()) {
   )
 }
 
+fn printed(line: Str) -> CommandResult { CommandResult { stdout: "{line}\n" } }
+
 fn failure(message: Str) -> CommandResult {
   CommandResult { exit_code: 1, stderr: "namesake: {message}\n" }
 }
@@ -133,13 +135,17 @@ test "nor can an archive of several parts write outside, or twice to one name" w
   })
 }
 
-test "damage in the last part leaves nothing unpacked" with scenarios {
+fn with_last_part_damaged() -> List<u8> {
   var bytes = in_parts(["a", "b", "c"])
   bytes.truncate(bytes.size - 4)
   bytes[bytes.size - 1] ^= 1  // This is in the checksum of the last part's files.
   bytes.put_le32(crc.crc32(0, bytes))
+  bytes
+}
+
+test "damage in the last part leaves nothing unpacked" with scenarios {
   with_term(() => {
-    write_file("bad.nsk", bytes)
+    write_file("bad.nsk", with_last_part_damaged())
     expect run_command("unpack bad.nsk back")
       == failure("\"bad.nsk\" isn't a sound archive: its files aren't those that were packed")
     expect read_file("back/a") is none
@@ -158,6 +164,8 @@ table Writing  | arguments: Str {
   pack         | "pack term new.nsk"
   unpack       | "unpack old.nsk back"
   unpack_parts | "unpack parts.nsk back"
+  add          | "add old.nsk term"
+  add_to_parts | "add parts.nsk term"
 }
 
 test "two commands at once act as if one ran after the other" (writing: Writing) with scenarios {
@@ -167,6 +175,126 @@ test "two commands at once act as if one ran after the other" (writing: Writing)
 test "whatever fails, the output is whole or absent" with scenarios {
   set_time_limit(120s)
   with_term(() => check_all_or_nothing(each(Writing.all).arguments))
+}
+
+test "adds at once take turns, and a reader sees the archive from before one or after it"
+    with scenarios {
+  set_time_limit(120s)
+  other = each("add old.nsk more", "add old.nsk clash", "list old.nsk")
+  with_term(() => {
+    write_file("more/cy/sum.toy", samples.total)
+    write_file("clash/notes", "other notes")
+    check_concurrent("add old.nsk term", other)
+  })
+}
+
+test "of three adds at once, none undoes another" with scenarios {
+  with_term(() => {
+    for name in ["x", "y", "z"] { write_file("{name}/{name}", name) }
+    simulate(only: [:slow], () => {
+      running = ["x", "y", "z"].map(name => start_command("add old.nsk {name}"))
+      for process in running { expect process.wait_for_exit(10m) == 0 }
+    })
+
+    expect run_command("list old.nsk").stdout
+      == "         5  a/b\n         1  x\n         1  y\n         1  z\n"
+  })
+}
+
+const sum_even = """
+  # Adds up the even numbers.
+  fn sum_even(numbers) \{
+    let total = 0;
+    for n in numbers \{
+      if n % 2 == 0 \{ total += n; }
+    }
+    return total;
+  }
+
+  """
+
+// The same program, with these names for its function, its list, its total and each item.
+fn sum_with(function: Str, list: Str, total: Str, item: Str) -> Text {
+  sum_even
+    .replace("sum_even(numbers)", "{function}({list})")
+    .replace("n in numbers", "{item} in {list}")
+    .replace("if n ", "if {item} ")
+    .replace("+= n", "+= {item}")
+    .replace("total", total)
+}
+
+test "a week of adds" with scenarios {
+  (al, cy) = (sum_with("add_up", "values", "result", "v"), sum_with("f", "list", "sum", "item"))
+  files: List<(Text, Text)> = [
+    ("mon/ex1/ann/try0.toy", sum_even),
+    ("mon/ex1/cy/try0.toy", cy),
+    ("mon/notes", "Due on Friday.\n"),
+    ("tue/ex1/ann/try0.toy", sum_even),
+    ("tue/ex1/ann/try1.toy", sum_even.replace("return total;", "print(total);")),
+    ("tue/ex1/bo/try0.toy", sum_with("evens", "xs", "acc", "x")),
+    ("wed/ex1/al/try0.toy", al),
+    ("wed/ex1/bo/try0.toy", sum_with("evens", "xs", "sum", "x")),
+    ("wed/ex1/cy/try0.toy", "{cy}\n"),
+    ("thu/ex1/al/try0.toy", al),
+    ("thu/notes/week1.txt", "Due on Monday.\n"),
+    ("fri/ex1/di/try0.toy", al[..90]),
+    ("fri/notes", "Due on Friday.\n"),
+  ]
+
+  scenarios.run(main, autostart: false, () => {
+    for (name, contents) in files { write_file(name, contents) }
+    expect run_command("pack mon term.nsk").exit_code == 0
+    expect run_command("add term.nsk tue") == printed("added 2 files, 1 already there")
+
+    before = read_file_bytes("term.nsk")
+    expect run_command("add term.nsk tue") == printed("added 0 files, 3 already there")
+    expect run_command("add term.nsk wed")
+      == failure("ex1/bo/try0.toy differs from what's in the archive")
+    expect run_command("add term.nsk thu") == failure("notes differs from what's in the archive")
+    expect read_file_bytes("term.nsk") == before
+
+    expect run_command("add term.nsk fri") == printed("added 1 file, 1 already there")
+    expect run_command("list term.nsk").stdout
+      == "       145  ex1/ann/try0.toy\n       145  ex1/ann/try1.toy\n       126  ex1/bo/try0.toy\n"
+        + "       135  ex1/cy/try0.toy\n        90  ex1/di/try0.toy\n        15  notes\n"
+
+    expect run_command("unpack term.nsk back") == CommandResult {}
+    for (name, contents) in files {
+      expect read_file(name) == contents
+      if name[..3] is "mon" | "tue" | "fri" { expect read_file("back/{name[4..]}") == contents }
+    }
+  })
+}
+
+test "an add refuses what unpacking would, and leaves it as it is" with scenarios {
+  bytes = each(copy "This isn't an archive.\n".bytes, [], with_last_part_damaged())
+  with_term(() => {
+    expect run_command("add bad.nsk term") == failure("\"bad.nsk\": no such file or folder")
+    expect read_file_bytes("bad.nsk") is none
+
+    write_file("bad.nsk", bytes)
+    write_file("term/a", "a clash")
+    refusal = run_command("add bad.nsk term")
+    expect refusal == run_command("unpack bad.nsk back") and refusal.stderr.contains("sound")
+    expect read_file_bytes("bad.nsk") == bytes
+  })
+}
+
+test "an add refuses an archive with a name that can't be unpacked" with scenarios {
+  bytes = each(in_parts(["../a"]), pack_files([File { name: copy "a/".bytes, contents: ['x'] }]))
+  with_term(() => {
+    write_file("bad.nsk", bytes)
+    expect run_command("add bad.nsk term")
+      == failure("\"bad.nsk\" isn't a sound archive: it holds a name that can't be unpacked")
+  })
+}
+
+test "an add refuses a folder that's missing, or that holds the archive" with scenarios {
+  with_term(() => {
+    expect run_command("add old.nsk x") == failure("\"x\": no such file or folder")
+    _ = run_command("pack term term/ann/term.nsk")
+    expect run_command("add term/ann/term.nsk term") == failure("\"term\" holds the archive itself")
+  })
 }
 
 // Packs, lists and unpacks a folder of these files.
