@@ -109,6 +109,31 @@ fn keep_if_close(link: Link, edit closest: List<Link>) {
   closest.truncate(most_links)
 }
 
+// Some files, by the buckets that they have.
+pub type Index { all: List<Lines>, owners_of: Map<(Size, u32), Owners> }
+
+pub fn Index.of(take all: List<Lines>) -> Index {
+  var owners_of = Map<(Size, u32), Owners>()
+  for file, lines in all {
+    for bucket, hash in lines.hashes {
+      if lines.shares[bucket] == 0 { continue }
+      owners_of.get_or_insert((bucket, hash), Owners { first: file, latest: file }).latest = file
+    }
+  }
+
+  Index { all, owners_of }
+}
+
+// Calls `visit` with links from another file to these. A link may come more than once.
+pub inline fn Index.each_link(self, lines: Lines, visit: fn(Link)) {
+  for bucket, hash in lines.hashes {
+    owners = @owners_of.get((bucket, hash)) else continue
+    for file in [owners.first, owners.latest] {
+      if changes_between(lines, @all[file]) is some(changes) { visit(Link { changes, file }) }
+    }
+  }
+}
+
 // Returns each file's links, to earlier and later ones.
 pub fn links_among(all: [Lines]) -> List<List<Link>> {
   var links = earlier_links(all)

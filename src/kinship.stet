@@ -9,7 +9,7 @@ import ./scanner { Scanner }
 import ./tokens { first_literal, is_name }
 
 const feature_count = 16
-const no_feature = u32.max_value()
+pub const no_feature = u32.max_value()
 
 // Files with the same `print` and `shape` are "twins". Each feature is the least hash, among a
 // sixteenth of all hashes, of a run of 16 marks. So the more alike two files are, the more features
@@ -91,7 +91,10 @@ pub fn shape_of(source: [u8]) -> u64 {
 }
 
 // A file is like the earlier ones if they have this many of its features.
-const features_to_share = 3
+pub const features_to_share = 3
+
+// Twins this small aren't worth bringing together, as naming a copy's source would save nothing.
+pub const smallest_twin = 128
 
 // A set of twins, by their positions in order, and the earlier set that it's most like. A novel
 // set may have a relative too, as even a faint likeness is the best guess at where it belongs.

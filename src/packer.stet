@@ -10,7 +10,7 @@ import cores
 import ./archive { Part }
 import ./attempts
 import ./block
-import ./kinship { Group, Sketch }
+import ./kinship { Group, Sketch, smallest_twin }
 import ./source { Source, contents_of }
 import ./unpacked { File }
 import ./v1/archive as v1
@@ -40,9 +40,6 @@ fn Sizes.is_alike(self, group: Group) -> Bool {
   max(group.members.size, group.lookalike_count) >= @fewest_alike
     and 8 * group.novel <= @novel_eighths * group.size
 }
-
-// Twins this small aren't worth bringing together, as naming a copy's source would save nothing.
-const smallest_twin = 128
 
 // `origin` is what the archive was made from.
 pub data Packed { bytes: List<u8>, source_size: Int, origin: ProofOnly<Origin> }
