@@ -1,8 +1,13 @@
 // Adds a folder's files to an archive, and gives the bytes of the new one.
+//
+// Every part is decoded once, a file at a time, to look for damage, for clashes and for relatives
+// of the new files. Only the parts that gain or lose something are packed again. The others are
+// kept as they are.
 import cores
-import ./archive { Archive }
+import ./archive { Archive, Part }
 import ./budget { Budget }
 import ./damage { Damage }
+import ./homes { Likeness, Newcomers }
 import ./merger { Merged, is_folder }
 import ./packer { Sizes }
 
@@ -24,69 +29,159 @@ pub inline fn add<E: Copy>(
   if not merger.can_be_unpacked(had) { fail Damage.bad_name }
 
   merged = merger.merge(had, given.map(name => name[..]))
-  surveys = map_within(opened, opened.part_count(), (part, room) => {
-    survey(opened, part, room, merged, read)
+  newcomers =
+    Newcomers.of(cores.map(merged.fresh, place => homes.sketch_of(read(merged.names[place]))))
+  parts = List.filled_by(opened.part_count(), part => Size(part))
+  surveys = map_within(opened, parts, (part, room) => {
+    survey(opened, part, room, merged, newcomers, read)
   })
 
   clashes = merged.clashes + surveys.flat_map(one => copy one.clashes)
   if clashes.min() is some(name) { fail Clash { name } }
 
+  bytes = if merged.fresh.is_empty() {
+    none
+  } else if parts.size <= 1 {
+    some(repack_all(opened, merged, sizes, read))
+  } else {
+    some(repack_some(opened, merged, jobs_of(merged, newcomers, surveys, sizes), sizes, read))
+  }
+
   Added {
-    bytes: if merged.fresh.is_empty() { none } else { repack(opened, merged, sizes, read) },
+    bytes,
     file_count: merged.fresh.count(place => not is_folder(merged.names[place])),
     repeated_count: merged.is_repeated.count(is_repeated => is_repeated),
   }
 }
 
-// Calls `work` with each number and its room, on all cores. As in `Archive.map_parts`, what outgrows
+// Calls `work` with each item and its room, on all cores. As in `Archive.map_parts`, what outgrows
 // its share is done again alone. But this work may read files.
-inline fn map_within<R: Copy + Owned, E: Copy>(
+inline fn map_within<T, R: Copy + Owned, E: Copy>(
   opened: Archive,
-  count: Size,
-  work: concurrent fn(Size, Budget) -> R fails E | Damage,
+  items: [T],
+  work: concurrent fn(T, Budget) -> R fails E | Damage,
 ) -> List<R> {
-  found = cores.map(List.filled_by(count, number => Size(number)), number => {
-    some(work(number, opened.share)) catch Damage(:too_large) { none }
-  })
+  found = cores.map(items, item => some(work(item, opened.share)) catch Damage(:too_large) { none })
 
   var all = List<R>()
-  for number, one in take found { all.push(one else work(number, opened.room)) }
+  for number, one in take found { all.push(one else work(items[number], opened.room)) }
   all
 }
 
 // What reading a part has shown.
-data Survey { clashes: List<List<u8>> = [] }
+data Survey {
+  likeness: Likeness,
+  size: Int = 0,  // of its files
+  clashes: List<List<u8>> = [],
+  loses_a_folder: Bool = false,  // as that's no longer empty
+}
 
-// Every part is read to its end, so no damage goes unnoticed.
 inline fn survey<E>(
   opened: Archive,
   part: Size,
   room: Budget,
   merged: Merged,
+  newcomers: Newcomers,
   read: fn([u8]) -> List<u8> fails E,
 ) -> Survey {
-  var found = Survey {}
+  var found = Survey { likeness: Likeness.new() }
   opened.each_file(part, room, (index, contents) => {
     name = opened.name_of(index)
     if is_folder(name) and not contents.is_empty() { fail Damage.bad_name }
     if merged.is_repeated[index] and read(name) != contents { found.clashes.push(copy name) }
+    if merged.places[index] is none { found.loses_a_folder = true }
+    found.likeness.note(contents, newcomers)
+    found.size += contents.size
   })
 
   found
 }
 
-inline fn repack<E: Copy>(
+// Some new files, by their places among the merged names, and any part to pack them with.
+data Job { part: Size?, fresh: List<Size> = [], fresh_size: Int = 0 }
+
+// Files with no home stay together. They join the smallest part if it's small, so that adds of a
+// few files don't each leave a part of their own.
+fn jobs_of(merged: Merged, newcomers: Newcomers, surveys: [Survey], sizes: Sizes) -> List<Job> {
+  smallest = surveys.find_min_by(one => one.size) else panic("there are several parts")
+  spare = if surveys[smallest].size < sizes.spare_bytes { smallest } else { surveys.size }
+
+  var jobs = List.filled_by(surveys.size, part => Job { part }) + [Job { part: none }]
+  for file, home in newcomers.homes(surveys.map(one => one.likeness)) {
+    edit job = jobs[home else spare]
+    job.fresh.push(merged.fresh[file])
+    job.fresh_size += newcomers.sketches[file].size
+  }
+
+  jobs.filter(job => {
+    not job.fresh.is_empty() or (job.part is some(part) and surveys[part].loses_a_folder)
+  })
+}
+
+// Returns the contents of a part's files, by their places among the merged names.
+fn files_of(opened: Archive, part: Size, room: Budget, merged: Merged) -> Map<Size, List<u8>> {
+  var held = Map<Size, List<u8>>()
+  opened.each_file(part, room, (index, contents) => {
+    if merged.places[index] is some(place) { held[place] = copy contents }
+  })
+
+  held
+}
+
+// An archive of one part has nothing to keep, so it becomes just what `pack` would write.
+inline fn repack_all<E: Copy>(
   opened: Archive,
   merged: Merged,
   sizes: Sizes,
   read: concurrent fn([u8]) -> List<u8> fails E,
 ) -> List<u8> {
-  var held = Map<Size, List<u8>>()
-  for part in 0..opened.part_count() {
-    opened.each_file(part, opened.room, (index, contents) => {
-      if merged.places[index] is some(place) { held[place] = copy contents }
-    })
+  held = if opened.part_count() == 0 { Map() } else { files_of(opened, 0, opened.room, merged) }
+  packer.pack(
+    merged.names,
+    sizes,
+    place => copy held.get(place) else read(merged.names[place]),
+  ).bytes
+}
+
+inline fn repack_some<E: Copy>(
+  opened: Archive,
+  merged: Merged,
+  jobs: [Job],
+  sizes: Sizes,
+  read: concurrent fn([u8]) -> List<u8> fails E,
+) -> List<u8> {
+  var parts = List<Part>()
+  repacked = Set.of(jobs.filter_map(job => job.part))
+  for number, stored in opened.stored_parts() {
+    if repacked.has(number) { continue }
+    members = stored.members.map(index => merged.places[index] else panic("it loses no folder"))
+    parts.push(Part { members, block: stored.block })
   }
 
-  packer.pack(merged.names, sizes, place => copy held.get(place) else read(merged.names[place])).bytes
+  // Small jobs each have a core, and a large one has them all.
+  small = jobs.filter(job => job.fresh_size <= sizes.batch_bytes)
+  parts.append(
+    map_within(opened, small, (job, room) => repack(opened, job, room, merged, sizes, read))
+      .flatten()
+  )
+  for job in jobs.filter(job => job.fresh_size > sizes.batch_bytes) {
+    parts.append(repack(opened, job, opened.room, merged, sizes, read))
+  }
+
+  archive.assemble(merged.names, parts)
+}
+
+inline fn repack<E: Copy>(
+  opened: Archive,
+  job: Job,
+  room: Budget,
+  merged: Merged,
+  sizes: Sizes,
+  read: concurrent fn([u8]) -> List<u8> fails E,
+) -> List<Part> {
+  held = if job.part is some(part) { files_of(opened, part, room, merged) } else { Map() }
+  places = (held.keys() + job.fresh).sorted()
+  packer
+    .pack_some(places, sizes, place => copy held.get(place) else read(merged.names[place]))
+    .map(packed => packed.part)
 }

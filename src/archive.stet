@@ -127,7 +127,7 @@ spec fn are_placed(now: [Bool], before: [Bool], members: [Size]) -> Bool {
     and every index in 0..now.size { now[index] == (before[index] or members.has(index)) }
 }
 
-data StoredPart { members: List<Size>, block: [u8] }
+pub data StoredPart { members: List<Size>, block: [u8] }
 
 // An archive of the first format has just one part, which is unpacked as it's opened.
 type Body = blocks(List<StoredPart>) | whole(Unpacked)
@@ -201,6 +201,14 @@ pub fn Archive.part_count(self) -> Size {
   match @body {
     :blocks(parts) => parts.size
     :whole(_) => 1
+  }
+}
+
+// There are none if the whole archive is in the first format.
+pub fn Archive.stored_parts(self) -> [StoredPart] {
+  match @body {
+    :blocks(parts) => parts
+    :whole(_) => []
   }
 }
 

@@ -11,7 +11,7 @@ const twin_changes = 2
 
 // The new files, and ways to find those that are like an old one.
 pub type Newcomers {
-  sketches: List<Sketch>,
+  pub readonly sketches: List<Sketch>,
   prints: Set<u64> = Set(),
   first_twins: Map<(u64, u64), Size> = Map(),  // by print and shape
   features: Set<u32> = Set(),

@@ -24,6 +24,9 @@ pub data Sizes {
   block_bytes: Size = 3 << 20,
   unlike_bytes: Size = 16 << 20,
 
+  // A part that's smaller than this takes in the added files that are like no others.
+  spare_bytes: Size = 256 << 10,
+
   // Files count as alike if there are enough to judge by, and no more than this share is novel.
   fewest_alike: Size = 64,
   novel_eighths: Size = 2,
@@ -35,6 +38,12 @@ fn Sizes.most_tokens(self) -> Size { @unlike_bytes / 5 }
 
 // This leaves room for the last files that a group takes in.
 fn Sizes.group_tokens(self) -> Size { @most_tokens() / 2 }
+
+// Where a group of files is full.
+data Limits { bytes: Size, tokens: Size }
+
+// Returns the limit that cuts `total` into equal pieces, each from `least` to twice that.
+fn evenly(total: Size, least: Size) -> Size { total / max(total / max(least, 1), 1) + 1 }
 
 fn Sizes.is_alike(self, group: Group) -> Bool {
   max(group.members.size, group.lookalike_count) >= @fewest_alike
@@ -76,7 +85,8 @@ pub inline fn pack<E: Copy>(
   claim if succeeds { result.has_its_files(names) }
 
   var surveys = cores.map(batches_of(names, sizes), batch => survey(batch, sizes, read))
-  groups = regroup(unpacked_files(edit surveys), sizes, read)
+  limits = Limits { bytes: sizes.block_bytes, tokens: sizes.group_tokens() }
+  groups = regroup(unpacked_files(edit surveys), limits, sizes, read)
 
   var packed = List<PackedPart>()
   for survey in take surveys {
@@ -87,11 +97,34 @@ pub inline fn pack<E: Copy>(
     return pack_whole(names, List.filled_by(names.size, index => Source.fetch(index, read)))
   }
 
-  packed.append(cores.map(groups, group => {
-    pack_group(group, group.members.map(index => Source.fetch(index, read)), sizes)
-  }))
-
+  packed.append(pack_groups(groups, sizes, read))
   pack_parts(names, packed)
+}
+
+// Packs just the files at these positions, for a part that's being added to. It's only cut once
+// it's twice the usual size, and then evenly, or a full one would shed a scrap at every add.
+pub inline fn pack_some<E: Copy>(
+  indexes: [Size],
+  sizes: Sizes,
+  read: concurrent fn(Size) -> List<u8> fails E,
+) -> List<PackedPart> {
+  sketches = cores.map(indexes, index => Sketch.of(read(index)))
+  limits = Limits {
+    bytes: evenly(sketches.sum(sketch => sketch.size), sizes.block_bytes),
+    tokens: evenly(sketches.sum(sketch => sketch.token_count), sizes.group_tokens()),
+  }
+
+  pack_groups(regroup(Rest { indexes, sketches }, limits, sizes, read), sizes, read)
+}
+
+inline fn pack_groups<E: Copy>(
+  groups: [Group],
+  sizes: Sizes,
+  read: concurrent fn(Size) -> List<u8> fails E,
+) -> List<PackedPart> {
+  cores.map(groups, group => {
+    pack_group(group, group.members.map(index => Source.fetch(index, read)), sizes)
+  })
 }
 
 fn pack_whole(names: [List<u8>], take sources: List<Source>) -> Packed {
@@ -148,7 +181,7 @@ fn batches_of(names: [List<u8>], sizes: Sizes) -> List<Batch> {
 
 fn shared_depth(name: [u8], next: [u8]) -> Int { name.common_prefix(next).count(c => c == '/') }
 
-type PackedPart { part: Part, source_size: Int, sources: ProofOnly<List<Source>> }
+pub type PackedPart { pub readonly part: Part, source_size: Int, sources: ProofOnly<List<Source>> }
   claim @has_its_files()
 
 // Whether the part's members are the positions of its sources, and it gives back their contents.
@@ -238,27 +271,28 @@ fn unpacked_files(edit surveys: [Survey]) -> Rest {
 // are twins.
 inline fn regroup<E: Copy>(
   take rest: Rest,
+  limits: Limits,
   sizes: Sizes,
   read: concurrent fn(Size) -> List<u8> fails E,
 ) -> List<Group> {
-  var groups = kinship.groups_of(rest.sketches, sizes.block_bytes, sizes.group_tokens())
-  doubtful = crowded_twins(groups, rest.sketches, sizes)
+  var groups = kinship.groups_of(rest.sketches, limits.bytes, limits.tokens)
+  doubtful = crowded_twins(groups, rest.sketches, limits)
   if not doubtful.is_empty() {
     indexes = doubtful.map(member => rest.indexes[member])
     for at, shape in cores.map(indexes, index => kinship.shape_of(read(index))) {
       rest.sketches[doubtful[at]].shape = shape
     }
 
-    groups = kinship.groups_of(rest.sketches, sizes.block_bytes, sizes.group_tokens())
+    groups = kinship.groups_of(rest.sketches, limits.bytes, limits.tokens)
   }
 
   parts_of(groups, rest.indexes, sizes)
 }
 
-fn crowded_twins(groups: [Group], sketches: [Sketch], sizes: Sizes) -> List<Size> {
+fn crowded_twins(groups: [Group], sketches: [Sketch], limits: Limits) -> List<Size> {
   prints = kinship.print_counts(sketches)
   groups
-    .filter(group => group.token_count > sizes.group_tokens())
+    .filter(group => group.token_count > limits.tokens)
     .flat_map(group => group.members.filter(member => prints.get(sketches[member].print) != 1))
 }
 

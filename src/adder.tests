@@ -1,0 +1,133 @@
+import ./packer { pack_files }
+import ./samples { Change, answer }
+import ./unpacked { File }
+
+// With these, a folder of 64 answers is a part.
+const small = Sizes { fewest_files: 2, most_files: 100, block_bytes: 20_000, spare_bytes: 2000 }
+
+fn file(name: Str, contents: [u8]) -> File { File { name: copy name.bytes, contents } }
+
+fn exercise(number: Int) -> List<File> {
+  List.filled_by(64, i => file("e{number}/{i.zero_pad(2)}", answer(number, i, 12)))
+}
+
+fn add_files(bytes: [u8], files: [File], sizes: Sizes, room: Budget = budget.unlimited) -> Added {
+  contents = Map.of(files, one => (copy one.name, copy one.contents))
+  add(archive.open(bytes, room), contents.keys(), sizes, name => {
+    copy contents.get(name) else panic("it was given")
+  })
+}
+
+fn with_files(bytes: [u8], files: [File], sizes: Sizes = small) -> List<u8> {
+  add_files(bytes, files, sizes).bytes else copy bytes
+}
+
+fn files_in(bytes: [u8]) -> List<File> {
+  opened = archive.open(bytes)
+  var files = opened.names().map(name => File { name, contents: [] })
+  for part in 0..opened.part_count() {
+    opened.each_file(part, opened.room, (index, contents) => { files[index].contents = contents })
+  }
+
+  files
+}
+
+fn blocks_in(bytes: [u8]) -> List<List<u8>> {
+  archive.open(bytes).stored_parts().map(part => copy part.block)
+}
+
+// Few files are one part in the first format, unless the sizes say otherwise.
+const layouts: List<Sizes> = [
+  Sizes {},
+  Sizes { block_bytes: 0, unlike_bytes: 0, spare_bytes: 0 },
+  Sizes { fewest_alike: 0, novel_eighths: 8, block_bytes: 0, batch_bytes: 100 },
+  Sizes { fewest_alike: 0, novel_eighths: 8, block_bytes: 200, spare_bytes: 0 },
+]
+
+// One of a few files in one of a few folders, or that folder when it's empty.
+data Drawn { folder: u8, number: u8?, is_changed: Bool, is_seldom: Bool }
+
+fn folder_of(all: [Drawn]) -> Map<Text, List<u8>> {
+  var found = Map<Text, List<u8>>()
+  for one in all.first_items(5) {
+    if one.number is some(number) {
+      student = Int(number % 4) + 4 * Int(one.is_changed and one.is_seldom)
+      found["{one.folder % 4}/{number % 4}"] = answer(one.folder % 2, student, 8)
+    } else {
+      found["{one.folder % 4}/"] = []
+    }
+  }
+
+  found
+}
+
+fn listed(folder: Map<Text, List<u8>>) -> List<File> {
+  names = folder.keys().sorted()
+  names
+    .filter(name => not names.any(other => other != name and other.starts_with(name)))
+    .map(name => file(name, folder.get(name) else []))
+}
+
+test "any adds give the files of their folders, copied over one another" (
+  folders: List<List<Drawn>>,
+  layout: u8,
+) {
+  set_time_limit(120s)
+  sizes = layouts[layout % 4]
+  var bytes = pack_files([]), model = Map<Text, List<u8>>()
+  for drawn in folders.first_items(5) {
+    more = folder_of(drawn)
+    clashes = more.keys().filter(name => model.has(name) and model.get(name) != more.get(name))
+    if clashes.min() is some(first) {
+      _ = add_files(bytes, listed(more), sizes) catch Clash(clash) {
+        expect clash.name == first.bytes
+        continue
+      }
+
+      panic("a clash was let through")
+    }
+
+    (before, names) = (listed(model), more.keys().filter(name => not name.ends_with("/")))
+    added = add_files(bytes, listed(more), sizes)
+    expect added.repeated_count == names.count(name => model.has(name))
+    expect added.file_count == names.size - added.repeated_count
+
+    for name, contents in more { model[name] = contents }
+    expect (added.bytes is none) == (listed(model) == before)
+    if added.bytes is some(after) { bytes = after }
+    expect files_in(bytes) == listed(model)
+  }
+}
+
+test "only the part that gains an answer is packed again" {
+  before = pack_files(exercise(1) + exercise(2) + exercise(3), small)
+  after = blocks_in(with_files(before, [file("a", answer(2, 99, 12))]))
+  expect after.size == 3 and blocks_in(before).map(block => after.has(block)) == [true, false, true]
+}
+
+test "an archive of one part becomes what packing would give" {
+  files = exercise(1) + exercise(2)
+  expect with_files(pack_files(files[..each(0, 1, 64)], small), files) == pack_files(files, small)
+}
+
+test "a twin or an attempt costs little, whatever it's named and whenever its original came" {
+  set_time_limit(120s)
+  original = answer(each(2, 9), 1, 40).replace("v", "own")
+  attempts = Change.all.map(change => samples.changed(original, change, 20, "print(7);"))
+  late = each(attempts + [original.replace("own0", "other")])
+  var bytes = pack_files(exercise(1) + exercise(2), small)
+  bytes = with_files(with_files(bytes, [file("m", original)]), exercise(3))
+  expect with_files(bytes, [file(each("a", "z"), late)]).size - bytes.size <= 50
+}
+
+test "adds of one file don't each leave a part, whether theirs is full or they have none" {
+  set_time_limit(120s)
+  (sizes, is_novel) = (Sizes { ..small, block_bytes: each(8000, 9000, 12_000) }, each(false, true))
+  var bytes = pack_files(exercise(1) + exercise(2), small)
+  for i in 0..8 {
+    contents = if is_novel { answer(10 + i, 0, 6) } else { answer(1, 100 + i, 12) }
+    bytes = with_files(bytes, [file("late/{i}", contents)], sizes)
+  }
+
+  expect blocks_in(bytes).size <= 3
+}
