@@ -5,6 +5,7 @@
 // kept as they are.
 import cores
 import ./archive { Archive, Part }
+import ./audit
 import ./budget { Budget }
 import ./damage { Damage }
 import ./homes { Likeness, Newcomers }
@@ -25,6 +26,10 @@ pub inline fn add<E: Copy>(
   sizes: Sizes = Sizes {},
   read: concurrent fn([u8]) -> List<u8> fails E,
 ) -> Added {
+  // The archive may be the only copy, so no other is returned until it's been seen to have its
+  // files.
+  claim if succeeds and result.bytes is some(made) { audit.keeps_files(made, opened) }
+
   had = opened.names()
   if not merger.can_be_unpacked(had) { fail Damage.bad_name }
 
@@ -45,6 +50,10 @@ pub inline fn add<E: Copy>(
     some(repack_all(opened, merged, sizes, read))
   } else {
     some(repack_some(opened, merged, jobs_of(merged, newcomers, surveys, sizes), sizes, read))
+  }
+
+  if bytes is some(after) and not audit.keeps_files(after, opened) {
+    panic("an add would lose or change a file")
   }
 
   Added {
