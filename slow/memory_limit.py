@@ -1,5 +1,5 @@
 #!/usr/bin/env python3
-"""Compares the limit on memory with what reading really takes: PROGRAM=... slow/memory_limit.py [KIND...]
+"""Compares the limit on memory with what reading or adding really takes: PROGRAM=... slow/memory_limit.py [KIND...]
 
 Each kind of folder swells in a different list or stream, and is tried in both formats. An archive
 has to open with five times what it takes on one core, however many cores there are. With any less
@@ -40,6 +40,7 @@ KINDS = {
     "long_words": lambda: [(b"w" * 1000 + b" ") * 60_000],
     "marks": lambda: [(b"a" + b"#\n" * 100) * 100_000],
     "noise": lambda: [rng.randbytes(20_000_000)],
+    "twins": lambda: [lines(40_000, lambda n: f"{n % 997},{n % 991}")] * 300,
     "files": lambda: [b""] * 200_000,
     "parts": lambda: [b"a,b\n" * (500_000 + k) for k in range(32)],
 }
@@ -48,7 +49,8 @@ KINDS = {
 def run(command, archive, cores, limit=None):
     """Returns whether the archive opened, and the most memory that was held."""
     settings = {"STET_CORES": str(cores), "STET_MEMORY": f"{(limit or 1 << 40) >> 10}K"}
-    arguments = [command, archive] + ["back"] * (command == "unpack")
+    shutil.copy(archive, "copy.nsk")
+    arguments = [command, "copy.nsk"] + {"list": [], "unpack": ["back"], "add": ["late"]}[command]
     printed = subprocess.check_output(
         [sys.executable, "-S", HERE / "peak.py", PROGRAM, *arguments], env=os.environ | settings
     )
@@ -87,11 +89,13 @@ def faults_of(command, archive):
 
 with tempfile.TemporaryDirectory() as scratch:
     os.chdir(scratch)
+    os.mkdir("late")
+    pathlib.Path("late/answer").write_text("x")
     count = 0
     for kind in sys.argv[1:] or KINDS:
         for in_block in (False, True):
             archive = pack(kind, in_block)
-            for command in ("list", "unpack") if kind in ("files", "parts") else ("list",):
+            for command in ["list", "add"] + ["unpack"] * (kind in ("files", "parts")):
                 for fault in faults_of(command, archive):
                     print(fault, flush=True)
                     count += 1

@@ -31,6 +31,9 @@ pub inline fn add<E: Copy>(
   claim if succeeds and result.bytes is some(made) { audit.keeps_files(made, opened) }
 
   had = opened.names()
+  _ = opened.room
+    .after(had.size, budget.per_merged_name)
+    .after(had.sum(name => name.size), budget.per_held_byte)
   if not merger.can_be_unpacked(had) { fail Damage.bad_name }
 
   merged = merger.merge(had, given.map(name => name[..]))
@@ -127,10 +130,12 @@ fn jobs_of(merged: Merged, newcomers: Newcomers, surveys: [Survey], sizes: Sizes
   })
 }
 
-// Returns the contents of a part's files, by their places among the merged names.
+// Returns the contents of a part's files, by their places among the merged names. It fails unless
+// there's room to hold them all, and to pack them again.
 fn files_of(opened: Archive, part: Size, room: Budget, merged: Merged) -> Map<Size, List<u8>> {
-  var held = Map<Size, List<u8>>()
-  opened.each_file(part, room, (index, contents) => {
+  var held = Map<Size, List<u8>>(), left = room
+  opened.each_file(part, room.share(budget.packing_factor), (index, contents) => {
+    left = left.after(contents.size, budget.per_held_byte)
     if merged.places[index] is some(place) { held[place] = copy contents }
   })
 

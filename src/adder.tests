@@ -11,9 +11,15 @@ fn exercise(number: Int) -> List<File> {
   List.filled_by(64, i => file("e{number}/{i.zero_pad(2)}", answer(number, i, 12)))
 }
 
-fn add_files(bytes: [u8], files: [File], sizes: Sizes, room: Budget = budget.unlimited) -> Added {
+fn add_files(
+  bytes: [u8],
+  files: [File],
+  sizes: Sizes,
+  room: Budget = budget.unlimited,
+  core_count: Size = 1,
+) -> Added {
   contents = Map.of(files, one => (copy one.name, copy one.contents))
-  add(archive.open(bytes, room), contents.keys(), sizes, name => {
+  add(archive.open(bytes, room, core_count), contents.keys(), sizes, name => {
     copy contents.get(name) else panic("it was given")
   })
 }
@@ -130,4 +136,31 @@ test "adds of one file don't each leave a part, whether theirs is full or they h
   }
 
   expect blocks_in(bytes).size <= 3
+}
+
+// Twins are read a file at a time, but have to be held together to be packed again.
+test "the files that are packed again count against the limit on memory, and no others do" {
+  set_time_limit(120s)
+  twin = answer(9, 0, 200)
+  twins = List.filled_by(100, i => file("twins/{i.zero_pad(2)}", twin))
+  bytes = pack_files(exercise(1) + twins, small)
+  room = Budget.of(100 * twin.size)
+  expect add_files(bytes, [file("late", answer(1, 99, 12))], small, room) succeeds
+  expect add_files(bytes, [file("late", twin)], small, room) fails Damage.too_large
+  expect add_files(bytes, [file("late", twin)], small, Budget.of(300 * twin.size)) succeeds
+}
+
+test "packing a part again needs more room than reading it, in either format" {
+  files = [file("a", "a;".repeat(5000))]
+  bytes = pack_files(files, each(layouts[0], layouts[2]))
+  expect add_files(bytes, files, small, Budget.of(250_000)) succeeds
+  expect add_files(bytes, [file("b", "")], small, Budget.of(250_000)) fails Damage.too_large
+  expect add_files(bytes, [file("b", "")], small, Budget.of(750_000)) succeeds
+}
+
+test "what's added doesn't depend on the cores, even if a part outgrows its share" {
+  set_time_limit(120s)
+  bytes = pack_files(exercise(1) + exercise(2) + exercise(3), small)
+  late = [1, 2, 3].map(number => file("late/{number}", answer(number, 99, 12)))
+  expect add_files(bytes, late, small, Budget.of(500_000), 64) == add_files(bytes, late, small)
 }

@@ -242,7 +242,10 @@ pub inline fn Archive.map_parts<R: Owned>(
 pub fn Archive.each_file<E>(self, part: Size, room: Budget, visit: fn(Size, [u8]) fails E)
     fails E | Damage {
   match @body {
-    :whole(whole) => for index, file in whole.files { visit(index, file.contents) }
+    :whole(whole) => {
+      _ = room.after(whole.room_taken)
+      for index, file in whole.files { visit(index, file.contents) }
+    }
     :blocks(parts) if parts[part].is_first_format() => {
       for index, file in @unpack(part, room).files {
         visit(parts[part].members[index], file.contents)

@@ -21,6 +21,9 @@ pub inline fn Budget.after(self, count: Size, size: u8 = 1) -> Budget fails Dama
   Budget { left: @left - Int(spent) }
 }
 
+// How much has been taken since this was `earlier`.
+pub fn Budget.taken_since(self, earlier: Budget) -> Size { earlier.left - @left }
+
 // The share of each of `count` decoders that may run at once.
 pub fn Budget.share(self, count: Size) -> Budget { Budget { left: @left / max(count, 1) } }
 
@@ -30,3 +33,11 @@ pub const per_word_byte: u8 = 2
 pub const per_mixed_byte: u8 = 3  // of a word in the slower kind of list
 pub const per_file: u8 = 48       // apart from its name and its contents
 pub const per_copy: u8 = 24
+
+// An add takes this much more for each of the archive's names, and for each byte that it holds of
+// those or of a part's files.
+pub const per_merged_name: u8 = 64
+pub const per_held_byte: u8 = 2
+
+// Packing a part takes about this many times what reading it does.
+pub const packing_factor = 3

@@ -22,6 +22,7 @@ pub data Unpacked {
   streams: Streams,
   copies: List<RenamedCopy>,
   section_sizes: List<Size>,
+  room_taken: Size = 0,  // by reading it, if it's in the first format
 }
 
 // Whether the last four bytes are the checksum of the others.

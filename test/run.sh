@@ -73,6 +73,10 @@ yes "$(printf '%01000d' 7)" | head -n 40000 > swollen/file
   expect_refusal 'more than may fit in memory' list swollen.nsk
   expect_refusal 'more than may fit in memory' unpack swollen.nsk burst
   "$PROGRAM" unpack --no-limit swollen.nsk forced
+  cp swollen.nsk grown.nsk
+  expect_refusal 'more than may fit in memory' add grown.nsk elsewhere
+  cmp swollen.nsk grown.nsk
+  "$PROGRAM" add --no-limit grown.nsk elsewhere
 )
 diff -r swollen forced
 test ! -e burst

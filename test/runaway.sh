@@ -16,3 +16,11 @@ test "$("$PROGRAM" list term.nsk | wc -l)" = 2001
 if STET_MEMORY=64M "$PROGRAM" unpack term.nsk burst 2> err; then exit 1; fi
 grep -qF 'more than may fit in memory' err
 test ! -e burst
+
+# An add has to read that answer too, but needs no room to pack it again.
+mkdir late
+cp term/exercise_01/student_0001.toy late
+cp term.nsk one_core.nsk
+STET_CORES=64 "$PROGRAM" add term.nsk late
+STET_CORES=1 "$PROGRAM" add one_core.nsk late
+cmp term.nsk one_core.nsk

@@ -158,7 +158,7 @@ pub fn unpack(input: [u8], room: Budget = budget.unlimited) -> Unpacked fails Da
   used_comments = comments.decode(frame.section(:comments), gaps, copies, words)
   parts = Streams { words, tokens, gaps, comments: used_comments }
 
-  _ = parts.after_joining(left)
+  room_taken = parts.after_joining(left).taken_since(room)
   contents = parts.join()
   if contents.size != file_names.size { fail Damage.wrong_files }
   var files = List<File>()
@@ -168,5 +168,6 @@ pub fn unpack(input: [u8], room: Budget = budget.unlimited) -> Unpacked fails Da
 
   if checksum_of(files) != frame.checksum { fail Damage.wrong_files }
 
-  Unpacked { files, streams: parts, copies, section_sizes: frame.sections.map(bytes => bytes.size) }
+  section_sizes: List<Size> = frame.sections.map(bytes => bytes.size)
+  Unpacked { files, streams: parts, copies, section_sizes, room_taken }
 }
