@@ -45,9 +45,9 @@ fn blocks_in(bytes: [u8]) -> List<List<u8>> {
 // Few files are one part in the first format, unless the sizes say otherwise.
 const layouts: List<Sizes> = [
   Sizes {},
-  Sizes { block_bytes: 0, unlike_bytes: 0, spare_bytes: 0 },
+  Sizes { batch_bytes: 0, block_bytes: 0, unlike_bytes: 0, spare_bytes: 0 },
   Sizes { fewest_alike: 0, novel_eighths: 8, block_bytes: 0, batch_bytes: 100 },
-  Sizes { fewest_alike: 0, novel_eighths: 8, block_bytes: 200, spare_bytes: 0 },
+  Sizes { fewest_alike: 0, novel_eighths: 8, batch_bytes: 0, block_bytes: 200, spare_bytes: 0 },
 ]
 
 // One of a few files in one of a few folders, or that folder when it's empty.
@@ -128,7 +128,8 @@ test "a twin or an attempt costs little, whatever it's named and whenever its or
 
 test "adds of one file don't each leave a part, whether theirs is full or they have none" {
   set_time_limit(120s)
-  (sizes, is_novel) = (Sizes { ..small, block_bytes: each(8000, 9000, 12_000) }, each(false, true))
+  (sizes, is_novel) =
+    (Sizes { ..small, batch_bytes: 0, block_bytes: each(8000, 9000, 12_000) }, each(false, true))
   var bytes = pack_files(exercise(1) + exercise(2), small)
   for i in 0..8 {
     contents = if is_novel { answer(10 + i, 0, 6) } else { answer(1, 100 + i, 12) }
@@ -163,4 +164,11 @@ test "what's added doesn't depend on the cores, even if a part outgrows its shar
   bytes = pack_files(exercise(1) + exercise(2) + exercise(3), small)
   late = [1, 2, 3].map(number => file("late/{number}", answer(number, 99, 12)))
   expect add_files(bytes, late, small, Budget.of(500_000), 64) == add_files(bytes, late, small)
+}
+
+test "a twin doesn't cut a large part that was packed on the spot" {
+  sizes = Sizes { ..small, block_bytes: 5000, fewest_alike: 8 }
+  bytes = pack_files(exercise(1) + exercise(2), sizes)
+  twin = file("late", answer(1, 5, 12).replace("v0", "other"))
+  expect with_files(bytes, [twin], sizes).size - bytes.size <= 50
 }

@@ -102,15 +102,17 @@ pub inline fn pack<E: Copy>(
 }
 
 // Packs just the files at these positions, for a part that's being added to. It's only cut once
-// it's twice the usual size, and then evenly, or a full one would shed a scrap at every add.
+// it's too large to have been packed on the spot, and then evenly, or a full one would shed a scrap
+// at every add.
 pub inline fn pack_some<E: Copy>(
   indexes: [Size],
   sizes: Sizes,
   read: concurrent fn(Size) -> List<u8> fails E,
 ) -> List<PackedPart> {
   sketches = cores.map(indexes, index => Sketch.of(read(index)))
+  size = sketches.sum(sketch => sketch.size)
   limits = Limits {
-    bytes: evenly(sketches.sum(sketch => sketch.size), sizes.block_bytes),
+    bytes: evenly(size, if size <= sizes.batch_bytes { size } else { sizes.block_bytes }),
     tokens: evenly(sketches.sum(sketch => sketch.token_count), sizes.group_tokens()),
   }
 
