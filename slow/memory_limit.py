@@ -76,7 +76,7 @@ def faults_of(command, archive):
     _, least = run(command, archive, 1)
     for cores in (1, 4, 64):
         for times in (5, 2.5, 1.5, 0.9):
-            limit = int(least * times)
+            limit = max(int(least * times), 16 << 20)  # STET_MEMORY can't be any less.
             opened, peak = run(command, archive, cores, limit)
             case = f"{command} {archive} takes {least >> 20} MB. With {limit >> 20} MB on {cores} cores"
             if times == 5 and not opened:

@@ -135,7 +135,7 @@ fn jobs_of(merged: Merged, newcomers: Newcomers, surveys: [Survey], sizes: Sizes
 fn files_of(opened: Archive, part: Size, room: Budget, merged: Merged) -> Map<Size, List<u8>> {
   var held = Map<Size, List<u8>>(), left = room
   opened.each_file(part, room.share(budget.packing_factor), (index, contents) => {
-    left = left.after(contents.size, budget.per_held_byte)
+    left = left.after(1, budget.per_held_file).after(contents.size, budget.per_held_byte)
     if merged.places[index] is some(place) { held[place] = copy contents }
   })
 

@@ -34,9 +34,10 @@ pub const per_mixed_byte: u8 = 3  // of a word in the slower kind of list
 pub const per_file: u8 = 48       // apart from its name and its contents
 pub const per_copy: u8 = 24
 
-// An add takes this much more for each of the archive's names, and for each byte that it holds of
-// those or of a part's files.
+// An add takes this much more for each of the archive's names, for each file that it packs again,
+// and for each byte that it holds of either.
 pub const per_merged_name: u8 = 64
+pub const per_held_file: u8 = 250
 pub const per_held_byte: u8 = 2
 
 // Packing a part takes about this many times what reading it does.
