@@ -40,3 +40,6 @@
 - `add` reads all of the archive, so it refuses damage anywhere in it, and does so before it reports a clash. It also refuses an archive with a name that `unpack` would refuse.
 - A term that's built by adds is at most a twentieth larger than `pack` makes it, whether they're daily, of one answer, or of another attempt at every answer.
 - On four cores, adding an answer to the term takes under a second. With ten attempts at each answer, adding 100 more at one exercise takes at most a third of the time of packing, and 300 MB.
+- `add` needs more memory than `unpack` for the parts that it packs again, so it may refuse an archive that `unpack` accepts. An archive of one part is always packed again whole.
+- An add that takes a part past 8 MB or about 3 million tokens cuts it, which costs some tens of kilobytes, once. Adding to a large part in the first format takes seconds.
+- `add` needs permission to write the archive and its folder, even if nothing is new. It follows a symbolic link to the archive, but another hard link keeps the old archive. If another program changes the archive meanwhile, the add fails, unless that's in the last instant.

@@ -24,7 +24,28 @@ A small archive can stand for more than fits in memory, so one that seems to nee
 
 **Unpacking has no limit on time or disk space.** An archive of 3 KB can stand for 1 GB, and `list` shows the sizes first.
 
-**Permissions aren't kept.** An archive, and whatever is unpacked from it, is as readable as the umask allows, even if the files were private.
+**Permissions aren't kept.** An archive, and whatever is unpacked from it, is as readable as the umask allows, even if the files were private. `add` leaves the archive's own permissions as they are.
+
+## Keeping a term
+
+Begin with the archive of an empty folder, and add answers as they come in.
+
+    $ mkdir -p tmp/empty tmp/monday/ex1 tmp/tuesday/ex1
+    $ namesake pack tmp/empty tmp/term.nsk
+    packed 0 bytes into 23
+    $ cp example/ann.toy tmp/monday/ex1
+    $ namesake add tmp/term.nsk tmp/monday
+    added 1 file, 0 already there
+    $ cp example/ann.toy example/bo.toy tmp/tuesday/ex1
+    $ namesake add tmp/term.nsk tmp/tuesday
+    added 1 file, 1 already there
+    $ namesake list tmp/term.nsk
+           145  ex1/ann.toy
+           126  ex1/bo.toy
+
+A file that's there with the same bytes is passed over, so an add can be run again. If a name is there with other bytes, or is a file on one side and a folder on the other, nothing is added. So each attempt needs a name of its own.
+
+An add that fails or is killed leaves the archive as it was or with the whole add, and there's nothing to clean up. Adds that run at once take turns. The new archive is written beside the old one and then takes its place, so the disk needs room for both.
 
 ## How well it does
 
@@ -40,6 +61,8 @@ On four cores, the term packs in about 0.6 seconds and 38 MB, which includes rea
 
 A resubmission that changes one line of an answer takes about 20 to 30 bytes, whatever the files are named. The term with ten attempts at each answer is 769 MB, and packs into 8.6 MB in 9 seconds.
 
+Built by 100 daily adds, the term is within 1% of the size that `pack` makes it. Adding one answer takes about 0.2 seconds. With ten attempts at each answer, adding 100 more takes about 1.2 seconds and 170 MB, most of that time to read the archive through.
+
 That speed is for files that are much alike. The other two inputs take 1 to 2 seconds and 70 MB each.
 
 ## How it works
@@ -54,6 +77,8 @@ Files that are much alike are packed in *blocks* of a few megabytes, one on each
 6. Spacing is predicted from the author's habits and the copy's source (spacing), and each distinct word is stored once in a block (phrases).
 
 Other files go through steps 2 to 6 with slower coders that need less to learn from. Those are the *first format*, in src/v1.
+
+`add` decodes every part in memory, and finds the one that has each new file's twin, its earlier attempt or the files most like it (adder, homes). It packs just those parts again, so an archive that's been added to is in the same formats as any other.
 
 The layouts are at the top of src/archive.stet, src/block.stet and src/v1/archive.stet.
 
@@ -80,13 +105,15 @@ These hold for both formats, unless they name one. Only the ones about panics ru
 **Files**
 
 - `pack` makes no archive unless it has every listed name, and has been read back as the contents that were fetched for that name. The reading back is done on every run (see below). Listing the folder, fetching the right file, and `unpack`'s writing each file under the name that the archive gives it are only tested.
+- `add` makes no archive unless it has been checked for every file of the old one. The check is done on every run (see below). That it has the new files under their own names, and that it's what gets saved, are only tested.
 - In the first format, joining undoes splitting, for any bytes.
 - Nothing is unpacked from an archive whose checksum is wrong.
 
 **The disk**
 
-- The program only writes by the library's calls that save a new file and build a folder, and by creating files that didn't exist. It never asks for a folder to be replaced.
-- Those files are created below an open folder, which was found empty inside `.partial-tree-of-NAME`, beside the folder that's being unpacked. That this is the one that the library puts in place, that no name can lead out of it, and that the library's calls overwrite nothing, are only tested.
+- The program only writes by the library's calls that save a new file, build a folder and update a file, and by creating files that didn't exist. It never asks for a folder to be replaced.
+- Only `add` updates a file, and that's the archive that it was given. That the library replaces it in one step, and that adds take turns, are only tested.
+- The files that it creates itself are created below an open folder, which was found empty inside `.partial-tree-of-NAME`, beside the folder that's being unpacked. That this is the one that the library puts in place, that no name can lead out of it, and that the library's calls overwrite nothing, are only tested.
 
 **Panics**
 
@@ -98,9 +125,10 @@ These hold for both formats, unless they name one. Only the ones about panics ru
 ## What's checked on every run
 
 - Every file returns exactly: before it saves anything, `pack` unpacks each block in memory and compares it with the files, and then reads the names and blocks back from the archive. It's proved that nothing that makes a block or an archive can skip its check. That the checks always pass is tested, on random bytes and broken programs.
+- `add` reads back each part that it packs, as `pack` does. Then it compares the two archives: each old file has to be under the same name, in a block that's unchanged or with the same size and CRC-32.
 - The proof of a block's matches relies on two checks: that a file's tokens have no end mark before the last, and that only whole files are forgotten.
 - Unpacking compares the files with a checksum of the originals.
-- The decoders count what they make against the limit on memory. The count is rough. It leaves out `explain`'s own lists, and the coders' tables, which take up to 8 MB on each core.
+- The decoders count what they make against the limit on memory. The count is rough. It leaves out `explain`'s own lists, and the coders' tables, which take up to 8 MB on each core. `add` also counts what it takes to pack old files again, but not the new ones.
 
 ## What's only tested
 
@@ -111,8 +139,11 @@ These hold for both formats, unless they name one. Only the ones about panics ru
 - That tables of results are parted, and real twins aren't.
 - That the same files give the same archive, on one core or on several.
 - Reading and writing folders, including that a crash or a full disk leaves the output whole or absent.
+- That adds give the names and files that packing them all at once would, find the first clash, and give the same archive on any number of cores.
+- That a crash or a full disk leaves an add whole or undone, that adds at once all land, and that the archive keeps its permissions.
+- That a term which is built by adds stays small, and that a twin or an attempt costs little when its original came in an earlier add.
 - That `explain` shows a block's copies in the right places (a `tested claim`).
 - That a forged archive can't cause a panic in the code that the proofs leave out, and that the limit on memory catches an archive that swells.
 - That an archive which fits is let through, on any number of cores.
 
-Two scripts measure real memory, and take too long for the gate. slow/memory_limit.py compares the limit with what reading takes, and slow/tables.py packs thousands of tables. Run them with `PROGRAM=tmp/namesake`.
+Three scripts measure real memory, and take too long for the gate. slow/memory_limit.py compares the limit with what reading and adding take, slow/tables.py packs thousands of tables, and slow/growing.py checks the sizes and times of adds to the whole term. Run them with `PROGRAM=tmp/namesake`.
