@@ -1,7 +1,10 @@
 # Notes
 
+## Open questions
+- Should a file of the folder's own that's named like a version, such as `ann.toy~2`, be refused? For now it's stored under that name, and while it's in the folder unchanged it isn't taken for `ann.toy`'s latest version. So the highest number may be that file, and not the latest `ann.toy`.
+
 ## Rules that must always hold
-1. Every file comes back exactly, under its own name, even one that isn't a valid program.
+1. Every file comes back exactly, under its own name or its version's, even one that isn't a valid program.
 2. Within a copy, each old name maps to one new name, and no two map to the same one.
 3. A copy is used only when it beats spelling out the tokens. With its table, it has to take strictly fewer bits of the token stream, in the codes that are in force. Spacing and comments don't count.
 4. A program that differs from an earlier one only in its names costs little more than those names.
@@ -12,6 +15,8 @@
 9. An attempt that changes one line of an earlier one costs little more than that line.
 10. No add, finished or not, loses or changes a file that the archive already had. The archive is as it was or has the whole add, and adds that run at once take turns.
 11. Rules 4 and 9 hold even if the original came in an earlier add.
+12. Running the same add twice in a row adds nothing the second time, with `--versions` too.
+13. A version that changes one line costs little more than that line, as an attempt does.
 
 ## Other rules
 - An archive keeps the names and contents of files, and empty folders. It doesn't keep owners or times.
@@ -36,7 +41,11 @@
 - `list` shows an empty folder with a slash after its name, and replaces control characters in names.
 - After an add, `list` and `unpack` give what they would if everything had been packed at once. `add` names and refuses files as `pack` does, and refuses a folder that holds the archive.
 - `add` passes over a file that's there with the same bytes, and an empty folder that's there, empty or not. If nothing is new, the archive isn't rewritten. A new empty folder is added, but isn't counted.
-- A name that's there with other bytes, or is a file on one side and a folder on the other, is a clash, and then nothing is added. The error gives the first in byte order, with no slash after it.
+- A name that's a file on one side and a folder on the other is a clash, and then nothing is added. Without `--versions`, so is a name that's there with other bytes. The error gives the first in byte order, with no slash after it.
+- With `--versions`, a file is passed over if it has the bytes of its latest version. Otherwise it gets a new one, even if it has gone back to an earlier one. The lines for new versions are in byte order of the folder's names, and are only printed once the add is saved.
+- Versions are known by their names alone: `NAME~N` is one of NAME's if N is 2 or more, with no leading zero. The latest has the highest number, and a new one gets the number after the highest in the archive or the folder. A file called `a~2` has versions of its own, from `a~2~2`.
+- If the archive has `a~2` but no `a`, a new `a` gets its plain name. If it isn't the same as that latest version, it's also stored as `a~3`, and counts as two files. Otherwise the next add would take it for a student's going back.
+- A new version's name that's a folder's, on either side, is a clash. One that couldn't be unpacked, as it's over 255 bytes or its path is over 4,095, refuses the add too.
 - `add` reads all of the archive, so it refuses damage anywhere in it, and does so before it reports a clash. It also refuses an archive with a name that `unpack` would refuse.
 - A term that's built by adds is at most a twentieth larger than `pack` makes it, whether they're daily, of one answer, or of another attempt at every answer.
 - On four cores, adding an answer to the term takes under a second. With ten attempts at each answer, adding 100 more at one exercise takes at most a third of the time of packing, and 300 MB.
