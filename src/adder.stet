@@ -2,7 +2,8 @@
 //
 // Every part is decoded once, a file at a time, to look for damage, for clashes and for relatives
 // of the new files. Only the parts that gain or lose something are packed again. The others are
-// kept as they are.
+// kept as they are. To keep versions, the parts that have the folder's names are decoded once
+// before that, to see which files are new.
 import cores
 import ./archive { Archive, Part }
 import ./audit
@@ -11,13 +12,19 @@ import ./damage { Damage }
 import ./homes { Likeness, Newcomers }
 import ./merger { Merged, is_folder }
 import ./packer { Sizes }
+import ./versions { Histories, Pair, Version }
 
 // The archive has this name with other bytes, or as a folder's where the new one is a file's, or
 // the other way around.
 pub data Clash { name: List<u8> }
 
 // There are no `bytes` if nothing is new. Folders aren't counted.
-pub data Added { bytes: List<u8>? = none, file_count: Size = 0, repeated_count: Size = 0 }
+pub data Added {
+  bytes: List<u8>? = none,
+  file_count: Size = 0,
+  repeated_count: Size = 0,
+  versions: List<Version> = [],  // which are among the files that are counted
+}
 
 // `read` returns the contents of one of the `given` names.
 pub inline fn add<E: Copy>(
@@ -30,13 +37,7 @@ pub inline fn add<E: Copy>(
   // files.
   claim if succeeds and result.bytes is some(made) { audit.keeps_files(made, opened) }
 
-  had = opened.names()
-  _ = opened.room
-    .after(had.size, budget.per_merged_name)
-    .after(had.sum(name => name.size), budget.per_held_byte)
-  if not merger.can_be_unpacked(had) { fail Damage.bad_name }
-
-  merged = merger.merge(had, given.map(name => name[..]))
+  merged = merger.merge(names_of(opened), given.map(name => name[..]))
   newcomers =
     Newcomers.of(cores.map(merged.fresh, place => homes.sketch_of(read(merged.names[place]))))
   parts = List.filled_by(opened.part_count(), part => Size(part))
@@ -64,6 +65,58 @@ pub inline fn add<E: Copy>(
     file_count: merged.fresh.count(place => not is_folder(merged.names[place])),
     repeated_count: merged.is_repeated.count(is_repeated => is_repeated),
   }
+}
+
+// As `add`, but a file that differs from its latest version is stored as a new one.
+pub inline fn add_versions<E: Copy>(
+  opened: Archive,
+  given: [List<u8>],
+  sizes: Sizes = Sizes {},
+  read: concurrent fn([u8]) -> List<u8> fails E,
+) -> Added {
+  claim if succeeds and result.bytes is some(made) { audit.keeps_files(made, opened) }
+
+  histories = Histories.of(names_of(opened), given)
+  plan = histories.plan(given, same_among(histories.pairs(), opened, file => read(given[file])))
+  sources = Map.of(plan.versions, version => (copy version.name, copy version.source))
+  added = add(opened, plan.names, sizes, name => read(sources.get(name) else name))
+  Added { ..added, repeated_count: plan.repeated_count, versions: plan.versions }
+}
+
+// It fails unless there's room to work with the names, and they could be unpacked.
+fn names_of(opened: Archive) -> List<[u8]> {
+  had = opened.names()
+  _ = opened.room
+    .after(had.size, budget.per_merged_name)
+    .after(had.sum(name => name.size), budget.per_held_byte)
+  if not merger.can_be_unpacked(had) { fail Damage.bad_name }
+  had
+}
+
+// Returns the pairs whose files have the same bytes.
+inline fn same_among<E: Copy>(
+  pairs: [Pair],
+  opened: Archive,
+  read: concurrent fn(Size) -> List<u8> fails E,
+) -> Set<Pair> {
+  by_stored = pairs.group_by(pair => pair.stored)
+  parts = List.filled_by(opened.part_count(), part => Size(part)).filter(part => {
+    stored = opened.stored_parts().get(part) else return true
+    stored.members.any(index => by_stored.has(index))
+  })
+
+  found = map_within(opened, parts, (part, room) => {
+    var same = List<Pair>()
+    opened.each_file(part, room, (index, contents) => {
+      for pair in by_stored.get(index) else return {
+        if read(pair.given) == contents { same.push(pair) }
+      }
+    })
+
+    same
+  })
+
+  Set.of(found.flatten())
 }
 
 // Calls `work` with each item and its room, on all cores. As in `Archive.map_parts`, what outgrows

@@ -1,4 +1,5 @@
 import ./packer { pack_files }
+import ./reports
 import ./samples { Change, answer }
 import ./unpacked { File }
 
@@ -26,6 +27,13 @@ fn add_files(
 
 fn with_files(bytes: [u8], files: [File], sizes: Sizes = small) -> List<u8> {
   add_files(bytes, files, sizes).bytes else copy bytes
+}
+
+fn add_as_versions(bytes: [u8], files: [File], sizes: Sizes = small) -> Added {
+  contents = Map.of(files, one => (copy one.name, copy one.contents))
+  add_versions(archive.open(bytes), contents.keys(), sizes, name => {
+    copy contents.get(name) else panic("it was given")
+  })
 }
 
 fn files_in(bytes: [u8]) -> List<File> {
@@ -102,6 +110,41 @@ test "any adds give the files of their folders, copied over one another" (
     expect (added.bytes is none) == (listed(model) == before)
     if added.bytes is some(after) { bytes = after }
     expect files_in(bytes) == listed(model)
+  }
+}
+
+test "with versions, each name has every change that was added under it, in order" (
+  folders: List<List<Drawn>>,
+  layout: u8,
+) {
+  set_time_limit(120s)
+  sizes = layouts[layout % 4]
+  var bytes = pack_files([]), model = Map<Text, List<u8>>(), saved = Map<Text, List<List<u8>>>()
+  for drawn in folders.first_items(5) {
+    more = folder_of(drawn)
+    var lines = List<Text>(), file_count = 0, repeated_count = 0
+    for name in more.keys().sorted() {
+      contents = more.get(name) else []
+      edit history = saved.get_or_insert(name, [])
+      is_repeated = history.last() == contents
+      if not name.ends_with("/") {
+        if is_repeated { repeated_count += 1 } else { file_count += 1 }
+      }
+
+      if is_repeated { continue }
+      history.push(contents)
+      stored = if history.size == 1 { name } else { "{name}~{history.size}" }
+      model[stored] = contents
+      if history.size > 1 { lines.push("{name} -> {stored}") }
+    }
+
+    added = add_as_versions(bytes, listed(more), sizes)
+    expect (added.file_count, added.repeated_count) == (file_count, repeated_count)
+    expect added.versions.map(version => reports.version_line(version)) == lines
+    if added.bytes is some(after) { bytes = after }
+    expect files_in(bytes) == listed(model)
+    expect add_as_versions(bytes, listed(more), sizes)
+      == Added { repeated_count: file_count + repeated_count }
   }
 }
 

@@ -52,11 +52,15 @@ data Options {
 }
 
 type Command =
-  | pack(folder: cli.File, archive: cli.File)    // pack all that's in a folder into a new archive
-  | add(archive: cli.File, folder: cli.File)     // add all that's in a folder to an archive
+  | pack(folder: cli.File, archive: cli.File)  // pack all that's in a folder into a new archive
+  | add(archive: cli.File, folder: cli.File, Adding)  // add all that's in a folder to an archive
   | unpack(archive: cli.File, folder: cli.File)  // unpack an archive into a new folder
-  | list(archive: cli.File)                      // list an archive's files
-  | explain(archive: cli.File, name: Text?)      // show each stream's size, or one file's copies
+  | list(archive: cli.File)  // list an archive's files
+  | explain(archive: cli.File, name: Text?)  // show each stream's size, or one file's copies
+
+data Adding {
+  versions: Bool,  // store a file that has changed as a new version: NAME~2, NAME~3 and so on
+}
 
 Options is cli.Cli { command as "COMMAND" }
 
@@ -96,9 +100,12 @@ fn with_opened<E>(path: Path, bytes: [u8], room: Budget, use: fn(Archive) fails 
   }
 }
 
-fn add(archive_path: Path, folder: Path, room: Budget) {
+fn add(archive_path: Path, folder: Path, adding: Adding, room: Budget) {
   // The archive is the one thing that's replaced.
   claim before turns.update(updated, _) { updated == archive_path }
+
+  // An add that's refused prints nothing.
+  claim before Console.print(_) { turns.update returned _ }
 
   var added = Added {}
   turns.update(archive_path, bytes => {
@@ -106,7 +113,11 @@ fn add(archive_path: Path, folder: Path, room: Budget) {
 
     names = folders.list(folder)
     with_opened(archive_path, bytes, room, opened => {
-      added = adder.add(opened, names, name => folders.read(folder, name))
+      added = if adding.versions {
+        adder.add_versions(opened, names, name => folders.read(folder, name))
+      } else {
+        adder.add(opened, names, name => folders.read(folder, name))
+      }
     })
 
     added.bytes.take()
@@ -115,6 +126,7 @@ fn add(archive_path: Path, folder: Path, room: Budget) {
     fail error.other("{name} differs from what's in the archive")
   }
 
+  for version in added.versions { Console.print(reports.version_line(version)) }
   files = added.file_count.with_noun("file", "files")
   Console.print("added {files}, {added.repeated_count.with_commas()} already there")
 }
@@ -132,7 +144,7 @@ fn run(options: Options) {
   room = if options.no_limit { budget.unlimited } else { memory_budget() }
   match options.command {
     :pack(folder, archive_file) => pack(folder.path(), archive_file.path())
-    :add(file, folder) => add(file.path(), folder.path(), room)
+    :add(file, folder, adding) => add(file.path(), folder.path(), adding, room)
     :unpack(file, folder) =>
       with_archive(file.path(), room, opened => folders.write(folder.path(), opened))
     :list(file) => with_archive(file.path(), room, opened => print(reports.listing(opened)))

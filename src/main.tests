@@ -28,6 +28,7 @@ fn with_term(scene: fn()) {
       ("term/ann/sum.toy", samples.total),
       ("term/bo/sum.toy", samples.renamed_total),
       ("term/notes", notes),
+      ("live/a/d", "changed"),
       ("old.nsk", pack_files([File { name: copy "a/b".bytes, contents: copy "x = 1".bytes }])),
       ("parts.nsk", in_parts(["a/b/c", "a/d", "e", "f/"])),
     ],
@@ -166,6 +167,7 @@ table Writing  | arguments: Str {
   unpack_parts | "unpack parts.nsk back"
   add          | "add old.nsk term"
   add_to_parts | "add parts.nsk term"
+  add_versions | "add --versions parts.nsk live"
 }
 
 test "two commands at once act as if one ran after the other" (writing: Writing) with scenarios {
@@ -198,6 +200,21 @@ test "of three adds at once, none undoes another" with scenarios {
 
     expect run_command("list old.nsk").stdout
       == "         5  a/b\n         1  x\n         1  y\n         1  z\n"
+  })
+}
+
+test "of three versions added at once, each gets a number of its own" with scenarios {
+  with_term(() => {
+    for name in ["x", "y", "z"] { write_file("{name}/a/b", name) }
+    simulate(only: [:slow], () => {
+      running = ["x", "y", "z"].map(name => start_command("add --versions old.nsk {name}"))
+      for process in running { expect process.wait_for_exit(10m) == 0 }
+    })
+
+    expect run_command("unpack old.nsk back") == CommandResult {}
+    expect read_file("back/a/b") == "x = 1"
+    expect [2, 3, 4].map(number => read_file("back/a/b~{number}") else "").sorted()
+      == ["x", "y", "z"]
   })
 }
 
@@ -266,6 +283,65 @@ test "a week of adds" with scenarios {
   })
 }
 
+test "a week of resubmissions under the same names" with scenarios {
+  ann = "fn total(xs) \{\n  let sum = 0;\n  for x in xs \{ sum += x; }\n  return sum;\n}\n"
+  bo = "fn add_up(items) \{\n  let acc = 0;\n  for i in items \{ acc += i; }\n  return acc;\n}\n"
+  (squares, cy) = (ann.replace("+= x", "+= x * x"), "print(42);\n")
+  files: List<(Text, Text)> = [
+    ("mon/ex1/ann.toy", ann),
+    ("mon/ex1/bo.toy", bo),
+    ("mon/ex1/notes", "first try\n"),
+    ("tue/ex1/ann.toy", squares),
+    ("tue/ex1/bo.toy", bo),
+    ("tue/ex1/cy.toy", cy),
+    ("tue/ex1/notes", ""),
+    ("wed/ex1/ann.toy", ann),
+    ("wed/ex1/bo.toy", bo.replace("+=", "-=")),
+    ("wed/ex1/cy.toy", cy),
+    ("thu/ex1/ann.toy", ann.replace("= 0", "= 1")),
+    ("thu/ex1/cy.toy/main.toy", cy),
+  ]
+
+  scenarios.run(main, autostart: false, () => {
+    for (name, contents) in files { write_file(name, contents) }
+    expect run_command("pack mon term.nsk").exit_code == 0
+    expect run_command("add term.nsk tue")
+      == failure("ex1/ann.toy differs from what's in the archive")
+    expect run_command("add --versions term.nsk tue") == printed(
+      "ex1/ann.toy -> ex1/ann.toy~2\nex1/notes -> ex1/notes~2\nadded 3 files, 1 already there"
+    )
+    expect run_command("add --versions term.nsk tue") == printed("added 0 files, 4 already there")
+    expect run_command("add --versions term.nsk wed") == printed(
+      "ex1/ann.toy -> ex1/ann.toy~3\nex1/bo.toy -> ex1/bo.toy~2\nadded 2 files, 1 already there"
+    )
+    expect run_command("add --versions term.nsk thu")
+      == failure("ex1/cy.toy differs from what's in the archive")
+    expect run_command("list term.nsk").stdout
+      == "        74  ex1/ann.toy\n        78  ex1/ann.toy~2\n        74  ex1/ann.toy~3\n"
+        + "        81  ex1/bo.toy\n        81  ex1/bo.toy~2\n        11  ex1/cy.toy\n"
+        + "        10  ex1/notes\n         0  ex1/notes~2\n"
+
+    expect run_command("explain term.nsk ex1/ann.toy~3").stdout.contains("from ex1/ann.toy")
+    expect run_command("unpack term.nsk back") == CommandResult {}
+    expect ["", "~2", "~3"].map(suffix => read_file("back/ex1/ann.toy{suffix}") else "")
+      == [ann, squares, ann]
+  })
+}
+
+test "versions go on past 9" with scenarios {
+  with_term(() => {
+    for number in 2..=12 {
+      write_file("night/a/b", "x = {number % 3 + 5}")
+      expect run_command("add --versions old.nsk night")
+        == printed("a/b -> a/b~{number}\nadded 1 file, 0 already there")
+      expect run_command("add --versions old.nsk night")
+        == printed("added 0 files, 1 already there")
+    }
+
+    expect run_command("pack --versions term term.nsk").exit_code == 2
+  })
+}
+
 test "an add refuses what unpacking would, and leaves it as it is" with scenarios {
   bytes = each(copy "This isn't an archive.\n".bytes, [], with_last_part_damaged())
   with_term(() => {
@@ -276,6 +352,7 @@ test "an add refuses what unpacking would, and leaves it as it is" with scenario
     write_file("term/a", "a clash")
     refusal = run_command("add bad.nsk term")
     expect refusal == run_command("unpack bad.nsk back") and refusal.stderr.contains("sound")
+    expect run_command("add --versions bad.nsk term") == refusal
     expect read_file_bytes("bad.nsk") == bytes
   })
 }

@@ -5,6 +5,7 @@ import ./streams { Streams, comment_mark }
 import ./tokens { Token }
 import ./unpacked { Section, Unpacked }
 import ./grammar { RenamedCopy }
+import ./versions { Version }
 
 // Names come from students, so they mustn't be able to control a terminal.
 fn shown(name: [u8]) -> Text { printf.replace_control_chars(name.utf8_lossy()) }
@@ -27,6 +28,8 @@ pub fn listing(opened: Archive) -> Text {
 
   text
 }
+
+pub fn version_line(version: Version) -> Text { "{shown(version.source)} -> {shown(version.name)}" }
 
 // How much was copied, and the size of each stream.
 pub fn summary(opened: Archive) -> Text {

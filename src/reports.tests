@@ -13,4 +13,7 @@ test "a name can't control the terminal, or add a line" {
   bytes = pack_files([file])
   text = listing(archive.open(bytes))
   expect not text.has('\u{1b}') and text.lines().size == 1
+
+  line = version_line(Version { source: file.name, name: concat([file.name, "~2"]) })
+  expect line == "{text.trim_prefix("         0  ").trim()} -> a\u{fffd}[2J\u{fffd}b~2"
 }
