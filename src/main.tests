@@ -342,6 +342,21 @@ test "versions go on past 9" with scenarios {
   })
 }
 
+test "a version can't have a folder's name, on either side" with scenarios {
+  is_stored = each(false, true)
+  with_term(() => {
+    write_file("night/a/b~2/c", "inside")
+    if is_stored { expect run_command("add old.nsk night").exit_code == 0 }
+
+    folder = if is_stored { "later" } else { "night" }
+    write_file("{folder}/a/b", "x = 2")
+    before = read_file_bytes("old.nsk")
+    expect run_command("add --versions old.nsk {folder}")
+      == failure("a/b~2 differs from what's in the archive")
+    expect read_file_bytes("old.nsk") == before
+  })
+}
+
 test "an add refuses what unpacking would, and leaves it as it is" with scenarios {
   bytes = each(copy "This isn't an archive.\n".bytes, [], with_last_part_damaged())
   with_term(() => {

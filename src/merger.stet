@@ -42,7 +42,8 @@ fn is_plain(own_name: [u8]) -> Bool {
   FileName.of(own_name) is not none and not file_trees.is_unfinished(own_name)
 }
 
-// The archive `had` some names, and the folder has the `given` ones.
+// The archive `had` some names, and the folder has the `given` ones. With those of new versions
+// among them, they may clash with each other too.
 pub fn merge(had: [[u8]], given: [[u8]]) -> Merged {
   (had_names, had_folders) = (Set.of(had), folders_of(had))
   added = given.filter(name => {
@@ -50,7 +51,7 @@ pub fn merge(had: [[u8]], given: [[u8]]) -> Merged {
   })
 
   added_folders = folders_of(added)
-  clashes = added.filter(name => had_folders.has(name))
+  clashes = added.filter(name => had_folders.has(name) or added_folders.has(name))
     + added_folders.keys().filter(path => had_names.has(path))
 
   // Each entry is a name, and its position in the archive if it has one.

@@ -1,5 +1,6 @@
 // Works out which of a folder's files need a new version, and what to call it. The versions of `a`
 // are `a`, `a~2`, `a~3` and so on. An archive doesn't mark them, so they're known by their names.
+import system
 import ./merger { is_folder }
 
 // A version's number. It comes from a name, so it may have more digits than an Int.
@@ -109,6 +110,25 @@ fn Histories.needs_version(self, given: Size, same: Set<Pair>) -> Bool {
 // The folder's file `source` is to be stored as `name`.
 pub data Version { source: List<u8>, name: List<u8> }
 
+// A version of this file would have a name that no disk takes.
+pub data TooLong { source: List<u8> }
+
+pub TooLong is Shown {
+  fn text(self) -> LogLine {
+    "{system.unquoted_line(system.decode_file_name(@source))} is too long a name for a new version"
+  }
+}
+
+// These are the most that unpacking can create on Linux, as test/versions.sh shows. One name past
+// them would stop the whole archive from being unpacked.
+const longest_own_name = 255
+const longest_path = 4093
+
+fn fits_a_disk(name: [u8]) -> Bool {
+  own_name = name[(name.find_last('/') else -1) + 1..]
+  own_name.size <= longest_own_name and name.size <= longest_path
+}
+
 pub data Plan {
   names: List<List<u8>> = [],    // to add, with those of the new versions
   versions: List<Version> = [],  // in byte order of their sources
@@ -131,5 +151,9 @@ pub fn Histories.plan(self, given: [List<u8>], same: Set<Pair>) -> Plan {
   }
 
   plan.versions.sort_by(version => version.source[..])
+  if plan.versions.first_where(version => not fits_a_disk(version.name)) is some(version) {
+    fail TooLong { source: version.source }
+  }
+
   plan
 }

@@ -57,6 +57,13 @@ test "versions are in byte order of their sources" {
   expect plan.repeated_count == 1
 }
 
+test "a version's name has to fit on a disk" {
+  longest = each("d/" + "n".repeat(253), "d/".repeat(2045) + "n")
+  expect added_names([(longest, 1)], [(longest, 2)]) == ["{longest}~2"]
+  expect added_names([(longest, 1), ("{longest}~9", 2)], [(longest, 2)]) == []
+  expect added_names([(longest, 1), ("{longest}~9", 2)], [(longest, 3)]) fails TooLong { .. }
+}
+
 const tangled: List<Text> = ["a", "a~2", "a~3", "a~9", "a~10", "a~2~2", "a~2~3", "b"]
 
 fn files_of(drawn: [(u8, u8)]) -> Files {
