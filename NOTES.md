@@ -45,6 +45,7 @@
 - With `--versions`, a file is passed over if it has the bytes of its latest version. Otherwise it gets a new one, even if it has gone back to an earlier one. The lines for new versions are in byte order of the folder's names, and are only printed once the add is saved.
 - Versions are known by their names alone: `NAME~N` is one of NAME's if N is 2 or more, with no leading zero. The latest has the highest number, and a new one gets the number after the highest in the archive or the folder. A file called `a~2` has versions of its own, from `a~2~2`.
 - If the archive has `a~2` but no `a`, a new `a` gets its plain name. If it isn't the same as that latest version, it's also stored as `a~3`, and counts as two files. Otherwise the next add would take it for a student's going back.
+- A new version goes in the part that has its previous one, however small it is, unless it's a twin or a close attempt of a file elsewhere. A version under 128 bytes may be parted from it when a part is cut.
 - A new version's name that's a folder's, on either side, is a clash. One that couldn't be unpacked, as it's over 255 bytes or its path is over 4,093, refuses the add too.
 - `add` reads all of the archive, so it refuses damage anywhere in it, and does so before it reports a clash. It also refuses an archive with a name that `unpack` would refuse.
 - A term that's built by adds is at most a twentieth larger than `pack` makes it, whether they're daily, of one answer, or of another attempt at every answer.

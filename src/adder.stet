@@ -26,11 +26,12 @@ pub data Added {
   versions: List<Version> = [],  // which are among the files that are counted
 }
 
-// `read` returns the contents of one of the `given` names.
+// `read` returns the contents of one of the `given` names. Some may be those of `new_versions`.
 pub inline fn add<E: Copy>(
   opened: Archive,
   given: [List<u8>],
   sizes: Sizes = Sizes {},
+  new_versions: [Version] = [],
   read: concurrent fn([u8]) -> List<u8> fails E,
 ) -> Added {
   // The archive may be the only copy, so no other is returned until it's been seen to have its
@@ -40,9 +41,10 @@ pub inline fn add<E: Copy>(
   merged = merger.merge(names_of(opened), given.map(name => name[..]))
   newcomers =
     Newcomers.of(cores.map(merged.fresh, place => homes.sketch_of(read(merged.names[place]))))
+  successors = successors_of(merged, new_versions)
   parts = List.filled_by(opened.part_count(), part => Size(part))
   surveys = map_within(opened, parts, (part, room) => {
-    survey(opened, part, room, merged, newcomers, read)
+    survey(opened, part, room, merged, newcomers, successors, read)
   })
 
   clashes = merged.clashes + surveys.flat_map(one => copy one.clashes)
@@ -79,7 +81,7 @@ pub inline fn add_versions<E: Copy>(
   histories = Histories.of(names_of(opened), given)
   plan = histories.plan(given, same_among(histories.pairs(), opened, file => read(given[file])))
   sources = Map.of(plan.versions, version => (copy version.name, copy version.source))
-  added = add(opened, plan.names, sizes, name => read(sources.get(name) else name))
+  added = add(opened, plan.names, sizes, plan.versions, name => read(sources.get(name) else name))
   Added { ..added, repeated_count: plan.repeated_count, versions: plan.versions }
 }
 
@@ -133,6 +135,20 @@ inline fn map_within<T, R: Copy + Owned, E: Copy>(
   all
 }
 
+// For some of the archive's files, which of the new ones are their next versions.
+type Successors = Map<Size, List<Size>>
+
+fn successors_of(merged: Merged, new_versions: [Version]) -> Successors {
+  previous = Map.of(new_versions, version => (copy version.name, version.previous))
+  var successors = Successors()
+  for file, place in merged.fresh {
+    index = previous.get(merged.names[place]) else continue
+    successors.get_or_insert(index, []).push(file)
+  }
+
+  successors
+}
+
 // What reading a part has shown.
 data Survey {
   likeness: Likeness,
@@ -147,6 +163,7 @@ inline fn survey<E>(
   room: Budget,
   merged: Merged,
   newcomers: Newcomers,
+  successors: Successors,
   read: fn([u8]) -> List<u8> fails E,
 ) -> Survey {
   var found = Survey { likeness: Likeness.new() }
@@ -156,6 +173,7 @@ inline fn survey<E>(
     if merged.is_repeated[index] and read(name) != contents { found.clashes.push(copy name) }
     if merged.places[index] is none { found.loses_a_folder = true }
     found.likeness.note(contents, newcomers)
+    for file in successors.get(index) else [] { found.likeness.note_version(file) }
     found.size += contents.size
   })
 

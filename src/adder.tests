@@ -169,6 +169,30 @@ test "a twin or an attempt costs little, whatever it's named and whenever its or
   expect with_files(bytes, [file(each("a", "z"), late)]).size - bytes.size <= 50
 }
 
+test "a version costs little, even if it's too small to be seen as an attempt" {
+  set_time_limit(120s)
+  small_note =
+    "Seen by Quentin\nMarked on Wednesday\nQuery about loops\nExtension granted\nZero for style\n"
+  original = each(copy small_note.bytes, answer(2, 1, 40).replace("v", "own"))
+  var bytes = pack_files(exercise(1) + exercise(2) + [file("e2/m", original)] + exercise(3), small)
+  var latest = copy original
+  for number, change in Change.all {
+    latest = samples.changed(latest, change, number + 1, "print(7);")
+    after = add_as_versions(bytes, [file("e2/m", latest)]).bytes else panic("it has changed")
+
+    // The first has to spell the line's words, and meets codes that haven't seen a version.
+    expect after.size - bytes.size <= if number == 0 { 60 } else { 30 }
+    bytes = after
+  }
+}
+
+test "a version that's another student's work renamed goes with that" {
+  bytes = pack_files(exercise(1) + exercise(2), small)
+  taken = file("e1/00", answer(2, 5, 12).replace("v0", "other"))
+  expect (add_as_versions(bytes, [taken]).bytes else panic("it has changed")).size - bytes.size
+    <= 50
+}
+
 test "adds of one file don't each leave a part, whether theirs is full or they have none" {
   set_time_limit(120s)
   (sizes, is_novel) =

@@ -9,6 +9,10 @@ import ./kinship { Sketch, features_to_share, smallest_twin }
 // it counts as this many changed lines, and a closer attempt comes first.
 const twin_changes = 2
 
+// A file may be too small, or have too few lines, to be seen as an attempt at its previous version.
+// That's still the best guess, after a twin or a close attempt.
+const version_changes = 3
+
 // The new files, and ways to find those that are like an old one.
 pub type Newcomers {
   pub readonly sketches: List<Sketch>,
@@ -60,6 +64,9 @@ pub fn Likeness.note(edit self, source: [u8], newcomers: Newcomers) {
     @keep_if_closer(file, twin_changes)
   }
 }
+
+// Says that the part has the previous version of a new file.
+pub fn Likeness.note_version(edit self, file: Size) { @keep_if_closer(file, version_changes) }
 
 fn Likeness.keep_if_closer(edit self, file: Size, changes: Int) {
   edit fewest = @changes.get_or_insert(file, changes)

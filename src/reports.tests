@@ -14,6 +14,6 @@ test "a name can't control the terminal, or add a line" {
   text = listing(archive.open(bytes))
   expect not text.has('\u{1b}') and text.lines().size == 1
 
-  line = version_line(Version { source: file.name, name: concat([file.name, "~2"]) })
+  line = version_line(Version { source: file.name, name: concat([file.name, "~2"]), previous: 0 })
   expect line == "{text.trim_prefix("         0  ").trim()} -> a\u{fffd}[2J\u{fffd}b~2"
 }

@@ -95,20 +95,22 @@ pub fn Histories.pairs(self) -> List<Pair> {
   pairs
 }
 
-// `same` has the pairs whose bytes are the same. A file that the folder has too, as it is, only
-// looks like a version. If that counted as the latest, an add would change its own next answer.
-fn Histories.needs_version(self, given: Size, same: Set<Pair>) -> Bool {
+// Returns a file's latest version, if it differs from that. `same` has the pairs that don't differ.
+fn Histories.changed_from(self, given: Size, same: Set<Pair>) -> Size? {
   for stored in @all[given].latest {
-    if same.has(Pair { given, stored }) { return false }
-    namesake = @namesakes[stored] else return true
-    if not same.has(Pair { given: namesake, stored }) { return true }
+    if same.has(Pair { given, stored }) { return none }
+
+    // A file that the folder has too, as it is, only looks like a version. If it counted as the
+    // latest, then adding it would give the next add something to do.
+    namesake = @namesakes[stored] else return stored
+    if not same.has(Pair { given: namesake, stored }) { return stored }
   }
 
-  false
+  none
 }
 
-// The folder's file `source` is to be stored as `name`.
-pub data Version { source: List<u8>, name: List<u8> }
+// The folder's file `source` is to be stored as `name`. It differs from the archive's `previous`.
+pub data Version { source: List<u8>, name: List<u8>, previous: Size }
 
 // A version of this file would have a name that no disk takes.
 pub data TooLong { source: List<u8> }
@@ -141,10 +143,10 @@ pub fn Histories.plan(self, given: [List<u8>], same: Set<Pair>) -> Plan {
   for file, source in given {
     history = @all[file]
     if history.plain is none { plan.names.push(source) }
-    if @needs_version(file, same) {
+    if @changed_from(file, same) is some(previous) {
       name = concat([source, "~", history.highest.next().digits])
       plan.names.push(name)
-      plan.versions.push(Version { source, name })
+      plan.versions.push(Version { source, name, previous })
     } else if history.plain is not none {
       plan.repeated_count += 1
     }
