@@ -32,6 +32,7 @@ def write(path, contents):
 with tempfile.TemporaryDirectory() as scratch:
     os.chdir(scratch)
     subprocess.run([sys.executable, HERE.parent / "test/growing.py", "60"], check=True)
+    subprocess.run([sys.executable, HERE.parent / "test/nightly.py", "60"], check=True)
 
     rng = random.Random(1)
     for path in sorted(pathlib.Path("term").glob("*/*")):

@@ -45,12 +45,14 @@ KINDS = {
     "parts": lambda: [b"a,b\n" * (500_000 + k) for k in range(32)],
 }
 
+OPERANDS = {"list": [], "unpack": ["back"], "add": ["late"], "add --versions": ["changed"]}
+
 
 def run(command, archive, cores, limit=None):
     """Returns whether the archive opened, and the most memory that was held."""
     settings = {"STET_CORES": str(cores), "STET_MEMORY": f"{(limit or 1 << 40) >> 10}K"}
     shutil.copy(archive, "copy.nsk")
-    arguments = [command, "copy.nsk"] + {"list": [], "unpack": ["back"], "add": ["late"]}[command]
+    arguments = [*command.split(), "copy.nsk", *OPERANDS[command]]
     printed = subprocess.check_output(
         [sys.executable, "-S", HERE / "peak.py", PROGRAM, *arguments], env=os.environ | settings
     )
@@ -91,11 +93,13 @@ with tempfile.TemporaryDirectory() as scratch:
     os.chdir(scratch)
     os.mkdir("late")
     pathlib.Path("late/answer").write_text("x")
+    os.mkdir("changed")
+    pathlib.Path(f"changed/{0:030}").write_text("x")
     count = 0
     for kind in sys.argv[1:] or KINDS:
         for in_block in (False, True):
             archive = pack(kind, in_block)
-            for command in ["list", "add"] + ["unpack"] * (kind in ("files", "parts")):
+            for command in ["list", "add"] + ["unpack", "add --versions"] * (kind in ("files", "parts")):
                 for fault in faults_of(command, archive):
                     print(fault, flush=True)
                     count += 1
