@@ -106,6 +106,7 @@ fn add(archive_path: Path, folder: Path, adding: Adding, room: Budget) {
 
   // An add that's refused prints nothing.
   claim before Console.print(_) { turns.update returned _ }
+  claim never uses Stdout except [Console.print]
 
   var added = Added {}
   turns.update(archive_path, bytes => {
