@@ -43,7 +43,28 @@ Begin with the archive of an empty folder, and add answers as they come in.
            145  ex1/ann.toy
            126  ex1/bo.toy
 
-A file that's there with the same bytes is passed over, so an add can be run again. If a name is there with other bytes, or is a file on one side and a folder on the other, nothing is added. So each attempt needs a name of its own.
+A file that's there with the same bytes is passed over, so an add can be run again. If a name is there with other bytes, or is a file on one side and a folder on the other, nothing is added. So each attempt needs a name of its own, unless you keep versions.
+
+### The nightly add
+
+If the server saves a resubmission over the last answer, add its live folder with `--versions`.
+
+    $ echo 'print(sum_even([1, 2]));' >> tmp/tuesday/ex1/ann.toy
+    $ namesake add --versions tmp/term.nsk tmp/tuesday
+    ex1/ann.toy -> ex1/ann.toy~2
+    added 1 file, 1 already there
+    $ namesake add --versions tmp/term.nsk tmp/tuesday
+    added 0 files, 2 already there
+
+In a crontab, that's:
+
+    0 3 * * * namesake add --versions term.nsk answers
+
+The first version keeps the plain name, and later ones end in `~2`, `~3` and so on. A file that's the same as its latest version is passed over, and a student who goes back to an earlier one gets a new version. To `list`, `unpack` and `explain` they're ordinary files, so `~10` is listed before `~2`. Versions are known by their names alone, and NOTES.md says what happens if the folder has such names of its own.
+
+A name that's a file on one side and a folder on the other still stops the add.
+
+### If an add goes wrong
 
 An add that fails or is killed leaves the archive as it was or with the whole add, and there's nothing to clean up. Adds that run at once take turns. The new archive is written beside the old one and then takes its place, so the disk needs room for both.
 
@@ -63,6 +84,8 @@ A resubmission that changes one line of an answer takes about 20 to 30 bytes, wh
 
 Built by 100 daily adds, the term is within 1% of the size that `pack` makes it. Adding one answer takes about 0.2 seconds. With ten attempts at each answer, adding 100 more takes about 1.2 seconds and 170 MB, most of that time to read the archive through.
 
+A nightly add of the whole term's folder, in which a quarter of the answers have a line changed, takes about 2 seconds, and 17 bytes for each new version.
+
 That speed is for files that are much alike. The other two inputs take 1 to 2 seconds and 70 MB each.
 
 ## How it works
@@ -78,7 +101,7 @@ Files that are much alike are packed in *blocks* of a few megabytes, one on each
 
 Other files go through steps 2 to 6 with slower coders that need less to learn from. Those are the *first format*, in src/v1.
 
-`add` decodes every part in memory, and finds the one that has each new file's twin, its earlier attempt or the files most like it (adder, homes). It packs just those parts again, so an archive that's been added to is in the same formats as any other.
+`add` decodes every part in memory, and finds the one that has each new file's twin, its earlier attempt or the files most like it (adder, homes). It packs just those parts again, so an archive that's been added to is in the same formats as any other. With `--versions`, it first compares each file with its latest version, and names the new ones (versions).
 
 The layouts are at the top of src/archive.stet, src/block.stet and src/v1/archive.stet.
 
@@ -105,7 +128,7 @@ These hold for both formats, unless they name one. Only the ones about panics ru
 **Files**
 
 - `pack` makes no archive unless it has every listed name, and has been read back as the contents that were fetched for that name. The reading back is done on every run (see below). Listing the folder, fetching the right file, and `unpack`'s writing each file under the name that the archive gives it are only tested.
-- `add` makes no archive unless it has been checked for every file of the old one. The check is done on every run (see below). That it has the new files under their own names, and that it's what gets saved, are only tested.
+- `add` makes no archive unless it has been checked for every file of the old one. The check is done on every run (see below). That holds with `--versions` too. That it has the new files under their own names or their versions', and that it's what gets saved, are only tested.
 - In the first format, joining undoes splitting, for any bytes.
 - Nothing is unpacked from an archive whose checksum is wrong.
 
@@ -113,6 +136,7 @@ These hold for both formats, unless they name one. Only the ones about panics ru
 
 - The program only writes by the library's calls that save a new file, build a folder and update a file, and by creating files that didn't exist. It never asks for a folder to be replaced.
 - Only `add` updates a file, and that's the archive that it was given. That the library replaces it in one step, and that adds take turns, are only tested.
+- `add` prints nothing to standard output until that update has succeeded, so a refused add shows no versions.
 - The files that it creates itself are created below an open folder, which was found empty inside `.partial-tree-of-NAME`, beside the folder that's being unpacked. That this is the one that the library puts in place, that no name can lead out of it, and that the library's calls overwrite nothing, are only tested.
 
 **Panics**
@@ -140,6 +164,7 @@ These hold for both formats, unless they name one. Only the ones about panics ru
 - That the same files give the same archive, on one core or on several.
 - Reading and writing folders, including that a crash or a full disk leaves the output whole or absent.
 - That adds give the names and files that packing them all at once would, find the first clash, and give the same archive on any number of cores.
+- That `--versions` keeps every change in order, that the same add again adds nothing, that a version's name can be unpacked, and that a version costs little more than its changed line.
 - That a crash or a full disk leaves an add whole or undone, that adds at once all land, and that the archive keeps its permissions.
 - That a term which is built by adds stays small, and that a twin or an attempt costs little when its original came in an earlier add.
 - That `explain` shows a block's copies in the right places (a `tested claim`).
