@@ -78,7 +78,10 @@ fn folder_of(all: [Drawn]) -> Map<Text, List<u8>> {
 fn listed(folder: Map<Text, List<u8>>) -> List<File> {
   names = folder.keys().sorted()
   names
-    .filter(name => not names.any(other => other != name and other.starts_with(name)))
+    .filter(
+      name => not (name.ends_with("/")
+        and names.any(other => other != name and other.starts_with(name)))
+    )
     .map(name => file(name, folder.get(name) else []))
 }
 
