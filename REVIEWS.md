@@ -1,0 +1,48 @@
+# Reviews
+
+## 2027-01-09, at 551adc2
+
+No file was lost or changed in anything that I tried. The bugs are in what a version costs, and in one exit code.
+
+**Tried, and sound:** about 4,900 random adds with `--versions`, with names such as `a~2`, `a~02`, `a~2~2`, folders and bytes that aren't UTF-8, and each one that succeeded unpacked and repeated. 100 nights of resubmissions to 2,000 answers (17 bytes a version). Fifteen terms built by adds (at most 4.2% over `pack`). Three adds at once while the folder changed, killed adds, and 1,500 forged archives. Archives cut short, behind links, in pipes and inside the folder. Very deep paths, 20 kinds of runaway output of up to 50 MB, and one-line changes to Python's library.
+
+### Bugs
+
+For 1 to 3, write the first text to `live/f` and run `pack live t.nsk`. Then write the second to `live/f` and run `add --versions t.nsk live`. The cost is how much t.nsk grows. The right answer is some tens of bytes: "A version that changes one line costs little more than that line" (TICKET.md, and rule 13 of NOTES.md). Packing both texts at once costs the same, against rule 9. The inputs are in Python, and each line ends with a newline.
+
+**1. Where lines have the same tokens, and differ in their spacing or comments, a one-line change costs about as much as the rest of the file.**
+
+- A board of stars and spaces, with one star added:
+
+      random.seed(1)
+      first = ["".join(random.choice("*  ") for _ in range(80)) for _ in range(200)]
+      second = first[:5] + [first[5].replace(" ", "*", 1)] + first[6:]
+
+  The first packs into 2,204 bytes, and **the version costs 1,925**. It's 1,014 for the same change in row 100, and 24 in the last row. With dots for the spaces it's 13. Beside 2,000 answers of the term it's 1,931, and beside 300 it's 2,418.
+- A program, with one line put in:
+
+      first = [f"step();  # move {i}" for i in range(500)]
+      second = first[:5] + ["step();"] + first[5:]
+
+  The first packs into 265 bytes, and **the version costs 501**. Deleting a line costs 494.
+
+**2. In the first format, a file that's nearly all comment lines pays about a byte for each unchanged one, in every version.** NOTES.md allows a cost for each comment only in a block.
+
+    first = [f"# step {i}" for i in range(3000)] + ["print(1);"]
+    second = first[:-1] + ["print(2);"]
+
+The first packs into 922 bytes, and **the version costs 3,102**. So does each later one, about. The term's first answer, with its 139 lines commented out by `# ` and the same last line, costs 120.
+
+**3. The first version of a large program can cost thousands of bytes.** Run `test/make_term.py live 4 500`. Join every tenth answer, in order of their names, with newlines, as `live/exercise_01/z.toy` (500,808 bytes), and pack. Then append `print(7);` and a newline to it. **The version costs 11,073 bytes**, though the whole file took under 30,000. Later versions of such a file cost about 300. NOTES.md allows a one-off cost only when a part passes 8 MB or 3 million tokens.
+
+**4. An add that has been saved exits with 101 if its output can't be written,** as when cron's log is on a full disk. `add --versions t.nsk live >/dev/full` says "The program couldn't write its standard output", and so does `pack`. README.md gives 1 and 2 as the codes for failure, and `list` exits with 1 there. The archive is sound.
+
+### For the owner to decide
+
+Most of these are in NOTES.md or follow from it. In the first three the archive is safe, but nobody's work is added, so an answer that's saved over before the next good add is never kept.
+
+- **Should a file that vanishes during the add stop it?** A server that writes `x.tmp` and renames it over an answer makes the add fail with `"…/x.tmp": no such file or folder`. That was 3 adds in 40, with about five saves a second to a term of 10,000.
+- **Should one link in the live folder stop every add,** until someone removes it? It does: `"link" is neither a file nor a folder`.
+- **Should one student's runaway output stop every add?** With `STET_MEMORY=1G`, and the numbers 0 to 999,999 as a file in that term, with a line changed each night, the fifth night's add and all later ones were refused as too large. The first night took 2 seconds and the fourth 12.
+- **Can the highest number be trusted as the latest?** This is the open question in NOTES.md. With a stray `ann.toy~20` in the folder, the real latest was `ann.toy~10`, and nothing said so. Whoever marks the highest marks the wrong file.
+- **Are these costs of a version acceptable?** One line changed in an answer that's all inside `/* */` cost 1,132 bytes in a block. A short line added to 20 MB of random bytes cost 20 MB. A version of a 3,000-line program with the same three comments scattered through it cost 600 to 1,700 bytes in a block, and was still dear after several versions.
