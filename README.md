@@ -117,7 +117,7 @@ Only its tokens matter, and a file doesn't have to follow even these.
 
 ## What's proved
 
-These hold for both formats, unless they name one. Only the ones about panics rule out a panic or a refusal. That ordinary files pack and unpack at all is tested.
+These hold for both formats, unless they name one. None of them rules out a refusal, and only those under Panics rule out a panic. That ordinary files pack, add and unpack at all is only tested. So is all that `--versions` decides: which files have changed, and what their versions are called.
 
 **Copies**
 
@@ -127,24 +127,26 @@ These hold for both formats, unless they name one. Only the ones about panics ru
 
 **Files**
 
-- `pack` makes no archive unless it has every listed name, and has been read back as the contents that were fetched for that name. The reading back is done on every run (see below). Listing the folder, fetching the right file, and `unpack`'s writing each file under the name that the archive gives it are only tested.
-- `add` makes no archive unless it has been checked for every file of the old one. The check is done on every run (see below). That holds with `--versions` too. That it has the new files under their own names or their versions', and that it's what gets saved, are only tested.
+- `pack` can't skip reading its archive back, and finding each file there, byte for byte, under its own name (see "What's checked on every run").
+- `add`, with or without `--versions`, can't skip checking that its archive still has all the old files. That this check would notice a lost file is only tested, and so is that the new files are there.
 - In the first format, joining undoes splitting, for any bytes.
 - Nothing is unpacked from an archive whose checksum is wrong.
+
+Those are about archives in memory. Reading the right files from a folder, saving the archive that was checked, and writing each unpacked file under its name are only tested.
 
 **The disk**
 
 - The program only writes by the library's calls that save a new file, build a folder and update a file, and by creating files that didn't exist. It never asks for a folder to be replaced.
 - Only `add` updates a file, and that's the archive that it was given. That the library replaces it in one step, and that adds take turns, are only tested.
-- `add` prints nothing to standard output until that update has succeeded, so a refused add shows no versions.
-- The files that it creates itself are created below an open folder, which was found empty inside `.partial-tree-of-NAME`, beside the folder that's being unpacked. That this is the one that the library puts in place, that no name can lead out of it, and that the library's calls overwrite nothing, are only tested.
+- `add` prints nothing to standard output until its work has ended without an error, so a refused add shows no versions. That the versions it prints really were saved is only tested.
+- When `unpack` creates files without the library, it does so in a folder that it found empty, inside the `.partial-tree-of-NAME` beside its target. That this folder then becomes the target, that no name can lead out of it, and that the library's calls overwrite nothing, are only tested.
 
 **Panics**
 
 - On any bytes, the lexer and the scanner always move forward and never panic, unless a block has 2^31 distinct words.
 - No bytes make the second format's readers panic: the list of names and parts, and a block's words, tokens, spacing and comments. That leaves out a count that passes 2^56, a list of 2^31 words, and a check that each code is rebuilt before a symbol has four million uses.
 - No bytes make the first format's decoders of words, tokens, spacing and comments panic, nor its joining. That leaves out a count that passes 2^56, and building and reading its Huffman codes.
-- The code that calls those decoders in turn, and the reports, aren't covered. Nor is running out of memory or time.
+- No whole command is proved free of panics. The rest of packing and adding, the code that calls those decoders in turn, and the reports aren't covered. Nor is running out of memory or time.
 
 ## What's checked on every run
 
