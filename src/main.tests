@@ -1,9 +1,10 @@
 // These tests run the real main on a simulated machine.
 import crc
 import server/scenarios {
-  CommandResult, check_all_or_nothing, check_concurrent, read_file, read_file_bytes, run_command,
-  start_command, write_file,
+  CommandResult, check_all_or_nothing, check_concurrent, read_file, read_file_bytes, remove_file,
+  run_command, start_command, write_file,
 }
+import sim
 import ./packer { Sizes, pack_files }
 import ./samples
 import ./unpacked { File }
@@ -386,6 +387,38 @@ test "an add refuses a folder that's missing, or that holds the archive" with sc
     expect run_command("add old.nsk x") == failure("\"x\": no such file or folder")
     _ = run_command("pack term term/ann/term.nsk")
     expect run_command("add term/ann/term.nsk term") == failure("\"term\" holds the archive itself")
+  })
+}
+
+// Runs a command, and makes a change just before one of its file operations. Returns none if the
+// command ended before that one.
+inline fn run_with_change(
+  arguments: Str,
+  operation: Int,
+  change: concurrent fn(),
+) -> CommandResult? {
+  (ended, changed) =
+    sim.pause_at_file_operation(operation, 1m, () => run_command(arguments), _ => change())
+  if changed is none { none } else { ended }
+}
+
+const last_operation = 60
+
+test "an add goes on when the server renames a file over an answer" with scenarios {
+  set_time_limit(120s)
+  operation = each(1..=last_operation)
+  with_term(() => {
+    write_file("night/ann.toy", "x = 1")
+    write_file("night/ann.toy.tmp", "x = 2")
+    write_file("night/bo.toy", "y = 1")
+    added = run_with_change("add --versions old.nsk night", operation, () => {
+      write_file("night/ann.toy", "x = 2")
+      remove_file("night/ann.toy.tmp")
+    }) else return
+
+    expect operation < last_operation  // So no operation was left out.
+    expect (added.exit_code, added.stderr) == (0, "")
+    expect run_command("list old.nsk").stdout.contains("  bo.toy\n")
   })
 }
 
