@@ -17,6 +17,7 @@
 11. Rules 4 and 9 hold even if the original came in an earlier add.
 12. Running the same add twice in a row adds nothing the second time, with `--versions` too.
 13. A version that changes one line costs little more than that line, as an attempt does.
+14. A file that's in the folder, unchanged, throughout a successful add is in the archive afterwards, whatever else comes and goes.
 
 ## Other rules
 - An archive keeps the names and contents of files, and empty folders. It doesn't keep owners or times.
@@ -40,6 +41,8 @@
 - `explain` counts the end of each file as a token.
 - `list` shows an empty folder with a slash after its name, and replaces control characters in names.
 - After an add, `list` and `unpack` give what they would if everything had been packed at once. `add` names and refuses files as `pack` does, and refuses a folder that holds the archive.
+- `add` leaves out a file or a folder that has gone when it's wanted, silently and uncounted. That includes a file whose place a folder has taken, or the other way around. A folder that's left empty is kept, and a file that comes during an add may wait for the next. Any other failure to read stops the add, and so does a FOLDER that's missing. `pack` stops if anything has gone.
+- When a file goes, the add begins again without it, and so takes longer. If that happens twice, it first reads the folder's files into memory, up to an eighth of it, so that it needn't begin again for those.
 - `add` passes over a file that's there with the same bytes, and an empty folder that's there, empty or not. If nothing is new, the archive isn't rewritten. A new empty folder is added, but isn't counted.
 - A name that's a file on one side and a folder on the other is a clash, and then nothing is added. Without `--versions`, so is a name that's there with other bytes. The error gives the first in byte order, with no slash after it.
 - With `--versions`, a file is passed over if it has the bytes of its latest version. Otherwise it gets a new one, even if it has gone back to an earlier one. The lines for new versions are in byte order of the folder's names, and are only printed once the add is saved.

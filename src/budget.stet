@@ -42,3 +42,7 @@ pub const per_held_byte: u8 = 2
 
 // Packing a part takes about this many times what reading it does.
 pub const packing_factor = 3
+
+// When files keep going from its folder, an add may also hold those that fit in this share of its
+// room.
+pub const read_ahead_share = 4

@@ -12,10 +12,18 @@ import ./bulk_write
 // `name` is the path below the top folder.
 data Entry { name: Text, kind: FileKind, is_empty: Bool = false }
 
-// Returns the files' names, in order. It fails rather than leave anything out.
-pub fn list(folder: Path) -> List<List<u8>> {
+// What to do about a file or a folder that was listed, but has gone when it's wanted.
+pub type IfGone = refuse | leave_out
+
+// The last two mean that a file has taken a folder's place, or the other way around.
+fn IfGone.excuses(self, failure: io.Error) -> Bool {
+  self == :leave_out and failure.reason is :missing | :not_folder | :is_folder
+}
+
+// Returns the files' names, in order. It fails rather than leave out anything that's still there.
+pub fn list(folder: Path, if_gone: IfGone) -> List<List<u8>> {
   var names = List<List<u8>>()
-  for entry in take walk(folder) {
+  for entry in take walk(folder, if_gone) {
     name = system.raw_name_bytes(entry.name)
     if file_trees.is_unfinished(name[(name.find_last('/') else -1) + 1..]) {
       fail error.other("{entry.name} is named like an unfinished save, so it couldn't be unpacked")
@@ -35,18 +43,16 @@ pub fn list(folder: Path) -> List<List<u8>> {
 
 // Finds what `io.walk` would, in the same order. But it lists the folders of each depth on all
 // cores, and asks for nothing more about an entry than its folder says.
-fn walk(folder: Path) -> List<Entry> {
+fn walk(folder: Path, if_gone: IfGone) -> List<Entry> {
   top = io.Folder.open_to_read(folder)
-  var entries = entries_in(top, ""), listed = 0
+  var entries = entries_in(top, "", if_gone), listed = 0
   while listed < entries.size {
     inner =
       List.filled_by(entries.size - listed, i => listed + i).filter(i => entries[i].kind == :folder)
     listed = entries.size
-    found = cores.map(
-      inner,
-      index => entries_in(top.subfolder(entries[index].name), "{entries[index].name}/"),
-    )
-    for number, more in take found {
+    found = cores.map(inner, index => entries_below(top, entries[index].name, if_gone))
+    for number, inside in take found {
+      more = inside else continue
       entries[inner[number]].is_empty = more.is_empty()
       entries.append(more)
     }
@@ -56,19 +62,39 @@ fn walk(folder: Path) -> List<Entry> {
   entries
 }
 
-fn entries_in(folder: io.Folder, prefix: Str) -> List<Entry> {
+// Returns none if the folder is left out.
+fn entries_below(top: io.Folder, path: Str, if_gone: IfGone) -> List<Entry>? {
+  {
+    entries = entries_in(top.subfolder(path), "{path}/", if_gone)
+
+    // A folder that's removed while it's open looks empty.
+    if entries.is_empty() { _ = top.subfolder(path) }
+    some(entries)
+  } catch e {
+    if if_gone.excuses(e) { none } else { fail e }
+  }
+}
+
+fn entries_in(folder: io.Folder, prefix: Str, if_gone: IfGone) -> List<Entry> {
   found = match FileInfo.read_folder(folder.handle) {
     :ok(all) => all
     :failed(reason) => fail folder.error("", reason)
   }
 
-  var entries = found.map(entry => {
+  var entries = List<Entry>()
+  for entry in found {
     name = entry.text()
-    kind = if entry.kind == :unknown { folder.stat(name)?.kind else :unknown } else { entry.kind }
-    Entry { name: prefix + name, kind }
-  })
+    seen = if entry.kind == :unknown { folder.stat(name)?.kind } else { some(entry.kind) }
+    if seen is some(kind) {
+      entries.push(Entry { name: prefix + name, kind })
+    } else if if_gone == :refuse {
+      fail folder.error(name, :missing)
+    }
+  }
 
+  // Some disks list a name twice if its file is replaced meanwhile.
   entries.sort_by(entry => entry.name[..])
+  entries.dedup_by(entry => entry.name[..])
   entries
 }
 
@@ -76,6 +102,15 @@ fn entries_in(folder: io.Folder, prefix: Str) -> List<Entry> {
 pub fn read(folder: Path, name: [u8]) -> List<u8> {
   if name.ends_with("/") { return [] }
   io.read(folder.inside(system.decode_file_name(name)) else panic("a listed name is inside"))
+}
+
+// The same, but returns none if the file has gone. It still fails if the whole folder has.
+pub fn read_if_there(folder: Path, name: [u8]) -> List<u8>? {
+  some(read(folder, name)) catch e {
+    if not IfGone.leave_out.excuses(e) { fail e }
+    _ = io.Folder.open_to_read(folder)
+    none
+  }
 }
 
 // The folder appears whole or not at all. A name that would lead out of it is refused.

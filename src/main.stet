@@ -13,6 +13,7 @@ import ./budget { Budget }
 import ./bulk_write
 import ./damage { Damage }
 import ./folders
+import ./live
 import ./packer
 import ./reports
 import ./turns
@@ -68,7 +69,7 @@ fn pack(folder: Path, archive_path: Path) {
   // `save_new` would refuse this too, but only after all the work.
   if io.exists(archive_path) { fail io.error(archive_path, :exists) }
 
-  names = folders.list(folder)
+  names = folders.list(folder, :refuse)
   packed = packer.pack(names, index => folders.read(folder, names[index]))
   io.save_new(archive_path, packed.bytes)
   Console.print(
@@ -112,13 +113,14 @@ fn add(archive_path: Path, folder: Path, adding: Adding, room: Budget) {
   turns.update(archive_path, bytes => {
     if io.is_within(archive_path, folder) { fail error.other("{folder} holds the archive itself") }
 
-    names = folders.list(folder)
-    with_opened(archive_path, bytes, room, opened => {
-      added = if adding.versions {
-        adder.add_versions(opened, names, name => folders.read(folder, name))
-      } else {
-        adder.add(opened, names, name => folders.read(folder, name))
-      }
+    live.with_view(folder, room.share(budget.read_ahead_share), view => {
+      with_opened(archive_path, bytes, room, opened => {
+        added = if adding.versions {
+          adder.add_versions(opened, view.names, name => view.read(name))
+        } else {
+          adder.add(opened, view.names, name => view.read(name))
+        }
+      })
     })
 
     added.bytes.take()
