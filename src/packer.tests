@@ -1,4 +1,6 @@
 import random
+import ./budget { Budget }
+import ./reports
 import ./samples { answer }
 import ./unpacked { File }
 
@@ -125,4 +127,18 @@ test "among files that only look like twins, renamings and attempts are still to
   parts = members_of(files, Sizes { block_bytes: 6000, unlike_bytes: 32_000 })
   expect parts.any(members => members.has(3) and members.has(100))
   expect parts.any(members => members.has(50) and members.has(101))
+}
+
+// A few runs of ink on a ground.
+fn picture(size: Size, ground: u8, ink: u8, seed: Int) -> List<u8> {
+  var rng = random.new(seed), pixels = List.filled(size, ground)
+  for _ in 0..4 { pixels[rng.below(size - 10)..][..10].fill(ink) }
+  pixels
+}
+
+test "an archive of different pictures opens in less room than they all take" {
+  set_time_limit(120s)
+  files = List.filled_by(100, i => file("{i.zero_pad(2)}.pgm", picture(300, 0, 255, i)))
+  bytes = pack_files(files, Sizes { block_bytes: 500, unlike_bytes: 2000 })
+  expect reports.listing(archive.open(bytes, Budget.of(100 * 300))) succeeds
 }

@@ -1,0 +1,48 @@
+#!/usr/bin/env python3
+"""Packs black and white pictures, which all have the same punctuation: PROGRAM=... slow/pictures.py
+
+On four cores, each folder has to pack in under 1 GB, and its archive has to open in that.
+"""
+import os
+import pathlib
+import random
+import subprocess
+import sys
+import tempfile
+import time
+
+HERE = pathlib.Path(__file__).resolve().parent
+PROGRAM = os.path.abspath(os.environ["PROGRAM"])
+os.environ["STET_CORES"] = "4"
+
+
+def picture(seed):
+    pixels = bytearray(300_000)
+    for at in random.Random(seed).sample(range(299_000), 300):
+        pixels[at : at + 100] = b"\xff" * 100
+    return b"P5\n600 500\n255\n" + pixels
+
+
+def check(count, distinct_count):
+    os.mkdir("pictures")
+    for number in range(count):
+        pathlib.Path(f"pictures/{number}.pgm").write_bytes(picture(number % distinct_count))
+
+    start = time.monotonic()
+    printed = subprocess.check_output([sys.executable, "-S", HERE / "peak.py", PROGRAM, "pack", "pictures", "p.nsk"])
+    code, peak = map(int, printed.split())
+    size = os.path.getsize("p.nsk")
+    print(f"{count} pictures: {time.monotonic() - start:.0f} s and {peak // 10**6} MB to pack, {size:,} bytes")
+    assert code == 0 and peak < 10**9
+    assert size < 1000 * distinct_count + 10 * count
+
+    limited = os.environ | {"STET_MEMORY": "1G"}
+    assert len(subprocess.check_output([PROGRAM, "list", "p.nsk"], env=limited).splitlines()) == count
+    subprocess.run([PROGRAM, "unpack", "p.nsk", "back"], check=True, env=limited)
+    subprocess.run(["diff", "-r", "pictures", "back"], check=True)
+
+
+for counts in ((500, 500), (1500, 1500), (1500, 100), (1500, 1)):
+    with tempfile.TemporaryDirectory() as scratch:
+        os.chdir(scratch)
+        check(*counts)
