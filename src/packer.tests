@@ -142,3 +142,28 @@ test "an archive of different pictures opens in less room than they all take" {
   bytes = pack_files(files, Sizes { block_bytes: 500, unlike_bytes: 2000 })
   expect reports.listing(archive.open(bytes, Budget.of(100 * 300))) succeeds
 }
+
+// Files of one of these kinds have the same punctuation and few tokens, and differ in their bulk.
+table Bulk | before: Str | ground: u8 | ink: u8 {
+  binary   | "P5\n"      | 0          | 255
+  number   | "x = 1"     | '0'        | '1'
+  string   | "x = \""    | 'a'        | 'b'
+  comment  | "x = 1 #"   | 'a'        | 'b'
+  spacing  | "x = 1"     | ' '        | '\t'
+}
+
+test "no part is much larger than its limit, whatever its files' bytes are, and twins share one" {
+  set_time_limit(120s)
+  (bulk, (count, size)) = (each(Bulk.all), each((70, 300), (20, 2000)))
+  var files = List.filled_by(count, i => {
+    file("a/{i.zero_pad(2)}", concat([bulk.before, picture(size, bulk.ground, bulk.ink, i)]))
+  })
+
+  files.push(file("b/twin", files[3].contents.replace("x", "renamed")))
+  parts = members_of(files, Sizes { batch_bytes: 2000, block_bytes: 750, unlike_bytes: 4000 })
+  for members in parts {
+    expect members.sum(member => files[member].contents.size) <= 2 * 4000
+  }
+
+  expect parts.any(members => members.has(3) and members.has(count))
+}
