@@ -29,7 +29,7 @@
 - With ten attempts at each of 2,000 answers, a later attempt takes at most 35 bytes on average, however they're named, and the whole packs in under two seconds.
 - Attempts are found by their lines. They're files of 128 bytes or more that differ in up to about ten lines, and have at least two fifths of their bytes in common. A comment is stored whole, so changing one line of a long `/* */` costs that whole comment.
 - Attempts at one piece of work are put in the same block or part, unless that has passed 12 MB and has a file for each 16 bytes of the next one. Then that one is spelled out again.
-- Twins and attempts are held in memory together, so hundreds of them at one very large file make a large block. Files that only look like twins are parted, and a term with 2,000 different tables of 210 KB packs in under 1 GB on four cores.
+- Twins and attempts are held in memory together, so hundreds of them at one very large file make a large block. Files that only look like twins are parted, and a term with 2,000 different tables of 210 KB packs in under 1 GB on four cores. So do 1,500 different pictures of 300 KB, and their archive lists and unpacks in 1 GB.
 - Some size is given up for speed. Blocks can be a sixth larger than the first format for few or varied answers, and half as large again for thousands of identical files.
 - The same files always give `pack` the same archive. The same adds in the same order give the same archive too, though it needn't be that one.
 - Files go in blocks if there are at least 64, or that many with the same punctuation, and no more than a quarter of their bytes are in files that are unlike any before them. Other files get the first format, which is many times slower.

@@ -24,6 +24,12 @@ pub data Sketch {
   lines: Lines,
 }
 
+// What a file takes to pack, in tokens. One with few, such as a picture, counts as a program of its
+// size would.
+pub fn Sketch.weight(self) -> Size { max(@token_count, @size / bytes_per_token) }
+
+pub const bytes_per_token = 5
+
 // Marks that are common in comments are left out.
 inline fn is_mark(byte: u8) -> Bool {
   (byte -% '(' < 4)
@@ -82,12 +88,22 @@ pub fn shape_of(source: [u8]) -> u64 {
   for token in scanner.file_tokens() { hash = mixer.hash(hash, token) }
   words = scanner.words.words
   for head in words.heads[first_literal..] {
-    if is_name(head.id) { continue }
-    for byte in words.text_of(head.id) { hash = mixer.hash(hash, byte) }
-    hash = mixer.hash(hash, -1)
+    if not is_name(head.id) { hash = with_text(hash, words.text_of(head.id)) }
+  }
+
+  // The tokens say little about a file that's nearly all comments or spacing.
+  layout = scanner.comment_words.words.texts() + scanner.gap_words.words.texts()
+  if layout.sum(text => text.size) > 4 * bytes_per_token * scanner.file_tokens().size {
+    for text in layout { hash = with_text(hash, text) }
   }
 
   hash
+}
+
+fn with_text(earlier: u64, text: [u8]) -> u64 {
+  var hash = earlier
+  for byte in text { hash = mixer.hash(hash, byte) }
+  mixer.hash(hash, -1)
 }
 
 // A file is like the earlier ones if they have this many of its features.
@@ -150,7 +166,7 @@ pub data Group {
   kin: List<Kin> = [],
   size: Int = 0,
   novel: Int = 0,
-  token_count: Int = 0,
+  weight: Int = 0,
   // the most files, in this group or any, that have the print of a member
   lookalike_count: Int = 0,
 }
@@ -181,7 +197,7 @@ fn group_of(numbers: [Size], all: [Twins], sketches: [Sketch], prints: Map<u64, 
     kin: order.map(placed => Kin { is_twin: twinned.has(members[placed.file]), base: placed.base }),
     size: total,
     novel,
-    token_count: members.sum(member => sketches[member].token_count),
+    weight: members.sum(member => sketches[member].weight()),
     lookalike_count: members.filter_map(member => prints.get(sketches[member].print)).max() else 0,
   }
 }
@@ -205,16 +221,16 @@ pub fn print_counts(sketches: [Sketch]) -> Map<u64, Int> {
   counts
 }
 
-// Divides files into groups of about `block_size` bytes, or fewer if that's `most_tokens`. Twins
+// Divides files into groups of about `block_size` bytes, or fewer if that's `most_weight`. Twins
 // are never parted, and attempts and relatives seldom are.
 pub fn groups_of(
   sketches: [Sketch],
   block_size: Size,
-  most_tokens: Size = Size.largest(),
+  most_weight: Size = Size.largest(),
 ) -> List<Group> {
   (all, prints) = (twins_among(sketches), print_counts(sketches))
   var groups = List<Group>(), numbers = List<Size>(), size = 0, count = 0
-  var token_count = 0
+  var weight = 0
   for (number, is_attempt) in with_attempts(family_order(all), all, sketches) {
     Twins { members, is_novel, .. } = all[number]
 
@@ -224,18 +240,17 @@ pub fn groups_of(
     is_full = if is_attempt {
       size >= 4 * block_size and 16 * count >= file_size
     } else {
-      size >= max(block_size, if is_novel { 0 } else { 16 * file_size })
-        or token_count >= most_tokens
+      size >= max(block_size, if is_novel { 0 } else { 16 * file_size }) or weight >= most_weight
     }
 
     if is_full and not numbers.is_empty() {
       groups.push(group_of(numbers.take(), all, sketches, prints))
-      (size, count, token_count) = (0, 0, 0)
+      (size, count, weight) = (0, 0, 0)
     }
 
     numbers.push(number)
     count += members.size
-    token_count += members.sum(member => sketches[member].token_count)
+    weight += members.sum(member => sketches[member].weight())
     size += members.sum(member => sketches[member].size)
   }
 

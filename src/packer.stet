@@ -33,14 +33,15 @@ pub data Sizes {
 }
 
 // Packing takes some 50 bytes for each token of a part. A program has one to every five bytes or
-// so, but a table has far more, and its parts have to be smaller.
-fn Sizes.most_tokens(self) -> Size { @unlike_bytes / 5 }
+// so, but a table has far more, and its parts have to be smaller. Parts are limited by
+// `Sketch.weight`, which covers both tokens and bytes.
+fn Sizes.most_weight(self) -> Size { @unlike_bytes / kinship.bytes_per_token }
 
 // This leaves room for the last files that a group takes in.
-fn Sizes.group_tokens(self) -> Size { @most_tokens() / 2 }
+fn Sizes.group_weight(self) -> Size { @most_weight() / 2 }
 
 // Where a group of files is full.
-data Limits { bytes: Size, tokens: Size }
+data Limits { bytes: Size, weight: Size }
 
 // Returns the limit that cuts `total` into equal pieces, each from `least` to twice that.
 fn evenly(total: Size, least: Size) -> Size { total / max(total / max(least, 1), 1) + 1 }
@@ -85,7 +86,7 @@ pub inline fn pack<E: Copy>(
   claim if succeeds { result.has_its_files(names) }
 
   var surveys = cores.map(batches_of(names, sizes), batch => survey(batch, sizes, read))
-  limits = Limits { bytes: sizes.block_bytes, tokens: sizes.group_tokens() }
+  limits = Limits { bytes: sizes.block_bytes, weight: sizes.group_weight() }
   groups = regroup(unpacked_files(edit surveys), limits, sizes, read)
 
   var packed = List<PackedPart>()
@@ -113,7 +114,7 @@ pub inline fn pack_some<E: Copy>(
   size = sketches.sum(sketch => sketch.size)
   limits = Limits {
     bytes: evenly(size, if size <= sizes.batch_bytes { size } else { sizes.block_bytes }),
-    tokens: evenly(sketches.sum(sketch => sketch.token_count), sizes.group_tokens()),
+    weight: evenly(sketches.sum(sketch => sketch.weight()), sizes.group_weight()),
   }
 
   pack_groups(regroup(Rest { indexes, sketches }, limits, sizes, read), sizes, read)
@@ -243,7 +244,7 @@ fn pack_if_alike(sketches: [Sketch], take sources: List<Source>, sizes: Sizes) -
 
   // What's novel here may have relatives in other batches, so there mustn't be much of it.
   if not sizes.is_alike(group) or 8 * group.novel > group.size { return none }
-  if group.token_count > sizes.most_tokens() { return none }
+  if group.weight > sizes.most_weight() { return none }
 
   var left = List<Source?>()
   for one in take sources { left.push(one) }
@@ -277,7 +278,7 @@ inline fn regroup<E: Copy>(
   sizes: Sizes,
   read: concurrent fn(Size) -> List<u8> fails E,
 ) -> List<Group> {
-  var groups = kinship.groups_of(rest.sketches, limits.bytes, limits.tokens)
+  var groups = kinship.groups_of(rest.sketches, limits.bytes, limits.weight)
   doubtful = crowded_twins(groups, rest.sketches, limits)
   if not doubtful.is_empty() {
     indexes = doubtful.map(member => rest.indexes[member])
@@ -285,7 +286,7 @@ inline fn regroup<E: Copy>(
       rest.sketches[doubtful[at]].shape = shape
     }
 
-    groups = kinship.groups_of(rest.sketches, limits.bytes, limits.tokens)
+    groups = kinship.groups_of(rest.sketches, limits.bytes, limits.weight)
   }
 
   parts_of(groups, rest.indexes, sizes)
@@ -294,7 +295,7 @@ inline fn regroup<E: Copy>(
 fn crowded_twins(groups: [Group], sketches: [Sketch], limits: Limits) -> List<Size> {
   prints = kinship.print_counts(sketches)
   groups
-    .filter(group => group.token_count > limits.tokens)
+    .filter(group => group.weight > limits.weight)
     .flat_map(group => group.members.filter(member => prints.get(sketches[member].print) != 1))
 }
 
@@ -309,14 +310,13 @@ fn parts_of(found: [Group], indexes: [Size], sizes: Sizes) -> List<Group> {
     }
 
     // The first format finds short matches too, which are all the more for a larger part.
-    if not unlike.members.is_empty()
-        and unlike.token_count + group.token_count > sizes.most_tokens() {
+    if not unlike.members.is_empty() and unlike.weight + group.weight > sizes.most_weight() {
       groups.push(take_all(edit unlike))
     }
 
     unlike.members.extend(members)
     unlike.size += group.size
-    unlike.token_count += group.token_count
+    unlike.weight += group.weight
     if unlike.size >= sizes.unlike_bytes { groups.push(take_all(edit unlike)) }
   }
 
@@ -351,6 +351,6 @@ fn kin_elsewhere(surveys: [Survey]) -> List<Bool> {
 }
 
 fn take_all(edit unlike: Group) -> Group {
-  Group { members, size, token_count, .. } = replace(edit unlike, Group {})
-  Group { members: members.sorted(), size, novel: size, token_count }
+  Group { members, size, weight, .. } = replace(edit unlike, Group {})
+  Group { members: members.sorted(), size, novel: size, weight }
 }

@@ -138,9 +138,9 @@ fn picture(size: Size, ground: u8, ink: u8, seed: Int) -> List<u8> {
 
 test "an archive of different pictures opens in less room than they all take" {
   set_time_limit(120s)
-  files = List.filled_by(100, i => file("{i.zero_pad(2)}.pgm", picture(300, 0, 255, i)))
+  files = List.filled_by(100, i => file("{i.zero_pad(2)}.pgm", picture(1000, 0, 255, i)))
   bytes = pack_files(files, Sizes { block_bytes: 500, unlike_bytes: 2000 })
-  expect reports.listing(archive.open(bytes, Budget.of(100 * 300))) succeeds
+  expect reports.listing(archive.open(bytes, Budget.of(100 * 1000))) succeeds
 }
 
 // Files of one of these kinds have the same punctuation and few tokens, and differ in their bulk.
