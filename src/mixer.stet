@@ -129,9 +129,16 @@ pub fn Mixer.code_bit<n, C: Coder>(edit self, edit coder: C, wanted: Bool) -> Bo
   bit = coder.code(wanted, chance)
 
   target = if bit { 65_535 } else { 0 }
+
+  // For a smaller error, as in most of a picture, every step would round to nothing.
+  if (target - chance).abs() * max_odds >= 1 << 13 {
+    for i in 0..n {
+      step = (inputs[i] * (target - chance) + (1 << 13)) >> 14
+      weights[i] = i32((weights[i] + step).clamp(-1 << 24, 1 << 24))
+    }
+  }
+
   for i in 0..n {
-    step = (inputs[i] * (target - chance) + (1 << 13)) >> 14
-    weights[i] = i32((weights[i] + step).clamp(-1 << 24, 1 << 24))
     edit counter = @counters[@slots[i] + @node]
     counter = updated(counter, target)
   }
