@@ -58,5 +58,11 @@ def check(folders, name, depth):
 
 try:
     check([""], "d", 4000)
+    check([""], "output", 3000)
+    check([""], "n" * 255, 200)
+    check(["ann/", "bo/", "cy/"], "d", 2500)
+
+    # More deep folders than can be open at once.
+    check([f"{'w' * 250}/" * 8 + f"{number:03}{'x' * (number % 100)}/" for number in range(300)], "d", 2)
 finally:
     subprocess.run(["rm", "-rf", "live", "back"], check=True)  # Few other tools can go so deep.
