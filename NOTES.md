@@ -22,6 +22,7 @@
 ## Other rules
 - An archive keeps the names and contents of files, and empty folders. It doesn't keep owners or times.
 - `pack` refuses a folder that holds a link, a pipe or a device, and doesn't leave it out. It also refuses the leftovers of an interrupted save, such as `.partial-tree-of-x`, since those names can't be unpacked.
+- 4,000 empty folders, each inside the last, are packed or added in under five seconds, and kept. A file whose path is over about 4,090 bytes can't be read, which stops `pack` and `add`.
 - The archive that `pack` writes and the folder that `unpack` writes mustn't exist yet.
 - A part that needs more than one core's share of the memory is read by itself, after the others, which is slower. `explain` may refuse a block that `unpack` accepts, as it holds all of a block's files.
 - A forged archive that stands for too much can't be told from an honest one, so both are refused. `pack` doesn't warn that an archive may need `--no-limit`.

@@ -12,6 +12,15 @@ import ./bulk_write
 // `name` is the path below the top folder.
 data Entry { name: Text, kind: FileKind, is_empty: Bool = false }
 
+fn is_unfinished(name: [u8]) -> Bool {
+  file_trees.is_unfinished(name[(name.find_last('/') else -1) + 1..])
+}
+
+// Whether it's a folder that only matters for what's in it.
+fn Entry.is_branch(self) -> Bool {
+  @kind == :folder and not @is_empty and not is_unfinished(@name)
+}
+
 // What to do about a file or a folder that was listed, but has gone when it's wanted.
 pub type IfGone = refuse | leave_out
 
@@ -23,9 +32,9 @@ fn IfGone.excuses(self, failure: io.Error) -> Bool {
 // Returns the files' names, in order. It fails rather than leave out anything that's still there.
 pub fn list(folder: Path, if_gone: IfGone) -> List<List<u8>> {
   var names = List<List<u8>>()
-  for entry in take walk(folder, if_gone) {
+  for entry in take walk(io.Folder.open_to_read(folder), if_gone) {
     name = system.raw_name_bytes(entry.name)
-    if file_trees.is_unfinished(name[(name.find_last('/') else -1) + 1..]) {
+    if is_unfinished(name) {
       fail error.other("{entry.name} is named like an unfinished save, so it couldn't be unpacked")
     }
 
@@ -41,14 +50,13 @@ pub fn list(folder: Path, if_gone: IfGone) -> List<List<u8>> {
   names
 }
 
-// Finds what `io.walk` would, in the same order. But it lists the folders of each depth on all
-// cores, and asks for nothing more about an entry than its folder says.
-fn walk(folder: Path, if_gone: IfGone) -> List<Entry> {
-  top = io.Folder.open_to_read(folder)
-  var entries = entries_in(top, "", if_gone), listed = 0
+// Finds what `io.walk` would, in the same order, apart from the branches. It lists the folders of
+// each depth on all cores, and asks for nothing more about an entry than its folder says.
+fn walk(top: io.Folder, if_gone: IfGone) -> List<Entry> fails io.Error {
+  var entries = entries_in(top, if_gone), listed = 0
   while listed < entries.size {
     inner =
-      List.filled_by(entries.size - listed, i => listed + i).filter(i => entries[i].kind == :folder)
+      List.filled_by(entries.size - listed, i => listed + i).filter(i => entries[i].is_branch())
     listed = entries.size
     found = cores.map(inner, index => entries_below(top, entries[index].name, if_gone))
     for number, inside in take found {
@@ -58,24 +66,34 @@ fn walk(folder: Path, if_gone: IfGone) -> List<Entry> {
     }
   }
 
+  entries.retain(entry => not entry.is_branch())
   entries.sort_by(entry => entry.name[..])
   entries
 }
 
-// Returns none if the folder is left out.
-fn entries_below(top: io.Folder, path: Str, if_gone: IfGone) -> List<Entry>? {
+// Opening a folder takes time in step with its path, and far more once that's too long for one
+// call. So a folder that's further down than this is the top of a walk of its own.
+const longest_path = 2048
+
+// Returns the entries of a folder, or of all its tree if it's far down, or none if it's left out.
+fn entries_below(top: io.Folder, path: Str, if_gone: IfGone) -> List<Entry>? fails io.Error {
   {
-    entries = entries_in(top.subfolder(path), "{path}/", if_gone)
+    folder = top.subfolder(path)
+    entries = if path.size > longest_path {
+      walk(folder, if_gone)
+    } else {
+      entries_in(folder, if_gone)
+    }
 
     // A folder that's removed while it's open looks empty.
     if entries.is_empty() { _ = top.subfolder(path) }
-    some(entries)
+    some(entries.map(entry => Entry { ..entry, name: "{path}/{entry.name}" }))
   } catch e {
     if if_gone.excuses(e) { none } else { fail e }
   }
 }
 
-fn entries_in(folder: io.Folder, prefix: Str, if_gone: IfGone) -> List<Entry> {
+fn entries_in(folder: io.Folder, if_gone: IfGone) -> List<Entry> {
   found = match FileInfo.read_folder(folder.handle) {
     :ok(all) => all
     :failed(reason) => fail folder.error("", reason)
@@ -86,7 +104,7 @@ fn entries_in(folder: io.Folder, prefix: Str, if_gone: IfGone) -> List<Entry> {
     name = entry.text()
     seen = if entry.kind == :unknown { folder.stat(name)?.kind } else { some(entry.kind) }
     if seen is some(kind) {
-      entries.push(Entry { name: prefix + name, kind })
+      entries.push(Entry { name, kind })
     } else if if_gone == :refuse {
       fail folder.error(name, :missing)
     }
