@@ -189,6 +189,19 @@ test "a version costs little, even if it's too small to be seen as an attempt" {
   }
 }
 
+test "a version of a board, or of a program whose lines are alike, costs little" {
+  set_time_limit(120s)
+  (board, steps) = (samples.board(200, 1), samples.steps(500))
+  (first, second) = each(
+    (board, samples.with_star(board, 5)),
+    (steps, samples.changed(steps, :insert, 5, "step();")),
+    (steps, samples.changed(steps, :remove, 5, "")),
+  )
+  bytes = pack_files([file("f", first)])
+  after = add_as_versions(bytes, [file("f", second)], Sizes {}).bytes else panic("it has changed")
+  expect after.size - bytes.size <= 100
+}
+
 test "a version that's another student's work renamed goes with that" {
   bytes = pack_files(exercise(1) + exercise(2), small)
   taken = file("e1/00", answer(2, 5, 12).replace("v0", "other"))

@@ -329,6 +329,27 @@ test "a week of resubmissions under the same names" with scenarios {
   })
 }
 
+test "a board and a program of steps each get a version" with scenarios {
+  (board, steps) = (samples.board(200, 1), samples.steps(500))
+  with_term(() => {
+    write_file("mon/board.txt", board)
+    write_file("mon/steps.toy", steps)
+    write_file("tue/board.txt", samples.with_star(board, 5))
+    write_file("tue/steps.toy", samples.changed(steps, :insert, 5, "step();"))
+    expect run_command("pack mon term.nsk").exit_code == 0
+    expect run_command("add --versions term.nsk tue") == printed(
+      "board.txt -> board.txt~2\nsteps.toy -> steps.toy~2\nadded 2 files, 0 already there"
+    )
+    expect run_command("unpack term.nsk back") == CommandResult {}
+    for name in ["board.txt", "steps.toy"] {
+      expect read_file("back/{name}") == read_file("mon/{name}")
+      expect read_file("back/{name}~2") == read_file("tue/{name}")
+    }
+
+    expect run_command("add --versions term.nsk wed") == failure("\"wed\": no such file or folder")
+  })
+}
+
 test "versions go on past 9" with scenarios {
   with_term(() => {
     for number in 2..=12 {

@@ -140,6 +140,25 @@ pub fn results(count: Size, seed: Int) -> List<u8> {
   text.into_bytes()
 }
 
+// Rows of 80 characters, of which a third are stars and the rest are spaces.
+pub fn board(row_count: Size, seed: Int) -> List<u8> {
+  var rng = random.new(seed)
+  List.filled_by(81 * row_count, at => {
+    u8(if at % 81 == 80 { '\n' } else if rng.below(3) == 0 { '*' } else { ' ' })
+  })
+}
+
+// Changes the first space of a row to a star.
+pub fn with_star(take rows: List<u8>, row: Size) -> List<u8> {
+  rows[81 * row + rows[81 * row..].find_or_end(' ')] = '*'
+  rows
+}
+
+// A program whose lines differ only in their comments.
+pub fn steps(count: Size) -> List<u8> {
+  List.filled_by(count, i => "step();  # move {i}\n").join("").into_bytes()
+}
+
 pub type Change = replace | insert | remove
 
 // Changes one line, whose number wraps around.
