@@ -155,6 +155,37 @@ test "an attempt that changes one line of an earlier one costs little more than 
   expect pack_files(named(sources), sizes).size - before <= 30 * (30 + name_count / 4)
 }
 
+// In each of these, the tokens don't show which line is which.
+type Drawing = board | steps | indented | columns
+
+fn Drawing.text(self, line_count: Size, seed: Int) -> List<u8> {
+  var rng = random.new(seed)
+  match self {
+    :board => samples.board(line_count, seed)
+    :steps => samples.steps(line_count)
+    :indented =>
+      List.filled_by(line_count, _ => "{" ".repeat(rng.below(40))}step();\n").join("").into_bytes()
+    :columns => List
+      .filled_by(line_count, i => "x{" ".repeat(rng.below(9))}/* {i} */ = 0;\n")
+      .join("")
+      .into_bytes()
+  }
+}
+
+test "so does each of a series, in a file whose lines differ only in their layout" {
+  set_time_limit(120s)
+  (drawing, way) = (each(Drawing.all), each(Way.first_format, Way.one_block))
+  var rng = random.new(each(0..4)), sources = [drawing.text(300, 0)].list()
+  var size = way.pack(named(sources)).size
+  for number in 1..=4 {
+    line = drawing.text(1, number).trim_chars("\n").utf8_lossy()
+    change = Change.all[rng.below(Change.all.size)]
+    sources.push(samples.changed(sources[number - 1], change, rng.below(300), line))
+    before = replace(edit size, way.pack(named(sources)).size)
+    expect size - before <= 100
+  }
+}
+
 // What's packed first decides which tokens and which table entries are cheap.
 type Opening = nothing | answers | short_listings | mixed_listing
 
