@@ -23,6 +23,7 @@ import ./spacing { SpacingReader, SpacingWriter }
 import ./streams { Streams }
 import ./token_reader { TokenReader }
 import ./tokens { Token, first_literal, is_name }
+import ./unchanged { Attempt }
 import ./unpacked { File, Unpacked }
 
 // A source `is_twin` if another may be the same but for its names. If it's an attempt, its `base`
@@ -63,8 +64,19 @@ fn encode(sources: [List<u8>], kin: [Kin]) -> List<u8> {
     Kin { is_twin, base } = kin[index]
     checksum = crc.crc32(checksum, source)
     scanner.scan(source)
-    base_start = base.map(earlier => starts[earlier])
-    planner.add_file(scanner.file_tokens(), scanner.words.words.count(), is_twin, base_start)
+    stretches = base.map(earlier => {
+      (start, kept) = (starts[earlier], planner.file_at(starts[earlier]))
+      unchanged.stretches(
+        Attempt { start, tokens: kept, layout: spacing.gaps[start..][..kept.size] },
+        Attempt {
+          start: planner.tokens().size,
+          tokens: scanner.file_tokens(),
+          layout: scanner.file_gaps(),
+        },
+      )
+    })
+
+    planner.add_file(scanner.file_tokens(), scanner.words.words.count(), is_twin, stretches)
     starts.push(planner.file_start)
     gap_words = scanner.gap_words.words
     spacing.add_file(scanner.file_gaps(), planner.tokens(), planner.file_copies, gap_words)

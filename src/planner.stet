@@ -67,9 +67,15 @@ pub fn Planner.new() -> Planner {
 pub fn Planner.tokens(self) -> [Token] { @speller.window.tokens }
 
 // Words have to be numbered in order of their first use, and there are `word_count` so far. A
-// file `is_twin` if another may be the same but for its names. If it's an attempt, `base` is the
-// `file_start` of the one that it changes.
-pub fn Planner.add_file(edit self, file: [Token], word_count: Size, is_twin: Bool, base: Size?) {
+// file `is_twin` if another may be the same but for its names. If it's an attempt, `stretches`
+// are what it has left unchanged.
+pub fn Planner.add_file(
+  edit self,
+  file: [Token],
+  word_count: Size,
+  is_twin: Bool,
+  stretches: List<RenamedCopy>?,
+) {
   require not file[..file.size - 1].has(tokens.end_of_file)
 
   // A copy is used only when it beats spelling out the tokens.
@@ -78,13 +84,9 @@ pub fn Planner.add_file(edit self, file: [Token], word_count: Size, is_twin: Boo
   @file_copies.clear()
   @file_start = @speller.size()
   @is_repeat = true
-  @stretches = if base is some(start) {
-    unchanged.stretches(@file_at(start), start, file, @file_start)
-  } else {
-    []
-  }
+  @stretches = copy stretches else []
 
-  is_close = base is not none and file.size - @stretches.sum(one => one.length) <= small_change
+  is_close = stretches is not none and file.size - @stretches.sum(one => one.length) <= small_change
   for number, passage in file.chunks(shapes.max_length) {
     start = @speller.size()
     @speller.begin_passage(passage, word_count)
@@ -94,7 +96,8 @@ pub fn Planner.add_file(edit self, file: [Token], word_count: Size, is_twin: Boo
   }
 }
 
-fn Planner.file_at(self, start: Size) -> [Token] {
+// Returns the tokens of a file that was kept, given its `file_start`.
+pub fn Planner.file_at(self, start: Size) -> [Token] {
   rest = @tokens()[start..]
   rest[..1 + (rest.find(tokens.end_of_file) else panic("a file that's kept has its end"))]
 }

@@ -131,7 +131,7 @@ type Draft { events: List<Event> = [], style: Style = blank }
 
 pub type SpacingWriter {
   writer: Writer,
-  gaps: List<u32> = [],  // one for each of the tokens
+  pub readonly gaps: List<u32> = [],  // one for each of the tokens
   styles: Styles = Styles {},
   draft: Draft = Draft {},
   other_draft: Draft = Draft {},

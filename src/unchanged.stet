@@ -9,19 +9,65 @@ const shortest = 16
 // Any more, and a list's names have probably moved along by a line.
 const most_renamed = 8
 
-// Returns the stretches, in order, of the file `after`, which is at `to`, that are in `before`,
-// which is at `from`. If only a few names have changed, that's one, as a copy may rename them.
-pub fn stretches(before: [Token], from: Size, after: [Token], to: Size) -> List<RenamedCopy> {
+// A stretch costs about as much as this many tokens that are left out, or are laid out otherwise.
+const stretch_price = 8
+
+// A file whose tokens are at `start`. For each, `layout` has a number that stands for whatever is
+// predicted from a copy's source: its gap, and in the first format the comments there.
+pub data Attempt { start: Size, tokens: [Token], layout: [u32] }
+
+// Returns the stretches, in order, of `after` that are in `before`. If only a few names have
+// changed, that's one, as a copy may rename them.
+pub fn stretches(before: Attempt, after: Attempt) -> List<RenamedCopy> {
+  (from, to) = (before.start, after.start)
+  by_tokens = if differ_in_few_names(before.tokens, after.tokens) {
+    [RenamedCopy { from, to, length: after.tokens.size }].list()
+  } else {
+    common_stretches(before.tokens, from, after.tokens, to)
+  }
+
+  if misfit_count(by_tokens, before, after) <= stretch_price { return by_tokens }
+
+  // Where lines have the same tokens, only their layout shows which is which.
+  by_layout = common_stretches(before.laid_out(), from, after.laid_out(), to)
+  is_better = rough_price(by_layout, before, after) < rough_price(by_tokens, before, after)
+  if is_better { by_layout } else { by_tokens }
+}
+
+fn Attempt.laid_out(self) -> List<(Token, u32)> {
+  List.filled_by(@tokens.size, at => (@tokens[at], @layout[at]))
+}
+
+// How many tokens of these stretches aren't laid out as their sources are.
+fn misfit_count(found: [RenamedCopy], before: Attempt, after: Attempt) -> Int {
+  var count = 0
+  for RenamedCopy { from, to, length } in found {
+    source = before.layout[from - before.start..][..length]
+    for at, gap in after.layout[to - after.start..][..length] { count += Int(gap != source[at]) }
+  }
+
+  count
+}
+
+fn rough_price(found: [RenamedCopy], before: Attempt, after: Attempt) -> Int {
+  left_out = after.tokens.size - found.sum(stretch => stretch.length)
+  stretch_price * found.size + left_out + misfit_count(found, before, after)
+}
+
+fn common_stretches<T: Key + Plain>(
+  before: [T],
+  from: Size,
+  after: [T],
+  to: Size,
+) -> List<RenamedCopy> {
   head = after.common_prefix(before).size
   tail = after[head..].common_suffix(before[head..]).size
   (old_end, new_end) = (before.size - tail, after.size - tail)
-  (old_middle, new_middle) = (before[head..old_end], after[head..new_end])
-  if differ_in_few_names(old_middle, new_middle) {
-    return [RenamedCopy { from, to, length: after.size }]
-  }
 
   var found = [RenamedCopy { from, to, length: head }].list()
-  found.append(stretches_between(old_middle, from + head, new_middle, to + head))
+  found.append(
+    stretches_between(before[head..old_end], from + head, after[head..new_end], to + head)
+  )
   found.push(RenamedCopy { from: from + old_end, to: to + new_end, length: tail })
   found.filter(stretch => stretch.length >= shortest)
 }
@@ -40,8 +86,13 @@ fn differ_in_few_names(before: [Token], after: [Token]) -> Bool {
 }
 
 // This is for what's between the first change and the last. It may miss a short stretch.
-fn stretches_between(before: [Token], from: Size, after: [Token], to: Size) -> List<RenamedCopy> {
-  var places = Map<[Token], Size>()
+fn stretches_between<T: Key + Plain>(
+  before: [T],
+  from: Size,
+  after: [T],
+  to: Size,
+) -> List<RenamedCopy> {
+  var places = Map<[T], Size>()
   for at in 0..=before.size - shortest by shortest / 2 {
     _ = places.get_or_insert(before[at..at + shortest], at)
   }

@@ -15,12 +15,13 @@ import ../budget { Budget }
 import ./comments
 import ../damage { Damage }
 import ../grammar { RenamedCopy }
+import ../mixer
 import ./spacing
 import ../streams { Streams, Words }
 import ./token_stream
 import ../tokens
 import ./transcript { Totals }
-import ../unchanged
+import ../unchanged { Attempt }
 import ../unpacked { File, Section, Unpacked, is_sealed }
 import ../word_lists
 
@@ -85,15 +86,34 @@ fn stretches_in(files: [File], parts: Streams) -> List<RenamedCopy> {
     if token == tokens.end_of_file { bounds.push(at + 1) }
   }
 
+  layout = layout_of(parts)
+  each_file = List.filled_by(files.size, file => {
+    (start, end) = (bounds[file], bounds[file + 1])
+    Attempt { start, tokens: all[start..end], layout: layout[start..end] }
+  })
+
   for file, links in attempts.earlier_links(files.map(file => Lines.of(file.contents))) {
     base = links.first()?.file else continue
-    (from, to) = (bounds[base], bounds[file])
-    found.append(
-      unchanged.stretches(all[from..bounds[base + 1]], from, all[to..bounds[file + 1]], to)
-    )
+    found.append(unchanged.stretches(each_file[base], each_file[file]))
   }
 
   found
+}
+
+// Returns each token's gap, or if that has comments, a hash of it and them.
+fn layout_of(parts: Streams) -> List<u32> {
+  mark_counts = comments.mark_counts_of(parts.words)
+  var layout = copy parts.gaps, next = 0
+  for edit gap in layout {
+    count = mark_counts[gap]
+    for comment in parts.comments[next..next + count] {
+      gap = u32.wrap(mixer.hash(u64(gap) << 32, comment))
+    }
+
+    next += count
+  }
+
+  layout
 }
 
 fn checksum_of(files: [File]) -> u32 {

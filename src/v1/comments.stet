@@ -43,7 +43,7 @@ pub fn after_marks(gaps: [u32], words: Words, room: Budget) -> Budget {
   left
 }
 
-fn mark_counts_of(words: Words) -> List<Size> {
+pub fn mark_counts_of(words: Words) -> List<Size> {
   claim result.size == words.gaps.size and every id, count in result { count == words.marks_in(id) }
 
   words.gaps.map(gap => gap.count(byte => byte == comment_mark))
