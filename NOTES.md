@@ -26,7 +26,7 @@
 - The archive that `pack` writes and the folder that `unpack` writes mustn't exist yet.
 - A part that needs more than one core's share of the memory is read by itself, after the others, which is slower. `explain` may refuse a block that `unpack` accepts, as it holds all of a block's files.
 - A forged archive that stands for too much can't be told from an honest one, so both are refused. `pack` doesn't warn that an archive may need `--no-limit`.
-- A twin or an attempt takes at least a bit for each distinct name, even one that's kept, and in a block for each comment. Those take several bits until the codes have met a few twins.
+- A twin or an attempt takes at least a bit for each distinct name, even one that's kept, and in a block for each comment, unless over 32 come again in the order of their first use. Those take several bits until the codes have met a few twins.
 - With ten attempts at each of 2,000 answers, a later attempt takes at most 35 bytes on average, however they're named, and the whole packs in under two seconds.
 - Attempts are found by their lines. They're files of 128 bytes or more that differ in up to about ten lines, and have at least two fifths of their bytes in common. A comment is stored whole, so changing one line of a long `/* */` costs that whole comment.
 - Attempts at one piece of work are put in the same block or part, unless that has passed 12 MB and has a file for each 16 bytes of the next one. Then that one is spelled out again.
@@ -34,7 +34,7 @@
 - Some size is given up for speed. Blocks can be a sixth larger than the first format for few or varied answers, and half as large again for thousands of identical files.
 - The same files always give `pack` the same archive. The same adds in the same order give the same archive too, though it needn't be that one.
 - Files go in blocks if there are at least 64, or that many with the same punctuation, and no more than a quarter of their bytes are in files that are unlike any before them. Other files get the first format, which is many times slower.
-- The first release can't open an archive that has a block, or that has more than one part in the first format. Such a part has up to about 16 MB or 3 million tokens.
+- The first release can't open an archive that has a block, or that has more than one part in the first format. Such a part has up to about 16 MB or 3 million tokens. Releases that don't know runs of comments take a block that has one for damage.
 - A copy's source is in its own block or part. Files of 128 bytes or more that differ only in their names are put in the same one.
 - A file that has a zero byte isn't treated as source text, and is stored as one literal.
 - A file that has one statement over and over, such as a list of words, takes time in step with its size. For that, the search for copies is rationed, and may miss one there.

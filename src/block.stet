@@ -7,17 +7,16 @@
 import crc
 import cursor
 import ./budget { Budget }
+import ./comment_order { CommentWriter }
 import ./counter
 import ./damage { Damage }
 import ./dictionary
-import ./fields { Writer }
 import ./grammar { RenamedCopy }
 import ./joiner { Joiner }
 import ./phrases
 import ./planner { Planner }
 import ./prefix_code
 import ./scanner { Scanner }
-import ./sequence { Sequence }
 import ./shapes
 import ./spacing { SpacingReader, SpacingWriter }
 import ./streams { Streams }
@@ -57,7 +56,7 @@ pub fn gives_back(bytes: [u8], sources: [List<u8>]) -> Bool {
 
 fn encode(sources: [List<u8>], kin: [Kin]) -> List<u8> {
   var scanner = Scanner.new(), planner = Planner.new(), spacing = SpacingWriter.new()
-  var comments = Writer.new([8]), comment_order = Sequence.new(), checksum = u32(0)
+  var comments = CommentWriter.new(), checksum = u32(0)
   var starts = List<Size>()
   bases = Set.of(kin.filter_map(one => one.base))
   for index, source in sources {
@@ -81,7 +80,7 @@ fn encode(sources: [List<u8>], kin: [Kin]) -> List<u8> {
     gap_words = scanner.gap_words.words
     spacing.add_file(scanner.file_gaps(), planner.tokens(), planner.file_copies, gap_words)
     planner.end_file(is_twin, bases.has(index))
-    for comment in scanner.comments { comment_order.write(comment, 0, edit comments) }
+    comments.add_file(scanner.comments)
   }
 
   var output: List<u8> = [0]

@@ -1,9 +1,7 @@
 // Joins tokens, gaps and comments into text again. It reads the comment stream as it goes.
 import ./budget { Budget }
-import ./damage { Damage }
+import ./comment_order { CommentReader }
 import ./dictionary { Head, Words, index_of, short_size }
-import ./fields { Reader }
-import ./sequence { Sequence }
 import ./streams { comment_mark }
 import ./tokens { Token }
 
@@ -12,27 +10,18 @@ pub type Joiner {
   pub readonly comment_words: Words,
   pub readonly comments: List<u32> = [],  // those of the files so far
   gap_heads: List<Head>,                  // in which a gap that has a comment counts as long
-  reader: Reader,
-  order: Sequence,
+  order: CommentReader,
   text: List<u8> = [],  // with room to spare, beyond `size`
   size: Size = 0,
 }
-  claim @size <= @text.size
-    and @gap_heads.size == @gap_words.count()
-    and @reader.context_count() == 1
+  claim @size <= @text.size and @gap_heads.size == @gap_words.count()
 
 pub fn Joiner.new(take gap_words: Words, take comment_words: Words, comments: [u8]) -> Joiner {
   gap_heads = gap_words.heads.map(head => {
     if gap_words.text_of(head.id).has(comment_mark) { Head { size: dictionary.long } } else { head }
   })
 
-  Joiner {
-    gap_words,
-    comment_words,
-    gap_heads,
-    reader: Reader.new([8], comments),
-    order: Sequence.new(),
-  }
+  Joiner { gap_words, comment_words, gap_heads, order: CommentReader.new(comments) }
 }
 
 pub fn Joiner.file(self) -> [u8] { @text[..@size] }
@@ -107,8 +96,7 @@ fn Joiner.add_gap(edit self, gap: u32, room: Budget) {
 
   for index, spaces in @gap_words.text_of(gap).split(comment_mark) {
     if index > 0 {
-      comment = @order.read(0, edit @reader)
-      if comment >= @comment_words.count() { fail Damage.bad_number }
+      comment = @order.read(@comment_words.count())
       @comments.push(comment)
       append(@comment_words.text_of(comment), @after_comments(room), edit @text, edit @size)
     }
@@ -131,4 +119,4 @@ inline fn append(bytes: [u8], room: Budget, edit text: List<u8>, edit size: Size
   size = end
 }
 
-pub fn Joiner.finish(self) { @reader.finish() }
+pub fn Joiner.finish(self) { @order.finish() }
