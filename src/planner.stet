@@ -44,10 +44,12 @@ pub type Planner {
   wide_chains: Chains,
   narrow_chains: Chains,
   draft: Draft,
-  token_count: Size = 0,    // in the files before this one
+  token_count: Size = 0,    // in the files before this one, apart from close attempts
   spelled_count: Size = 0,  // of those
+  wanted_count: Size = 0,   // of those, in the files that would be kept even if they weren't bases
   pub readonly file_start: Size = 0,
   stretches: List<RenamedCopy> = [],  // of the latest file, that are as they were in its base
+  is_close: Bool = false,  // whether the latest file is an attempt with a small change
   is_repeat: Bool = false,  // whether each passage of the latest file was just one copy
   pub readonly file_copies: List<RenamedCopy> = [],  // those of the latest file
 }
@@ -85,12 +87,12 @@ pub fn Planner.add_file(
   @file_start = @speller.size()
   @is_repeat = true
   @stretches = copy stretches else []
-
-  is_close = stretches is not none and file.size - @stretches.sum(one => one.length) <= small_change
+  @is_close =
+    stretches is not none and file.size - @stretches.sum(one => one.length) <= small_change
   for number, passage in file.chunks(shapes.max_length) {
     start = @speller.size()
     @speller.begin_passage(passage, word_count)
-    @write_passage(is_twin, is_close)
+    @write_passage(is_twin)
     is_one_copy = @speller.last_copy.to == start and @speller.last_copy.length == passage.size
     if not is_one_copy and (number == 0 or passage.size >= short_tail) { @is_repeat = false }
   }
@@ -108,11 +110,17 @@ pub fn Planner.file_at(self, start: Size) -> [Token] {
 pub fn Planner.end_file(edit self, is_twin: Bool, is_base: Bool) {
   size = @speller.size() - @file_start
   spelled = size - @file_copies.sum(repeat => repeat.length)
-  is_in_share = spelled > 0 and 16 * @file_start < @token_count + head_start
-  is_kept = is_base or (not @is_repeat and (3 * spelled > size or is_twin or is_in_share))
+  is_in_share = spelled > 0 and not @is_close and 16 * @wanted_count < @token_count + head_start
+  is_wanted = not @is_repeat and (3 * spelled > size or is_twin or is_in_share)
+  is_kept = is_base or is_wanted
 
-  @token_count += size
-  @spelled_count += spelled
+  // A small change mustn't alter which later files are kept, as that can cost hundreds of bytes.
+  if not @is_close {
+    @token_count += size
+    @spelled_count += spelled
+    if is_wanted { @wanted_count += size }
+  }
+
   @speller.end_file(@file_start, is_kept, edit @writer)
   if not is_kept {
     @whole_chains.truncate(@file_start)
@@ -140,7 +148,7 @@ inline fn Match.improve(edit self, speller: Speller, from: Size, end: Size) {
   if length >= shortest_copy and score > @score { self = Match { from, length, score } }
 }
 
-simd fn Planner.write_passage(edit self, is_twin: Bool, is_close: Bool) {
+simd fn Planner.write_passage(edit self, is_twin: Bool) {
   start = @speller.done
   is_thorough = 4 * @spelled_count >= @token_count
 
@@ -148,7 +156,7 @@ simd fn Planner.write_passage(edit self, is_twin: Bool, is_close: Bool) {
   if is_twin {
     // A long file's passages may all have one shape, but only one has the same names.
     hash = chains.hash_of_whole(@speller.window.shapes[start..]) +% u32.wrap(start - @file_start)
-    if not is_close {
+    if not @is_close {
       @whole_chains.search(
         hash,
         search_depth,

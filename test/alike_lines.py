@@ -34,7 +34,7 @@ def pack(archive):
 subprocess.run([sys.executable, HERE / "make_term.py", "live", "4", "500"], check=True)
 
 # The last has a part of its own, and the others are in blocks of answers.
-for name in ["a", "exercise_01/a", "exercise_02/student_0100_a", "exercise_03/z", "z"]:
+for name in ["a", "exercise_01/a", "exercise_01/board.txt", "exercise_02/student_0100_a", "exercise_03/z", "z"]:
     path, version = pathlib.Path("live", name), pathlib.Path("live", f"{name}~2")
     for title, (lines, change) in CHANGES.items():
         path.write_text("".join(lines))
