@@ -34,7 +34,7 @@
 - Some size is given up for speed. Blocks can be a sixth larger than the first format for few or varied answers, and half as large again for thousands of identical files.
 - The same files always give `pack` the same archive. The same adds in the same order give the same archive too, though it needn't be that one.
 - Files go in blocks if there are at least 64, or that many with the same punctuation, and no more than a quarter of their bytes are in files that are unlike any before them. Other files get the first format, which is many times slower.
-- The first release can't open an archive that has a block, or that has more than one part in the first format. Such a part has up to about 16 MB or 3 million tokens. Releases that don't know runs of comments take a block that has one for damage.
+- The first release can't open an archive that has a block, or that has more than one part in the first format. Such a part has up to about 16 MB or 3 million tokens. Releases before this one take two rare things for damage: a block with a run of comments, and a list of names with its versions set apart.
 - A copy's source is in its own block or part. Files of 128 bytes or more that differ only in their names are put in the same one.
 - A file that has a zero byte isn't treated as source text, and is stored as one literal.
 - A file that has one statement over and over, such as a list of words, takes time in step with its size. For that, the search for copies is rationed, and may miss one there.

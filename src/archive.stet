@@ -1,7 +1,7 @@
 // Lays out an archive, and opens one of either format. An archive is:
 //
 //   4 bytes    "NSK" and the format's version, 2
-//   a list     the files' names, in order (phrases)
+//   a list     the files' names, in order (name_list)
 //   parts      each is the files that it has (see `put_members`), and then their block
 //   4 bytes    the CRC-32 of all the archive's bytes before these, lowest byte first
 //
@@ -19,7 +19,7 @@ import ./counter
 import ./damage { Damage }
 import ./dictionary { Words }
 import ./grammar { nearness, offset_of }
-import ./phrases
+import ./name_list
 import ./prefix_code
 import ./unpacked { File, Unpacked, is_sealed }
 import ./v1/archive as v1
@@ -45,7 +45,7 @@ pub fn assemble(names: [List<u8>], parts: [Part]) -> List<u8> {
 
 fn laid_out(names: [List<u8>], parts: [Part]) -> List<u8> {
   var output = copy magic.bytes
-  cursor.put_length_prefixed(edit output, phrases.encode(names.map(name => name[..])))
+  cursor.put_length_prefixed(edit output, name_list.encode(names.map(name => name[..])))
   output.reserve_exact(4 + parts.sum(part => 20 + part.block.size + 6 * part.members.size))
   for part in parts {
     put_members(edit output, part.members)
@@ -174,7 +174,7 @@ fn read_body(body: [u8], room: Budget, core_count: Size) -> Archive {
   var fields = cursor.new(body), parts = List<StoredPart>()
   list = fields.length_prefixed()
   var left = room
-  names = phrases.decode_within(list, edit left)
+  names = name_list.decode_within(list, edit left)
   left = left.after(names.count() - 1, budget.per_file)
   var is_placed = List.filled(names.count() - 1, false)
   while not fields.is_at_end() {

@@ -33,8 +33,8 @@ def pack(archive):
 
 subprocess.run([sys.executable, HERE / "make_term.py", "live", "4", "500"], check=True)
 
-# The last has a part of its own, and the others are in blocks of answers.
-for name in ["a", "exercise_01/a", "exercise_01/board.txt", "exercise_02/student_0100_a", "exercise_03/z", "z"]:
+# z has a part of its own, and the others are in blocks of answers.
+for name in ["a", "exercise_01/a", "exercise_01/board.txt", "exercise_02/student_0100_a", "exercise_03/z", "z", "exercise_01/student_0250.toy"]:
     path, version = pathlib.Path("live", name), pathlib.Path("live", f"{name}~2")
     for title, (lines, change) in CHANGES.items():
         path.write_text("".join(lines))
