@@ -13,7 +13,10 @@ const widths: List<Width> = [8, 8]
 const run_mark: Id = 0
 
 // A run takes several bytes, and a comment by itself may take just a bit.
-const shortest_run = 32
+const shortest_run = 12
+
+// Earlier releases can't read a run, so only a file with this many comments has any.
+const many_comments = 100
 
 pub type CommentWriter { writer: Writer, order: Sequence }
 
@@ -28,7 +31,7 @@ pub fn CommentWriter.add_file(edit self, comments: [Id]) {
     @order.write(comments[at], comment_context, edit @writer)
     length = run_after(comments[at], comments[at + 1..], @order.used_count())
     at += 1
-    if length >= shortest_run {
+    if length >= shortest_run and comments.size >= many_comments {
       @order.write(run_mark, comment_context, edit @writer)
       @writer.write(number_field(length_context, length - 1))
       @writer.adapt()

@@ -36,9 +36,9 @@ test "comments that come again take a few bytes, however many they are" {
 }
 
 test "a run can't go past the last comment, or be left unfinished" {
-  bytes = encoded([run(1, 50), run(1, 50)])
-  expect decoded(bytes, 100, 51) succeeds
-  expect decoded(bytes, 99, 51) fails Damage.bad_number
+  bytes = encoded([run(1, 100), run(1, 100)])
+  expect decoded(bytes, 200, 101) succeeds
+  expect decoded(bytes, 199, 101) fails Damage.bad_number
 
   var forger = CommentWriter.new()
   forger.add_file([1, run_mark])
