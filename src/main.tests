@@ -241,6 +241,22 @@ fn sum_with(function: Str, list: Str, total: Str, item: Str) -> Text {
     .replace("total", total)
 }
 
+test "a carriage return ends a line, with or without a newline after it" with scenarios {
+  bo = sum_with("evens", "xs", "acc", "x")
+  mixed = "# Adds up the even numbers.\n\rfn evens(xs) \{\r  let acc = 0;\r\n  for x in xs \{\n"
+    + "    if x % 2 == 0 \{ acc += x; }\r  }\r\n  return acc;\r}\r"
+  (ending, second, lines) = each(("\r", bo.replace("\n", "\r"), "2-8"), ("\r\n", mixed, "3-9"))
+  with_term(() => {
+    write_file("class/ann.toy", sum_even.replace("\n", ending))
+    write_file("class/bo.toy", second)
+    expect run_command("pack class class.nsk").exit_code == 0
+    expect run_command("explain class.nsk bo.toy") == printed(
+      "34 tokens, 34 of them in 1 copy\nlines {lines}: 34 tokens from ann.toy, lines 2-8\n"
+        + "  sum_even -> evens\n  numbers -> xs\n  total -> acc\n  n -> x"
+    )
+  })
+}
+
 test "a week of adds" with scenarios {
   (al, cy) = (sum_with("add_up", "values", "result", "v"), sum_with("f", "list", "sum", "item"))
   files: List<(Text, Text)> = [

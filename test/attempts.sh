@@ -11,6 +11,9 @@ def write(path, contents):
     os.makedirs(os.path.dirname(path), exist_ok=True)
     pathlib.Path(path).write_bytes(contents)
 
+def with_returns(contents):
+    return contents.replace(b"\r\n", b"\n").replace(b"\n", b"\r")
+
 histories = []
 for path in sorted(glob.glob("term/*/*")):
     attempts = [pathlib.Path(path).read_bytes()]
@@ -22,8 +25,11 @@ for path in sorted(glob.glob("term/*/*")):
 
     folder = path.removeprefix("term/").removesuffix(".toy")
     write(f"first/{folder}/try0.toy", attempts[0])
+    write(f"first_returns/{folder}/try0.toy", with_returns(attempts[0]))
     for number, attempt in enumerate(attempts):
         write(f"by_student/{folder}/try{number}.toy", attempt)
+    for number, attempt in enumerate(attempts[:2]):
+        write(f"returns/{folder}/try{number}.toy", with_returns(attempt))
 
 # Without its zeros, a running number doesn't sort in order of arrival.
 arrivals = histories * 10
@@ -42,3 +48,11 @@ for naming in by_student by_arrival unpadded; do
   later=$(($(wc -c < $naming.nsk) - $(wc -c < first.nsk)))
   test $later -le $((35 * 18000)) || { echo "$naming: $((later / 18000)) bytes an attempt"; exit 1; }
 done
+
+# Here each line ends with a carriage return alone.
+"$PROGRAM" pack first_returns first_returns.nsk
+"$PROGRAM" pack returns returns.nsk
+"$PROGRAM" unpack returns.nsk back_returns
+diff -r returns back_returns
+later=$(($(wc -c < returns.nsk) - $(wc -c < first_returns.nsk)))
+test $later -le $((35 * 2000)) || { echo "returns: $((later / 2000)) bytes an attempt"; exit 1; }
