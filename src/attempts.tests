@@ -1,5 +1,5 @@
 import random
-import ./samples { Change, answer, changed, results }
+import ./samples { Change, Ending, answer, changed, results, with_endings }
 
 fn lines_of(sources: [List<u8>]) -> List<Lines> { sources.map(source => Lines.of(source)) }
 
@@ -11,6 +11,18 @@ test "a change to one line is found, in a file of any length" (
 ) {
   first = results(30 + Int(count), seed)
   expect earlier_links(lines_of([first, changed(first, change, line, "print(7);")]))
+    == [[], [Link { changes: 1, file: 0 }]]
+}
+
+test "so is one among lines that end in any way" (
+  endings: [Ending; 2],
+  change: Change,
+  line: u8,
+  seed: u8,
+) {
+  first = results(60, seed)
+  sources = [first, changed(first, change, line, "print(7);")]
+  expect earlier_links(lines_of(sources.map(source => with_endings(source, endings))))
     == [[], [Link { changes: 1, file: 0 }]]
 }
 

@@ -1,11 +1,21 @@
 import ./packer { pack_files }
 import ./unpacked { File }
-import ./samples { split_texts }
+import ./samples { Ending, Fragment, source_of, split_texts, with_endings }
 
 test "lines are counted through comments, and start again in each file" {
   places = places_of(split_texts(["a /*\n*/ b\n#\nc\n\n", "\nd"]))
   expect places.map(place => (place.file, place.line))
     == [(0, 1), (0, 2), (0, 4), (0, 4), (1, 2), (1, 2)]
+}
+
+test "a token's line is the same however the lines end" (
+  fragments: List<Fragment>,
+  endings: [Ending; 3],
+) {
+  // With a space, no two endings run together into one.
+  source = source_of(fragments).replace("\r", "").replace("\n", " \n")
+  expect places_of(samples.split([with_endings(source, endings)]))
+    == places_of(samples.split([source]))
 }
 
 test "a name can't control the terminal, or add a line" {

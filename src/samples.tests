@@ -159,6 +159,19 @@ pub fn steps(count: Size) -> List<u8> {
   List.filled_by(count, i => "step();  # move {i}\n").join("").into_bytes()
 }
 
+pub table Ending | text: Str {
+  newline | "\n"
+  carriage_return | "\r"
+  both | "\r\n"
+}
+
+// Replaces each newline by the ending that its line's size picks.
+pub fn with_endings(source: [u8], endings: [Ending]) -> List<u8> {
+  lines = source.split('\n').list()
+  lines[..lines.size - 1].flat_map(line => concat([line, endings[line.size % endings.size].text]))
+    + lines[lines.size - 1]
+}
+
 pub type Change = replace | insert | remove
 
 // Changes one line, whose number wraps around.

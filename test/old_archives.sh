@@ -24,3 +24,8 @@ expect_files first_format a0be45d6e68df8bfad45bf7e2f1522e4 \
 # braces, one that isn't text, and one that uses a code until its counts are halved.
 expect_files second_format b4654a2d633e3366e0c1db605b906e93 \
   '639,931 tokens, 604,095 of them in 5,147 copies'
+
+# From the release that brought --versions. Its lines end with carriage returns, in a block and in
+# the first format, whose spacing streams have to go on counting only newlines.
+expect_files carriage_returns 5d55a9701ac86b4d14e2dd09dba7dec9 \
+  '226,195 tokens, 199,528 of them in 2,947 copies'
