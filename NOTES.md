@@ -27,7 +27,8 @@
 - A part that needs more than one core's share of the memory is read by itself, after the others, which is slower. `explain` may refuse a block that `unpack` accepts, as it holds all of a block's files.
 - A forged archive that stands for too much can't be told from an honest one, so both are refused. `pack` doesn't warn that an archive may need `--no-limit`.
 - A twin or an attempt takes at least a bit for each distinct name, even one that's kept, and in a block for each comment, unless it has 100 or more that come in the order of their first use. Those take several bits until the codes have met a few twins.
-- With ten attempts at each of 2,000 answers, a later attempt takes at most 35 bytes on average, however they're named, and the whole packs in under two seconds.
+- With ten attempts at each of 2,000 answers, a later attempt takes at most 35 bytes on average, however they're named and their lines end, and the whole packs in under two seconds.
+- A line ends at a newline, a carriage return, or a carriage return and then a newline, which count once. That holds for `explain`, and for finding attempts.
 - Attempts are found by their lines. They're files of 128 bytes or more that differ in up to about ten lines, and have at least two fifths of their bytes in common. A comment is stored whole, so changing one line of a long `/* */` costs that whole comment.
 - Attempts at one piece of work are put in the same block or part, unless that has passed 12 MB and has a file for each 16 bytes of the next one. Then that one is spelled out again.
 - Twins and attempts are held in memory together, so hundreds of them at one very large file make a large block. Files that only look like twins are parted, and a term with 2,000 different tables of 210 KB packs in under 1 GB on four cores. So do 1,500 different pictures of 300 KB, and their archive lists and unpacks in 1 GB.

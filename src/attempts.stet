@@ -1,5 +1,6 @@
 // Finds the files that are attempts at one piece of work, whatever they're named. It goes by their
 // lines, since an attempt keeps its student's own names and layout.
+import ./lexer
 
 const bucket_count = 16
 
@@ -39,7 +40,7 @@ pub fn Lines.of(source: [u8]) -> Lines {
   if source.size < smallest_file or source.has(0) { return Lines {} }
 
   var hashes = [u64(0); bucket_count], sizes = [0; bucket_count], lines = Lines {}
-  for line in source.split('\n') {
+  lexer.each_line(source, line => {
     hash = hash_of(line)
 
     // A line that's much of its file goes in bucket 0, where a change to a short one can't hide it.
@@ -48,7 +49,7 @@ pub fn Lines.of(source: [u8]) -> Lines {
     hashes[bucket] = mixed(hashes[bucket], hash)
     sizes[bucket] += line.size + 1
     lines.count += 1
-  }
+  })
 
   for bucket, size in sizes {
     lines.hashes[bucket] = u32(hashes[bucket] >> 32)

@@ -52,6 +52,18 @@ pub fn piece_at(source: [u8], start: Size) -> Piece {
   }
 }
 
+// A line ends at a newline, a carriage return, or a carriage return and then a newline. This calls
+// `visit` with each line, without its end, and then with what follows the last, even if it's empty.
+pub inline fn each_line(source: [u8], visit: fn([u8])) {
+  var rest = source
+  while rest.find_in(line_ends) is some(end) {
+    visit(rest[..end])
+    rest = rest[end..].strip_prefix("\r\n") else rest[end + 1..]
+  }
+
+  visit(rest)
+}
+
 table is_two_byte_mark(first: u8, second: u8) -> Bool {
   '=' or '!' or '<' or '>' or '+' or '-' or '*' or '/' | '=' => true
   '-' | '>' => true

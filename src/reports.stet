@@ -1,6 +1,7 @@
 // Describes what's in an archive, for people to read.
 import printf
 import ./archive { Archive }
+import ./lexer
 import ./streams { Streams, comment_mark }
 import ./tokens { Token }
 import ./unpacked { Section, Unpacked }
@@ -90,12 +91,11 @@ fn places_of(parts: Streams) -> List<Place> {
   var places = List<Place>(), here = Place { file: 0, line: 1 }, next_comment = 0
   for at, token in parts.tokens {
     if token == tokens.end_of_file { places.push(here) }
-    for byte in parts.words.gaps[parts.gaps[at]] {
-      if byte == '\n' { here.line += 1 }
-      if byte == comment_mark {
-        here.line += parts.words.comments[parts.comments[next_comment]].count(c => c == '\n')
-        next_comment += 1
-      }
+    gap = parts.words.gaps[parts.gaps[at]]
+    here.line += line_end_count(gap)
+    for _ in 0..gap.count(byte => byte == comment_mark) {
+      here.line += line_end_count(parts.words.comments[parts.comments[next_comment]])
+      next_comment += 1
     }
 
     if token == tokens.end_of_file {
@@ -106,6 +106,12 @@ fn places_of(parts: Streams) -> List<Place> {
   }
 
   places
+}
+
+fn line_end_count(text: [u8]) -> Int {
+  var line_count = 0
+  lexer.each_line(text, _ => { line_count += 1 })
+  line_count - 1
 }
 
 fn lines(places: [Place], start: Size, length: Size) -> Text {

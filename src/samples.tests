@@ -159,10 +159,10 @@ pub fn steps(count: Size) -> List<u8> {
   List.filled_by(count, i => "step();  # move {i}\n").join("").into_bytes()
 }
 
-pub table Ending | text: Str {
-  newline | "\n"
+pub table Ending  | text: Str {
+  newline         | "\n"
   carriage_return | "\r"
-  both | "\r\n"
+  both            | "\r\n"
 }
 
 // Replaces each newline by the ending that its line's size picks.

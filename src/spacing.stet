@@ -112,6 +112,7 @@ inline fn Habits.pass_while(edit self, file: [Token], accept: fn(Size, u32) -> B
 }
 
 // A gap becomes the habit unless it has a comment, or is a blank line where there's usually none.
+// Only newlines count here, and archives rely on that.
 inline fn Habits.learn(edit self, situation: Situation, gap: u32, words: Words) {
   var line_count = 0
   for byte in words.text_of(gap) {

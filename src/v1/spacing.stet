@@ -88,6 +88,7 @@ fn code_gaps<C: Coder>(
     every gap in gaps { gap < words.size }
   }
 
+  // A carriage return isn't a break here, and archives rely on that.
   is_break = words.map(word => word.has('\n'))
   var quick = mixer.new<2>(all.size / 64, 1), full = mixer.new<6>(all.size, 4)
   var habits = Habits { file: 0 }
