@@ -1,8 +1,5 @@
 # Notes
 
-## Open questions
-- Should a file of the folder's own that's named like a version, such as `ann.toy~2`, be refused? For now it's stored under that name, and while it's in the folder unchanged it isn't taken for `ann.toy`'s latest version. So the highest number may be that file, and not the latest `ann.toy`.
-
 ## Rules that must always hold
 1. Every file comes back exactly, under its own name or its version's, even one that isn't a valid program.
 2. Within a copy, each old name maps to one new name, and no two map to the same one.
@@ -28,6 +25,7 @@
 - A forged archive that stands for too much can't be told from an honest one, so both are refused. `pack` doesn't warn that an archive may need `--no-limit`.
 - A twin or an attempt takes at least a bit for each distinct name, even one that's kept, and in a block for each comment, unless it has 100 or more that come in the order of their first use. Those take several bits until the codes have met a few twins.
 - With ten attempts at each of 2,000 answers, a later attempt takes at most 35 bytes on average, however they're named and their lines end, and the whole packs in under two seconds.
+- A one-line change to a board of 200 rows of stars and spaces, or to 500 like statements with numbered comments, costs at most 100 bytes, alone or beside 2,000 answers.
 - A line ends at a newline, a carriage return, or a carriage return and then a newline, which count once. That holds for `explain`, and for finding attempts.
 - Attempts are found by their lines. They're files of 128 bytes or more that differ in up to about ten lines, and have at least two fifths of their bytes in common. A comment is stored whole, so changing one line of a long `/* */` costs that whole comment.
 - Attempts at one piece of work are put in the same block or part, unless that has passed 12 MB and has a file for each 16 bytes of the next one. Then that one is spelled out again.
@@ -35,7 +33,7 @@
 - Some size is given up for speed. Blocks can be a sixth larger than the first format for few or varied answers, and half as large again for thousands of identical files.
 - The same files always give `pack` the same archive. The same adds in the same order give the same archive too, though it needn't be that one.
 - Files go in blocks if there are at least 64, or that many with the same punctuation, and no more than a quarter of their bytes are in files that are unlike any before them. Other files get the first format, which is many times slower.
-- The first release can't open an archive that has a block, or that has more than one part in the first format. Such a part has up to about 16 MB or 3 million tokens. Releases before this one take two rare things for damage: a block with a run of comments, and a list of names with its versions set apart.
+- The first release can't open an archive that has a block, or that has more than one part in the first format. Such a part has up to about 16 MB or 3 million tokens. Releases up to the one that brought `--versions` may take an archive for damaged if it has versions, or a block in which a file has 100 comments or more.
 - A copy's source is in its own block or part. Files of 128 bytes or more that differ only in their names are put in the same one.
 - A file that has a zero byte isn't treated as source text, and is stored as one literal.
 - A file that has one statement over and over, such as a list of words, takes time in step with its size. For that, the search for copies is rationed, and may miss one there.
@@ -49,6 +47,7 @@
 - A name that's a file on one side and a folder on the other is a clash, and then nothing is added. Without `--versions`, so is a name that's there with other bytes. The error gives the first in byte order, with no slash after it.
 - With `--versions`, a file is passed over if it has the bytes of its latest version. Otherwise it gets a new one, even if it has gone back to an earlier one. The lines for new versions are in byte order of the folder's names, and are only printed once the add is saved.
 - Versions are known by their names alone: `NAME~N` is one of NAME's if N is 2 or more, with no leading zero. The latest has the highest number, and a new one gets the number after the highest in the archive or the folder. A file called `a~2` has versions of its own, from `a~2~2`.
+- A file of the folder's own that's named like a version, such as `a~2`, is stored under that name. While it's in the folder unchanged, it isn't taken for `a`'s latest version.
 - If the archive has `a~2` but no `a`, a new `a` gets its plain name. If it isn't the same as that latest version, it's also stored as `a~3`, and counts as two files. Otherwise the next add would take it for a student's going back.
 - A new version goes in the part that has its previous one, however small it is, unless it's a twin or a close attempt of a file elsewhere. A version under 128 bytes may be parted from it when a part is cut.
 - A new version's name that's a folder's, on either side, is a clash. One that couldn't be unpacked, as it's over 255 bytes or its path is over 4,093, refuses the add too.

@@ -64,9 +64,19 @@ The first version keeps the plain name, and later ones end in `~2`, `~3` and so 
 
 A name that's a file on one side and a folder on the other still stops the add.
 
+The server can go on saving during any add. A file or a folder that has gone when it's wanted, such as `ann.toy.tmp`, is left out and isn't counted. `pack` stops at one.
+
 ### If an add goes wrong
 
 An add that fails or is killed leaves the archive as it was or with the whole add, and there's nothing to clean up. Adds that run at once take turns. The new archive is written beside the old one and then takes its place, so the disk needs room for both.
+
+## Limits
+
+- A folder's own file that's named like a version is stored, so the highest number may not be the latest answer.
+- A link, or a name too long for a version, stops every add until it's removed. So can a huge file that keeps changing, when memory is short.
+- Binary files are slow, and a changed one is stored whole. 450 MB of pictures take over a minute to pack.
+- A twin, an attempt or a version may pay for each unchanged comment, in either format. A very large program's first version may cost kilobytes.
+- If `pack` or `add` can't print, it exits with 101, though the archive is saved.
 
 ## How well it does
 
@@ -95,15 +105,15 @@ Files that are much alike are packed in *blocks* of a few megabytes, one on each
 1. Files are grouped by their punctuation, which renaming doesn't change (packer, kinship), and attempts are found by their lines (attempts).
 2. Each file is split into streams of tokens, spacing and comments (scanner, dictionary).
 3. Each name is replaced by the distance to its previous use, which renaming doesn't change either (window).
-4. Hash chains find earlier passages with the same shape (chains, effort). What an attempt has left unchanged is copied from the closest earlier one (unchanged).
+4. Hash chains find earlier passages with the same shape (chains, effort). What an attempt has left unchanged is copied from the closest earlier one, lined up by its layout if its lines have the same tokens (unchanged).
 5. A passage is stored as a copy and a renaming table where that takes fewer bits than spelling it out (planner, speller). The token stream uses prefix codes, so both prices are exact (fields).
 6. Spacing is predicted from the author's habits and the copy's source (spacing), and each distinct word is stored once in a block (phrases).
 
 Other files go through steps 2 to 6 with slower coders that need less to learn from. Those are the *first format*, in src/v1.
 
-`add` decodes every part in memory, and finds the one that has each new file's twin, its earlier attempt or the files most like it (adder, homes). It packs just those parts again, so an archive that's been added to is in the same formats as any other. With `--versions`, it first compares each file with its latest version, and names the new ones (versions).
+`add` decodes every part in memory, and finds the one that has each new file's twin, its earlier attempt or the files most like it (adder, homes). It packs just those parts again, so an archive that's been added to is in the same formats as any other. With `--versions`, it first compares each file with its latest version, and names the new ones (versions). If a file has gone, it begins again without it (live).
 
-The layouts are at the top of src/archive.stet, src/block.stet and src/v1/archive.stet.
+The layouts are at the top of src/archive.stet, src/name_list.stet, src/block.stet and src/v1/archive.stet.
 
 ## The language
 
@@ -114,6 +124,7 @@ Only its tokens matter, and a file doesn't have to follow even these.
 - **Literals:** numbers, and strings in single or double quotes, with backslash escapes, on one line.
 - **Marks:** `( ) [ ] { } , ; : . .. -> = += -= *= /= == != < <= > >= + - * / % ! & | && ||`. Any other byte is a token by itself.
 - **Comments:** from `#` or `//` to the end of the line, and from `/*` to `*/`.
+- **Lines** end at a newline, a carriage return, or a carriage return and then a newline.
 
 ## What's proved
 
@@ -159,18 +170,20 @@ Those are about archives in memory. Reading the right files from a folder, savin
 ## What's only tested
 
 - That blocks split files just as the first format's plain code does, and join them again.
-- That archives from earlier releases still open. test/archives has one from each, large enough for its codes to adapt as they do over a term.
+- That archives from earlier releases still open. test/archives has one for each change of format, and the first two are large enough for their codes to adapt as they do over a term.
 - The sizes, that a renamed program costs little more than its new names, that an attempt costs little more than its changed line, and that a term packs in seconds.
 - That the work of packing is in step with the input, even for a list of words, and that many copies of a long file unpack in the memory of a few.
-- That tables of results are parted, and real twins aren't.
+- That tables of results and pictures are parted, and real twins aren't.
+- That thousands of nested folders take seconds at most, and are kept.
+- That the way lines end changes neither their numbers nor which files are attempts.
 - That the same files give the same archive, on one core or on several.
 - Reading and writing folders, including that a crash or a full disk leaves the output whole or absent.
 - That adds give the names and files that packing them all at once would, find the first clash, and give the same archive on any number of cores.
 - That `--versions` keeps every change in order, that the same add again adds nothing, that a version's name can be unpacked, and that a version costs little more than its changed line.
-- That a crash or a full disk leaves an add whole or undone, that adds at once all land, and that the archive keeps its permissions.
+- That an add keeps every file that stays, whatever goes from the folder and whenever, and that other failures still stop it. whole or undone, that adds at once all land, and that the archive keeps its permissions.
 - That a term which is built by adds stays small, and that a twin or an attempt costs little when its original came in an earlier add.
 - That `explain` shows a block's copies in the right places (a `tested claim`).
 - That a forged archive can't cause a panic in the code that the proofs leave out, and that the limit on memory catches an archive that swells.
 - That an archive which fits is let through, on any number of cores.
 
-Three scripts measure real memory, and take too long for the gate. slow/memory_limit.py compares the limit with what reading and adding take, slow/tables.py packs thousands of tables, and slow/growing.py checks the sizes and times of adds to the whole term. Run them with `PROGRAM=tmp/namesake`.
+Four scripts measure real memory, and take too long for the gate. slow/memory_limit.py compares the limit with what reading and adding take, slow/tables.py packs thousands of tables, slow/pictures.py packs 1,500 pictures, and slow/growing.py checks the sizes and times of adds to the whole term. Run them with `PROGRAM=tmp/namesake`.
