@@ -68,7 +68,7 @@ The server can go on saving during any add. A file or a folder that has gone whe
 
 ### If an add goes wrong
 
-An add that fails or is killed leaves the archive as it was or with the whole add, and there's nothing to clean up. Adds that run at once take turns. The new archive is written beside the old one and then takes its place, so the disk needs room for both.
+An add that fails or is killed leaves the archive as it was or with the whole add, and there's nothing to clean up. Adds that run at once take turns. The lines for new versions are only printed once the add is saved. The new archive is written beside the old one and then takes its place, so the disk needs room for both.
 
 ## Limits
 
@@ -77,6 +77,9 @@ An add that fails or is killed leaves the archive as it was or with the whole ad
 - Binary files are slow, and a changed one is stored whole. 450 MB of pictures take over a minute to pack.
 - A twin, an attempt or a version may pay for each unchanged comment, in either format. A very large program's first version may cost kilobytes.
 - If `pack` or `add` can't print, it exits with 101, though the archive is saved.
+- An earlier release may take a newer archive for damaged, so upgrade wherever archives are read.
+- A temporary file that lasts through an add is stored like any other.
+- A file whose path is over about 4,090 bytes stops `pack` and `add`.
 
 ## How well it does
 
@@ -90,7 +93,7 @@ The term is generated to be full of renamed answers, so real work will gain less
 
 On four cores, the term packs in about 0.6 seconds and 38 MB, which includes reading it back. It unpacks in about 0.6 seconds and 23 MB, which includes syncing the disk. With a folder for each student and not for each exercise, packing takes about as long, and 53 MB.
 
-A resubmission that changes one line of an answer takes about 20 to 30 bytes, whatever the files are named. The term with ten attempts at each answer is 769 MB, and packs into 8.6 MB in 9 seconds.
+A resubmission that changes one line of an answer usually takes 20 to 30 bytes, though an irregular name can add 250. The term with ten attempts at each answer is 769 MB, and packs into 8.6 MB in 9 seconds.
 
 Built by 100 daily adds, the term is within 1% of the size that `pack` makes it. Adding one answer takes about 0.2 seconds. With ten attempts at each answer, adding 100 more takes about 1.2 seconds and 170 MB, most of that time to read the archive through.
 
@@ -180,7 +183,8 @@ Those are about archives in memory. Reading the right files from a folder, savin
 - Reading and writing folders, including that a crash or a full disk leaves the output whole or absent.
 - That adds give the names and files that packing them all at once would, find the first clash, and give the same archive on any number of cores.
 - That `--versions` keeps every change in order, that the same add again adds nothing, that a version's name can be unpacked, and that a version costs little more than its changed line.
-- That an add keeps every file that stays, whatever goes from the folder and whenever, and that other failures still stop it. whole or undone, that adds at once all land, and that the archive keeps its permissions.
+- That an add keeps every file that stays, whatever goes from the folder and whenever, and that other failures still stop it.
+- That a crash or a full disk leaves an add whole or undone, that adds at once all land, and that the archive keeps its permissions.
 - That a term which is built by adds stays small, and that a twin or an attempt costs little when its original came in an earlier add.
 - That `explain` shows a block's copies in the right places (a `tested claim`).
 - That a forged archive can't cause a panic in the code that the proofs leave out, and that the limit on memory catches an archive that swells.
