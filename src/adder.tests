@@ -1,16 +1,10 @@
-import ./packer { pack_files }
+import ./fixtures { Way, exercise, file, files_in, pack_files }
 import ./reports
 import ./samples { Change, answer }
 import ./unpacked { File }
 
 // With these, a folder of 64 answers is a part.
 const small = Sizes { fewest_files: 2, most_files: 100, block_bytes: 20_000, spare_bytes: 2000 }
-
-fn file(name: Str, contents: [u8]) -> File { File { name: copy name.bytes, contents } }
-
-fn exercise(number: Int) -> List<File> {
-  List.filled_by(64, i => file("e{number}/{i.zero_pad(2)}", answer(number, i, 12)))
-}
 
 fn add_files(
   bytes: [u8],
@@ -36,26 +30,16 @@ fn add_as_versions(bytes: [u8], files: [File], sizes: Sizes = small) -> Added {
   })
 }
 
-fn files_in(bytes: [u8]) -> List<File> {
-  opened = archive.open(bytes)
-  var files = opened.names().map(name => File { name, contents: [] })
-  for part in 0..opened.part_count() {
-    opened.each_file(part, opened.room, (index, contents) => { files[index].contents = contents })
-  }
-
-  files
-}
-
 fn blocks_in(bytes: [u8]) -> List<List<u8>> {
   archive.open(bytes).stored_parts().map(part => copy part.block)
 }
 
-// Few files are one part in the first format, unless the sizes say otherwise.
-const layouts: List<Sizes> = [
-  Sizes {},
-  Sizes { batch_bytes: 0, block_bytes: 0, unlike_bytes: 0, spare_bytes: 0 },
-  Sizes { fewest_alike: 0, novel_eighths: 8, block_bytes: 0, batch_bytes: 100 },
-  Sizes { fewest_alike: 0, novel_eighths: 8, batch_bytes: 0, block_bytes: 200, spare_bytes: 0 },
+// An archive of one part, and then some whose parts are so small that a few files cut them.
+const sizes_to_grow: List<Sizes> = [
+  Way.first_format.sizes,
+  Sizes { ..Way.first_format_parts.sizes, batch_bytes: 0, spare_bytes: 0 },
+  Sizes { ..Way.many_blocks.sizes, batch_bytes: 100 },
+  Sizes { ..Way.many_blocks.sizes, batch_bytes: 0, block_bytes: 200, spare_bytes: 0 },
 ]
 
 // One of a few files in one of a few folders, or that folder when it's empty.
@@ -87,10 +71,10 @@ fn listed(folder: Map<Text, List<u8>>) -> List<File> {
 
 test "any adds give the files of their folders, copied over one another" (
   folders: List<List<Drawn>>,
-  layout: u8,
+  choice: u8,
 ) {
   set_time_limit(120s)
-  sizes = layouts[layout % 4]
+  sizes = sizes_to_grow[choice % 4]
   var bytes = pack_files([]), model = Map<Text, List<u8>>()
   for drawn in folders.first_items(5) {
     more = folder_of(drawn)
@@ -118,10 +102,10 @@ test "any adds give the files of their folders, copied over one another" (
 
 test "with versions, each name has every change that was added under it, in order" (
   folders: List<List<Drawn>>,
-  layout: u8,
+  choice: u8,
 ) {
   set_time_limit(120s)
-  sizes = layouts[layout % 4]
+  sizes = sizes_to_grow[choice % 4]
   var bytes = pack_files([]), model = Map<Text, List<u8>>(), saved = Map<Text, List<List<u8>>>()
   for drawn in folders.first_items(5) {
     more = folder_of(drawn)
@@ -236,7 +220,7 @@ test "the files that are packed again count against the limit on memory, and no 
 
 test "packing a part again needs more room than reading it, in either format" {
   files = [file("a", "a;".repeat(5000))]
-  bytes = pack_files(files, each(layouts[0], layouts[2]))
+  bytes = pack_files(files, each(sizes_to_grow[0], sizes_to_grow[2]))
   expect add_files(bytes, files, small, Budget.of(250_000)) succeeds
   expect add_files(bytes, [file("b", "")], small, Budget.of(250_000)) fails Damage.too_large
   expect add_files(bytes, [file("b", "")], small, Budget.of(750_000)) succeeds

@@ -1,45 +1,12 @@
 import codec
 import random
 import tasks
+import ./fixtures { Way, file, files_in, forged, named, named_texts, pack_files, sample_files }
 import ./lexer
-import ./packer { Sizes, pack_files }
+import ./packer { Sizes }
 import ./reports
 import ./samples { Change, Entry, Fragment, Naming, listing, source_of }
 import ./shapes
-
-// Returns an archive's files, in order.
-fn files_in(bytes: [u8]) -> List<File> {
-  opened = open(bytes)
-  var files =
-    List.filled_by(opened.file_count(), i => File { name: opened.name_of(i), contents: [] })
-  for part in 0..opened.part_count() {
-    opened.each_file(part, opened.room, (index, contents) => { files[index].contents = contents })
-  }
-
-  files
-}
-
-// Few files are packed in the first format, unless they're taken to be alike.
-type Way = first_format | first_format_parts | one_block | many_blocks
-
-fn Way.pack(self, files: [File]) -> List<u8> {
-  pack_files(files, match self {
-    :first_format => Sizes {}
-    :first_format_parts => Sizes { block_bytes: 0, unlike_bytes: 0 }
-    :one_block => Sizes { fewest_alike: 0, novel_eighths: 8 }
-    :many_blocks => Sizes { fewest_alike: 0, novel_eighths: 8, block_bytes: 0 }
-  })
-}
-
-fn named(sources: [List<u8>]) -> List<File> {
-  List.filled_by(sources.size, i => File { name: copy "{i}.toy".bytes, contents: sources[i] })
-}
-
-fn named_texts(sources: [Text]) -> List<File> { named(sources.map(text => copy text.bytes)) }
-
-fn sample_files() -> List<File> {
-  named_texts([samples.total, "", samples.renamed_total, "\0\u{1}"])
-}
 
 test "any files come back exactly" (files: List<File>, way: Way) {
   expect files_in(way.pack(files)) == files
@@ -122,13 +89,6 @@ fn Work.new_line(self, is_alike: Bool, number: Int) -> Text {
   }
 }
 
-// The first format, one block, and blocks that are a third or so of the whole.
-const layouts: List<Sizes> = [
-  Sizes { fewest_alike: 1000 },
-  Sizes { fewest_alike: 0, novel_eighths: 8 },
-  Sizes { fewest_alike: 0, novel_eighths: 8, batch_bytes: 0, block_bytes: 50_000 },
-]
-
 // Adds attempts that each change any line of any earlier one.
 fn add_attempts(edit sources: List<List<u8>>, work: Work, is_alike: Bool, count: Size) {
   var rng = random.new(count)
@@ -142,7 +102,13 @@ fn add_attempts(edit sources: List<List<u8>>, work: Work, is_alike: Bool, count:
 test "an attempt that changes one line of an earlier one costs little more than that line" {
   set_time_limit(120s)
   (work, is_alike) = (each(Work.all), each(false, true))
-  sizes = each(layouts)
+
+  // The first format even for this many, one block, and blocks that are a third or so of the whole.
+  sizes = each(Sizes { fewest_alike: 1000 }, Way.one_block.sizes, Sizes {
+    ..Way.many_blocks.sizes,
+    batch_bytes: 0,
+    block_bytes: 50_000,
+  })
 
   // The first attempts at it let the codes learn.
   var sources = List.filled_by(12, student => work.first_attempt(student))
@@ -221,14 +187,6 @@ test "a change to any byte is refused, and so is an archive that's cut short or 
   expect open(bytes + [0]) fails :bad_checksum
 }
 
-// This gets past the archive's own checksum, as a forger would, and so reaches the decoders.
-fn forged(take bytes: List<u8>, changes: [(u16, u8)]) -> List<u8> {
-  bytes.truncate(bytes.size - 4)
-  for (place, byte) in changes.first_items(3) { bytes[Int(place) % bytes.size] = byte }
-  bytes.put_le32(crc.crc32(0, bytes))
-  bytes
-}
-
 test "a forged archive is refused or has the same contents" (changes: List<(u16, u8)>, way: Way) {
   files = files_in(forged(way.pack(sample_files()), changes)) catch _ { return }
   expect files.map(file => file.contents) == sample_files().map(file => file.contents)
@@ -257,12 +215,7 @@ test "whichever byte is forged, an archive is refused or can be reported on" {
 const ann: [u8] = embed "../example/ann.toy"
 const bo: [u8] = embed "../example/bo.toy"
 
-fn example_files() -> List<File> {
-  [
-    File { name: copy "ann.toy".bytes, contents: ann },
-    File { name: copy "bo.toy".bytes, contents: bo },
-  ]
-}
+fn example_files() -> List<File> { [file("ann.toy", ann), file("bo.toy", bo)] }
 
 test "an archive that the first release wrote still opens, and a few files still give it" {
   hex = "4e534b01440f0f0d9ecce2d702a5f15acfd2d2683d2528238cc5197bd23361d5a4fd8398086d8eab"

@@ -1,22 +1,9 @@
-import ./packer { Sizes, pack_files }
-import ./unpacked { File }
-
-// All in the first format, all in one block, and each file in a block of its own.
-const layouts: List<Sizes> = [
-  Sizes {},
-  Sizes { fewest_alike: 0, novel_eighths: 8 },
-  Sizes { fewest_alike: 0, novel_eighths: 8, block_bytes: 0 },
-]
+import ./fixtures { Way, file }
 
 // Each file is a name, a space and its contents.
 fn packed(files: [Str]) -> List<u8> {
-  pack_files(
-    files.map(text => File {
-      name: copy text.cut(' ').0.bytes,
-      contents: copy text[2..].trim().bytes,
-    }),
-    each(layouts),
-  )
+  way = each(Way.first_format, Way.one_block, Way.many_blocks)
+  way.pack(files.map(text => file(text.cut(' ').0, text[2..].trim())))
 }
 
 fn keeps(after: [Str]) -> Bool {

@@ -1,12 +1,12 @@
 import server/scenarios { read_file, run_command }
 import ./budget { Budget }
-import ./packer { Sizes, pack_files }
+import ./fixtures { Way, file, pack_files }
+import ./packer { Sizes }
 import ./unpacked { File }
 
 // Prints whether the files were written in bulk.
 fn unpack_two_parts() {
-  files = ["a", "b/c"].map(name => File { name: copy name.bytes, contents: copy name.bytes })
-  bytes = pack_files(files, Sizes { fewest_alike: 0, novel_eighths: 8, block_bytes: 0 })
+  bytes = Way.many_blocks.pack(["a", "b/c"].map(name => file(name, name)))
   opened = archive.open(bytes)
   file_trees.save_tree_with("back", system.TreeOptions { max_total_bytes: 100 }, (edit tree) => {
     Console.print("{try_to_fill("back", opened, edit tree)}")
@@ -30,12 +30,12 @@ test "the folder that's found is the one that the save puts in place" with scena
 fn growing_files() -> List<File> {
   List.filled_by(9, i => {
     contents = "{["a;", "b*", "c-"][i / 3].repeat(40 + 5000 * (i % 3))}{i}"
-    File { name: copy "{i / 3}/{i}".bytes, contents: copy contents.bytes }
+    file("{i / 3}/{i}", contents)
   })
 }
 
 fn unpack_growing_parts() -> u8 {
-  sizes = Sizes { fewest_files: 1, fewest_alike: 0, novel_eighths: 8 }
+  sizes = Sizes { ..Way.one_block.sizes, fewest_files: 1 }
   bytes = pack_files(growing_files(), sizes)
   {
     opened = archive.open(bytes, Budget.of(350_000), 64)
@@ -53,8 +53,8 @@ fn unpack_growing_parts() -> u8 {
 test "parts that outgrow their shares halfway have each file written once" with scenarios {
   scenarios.run(unpack_growing_parts, autostart: false, () => {
     expect run_command("").stdout == "3\ntrue\n"
-    for file in growing_files() {
-      expect read_file("back/{file.name.utf8_lossy()}") == file.contents.utf8_lossy()
+    for one in growing_files() {
+      expect read_file("back/{one.name.utf8_lossy()}") == one.contents.utf8_lossy()
     }
   })
 }

@@ -5,9 +5,8 @@ import server/scenarios {
   remove_file, run_command, start_command, write_file,
 }
 import sim
-import ./packer { Sizes, pack_files }
+import ./fixtures { Way, file, pack_files }
 import ./samples
-import ./unpacked { File }
 
 const notes = "\"never closed /* \0"
 
@@ -15,10 +14,10 @@ const notes = "\"never closed /* \0"
 fn in_parts(names: [Text]) -> List<u8> {
   files = List.filled_by(names.size, i => {
     contents = if names[i].ends_with("/") { "" } else { "x; ".repeat(i + 1) }
-    File { name: copy names[i].bytes, contents: copy contents.bytes }
+    file(names[i], contents)
   })
 
-  pack_files(files, Sizes { fewest_alike: 0, novel_eighths: 8, block_bytes: 0 })
+  Way.many_blocks.pack(files)
 }
 
 fn with_term(scene: fn()) {
@@ -30,7 +29,7 @@ fn with_term(scene: fn()) {
       ("term/bo/sum.toy", samples.renamed_total),
       ("term/notes", notes),
       ("live/a/d", "changed"),
-      ("old.nsk", pack_files([File { name: copy "a/b".bytes, contents: copy "x = 1".bytes }])),
+      ("old.nsk", pack_files([file("a/b", "x = 1")])),
       ("parts.nsk", in_parts(["a/b/c", "a/d", "e", "f/"])),
     ],
     scene,
@@ -96,10 +95,7 @@ test "what's missing or isn't an archive is reported" with scenarios {
 test "an archive can't write outside its folder" with scenarios {
   name = each("../escaped", "/escaped", "a/../../escaped", "", "../escaped/")
   with_term(() => {
-    write_file("bad.nsk", pack_files([
-      File { name: copy name.bytes, contents: [] },
-      File { name: ['a'], contents: [] },
-    ]))
+    write_file("bad.nsk", pack_files([file(name, ""), file("a", "")]))
     expect run_command("unpack bad.nsk back").exit_code == 1
     expect read_file("escaped") is none and read_file("back/a") is none
   })
@@ -411,7 +407,7 @@ test "an add refuses what unpacking would, and leaves it as it is" with scenario
 }
 
 test "an add refuses an archive with a name that can't be unpacked" with scenarios {
-  bytes = each(in_parts(["../a"]), pack_files([File { name: copy "a/".bytes, contents: ['x'] }]))
+  bytes = each(in_parts(["../a"]), pack_files([file("a/", "x")]))
   with_term(() => {
     write_file("bad.nsk", bytes)
     expect run_command("add bad.nsk term")
@@ -491,15 +487,13 @@ fn outcome(added: CommandResult, before: [u8]) -> (CommandResult, Text) {
 test "whatever goes and whenever, an add is as if that had stayed or had never been there"
     with scenarios {
   set_time_limit(120s)
-  (fleeting, has_versions, has_parts) = (each(Fleeting.all), each(false, true), each(false, true))
+  (fleeting, has_versions) = (each(Fleeting.all), each(false, true))
+  way = each(Way.first_format, Way.many_blocks)
   operation = each(1..=last_operation)
   if fleeting == :changed_file and not has_versions { return }  // That's a clash.
 
   stored = ["a/changed", "a/kept", "a/redone", "a/same"]
-  before = pack_files(
-    stored.map(name => File { name: copy name.bytes, contents: copy "x;".repeat(name.size).bytes }),
-    if has_parts { Sizes { fewest_alike: 0, novel_eighths: 8, block_bytes: 0 } } else { Sizes {} },
-  )
+  before = way.pack(stored.map(name => file(name, "x;".repeat(name.size))))
   arguments = if has_versions { "add --versions term.nsk night" } else { "add term.nsk night" }
   scenarios.run(main, autostart: false, files: [("term.nsk", before)], () => {
     for name in stored[..] + ["a/new", "z/new", fleeting.path] {

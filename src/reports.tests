@@ -1,5 +1,4 @@
-import ./packer { pack_files }
-import ./unpacked { File }
+import ./fixtures { pack_files }
 import ./samples { Ending, Fragment, source_of, split_texts, with_endings }
 
 test "lines are counted through comments, and start again in each file" {
@@ -19,7 +18,7 @@ test "a token's line is the same however the lines end" (
 }
 
 test "a name can't control the terminal, or add a line" {
-  file = File { name: copy "a\u{1b}[2J\nb".bytes, contents: [] }
+  file = fixtures.file("a\u{1b}[2J\nb", "")
   bytes = pack_files([file])
   text = listing(archive.open(bytes))
   expect not text.has('\u{1b}') and text.lines().size == 1
