@@ -32,6 +32,29 @@ pub const renamed_total = """
   }
   """
 
+// This is example/ann.toy.
+pub const sum_even = """
+  # Adds up the even numbers.
+  fn sum_even(numbers) \{
+    let total = 0;
+    for n in numbers \{
+      if n % 2 == 0 \{ total += n; }
+    }
+    return total;
+  }
+
+  """
+
+// The same program, with these names for its function, its list, its total and each item.
+pub fn sum_with(function: Str, list: Str, sum: Str, item: Str) -> Text {
+  sum_even
+    .replace("sum_even(numbers)", "{function}({list})")
+    .replace("n in numbers", "{item} in {list}")
+    .replace("if n ", "if {item} ")
+    .replace("+= n", "+= {item}")
+    .replace("total", sum)
+}
+
 // Generated files are made of these, since random bytes seldom repeat or look like a program.
 pub table Fragment | text: Str {
   a                | "a "
