@@ -92,6 +92,51 @@ test "a week of resubmissions under the same names" with scenarios {
   })
 }
 
+test "a class is packed, refuses two folders, and gets a version beside an editor's backup"
+    with scenarios {
+  (ann, bo) = (sum_even, sum_with("evens", "xs", "acc", "x"))
+  (changed, backup) = ("{ann}print(sum_even([1, 2]));\n", "an editor's backup\n")
+  with_machine([("class/ann.toy", ann), ("class/bo.toy", bo)], () => {
+    expect run_command("pack class class.nsk") == printed("packed 271 bytes into 160")
+    expect run_command("explain class.nsk") == printed("""
+      68 tokens, 34 of them in 1 copy
+              15  file names
+              37  names
+               0  literals
+              16  distinct gaps
+              25  comment text
+              33  tokens and copies
+              12  spacing
+               1  comment order
+      """)
+    expect run_command("explain class.nsk cy.toy")
+      == failure("the archive has no file named cy.toy")
+
+    misused = run_command("pack --versions class other.nsk")
+    expect (misused.exit_code, misused.stdout) == (2, "") and misused.stderr.contains("--versions")
+    expect run_command("add class.nsk .") == failure("\".\" holds the archive itself")
+
+    write_file("odd/cy.toy", "print(42);\n")
+    write_file("odd/ex1/.partial-tree-of-x", "x")
+    expect run_command("add class.nsk odd") == failure(
+      "\"ex1/.partial-tree-of-x\" is named like an unfinished save, so it couldn't be unpacked"
+    )
+
+    write_file("live/ann.toy", changed)
+    write_file("live/ann.toy~7", backup)
+    write_file("live/bo.toy", bo)
+    expect run_command("add --versions class.nsk live")
+      == printed("ann.toy -> ann.toy~8\nadded 2 files, 1 already there")
+    expect run_command("list class.nsk").stdout
+      == "       145  ann.toy\n        19  ann.toy~7\n       170  ann.toy~8\n       126  bo.toy\n"
+
+    expect run_command("unpack class.nsk back") == CommandResult {}
+    expect ["ann.toy", "ann.toy~7", "ann.toy~8", "bo.toy"].map(
+      name => read_file("back/{name}") else ""
+    ) == [ann, backup, changed, bo]
+  })
+}
+
 test "a board and a program of steps each get a version" with scenarios {
   (board, steps) = (samples.board(200, 1), samples.steps(500))
   with_term(() => {
