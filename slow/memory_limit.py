@@ -9,12 +9,12 @@ import os
 import pathlib
 import random
 import shutil
-import subprocess
 import sys
 import tempfile
 
-HERE = pathlib.Path(__file__).resolve().parent
-PROGRAM = os.path.abspath(os.environ["PROGRAM"])
+from measuring import HERE, measure
+from helpers import run
+
 rng = random.Random(1)
 
 
@@ -48,16 +48,13 @@ KINDS = {
 OPERANDS = {"list": [], "unpack": ["back"], "add": ["late"], "add --versions": ["changed"]}
 
 
-def run(command, archive, cores, limit=None):
+def try_command(command, archive, cores, limit=None):
     """Returns whether the archive opened, and the most memory that was held."""
     settings = {"STET_CORES": str(cores), "STET_MEMORY": f"{(limit or 1 << 40) >> 10}K"}
     shutil.copy(archive, "copy.nsk")
     arguments = [*command.split(), "copy.nsk", *OPERANDS[command]]
-    printed = subprocess.check_output(
-        [sys.executable, "-S", HERE / "peak.py", PROGRAM, *arguments], env=os.environ | settings
-    )
+    code, _, peak = measure(*arguments, **settings)
     shutil.rmtree("back", ignore_errors=True)
-    code, peak = map(int, printed.split())
     assert code in (0, 1), f"{arguments} exited with {code}"
     return code == 0, peak
 
@@ -69,17 +66,17 @@ def pack(kind, in_block):
     for number, contents in enumerate([b""] * 70 * in_block + KINDS[kind]()):
         pathlib.Path(f"folder/{number:030}").write_bytes(start + contents)
     archive = f"{kind}_{'block' if in_block else 'first'}.nsk"
-    subprocess.run([PROGRAM, "pack", "folder", archive], check=True, stdout=subprocess.DEVNULL)
+    run("pack", "folder", archive)
     shutil.rmtree("folder")
     return archive
 
 
 def faults_of(command, archive):
-    _, least = run(command, archive, 1)
+    _, least = try_command(command, archive, 1)
     for cores in (1, 4, 64):
         for times in (5, 2.5, 1.5, 0.9):
             limit = max(int(least * times), 16 << 20)  # STET_MEMORY can't be any less.
-            opened, peak = run(command, archive, cores, limit)
+            opened, peak = try_command(command, archive, cores, limit)
             case = f"{command} {archive} takes {least >> 20} MB. With {limit >> 20} MB on {cores} cores"
             if times == 5 and not opened:
                 yield f"{case} it's refused"

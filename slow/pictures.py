@@ -7,12 +7,11 @@ import os
 import pathlib
 import random
 import subprocess
-import sys
 import tempfile
-import time
 
-HERE = pathlib.Path(__file__).resolve().parent
-PROGRAM = os.path.abspath(os.environ["PROGRAM"])
+from measuring import measure
+from helpers import run
+
 os.environ["STET_CORES"] = "4"
 
 
@@ -28,17 +27,15 @@ def check(count, distinct_count):
     for number in range(count):
         pathlib.Path(f"pictures/{number}.pgm").write_bytes(picture(number % distinct_count))
 
-    start = time.monotonic()
-    printed = subprocess.check_output([sys.executable, "-S", HERE / "peak.py", PROGRAM, "pack", "pictures", "p.nsk"])
-    code, peak = map(int, printed.split())
+    code, seconds, peak = measure("pack", "pictures", "p.nsk")
     size = os.path.getsize("p.nsk")
-    print(f"{count} pictures: {time.monotonic() - start:.0f} s and {peak // 10**6} MB to pack, {size:,} bytes")
+    print(f"{count} pictures: {seconds:.0f} s and {peak // 10**6} MB to pack, {size:,} bytes")
     assert code == 0 and peak < 10**9
     assert size < 1000 * distinct_count + 10 * count
 
     limited = os.environ | {"STET_MEMORY": "1G"}
-    assert len(subprocess.check_output([PROGRAM, "list", "p.nsk"], env=limited).splitlines()) == count
-    subprocess.run([PROGRAM, "unpack", "p.nsk", "back"], check=True, env=limited)
+    assert len(run("list", "p.nsk", env=limited).splitlines()) == count
+    run("unpack", "p.nsk", "back", env=limited)
     subprocess.run(["diff", "-r", "pictures", "back"], check=True)
 
 

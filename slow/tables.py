@@ -8,32 +8,31 @@ import os
 import pathlib
 import random
 import subprocess
-import sys
 import tempfile
 
-HERE = pathlib.Path(__file__).resolve().parent
-PROGRAM = os.path.abspath(os.environ["PROGRAM"])
+from measuring import measure
+from helpers import make_term, run
+
 ROWS = [f"{first},{second}\n" for first in range(1000) for second in range(1000)]
 os.environ["STET_CORES"] = "4"
 
 
 def check(count, first_length, step):
     rng = random.Random(1)
-    subprocess.run([sys.executable, HERE.parent / "test/make_term.py", "term", "20", "500"], check=True)
+    make_term("term", 20)
     os.mkdir("term/results")
     for number in range(count):
         rows = rng.choices(ROWS, k=first_length + step * number)
         pathlib.Path(f"term/results/{number:04}.csv").write_text("".join(rows))
 
-    printed = subprocess.check_output([sys.executable, "-S", HERE / "peak.py", PROGRAM, "pack", "term", "t.nsk"])
-    code, peak = map(int, printed.split())
+    code, _, peak = measure("pack", "term", "t.nsk")
     size = os.path.getsize("t.nsk")
     print(f"{count} tables from {first_length} lines: {peak // 10**6} MB to pack, {size:,} bytes")
     assert code == 0 and peak < 10**9
 
     # This is a twentieth more than before tables were parted.
     assert count != 500 or size < 43_600_000
-    subprocess.run([PROGRAM, "unpack", "t.nsk", "back"], check=True, env=os.environ | {"STET_MEMORY": "2G"})
+    run("unpack", "t.nsk", "back", env=os.environ | {"STET_MEMORY": "2G"})
     subprocess.run(["diff", "-r", "term", "back"], check=True)
 
 

@@ -3,17 +3,7 @@
 set -eu
 
 here=$(dirname "$0")
-
-expect_refusal() {
-  message=$1
-  shift
-  code=0
-  "$PROGRAM" "$@" > out 2> err || code=$?
-  if [ "$code" != 1 ] || ! grep -qF -- "$message" err; then
-    echo "$*: expected exit code 1 and '$message', but got $code: $(cat err)"
-    exit 1
-  fi
-}
+. "$here/helpers.sh"
 
 # The archive has to give just what packing the folder would.
 expect_same_as_packed() {

@@ -4,11 +4,9 @@ import os
 import pathlib
 import random
 import shutil
-import subprocess
-import sys
 
-HERE = pathlib.Path(__file__).resolve().parent
-PROGRAM = os.path.abspath(os.environ["PROGRAM"])
+from helpers import make_term, run
+
 rng = random.Random(1)
 BOARD = ["".join(rng.choice("*  ") for _ in range(80)) + "\n" for _ in range(200)]
 STEPS = [f"step();  # move {number}\n" for number in range(500)]
@@ -21,17 +19,13 @@ CHANGES = {
 }
 
 
-def run(*arguments):
-    subprocess.run([PROGRAM, *arguments], check=True, stdout=subprocess.DEVNULL)
-
-
 def pack(archive):
     pathlib.Path(archive).unlink(missing_ok=True)
     run("pack", "live", archive)
     return os.path.getsize(archive)
 
 
-subprocess.run([sys.executable, HERE / "make_term.py", "live", "4", "500"], check=True)
+make_term("live", 4)
 
 # z has a part of its own, and the others are in blocks of answers.
 for name in ["a", "exercise_01/a", "exercise_01/board.txt", "exercise_02/student_0100_a", "exercise_03/z", "z", "exercise_01/student_0250.toy"]:

@@ -2,14 +2,13 @@
 # Packs 2,000 answers with ten attempts each, where each attempt changes one line of the last.
 set -eu
 
-python3 "$(dirname "$0")/make_term.py" term 4 500
-python3 - <<'END'
-import glob, os, pathlib, random
-rng = random.Random(1)
+here=$(dirname "$0")
 
-def write(path, contents):
-    os.makedirs(os.path.dirname(path), exist_ok=True)
-    pathlib.Path(path).write_bytes(contents)
+python3 "$here/make_term.py" term 4 500
+PYTHONPATH=$here python3 - <<'END'
+import glob, pathlib, random
+from helpers import next_attempt, write
+rng = random.Random(1)
 
 def with_returns(contents):
     return contents.replace(b"\r\n", b"\n").replace(b"\n", b"\r")
@@ -18,9 +17,7 @@ histories = []
 for path in sorted(glob.glob("term/*/*")):
     attempts = [pathlib.Path(path).read_bytes()]
     while len(attempts) < 10:
-        lines = attempts[-1].split(b"\n")
-        lines[rng.randrange(len(lines))] = b"print(%d);" % rng.randrange(100)
-        attempts.append(b"\n".join(lines))
+        attempts.append(next_attempt(attempts[-1], rng, rng.randrange(100)))
     histories.append(attempts)
 
     folder = path.removeprefix("term/").removesuffix(".toy")

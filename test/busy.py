@@ -4,14 +4,12 @@ import os
 import pathlib
 import shutil
 import subprocess
-import sys
 import time
 
-HERE = pathlib.Path(__file__).resolve().parent
-PROGRAM = os.path.abspath(os.environ["PROGRAM"])
+from helpers import PROGRAM, make_term, run
 
-subprocess.run([sys.executable, HERE / "make_term.py", "live", "4", "500"], check=True)
-subprocess.run([PROGRAM, "pack", "live", "first.nsk"], check=True)
+make_term("live", 4)
+run("pack", "live", "first.nsk")
 answers = sorted(pathlib.Path("live").glob("*/*"))
 saved, steady = answers[::10], sorted(set(answers) - set(answers[::10]))
 
@@ -32,7 +30,7 @@ for night, options in enumerate([[], ["--versions"]] * 3):
     assert add.returncode == 0
 
     back = pathlib.Path(f"back_{night}")
-    subprocess.run([PROGRAM, "unpack", "busy.nsk", back], check=True)
+    run("unpack", "busy.nsk", back)
     for path in steady:
         assert (back / path.relative_to("live")).read_bytes() == path.read_bytes()
     added = sum(path.is_file() for path in back.rglob("*")) - len(answers)

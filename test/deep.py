@@ -1,13 +1,11 @@
 #!/usr/bin/env python3
 """Packs, adds and unpacks the nested folders that a runaway answer leaves."""
 import os
-import pathlib
 import resource
 import subprocess
-import sys
 
-HERE = pathlib.Path(__file__).resolve().parent
-PROGRAM = os.path.abspath(os.environ["PROGRAM"])
+import helpers
+
 TOP = os.getcwd()
 
 
@@ -19,7 +17,7 @@ def limit():
 
 def run(*arguments):
     four_cores = os.environ | {"STET_CORES": "4"}
-    return subprocess.check_output([PROGRAM, *arguments], text=True, env=four_cores, preexec_fn=limit)
+    return helpers.run(*arguments, env=four_cores, preexec_fn=limit)
 
 
 def nest(folder, name, depth):
@@ -43,7 +41,7 @@ def expect_folders(archive, folders):
 
 
 def check(folders, name, depth):
-    subprocess.run([sys.executable, HERE / "make_term.py", "live", "4", "500"], check=True)
+    helpers.make_term("live", 4)
     run("pack", "live", "added.nsk")
     innermost = [nest(folder, name, depth) for folder in folders]
     for options in [["--versions"], ["--versions"], []]:

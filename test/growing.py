@@ -1,7 +1,7 @@
 #!/usr/bin/env python3
 """Builds a term by adds, in several ways, and compares each archive with what `pack` makes.
 
-The arguments are how many exercises there are, and any ways to try. The ticket's term has 60, which
+The arguments are how many exercises there are, and any ways to try. A whole term has 60, which
 slow/growing.py runs.
 """
 import os
@@ -12,21 +12,14 @@ import subprocess
 import sys
 import time
 
-HERE = pathlib.Path(__file__).resolve().parent
-PROGRAM = os.path.abspath(os.environ["PROGRAM"])
+from helpers import make_term, next_attempt, run, write
 
 
-def run(*arguments):
-    return subprocess.check_output([PROGRAM, *arguments])
-
-
-def write(folder, files):
+def write_folder(folder, files):
     shutil.rmtree(folder, ignore_errors=True)
     os.mkdir(folder)
     for name, contents in files.items():
-        path = pathlib.Path(folder, name)
-        path.parent.mkdir(parents=True, exist_ok=True)
-        path.write_bytes(contents)
+        write(pathlib.Path(folder, name), contents)
 
 
 # Each way takes the term's files, and gives those to pack and then those of each add.
@@ -53,9 +46,7 @@ def attempts(term, rng):
     for number in range(10):
         rounds.append({f"{name}/try{number}.toy": contents for name, contents in latest.items()})
         for name, contents in latest.items():
-            lines = contents.split(b"\n")
-            lines[rng.randrange(len(lines))] = b"print(%d);" % rng.randrange(100)
-            latest[name] = b"\n".join(lines)
+            latest[name] = next_attempt(contents, rng, rng.randrange(100))
     return rounds
 
 
@@ -66,17 +57,17 @@ def attempts_by_arrival(term, rng):
 
 def check(way, term):
     first, *adds = way(term, random.Random(1))
-    write("some", first)
+    write_folder("some", first)
     run("pack", "some", f"{way.__name__}.nsk")
     slowest = 0
     for files in adds:
-        write("some", files)
+        write_folder("some", files)
         start = time.monotonic()
         run("add", f"{way.__name__}.nsk", "some")
         slowest = max(slowest, time.monotonic() - start)
         first |= files
 
-    write("all", first)
+    write_folder("all", first)
     run("pack", "all", "packed.nsk")
     assert run("list", f"{way.__name__}.nsk") == run("list", "packed.nsk")
     run("unpack", f"{way.__name__}.nsk", "back")
@@ -89,7 +80,7 @@ def check(way, term):
 
 
 exercise_count, *wanted = sys.argv[1:] or ["8"]
-subprocess.run([sys.executable, HERE / "make_term.py", "term", exercise_count, "500"], check=True)
+make_term("term", exercise_count)
 term = {str(path.relative_to("term")): path.read_bytes() for path in sorted(pathlib.Path("term").glob("*/*"))}
 for way in (daily, daily_by_student, singly, attempts, attempts_by_arrival):
     if not wanted or way.__name__ in wanted:

@@ -6,17 +6,12 @@ The argument is how many exercises there are. A whole term has 60, which slow/gr
 import os
 import pathlib
 import random
-import subprocess
 import sys
 import time
 
-HERE = pathlib.Path(__file__).resolve().parent
-PROGRAM = os.path.abspath(os.environ["PROGRAM"])
+from helpers import make_term, next_attempt, run
+
 NIGHTS = 11
-
-
-def run(*arguments):
-    return subprocess.check_output([PROGRAM, *arguments], text=True)
 
 
 def files_in(folder):
@@ -24,7 +19,7 @@ def files_in(folder):
 
 
 exercise_count = sys.argv[1] if sys.argv[1:] else "4"
-subprocess.run([sys.executable, HERE / "make_term.py", "live", exercise_count, "500"], check=True)
+make_term("live", exercise_count)
 run("pack", "live", "nightly.nsk")
 first_size = os.path.getsize("nightly.nsk")
 
@@ -35,10 +30,8 @@ for night in range(NIGHTS):
     # A few students resubmit every night, and so get past version 9.
     printed = []
     for name in sorted({*names[:20], *rng.sample(names, len(names) // 4)}):
-        lines = live[name].split(b"\n")
-        lines[rng.randrange(len(lines))] = b"print(%d);" % night
         counts[name] += 1
-        live[name] = expected[f"{name}~{counts[name]}"] = b"\n".join(lines)
+        live[name] = expected[f"{name}~{counts[name]}"] = next_attempt(live[name], rng, night)
         pathlib.Path("live", name).write_bytes(live[name])
         printed.append(f"{name} -> {name}~{counts[name]}")
 

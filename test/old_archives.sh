@@ -30,6 +30,7 @@ expect_files second_format b4654a2d633e3366e0c1db605b906e93 \
 expect_files carriage_returns 5d55a9701ac86b4d14e2dd09dba7dec9 \
   '226,195 tokens, 199,528 of them in 2,947 copies'
 
-# From the next release. A block has runs of comments, and the list of names has a version set apart.
+# From the release that brought runs of comments, and versions that are set apart in the list of
+# names. It has both.
 expect_files runs_and_versions 75a31567db359510813040ec4df64ef2 \
   '139,198 tokens, 127,629 of them in 3,457 copies'

@@ -2,16 +2,8 @@
 # Round trips through a real disk, with the files and names that a simulated one might miss.
 set -eu
 
-expect_refusal() {
-  message=$1
-  shift
-  code=0
-  "$PROGRAM" "$@" > out 2> err || code=$?
-  if [ "$code" != 1 ] || ! grep -qF -- "$message" err; then
-    echo "$*: expected exit code 1 and '$message', but got $code: $(cat err)"
-    exit 1
-  fi
-}
+here=$(dirname "$0")
+. "$here/helpers.sh"
 
 mkdir -p odd/empty odd/empty.d/inner odd/.git 'odd/two words'
 : > odd/nothing
@@ -52,7 +44,7 @@ test ! -e refused.nsk
 
 # An archive of several parts is written into the unfinished tree, which is found by its name. What
 # has been planted under that name mustn't lead the files elsewhere.
-parts=$(dirname "$0")/archives/second_format.nsk
+parts=$here/archives/second_format.nsk
 mkdir -p elsewhere/empty .partial-tree-of-stale/decoy .partial-tree-of-inner
 ln -s elsewhere .partial-tree-of-outer
 ln -s ../elsewhere/empty .partial-tree-of-inner/link
