@@ -10,8 +10,9 @@ import ./audit
 import ./budget { Budget }
 import ./damage { Damage }
 import ./homes { Likeness, Newcomers }
-import ./merger { Merged, is_folder }
+import ./merger { Merged }
 import ./packer { Sizes }
+import ./stored_name { is_folder }
 import ./versions { Histories, Pair, Version }
 
 // The archive has this name with other bytes, or as a folder's where the new one is a file's, or
@@ -91,7 +92,7 @@ fn names_of(opened: Archive) -> List<[u8]> {
   _ = opened.room
     .after(had.size, budget.per_merged_name)
     .after(had.sum(name => name.size), budget.per_held_byte)
-  if not merger.can_be_unpacked(had) { fail Damage.bad_name }
+  if not stored_name.can_be_unpacked(had) { fail Damage.bad_name }
   had
 }
 

@@ -36,6 +36,8 @@ fn files_outside(
 
       opened.each_file(part, room, (index, contents) => {
         name = opened.name_of(index)
+
+        // The add asks stored_name, so a slip there can't also hide a file from this.
         is_folder = name.ends_with("/") and contents.is_empty()
         if not is_folder {
           files.push((copy name, contents.size, crc.crc32(0, contents)))

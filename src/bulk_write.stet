@@ -4,11 +4,12 @@
 import cores
 import file_trees { TreeWriter }
 import io
-import system { Disk, FileName, OpenFile }
+import system { Disk, OpenFile }
 import tasks
 import unix { FileControl, FileInfo }
 import ./archive { Archive }
 import ./damage { Damage }
+import ./stored_name
 
 // Call this before anything is added to `tree`, which is to become `folder`. It returns false, with
 // nothing added, if that has to be left to the TreeWriter.
@@ -74,12 +75,10 @@ fn parents_of(opened: Archive) -> List<[u8]>? {
   var parents = List<[u8]>()
   for index in 0..opened.file_count() {
     name = opened.name_of(index)
-    slash = name.find_last('/')
-    own_name = name[(slash else -1) + 1..]
-    is_folder = slash is not none and own_name.is_empty()
-    if slash == 0 or file_trees.is_unfinished(own_name) { return none }
-    if not is_folder and FileName.of(own_name) is none { return none }
-    if slash is some(end) and parents.last() != name[..end] { parents.push(name[..end]) }
+    if not stored_name.can_go_in_parent(name) { return none }
+    if stored_name.parent_of(name) is some(parent) and parents.last() != parent {
+      parents.push(parent)
+    }
   }
 
   parents
@@ -179,7 +178,7 @@ fn add_file(top: OpenFile, name: [u8], contents: [u8], folder: Path) {
 
   claim never uses files except [Disk.open, OpenFile.write_at, Disk.close]
 
-  if name.ends_with("/") and contents.is_empty() { return }
+  if stored_name.is_empty_folder(name, contents) { return }
 
   {
     file = match Disk.open(top.below(name), :create_new, :mode(0o666)) {

@@ -1,5 +1,4 @@
-// Reads a folder into files, and writes files out as a new folder. A file's name is its path below
-// the folder. An empty folder is kept as an empty file whose name ends with a slash.
+// Reads a folder into files, and writes files out as a new folder.
 import cores
 import error
 import file_trees
@@ -8,13 +7,10 @@ import system { FileKind }
 import unix { FileInfo }
 import ./archive { Archive }
 import ./bulk_write
+import ./stored_name { is_unfinished }
 
 // `name` is the path below the top folder.
 data Entry { name: Text, kind: FileKind, is_empty: Bool = false }
-
-fn is_unfinished(name: [u8]) -> Bool {
-  file_trees.is_unfinished(name[(name.find_last('/') else -1) + 1..])
-}
 
 // Whether it's a folder that only matters for what's in it.
 fn Entry.is_branch(self) -> Bool {
@@ -43,7 +39,7 @@ pub fn list(folder: Path, if_gone: IfGone) -> List<List<u8>> {
     } else if entry.kind != :folder {
       fail error.other("{entry.name} is neither a file nor a folder")
     } else if entry.is_empty {
-      names.push(name + ['/'])
+      names.push(stored_name.of_folder(name))
     }
   }
 
@@ -72,18 +68,14 @@ fn walk(top: io.Folder, if_gone: IfGone) -> List<Entry> fails io.Error {
 }
 
 // Opening a folder takes time in step with its path, and far more once that's too long for one
-// call. So a folder that's further down than this is the top of a walk of its own.
-const longest_path = 2048
+// call. So a folder whose path has more bytes than this is the top of a walk of its own.
+const far_down = 2048
 
 // Returns the entries of a folder, or of all its tree if it's far down, or none if it's left out.
 fn entries_below(top: io.Folder, path: Str, if_gone: IfGone) -> List<Entry>? fails io.Error {
   {
     folder = top.subfolder(path)
-    entries = if path.size > longest_path {
-      walk(folder, if_gone)
-    } else {
-      entries_in(folder, if_gone)
-    }
+    entries = if path.size > far_down { walk(folder, if_gone) } else { entries_in(folder, if_gone) }
 
     // A folder that's removed while it's open looks empty.
     if entries.is_empty() { _ = top.subfolder(path) }
@@ -118,7 +110,7 @@ fn entries_in(folder: io.Folder, if_gone: IfGone) -> List<Entry> {
 
 // Returns the contents of a file that `list` gave.
 pub fn read(folder: Path, name: [u8]) -> List<u8> {
-  if name.ends_with("/") { return [] }
+  if stored_name.is_folder(name) { return [] }
   io.read(folder.inside(system.decode_file_name(name)) else panic("a listed name is inside"))
 }
 
@@ -151,11 +143,11 @@ pub fn write(folder: Path, opened: Archive) {
 
     for part in 0..opened.part_count() {
       opened.each_file(part, opened.room, (index, contents) => {
-        name = system.decode_file_name(opened.name_of(index))
-        if name.strip_suffix("/") is some(path) and contents.is_empty() {
-          tree.add_folder(path)
+        name = opened.name_of(index)
+        if stored_name.is_empty_folder(name, contents) {
+          tree.add_folder(system.decode_file_name(stored_name.path_of(name)))
         } else {
-          tree.add_file(name, add => add(contents))
+          tree.add_file(system.decode_file_name(name), add => add(contents))
         }
       })
     }

@@ -4,7 +4,7 @@
 // file has gone, the work begins again without it.
 import ./budget { Budget }
 import ./folders
-import ./merger { is_folder }
+import ./stored_name { is_folder }
 
 pub data Gone { name: List<u8> }
 

@@ -1,7 +1,6 @@
-// Works out the names that an archive has once a folder's are added to it. As everywhere, a name
-// that ends with a slash is an empty folder's.
-import file_trees
-import system { FileName }
+// Works out the names that an archive has once a folder's are added to it.
+import system
+import ./stored_name { folders_of, is_folder, path_of }
 
 pub data Merged {
   names: List<List<u8>>,  // in the order that packing them all at once would give
@@ -11,35 +10,6 @@ pub data Merged {
   fresh: List<Size>,        // where the new names are
   is_repeated: List<Bool>,  // whether each of the archive's names is a file's on both sides
   clashes: List<List<u8>>,  // the names that are a file's on one side and a folder's on the other
-}
-
-pub fn is_folder(name: [u8]) -> Bool { name.ends_with("/") }
-
-fn path_of(name: [u8]) -> [u8] { name.strip_suffix("/") else name }
-
-// The paths of the empty folders, and of all the folders that something is in.
-fn folders_of(names: [[u8]]) -> Set<[u8]> {
-  var folders = Set<[u8]>()
-  for name in names {
-    var rest = name
-    while rest.find_last('/') is some(slash) and not folders.has(rest[..slash]) {
-      rest = rest[..slash]
-      folders.add(rest)
-    }
-  }
-
-  folders
-}
-
-// Whether these could be the names in a folder. Only a forged archive has others.
-pub fn can_be_unpacked(names: [[u8]]) -> Bool {
-  folders = folders_of(names)
-  Set.of(names).size == names.size
-    and names.all(name => not folders.has(name) and path_of(name).split('/').all(is_plain))
-}
-
-fn is_plain(own_name: [u8]) -> Bool {
-  FileName.of(own_name) is not none and not file_trees.is_unfinished(own_name)
 }
 
 // The archive `had` some names, and the folder has the `given` ones. With those of new versions

@@ -34,13 +34,6 @@ test "a file and a folder of one name clash" {
   expect merged([folder], ["a/b"]).clashes == ["a/b".bytes]
 }
 
-test "the names that can't be unpacked" {
-  expect can_be_unpacked(bytes_of(["a", "a.b/c", "a.b/d/", "e\n"]))
-  name =
-    each("../b", "/b", "b/../c", "", "/", "./b", "b//c", "a", "a/", "a/b", ".partial-tree-of-x")
-  expect not can_be_unpacked(bytes_of(["a", name]))
-}
-
 // A plain model of a folder: each path in it, and whether that's a folder's.
 type Tree = Map<Text, Bool>
 

@@ -12,6 +12,7 @@ import ./attempts
 import ./block
 import ./kinship { Group, Sketch, smallest_twin }
 import ./source { Source, contents_of }
+import ./stored_name { shared_depth }
 import ./unpacked { File }
 import ./v1/archive as v1
 
@@ -181,8 +182,6 @@ fn batches_of(names: [List<u8>], sizes: Sizes) -> List<Batch> {
 
   batches
 }
-
-fn shared_depth(name: [u8], next: [u8]) -> Int { name.common_prefix(next).count(c => c == '/') }
 
 pub type PackedPart { pub readonly part: Part, source_size: Int, sources: ProofOnly<List<Source>> }
   claim @has_its_files()

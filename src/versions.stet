@@ -1,7 +1,7 @@
 // Works out which of a folder's files need a new version, and what to call it. The versions of `a`
 // are `a`, `a~2`, `a~3` and so on. An archive doesn't mark them, so they're known by their names.
 import system
-import ./merger { is_folder }
+import ./stored_name { fits_a_disk, is_folder }
 
 // A version's number. It comes from a name, so it may have more digits than an Int.
 type Number { digit_count: Size, digits: List<u8> }
@@ -119,16 +119,6 @@ pub TooLong is Shown {
   fn text(self) -> LogLine {
     "{system.unquoted_line(system.decode_file_name(@source))} is too long a name for a new version"
   }
-}
-
-// These are the most that unpacking can create on Linux, as test/versions.sh shows. One name past
-// them would stop the whole archive from being unpacked.
-const longest_own_name = 255
-const longest_path = 4093
-
-fn fits_a_disk(name: [u8]) -> Bool {
-  own_name = name[(name.find_last('/') else -1) + 1..]
-  own_name.size <= longest_own_name and name.size <= longest_path
 }
 
 pub data Plan {
