@@ -11,7 +11,8 @@ import ./budget { Budget }
 import ./damage { Damage }
 import ./homes { Likeness, Newcomers }
 import ./merger { Merged }
-import ./packer { Sizes }
+import ./packer
+import ./sizing { Sizes }
 import ./stored_name { is_folder }
 import ./versions { Histories, Pair, Version }
 

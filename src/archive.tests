@@ -3,10 +3,10 @@ import random
 import tasks
 import ./fixtures { Way, file, files_in, forged, named, named_texts, pack_files, sample_files }
 import ./lexer
-import ./packer { Sizes }
 import ./reports
 import ./samples { Change, Entry, Fragment, Naming, listing, source_of }
 import ./shapes
+import ./sizing { Sizes }
 
 test "any files come back exactly" (files: List<File>, way: Way) {
   expect files_in(way.pack(files)) == files

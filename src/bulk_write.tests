@@ -1,7 +1,7 @@
 import server/scenarios { read_file, run_command }
 import ./budget { Budget }
 import ./fixtures { Way, file, pack_files }
-import ./packer { Sizes }
+import ./sizing { Sizes }
 import ./unpacked { File }
 
 // Prints whether the files were written in bulk.

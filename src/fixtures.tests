@@ -1,8 +1,9 @@
 // Builds files and archives for the tests, and reads them back. The texts are in samples.tests.
 import crc
 import ./archive
-import ./packer { Sizes }
+import ./packer
 import ./samples
+import ./sizing { Sizes }
 import ./unpacked { File }
 
 pub fn file(name: Str, contents: [u8]) -> File { File { name: copy name.bytes, contents } }

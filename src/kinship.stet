@@ -6,6 +6,7 @@ import ./attempts { Lines }
 import ./block { Kin }
 import ./mixer
 import ./scanner { Scanner }
+import ./sizing { Capacity, Load, Sizes, Tie, bytes_per_token }
 import ./tokens { first_literal, is_name }
 
 const feature_count = 16
@@ -24,11 +25,7 @@ pub data Sketch {
   lines: Lines,
 }
 
-// What a file takes to pack, in tokens. One with few, such as a picture, counts as a program of its
-// size would.
-pub fn Sketch.weight(self) -> Size { max(@token_count, @size / bytes_per_token) }
-
-pub const bytes_per_token = 5
+pub fn Sketch.weight(self) -> Size { sizing.weight_of(@size, @token_count) }
 
 // Marks that are common in comments are left out.
 inline fn is_mark(byte: u8) -> Bool {
@@ -171,6 +168,12 @@ pub data Group {
   lookalike_count: Int = 0,
 }
 
+// Whether its files are alike enough for a block's quick coding.
+pub fn Group.is_alike(self, sizes: Sizes) -> Bool {
+  max(@members.size, @lookalike_count) >= sizes.fewest_alike
+    and 8 * @novel <= sizes.novel_eighths * @size
+}
+
 // Twins this many are probably the approach that their relatives depart from.
 const popular = 4
 
@@ -221,37 +224,23 @@ pub fn print_counts(sketches: [Sketch]) -> Map<u64, Int> {
   counts
 }
 
-// Divides files into groups of about `block_size` bytes, or fewer if that's `most_weight`. Twins
-// are never parted, and attempts and relatives seldom are.
-pub fn groups_of(
-  sketches: [Sketch],
-  block_size: Size,
-  most_weight: Size = Size.largest(),
-) -> List<Group> {
+// Divides files into groups that each fill about that capacity. Twins are never parted, and
+// attempts and relatives seldom are.
+pub fn groups_of(sketches: [Sketch], capacity: Capacity) -> List<Group> {
   (all, prints) = (twins_among(sketches), print_counts(sketches))
-  var groups = List<Group>(), numbers = List<Size>(), size = 0, count = 0
-  var weight = 0
+  var groups = List<Group>(), numbers = List<Size>(), load = Load {}
   for (number, is_attempt) in with_attempts(family_order(all), all, sketches) {
     Twins { members, is_novel, .. } = all[number]
-
-    // A file that's parted from its relative is spelled out again, which has to be a small cost.
-    // For an attempt, it may only come to a few bytes for each file in the group.
-    file_size = sketches[members[0]].size
-    is_full = if is_attempt {
-      size >= 4 * block_size and 16 * count >= file_size
-    } else {
-      size >= max(block_size, if is_novel { 0 } else { 16 * file_size }) or weight >= most_weight
-    }
-
-    if is_full and not numbers.is_empty() {
+    tie: Tie = if is_attempt { :attempt } else if is_novel { :novel } else { :relative }
+    if not numbers.is_empty() and capacity.is_full(load, tie, sketches[members[0]].size) {
       groups.push(group_of(numbers.take(), all, sketches, prints))
-      (size, count, weight) = (0, 0, 0)
+      load = Load {}
     }
 
     numbers.push(number)
-    count += members.size
-    weight += members.sum(member => sketches[member].weight())
-    size += members.sum(member => sketches[member].size)
+    load.file_count += members.size
+    load.size += members.sum(member => sketches[member].size)
+    load.weight += members.sum(member => sketches[member].weight())
   }
 
   if not numbers.is_empty() { groups.push(group_of(numbers, all, sketches, prints)) }

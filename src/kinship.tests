@@ -16,7 +16,7 @@ test "renamed programs are twins, whatever their length" (statement_count: u8) {
 test "the answers to an exercise are brought together, with the commonest one first" {
   // Three exercises, in order of their students.
   sketches = sketches_of(List.filled_by(3 * 70, i => answer(i % 3, 1 + i / 3)))
-  groups = groups_of(sketches, 1 << 30)
+  groups = groups_of(sketches, sizing.unlimited)
   expect groups.size == 1 and groups[0].members[..3] == [3, 4, 5]
   expect 8 * groups[0].novel < groups[0].size
 
@@ -26,13 +26,13 @@ test "the answers to an exercise are brought together, with the commonest one fi
 }
 
 test "unrelated files aren't alike" {
-  groups = groups_of(sketches_of(List.filled_by(70, i => answer(i, 0))), 1 << 30)
+  groups = groups_of(sketches_of(List.filled_by(70, i => answer(i, 0))), sizing.unlimited)
   expect 2 * groups[0].novel > groups[0].size
 }
 
 test "each file is in one group, with all its twins" (files: List<(u8, u8)>, block_size: u16) {
   sketches = sketches_of(files.map(((exercise, student)) => answer(exercise % 5, student % 8, 12)))
-  groups = groups_of(sketches, block_size % 2000)
+  groups = groups_of(sketches, Capacity { bytes: block_size % 2000 })
   expect groups.flat_map(group => copy group.members).sorted() == List.filled_by(files.size, i => i)
 
   var homes = Map<u64, Size>()
@@ -61,9 +61,9 @@ test "a relative always comes earlier" (files: List<List<u8>>) {
 
 test "of many twins, those that are spaced like another may be renamings" {
   sources = List.filled_by(6, i => concat([answer(1, 2), " ".repeat(min(i, 4))]))
-  expect groups_of(sketches_of(sources), 1 << 30)[0].kin.map(one => one.is_twin)
+  expect groups_of(sketches_of(sources), sizing.unlimited)[0].kin.map(one => one.is_twin)
     == [false, false, false, false, true, true]
-  expect groups_of(sketches_of(sources[..2]), 1 << 30)[0].kin.map(one => one.is_twin)
+  expect groups_of(sketches_of(sources[..2]), sizing.unlimited)[0].kin.map(one => one.is_twin)
     == [true, true]
 }
 
@@ -73,10 +73,10 @@ test "attempts are only parted where a group is several times the usual size" {
   for i in 0..4 * 59 { sources.push(concat([sources[i], "\nf({i});"])) }
   sketches = sketches_of(sources)
 
-  groups = groups_of(sketches, 20_000)
+  groups = groups_of(sketches, Capacity { bytes: 20_000 })
   expect groups.map(group => Set.of(group.members.map(member => member % 4)).size) == [1, 1, 1, 1]
   expect groups.all(group => group.kin[1..].all(kin => kin.base is not none))
-  expect groups_of(sketches, 2000).all(group => group.members.size < 60)
+  expect groups_of(sketches, Capacity { bytes: 2000 }).all(group => group.members.size < 60)
 }
 
 test "a shape is changed by any token, but not by renaming or by layout" {

@@ -11,46 +11,11 @@ import ./archive { Part }
 import ./attempts
 import ./block
 import ./kinship { Group, Sketch, smallest_twin }
+import ./sizing { Capacity, Sizes }
 import ./source { Source, contents_of }
 import ./stored_name { shared_depth }
 import ./unpacked { File }
 import ./v1/archive as v1
-
-pub data Sizes {
-  fewest_files: Size = 256,  // in a batch, unless it's the last
-  most_files: Size = 2048,
-  batch_bytes: Size = 8 << 20,  // the most that's packed on the spot
-
-  // These are for the files that are read again.
-  block_bytes: Size = 3 << 20,
-  unlike_bytes: Size = 16 << 20,
-
-  // A part that's smaller than this takes in the added files that are like no others.
-  spare_bytes: Size = 256 << 10,
-
-  // Files count as alike if there are enough to judge by, and no more than this share is novel.
-  fewest_alike: Size = 64,
-  novel_eighths: Size = 2,
-}
-
-// Packing takes some 50 bytes for each token of a part. A program has one to every five bytes or
-// so, but a table has far more, and its parts have to be smaller. Parts are limited by
-// `Sketch.weight`, which covers both tokens and bytes.
-fn Sizes.most_weight(self) -> Size { @unlike_bytes / kinship.bytes_per_token }
-
-// This leaves room for the last files that a group takes in.
-fn Sizes.group_weight(self) -> Size { @most_weight() / 2 }
-
-// Where a group of files is full.
-data Limits { bytes: Size, weight: Size }
-
-// Returns the limit that cuts `total` into equal pieces, each from `least` to twice that.
-fn evenly(total: Size, least: Size) -> Size { total / max(total / max(least, 1), 1) + 1 }
-
-fn Sizes.is_alike(self, group: Group) -> Bool {
-  max(group.members.size, group.lookalike_count) >= @fewest_alike
-    and 8 * group.novel <= @novel_eighths * group.size
-}
 
 // `origin` is what the archive was made from.
 pub data Packed { bytes: List<u8>, source_size: Int, origin: ProofOnly<Origin> }
@@ -87,15 +52,14 @@ pub inline fn pack<E: Copy>(
   claim if succeeds { result.has_its_files(names) }
 
   var surveys = cores.map(batches_of(names, sizes), batch => survey(batch, sizes, read))
-  limits = Limits { bytes: sizes.block_bytes, weight: sizes.group_weight() }
-  groups = regroup(unpacked_files(edit surveys), limits, sizes, read)
+  groups = regroup(unpacked_files(edit surveys), sizes.capacity(), sizes, read)
 
   var packed = List<PackedPart>()
   for survey in take surveys {
     if take survey.packed is some(part) { packed.push(part) }
   }
 
-  if packed.is_empty() and groups.size <= 1 and not groups.any(group => sizes.is_alike(group)) {
+  if packed.is_empty() and groups.size <= 1 and not groups.any(group => group.is_alike(sizes)) {
     return pack_whole(names, List.filled_by(names.size, index => Source.fetch(index, read)))
   }
 
@@ -103,22 +67,16 @@ pub inline fn pack<E: Copy>(
   pack_parts(names, packed)
 }
 
-// Packs just the files at these positions, for a part that's being added to. It's only cut once
-// it's too large to have been packed on the spot, and then evenly, or a full one would shed a scrap
-// at every add.
+// Packs just the files at these positions, for a part that's being added to.
 pub inline fn pack_some<E: Copy>(
   indexes: [Size],
   sizes: Sizes,
   read: concurrent fn(Size) -> List<u8> fails E,
 ) -> List<PackedPart> {
   sketches = cores.map(indexes, index => Sketch.of(read(index)))
-  size = sketches.sum(sketch => sketch.size)
-  limits = Limits {
-    bytes: evenly(size, if size <= sizes.batch_bytes { size } else { sizes.block_bytes }),
-    weight: evenly(sketches.sum(sketch => sketch.weight()), sizes.group_weight()),
-  }
-
-  pack_groups(regroup(Rest { indexes, sketches }, limits, sizes, read), sizes, read)
+  (size, weight) = (sketches.sum(sketch => sketch.size), sketches.sum(sketch => sketch.weight()))
+  capacity = sizes.capacity_after_add(size, weight)
+  pack_groups(regroup(Rest { indexes, sketches }, capacity, sizes, read), sizes, read)
 }
 
 inline fn pack_groups<E: Copy>(
@@ -205,7 +163,7 @@ fn pack_group(group: Group, take sources: List<Source>, sizes: Sizes) -> PackedP
   members = sources.map(one => one.index)
   contents = contents_of(sources)
   source_size = contents.sum(one => one.size)
-  bytes = if sizes.is_alike(group) {
+  bytes = if group.is_alike(sizes) {
     block.pack(contents, group.kin)
   } else {
     v1.pack(named(contents, _ => []))
@@ -239,11 +197,11 @@ inline fn survey<E>(batch: Batch, sizes: Sizes, read: fn(Size) -> List<u8> fails
 }
 
 fn pack_if_alike(sketches: [Sketch], take sources: List<Source>, sizes: Sizes) -> PackedPart? {
-  [group] = kinship.groups_of(sketches, Size.largest()) else panic("they all fit in one")
+  [group] = kinship.groups_of(sketches, sizing.unlimited) else panic("they all fit in one")
 
   // What's novel here may have relatives in other batches, so there mustn't be much of it.
-  if not sizes.is_alike(group) or 8 * group.novel > group.size { return none }
-  if group.weight > sizes.most_weight() { return none }
+  if not group.is_alike(sizes) or 8 * group.novel > group.size { return none }
+  if sizes.is_too_heavy(group.weight) { return none }
 
   var left = List<Source?>()
   for one in take sources { left.push(one) }
@@ -273,28 +231,28 @@ fn unpacked_files(edit surveys: [Survey]) -> Rest {
 // are twins.
 inline fn regroup<E: Copy>(
   take rest: Rest,
-  limits: Limits,
+  capacity: Capacity,
   sizes: Sizes,
   read: concurrent fn(Size) -> List<u8> fails E,
 ) -> List<Group> {
-  var groups = kinship.groups_of(rest.sketches, limits.bytes, limits.weight)
-  doubtful = crowded_twins(groups, rest.sketches, limits)
+  var groups = kinship.groups_of(rest.sketches, capacity)
+  doubtful = crowded_twins(groups, rest.sketches, capacity)
   if not doubtful.is_empty() {
     indexes = doubtful.map(member => rest.indexes[member])
     for at, shape in cores.map(indexes, index => kinship.shape_of(read(index))) {
       rest.sketches[doubtful[at]].shape = shape
     }
 
-    groups = kinship.groups_of(rest.sketches, limits.bytes, limits.weight)
+    groups = kinship.groups_of(rest.sketches, capacity)
   }
 
   parts_of(groups, rest.indexes, sizes)
 }
 
-fn crowded_twins(groups: [Group], sketches: [Sketch], limits: Limits) -> List<Size> {
+fn crowded_twins(groups: [Group], sketches: [Sketch], capacity: Capacity) -> List<Size> {
   prints = kinship.print_counts(sketches)
   groups
-    .filter(group => group.weight > limits.weight)
+    .filter(group => group.weight > capacity.weight)
     .flat_map(group => group.members.filter(member => prints.get(sketches[member].print) != 1))
 }
 
@@ -303,20 +261,20 @@ fn parts_of(found: [Group], indexes: [Size], sizes: Sizes) -> List<Group> {
   var groups = List<Group>(), unlike = Group {}
   for group in found {
     members = group.members.map(member => indexes[member])
-    if sizes.is_alike(group) {
+    if group.is_alike(sizes) {
       groups.push(Group { ..group, members })
       continue
     }
 
     // The first format finds short matches too, which are all the more for a larger part.
-    if not unlike.members.is_empty() and unlike.weight + group.weight > sizes.most_weight() {
+    if not unlike.members.is_empty() and sizes.is_too_heavy(unlike.weight + group.weight) {
       groups.push(take_all(edit unlike))
     }
 
     unlike.members.extend(members)
     unlike.size += group.size
     unlike.weight += group.weight
-    if unlike.size >= sizes.unlike_bytes { groups.push(take_all(edit unlike)) }
+    if sizes.fills_unlike_part(unlike.size) { groups.push(take_all(edit unlike)) }
   }
 
   if not unlike.members.is_empty() { groups.push(take_all(edit unlike)) }
