@@ -1,19 +1,19 @@
 // Packs files on all cores, with only a few blocks' worth of them in memory at a time.
 //
-// The files are read in batches, in order. A batch that's a set of answers to the same exercises is
-// packed on the spot. The others are only sketched, and are read again once the sketches have shown
-// which files belong together. So is a batch that turns out to have a twin or an attempt in
-// another.
+// The files are read in batches, in order (batches). A batch that's a set of answers to the same
+// exercises is packed on the spot. The others are only sketched, and are read again once the
+// sketches have shown which files belong together (grouping). So is a batch that turns out to have
+// a twin or an attempt in another.
 //
 // A block's quick coding relies on its files being alike, so any others get the first format's.
 import cores
 import ./archive { Part }
-import ./attempts
+import ./batches { Batch, batches_of }
 import ./block
-import ./kinship { Group, Sketch, smallest_twin }
-import ./sizing { Capacity, Sizes }
+import ./grouping { Pending, regroup }
+import ./kinship { Group, Sketch }
+import ./sizing { Sizes }
 import ./source { Source, contents_of }
-import ./stored_name { shared_depth }
 import ./unpacked { File }
 import ./v1/archive as v1
 
@@ -52,7 +52,8 @@ pub inline fn pack<E: Copy>(
   claim if succeeds { result.has_its_files(names) }
 
   var surveys = cores.map(batches_of(names, sizes), batch => survey(batch, sizes, read))
-  groups = regroup(unpacked_files(edit surveys), sizes.capacity(), sizes, read)
+  drop_blocks_with_kin(edit surveys)
+  groups = regroup(take_pending(edit surveys), sizes.capacity(), sizes, read)
 
   var packed = List<PackedPart>()
   for survey in take surveys {
@@ -76,7 +77,7 @@ pub inline fn pack_some<E: Copy>(
   sketches = cores.map(indexes, index => Sketch.of(read(index)))
   (size, weight) = (sketches.sum(sketch => sketch.size), sketches.sum(sketch => sketch.weight()))
   capacity = sizes.capacity_after_add(size, weight)
-  pack_groups(regroup(Rest { indexes, sketches }, capacity, sizes, read), sizes, read)
+  pack_groups(regroup(Pending { indexes, sketches }, capacity, sizes, read), sizes, read)
 }
 
 inline fn pack_groups<E: Copy>(
@@ -89,12 +90,13 @@ inline fn pack_groups<E: Copy>(
   })
 }
 
+// Makes an archive that's all in the first format.
 fn pack_whole(names: [List<u8>], take sources: List<Source>) -> Packed {
   proved require sources.size == names.size and every index, one in sources { one.index == index }
   claim result.has_its_files(names)
 
   spec fetched = sources
-  files = named(contents_of(sources), index => copy names[index])
+  files = with_names(contents_of(sources), index => copy names[index])
   Packed {
     bytes: v1.pack(files),
     source_size: files.sum(file => file.contents.size),
@@ -102,12 +104,13 @@ fn pack_whole(names: [List<u8>], take sources: List<Source>) -> Packed {
   }
 }
 
-inline fn named(take contents: List<List<u8>>, name_of: fn(Size) -> List<u8>) -> List<File> {
+inline fn with_names(take contents: List<List<u8>>, name_of: fn(Size) -> List<u8>) -> List<File> {
   var files = List<File>()
   for index, bytes in take contents { files.push(File { name: name_of(index), contents: bytes }) }
   files
 }
 
+// Makes an archive of these parts.
 fn pack_parts(names: [List<u8>], take packed: List<PackedPart>) -> Packed {
   claim result.has_its_files(names)
 
@@ -120,25 +123,6 @@ fn pack_parts(names: [List<u8>], take packed: List<PackedPart>) -> Packed {
     source_size,
     origin: proof_only(:parts(made, parts)),
   }
-}
-
-// A batch is `is_whole` if both its ends are where one folder gives way to another.
-data Batch { start: Size, end: Size, is_whole: Bool }
-
-// A batch ends where its next name shares fewer folders with the last than the names in it do.
-fn batches_of(names: [List<u8>], sizes: Sizes) -> List<Batch> {
-  var batches = List<Batch>(), start: Size = 0, deepest = 0, has_whole_start = true
-  for end in 1..=names.size {
-    depth = if end < names.size { shared_depth(names[end - 1], names[end]) } else { -1 }
-    is_whole = depth < 0 or (depth < deepest and end - start >= sizes.fewest_files)
-    deepest = max(deepest, depth)
-    if is_whole or end - start >= sizes.most_files {
-      batches.push(Batch { start, end, is_whole: is_whole and has_whole_start })
-      (start, deepest, has_whole_start) = (end, 0, is_whole)
-    }
-  }
-
-  batches
 }
 
 pub type PackedPart { pub readonly part: Part, source_size: Int, sources: ProofOnly<List<Source>> }
@@ -166,12 +150,13 @@ fn pack_group(group: Group, take sources: List<Source>, sizes: Sizes) -> PackedP
   bytes = if group.is_alike(sizes) {
     block.pack(contents, group.kin)
   } else {
-    v1.pack(named(contents, _ => []))
+    v1.pack(with_names(contents, _ => []))
   }
 
   PackedPart { part: Part { members, block: bytes }, source_size, sources: proof_only(fetched) }
 }
 
+// What reading a batch has given: its files' sketches, and its block if it was packed on the spot.
 data Survey { start: Size, sketches: List<Sketch>, packed: PackedPart? = none }
 
 inline fn survey<E>(batch: Batch, sizes: Sizes, read: fn(Size) -> List<u8> fails E) -> Survey {
@@ -209,105 +194,21 @@ fn pack_if_alike(sketches: [Sketch], take sources: List<Source>, sizes: Sizes) -
   pack_group(group, ordered, sizes)
 }
 
-// Some files' positions among the names, and their sketches.
-data Rest { indexes: List<Size> = [], sketches: List<Sketch> = [] }
+// Drops the block of each batch that has a twin or an attempt in another, so that they can meet.
+fn drop_blocks_with_kin(edit surveys: [Survey]) {
+  for number, has_kin in batches.kin_elsewhere(surveys.map(survey => survey.sketches[..])) {
+    if has_kin { surveys[number].packed = none }
+  }
+}
 
-// Drops the block of each batch that has a twin or an attempt in another, and returns the files
-// that have none.
-fn unpacked_files(edit surveys: [Survey]) -> Rest {
-  has_kin_elsewhere = kin_elsewhere(surveys)
-  var rest = Rest {}
-  for number, edit survey in surveys {
-    if has_kin_elsewhere[number] { survey.packed = none }
+// Returns the files of the batches that have no block, and takes their sketches.
+fn take_pending(edit surveys: [Survey]) -> Pending {
+  var pending = Pending {}
+  for edit survey in surveys {
     if survey.packed is not none { continue }
-    rest.indexes.append(List.filled_by(survey.sketches.size, offset => survey.start + offset))
-    rest.sketches.append(survey.sketches.take())
+    pending.indexes.append(List.filled_by(survey.sketches.size, offset => survey.start + offset))
+    pending.sketches.append(survey.sketches.take())
   }
 
-  rest
-}
-
-// Twins are never parted, so where they make a group too large, they're read to see if they really
-// are twins.
-inline fn regroup<E: Copy>(
-  take rest: Rest,
-  capacity: Capacity,
-  sizes: Sizes,
-  read: concurrent fn(Size) -> List<u8> fails E,
-) -> List<Group> {
-  var groups = kinship.groups_of(rest.sketches, capacity)
-  doubtful = crowded_twins(groups, rest.sketches, capacity)
-  if not doubtful.is_empty() {
-    indexes = doubtful.map(member => rest.indexes[member])
-    for at, shape in cores.map(indexes, index => kinship.shape_of(read(index))) {
-      rest.sketches[doubtful[at]].shape = shape
-    }
-
-    groups = kinship.groups_of(rest.sketches, capacity)
-  }
-
-  parts_of(groups, rest.indexes, sizes)
-}
-
-fn crowded_twins(groups: [Group], sketches: [Sketch], capacity: Capacity) -> List<Size> {
-  prints = kinship.print_counts(sketches)
-  groups
-    .filter(group => group.weight > capacity.weight)
-    .flat_map(group => group.members.filter(member => prints.get(sketches[member].print) != 1))
-}
-
-// Merges the groups that aren't alike, and gives each member as its position among the names.
-fn parts_of(found: [Group], indexes: [Size], sizes: Sizes) -> List<Group> {
-  var groups = List<Group>(), unlike = Group {}
-  for group in found {
-    members = group.members.map(member => indexes[member])
-    if group.is_alike(sizes) {
-      groups.push(Group { ..group, members })
-      continue
-    }
-
-    // The first format finds short matches too, which are all the more for a larger part.
-    if not unlike.members.is_empty() and sizes.is_too_heavy(unlike.weight + group.weight) {
-      groups.push(take_all(edit unlike))
-    }
-
-    unlike.members.extend(members)
-    unlike.size += group.size
-    unlike.weight += group.weight
-    if sizes.fills_unlike_part(unlike.size) { groups.push(take_all(edit unlike)) }
-  }
-
-  if not unlike.members.is_empty() { groups.push(take_all(edit unlike)) }
-  groups
-}
-
-// Returns whether each batch has a twin or an attempt in another.
-fn kin_elsewhere(surveys: [Survey]) -> List<Bool> {
-  var pairs = Set<(Size, Size)>(), homes = Map<u64, Size>()
-  var lines = List<attempts.Lines>(), numbers = List<Size>()
-  for number, survey in surveys {
-    for sketch in survey.sketches {
-      lines.push(sketch.lines)
-      numbers.push(number)
-      if sketch.size >= smallest_twin {
-        pairs.add((homes.get_or_insert(sketch.print, number), number))
-      }
-    }
-  }
-
-  for file, links in attempts.earlier_links(lines) {
-    for link in links { pairs.add((numbers[link.file], numbers[file])) }
-  }
-
-  var found = List.filled(surveys.size, false)
-  for (one, other) in pairs {
-    if one != other { (found[one], found[other]) = (true, true) }
-  }
-
-  found
-}
-
-fn take_all(edit unlike: Group) -> Group {
-  Group { members, size, weight, .. } = replace(edit unlike, Group {})
-  Group { members: members.sorted(), size, novel: size, weight }
+  pending
 }

@@ -22,13 +22,6 @@ fn members_of(files: [File], sizes: Sizes) -> List<List<Size>> {
   })
 }
 
-test "batches end between folders where they can" {
-  names = ["a/1", "b/1", "b/2", "c/x/1", "c/y/1", "d", "e", "f", "g", "h", "i"]
-  expect batches_of(names.map(name => copy name.bytes), Sizes { ..small, most_files: 4 })
-      .map(batch => (batch.end, batch.is_whole))
-    == [(3, true), (5, true), (9, false), (11, false)]
-}
-
 test "each exercise is a block, if it has a folder" {
   parts = members_of(exercise(1) + exercise(2), small)
   expect parts == [0, 64].map(start => List.filled_by(64, i => Size(start + i)))
