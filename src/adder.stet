@@ -5,13 +5,13 @@
 // kept as they are. To keep versions, the parts that have the folder's names are decoded once
 // before that, to see which files are new.
 import cores
-import ./archive { Archive, Part }
+import ./archive { Archive }
 import ./audit
 import ./budget { Budget }
 import ./damage { Damage }
 import ./homes { Likeness, Newcomers }
 import ./merger { Merged }
-import ./packer
+import ./repacker { Job, Repacker }
 import ./sizing { Sizes }
 import ./stored_name { is_folder }
 import ./versions { Histories, Pair, Version }
@@ -45,19 +45,20 @@ pub inline fn add<E: Copy>(
     Newcomers.of(cores.map(merged.fresh, place => homes.sketch_of(read(merged.names[place]))))
   successors = successors_of(merged, new_versions)
   parts = List.filled_by(opened.part_count(), part => Size(part))
-  surveys = map_within(opened, parts, (part, room) => {
+  surveys = opened.map_within(parts, (part, room) => {
     survey(opened, part, room, merged, newcomers, successors, read)
   })
 
   clashes = merged.clashes + surveys.flat_map(one => copy one.clashes)
   if clashes.min() is some(name) { fail Clash { name } }
 
+  repacker = Repacker { opened, merged, sizes }
   bytes = if merged.fresh.is_empty() {
     none
   } else if parts.size <= 1 {
-    some(repack_all(opened, merged, sizes, read))
+    some(repacker.repack_all(read))
   } else {
-    some(repack_some(opened, merged, jobs_of(merged, newcomers, surveys, sizes), sizes, read))
+    some(repacker.repack_some(jobs_of(merged, newcomers, surveys, sizes), read))
   }
 
   if bytes is some(after) and not audit.keeps_files(after, opened) {
@@ -109,7 +110,7 @@ inline fn same_among<E: Copy>(
     stored.members.any(index => by_stored.has(index))
   })
 
-  found = map_within(opened, parts, (part, room) => {
+  found = opened.map_within(parts, (part, room) => {
     var same = List<Pair>()
     opened.each_file(part, room, (index, contents) => {
       for pair in by_stored.get(index) else return {
@@ -121,20 +122,6 @@ inline fn same_among<E: Copy>(
   })
 
   Set.of(found.flatten())
-}
-
-// Calls `work` with each item and its room, on all cores. As in `Archive.map_parts`, what outgrows
-// its share is done again alone. But this work may read files.
-inline fn map_within<T, R: Copy + Owned, E: Copy>(
-  opened: Archive,
-  items: [T],
-  work: concurrent fn(T, Budget) -> R fails E | Damage,
-) -> List<R> {
-  found = cores.map(items, item => some(work(item, opened.share)) catch Damage(:too_large) { none })
-
-  var all = List<R>()
-  for number, one in take found { all.push(one else work(items[number], opened.room)) }
-  all
 }
 
 // For some of the archive's files, which of the new ones are their next versions.
@@ -182,9 +169,6 @@ inline fn survey<E>(
   found
 }
 
-// Some new files, by their places among the merged names, and any part to pack them with.
-data Job { part: Size?, fresh: List<Size> = [], fresh_size: Int = 0 }
-
 // Files with no home stay together. They join the smallest part if it's small, so that adds of a
 // few files don't each leave a part of their own.
 fn jobs_of(merged: Merged, newcomers: Newcomers, surveys: [Survey], sizes: Sizes) -> List<Job> {
@@ -201,74 +185,4 @@ fn jobs_of(merged: Merged, newcomers: Newcomers, surveys: [Survey], sizes: Sizes
   jobs.filter(job => {
     not job.fresh.is_empty() or (job.part is some(part) and surveys[part].loses_a_folder)
   })
-}
-
-// Returns the contents of a part's files, by their places among the merged names. It fails unless
-// there's room to hold them all, and to pack them again.
-fn files_of(opened: Archive, part: Size, room: Budget, merged: Merged) -> Map<Size, List<u8>> {
-  var held = Map<Size, List<u8>>(), left = room
-  opened.each_file(part, room.share(budget.packing_factor), (index, contents) => {
-    left = left.after(1, budget.per_held_file).after(contents.size, budget.per_held_byte)
-    if merged.places[index] is some(place) { held[place] = copy contents }
-  })
-
-  held
-}
-
-// An archive of one part has nothing to keep, so it becomes just what `pack` would write.
-inline fn repack_all<E: Copy>(
-  opened: Archive,
-  merged: Merged,
-  sizes: Sizes,
-  read: concurrent fn([u8]) -> List<u8> fails E,
-) -> List<u8> {
-  held = if opened.part_count() == 0 { Map() } else { files_of(opened, 0, opened.room, merged) }
-  packer.pack(
-    merged.names,
-    sizes,
-    place => copy held.get(place) else read(merged.names[place]),
-  ).bytes
-}
-
-inline fn repack_some<E: Copy>(
-  opened: Archive,
-  merged: Merged,
-  jobs: [Job],
-  sizes: Sizes,
-  read: concurrent fn([u8]) -> List<u8> fails E,
-) -> List<u8> {
-  var parts = List<Part>()
-  repacked = Set.of(jobs.filter_map(job => job.part))
-  for number, stored in opened.stored_parts() {
-    if repacked.has(number) { continue }
-    members = stored.members.map(index => merged.places[index] else panic("it loses no folder"))
-    parts.push(Part { members, block: stored.block })
-  }
-
-  // Small jobs each have a core, and a large one has them all.
-  small = jobs.filter(job => job.fresh_size <= sizes.batch_bytes)
-  parts.append(
-    map_within(opened, small, (job, room) => repack(opened, job, room, merged, sizes, read))
-      .flatten()
-  )
-  for job in jobs.filter(job => job.fresh_size > sizes.batch_bytes) {
-    parts.append(repack(opened, job, opened.room, merged, sizes, read))
-  }
-
-  archive.assemble(merged.names, parts)
-}
-
-inline fn repack<E: Copy>(
-  opened: Archive,
-  job: Job,
-  room: Budget,
-  merged: Merged,
-  sizes: Sizes,
-  read: concurrent fn([u8]) -> List<u8> fails E,
-) -> List<Part> {
-  held = if job.part is some(part) { files_of(opened, part, room, merged) } else { Map() }
-  places = (held.keys() + job.fresh).sorted()
-  packer
-    .pack_some(places, sizes, place => copy held.get(place) else read(merged.names[place]))
-    .map(packed => packed.part)
 }

@@ -9,6 +9,7 @@
 // pack better in the first format, so in place of a block a part may have an archive in that, whose
 // files have empty names. If they're all in one such part, the whole archive is in the first
 // format.
+import cores
 import crc
 import cursor { Cursor }
 import leb128
@@ -234,6 +235,20 @@ pub inline fn Archive.map_parts<R: Owned>(
 
   var all = List<R>()
   for part, one in take found { all.push(one else read(part, @room)) }
+  all
+}
+
+// Calls `work` with each item and its room, on all cores. As in `map_parts`, what outgrows its
+// share is done again alone. But this work may read files.
+pub inline fn Archive.map_within<T, R: Copy + Owned, E: Copy>(
+  self,
+  items: [T],
+  work: concurrent fn(T, Budget) -> R fails E | Damage,
+) -> List<R> {
+  found = cores.map(items, item => some(work(item, @share)) catch Damage(:too_large) { none })
+
+  var all = List<R>()
+  for number, one in take found { all.push(one else work(items[number], @room)) }
   all
 }
 
