@@ -1,9 +1,9 @@
 // Adds a folder's files to an archive, and gives the bytes of the new one.
 //
-// Every part is decoded once, a file at a time, to look for damage, for clashes and for relatives
-// of the new files. Only the parts that gain or lose something are packed again. The others are
-// kept as they are. To keep versions, the parts that have the folder's names are decoded once
-// before that, to see which files are new.
+// An add first plans which names to store. To keep versions, that decodes the parts that have the
+// folder's names, to see which files have changed. Then every part is decoded once, a file at a
+// time, to look for damage, for clashes and for relatives of the new files. That shows which parts
+// have to be packed again.
 import cores
 import ./archive { Archive }
 import ./audit
@@ -14,11 +14,14 @@ import ./merger { Merged }
 import ./repacker { Job, Repacker }
 import ./sizing { Sizes }
 import ./stored_name { is_folder }
-import ./versions { Histories, Pair, Version }
+import ./versions { Histories, Pair, Plan, Version }
 
 // The archive has this name with other bytes, or as a folder's where the new one is a file's, or
 // the other way around.
 pub data Clash { name: List<u8> }
+
+// What to make of a file whose name the archive has with other bytes.
+pub type IfChanged = clash | new_version
 
 // There are no `bytes` if nothing is new. Folders aren't counted.
 pub data Added {
@@ -28,64 +31,39 @@ pub data Added {
   versions: List<Version> = [],  // which are among the files that are counted
 }
 
-// `read` returns the contents of one of the `given` names. Some may be those of `new_versions`.
+// `read` returns the contents of one of the `given` names.
 pub inline fn add<E: Copy>(
   opened: Archive,
   given: [List<u8>],
+  if_changed: IfChanged,
   sizes: Sizes = Sizes {},
-  new_versions: [Version] = [],
   read: concurrent fn([u8]) -> List<u8> fails E,
 ) -> Added {
   // The archive may be the only copy, so no other is returned until it's been seen to have its
   // files.
   claim if succeeds and result.bytes is some(made) { audit.keeps_files(made, opened) }
 
-  merged = merger.merge(names_of(opened), given.map(name => name[..]))
-  newcomers =
-    Newcomers.of(cores.map(merged.fresh, place => homes.sketch_of(read(merged.names[place]))))
-  successors = successors_of(merged, new_versions)
-  parts = List.filled_by(opened.part_count(), part => Size(part))
-  surveys = opened.map_within(parts, (part, room) => {
-    survey(opened, part, room, merged, newcomers, successors, read)
-  })
-
-  clashes = merged.clashes + surveys.flat_map(one => copy one.clashes)
-  if clashes.min() is some(name) { fail Clash { name } }
-
-  repacker = Repacker { opened, merged, sizes }
-  bytes = if merged.fresh.is_empty() {
-    none
-  } else if parts.size <= 1 {
-    some(repacker.repack_all(read))
-  } else {
-    some(repacker.repack_some(jobs_of(merged, newcomers, surveys, sizes), read))
+  had = names_of(opened)
+  plan = match if_changed {
+    :clash => Plan { names: given }
+    :new_version => plan_versions(opened, had, given, read)
   }
 
+  merged = merger.merge(had, plan.names.map(name => name[..]))
+  sources = Map.of(plan.versions, version => (copy version.name, copy version.source))
+  bytes =
+    with_new_files(opened, merged, plan.versions, sizes, name => read(sources.get(name) else name))
   if bytes is some(after) and not audit.keeps_files(after, opened) {
     panic("an add would lose or change a file")
   }
 
+  // A file that's there already was either left out of the plan, or found by the merge.
   Added {
     bytes,
     file_count: merged.fresh.count(place => not is_folder(merged.names[place])),
-    repeated_count: merged.is_repeated.count(is_repeated => is_repeated),
+    repeated_count: plan.repeated_count + merged.is_repeated.count(is_repeated => is_repeated),
+    versions: plan.versions,
   }
-}
-
-// As `add`, but a file that differs from its latest version is stored as a new one.
-pub inline fn add_versions<E: Copy>(
-  opened: Archive,
-  given: [List<u8>],
-  sizes: Sizes = Sizes {},
-  read: concurrent fn([u8]) -> List<u8> fails E,
-) -> Added {
-  claim if succeeds and result.bytes is some(made) { audit.keeps_files(made, opened) }
-
-  histories = Histories.of(names_of(opened), given)
-  plan = histories.plan(given, same_among(histories.pairs(), opened, file => read(given[file])))
-  sources = Map.of(plan.versions, version => (copy version.name, copy version.source))
-  added = add(opened, plan.names, sizes, plan.versions, name => read(sources.get(name) else name))
-  Added { ..added, repeated_count: plan.repeated_count, versions: plan.versions }
 }
 
 // It fails unless there's room to work with the names, and they could be unpacked.
@@ -96,6 +74,17 @@ fn names_of(opened: Archive) -> List<[u8]> {
     .after(had.sum(name => name.size), budget.per_held_byte)
   if not stored_name.can_be_unpacked(had) { fail Damage.bad_name }
   had
+}
+
+// Compares the `given` files with what the archive `had`, and plans a version of each that differs.
+inline fn plan_versions<E: Copy>(
+  opened: Archive,
+  had: [[u8]],
+  given: [List<u8>],
+  read: concurrent fn([u8]) -> List<u8> fails E,
+) -> Plan {
+  histories = Histories.of(had, given)
+  histories.plan(given, same_among(histories.pairs(), opened, file => read(given[file])))
 }
 
 // Returns the pairs whose files have the same bytes.
@@ -122,6 +111,32 @@ inline fn same_among<E: Copy>(
   })
 
   Set.of(found.flatten())
+}
+
+// Returns an archive with the merged names, or none if none of them is new. `read` returns the
+// contents that are to be stored under one.
+inline fn with_new_files<E: Copy>(
+  opened: Archive,
+  merged: Merged,
+  new_versions: [Version],
+  sizes: Sizes,
+  read: concurrent fn([u8]) -> List<u8> fails E,
+) -> List<u8>? {
+  newcomers =
+    Newcomers.of(cores.map(merged.fresh, place => homes.sketch_of(read(merged.names[place]))))
+  successors = successors_of(merged, new_versions)
+  parts = List.filled_by(opened.part_count(), part => Size(part))
+  surveys = opened.map_within(parts, (part, room) => {
+    survey(opened, part, room, merged, newcomers, successors, read)
+  })
+
+  clashes = merged.clashes + surveys.flat_map(one => copy one.clashes)
+  if clashes.min() is some(name) { fail Clash { name } }
+  if merged.fresh.is_empty() { return none }
+
+  repacker = Repacker { opened, merged, sizes }
+  if parts.size <= 1 { return repacker.repack_all(read) }
+  repacker.repack_some(jobs_of(merged, newcomers, surveys, sizes), read)
 }
 
 // For some of the archive's files, which of the new ones are their next versions.

@@ -6,6 +6,13 @@ import ./unpacked { File }
 // With these, a folder of 64 answers is a part.
 const small = Sizes { fewest_files: 2, most_files: 100, block_bytes: 20_000, spare_bytes: 2000 }
 
+fn add_to(opened: Archive, files: [File], if_changed: IfChanged, sizes: Sizes) -> Added {
+  contents = Map.of(files, one => (copy one.name, copy one.contents))
+  add(opened, contents.keys(), if_changed, sizes, name => {
+    copy contents.get(name) else panic("it was given")
+  })
+}
+
 fn add_files(
   bytes: [u8],
   files: [File],
@@ -13,10 +20,7 @@ fn add_files(
   room: Budget = budget.unlimited,
   core_count: Size = 1,
 ) -> Added {
-  contents = Map.of(files, one => (copy one.name, copy one.contents))
-  add(archive.open(bytes, room, core_count), contents.keys(), sizes, name => {
-    copy contents.get(name) else panic("it was given")
-  })
+  add_to(archive.open(bytes, room, core_count), files, :clash, sizes)
 }
 
 fn with_files(bytes: [u8], files: [File], sizes: Sizes = small) -> List<u8> {
@@ -24,10 +28,7 @@ fn with_files(bytes: [u8], files: [File], sizes: Sizes = small) -> List<u8> {
 }
 
 fn add_as_versions(bytes: [u8], files: [File], sizes: Sizes = small) -> Added {
-  contents = Map.of(files, one => (copy one.name, copy one.contents))
-  add_versions(archive.open(bytes), contents.keys(), sizes, name => {
-    copy contents.get(name) else panic("it was given")
-  })
+  add_to(archive.open(bytes), files, :new_version, sizes)
 }
 
 fn blocks_in(bytes: [u8]) -> List<List<u8>> {

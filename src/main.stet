@@ -7,7 +7,7 @@ import io
 import runtime
 import system
 import unix { FileControl }
-import ./adder { Added, Clash }
+import ./adder { Added, Clash, IfChanged }
 import ./archive { Archive }
 import ./budget { Budget }
 import ./bulk_write
@@ -63,6 +63,10 @@ data Adding {
   versions: Bool,  // store a file that has changed as a new version: NAME~2, NAME~3 and so on
 }
 
+fn Adding.if_changed(self) -> IfChanged {
+  if @versions { :new_version } else { :clash }
+}
+
 Options is cli.Cli { command as "COMMAND" }
 
 fn pack(folder: Path, archive_path: Path) {
@@ -115,11 +119,7 @@ fn add(archive_path: Path, folder: Path, adding: Adding, room: Budget) {
 
     live.with_view(folder, room.share(budget.read_ahead_share), view => {
       with_opened(archive_path, bytes, room, opened => {
-        added = if adding.versions {
-          adder.add_versions(opened, view.names, name => view.read(name))
-        } else {
-          adder.add(opened, view.names, name => view.read(name))
-        }
+        added = adder.add(opened, view.names, adding.if_changed(), name => view.read(name))
       })
     })
 
