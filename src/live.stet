@@ -19,9 +19,13 @@ pub fn View.read(self, name: [u8]) -> List<u8> {
   folders.read_if_there(@folder, name) else fail Gone { name }
 }
 
-// Calls `work` until none of the files that it wants has gone. That ends, since each view has fewer
-// files than the last. Those that come meanwhile are left for the next add.
-pub inline fn with_view<E>(folder: Path, room: Budget, work: fn(View) fails E | Gone) {
+// Calls `work` until none of the files that it wants has gone, and returns its answer. That ends,
+// since each view has fewer files than the last. Those that come meanwhile wait for the next add.
+pub inline fn with_view<R: Owned, E>(
+  folder: Path,
+  room: Budget,
+  work: fn(View) -> R fails E | Gone,
+) -> R {
   var view = View { folder, names: folders.list(folder, :leave_out) }, restarts = 0
   loop {
     return work(view) catch Gone(gone) {

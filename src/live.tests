@@ -10,12 +10,12 @@ fn tries_within(room: Budget) -> Int {
   for i in 0..20 { Fs.files["live/{i}.tmp"] = copy "x".repeat(1000).bytes }
   Fs.files["live/steady"] = ['y']
 
-  var tries = 0, contents = List<List<u8>>()
-  with_view("live", room, view => {
+  var tries = 0
+  contents = with_view("live", room, view => {
     io.remove("live/{tries}.tmp")
     io.save("live/{tries}.late", "z")
     tries += 1
-    contents = view.names.map(name => view.read(name))
+    view.names.map(name => view.read(name))
   })
 
   expect contents.last() == "y".bytes

@@ -13,10 +13,10 @@ import ./budget { Budget }
 import ./bulk_write
 import ./damage { Damage }
 import ./folders
-import ./live
+import ./live { View }
 import ./packer
 import ./reports
-import ./turns
+import ./turns { Turn }
 
 // It only writes to the disk by saving a new file, building a new folder or updating an archive.
 // The two functions of bulk_write have claims of their own.
@@ -35,9 +35,10 @@ claim never uses files except [
 ]
 
 // Only `add` replaces a file, or locks one.
-claim never uses io.update except [turns.update]
-claim never uses io.open_to_write except [turns.update]
-claim never uses turns.update except [add]
+claim never uses io.update except [Turn.finish]
+claim never uses io.open_to_write except [turns.wait_for]
+claim never uses Turn.finish except [add]
+claim never uses turns.wait_for except [add]
 
 // A folder that's there already is never replaced.
 claim before file_trees.save_tree_with(_, options, _) { not options.replace_target }
@@ -88,50 +89,56 @@ fn memory_budget() -> Budget {
   Budget.of(limit / 2)
 }
 
-fn with_archive<E>(path: Path, room: Budget, use: fn(Archive) fails E | Damage) {
-  with_opened(path, io.read(path), room, use)
+fn open(bytes: [u8], room: Budget) -> Archive { archive.open(bytes, room, cores.count()) }
+
+fn damage_error(path: Path, damage: Damage) -> error.Error {
+  if damage == :too_large {
+    error.other("{path} stands for more than may fit in memory. To try anyway, use --no-limit")
+  } else {
+    error.other("{path} isn't a sound archive: {damage.message}")
+  }
+}
+
+fn clash_error(clash: Clash) -> error.Error {
+  name = system.unquoted_line(system.decode_file_name(clash.name))
+  error.other("{name} differs from what's in the archive")
 }
 
 // An archive's parts are only decoded as they're used, so damage may come to light at any point.
-fn with_opened<E>(path: Path, bytes: [u8], room: Budget, use: fn(Archive) fails E | Damage) {
-  use(archive.open(bytes, room, cores.count())) catch Damage(damage) {
-    if damage == :too_large {
-      fail error.other(
-        "{path} stands for more than may fit in memory. To try anyway, use --no-limit"
-      )
-    }
-
-    fail error.other("{path} isn't a sound archive: {damage.message}")
-  }
+fn with_archive<E>(path: Path, room: Budget, use: fn(Archive) fails E | Damage) {
+  use(open(io.read(path), room)) catch Damage(damage) { fail damage_error(path, damage) }
 }
 
-fn add(archive_path: Path, folder: Path, adding: Adding, room: Budget) {
-  // The archive is the one thing that's replaced.
-  claim before turns.update(updated, _) { updated == archive_path }
+fn add(archive_path: Path, folder: Path, if_changed: IfChanged, room: Budget) {
+  // The archive is the one thing that's locked or replaced.
+  claim before turns.wait_for(path) { path == archive_path }
+  claim before Turn.finish(turn, _) { turn.path == archive_path }
 
   // An add that's refused prints nothing.
-  claim before Console.print(_) { turns.update returned _ }
+  claim before Console.print(_) { Turn.finish returned _ }
   claim never uses Stdout except [Console.print]
 
-  var added = Added {}
-  turns.update(archive_path, bytes => {
-    if io.is_within(archive_path, folder) { fail error.other("{folder} holds the archive itself") }
+  turn = turns.wait_for(archive_path)
+  if io.is_within(archive_path, folder) { fail error.other("{folder} holds the archive itself") }
 
-    live.with_view(folder, room.share(budget.read_ahead_share), view => {
-      with_opened(archive_path, bytes, room, opened => {
-        added = adder.add(opened, view.names, adding.if_changed(), name => view.read(name))
-      })
-    })
-
-    added.bytes.take()
-  }) catch Clash(clash) {
-    name = system.unquoted_line(system.decode_file_name(clash.name))
-    fail error.other("{name} differs from what's in the archive")
-  }
+  read_ahead = room.share(budget.read_ahead_share)
+  added = live.with_view(folder, read_ahead, view => add_view(turn, view, if_changed, room))
+  turn.finish(added.bytes)
 
   for version in added.versions { Console.print(reports.version_line(version)) }
   files = added.file_count.with_noun("file", "files")
   Console.print("added {files}, {added.repeated_count.with_commas()} already there")
+}
+
+// Works out the archive that has the files in `view` as well. Nothing is saved yet.
+fn add_view(turn: Turn, view: View, if_changed: IfChanged, room: Budget) -> Added {
+  adder.add(open(turn.contents, room), view.names, if_changed, name => view.read(name)) catch e {
+    match e {
+      Damage(damage) => fail damage_error(turn.path, damage)
+      Clash(clash) => fail clash_error(clash)
+      else => fail e
+    }
+  }
 }
 
 fn explain(opened: Archive, name: Text?) -> Text {
@@ -147,7 +154,7 @@ fn run(options: Options) {
   room = if options.no_limit { budget.unlimited } else { memory_budget() }
   match options.command {
     :pack(folder, archive_file) => pack(folder.path(), archive_file.path())
-    :add(file, folder, adding) => add(file.path(), folder.path(), adding, room)
+    :add(file, folder, adding) => add(file.path(), folder.path(), adding.if_changed(), room)
     :unpack(file, folder) =>
       with_archive(file.path(), room, opened => folders.write(folder.path(), opened))
     :list(file) => with_archive(file.path(), room, opened => print(reports.listing(opened)))
