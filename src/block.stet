@@ -75,11 +75,12 @@ fn encode(sources: [List<u8>], kin: [Kin]) -> List<u8> {
       )
     })
 
-    planner.add_file(scanner.file_tokens(), scanner.words.words.count(), is_twin, stretches)
+    written =
+      planner.add_file(scanner.file_tokens(), scanner.words.words.count(), is_twin, stretches)
     starts.push(planner.file_start)
     gap_words = scanner.gap_words.words
     spacing.add_file(scanner.file_gaps(), planner.tokens(), planner.file_copies, gap_words)
-    planner.end_file(is_twin, bases.has(index))
+    planner.end_file(written, bases.has(index))
     comments.add_file(scanner.comments)
   }
 

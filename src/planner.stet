@@ -5,6 +5,7 @@ import ./chains { Chains }
 import ./effort { Effort }
 import ./fields { Writer }
 import ./grammar { RenamedCopy }
+import ./keeping { Tally, Written }
 import ./shapes
 import ./situations
 import ./speller { Draft, Speller, token_price }
@@ -34,9 +35,6 @@ const short_tail = 256
 // An attempt that changes no more tokens than this is copied from its base, and not from a twin.
 const small_change = 64
 
-// The share of files that's kept is reckoned as if this many tokens had come before the first.
-const head_start = 1 << 17
-
 pub type Planner {
   speller: Speller,
   writer: Writer,
@@ -44,13 +42,8 @@ pub type Planner {
   wide_chains: Chains,
   narrow_chains: Chains,
   draft: Draft,
-  token_count: Size = 0,    // in the files before this one, apart from close attempts
-  spelled_count: Size = 0,  // of those
-  wanted_count: Size = 0,   // of those, in the files that would be kept even if they weren't bases
+  tally: Tally,  // of the files that have been ended
   pub readonly file_start: Size = 0,
-  stretches: List<RenamedCopy> = [],  // of the latest file, that are as they were in its base
-  is_close: Bool = false,  // whether the latest file is an attempt with a small change
-  is_repeat: Bool = false,  // whether each passage of the latest file was just one copy
   pub readonly file_copies: List<RenamedCopy> = [],  // those of the latest file
 }
 
@@ -62,6 +55,7 @@ pub fn Planner.new() -> Planner {
     wide_chains: Chains.new(),
     narrow_chains: Chains.new(),
     draft: Draft.new(),
+    tally: Tally.new(),
   }
 }
 
@@ -70,14 +64,14 @@ pub fn Planner.tokens(self) -> [Token] { @speller.window.tokens }
 
 // Words have to be numbered in order of their first use, and there are `word_count` so far. A
 // file `is_twin` if another may be the same but for its names. If it's an attempt, `stretches`
-// are what it has left unchanged.
+// are what it has left unchanged. The result is for `end_file`.
 pub fn Planner.add_file(
   edit self,
   file: [Token],
   word_count: Size,
   is_twin: Bool,
   stretches: List<RenamedCopy>?,
-) {
+) -> Written {
   require not file[..file.size - 1].has(tokens.end_of_file)
 
   // A copy is used only when it beats spelling out the tokens.
@@ -85,17 +79,21 @@ pub fn Planner.add_file(
 
   @file_copies.clear()
   @file_start = @speller.size()
-  @is_repeat = true
-  @stretches = copy stretches else []
-  @is_close =
-    stretches is not none and file.size - @stretches.sum(one => one.length) <= small_change
+  is_close =
+    stretches is some(same) and file.size - same.sum(stretch => stretch.length) <= small_change
+  hints = Hints { is_twin, is_close, stretches: stretches else [] }
+
+  var is_repeat = true
   for number, passage in file.chunks(shapes.max_length) {
     start = @speller.size()
     @speller.begin_passage(passage, word_count)
-    @write_passage(is_twin)
+    @write_passage(hints)
     is_one_copy = @speller.last_copy.to == start and @speller.last_copy.length == passage.size
-    if not is_one_copy and (number == 0 or passage.size >= short_tail) { @is_repeat = false }
+    if not is_one_copy and (number == 0 or passage.size >= short_tail) { is_repeat = false }
   }
+
+  spelled_count = file.size - @file_copies.sum(repeat => repeat.length)
+  Written { token_count: file.size, spelled_count, is_twin, is_close, is_repeat }
 }
 
 // Returns the tokens of a file that was kept, given its `file_start`.
@@ -104,23 +102,11 @@ pub fn Planner.file_at(self, start: Size) -> [Token] {
   rest[..1 + (rest.find(tokens.end_of_file) else panic("a file that's kept has its end"))]
 }
 
-// The base of a later attempt is kept. Otherwise a repeat is forgotten, since whatever is like it
-// can be copied from its source. Another file is kept if it has much that's new, or may have a
-// twin. So is a share of the rest, as the first answers may be unlike most.
-pub fn Planner.end_file(edit self, is_twin: Bool, is_base: Bool) {
-  size = @speller.size() - @file_start
-  spelled = size - @file_copies.sum(repeat => repeat.length)
-  is_in_share = spelled > 0 and not @is_close and 16 * @wanted_count < @token_count + head_start
-  is_wanted = not @is_repeat and (3 * spelled > size or is_twin or is_in_share)
-  is_kept = is_base or is_wanted
-
-  // A small change mustn't alter which later files are kept, as that can cost hundreds of bytes.
-  if not @is_close {
-    @token_count += size
-    @spelled_count += spelled
-    if is_wanted { @wanted_count += size }
-  }
-
+// Keeps the file as a source for later copies, or forgets it. The base of a later attempt is always
+// kept.
+pub fn Planner.end_file(edit self, written: Written, is_base: Bool) {
+  is_kept = is_base or @tally.wants(written)
+  @tally.count(written)
   @speller.end_file(@file_start, is_kept, edit @writer)
   if not is_kept {
     @whole_chains.truncate(@file_start)
@@ -130,6 +116,9 @@ pub fn Planner.end_file(edit self, is_twin: Bool, is_base: Bool) {
 }
 
 pub fn Planner.finish(take self) -> List<u8> { (take @writer).finish() }
+
+// What's known of a file before it's written. The flags are as in `Written`.
+data Hints { is_twin: Bool, is_close: Bool, stretches: [RenamedCopy] }
 
 data Match { from: Size = 0, length: Size = 0, score: Int = 0 }
 
@@ -148,15 +137,15 @@ inline fn Match.improve(edit self, speller: Speller, from: Size, end: Size) {
   if length >= shortest_copy and score > @score { self = Match { from, length, score } }
 }
 
-simd fn Planner.write_passage(edit self, is_twin: Bool) {
+simd fn Planner.write_passage(edit self, hints: Hints) {
   start = @speller.done
-  is_thorough = 4 * @spelled_count >= @token_count
+  is_thorough = 4 * @tally.spelled_count >= @tally.token_count
 
   var best = Match {}, effort = Effort.new(start, @speller.size())
-  if is_twin {
+  if hints.is_twin {
     // A long file's passages may all have one shape, but only one has the same names.
     hash = chains.hash_of_whole(@speller.window.shapes[start..]) +% u32.wrap(start - @file_start)
-    if not @is_close {
+    if not hints.is_close {
       @whole_chains.search(
         hash,
         search_depth,
@@ -172,7 +161,7 @@ simd fn Planner.write_passage(edit self, is_twin: Bool) {
 
     at = @speller.done
     last = @speller.last_copy
-    lead = unchanged.lead_at(@stretches, at, @speller.size())
+    lead = unchanged.lead_at(hints.stretches, at, @speller.size())
     if lead.from is some(from) {
       if effort.allows_search(at) { best.improve(@speller, from, lead.end) }
     } else {

@@ -7,9 +7,9 @@ fn planned(sources: [List<u8>]) -> (Planner, List<RenamedCopy>) {
   var scanner = Scanner.new(), planner = Planner.new(), copies = List<RenamedCopy>()
   for source in sources {
     scanner.scan(source)
-    planner.add_file(scanner.file_tokens(), scanner.words.words.count(), true, none)
+    written = planner.add_file(scanner.file_tokens(), scanner.words.words.count(), true, none)
     copies.extend(planner.file_copies)
-    planner.end_file(true, false)
+    planner.end_file(written, false)
   }
 
   (planner, copies)
