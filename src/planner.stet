@@ -10,13 +10,17 @@ import ./shapes
 import ./situations
 import ./speller { Draft, Speller, token_price }
 import ./tokens { Token }
-import ./unchanged
+import ./unchanged { Lead }
 import ./window
 
-// Among answers to one exercise, nearly any short passage matches somewhere, and seldom pays. So
-// the narrow chains are only used while a quarter or more of the tokens are being spelled out.
+// How many tokens the passages have that each kind of chain links.
 const wide = 12
 const narrow = 6
+
+// Among answers to one exercise, nearly any short passage matches somewhere, and seldom pays. So
+// the search is only *thorough*, at every token and by the narrow chains too, while at least one
+// token in this many is being spelled out.
+const thorough_one_in = 4
 
 // How many positions are tried from one chain.
 const search_depth = 8
@@ -81,7 +85,8 @@ pub fn Planner.add_file(
   @file_start = @speller.size()
   is_close =
     stretches is some(same) and file.size - same.sum(stretch => stretch.length) <= small_change
-  hints = Hints { is_twin, is_close, stretches: stretches else [] }
+  is_thorough = thorough_one_in * @tally.spelled_count >= @tally.token_count
+  hints = Hints { is_twin, is_close, is_thorough, stretches: stretches else [] }
 
   var is_repeat = true
   for number, passage in file.chunks(shapes.max_length) {
@@ -117,8 +122,13 @@ pub fn Planner.end_file(edit self, written: Written, is_base: Bool) {
 
 pub fn Planner.finish(take self) -> List<u8> { (take @writer).finish() }
 
-// What's known of a file before it's written. The flags are as in `Written`.
-data Hints { is_twin: Bool, is_close: Bool, stretches: [RenamedCopy] }
+// What's known of a file before it's written.
+data Hints {
+  is_twin: Bool,
+  is_close: Bool,            // an attempt with a small change
+  is_thorough: Bool,         // how to search
+  stretches: [RenamedCopy],  // that are as they were in its base
+}
 
 data Match { from: Size = 0, length: Size = 0, score: Int = 0 }
 
@@ -138,58 +148,76 @@ inline fn Match.improve(edit self, speller: Speller, from: Size, end: Size) {
 }
 
 simd fn Planner.write_passage(edit self, hints: Hints) {
-  start = @speller.done
-  is_thorough = 4 * @tally.spelled_count >= @tally.token_count
-
-  var best = Match {}, effort = Effort.new(start, @speller.size())
-  if hints.is_twin {
-    // A long file's passages may all have one shape, but only one has the same names.
-    hash = chains.hash_of_whole(@speller.window.shapes[start..]) +% u32.wrap(start - @file_start)
-    if not hints.is_close {
-      @whole_chains.search(
-        hash,
-        search_depth,
-        from => best.improve(@speller, from, @speller.size()),
-      )
-    }
-
-    @whole_chains.add(hash, start)
-  }
-
+  var effort = Effort.new(@speller.done, @speller.size())
+  var best = if hints.is_twin { @meet_twins(hints) } else { Match {} }
   while @speller.done < @speller.size() {
     invariant best.is_renaming(@speller)
 
     at = @speller.done
-    last = @speller.last_copy
     lead = unchanged.lead_at(hints.stretches, at, @speller.size())
-    if lead.from is some(from) {
-      if effort.allows_search(at) { best.improve(@speller, from, lead.end) }
-    } else {
-      // The last copy may have ended only because two names met, or one token was changed.
-      if at <= last.to + last.length + 1 and last.from < last.to {
-        best.improve(@speller, at - (last.to - last.from), lead.end)
-      }
-
-      if effort.allows_search(at) {
-        if best.length < long_enough and is_anchor(@tokens(), at) { @search(edit best, lead.end) }
-        if is_thorough and best.length < wide { @search_narrowly(edit best, lead.end) }
-      }
-    }
-
+    @find_match(edit best, lead, effort.allows_search(at), hints)
     effort.spend(best.length)
     if best.length > 0 and @try_copy(best.from, best.length) {
       // What's inside a long copy can be found in its source.
-      if is_thorough and best.length < long_enough { @link(at, best.length) }
-    } else if is_thorough or at == last.to + last.length or lead.from is not none {
-      @speller.write_token(edit @writer)
-      if is_thorough { @link(at, 1) } else { @link_widely(at) }
+      if hints.is_thorough and best.length < long_enough { @link(at, best.length) }
     } else {
-      write_statement(edit @speller, edit @writer, lead.end)
-      @link_widely(at)
+      @spell_out(lead, hints)
     }
 
     best = Match {}
   }
+}
+
+// Returns the best match among the same passages of earlier twins, and links this one for later
+// twins to find.
+inline fn Planner.meet_twins(edit self, hints: Hints) -> Match {
+  claim result.is_renaming(@speller)
+
+  // A long file's passages may all have one shape, but only one has the same names.
+  (start, end) = (@speller.done, @speller.size())
+  hash = chains.hash_of_whole(@speller.window.shapes[start..]) +% u32.wrap(start - @file_start)
+
+  var best = Match {}
+  if not hints.is_close {
+    @whole_chains.search(hash, search_depth, from => best.improve(@speller, from, end))
+  }
+
+  @whole_chains.add(hash, start)
+  best
+}
+
+// Looks for a better match for the next tokens. Unless it `may_search`, as the ration allows, it
+// only tries to go on with the last copy.
+inline fn Planner.find_match(self, edit best: Match, lead: Lead, may_search: Bool, hints: Hints) {
+  claim best == old best or best.is_renaming(@speller)
+
+  // What an attempt has left unchanged comes from its base, and nowhere else.
+  if lead.from is some(from) {
+    if may_search { best.improve(@speller, from, lead.end) }
+    return
+  }
+
+  // The last copy may have ended only because two names met, or one token was changed.
+  (at, last) = (@speller.done, @speller.last_copy)
+  if at <= last.to + last.length + 1 and last.from < last.to {
+    best.improve(@speller, at - (last.to - last.from), lead.end)
+  }
+
+  if not may_search { return }
+  if best.length < long_enough and is_anchor(@tokens(), at) { @search(edit best, lead.end) }
+  if hints.is_thorough and best.length < wide { @search_narrowly(edit best, lead.end) }
+}
+
+// Spells out tokens up to the next place where a match may be found, and links the first of them.
+inline fn Planner.spell_out(edit self, lead: Lead, hints: Hints) {
+  (at, last) = (@speller.done, @speller.last_copy)
+  if hints.is_thorough or at == last.to + last.length or lead.from is not none {
+    @speller.write_token(edit @writer)
+  } else {
+    write_statement(edit @speller, edit @writer, lead.end)
+  }
+
+  if hints.is_thorough { @link(at, 1) } else { @link_widely(at) }
 }
 
 // Spells out a token, and any more that come before the next anchor or `end`.
