@@ -1,5 +1,6 @@
 // Finds the files that are attempts at one piece of work, whatever they're named. It goes by their
 // lines, since an attempt keeps its student's own names and layout.
+import ./hashing { multiplier }
 import ./lexer
 
 const bucket_count = 16
@@ -18,10 +19,12 @@ const whole_share = 255
 // which differ in about ten lines at most.
 const share_in_common = 2 * whole_share / 5
 
-// A file this small costs little to spell out.
-const smallest_file = 128
+// A file that's smaller than this costs little to spell out, so it's never taken for an attempt.
+// It needn't agree with `kinship.smallest_twin`, since twins and attempts are found separately.
+const smallest_attempt = 128
 
-const multiplier: u64 = 0x9e37_79b9_7f4a_7c15
+// A line isn't long unless it has more bytes than this, however small its file is.
+const longest_short_line = 128
 
 inline fn mixed(hash: u64, part: u64) -> u64 { (hash.rotate_left(29) ^ part) *% multiplier }
 
@@ -37,14 +40,14 @@ inline fn hash_of(line: [u8]) -> u64 {
 
 // A file that isn't text is never copied in part, so it's taken to have no lines.
 pub fn Lines.of(source: [u8]) -> Lines {
-  if source.size < smallest_file or source.has(0) { return Lines {} }
+  if source.size < smallest_attempt or not lexer.is_text(source) { return Lines {} }
 
   var hashes = [u64(0); bucket_count], sizes = [0; bucket_count], lines = Lines {}
   lexer.each_line(source, line => {
     hash = hash_of(line)
 
     // A line that's much of its file goes in bucket 0, where a change to a short one can't hide it.
-    is_long = line.size > max(smallest_file, source.size / 4)
+    is_long = line.size > max(longest_short_line, source.size / 4)
     bucket = if is_long { 0 } else { 1 + Int(hash.mul_high(bucket_count - 1)) }
     hashes[bucket] = mixed(hashes[bucket], hash)
     sizes[bucket] += line.size + 1

@@ -19,7 +19,7 @@ import ./prefix_code
 import ./scanner { Scanner }
 import ./shapes
 import ./spacing { SpacingReader, SpacingWriter }
-import ./streams { Streams }
+import ./streams { Streams, Vocabulary }
 import ./token_reader { TokenReader }
 import ./tokens { Token, first_literal, is_name }
 import ./unchanged { Attempt }
@@ -199,7 +199,8 @@ pub fn unpack(input: [u8], names: [[u8]], room: Budget = budget.unlimited) -> Un
   var all = Streams {}, origins = List<Size>()  // where each of the reader's tokens is in `all`
   for name in names {
     reader.read_file()
-    left = left.after(reader.file().size).after(reader.tokens.file().size, 32)
+    left =
+      left.after(reader.file().size).after(reader.tokens.file().size, budget.per_unpacked_token)
     files.push(File { name, contents: reader.file() })
     origins.truncate(reader.tokens.start)
     for offset in 0..reader.tokens.file().size { origins.push(all.tokens.size + offset) }
@@ -214,7 +215,7 @@ pub fn unpack(input: [u8], names: [[u8]], room: Budget = budget.unlimited) -> Un
   reader.finish()
   words = copies_of(reader.tokens.words)
   all.comments = reader.joiner.comments
-  all.words = streams.Words {
+  all.words = Vocabulary {
     literals: copy words[first_literal..],
     names: words,
     gaps: copies_of(reader.joiner.gap_words),

@@ -34,6 +34,10 @@ pub const per_mixed_byte: u8 = 3  // of a word in the slower kind of list
 pub const per_file: u8 = 48       // apart from its name and its contents
 pub const per_copy: u8 = 24
 
+// `block.unpack` holds 4 bytes for a token, 4 for its gap and up to 8 for where it came from. Lists
+// that grow may take twice what they hold.
+pub const per_unpacked_token: u8 = 32
+
 // An add takes this much more for each of the archive's names, for each file that it packs again,
 // and for each byte that it holds of either.
 pub const per_merged_name: u8 = 64

@@ -1,5 +1,6 @@
 // Numbers distinct words in order of their first use. Nearly all words are short, and one of those
 // is found, or written out, as two machine words and without a branch on its size.
+import ./hashing { multiplier }
 
 pub const short_size = 16
 
@@ -75,8 +76,6 @@ inline fn head_of(word: [u8]) -> Head {
 // How many slots are tried for a word. One that finds them all taken goes in a Map, so words that
 // were chosen to collide can't make the search slow.
 const max_probes = 8
-
-const multiplier: u64 = 0x9e37_79b9_7f4a_7c15
 
 pub type Dictionary {
   pub readonly words: Words = Words {},

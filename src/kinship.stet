@@ -4,6 +4,8 @@
 import masks
 import ./attempts { Lines }
 import ./block { Kin }
+import ./hashing { multiplier }
+import ./lexer
 import ./mixer
 import ./scanner { Scanner }
 import ./sizing { Capacity, Load, Sizes, Tie, bytes_per_token }
@@ -40,8 +42,6 @@ inline fn is_in_word(byte: u8) -> Bool {
   ((byte | 0x20) -% 'a' < 26) | (byte -% '0' < 10) | (byte == '_') | (byte >= 0x80)
 }
 
-const multiplier: u64 = 0x9e37_79b9_7f4a_7c15
-
 pub simd fn Sketch.of(source: [u8]) -> Sketch {
   var features = [no_feature; feature_count], print = u64(0), run = u64(0), mark_count = 0
   var space_count = 0, inner_count = 0
@@ -71,7 +71,7 @@ pub simd fn Sketch.of(source: [u8]) -> Sketch {
 
   // A few marks don't tell files apart.
   if mark_count < 2 * feature_count { print = print +% u64(source.words().count()) *% multiplier }
-  token_count = 1 + if source.has(0) { 1 } else { source.size - space_count - inner_count }
+  token_count = 1 + if lexer.is_text(source) { source.size - space_count - inner_count } else { 1 }
   Sketch { size: source.size, token_count, print, space_count, features, lines: Lines.of(source) }
 }
 
@@ -106,7 +106,8 @@ fn with_text(earlier: u64, text: [u8]) -> u64 {
 // A file is like the earlier ones if they have this many of its features.
 pub const features_to_share = 3
 
-// Twins this small aren't worth bringing together, as naming a copy's source would save nothing.
+// Smaller twins aren't worth bringing together, as naming a copy's source would save nothing. This
+// needn't agree with `attempts.smallest_attempt`.
 pub const smallest_twin = 128
 
 // A set of twins, by their positions in order, and the earlier set that it's most like. A novel

@@ -20,6 +20,10 @@ const is_word_byte: List<Bool> = List.filled_by(256, code => {
   byte.is_letter() or byte.is_digit() or byte == '_' or byte >= 0x80
 })
 
+// A file with a zero byte isn't text. It would only grow if it were cut into pieces, so it's stored
+// as one literal.
+pub inline fn is_text(source: [u8]) -> Bool { not source.has(0) }
+
 // Returns the piece that begins at `start`.
 pub fn piece_at(source: [u8], start: Size) -> Piece {
   require start < source.size

@@ -1,6 +1,7 @@
 // Predicts the bits of a value from several contexts at once, and learns which of them to trust
 // (logistic mixing). It's all in integers, so that every machine makes the same predictions.
 import ./damage { Damage }
+import ./hashing { multiplier }
 import ./range_coder { Chance, Coder }
 
 // Log odds are in 256ths, and are kept within this far of even.
@@ -40,8 +41,9 @@ const slot_size = 16
 // The first bits of a value each have weights of their own, and later ones share the last.
 const weighted_bits = 8
 
+// This is part of the format, so old archives only open while it stays just as it is.
 pub fn hash(context: u64, part: Int) -> u64 {
-  mixed = (context +% u64.wrap(part) +% 1) *% 0x9e37_79b9_7f4a_7c15
+  mixed = (context +% u64.wrap(part) +% 1) *% multiplier
   mixed ^ (mixed >> 32)
 }
 

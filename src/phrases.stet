@@ -9,6 +9,7 @@ import ./counter
 import ./damage { Damage }
 import ./dictionary { Dictionary, Id, Words }
 import ./fields { Field, Reader, Width, Writer, number_field }
+import ./lexer
 import ./sequence { Sequence }
 import ./word_lists
 
@@ -40,8 +41,8 @@ inline fn piece_context(position: Size) -> Size {
 pub fn encode(words: [[u8]]) -> List<u8> {
   if words.is_empty() { return [] }
 
-  // A word with a zero byte is a whole file that isn't text, and would only grow if it were cut up.
-  if words.any(word => word.has(0)) {
+  // A word that isn't text is a whole file, and would only grow if it were cut up.
+  if not words.all(word => lexer.is_text(word)) {
     return [by_mixing].list() + word_lists.encode(words.map(word => copy word))
   }
 

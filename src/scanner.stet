@@ -52,8 +52,7 @@ pub simd fn Scanner.scan(edit self, source: [u8]) {
   @count = 0
   @comments.clear()
 
-  // A file with a zero byte isn't text, and would only grow if it were cut into tokens.
-  if source.has(0) {
+  if not lexer.is_text(source) {
     @add(0, @words.intern(source))
     @add(0, tokens.end_of_file)
     return

@@ -9,7 +9,7 @@ import ./tokens { Token }
 pub const comment_mark: u8 = '#'
 
 // The distinct texts of each kind, in order of first use. The streams refer to them by position.
-pub data Words {
+pub data Vocabulary {
   names: List<List<u8>> = [],
   literals: List<List<u8>> = [],
   gaps: List<List<u8>> = [],
@@ -17,13 +17,13 @@ pub data Words {
 }
 
 pub data Streams {
-  words: Words = Words {},
+  words: Vocabulary = Vocabulary {},
   tokens: List<Token> = [],  // of all the files, each with `end_of_file` after it
   gaps: List<u32> = [],      // what comes before each token
   comments: List<u32> = [],  // one for each comment mark in those gaps
 }
 
-pub inline fn Words.text_of(self, token: Token) -> [u8] {
+pub inline fn Vocabulary.text_of(self, token: Token) -> [u8] {
   claim @spelling(token) == result
 
   if tokens.is_name(token) {
@@ -35,11 +35,11 @@ pub inline fn Words.text_of(self, token: Token) -> [u8] {
   }
 }
 
-pub spec fn Words.marks_in(self, gap: Int) -> Int {
+pub spec fn Vocabulary.marks_in(self, gap: Int) -> Int {
   (@gaps.get(gap) else []).count(byte => byte == comment_mark)
 }
 
-pub spec fn Words.mark_count(self, gaps: [u32]) -> Int { gaps.sum(gap => @marks_in(gap)) }
+pub spec fn Vocabulary.mark_count(self, gaps: [u32]) -> Int { gaps.sum(gap => @marks_in(gap)) }
 
 pub fn split(sources: [[u8]]) -> Streams {
   claim result.is_joined_as(sources)
@@ -81,8 +81,7 @@ fn Splitter.add_file(edit self, source: [u8], earlier: ProofOnly<List<List<u8>>>
 
   var gap = List<u8>(), at: Size = 0
 
-  // A file with a zero byte isn't text, and would only grow if it were cut into tokens.
-  if source.has(0) {
+  if not lexer.is_text(source) {
     @add_token(gap, @token_for(source, :literal))
     at = source.size
   }

@@ -32,13 +32,13 @@ spec fn joined(steps: [Step], gap: [u8], comments: [[u8]]) -> Joined? {
   }
 }
 
-spec fn Words.spelling(self, token: Token) -> [u8]? {
+spec fn Vocabulary.spelling(self, token: Token) -> [u8]? {
   if tokens.is_name(token) { return @names.get(token - tokens.first_name) }
   if token >= tokens.first_literal { return @literals.get(token - tokens.first_literal) }
   tokens.built_in[token].bytes
 }
 
-spec fn Words.step(self, gap: [u8], token: Token) -> Step {
+spec fn Vocabulary.step(self, gap: [u8], token: Token) -> Step {
   Step { gap, text: @spelling(token) else [], ends_file: token == tokens.end_of_file }
 }
 

@@ -17,7 +17,7 @@ import ../damage { Damage }
 import ../grammar { RenamedCopy }
 import ../mixer
 import ./spacing
-import ../streams { Streams, Words }
+import ../streams { Streams, Vocabulary }
 import ./token_stream
 import ../tokens
 import ./transcript { Totals }
@@ -58,7 +58,7 @@ fn encode(files: [File]) -> List<u8> {
 }
 
 // Returns the sections from :file_names to :comment_words.
-fn encode_word_lists(files: [File], words: Words) -> List<List<u8>> {
+fn encode_word_lists(files: [File], words: Vocabulary) -> List<List<u8>> {
   [
     word_lists.encode(files.map(file => file.name)),
     word_lists.encode(words.names),
@@ -173,7 +173,7 @@ pub fn unpack(input: [u8], room: Budget = budget.unlimited) -> Unpacked fails Da
   )
 
   comment_words = word_lists.words_in(comment_text, edit left)
-  words = Words { names, literals, gaps: gap_words, comments: comment_words }
+  words = Vocabulary { names, literals, gaps: gap_words, comments: comment_words }
   left = comments.after_marks(gaps, words, left.after(copies.size, budget.per_copy))
   used_comments = comments.decode(frame.section(:comments), gaps, copies, words)
   parts = Streams { words, tokens, gaps, comments: used_comments }

@@ -1,6 +1,7 @@
 // Hash chains, which link each position to the last one where a passage of the same shape began.
 import parallel
 import ../grammar { RenamedCopy }
+import ../hashing { multiplier }
 import ../mixer
 import ../shapes { Shape }
 import ../tokens
@@ -16,8 +17,6 @@ const widths: List<Width> = [256, 64, 20, 6]
 
 // How many positions are tried from one chain.
 const search_depth = 16
-
-const multiplier: u64 = 0x9e37_79b9_7f4a_7c15
 
 // A file whose whole shape is that of the one `distance` tokens before it.
 data Twin { start: Size, end: Size, distance: Size }

@@ -4,11 +4,11 @@ import ../budget { Budget }
 import ../damage { Damage }
 import ../mixer { hash }
 import ../range_coder { Coder, Reader, Writer }
-import ../streams { Words, comment_mark }
+import ../streams { Vocabulary, comment_mark }
 import ../grammar { RenamedCopy }
 import ./transcript
 
-pub fn encode(comments: [u32], gaps: [u32], copies: [RenamedCopy], words: Words) -> List<u8> {
+pub fn encode(comments: [u32], gaps: [u32], copies: [RenamedCopy], words: Vocabulary) -> List<u8> {
   var writer = Writer.new()
   _ = code_comments(edit writer, comments, gaps, copies, words) catch _ {
     panic("each comment has a word")
@@ -17,7 +17,7 @@ pub fn encode(comments: [u32], gaps: [u32], copies: [RenamedCopy], words: Words)
   writer.finish()
 }
 
-pub fn decode(input: [u8], gaps: [u32], copies: [RenamedCopy], words: Words) -> List<u32> {
+pub fn decode(input: [u8], gaps: [u32], copies: [RenamedCopy], words: Vocabulary) -> List<u32> {
   proved require grammar.are_in_order(copies, 0, gaps.size) and words.comments.size < 1 << 32
   proved require every gap in gaps { gap < words.gaps.size }
 
@@ -33,7 +33,7 @@ pub fn decode(input: [u8], gaps: [u32], copies: [RenamedCopy], words: Words) -> 
 }
 
 // Returns what's left of `room` after a comment, and its place, for each mark in these gaps.
-pub fn after_marks(gaps: [u32], words: Words, room: Budget) -> Budget {
+pub fn after_marks(gaps: [u32], words: Vocabulary, room: Budget) -> Budget {
   proved require every gap in gaps { gap < words.gaps.size }
   claim never panics
 
@@ -43,7 +43,7 @@ pub fn after_marks(gaps: [u32], words: Words, room: Budget) -> Budget {
   left
 }
 
-pub fn mark_counts_of(words: Words) -> List<Size> {
+pub fn mark_counts_of(words: Vocabulary) -> List<Size> {
   claim result.size == words.gaps.size and every id, count in result { count == words.marks_in(id) }
 
   words.gaps.map(gap => gap.count(byte => byte == comment_mark))
@@ -55,7 +55,7 @@ fn code_comments<C: Coder>(
   wanted: [u32],
   gaps: [u32],
   copies: [RenamedCopy],
-  words: Words,
+  words: Vocabulary,
 ) -> List<u32> fails Damage {
   claim if succeeds {
     result.size == words.mark_count(gaps) and every id in result { id < words.comments.size }
@@ -96,7 +96,7 @@ fn code_comments<C: Coder>(
 }
 
 // Whether each comment's place is far enough on to have had that many marks by its end.
-spec fn are_places(places: [Size], gaps: [u32], words: Words) -> Bool {
+spec fn are_places(places: [Size], gaps: [u32], words: Vocabulary) -> Bool {
   every index, place in places {
     place < gaps.size and index < words.mark_count(gaps[..place + 1])
   }
