@@ -1,8 +1,15 @@
 # namesake
 
-A compressor for source text whose matches survive consistent renaming. Two programs that differ only in their variable names are stored almost once.
+namesake is a compressor for source text whose matches survive consistent renaming. It's for a teaching server that holds thousands of answers to the same exercises: two programs that differ only in their variable names are stored almost once. Every file comes back exactly, even one that isn't a valid program.
 
-    stet build -o tmp/namesake && export PATH="$PWD/tmp:$PATH"
+## Packing a folder
+
+Build it from the top of this project, and put it on your path.
+
+    $ stet build -o tmp/namesake
+    $ export PATH="$PWD/tmp:$PATH"
+
+`pack` makes a new archive of a folder, and `unpack` makes a new folder from an archive. `list` shows the files, and `explain` shows what one of them was copied from. The folder example/ has two answers that differ only in their names.
 
     $ namesake pack example tmp/example.nsk
     packed 271 bytes into 160
@@ -56,7 +63,7 @@ If the server saves a resubmission over the last answer, add its live folder wit
     $ namesake add --versions tmp/term.nsk tmp/tuesday
     added 0 files, 2 already there
 
-In a crontab, that's:
+This line of a crontab does that at three each night, if namesake is on cron's path and both names are in your home folder.
 
     0 3 * * * namesake add --versions term.nsk answers
 
@@ -72,10 +79,12 @@ An add that fails or is killed leaves the archive as it was or with the whole ad
 
 ## Limits
 
+Here and below, a *twin* is a file that differs from another only in its names, and an *attempt* is one that changes a few of another's lines.
+
 - A folder's own file that's named like a version is stored, so the highest number may not be the latest answer.
-- A link, or a name too long for a version, stops every add until it's removed. So can a huge file that keeps changing, when memory is short.
+- A link, or a name that's too long for a version, stops every add until it's removed. So can a huge file that keeps changing, when memory is short.
 - Binary files are slow, and a changed one is stored whole. 450 MB of pictures take over a minute to pack.
-- A twin, an attempt or a version may pay for each unchanged comment, in either format. A very large program's first version may cost kilobytes.
+- A twin, an attempt or a version may pay for each unchanged comment, in either of the two formats that "How it works" describes. A very large program's first version may cost kilobytes.
 - If `pack` or `add` can't print, it exits with 101, though the archive is saved.
 - An earlier release may take a newer archive for damaged, so upgrade wherever archives are read.
 - A temporary file that lasts through an add is stored like any other.
@@ -103,24 +112,24 @@ That speed is for files that are much alike. The other two inputs take 1 to 2 se
 
 ## How it works
 
-Files that are much alike are packed in *blocks* of a few megabytes, one on each core, so that only a few are in memory at a time. Files that differ only in their names stay together, and so do the attempts at one piece of work, so many large ones make a larger block.
+An archive is a list of names (stored_name, name_list) and some *parts*, each of which can be read without the others. Files that are much alike are packed in parts called *blocks*, which are the *second format*. A block has a few megabytes, and each core packs one, so that only a few are in memory at a time (packer, sizing). Twins stay together, and so do the attempts at one piece of work, so many large ones make a larger block. The names in brackets are modules in src/.
 
-1. Files are grouped by their punctuation, which renaming doesn't change (packer, kinship), and attempts are found by their lines (attempts).
+1. Files are grouped by their punctuation, which renaming doesn't change (batches, grouping, kinship), and attempts are found by their lines (attempts).
 2. Each file is split into streams of tokens, spacing and comments (scanner, dictionary).
 3. Each name is replaced by the distance to its previous use, which renaming doesn't change either (window).
 4. Hash chains find earlier passages with the same shape (chains, effort). What an attempt has left unchanged is copied from the closest earlier one, lined up by its layout if its lines have the same tokens (unchanged).
-5. A passage is stored as a copy and a renaming table where that takes fewer bits than spelling it out (planner, speller). The token stream uses prefix codes, so both prices are exact (fields).
+5. A passage is stored as a copy and a renaming table where that takes fewer bits than spelling it out (planner, speller). The token stream uses prefix codes, so both prices are exact (fields). A file that later ones are unlikely to be copied from is then forgotten (keeping).
 6. Spacing is predicted from the author's habits and the copy's source (spacing), and each distinct word is stored once in a block (phrases).
 
 Other files go through steps 2 to 6 with slower coders that need less to learn from. Those are the *first format*, in src/v1.
 
-`add` decodes every part in memory, and finds the one that has each new file's twin, its earlier attempt or the files most like it (adder, homes). It packs just those parts again, so an archive that's been added to is in the same formats as any other. With `--versions`, it first compares each file with its latest version, and names the new ones (versions). If a file has gone, it begins again without it (live).
+`add` decodes every part in memory, and finds the one that has each new file's twin, its earlier attempt or the files most like it (adder, homes). It packs just those parts again (repacker), so an archive that's been added to is in the same formats as any other. With `--versions`, it first compares each file with its latest version, and names the new ones (versions). If a file has gone, it begins again without it (live). Before the new archive replaces the old (turns), it's checked to have all the old files (audit).
 
 The layouts are at the top of src/archive.stet, src/name_list.stet, src/block.stet and src/v1/archive.stet.
 
 ## The language
 
-Only its tokens matter, and a file doesn't have to follow even these.
+The answers are written in an invented language. Only its tokens matter here, and a file doesn't have to follow even these.
 
 - **Keywords:** `fn let var const if else while for in return break continue and or not true false nil`.
 - **Names:** any other run of letters, digits, underscores and bytes above ASCII that doesn't begin with a digit.
@@ -131,7 +140,7 @@ Only its tokens matter, and a file doesn't have to follow even these.
 
 ## What's proved
 
-These hold for both formats, unless they name one. None of them rules out a refusal, and only those under Panics rule out a panic. That ordinary files pack, add and unpack at all is only tested. So is all that `--versions` decides: which files have changed, and what their versions are called.
+The compiler proves the statements below. They hold for both formats, unless they name one. None of them rules out a refusal, and only those under Panics rule out a panic. That ordinary files pack, add and unpack at all is only tested. So is all that `--versions` decides: which files have changed, and what their versions are called.
 
 **Copies**
 
@@ -172,22 +181,38 @@ Those are about archives in memory. Reading the right files from a folder, savin
 
 ## What's only tested
 
-- That blocks split files just as the first format's plain code does, and join them again.
-- That archives from earlier releases still open. test/archives has one for each change of format, and the first two are large enough for their codes to adapt as they do over a term.
-- The sizes, that a renamed program costs little more than its new names, that an attempt costs little more than its changed line, and that a term packs in seconds.
-- That the work of packing is in step with the input, even for a list of words, and that many copies of a long file unpack in the memory of a few.
-- That tables of results and pictures are parted, and real twins aren't.
-- That thousands of nested folders take seconds at most, and are kept.
-- That the way lines end changes neither their numbers nor which files are attempts.
-- That the same files give the same archive, on one core or on several.
-- Reading and writing folders, including that a crash or a full disk leaves the output whole or absent.
-- That adds give the names and files that packing them all at once would, find the first clash, and give the same archive on any number of cores.
-- That `--versions` keeps every change in order, that the same add again adds nothing, that a version's name can be unpacked, and that a version costs little more than its changed line.
-- That an add keeps every file that stays, whatever goes from the folder and whenever, and that other failures still stop it.
-- That a crash or a full disk leaves an add whole or undone, that adds at once all land, and that the archive keeps its permissions.
-- That a term which is built by adds stays small, and that a twin or an attempt costs little when its original came in an earlier add.
-- That `explain` shows a block's copies in the right places (a `tested claim`).
-- That a forged archive can't cause a panic in the code that the proofs leave out, and that the limit on memory catches an archive that swells.
-- That an archive which fits is let through, on any number of cores.
+Tests try the statements below on many inputs, but nothing proves them.
 
-Four scripts measure real memory, and take too long for the gate. slow/memory_limit.py compares the limit with what reading and adding take, slow/tables.py packs thousands of tables, slow/pictures.py packs 1,500 pictures, and slow/growing.py checks the sizes and times of adds to the whole term. Run them with `PROGRAM=tmp/namesake`.
+**Packing and unpacking**
+
+- Blocks split files just as the first format's plain code does, and join them again.
+- Archives from earlier releases still open. test/archives has one for each change of format, and the first two are large enough for their codes to adapt as they do over a term.
+- The same files give the same archive, on one core or on several.
+- Folders are read and written correctly, and a crash or a full disk leaves the output whole or absent.
+- The way that lines end changes neither their numbers nor which files are attempts.
+- `explain` shows a block's copies in the right places (a `tested claim`).
+- A forged archive can't cause a panic in the code that the proofs leave out.
+
+**Adding**
+
+- A crash or a full disk leaves an add whole or undone. Adds that run at once all land, and the archive keeps its permissions.
+- Adds give the names and files that packing them all at once would, find the first clash, and give the same archive on any number of cores.
+- `--versions` keeps every change in order, a version's name can be unpacked, and the same add again adds nothing.
+- An add keeps every file that stays, whatever goes from the folder and whenever. Other failures still stop it.
+
+**Size, time and memory**
+
+- A twin costs little more than its new names, and an attempt or a version little more than its changed line, even when the original came in an earlier add. A term that's built by adds stays small.
+- A term packs in seconds, and the work of packing is in step with the input, even for a list of words. Thousands of nested folders take seconds at most, and are kept.
+- Tables of results and pictures are parted, and real twins aren't. Many copies of a long file unpack in the memory of a few.
+- The limit on memory catches an archive that swells, and lets one through that fits, on any number of cores.
+
+## Working on it
+
+A change has to pass `stet prove --thorough`, and then `stet test --thorough --scripts`. NOTES.md has the rules that it has to keep.
+
+A module's tests are beside it, and share the texts in src/samples.tests and the archives in src/fixtures.tests. The tests in src/commands run the whole command on a simulated machine, and the scripts in test/ run it on a real disk.
+
+Some code looks like a copy because it checks other code, and has to stay apart from that. audit checks the add, `streams.split` checks the scanner, and `shapes.History` checks the window. The same goes for each spec function and each test's model. The two formats also keep their own coders.
+
+Four scripts measure real memory, and take too long to run with the tests. slow/memory_limit.py compares the limit with what reading and adding take, slow/tables.py packs thousands of tables, slow/pictures.py packs 1,500 pictures, and slow/growing.py checks the sizes and times of adds to the whole term. Run one as in `PROGRAM=tmp/namesake slow/tables.py`.
